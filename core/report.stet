@@ -1,0 +1,37 @@
+// What a caller gets at the end of a formula.
+import ./side { Fault }
+
+pub data Report {
+  before: F64,
+  after: F64,
+  // This is accurate even where `after - before` would have no correct digit.
+  change: F64,
+  // Has every cause in the formula, in the order that they first appear in it.
+  contributions: Map<Text, F64>,
+}
+
+Report is Shown {
+  fn text(self) -> Text {
+    var text = "{@before} -> {@after} ({signed(@change)})"
+    for cause, amount in @contributions { text.add("\n  {cause}: {signed(amount)}") }
+
+    text
+  }
+}
+
+fn signed(amount: F64) -> Text {
+  if amount > 0.0 { "+{amount}" } else { "{amount}" }
+}
+
+// Why there's no report.
+pub type Problem = before(Fault) | after(Fault) | change_too_large
+
+Problem is Shown {
+  fn text(self) -> Text {
+    match self {
+      :before(fault) => "before the change, {fault}"
+      :after(fault) => "after the change, {fault}"
+      :change_too_large => "the change, or one cause's part of it, is too large for a float"
+    }
+  }
+}
