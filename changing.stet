@@ -5,6 +5,8 @@ pub module
 
 import ./core/report as reports
 import ./core/side { Point, Side }
+import ./core/slope { Slope }
+import ./core/split { Split, Tally }
 
 pub type Report = reports.Report
 pub type Problem = reports.Problem
@@ -14,13 +16,7 @@ pub type Fault = side.Fault
 //
 // No operation on a Value fails. One with no answer is remembered for just the side that it's on,
 // since a later branch may not need that side. `report` fails if it's still needed at the end.
-pub type Value {
-  before: Side,
-  after: Side,
-  // This is none if a side is undefined or the change overflowed. The contributions are then zero.
-  change: F64?,
-  contributions: Map<Text, F64>,
-}
+pub type Value { before: Side, after: Side, split: Split }
 
 // Returns an input that starts at `start` and moves by `change`, which may be far too small to show
 // in `start + change`. Inputs that name the same cause are reported together.
@@ -42,9 +38,7 @@ pub fn between(cause: Str, before: F64, after: F64) -> Value {
 
 fn new_input(cause: Str, take before: Side, take after: Side, change: F64) -> Value {
   is_known = before is :known(_) and after is :known(_) and change.is_finite()
-  var contributions = Map<Text, F64>()
-  contributions[cause] = if is_known { change } else { 0.0 }
-  Value { before, after, change: if is_known { change } else { none }, contributions }
+  Value { before, after, split: Split.of_input(cause, if is_known { change } else { none }) }
 }
 
 // Returns a constant, which has no cause.
@@ -52,8 +46,7 @@ pub fn fixed(value: F64) -> Value {
   Value {
     before: Side.of(value, :constant_not_finite),
     after: Side.of(value, :constant_not_finite),
-    change: if value.is_finite() { 0.0 } else { none },
-    contributions: Map(),
+    split: Split { change: if value.is_finite() { 0.0 } else { none }, contributions: Map() },
   }
 }
 
@@ -69,6 +62,38 @@ pub fn Value.report(self) -> Report fails Problem {
     :undefined(fault) => fail Problem.after(fault)
   }
 
-  change = @change else fail Problem.change_too_large
-  Report { before, after, change, contributions: @contributions }
+  change = @split.change else fail Problem.change_too_large
+  Report { before, after, change, contributions: @split.contributions }
+}
+
+pub fn Value.plus(self, other: Value) -> Value {
+  tally = Tally.new().adding(@split, Slope.of(1.0)).adding(other.split, Slope.of(1.0))
+  settle(@before.plus(other.before), @after.plus(other.after), tally)
+}
+
+pub fn Value.minus(self, other: Value) -> Value {
+  tally = Tally.new().adding(@split, Slope.of(1.0)).adding(other.split, Slope.of(-1.0))
+  settle(@before.plus(other.before.negated()), @after.plus(other.after.negated()), tally)
+}
+
+pub fn Value.negated(self) -> Value { fixed(0.0).minus(self) }
+
+// Adds the values in pairs, then those sums in pairs, and so on. That takes n log n steps for n
+// causes, where a loop over `plus` would take n squared.
+pub fn sum(values: [Value]) -> Value {
+  if values.is_empty() { return fixed(0.0) }
+  if values.size == 1 { return values[0] }
+  half = values.size / 2
+  sum(values[..half]).plus(sum(values[half..]))
+}
+
+// Builds an operation's result from its two sides and the changes of its operands.
+fn settle(take before: Side, take after: Side, take tally: Tally) -> Value {
+  change = if before is :known(start) and after is :known(end) {
+    tally.best_change(start, end)
+  } else {
+    none
+  }
+
+  Value { before, after, split: tally.into_split(change) }
 }

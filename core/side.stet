@@ -13,17 +13,36 @@ Fault is Shown {
   }
 }
 
+// The most that one rounding can alter a float, as a fraction of its size.
+pub const rounding_unit = 1.1102230246251565e-16
+
 // Stands for `value + residue`. The residue is the part of a change that's too small to show in the
 // value, so it's always zero on the old side.
-pub data Point { value: F64, residue: F64 = 0.0 }
+pub data Point {
+  value: F64,
+  residue: F64 = 0.0,
+  // Whether nothing has been rounded on the way to `value`, so that it's the true answer.
+  is_exact: Bool = true,
+  // Roughly how far off `value` may be, if the last operation's operands were each rounded once.
+  error: F64 = 0.0,
+}
 
 pub type Side = known(Point) | undefined(Fault)
 
 // Returns `a + b` with nothing lost, unless it overflows.
 pub fn Point.of_sum(a: F64, b: F64) -> Point {
+  if b == 0.0 { return Point { value: a } }
   value = a + b
   residue = if a.abs() >= b.abs() { b - (value - a) } else { a - (value - b) }
-  Point { value, residue }
+  Point { value, residue, is_exact: residue == 0.0 }
+}
+
+// Returns how far this point is above `start`.
+pub fn Point.above(self, start: F64) -> F64 { (@value - start) + @residue }
+
+// Returns the error that this point brings to an operation.
+pub fn Point.noise(self) -> F64 {
+  if @is_exact { 0.0 } else { rounding_unit * @value.abs() }
 }
 
 pub fn Side.of(value: F64, take if_not_finite: Fault) -> Side {
@@ -32,4 +51,27 @@ pub fn Side.of(value: F64, take if_not_finite: Fault) -> Side {
 
 pub fn Side.of_result(point: Point) -> Side {
   if point.value.is_finite() { :known(point) } else { :undefined(:overflow) }
+}
+
+// Returns an operation's result. `plain` is what floats give for the operands' values, `shift` is
+// what their residues add to it, and `inherited` is the error that their noise causes.
+//
+// The rounding of `plain` is left out of the residue on purpose, so that equal operands give equal
+// results on the two sides.
+pub fn Side.of_operation(plain: F64, shift: F64, is_exact: Bool, inherited: F64) -> Side {
+  point = Point.of_sum(plain, shift)
+  error = if is_exact { 0.0 } else { rounding_unit * plain.abs() + inherited }
+  Side.of_result(Point { ..point, is_exact, error })
+}
+
+pub fn Side.negated(self) -> Side {
+  :known(point) = self else return self
+  :known(Point { ..point, value: -point.value, residue: -point.residue })
+}
+
+pub fn Side.plus(self, other: Side) -> Side {
+  :known(a) = self else return self
+  :known(b) = other else return other
+  is_exact = a.is_exact and b.is_exact and Point.of_sum(a.value, b.value).is_exact
+  Side.of_operation(a.value + b.value, a.residue + b.residue, is_exact, a.noise() + b.noise())
 }

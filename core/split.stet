@@ -1,0 +1,103 @@
+// A change, and how it's divided among its causes.
+import math
+import ./side { Point, rounding_unit }
+import ./slope { Slope }
+
+// The change is none if a side is undefined or something overflowed. The causes are then still
+// listed, with contributions of zero.
+pub data Split { change: F64?, contributions: Map<Text, F64> }
+
+pub fn Split.of_input(cause: Str, change: F64?) -> Split {
+  var contributions = Map<Text, F64>()
+  contributions[cause] = change else 0.0
+  Split { change, contributions }
+}
+
+// Collects the changes of an operation's operands, each times its slope.
+pub type Tally {
+  contributions: Map<Text, F64>,
+  // The sum of the operands' whole changes, and the sum of their sizes.
+  total: F64 = 0.0,
+  gross: F64 = 0.0,
+  // The cause of the largest single term, which is where most of the rounding comes from.
+  largest: Text? = none,
+  largest_size: F64 = 0.0,
+  // Whether every operand's change was known.
+  is_complete: Bool = true,
+}
+
+pub fn Tally.new() -> Tally { Tally { contributions: Map() } }
+
+pub fn Tally.adding(take self, operand: Split, slope: Slope) -> Tally {
+  if operand.change is some(change) {
+    term = slope.apply(change)
+    @total += term
+    @gross += term.abs()
+  } else {
+    @is_complete = false
+  }
+
+  for cause, amount in operand.contributions { @credit(cause, slope.apply(amount)) }
+
+  self
+}
+
+fn Tally.credit(edit self, cause: Str, term: F64) {
+  @contributions.get_or_insert(cause, 0.0) += term
+  if term.abs() > @largest_size {
+    @largest = cause
+    @largest_size = term.abs()
+  }
+}
+
+// A way to work out a change, and roughly how far off it may be.
+data Estimate { change: F64, error: F64 }
+
+// Returns the change from `start` to `end`, or none if an operand's change wasn't known.
+//
+// There are three ways to work it out, and each is spoiled by a different cancellation.
+// - The sum of the contributions suffers when large causes offset each other.
+// - The sum of the operands' changes suffers when those do, though a tiny cause beside them counts.
+// - `end - start` suffers when the change is small.
+// The first is the finest, so it's used whenever it agrees with the better of the other two.
+pub fn Tally.best_change(self, start: Point, end: Point) -> F64? {
+  if not @is_complete { return none }
+  carried = Estimate { change: @total, error: rounding_unit * @gross }
+  direct = subtracted(start, end)
+  has_canceled = not @gross.is_finite() or @total.abs() < @gross / 2.0
+  is_direct_better =
+    (start.is_exact and end.is_exact) or (has_canceled and direct.error < carried.error)
+  trusted = if is_direct_better { direct } else { carried }
+  finest = sum_of(@contributions)
+  if finest.is_near(trusted.change, 4.0 * trusted.error) { finest } else { trusted.change }
+}
+
+fn subtracted(start: Point, end: Point) -> Estimate {
+  change = end.above(start.value)
+  if start.is_exact and end.is_exact { return Estimate { change, error: 0.0 } }
+  own_error = rounding_unit * start.value.abs() + rounding_unit * end.value.abs()
+  Estimate { change, error: start.error + end.error + own_error }
+}
+
+// Returns contributions that add up to `change`. What rounding has left over goes to the cause with
+// the largest term, so that it can't swamp a small cause or reach one that didn't move.
+pub fn Tally.into_split(take self, change: F64?) -> Split {
+  var contributions = take @contributions
+  total = change else return unknown(contributions)
+  cause = @largest else return Split { change: 0.0, contributions }
+  if sum_of(contributions) != total {
+    contributions[cause] = -total
+    contributions[cause] = -sum_of(contributions)
+  }
+
+  is_finite = total.is_finite() and contributions.all((_, amount) => amount.is_finite())
+  if is_finite { Split { change: total, contributions } } else { unknown(contributions) }
+}
+
+fn unknown(take contributions: Map<Text, F64>) -> Split {
+  for _, edit amount in contributions { amount = 0.0 }
+
+  Split { change: none, contributions }
+}
+
+fn sum_of(contributions: Map<Text, F64>) -> F64 { math.exact_sum(contributions.values()) }
