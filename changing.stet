@@ -6,6 +6,7 @@ pub module
 import ./core/report as reports
 import ./core/side { Point, Side }
 import ./core/slope { Slope }
+import ./core/span { Span }
 import ./core/split { Split, Tally }
 
 pub type Report = reports.Report
@@ -85,6 +86,35 @@ pub fn sum(values: [Value]) -> Value {
   if values.size == 1 { return values[0] }
   half = values.size / 2
   sum(values[..half]).plus(sum(values[half..]))
+}
+
+// Each side's change is weighted by the mean of the other side's old and new values. That gives
+// each of them half of their joint effect.
+pub fn Value.times(self, other: Value) -> Value {
+  tally = Tally.new()
+    .adding(@split, other.span().map(factor => factor.mean()))
+    .adding(other.split, @span().map(factor => factor.mean()))
+  settle(@before.times(other.before), @after.times(other.after), tally)
+}
+
+// Divides the change as a product with the reciprocal of `divisor` would.
+pub fn Value.over(self, divisor: Value) -> Value {
+  divisor_slope = if @span() is some(top) and divisor.span() is some(bottom) {
+    some(top.mean().times(bottom.reciprocal_slope()))
+  } else {
+    none
+  }
+
+  tally = Tally.new()
+    .adding(@split, divisor.span().map(bottom => bottom.mean_reciprocal()))
+    .adding(divisor.split, divisor_slope)
+  settle(@before.over(divisor.before), @after.over(divisor.after), tally)
+}
+
+fn Value.span(self) -> Span? {
+  :known(start) = @before else return none
+  :known(end) = @after else return none
+  Span.new(start.value, end, try @split.change)
 }
 
 // Builds an operation's result from its two sides and the changes of its operands.

@@ -1,13 +1,14 @@
 // One side of a before-and-after comparison: a number, or the reason that there isn't one.
 
 // Why a formula has no value.
-pub type Fault = input_not_finite(Text) | constant_not_finite | overflow
+pub type Fault = input_not_finite(Text) | constant_not_finite | division_by_zero | overflow
 
 Fault is Shown {
   fn text(self) -> Text {
     match self {
       :input_not_finite(cause) => "an input for \"{cause}\" isn't finite"
       :constant_not_finite => "a constant isn't finite"
+      :division_by_zero => "a number is divided by zero"
       :overflow => "a result is too large for a float"
     }
   }
@@ -74,4 +75,33 @@ pub fn Side.plus(self, other: Side) -> Side {
   :known(b) = other else return other
   is_exact = a.is_exact and b.is_exact and Point.of_sum(a.value, b.value).is_exact
   Side.of_operation(a.value + b.value, a.residue + b.residue, is_exact, a.noise() + b.noise())
+}
+
+pub fn Side.times(self, other: Side) -> Side {
+  :known(a) = self else return self
+  :known(b) = other else return other
+  plain = a.value * b.value
+  shift = a.value * b.residue + a.residue * b.value
+  is_exact = a.is_exact and b.is_exact and is_exact_product(a.value, b.value, plain)
+  Side.of_operation(plain, shift, is_exact, a.noise() * b.value.abs() + a.value.abs() * b.noise())
+}
+
+pub fn Side.over(self, other: Side) -> Side {
+  :known(a) = self else return self
+  :known(b) = other else return other
+  if b.value == 0.0 { return :undefined(:division_by_zero) }
+  plain = a.value / b.value
+  shift = a.residue / b.value - plain * (b.residue / b.value)
+  is_exact = a.is_exact and b.is_exact and is_exact_product(plain, b.value, a.value)
+  inherited = a.noise() / b.value.abs() + plain.abs() * (b.noise() / b.value.abs())
+  Side.of_operation(plain, shift, is_exact, inherited)
+}
+
+// Below this size, a product's rounding error can underflow and look like zero.
+const smallest_checked_product = 1e-290
+
+// Returns true only if `a * b` is `product` with no rounding.
+pub fn is_exact_product(a: F64, b: F64, product: F64) -> Bool {
+  if product == 0.0 { return a == 0.0 or b == 0.0 }
+  product.abs() >= smallest_checked_product and a.mul_add(b, -product) == 0.0
 }

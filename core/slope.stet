@@ -10,6 +10,10 @@ pub fn Slope.of(rise: F64, run: F64 = 1.0) -> Slope {
   Slope { rise: rise_fraction, run: run_fraction, exponent: rise_exponent - run_exponent }
 }
 
+pub fn Slope.times(self, other: Slope) -> Slope {
+  Slope { rise: @rise * other.rise, run: @run * other.run, exponent: @exponent + other.exponent }
+}
+
 // Returns the change in the result when the operand changes by `amount`.
 pub fn Slope.apply(self, amount: F64) -> F64 {
   if amount == 0.0 { return 0.0 }

@@ -28,16 +28,17 @@ pub type Tally {
 
 pub fn Tally.new() -> Tally { Tally { contributions: Map() } }
 
-pub fn Tally.adding(take self, operand: Split, slope: Slope) -> Tally {
-  if operand.change is some(change) {
-    term = slope.apply(change)
+// The slope is none if it depends on a change that isn't known.
+pub fn Tally.adding(take self, operand: Split, slope: Slope?) -> Tally {
+  if operand.change is some(change) and slope is some(known) {
+    term = known.apply(change)
     @total += term
     @gross += term.abs()
+    for cause, amount in operand.contributions { @credit(cause, known.apply(amount)) }
   } else {
     @is_complete = false
+    for cause, _ in operand.contributions { @credit(cause, 0.0) }
   }
-
-  for cause, amount in operand.contributions { @credit(cause, slope.apply(amount)) }
 
   self
 }

@@ -1,0 +1,30 @@
+// The stretch of numbers that an operand moves across.
+import ./side { Point }
+import ./slope { Slope }
+
+pub data Span { start: F64, end: Point }
+
+// A short span ends at `start + change`, which is finer than the operand's new value. A long one
+// ends at the new value, since that sum could cancel.
+pub fn Span.new(start: F64, end: Point, change: F64) -> Span {
+  is_short = change.abs() <= start.abs() / 2.0 and (start + change).is_finite()
+  Span { start, end: if is_short { Point.of_sum(start, change) } else { end } }
+}
+
+// Returns the mean of the two ends.
+pub fn Span.mean(self) -> Slope {
+  total = @end.above(-@start)
+  if total.is_finite() { Slope.of(total, 2.0) } else { Slope.of(@start / 2.0 + @end.value / 2.0) }
+}
+
+// Returns the mean of 1 / x at the two ends.
+pub fn Span.mean_reciprocal(self) -> Slope {
+  at_start = Slope.of(1.0, @start)
+  if @end.value == @start { return at_start }
+  @mean().times(at_start).times(Slope.of(1.0, @end.value))
+}
+
+// Returns the slope of 1 / x from one end to the other.
+pub fn Span.reciprocal_slope(self) -> Slope {
+  Slope.of(-1.0, @start).times(Slope.of(1.0, @end.value))
+}
