@@ -119,11 +119,10 @@ fn Value.span(self) -> Span? {
 
 // Builds an operation's result from its two sides and the changes of its operands.
 fn settle(take before: Side, take after: Side, take tally: Tally) -> Value {
-  change = if before is :known(start) and after is :known(end) {
-    tally.best_change(start, end)
-  } else {
-    none
-  }
-
-  Value { before, after, split: tally.into_split(change) }
+  :known(start) = before else return Value { before, after, split: tally.into_split(none) }
+  :known(end) = after else return Value { before, after, split: tally.into_split(none) }
+  change = tally.best_change(start, end)
+  split = tally.into_split(change)
+  refined = if split.change is some(known) { end.refined(start.value, known) } else { end }
+  Value { before, after: :known(refined), split }
 }

@@ -46,6 +46,32 @@ pub fn Point.noise(self) -> F64 {
   if @is_exact { 0.0 } else { rounding_unit * @value.abs() }
 }
 
+// A change within this many of a value's errors would show as noise in it.
+const tiny_change = 4096.0
+
+// How many errors an estimate may be off by, since it only counts the last operation.
+const error_margin = 16.0
+
+// Returns `start + change` where that's a better new value than this one, which was worked out from
+// the operands' new values. That's so when the change is tiny, or when this one has lost digits to
+// a cancellation, as `x * x - 1` does near 1.
+//
+// Otherwise this one is kept, so that two formulas which plain floats find equal stay equal.
+pub fn Point.refined(self, start: F64, change: F64) -> Point {
+  if @is_exact { return self }
+  carried = Point.of_sum(start, change)
+  is_tiny = change.abs() <= tiny_change * @error
+  has_lost_digits = error_margin * rounding_unit * (start.abs() + change.abs()) <= @error
+  would_cancel = carried.value.abs() < start.abs() / 2.0
+  agrees = carried.value.is_finite() and carried.value.is_near(@value, error_margin * @error)
+  is_better = (is_tiny or has_lost_digits) and agrees and not would_cancel
+  if is_better {
+    Point { ..self, value: carried.value, residue: carried.residue }
+  } else {
+    self
+  }
+}
+
 pub fn Side.of(value: F64, take if_not_finite: Fault) -> Side {
   if value.is_finite() { :known(Point { value }) } else { :undefined(if_not_finite) }
 }
