@@ -1,0 +1,38 @@
+// Each operation against precise arithmetic, for changes of every size.
+import changing { Report, input }
+import math
+import ./precise { Precise, is_accurate }
+
+// A change, as a fraction of the starting value.
+const fractions = [1e-60, -1e-20, 3e-16, -1e-12, 1e-8, -1e-3, 0.3, -0.6, -0.999999, 7.7, 1e15]
+
+// Where causes offset each other, the total is only as fine as their contributions.
+fn has_accurate_change(report: Report, truth: Precise) -> Bool {
+  gross = math.sum_of(report.contributions.values(), amount => amount.abs())
+  report.change.is_near(truth.float(), 4.0 * F64.epsilon() * gross)
+}
+
+test "products and quotients are accurate" {
+  a = 0.7
+  b = each(-3.3e-9, 1.9e12)
+  da = a * each(fractions)
+  db = b * each(fractions) * 0.37
+  (a0, b0) = (Precise(a), Precise(b))
+  (a1, b1) = (a0.plus(Precise(da)), b0.plus(Precise(db)))
+  half = Precise(0.5)
+
+  product = input("a", a, da).times(input("b", b, db)).report()
+  expect product.before == a * b and is_accurate(product.after, a1.times(b1))
+  expect has_accurate_change(product, a1.times(b1).minus(a0.times(b0)))
+  expect is_accurate(product.contributions["a"], Precise(da).times(b0.plus(b1)).times(half))
+  expect is_accurate(product.contributions["b"], Precise(db).times(a0.plus(a1)).times(half))
+
+  // A cause's part is the mean of its effects before and after the other cause has acted.
+  quotient = input("a", a, da).over(input("b", b, db)).report()
+  from_a = a1.over(b0).minus(a0.over(b0)).plus(a1.over(b1)).minus(a0.over(b1)).times(half)
+  from_b = a0.over(b1).minus(a0.over(b0)).plus(a1.over(b1)).minus(a1.over(b0)).times(half)
+  expect quotient.before == a / b and is_accurate(quotient.after, a1.over(b1))
+  expect has_accurate_change(quotient, a1.over(b1).minus(a0.over(b0)))
+  expect is_accurate(quotient.contributions["a"], from_a)
+  expect is_accurate(quotient.contributions["b"], from_b)
+}
