@@ -3,6 +3,7 @@
 
 pub module
 
+import ./core/curve { Curve }
 import ./core/report as reports
 import ./core/side { Point, Side }
 import ./core/slope { Slope }
@@ -109,6 +110,18 @@ pub fn Value.over(self, divisor: Value) -> Value {
     .adding(@split, divisor.span().map(bottom => bottom.mean_reciprocal()))
     .adding(divisor.split, divisor_slope)
   settle(@before.over(divisor.before), @after.over(divisor.after), tally)
+}
+
+pub fn Value.exp(self) -> Value { @through(:exp) }
+
+pub fn Value.ln(self) -> Value { @through(:ln) }
+
+pub fn Value.log10(self) -> Value { @through(:log10) }
+
+// Scales every contribution by the same slope, so that the causes keep their proportions.
+fn Value.through(self, curve: Curve) -> Value {
+  tally = Tally.new().adding(@split, @span().map(span => curve.slope(span)))
+  settle(curve.on(@before), curve.on(@after), tally)
 }
 
 fn Value.span(self) -> Span? {

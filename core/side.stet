@@ -1,7 +1,12 @@
 // One side of a before-and-after comparison: a number, or the reason that there isn't one.
 
 // Why a formula has no value.
-pub type Fault = input_not_finite(Text) | constant_not_finite | division_by_zero | overflow
+pub type Fault =
+  | input_not_finite(Text)
+  | constant_not_finite
+  | division_by_zero
+  | logarithm_not_positive
+  | overflow
 
 Fault is Shown {
   fn text(self) -> Text {
@@ -9,6 +14,7 @@ Fault is Shown {
       :input_not_finite(cause) => "an input for \"{cause}\" isn't finite"
       :constant_not_finite => "a constant isn't finite"
       :division_by_zero => "a number is divided by zero"
+      :logarithm_not_positive => "a logarithm is taken of zero or a negative number"
       :overflow => "a result is too large for a float"
     }
   }

@@ -11,6 +11,9 @@ pub fn Span.new(start: F64, end: Point, change: F64) -> Span {
   Span { start, end: if is_short { Point.of_sum(start, change) } else { end } }
 }
 
+// This is negative if the operand fell.
+pub fn Span.length(self) -> F64 { @end.above(@start) }
+
 // Returns the mean of the two ends.
 pub fn Span.mean(self) -> Slope {
   total = @end.above(-@start)

@@ -1,5 +1,5 @@
 // Each operation against precise arithmetic, for changes of every size.
-import changing { Report, input }
+import changing { Report, Value, input }
 import math
 import ./precise { Precise, is_accurate }
 
@@ -35,4 +35,28 @@ test "products and quotients are accurate" {
   expect has_accurate_change(quotient, a1.over(b1).minus(a0.over(b0)))
   expect is_accurate(quotient.contributions["a"], from_a)
   expect is_accurate(quotient.contributions["b"], from_b)
+}
+
+// Checks a function of one input against its precise version.
+fn check(start: F64, change: F64, f: fn(Value) -> Value, precise: fn(Precise) -> Precise) {
+  report = f(input("x", start, change)).report()
+  before = precise(Precise(start))
+  after = precise(Precise(start).plus(Precise(change)))
+  expect is_accurate(report.before, before)
+  expect is_accurate(report.after, after)
+  expect is_accurate(report.change, after.minus(before))
+  expect report.contributions["x"] == report.change
+}
+
+const changes = [1e-60, -1e-20, 3e-16, -1e-12, 1e-8, -1e-3, 0.3, -0.6, 7.7, -41.3, 99.9]
+
+test "exponentials are accurate" {
+  check(each(0.0, 1e-9, -0.7, 2.5, -130.1, 600.3), each(changes), x => x.exp(), x => x.exp())
+}
+
+test "logarithms are accurate" {
+  start = each(1.0, 1.0000001, 0.3, 7e-30, 5e200)
+  change = start * each(fractions)
+  check(start, change, x => x.ln(), x => x.ln())
+  check(start, change, x => x.log10(), x => x.ln().over(Precise(10.0).ln()))
 }

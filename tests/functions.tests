@@ -1,0 +1,42 @@
+// The functions of one number, at the edges of what they accept.
+import changing { between, fixed, input }
+
+test "a function keeps its causes in proportion" {
+  report = input("a", 1.0, 0.25).plus(input("b", 1.0, 0.75)).ln().report()
+  expect report.change.is_near(1.5.ln(), 1e-16)
+  expect report.contributions["b"].is_near(3.0 * report.contributions["a"], 2e-16)
+}
+
+test "causes that offset each other exactly are still shown" {
+  report = input("up", 1.0, 0.5).plus(input("down", 3.0, -0.5)).ln().report()
+  expect report.change == 0.0
+  expect report.contributions["up"] == 0.125 and report.contributions["down"] == -0.125
+}
+
+test "an exponential may underflow at one end" {
+  rise = between("x", -1e20, 1.0).exp().report()
+  expect rise.before == 0.0 and rise.change.is_near(1.0.exp(), 1e-15)
+  fall = between("x", 700.0, -800.0).exp().report()
+  expect fall.after == 0.0 and (fall.change / fall.before).is_near(-1.0, 1e-15)
+}
+
+test "an exponential that overflows says where" {
+  expect between("x", 1.0, 710.0).exp().report() fails :after(:overflow)
+}
+
+test "exp(x) - 1 is accurate near zero" {
+  x = each(1e-6, -1e-10, 1e-17, 1e-300)
+  after = input("x", 0.0, x).exp().minus(fixed(1.0)).report().after
+  expect after.is_near(x.expm1(), 1e-15 * x.abs())
+}
+
+test "a logarithm can cross the whole range of floats" {
+  expect between("x", 1e-300, 1e300).log10().report().change.is_near(600.0, 1e-12)
+  expect between("x", 1e300, 1e-300).log10().report().change.is_near(-600.0, 1e-12)
+  expect between("x", 5e-324, 1e-323).ln().report().change.is_near(2.0.ln(), 1e-15)
+}
+
+test "a logarithm needs a positive number on each side" {
+  expect between("x", 0.0, 1.0).ln().report() fails :before(:logarithm_not_positive)
+  expect between("x", 1.0, -1.0).log10().report() fails :after(:logarithm_not_positive)
+}
