@@ -112,6 +112,14 @@ pub fn Value.over(self, divisor: Value) -> Value {
   settle(@before.over(divisor.before), @after.over(divisor.after), tally)
 }
 
+pub fn Value.sqrt(self) -> Value { @through(:sqrt) }
+
+pub fn Value.cbrt(self) -> Value { @through(:cbrt) }
+
+// A negative number needs a whole exponent. For an exponent that changes too, write
+// `base.ln().times(exponent).exp()`.
+pub fn Value.pow(self, exponent: F64) -> Value { @through(:power(exponent)) }
+
 pub fn Value.exp(self) -> Value { @through(:exp) }
 
 pub fn Value.ln(self) -> Value { @through(:ln) }

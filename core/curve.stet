@@ -1,10 +1,10 @@
 // The functions of one number. Each has a slope across a span, which comes from an identity that
 // doesn't subtract nearly equal results.
-import ./side { Fault, Point, Side }
+import ./side { Fault, Point, Side, is_exact_product }
 import ./slope { Slope }
 import ./span { Span }
 
-pub type Curve = exp | ln | log10
+pub type Curve = sqrt | cbrt | power(F64) | exp | ln | log10
 
 const ln_10 = 2.302585092994046
 
@@ -12,10 +12,14 @@ const ln_10 = 2.302585092994046
 pub fn Curve.on(self, operand: Side) -> Side {
   :known(x) = operand else return operand
   if @domain_fault(x.value) is some(fault) { return :undefined(fault) }
+  inherited = @effect(Span { start: x.value, end: Point { value: x.value } }, x.noise())
+  if self is :power(exponent) and is_steep(x, exponent) {
+    return Side.of_operation(power_at(x, exponent), 0.0, false, inherited.abs())
+  }
+
   plain = @at(x.value)
   shift = @effect(Span { start: x.value, end: x }, x.residue)
-  inherited = @effect(Span { start: x.value, end: Point { value: x.value } }, x.noise())
-  Side.of_operation(plain, shift, false, inherited.abs())
+  Side.of_operation(plain, shift, x.is_exact and @is_exact(x.value, plain), inherited.abs())
 }
 
 fn Curve.effect(self, span: Span, amount: F64) -> F64 {
@@ -24,27 +28,106 @@ fn Curve.effect(self, span: Span, amount: F64) -> F64 {
 
 fn Curve.domain_fault(self, x: F64) -> Fault? {
   match self {
-    :exp => none
+    :cbrt | :exp => none
+    :sqrt => if x >= 0.0 { none } else { :root_of_negative }
+    :power(exponent) if not exponent.is_finite() => :constant_not_finite
+    :power(exponent) if x == 0.0 and exponent < 0.0 => :division_by_zero
+    :power(exponent) if x < 0.0 and exponent != exponent.floor() => :root_of_negative
+    :power(_) => none
     :ln | :log10 => if x > 0.0 { none } else { :logarithm_not_positive }
   }
 }
 
 pub fn Curve.at(self, x: F64) -> F64 {
   match self {
+    :sqrt => x.sqrt()
+    :cbrt => x.cbrt()
+    :power(exponent) => x.pow(exponent)
     :exp => x.exp()
     :ln => x.ln()
     :log10 => x.log10()
   }
 }
 
+// Returns true only if the function's value at x is y with no rounding.
+fn Curve.is_exact(self, x: F64, y: F64) -> Bool {
+  match self {
+    :sqrt => is_exact_power(y, 2, x)
+    :cbrt => is_exact_power(y, 3, x)
+    :power(exponent) =>
+      exponent.to_int(0, 64) is some(n) and F64(n) == exponent and is_exact_power(x, n, y)
+    :exp | :ln | :log10 => false
+  }
+}
+
+fn is_exact_power(base: F64, exponent: Int, power: F64) -> Bool {
+  var product = 1.0
+  for _ in 0..exponent {
+    if not is_exact_product(product, base, product * base) { return false }
+    product *= base
+  }
+
+  product == power
+}
+
 // Returns the function's change across the span, divided by the span's length. For a span of no
 // length, that's the derivative.
 pub fn Curve.slope(self, span: Span) -> Slope {
   match self {
+    :sqrt => root_slope(span.start.sqrt() + span.end.value.sqrt())
+    :cbrt => {
+      (a, b) = (span.start.cbrt(), span.end.value.cbrt())
+      root_slope(a * a + a * b + b * b)
+    }
+    :power(exponent) => power_slope(span, exponent)
     :exp => exp_slope(span)
     :ln => ln_slope(span)
     :log10 => ln_slope(span).times(Slope.of(1.0, ln_10))
   }
+}
+
+// The difference of two roots, times their conjugate, is the difference of the numbers. A root that
+// stays at zero has no finite slope, but nor has it changed, so no cause gets anything.
+fn root_slope(conjugate: F64) -> Slope {
+  if conjugate == 0.0 { Slope.of(0.0) } else { Slope.of(1.0, conjugate) }
+}
+
+fn power_slope(span: Span, exponent: F64) -> Slope {
+  if exponent == 0.0 or exponent == 1.0 { return Slope.of(exponent) }
+  signs = span.start.sign() * span.end.value.sign()
+  if signs > 0.0 { return one_sided_power_slope(span, exponent) }
+  if span.length() == 0.0 { return Slope.of(0.0) }
+
+  // An even power can cancel across zero, so measure from the start's mirror image.
+  if signs < 0.0 and exponent.floor_mod(2.0) == 0.0 {
+    mirrored = Span { ..span, start: -span.start }
+    return one_sided_power_slope(mirrored, exponent)
+      .times(Slope.of(mirrored.length(), span.length()))
+  }
+
+  subtracted_power_slope(span, exponent)
+}
+
+// b^p - a^p = a^p * expm1(p * ln(b / a)), where a and b have the same sign.
+fn one_sided_power_slope(span: Span, exponent: F64) -> Slope {
+  log_slope = ln_slope(span).times(Slope.of(exponent))
+  growth = log_slope.apply(span.length())
+  if growth.abs() > 1.0 { return subtracted_power_slope(span, exponent) }
+  Slope.of(span.start.pow(exponent)).times(expm1_slope(growth)).times(log_slope)
+}
+
+// This is for ends whose powers are too far apart to cancel.
+fn subtracted_power_slope(span: Span, exponent: F64) -> Slope {
+  Slope.of(power_at(span.end, exponent) - span.start.pow(exponent), span.length())
+}
+
+// Whether the residue has a large effect on the power, as it does in (1 + 1e-20)^1e21.
+fn is_steep(x: Point, exponent: F64) -> Bool { (exponent * x.relative_residue()).abs() > 0.5 }
+
+fn power_at(x: Point, exponent: F64) -> F64 {
+  growth = exponent * x.relative_residue().log1p()
+  if not is_steep(x, exponent) { return x.value.pow(exponent) * growth.exp() }
+  x.value.sign().pow(exponent) * (exponent * x.value.abs().ln() + growth).exp()
 }
 
 // e^high - e^low = e^high * -expm1(low - high). Starting from the high end can't overflow, and
@@ -60,7 +143,8 @@ fn expm1_slope(x: F64) -> Slope {
   if x == 0.0 { Slope.of(1.0) } else { Slope.of(x.expm1(), x) }
 }
 
-// ln(b) - ln(a) = log1p((b - a) / a), or ln(b / a) where b is far below a.
+// ln(b) - ln(a) = log1p((b - a) / a), or ln(b / a) where they're far apart. Both ends may be
+// negative, which gives the slope of ln(-x).
 fn ln_slope(span: Span) -> Slope {
   length = span.length()
   growth = length / span.start
@@ -68,5 +152,6 @@ fn ln_slope(span: Span) -> Slope {
   if growth.abs() <= 0.5 { return Slope.of(growth.log1p() / growth, span.start) }
   ratio = span.end.value / span.start
   is_in_range = ratio.is_finite() and ratio >= F64.smallest_normal()
-  Slope.of(if is_in_range { ratio.ln() } else { span.end.value.ln() - span.start.ln() }, length)
+  rise = if is_in_range { ratio.ln() } else { span.end.value.abs().ln() - span.start.abs().ln() }
+  Slope.of(rise, length)
 }

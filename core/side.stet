@@ -6,6 +6,7 @@ pub type Fault =
   | constant_not_finite
   | division_by_zero
   | logarithm_not_positive
+  | root_of_negative
   | overflow
 
 Fault is Shown {
@@ -15,6 +16,7 @@ Fault is Shown {
       :constant_not_finite => "a constant isn't finite"
       :division_by_zero => "a number is divided by zero"
       :logarithm_not_positive => "a logarithm is taken of zero or a negative number"
+      :root_of_negative => "a square root or a fractional power is taken of a negative number"
       :overflow => "a result is too large for a float"
     }
   }
@@ -46,6 +48,10 @@ pub fn Point.of_sum(a: F64, b: F64) -> Point {
 
 // Returns how far this point is above `start`.
 pub fn Point.above(self, start: F64) -> F64 { (@value - start) + @residue }
+
+pub fn Point.relative_residue(self) -> F64 {
+  if @residue == 0.0 { 0.0 } else { @residue / @value }
+}
 
 // Returns the error that this point brings to an operation.
 pub fn Point.noise(self) -> F64 {

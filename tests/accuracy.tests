@@ -60,3 +60,35 @@ test "logarithms are accurate" {
   check(start, change, x => x.ln(), x => x.ln())
   check(start, change, x => x.log10(), x => x.ln().over(Precise(10.0).ln()))
 }
+
+fn precise_power(x: Precise, exponent: Precise) -> Precise { x.ln().times(exponent).exp() }
+
+test "roots are accurate" {
+  start = each(1.0, 0.3, 7e-30, 5e100)
+  change = start * each(fractions)
+  check(start, change, x => x.sqrt(), x => x.sqrt())
+  check(start, change, x => x.cbrt(), x => precise_power(x, Precise(1.0).over(Precise(3.0))))
+}
+
+test "powers are accurate" {
+  start = each(1.0, 0.3, 12345.6)
+  exponent = each(2.0, -1.0, 0.2, -2.5, 1e-9, 7.0)
+  check(
+    start,
+    start * each(fractions),
+    x => x.pow(exponent),
+    x => precise_power(x, Precise(exponent)),
+  )
+}
+
+test "powers of negative numbers are accurate, even across zero" {
+  change = each(1e-30, -1e-9, 0.2, 0.69, 1.4000000001, 1.39999999, 50.0)
+  check(-0.7, change, x => x.pow(2.0), x => x.times(x))
+  check(-0.7, change, x => x.pow(3.0), x => x.times(x).times(x))
+  check(-0.7, change, x => x.pow(-2.0), x => Precise(1.0).over(x.times(x)))
+}
+
+test "a huge power of a tiny change is accurate" {
+  exponent = each(1e10, 1e20, -1e20, 2e20, -2e20)
+  check(1.0, 1e-20, x => x.pow(exponent), x => precise_power(x, Precise(exponent)))
+}

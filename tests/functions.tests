@@ -40,3 +40,36 @@ test "a logarithm needs a positive number on each side" {
   expect between("x", 0.0, 1.0).ln().report() fails :before(:logarithm_not_positive)
   expect between("x", 1.0, -1.0).log10().report() fails :after(:logarithm_not_positive)
 }
+
+test "exact roots and powers give round numbers" {
+  expect "{between("x", 9.0, 49.0).sqrt().report()}" == "3 -> 7 (+4)\n  x: +4"
+  expect "{between("x", -8.0, 27.0).cbrt().report()}" == "-2 -> 3 (+5)\n  x: +5"
+  expect "{between("x", 10.0, 11.0).pow(3.0).report()}" == "1000 -> 1331 (+331)\n  x: +331"
+}
+
+test "a root or a power may start or end at zero" {
+  expect input("x", 0.0, 1e-40).sqrt().report().change.is_near(1e-20, 1e-35)
+  expect between("x", 2.0, 0.0).pow(0.5).report().change.is_near(-(2.0.sqrt()), 1e-15)
+  expect between("x", 0.0, 5.0).pow(0.0).report().change == 0.0
+}
+
+test "a root that stays at zero credits nobody" {
+  still = input("up", 1.0, 1.0).minus(input("down", 1.0, 1.0))
+  root = each(still.sqrt(), still.cbrt(), still.pow(0.1))
+  expect "{root.report()}" == "0 -> 0 (0)\n  up: 0\n  down: 0"
+  expect "{still.pow(1.0).report()}" == "{still.report()}"
+}
+
+test "the new value of a steep power may be far below the old" {
+  after = input("x", 1.0, -1e-20).pow(5e21).report().after
+  expect (after / (-50.0).exp()).is_near(1.0, 1e-13)
+}
+
+test "a root or a power with no value says why" {
+  expect between("x", 1.0, -1.0).sqrt().report() fails :after(:root_of_negative)
+  expect input("x", 1.0, -1e-30).minus(fixed(1.0)).sqrt().report() fails :after(:root_of_negative)
+  expect between("x", -1.0, 1.0).pow(1.5).report() fails :before(:root_of_negative)
+  expect between("x", 1.0, 0.0).pow(-1.0).report() fails :after(:division_by_zero)
+  expect between("x", 1.0, 10.0).pow(400.0).report() fails :after(:overflow)
+  expect fixed(1.0).pow(F64.nan()).report() fails :before(:constant_not_finite)
+}
