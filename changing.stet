@@ -126,6 +126,11 @@ pub fn Value.ln(self) -> Value { @through(:ln) }
 
 pub fn Value.log10(self) -> Value { @through(:log10) }
 
+// The angle is in radians.
+pub fn Value.sin(self) -> Value { @through(:sin) }
+
+pub fn Value.cos(self) -> Value { @through(:cos) }
+
 // Scales every contribution by the same slope, so that the causes keep their proportions.
 fn Value.through(self, curve: Curve) -> Value {
   tally = Tally.new().adding(@split, @span().map(span => curve.slope(span)))

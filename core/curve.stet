@@ -4,7 +4,7 @@ import ./side { Fault, Point, Side, is_exact_product }
 import ./slope { Slope }
 import ./span { Span }
 
-pub type Curve = sqrt | cbrt | power(F64) | exp | ln | log10
+pub type Curve = sqrt | cbrt | power(F64) | exp | ln | log10 | sin | cos
 
 const ln_10 = 2.302585092994046
 
@@ -28,7 +28,7 @@ fn Curve.effect(self, span: Span, amount: F64) -> F64 {
 
 fn Curve.domain_fault(self, x: F64) -> Fault? {
   match self {
-    :cbrt | :exp => none
+    :cbrt | :exp | :sin | :cos => none
     :sqrt => if x >= 0.0 { none } else { :root_of_negative }
     :power(exponent) if not exponent.is_finite() => :constant_not_finite
     :power(exponent) if x == 0.0 and exponent < 0.0 => :division_by_zero
@@ -46,6 +46,8 @@ pub fn Curve.at(self, x: F64) -> F64 {
     :exp => x.exp()
     :ln => x.ln()
     :log10 => x.log10()
+    :sin => x.sin_full_range()
+    :cos => x.cos_full_range()
   }
 }
 
@@ -56,7 +58,7 @@ fn Curve.is_exact(self, x: F64, y: F64) -> Bool {
     :cbrt => is_exact_power(y, 3, x)
     :power(exponent) =>
       exponent.to_int(0, 64) is some(n) and F64(n) == exponent and is_exact_power(x, n, y)
-    :exp | :ln | :log10 => false
+    :exp | :ln | :log10 | :sin | :cos => false
   }
 }
 
@@ -83,6 +85,8 @@ pub fn Curve.slope(self, span: Span) -> Slope {
     :exp => exp_slope(span)
     :ln => ln_slope(span)
     :log10 => ln_slope(span).times(Slope.of(1.0, ln_10))
+    :sin => Slope.of(cos_at(span.middle())).times(sinc(span.half_length()))
+    :cos => Slope.of(-sin_at(span.middle())).times(sinc(span.half_length()))
   }
 }
 
@@ -154,4 +158,21 @@ fn ln_slope(span: Span) -> Slope {
   is_in_range = ratio.is_finite() and ratio >= F64.smallest_normal()
   rise = if is_in_range { ratio.ln() } else { span.end.value.abs().ln() - span.start.abs().ln() }
   Slope.of(rise, length)
+}
+
+// sin(m + h) - sin(m - h) = 2 * cos(m) * sin(h), and likewise for the cosine. This returns the
+// factor sin(h) / h, which tends to 1 at zero.
+fn sinc(h: Point) -> Slope {
+  if h.value == 0.0 { Slope.of(1.0) } else { Slope.of(sin_at(h), h.value) }
+}
+
+// A large angle's residue can be many turns, so it's added by the full formula.
+fn sin_at(angle: Point) -> F64 {
+  angle.value.sin_full_range() * angle.residue.cos_full_range()
+    + angle.value.cos_full_range() * angle.residue.sin_full_range()
+}
+
+fn cos_at(angle: Point) -> F64 {
+  angle.value.cos_full_range() * angle.residue.cos_full_range()
+    - angle.value.sin_full_range() * angle.residue.sin_full_range()
 }

@@ -14,6 +14,16 @@ pub fn Span.new(start: F64, end: Point, change: F64) -> Span {
 // This is negative if the operand fell.
 pub fn Span.length(self) -> F64 { @end.above(@start) }
 
+// These two keep what a float would round away, which matters to the sine of a large angle.
+pub fn Span.middle(self) -> Point { halfway(@start, @end) }
+
+pub fn Span.half_length(self) -> Point { halfway(-@start, @end) }
+
+fn halfway(a: F64, b: Point) -> Point {
+  rough = Point.of_sum(a / 2.0, b.value / 2.0)
+  Point.of_sum(rough.value, rough.residue + b.residue / 2.0)
+}
+
 // Returns the mean of the two ends.
 pub fn Span.mean(self) -> Slope {
   total = @end.above(-@start)

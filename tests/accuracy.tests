@@ -92,3 +92,26 @@ test "a huge power of a tiny change is accurate" {
   exponent = each(1e10, 1e20, -1e20, 2e20, -2e20)
   check(1.0, 1e-20, x => x.pow(exponent), x => precise_power(x, Precise(exponent)))
 }
+
+test "sines and cosines are accurate, at peaks and over whole turns" {
+  start = each(0.0, 0.4, math.pi / 2.0, -math.pi, 1e6)
+  change = each(changes[..] + [math.tau, -0.8, 1e18])
+  check(start, change, x => x.sin(), x => x.sin_and_cos().0)
+  check(start, change, x => x.cos(), x => x.sin_and_cos().1)
+}
+
+// Floats are thousands of turns apart here. A long step may happen to end near the height that it
+// began at, as 7.7 does, so the error is measured against the most that such a step can change.
+test "sines and cosines of a huge angle are accurate" {
+  change = each(changes[..] + [math.tau, -0.8, 1e18])
+  angle = input("x", 1e20, change)
+  (sin0, cos0) = Precise(1e20).sin_and_cos()
+  (sin1, cos1) = Precise(1e20).plus(Precise(change)).sin_and_cos()
+  for (value, before, after) in [(angle.sin(), sin0, sin1), (angle.cos(), cos0, cos1)] {
+    report = value.report()
+    tolerance = 2.0 * F64.epsilon() * min(change.abs(), 2.0)
+    expect is_accurate(report.before, before)
+    expect report.after.is_near(after.float(), 2.0 * F64.epsilon())
+    expect report.change.is_near(after.minus(before).float(), tolerance)
+  }
+}

@@ -73,3 +73,16 @@ test "a root or a power with no value says why" {
   expect between("x", 1.0, 10.0).pow(400.0).report() fails :after(:overflow)
   expect fixed(1.0).pow(F64.nan()).report() fails :before(:constant_not_finite)
 }
+
+test "1 - cos(x) is accurate near zero" {
+  x = each(1e-3, -1e-8, 1e-100)
+  expected = 2.0 * (x / 2.0).sin().powi(2)
+  report = fixed(1.0).minus(input("x", 0.0, x).cos()).report()
+  expect report.after.is_near(expected, 1e-15 * expected)
+  expect report.change.is_near(expected, 1e-15 * expected)
+}
+
+test "a sine can come down from a huge angle" {
+  change = between("x", 1e20, 1.0).sin().report().change
+  expect change.is_near(1.0.sin() - 1e20.sin_full_range(), 1e-15)
+}
