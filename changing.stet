@@ -3,6 +3,8 @@
 
 pub module
 
+part branches
+
 import ./core/curve { Curve }
 import ./core/report as reports
 import ./core/side { Point, Side }
@@ -11,6 +13,7 @@ import ./core/span { Span }
 import ./core/split { Split, Tally }
 
 pub type Report = reports.Report
+pub type Switch = reports.Switch
 pub type Problem = reports.Problem
 pub type Fault = side.Fault
 
@@ -18,7 +21,7 @@ pub type Fault = side.Fault
 //
 // No operation on a Value fails. One with no answer is remembered for just the side that it's on,
 // since a later branch may not need that side. `report` fails if it's still needed at the end.
-pub type Value { before: Side, after: Side, split: Split }
+pub type Value { before: Side, after: Side, split: Split, switches: Set<Switch> = Set() }
 
 // Returns an input that starts at `start` and moves by `change`, which may be far too small to show
 // in `start + change`. Inputs that name the same cause are reported together.
@@ -65,17 +68,27 @@ pub fn Value.report(self) -> Report fails Problem {
   }
 
   change = @split.change else fail Problem.change_too_large
-  Report { before, after, change, contributions: @split.contributions }
+  Report { before, after, change, contributions: @split.contributions, switches: @switches.keys() }
 }
 
 pub fn Value.plus(self, other: Value) -> Value {
   tally = Tally.new().adding(@split, Slope.of(1.0)).adding(other.split, Slope.of(1.0))
-  settle(@before.plus(other.before), @after.plus(other.after), tally)
+  settle(
+    @before.plus(other.before),
+    @after.plus(other.after),
+    tally,
+    @switches.union(other.switches),
+  )
 }
 
 pub fn Value.minus(self, other: Value) -> Value {
   tally = Tally.new().adding(@split, Slope.of(1.0)).adding(other.split, Slope.of(-1.0))
-  settle(@before.plus(other.before.negated()), @after.plus(other.after.negated()), tally)
+  settle(
+    @before.plus(other.before.negated()),
+    @after.plus(other.after.negated()),
+    tally,
+    @switches.union(other.switches),
+  )
 }
 
 pub fn Value.negated(self) -> Value { fixed(0.0).minus(self) }
@@ -95,7 +108,12 @@ pub fn Value.times(self, other: Value) -> Value {
   tally = Tally.new()
     .adding(@split, other.span().map(factor => factor.mean()))
     .adding(other.split, @span().map(factor => factor.mean()))
-  settle(@before.times(other.before), @after.times(other.after), tally)
+  settle(
+    @before.times(other.before),
+    @after.times(other.after),
+    tally,
+    @switches.union(other.switches),
+  )
 }
 
 // Divides the change as a product with the reciprocal of `divisor` would.
@@ -109,7 +127,12 @@ pub fn Value.over(self, divisor: Value) -> Value {
   tally = Tally.new()
     .adding(@split, divisor.span().map(bottom => bottom.mean_reciprocal()))
     .adding(divisor.split, divisor_slope)
-  settle(@before.over(divisor.before), @after.over(divisor.after), tally)
+  settle(
+    @before.over(divisor.before),
+    @after.over(divisor.after),
+    tally,
+    @switches.union(divisor.switches),
+  )
 }
 
 pub fn Value.sqrt(self) -> Value { @through(:sqrt) }
@@ -134,7 +157,7 @@ pub fn Value.cos(self) -> Value { @through(:cos) }
 // Scales every contribution by the same slope, so that the causes keep their proportions.
 fn Value.through(self, curve: Curve) -> Value {
   tally = Tally.new().adding(@split, @span().map(span => curve.slope(span)))
-  settle(curve.on(@before), curve.on(@after), tally)
+  settle(curve.on(@before), curve.on(@after), tally, @switches)
 }
 
 fn Value.span(self) -> Span? {
@@ -144,11 +167,18 @@ fn Value.span(self) -> Span? {
 }
 
 // Builds an operation's result from its two sides and the changes of its operands.
-fn settle(take before: Side, take after: Side, take tally: Tally) -> Value {
-  :known(start) = before else return Value { before, after, split: tally.into_split(none) }
-  :known(end) = after else return Value { before, after, split: tally.into_split(none) }
-  change = tally.best_change(start, end)
-  split = tally.into_split(change)
-  refined = if split.change is some(known) { end.refined(start.value, known) } else { end }
-  Value { before, after: :known(refined), split }
+fn settle(
+  take before: Side,
+  take after: Side,
+  take tally: Tally,
+  take switches: Set<Switch>,
+) -> Value {
+  if before is :known(start) and after is :known(end) {
+    change = tally.best_change(start, end)
+    split = tally.into_split(change)
+    refined = if split.change is some(known) { end.refined(start.value, known) } else { end }
+    return Value { before, after: :known(refined), split, switches }
+  }
+
+  Value { before, after, split: tally.into_split(none), switches }
 }

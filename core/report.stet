@@ -8,12 +8,20 @@ pub data Report {
   change: F64,
   // Has every cause in the formula, in the order that they first appear in it.
   contributions: Map<Text, F64>,
+  // The comparisons that came out differently before and after.
+  switches: List<Switch>,
 }
+
+// A named comparison, and whether it held on each side.
+pub data Switch { name: Text, before: Bool, after: Bool }
 
 Report is Shown {
   fn text(self) -> Text {
     var text = "{@before} -> {@after} ({signed(@change)})"
     for cause, amount in @contributions { text.add("\n  {cause}: {signed(amount)}") }
+    for switch in @switches {
+      text.add("\n  switched \"{switch.name}\": {switch.before} -> {switch.after}")
+    }
 
     text
   }

@@ -103,6 +103,10 @@ pub fn Side.of_operation(plain: F64, shift: F64, is_exact: Bool, inherited: F64)
   Side.of_result(Point { ..point, is_exact, error })
 }
 
+pub fn Side.value(self) -> F64? {
+  if self is :known(point) { point.value } else { none }
+}
+
 pub fn Side.negated(self) -> Side {
   :known(point) = self else return self
   :known(Point { ..point, value: -point.value, residue: -point.residue })

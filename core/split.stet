@@ -5,13 +5,31 @@ import ./slope { Slope }
 
 // The change is none if a side is undefined or something overflowed. The causes are then still
 // listed, with contributions of zero.
-pub data Split { change: F64?, contributions: Map<Text, F64> }
+pub data Split {
+  change: F64?,
+  contributions: Map<Text, F64>,
+  // The cause that most of the rounding came from. It's always one that moved.
+  largest: Text? = none,
+}
 
 pub fn Split.of_input(cause: Str, change: F64?) -> Split {
   var contributions = Map<Text, F64>()
-  contributions[cause] = change else 0.0
-  Split { change, contributions }
+  amount = change else 0.0
+  contributions[cause] = amount
+  Split { change, contributions, largest: if amount == 0.0 { none } else { cause } }
 }
+
+// Returns this split with the causes of `first` listed ahead of its own. Any that are new to it
+// contribute zero.
+pub fn Split.listing(self, first: Split) -> Split {
+  var contributions = zeroed(first.contributions)
+  for cause, amount in @contributions { contributions[cause] = amount }
+
+  Split { change: @change, contributions, largest: @largest }
+}
+
+// Returns the split of a value that has no known change.
+pub fn Split.unknown() -> Split { Split { change: none, contributions: Map() } }
 
 // Collects the changes of an operation's operands, each times its slope.
 pub type Tally {
@@ -19,7 +37,7 @@ pub type Tally {
   // The sum of the operands' whole changes, and the sum of their sizes.
   total: F64 = 0.0,
   gross: F64 = 0.0,
-  // The cause of the largest single term, which is where most of the rounding comes from.
+  // The cause of the largest single term, or an operand's if every term is zero.
   largest: Text? = none,
   largest_size: F64 = 0.0,
   // Whether every operand's change was known.
@@ -31,6 +49,7 @@ pub fn Tally.new() -> Tally { Tally { contributions: Map() } }
 // The slope is none if it depends on a change that isn't known.
 pub fn Tally.adding(take self, operand: Split, slope: Slope?) -> Tally {
   if operand.change is some(change) and slope is some(known) {
+    if @largest is none { @largest = operand.largest }
     term = known.apply(change)
     @total += term
     @gross += term.abs()
@@ -42,6 +61,8 @@ pub fn Tally.adding(take self, operand: Split, slope: Slope?) -> Tally {
 
   self
 }
+
+pub fn Tally.total_so_far(self) -> F64 { @total }
 
 fn Tally.credit(edit self, cause: Str, term: F64) {
   @contributions.get_or_insert(cause, 0.0) += term
@@ -84,7 +105,7 @@ fn subtracted(start: Point, end: Point) -> Estimate {
 // the largest term, so that it can't swamp a small cause or reach one that didn't move.
 pub fn Tally.into_split(take self, change: F64?) -> Split {
   var contributions = take @contributions
-  total = change else return unknown(contributions)
+  total = change else return Split { change: none, contributions: zeroed(contributions) }
   cause = @largest else return Split { change: 0.0, contributions }
   if sum_of(contributions) != total {
     contributions[cause] = -total
@@ -92,13 +113,17 @@ pub fn Tally.into_split(take self, change: F64?) -> Split {
   }
 
   is_finite = total.is_finite() and contributions.all((_, amount) => amount.is_finite())
-  if is_finite { Split { change: total, contributions } } else { unknown(contributions) }
+  if not is_finite {
+    return Split { change: none, contributions: zeroed(contributions) }
+  }
+
+  Split { change: total, contributions, largest: cause }
 }
 
-fn unknown(take contributions: Map<Text, F64>) -> Split {
+fn zeroed(take contributions: Map<Text, F64>) -> Map<Text, F64> {
   for _, edit amount in contributions { amount = 0.0 }
 
-  Split { change: none, contributions }
+  contributions
 }
 
 fn sum_of(contributions: Map<Text, F64>) -> F64 { math.exact_sum(contributions.values()) }

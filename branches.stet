@@ -1,0 +1,124 @@
+// Comparisons, and choices that may go one way before the change and the other way after it.
+part of changing
+
+// A comparison of two values, before and after the change. Its name is how a report refers to it if
+// it switches.
+pub type Condition { name: Text, before: Outcome, after: Outcome, gap: Value }
+
+type Outcome = holds(Bool) | undefined(Fault)
+type Relation = below | at_most | equal | at_least | above
+
+pub fn Value.is_below(self, other: Value, name: Str) -> Condition { @compare(:below, other, name) }
+
+pub fn Value.is_at_most(self, other: Value, name: Str) -> Condition {
+  @compare(:at_most, other, name)
+}
+
+pub fn Value.is_equal_to(self, other: Value, name: Str) -> Condition {
+  @compare(:equal, other, name)
+}
+
+pub fn Value.is_at_least(self, other: Value, name: Str) -> Condition {
+  @compare(:at_least, other, name)
+}
+
+pub fn Value.is_above(self, other: Value, name: Str) -> Condition { @compare(:above, other, name) }
+
+fn Value.compare(self, relation: Relation, other: Value, name: Str) -> Condition {
+  gap = @minus(other)
+  before = relation.outcome(@before, other.before, gap.before)
+  after = relation.outcome(@after, other.after, gap.after)
+  Condition { name, before, after, gap }
+}
+
+// The gap decides, since it shows a change that's too small to show in a or b. If it overflowed,
+// they're far enough apart to compare.
+fn Relation.outcome(self, a: Side, b: Side, gap: Side) -> Outcome {
+  match (a, b) {
+    (:undefined(fault), _) | (_, :undefined(fault)) => :undefined(fault)
+    (:known(x), :known(y)) => :holds(@holds_for(gap.value() else (x.value - y.value)))
+  }
+}
+
+fn Relation.holds_for(self, gap: F64) -> Bool {
+  match self {
+    :below => gap < 0.0
+    :at_most => gap <= 0.0
+    :equal => gap == 0.0
+    :at_least => gap >= 0.0
+    :above => gap > 0.0
+  }
+}
+
+// Returns a value whose old side comes from the branch that held before, and whose new side comes
+// from the one that holds after. A branch may be undefined on a side where it isn't followed.
+pub fn Condition.choose(self, if_true: Value, if_false: Value) -> Value {
+  var split = Split.unknown(), switches = copy @gap.switches
+  if @follows(true) { switches.add_all(if_true.switches) }
+  if @follows(false) { switches.add_all(if_false.switches) }
+  if @before is :holds(before) and @after is :holds(after) {
+    split = match (before, after) {
+      (true, true) => if_true.split
+      (false, false) => if_false.split
+      (true, false) => split_across(@gap, if_true, if_false) else Split.unknown()
+      (false, true) => split_across(@gap, if_false, if_true) else Split.unknown()
+    }
+
+    if before != after { switches.add(Switch { name: @name, before, after }) }
+  }
+
+  Value {
+    before: @before.pick(if_true.before, if_false.before),
+    after: @after.pick(if_true.after, if_false.after),
+    split: split.listing(if_false.split).listing(if_true.split).listing(@gap.split),
+    switches,
+  }
+}
+
+fn Condition.follows(self, branch: Bool) -> Bool {
+  @before == :holds(branch) or @after == :holds(branch)
+}
+
+fn Outcome.pick(self, if_true: Side, if_false: Side) -> Side {
+  match self {
+    :holds(true) => if_true
+    :holds(false) => if_false
+    :undefined(fault) => :undefined(fault)
+  }
+}
+
+// The parts of the way from the old values to the new that lie on each side of a switch.
+data Crossing { early: Slope, late: Slope }
+
+// Divides the change from one branch's old value to another's new value.
+//
+// Everything is taken to move steadily, so the switch comes where the gap reaches zero. Each
+// branch's causes are credited for their part of the way, and a jump between the branches goes to
+// the causes that moved the gap. A branch with no known change counts as part of the jump.
+fn split_across(gap: Value, left: Value, entered: Value) -> Split? {
+  (early, late) = ((try gap.before.value()).abs(), (try gap.after.value()).abs())
+  crossing = Crossing { early: Slope.of(early, early + late), late: Slope.of(late, early + late) }
+  total = try entered.minus(fixed(try left.before.value())).after.value()
+
+  var tally = Tally.new()
+  if left.split.change is not none { tally = tally.adding(left.split, crossing.early) }
+  if entered.split.change is not none { tally = tally.adding(entered.split, crossing.late) }
+  jump = crossing.jump(entered.minus(left)) else (total - tally.total_so_far())
+  trigger = try trigger_of(gap.split)
+  tally.adding(trigger, Slope.of(jump, try trigger.change)).into_split(total)
+}
+
+// Returns how far apart the branches are at the switch. That's zero if they meet within rounding.
+fn Crossing.jump(self, apart: Value) -> F64? {
+  if apart.split.change is none { return none }
+  from_before = @late.apply(try apart.before.value())
+  from_after = @early.apply(try apart.after.value())
+  jump = from_before + from_after
+  if jump.abs() <= 4.0 * F64.epsilon() * from_before.abs() { 0.0 } else { jump }
+}
+
+// Returns the proportions in which causes share a jump. Rounding can switch a comparison whose gap
+// shows no change, and then the cause that brought the rounding gets it all.
+fn trigger_of(gap: Split) -> Split? {
+  if gap.change == 0.0 { Split.of_input(try gap.largest, 1.0) } else { gap }
+}
