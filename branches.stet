@@ -75,6 +75,21 @@ pub fn Condition.choose(self, if_true: Value, if_false: Value) -> Value {
   }
 }
 
+// Returns the smaller value. The comparison that's named holds when `cap` is strictly smaller.
+pub fn Value.min(self, cap: Value, name: Str = "min") -> Value {
+  @is_above(cap, name).choose(cap, self)
+}
+
+// Returns the larger value. The comparison that's named holds when `floor` is strictly larger.
+pub fn Value.max(self, floor: Value, name: Str = "max") -> Value {
+  @is_below(floor, name).choose(floor, self)
+}
+
+// The comparison that's named holds when this value is negative.
+pub fn Value.abs(self, name: Str = "abs") -> Value {
+  @is_below(fixed(0.0), name).choose(@negated(), self)
+}
+
 fn Condition.follows(self, branch: Bool) -> Bool {
   @before == :holds(branch) or @after == :holds(branch)
 }

@@ -75,7 +75,7 @@ pub fn Value.plus(self, other: Value) -> Value {
   tally = Tally.new().adding(@split, Slope.of(1.0)).adding(other.split, Slope.of(1.0))
   settle(
     @before.plus(other.before),
-    @after.plus(other.after),
+    @addend(other).plus(other.addend(self)),
     tally,
     @switches.union(other.switches),
   )
@@ -85,10 +85,19 @@ pub fn Value.minus(self, other: Value) -> Value {
   tally = Tally.new().adding(@split, Slope.of(1.0)).adding(other.split, Slope.of(-1.0))
   settle(
     @before.plus(other.before.negated()),
-    @after.plus(other.after.negated()),
+    @addend(other).plus(other.addend(self).negated()),
     tally,
     @switches.union(other.switches),
   )
+}
+
+// Returns the new side to add to `other`'s. A value that started at zero is all change, so if the
+// sum would swallow it, it goes in as a residue.
+fn Value.addend(self, other: Value) -> Side {
+  small = @after.value() else return @after
+  large = other.after.value() else return @after
+  if @before.value() != 0.0 or small == 0.0 or large + small != large { return @after }
+  :known(Point { value: 0.0, residue: small, is_exact: false })
 }
 
 pub fn Value.negated(self) -> Value { fixed(0.0).minus(self) }

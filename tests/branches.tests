@@ -114,3 +114,40 @@ test "a switch is followed even where rounding has hidden the change in its gap"
   expect report.after == 5.0 and report.contributions["crash"] == 5.0
   expect report.contributions["still"] == 0.0
 }
+
+test "a value that reaches its cap is credited only up to it" {
+  paid = between("claim", 6.0, 14.0).min(between("cap", 8.0, 8.0), "capped")
+  expect "{paid.report()}"
+    == "6 -> 8 (+2)\n  claim: +2\n  cap: 0\n  switched \"capped\": false -> true"
+}
+
+test "a maximum credits each value for as long as it leads, in either order" {
+  (a, b) = (between("a", 10.0, 14.0), between("b", 9.0, 17.0))
+  report = each(a.max(b), b.max(a)).report()
+  expect report.before == 10.0 and report.after == 17.0 and report.switches.size == 1
+  expect report.contributions["a"] == 1.0 and report.contributions["b"] == 6.0
+}
+
+test "a value that meets its floor exactly doesn't switch" {
+  expect between("x", 10.0, 12.0).over(fixed(3.0)).min(fixed(4.0)).report().switches.is_empty()
+  expect between("x", 0.9, 0.3).max(fixed(0.3)).report().switches.is_empty()
+}
+
+test "a tiny step off a floor keeps its digits" {
+  change = each(1e-40, 1e-15, 1e-9)
+  floor = fixed(2.0).sqrt()
+  report = floor.max(input("x", 2.0, change).sqrt()).report()
+  expect report.change.is_near(change / (2.0.sqrt() + (2.0 + change).sqrt()), 1e-15 * change)
+}
+
+test "a huge fall below a floor doesn't swamp the part above it" {
+  report = between("x", 5.0, -1e20).max(input("floor", 0.0, 1e-30)).report()
+  expect report.contributions["x"].is_near(-5.0, 1e-14)
+  expect report.contributions["floor"].is_near(1e-30, 1e-44)
+}
+
+test "an absolute value crosses zero" {
+  expect "{between("x", -3.0, 5.0).abs().report()}"
+    == "3 -> 5 (+2)\n  x: +2\n  switched \"abs\": true -> false"
+  expect input("x", -1.0, 2.0).plus(input("y", 0.0, 1e-30)).abs().report().change == 1e-30
+}

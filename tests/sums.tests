@@ -58,3 +58,9 @@ test "a bad input is remembered through later steps" {
   bad = input("x", 1.0, F64.nan())
   expect fixed(1.0).minus(bad).plus(fixed(2.0)).report() fails :after(:input_not_finite("x"))
 }
+
+test "a tiny change from zero isn't swallowed by a large one" {
+  (large, tiny) = (between("large", 0.5, 1.0), input("tiny", 0.0, 1e-30))
+  expect large.plus(tiny).minus(fixed(1.0)).report().after == 1e-30
+  expect tiny.minus(large).plus(fixed(1.0)).report().after == 1e-30
+}
