@@ -11,6 +11,7 @@ import ./core/side { Point, Side }
 import ./core/slope { Slope }
 import ./core/span { Span }
 import ./core/split { Split, Tally }
+import ./core/weights { Weights }
 
 pub type Report = reports.Report
 pub type Switch = reports.Switch
@@ -72,23 +73,13 @@ pub fn Value.report(self) -> Report fails Problem {
 }
 
 pub fn Value.plus(self, other: Value) -> Value {
-  tally = Tally.new().adding(@split, Slope.of(1.0)).adding(other.split, Slope.of(1.0))
-  settle(
-    @before.plus(other.before),
-    @addend(other).plus(other.addend(self)),
-    tally,
-    @switches.union(other.switches),
-  )
+  after = @addend(other).plus(other.addend(self))
+  @combine(other, @before.plus(other.before), after, Weights.of_sum(1.0))
 }
 
 pub fn Value.minus(self, other: Value) -> Value {
-  tally = Tally.new().adding(@split, Slope.of(1.0)).adding(other.split, Slope.of(-1.0))
-  settle(
-    @before.plus(other.before.negated()),
-    @addend(other).plus(other.addend(self).negated()),
-    tally,
-    @switches.union(other.switches),
-  )
+  after = @addend(other).plus(other.addend(self).negated())
+  @combine(other, @before.plus(other.before.negated()), after, Weights.of_sum(-1.0))
 }
 
 // Returns the new side to add to `other`'s. A value that started at zero is all change, so if the
@@ -114,34 +105,14 @@ pub fn sum(values: [Value]) -> Value {
 // Each side's change is weighted by the mean of the other side's old and new values. That gives
 // each of them half of their joint effect.
 pub fn Value.times(self, other: Value) -> Value {
-  tally = Tally.new()
-    .adding(@split, other.span().map(factor => factor.mean()))
-    .adding(other.split, @span().map(factor => factor.mean()))
-  settle(
-    @before.times(other.before),
-    @after.times(other.after),
-    tally,
-    @switches.union(other.switches),
-  )
+  weights = Weights.of_product(@span(), other.span())
+  @combine(other, @before.times(other.before), @after.times(other.after), weights)
 }
 
 // Divides the change as a product with the reciprocal of `divisor` would.
 pub fn Value.over(self, divisor: Value) -> Value {
-  divisor_slope = if @span() is some(top) and divisor.span() is some(bottom) {
-    some(top.mean().times(bottom.reciprocal_slope()))
-  } else {
-    none
-  }
-
-  tally = Tally.new()
-    .adding(@split, divisor.span().map(bottom => bottom.mean_reciprocal()))
-    .adding(divisor.split, divisor_slope)
-  settle(
-    @before.over(divisor.before),
-    @after.over(divisor.after),
-    tally,
-    @switches.union(divisor.switches),
-  )
+  weights = Weights.of_quotient(@span(), divisor.span())
+  @combine(divisor, @before.over(divisor.before), @after.over(divisor.after), weights)
 }
 
 pub fn Value.sqrt(self) -> Value { @through(:sqrt) }
@@ -165,8 +136,21 @@ pub fn Value.cos(self) -> Value { @through(:cos) }
 
 // Scales every contribution by the same slope, so that the causes keep their proportions.
 fn Value.through(self, curve: Curve) -> Value {
-  tally = Tally.new().adding(@split, @span().map(span => curve.slope(span)))
-  settle(curve.on(@before), curve.on(@after), tally, @switches)
+  span = @span()
+  tally = Tally.new().adding(@split, span.map(known => curve.slope(known)))
+  is_suspect = span is some(known) and curve.magnifies(known)
+  settle(curve.on(@before), curve.on(@after), tally, is_suspect, @switches)
+}
+
+fn Value.combine(
+  self,
+  other: Value,
+  take before: Side,
+  take after: Side,
+  weights: Weights?,
+) -> Value {
+  tally = Tally.new().adding(@split, weights?.first).adding(other.split, weights?.second)
+  settle(before, after, tally, weights?.are_suspect else false, @switches.union(other.switches))
 }
 
 fn Value.span(self) -> Span? {
@@ -180,10 +164,11 @@ fn settle(
   take before: Side,
   take after: Side,
   take tally: Tally,
+  is_slope_suspect: Bool,
   take switches: Set<Switch>,
 ) -> Value {
   if before is :known(start) and after is :known(end) {
-    change = tally.best_change(start, end)
+    change = tally.best_change(start, end, is_slope_suspect)
     split = tally.into_split(change)
     refined = if split.change is some(known) { end.refined(start.value, known) } else { end }
     return Value { before, after: :known(refined), split, switches }

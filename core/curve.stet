@@ -12,7 +12,7 @@ const ln_10 = 2.302585092994046
 pub fn Curve.on(self, operand: Side) -> Side {
   :known(x) = operand else return operand
   if @domain_fault(x.value) is some(fault) { return :undefined(fault) }
-  inherited = @effect(Span { start: x.value, end: Point { value: x.value } }, x.noise())
+  inherited = @effect(Span.at(x.value), x.noise())
   if self is :power(exponent) and is_steep(x, exponent) {
     return Side.of_operation(power_at(x, exponent), 0.0, false, inherited.abs())
   }
@@ -88,6 +88,14 @@ pub fn Curve.slope(self, span: Span) -> Slope {
     :sin => Slope.of(cos_at(span.middle())).times(sinc(span.half_length()))
     :cos => Slope.of(-sin_at(span.middle())).times(sinc(span.half_length()))
   }
+}
+
+// Whether damage to one end of the span could alter the slope by far more than it alters the
+// function. That's so where the function is much flatter at that end than across the span.
+pub fn Curve.magnifies(self, span: Span) -> Bool {
+  if span.mismatch == 0.0 { return false }
+  rise = @effect(span, span.length()).abs()
+  [span.start, span.end.value].any(x => @effect(Span.at(x), span.length()).abs() < rise / 4.0)
 }
 
 // The difference of two roots, times their conjugate, is the difference of the numbers. A root that

@@ -2,17 +2,42 @@
 import ./side { Point }
 import ./slope { Slope }
 
-pub data Span { start: F64, end: Point }
+pub data Span {
+  start: F64,
+  end: Point,
+  // How far the operand's two sides disagree with its change, as a fraction of the larger side.
+  // It's more than a rounding or two only if a cancellation has damaged one of the sides.
+  mismatch: F64 = 0.0,
+}
 
 // A short span ends at `start + change`, which is finer than the operand's new value. A long one
 // ends at the new value, since that sum could cancel.
 pub fn Span.new(start: F64, end: Point, change: F64) -> Span {
   is_short = change.abs() <= start.abs() / 2.0 and (start + change).is_finite()
-  Span { start, end: if is_short { Point.of_sum(start, change) } else { end } }
+  disagreement = (end.above(start) - change).abs()
+  mismatch = if disagreement == 0.0 {
+    0.0
+  } else {
+    disagreement / max(start.abs(), end.value.abs())
+  }
+
+  Span { start, end: if is_short { Point.of_sum(start, change) } else { end }, mismatch }
 }
+
+// Returns a span of no length, across which a slope is a derivative.
+pub fn Span.at(x: F64) -> Span { Span { start: x, end: Point { value: x } } }
 
 // This is negative if the operand fell.
 pub fn Span.length(self) -> F64 { @end.above(@start) }
+
+// Whether the ends differ in sign, or are far apart in size.
+pub fn Span.is_wide(self) -> Bool { @length().abs() > 0.75 * max(@start.abs(), @end.value.abs()) }
+
+// Whether this factor is the more damaged of the two, and the other moves far enough to magnify
+// that.
+pub fn Span.is_magnified_by(self, other: Span) -> Bool {
+  @mismatch > 0.0 and @mismatch >= other.mismatch and other.is_wide()
+}
 
 // These two keep what a float would round away, which matters to the sine of a large angle.
 pub fn Span.middle(self) -> Point { halfway(@start, @end) }

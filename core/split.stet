@@ -75,6 +75,8 @@ fn Tally.credit(edit self, cause: Str, term: F64) {
 // A way to work out a change, and roughly how far off it may be.
 data Estimate { change: F64, error: F64 }
 
+fn Estimate.allows(self, change: F64) -> Bool { change.is_near(@change, 4.0 * @error) }
+
 // Returns the change from `start` to `end`, or none if an operand's change wasn't known.
 //
 // There are three ways to work it out, and each is spoiled by a different cancellation.
@@ -82,16 +84,20 @@ data Estimate { change: F64, error: F64 }
 // - The sum of the operands' changes suffers when those do, though a tiny cause beside them counts.
 // - `end - start` suffers when the change is small.
 // The first is the finest, so it's used whenever it agrees with the better of the other two.
-pub fn Tally.best_change(self, start: Point, end: Point) -> F64? {
+//
+// The sums also suffer if a slope was worked out from sides that rounding has damaged. The caller
+// says when that may be, and `end - start` then wins if they disagree.
+pub fn Tally.best_change(self, start: Point, end: Point, is_slope_suspect: Bool) -> F64? {
   if not @is_complete { return none }
   carried = Estimate { change: @total, error: rounding_unit * @gross }
   direct = subtracted(start, end)
   has_canceled = not @gross.is_finite() or @total.abs() < @gross / 2.0
-  is_direct_better =
-    (start.is_exact and end.is_exact) or (has_canceled and direct.error < carried.error)
+  is_direct_better = (start.is_exact and end.is_exact)
+    or (has_canceled and direct.error < carried.error)
+    or (is_slope_suspect and not direct.allows(carried.change))
   trusted = if is_direct_better { direct } else { carried }
   finest = sum_of(@contributions)
-  if finest.is_near(trusted.change, 4.0 * trusted.error) { finest } else { trusted.change }
+  if trusted.allows(finest) { finest } else { trusted.change }
 }
 
 fn subtracted(start: Point, end: Point) -> Estimate {
