@@ -5,6 +5,8 @@ part of changing
 // it switches.
 pub type Condition { name: Text, before: Outcome, after: Outcome, gap: Value }
 
+pub spec fn Condition.owes_nothing_to(self, cause: Text) -> Bool { @gap.owes_nothing_to(cause) }
+
 type Outcome = holds(Bool) | undefined(Fault)
 type Relation = below | at_most | equal | at_least | above
 
@@ -53,6 +55,14 @@ fn Relation.holds_for(self, gap: F64) -> Bool {
 // Returns a value whose old side comes from the branch that held before, and whose new side comes
 // from the one that holds after. A branch may be undefined on a side where it isn't followed.
 pub fn Condition.choose(self, if_true: Value, if_false: Value) -> Value {
+  claim every cause: Text {
+    if @owes_nothing_to(cause)
+        and if_true.owes_nothing_to(cause)
+        and if_false.owes_nothing_to(cause) {
+      result.owes_nothing_to(cause)
+    }
+  }
+
   var split = Split.unknown(), switches = copy @gap.switches
   if @follows(true) { switches.add_all(if_true.switches) }
   if @follows(false) { switches.add_all(if_false.switches) }
@@ -111,6 +121,14 @@ data Crossing { early: Slope, late: Slope }
 // branch's causes are credited for their part of the way, and a jump between the branches goes to
 // the causes that moved the gap. A branch with no known change counts as part of the jump.
 fn split_across(gap: Value, left: Value, entered: Value) -> Split? {
+  claim every cause: Text {
+    if gap.owes_nothing_to(cause)
+        and left.owes_nothing_to(cause)
+        and entered.owes_nothing_to(cause) {
+      if result is some(split) { split.spares(cause) }
+    }
+  }
+
   (early, late) = ((try gap.before.value()).abs(), (try gap.after.value()).abs())
   crossing = Crossing { early: Slope.of(early, early + late), late: Slope.of(late, early + late) }
   total = try entered.minus(fixed(try left.before.value())).after.value()

@@ -24,6 +24,9 @@ pub type Fault = side.Fault
 // since a later branch may not need that side. `report` fails if it's still needed at the end.
 pub type Value { before: Side, after: Side, split: Split, switches: Set<Switch> = Set() }
 
+// The cause contributes exactly zero to this value, and to any that's made from only such values.
+pub spec fn Value.owes_nothing_to(self, cause: Text) -> Bool { @split.spares(cause) }
+
 // Returns an input that starts at `start` and moves by `change`, which may be far too small to show
 // in `start + change`. Inputs that name the same cause are reported together.
 pub fn input(cause: Str, start: F64, change: F64) -> Value {
@@ -58,6 +61,12 @@ pub fn fixed(value: F64) -> Value {
 
 // Returns the old value, the new value and each cause's contribution.
 pub fn Value.report(self) -> Report fails Problem {
+  claim if succeeds {
+    every cause: Text {
+      if @owes_nothing_to(cause) { (result.contributions.get(cause) else 0.0) == 0.0 }
+    }
+  }
+
   before = match @before {
     :known(point) => point.value
     :undefined(fault) => fail Problem.before(fault)
@@ -95,7 +104,13 @@ pub fn Value.negated(self) -> Value { fixed(0.0).minus(self) }
 
 // Adds the values in pairs, then those sums in pairs, and so on. That takes n log n steps for n
 // causes, where a loop over `plus` would take n squared.
+// allow(deep-input): each level halves the list
 pub fn sum(values: [Value]) -> Value {
+  claim terminates
+  claim every cause: Text {
+    if (every value in values { value.owes_nothing_to(cause) }) { result.owes_nothing_to(cause) }
+  }
+
   if values.is_empty() { return fixed(0.0) }
   if values.size == 1 { return values[0] }
   half = values.size / 2
@@ -136,6 +151,10 @@ pub fn Value.cos(self) -> Value { @through(:cos) }
 
 // Scales every contribution by the same slope, so that the causes keep their proportions.
 fn Value.through(self, curve: Curve) -> Value {
+  claim every cause: Text {
+    if @owes_nothing_to(cause) { result.owes_nothing_to(cause) }
+  }
+
   span = @span()
   tally = Tally.new().adding(@split, span.map(known => curve.slope(known)))
   is_suspect = span is some(known) and curve.magnifies(known)
@@ -149,6 +168,10 @@ fn Value.combine(
   take after: Side,
   weights: Weights?,
 ) -> Value {
+  claim every cause: Text {
+    if @owes_nothing_to(cause) and other.owes_nothing_to(cause) { result.owes_nothing_to(cause) }
+  }
+
   tally = Tally.new().adding(@split, weights?.first).adding(other.split, weights?.second)
   settle(before, after, tally, weights?.are_suspect else false, @switches.union(other.switches))
 }

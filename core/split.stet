@@ -12,6 +12,11 @@ pub data Split {
   largest: Text? = none,
 }
 
+// The cause contributes exactly zero, and won't be handed any rounding.
+pub spec fn Split.spares(self, cause: Text) -> Bool {
+  (@contributions.get(cause) else 0.0) == 0.0 and @largest != cause
+}
+
 pub fn Split.of_input(cause: Str, change: F64?) -> Split {
   var contributions = Map<Text, F64>()
   amount = change else 0.0
@@ -22,6 +27,10 @@ pub fn Split.of_input(cause: Str, change: F64?) -> Split {
 // Returns this split with the causes of `first` listed ahead of its own. Any that are new to it
 // contribute zero.
 pub fn Split.listing(self, first: Split) -> Split {
+  claim every cause: Text {
+    if @spares(cause) { result.spares(cause) }
+  }
+
   var contributions = zeroed(first.contributions)
   for cause, amount in @contributions { contributions[cause] = amount }
 
@@ -43,11 +52,20 @@ pub type Tally {
   // Whether every operand's change was known.
   is_complete: Bool = true,
 }
+  claim @largest_size >= 0.0
+
+pub spec fn Tally.spares(self, cause: Text) -> Bool {
+  (@contributions.get(cause) else 0.0) == 0.0 and @largest != cause
+}
 
 pub fn Tally.new() -> Tally { Tally { contributions: Map() } }
 
 // The slope is none if it depends on a change that isn't known.
 pub fn Tally.adding(take self, operand: Split, slope: Slope?) -> Tally {
+  claim every cause: Text {
+    if (old self).spares(cause) and operand.spares(cause) { result.spares(cause) }
+  }
+
   if operand.change is some(change) and slope is some(known) {
     if @largest is none { @largest = operand.largest }
     term = known.apply(change)
@@ -110,6 +128,10 @@ fn subtracted(start: Point, end: Point) -> Estimate {
 // Returns contributions that add up to `change`. What rounding has left over goes to the cause with
 // the largest term, so that it can't swamp a small cause or reach one that didn't move.
 pub fn Tally.into_split(take self, change: F64?) -> Split {
+  claim every cause: Text {
+    if (old self).spares(cause) { result.spares(cause) }
+  }
+
   var contributions = take @contributions
   total = change else return Split { change: none, contributions: zeroed(contributions) }
   cause = @largest else return Split { change: 0.0, contributions }
@@ -127,6 +149,8 @@ pub fn Tally.into_split(take self, change: F64?) -> Split {
 }
 
 fn zeroed(take contributions: Map<Text, F64>) -> Map<Text, F64> {
+  claim every cause: Text { (result.get(cause) else 0.0) == 0.0 }
+
   for _, edit amount in contributions { amount = 0.0 }
 
   contributions

@@ -1,0 +1,46 @@
+// Laws about the package's public calls. This file is only here for its proofs.
+import ./changing { Value, between, fixed, input }
+
+// An input that didn't change contributes exactly zero. The first law starts that off, the others
+// carry it through each operation, and the claim on `report` hands it to the caller.
+pub proof fn inputs_owe_only_their_own_change(cause: Text, name: Text, x: F64, y: F64) {
+  claim fixed(x).owes_nothing_to(cause)
+  claim if name != cause or y == 0.0 { input(name, x, y).owes_nothing_to(cause) }
+  claim if name != cause or x == y { between(name, x, y).owes_nothing_to(cause) }
+}
+
+pub proof fn arithmetic_blames_nobody_new(cause: Text, a: Value, b: Value) {
+  require a.owes_nothing_to(cause), b.owes_nothing_to(cause)
+
+  claim a.plus(b).owes_nothing_to(cause)
+  claim a.minus(b).owes_nothing_to(cause)
+  claim a.times(b).owes_nothing_to(cause)
+  claim a.over(b).owes_nothing_to(cause)
+  claim a.negated().owes_nothing_to(cause)
+}
+
+pub proof fn functions_blame_nobody_new(cause: Text, a: Value, exponent: F64) {
+  require a.owes_nothing_to(cause)
+
+  claim a.sqrt().owes_nothing_to(cause)
+  claim a.cbrt().owes_nothing_to(cause)
+  claim a.pow(exponent).owes_nothing_to(cause)
+  claim a.exp().owes_nothing_to(cause)
+  claim a.ln().owes_nothing_to(cause)
+  claim a.log10().owes_nothing_to(cause)
+  claim a.sin().owes_nothing_to(cause)
+  claim a.cos().owes_nothing_to(cause)
+}
+
+pub proof fn comparisons_blame_nobody_new(cause: Text, a: Value, b: Value, name: Text) {
+  require a.owes_nothing_to(cause), b.owes_nothing_to(cause)
+
+  claim a.is_below(b, name).owes_nothing_to(cause)
+  claim a.is_at_most(b, name).owes_nothing_to(cause)
+  claim a.is_equal_to(b, name).owes_nothing_to(cause)
+  claim a.is_at_least(b, name).owes_nothing_to(cause)
+  claim a.is_above(b, name).owes_nothing_to(cause)
+  claim a.min(b, name).owes_nothing_to(cause)
+  claim a.max(b, name).owes_nothing_to(cause)
+  claim a.abs(name).owes_nothing_to(cause)
+}
