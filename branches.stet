@@ -27,6 +27,10 @@ pub fn Value.is_at_least(self, other: Value, name: Str) -> Condition {
 pub fn Value.is_above(self, other: Value, name: Str) -> Condition { @compare(:above, other, name) }
 
 fn Value.compare(self, relation: Relation, other: Value, name: Str) -> Condition {
+  claim every switch: Switch {
+    result.gap.lists(switch) == (@lists(switch) or other.lists(switch))
+  }
+
   gap = @minus(other)
   before = relation.outcome(@before, other.before, gap.before)
   after = relation.outcome(@after, other.after, gap.after)
@@ -55,6 +59,25 @@ fn Relation.holds_for(self, gap: F64) -> Bool {
 // Returns a value whose old side comes from the branch that held before, and whose new side comes
 // from the one that holds after. A branch may be undefined on a side where it isn't followed.
 pub fn Condition.choose(self, if_true: Value, if_false: Value) -> Value {
+  // Each side is just that of the branch which held there, whatever is wrong with the other.
+  claim if @before is :holds(held) {
+    identical(result.before, if held { if_true.before } else { if_false.before })
+  }
+
+  claim if @after is :holds(held) {
+    identical(result.after, if held { if_true.after } else { if_false.after })
+  }
+
+  claim if @before is :holds(before) and @after is :holds(after) {
+    every switch: Switch {
+      result.lists(switch)
+        == ((before != after and switch == Switch { name: @name, before, after })
+          or @gap.lists(switch)
+          or ((before or after) and if_true.lists(switch))
+          or (not (before and after) and if_false.lists(switch)))
+    }
+  }
+
   claim every cause: Text {
     if @owes_nothing_to(cause)
         and if_true.owes_nothing_to(cause)

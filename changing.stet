@@ -27,6 +27,9 @@ pub type Value { before: Side, after: Side, split: Split, switches: Set<Switch> 
 // The cause contributes exactly zero to this value, and to any that's made from only such values.
 pub spec fn Value.owes_nothing_to(self, cause: Text) -> Bool { @split.spares(cause) }
 
+// Whether this value's report lists the switch.
+pub spec fn Value.lists(self, switch: Switch) -> Bool { @switches.has(switch) }
+
 // Returns an input that starts at `start` and moves by `change`, which may be far too small to show
 // in `start + change`. Inputs that name the same cause are reported together.
 pub fn input(cause: Str, start: F64, change: F64) -> Value {
@@ -61,6 +64,16 @@ pub fn fixed(value: F64) -> Value {
 
 // Returns the old value, the new value and each cause's contribution.
 pub fn Value.report(self) -> Report fails Problem {
+  claim succeeds == (@before is :known(_) and @after is :known(_) and @split.change is not none)
+  claim if succeeds {
+    identical(some(result.before), @before.value())
+      and identical(some(result.after), @after.value())
+  }
+
+  claim if succeeds {
+    every switch: Switch { result.switches.has(switch) == @lists(switch) }
+  }
+
   claim if succeeds {
     every cause: Text {
       if @owes_nothing_to(cause) { (result.contributions.get(cause) else 0.0) == 0.0 }
@@ -107,6 +120,10 @@ pub fn Value.negated(self) -> Value { fixed(0.0).minus(self) }
 // allow(deep-input): each level halves the list
 pub fn sum(values: [Value]) -> Value {
   claim terminates
+  claim every switch: Switch {
+    result.lists(switch) == any value in values { value.lists(switch) }
+  }
+
   claim every cause: Text {
     if (every value in values { value.owes_nothing_to(cause) }) { result.owes_nothing_to(cause) }
   }
@@ -151,6 +168,7 @@ pub fn Value.cos(self) -> Value { @through(:cos) }
 
 // Scales every contribution by the same slope, so that the causes keep their proportions.
 fn Value.through(self, curve: Curve) -> Value {
+  claim every switch: Switch { result.lists(switch) == @lists(switch) }
   claim every cause: Text {
     if @owes_nothing_to(cause) { result.owes_nothing_to(cause) }
   }
@@ -168,6 +186,10 @@ fn Value.combine(
   take after: Side,
   weights: Weights?,
 ) -> Value {
+  claim every switch: Switch {
+    result.lists(switch) == (@lists(switch) or other.lists(switch))
+  }
+
   claim every cause: Text {
     if @owes_nothing_to(cause) and other.owes_nothing_to(cause) { result.owes_nothing_to(cause) }
   }

@@ -1,5 +1,5 @@
 // Laws about the package's public calls. This file is only here for its proofs.
-import ./changing { Value, between, fixed, input }
+import ./changing { Switch, Value, between, fixed, input }
 
 // An input that didn't change contributes exactly zero. The first law starts that off, the others
 // carry it through each operation, and the claim on `report` hands it to the caller.
@@ -43,4 +43,32 @@ pub proof fn comparisons_blame_nobody_new(cause: Text, a: Value, b: Value, name:
   claim a.min(b, name).owes_nothing_to(cause)
   claim a.max(b, name).owes_nothing_to(cause)
   claim a.abs(name).owes_nothing_to(cause)
+}
+
+// A switch is never invented or dropped on the way to a report. Only `choose` adds one.
+pub proof fn inputs_have_no_switch(switch: Switch, name: Text, x: F64, y: F64) {
+  claim not fixed(x).lists(switch)
+  claim not input(name, x, y).lists(switch)
+  claim not between(name, x, y).lists(switch)
+}
+
+pub proof fn arithmetic_keeps_switches(switch: Switch, a: Value, b: Value) {
+  spec is_listed = a.lists(switch) or b.lists(switch)
+
+  claim a.plus(b).lists(switch) == is_listed
+  claim a.minus(b).lists(switch) == is_listed
+  claim a.times(b).lists(switch) == is_listed
+  claim a.over(b).lists(switch) == is_listed
+  claim a.negated().lists(switch) == a.lists(switch)
+}
+
+pub proof fn functions_keep_switches(switch: Switch, a: Value, exponent: F64) {
+  claim a.sqrt().lists(switch) == a.lists(switch)
+  claim a.cbrt().lists(switch) == a.lists(switch)
+  claim a.pow(exponent).lists(switch) == a.lists(switch)
+  claim a.exp().lists(switch) == a.lists(switch)
+  claim a.ln().lists(switch) == a.lists(switch)
+  claim a.log10().lists(switch) == a.lists(switch)
+  claim a.sin().lists(switch) == a.lists(switch)
+  claim a.cos().lists(switch) == a.lists(switch)
 }
