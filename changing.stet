@@ -23,6 +23,7 @@ pub type Fault = side.Fault
 // No operation on a Value fails. One with no answer is remembered for just the side that it's on,
 // since a later branch may not need that side. `report` fails if it's still needed at the end.
 pub type Value { before: Side, after: Side, split: Split, switches: Set<Switch> = Set() }
+  claim @before.is_finite() and @after.is_finite() and @split.is_finite()
 
 // The cause contributes exactly zero to this value, and to any that's made from only such values.
 pub spec fn Value.owes_nothing_to(self, cause: Text) -> Bool { @split.spares(cause) }
@@ -49,6 +50,8 @@ pub fn between(cause: Str, before: F64, after: F64) -> Value {
 }
 
 fn new_input(cause: Str, take before: Side, take after: Side, change: F64) -> Value {
+  proved require before.is_finite() and after.is_finite()
+
   is_known = before is :known(_) and after is :known(_) and change.is_finite()
   Value { before, after, split: Split.of_input(cause, if is_known { change } else { none }) }
 }
@@ -64,6 +67,13 @@ pub fn fixed(value: F64) -> Value {
 
 // Returns the old value, the new value and each cause's contribution.
 pub fn Value.report(self) -> Report fails Problem {
+  claim if succeeds {
+    result.before.is_finite()
+      and result.after.is_finite()
+      and result.change.is_finite()
+      and every _, amount in result.contributions { amount.is_finite() }
+  }
+
   claim succeeds == (@before is :known(_) and @after is :known(_) and @split.change is not none)
   claim if succeeds {
     identical(some(result.before), @before.value())
@@ -186,6 +196,8 @@ fn Value.combine(
   take after: Side,
   weights: Weights?,
 ) -> Value {
+  proved require before.is_finite() and after.is_finite()
+
   claim every switch: Switch {
     result.lists(switch) == (@lists(switch) or other.lists(switch))
   }
@@ -212,6 +224,8 @@ fn settle(
   is_slope_suspect: Bool,
   take switches: Set<Switch>,
 ) -> Value {
+  proved require before.is_finite() and after.is_finite()
+
   if before is :known(start) and after is :known(end) {
     change = tally.best_change(start, end, is_slope_suspect)
     split = tally.into_split(change)

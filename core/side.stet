@@ -38,6 +38,10 @@ pub data Point {
 
 pub type Side = known(Point) | undefined(Fault)
 
+pub spec fn Side.is_finite(self) -> Bool {
+  if self is :known(point) { point.value.is_finite() }
+}
+
 // Returns `a + b` with nothing lost, unless it overflows.
 pub fn Point.of_sum(a: F64, b: F64) -> Point {
   if b == 0.0 { return Point { value: a } }

@@ -17,6 +17,10 @@ pub spec fn Split.spares(self, cause: Text) -> Bool {
   (@contributions.get(cause) else 0.0) == 0.0 and @largest != cause
 }
 
+pub spec fn Split.is_finite(self) -> Bool {
+  (@change else 0.0).is_finite() and every _, amount in @contributions { amount.is_finite() }
+}
+
 pub fn Split.of_input(cause: Str, change: F64?) -> Split {
   var contributions = Map<Text, F64>()
   amount = change else 0.0
@@ -27,6 +31,7 @@ pub fn Split.of_input(cause: Str, change: F64?) -> Split {
 // Returns this split with the causes of `first` listed ahead of its own. Any that are new to it
 // contribute zero.
 pub fn Split.listing(self, first: Split) -> Split {
+  claim if @is_finite() { result.is_finite() }
   claim every cause: Text {
     if @spares(cause) { result.spares(cause) }
   }
@@ -128,13 +133,14 @@ fn subtracted(start: Point, end: Point) -> Estimate {
 // Returns contributions that add up to `change`. What rounding has left over goes to the cause with
 // the largest term, so that it can't swamp a small cause or reach one that didn't move.
 pub fn Tally.into_split(take self, change: F64?) -> Split {
+  claim result.is_finite()
   claim every cause: Text {
     if (old self).spares(cause) { result.spares(cause) }
   }
 
   var contributions = take @contributions
   total = change else return Split { change: none, contributions: zeroed(contributions) }
-  cause = @largest else return Split { change: 0.0, contributions }
+  cause = @largest else return Split { change: 0.0, contributions: zeroed(contributions) }
   if sum_of(contributions) != total {
     contributions[cause] = -total
     contributions[cause] = -sum_of(contributions)
