@@ -17,3 +17,21 @@
    What goes wrong in a branch that isn't followed does no harm.
 6. A comparison that comes out differently before and after is reported, and no other is.
 7. A report never holds NaN or an infinity. A formula with no answer says why.
+
+## Other rules that a user would notice
+- A report lists every cause in the formula, in order of first appearance. One that's only in a
+  branch that was never followed contributes zero.
+- What rounding leaves over goes to the cause with the largest term in that step.
+- Causes that offset each other exactly are still shown, by the function's derivative. A root that
+  stays at zero has none, and credits nobody.
+- At a switch, a branch is credited from its whole change, including the side where it isn't
+  followed. If it has no value there, it counts as part of the jump.
+- A switch inside a branch is reported if that branch was followed on either side. Switches with the
+  same name and direction are reported once.
+- The comparison in `min`, `max` and `abs` holds when the cap, the floor or the negation strictly
+  applies, so just reaching a cap isn't a switch.
+- Only the two ends are looked at. A divisor may cross zero between them, and a comparison that
+  would switch and switch back isn't reported.
+- `pow` takes 0 to the power 0 as 1, and needs a whole exponent for a negative number.
+- `sum` adds in pairs, so its rounding can differ from a left-to-right loop's.
+- If a change or a contribution overflows, `report` fails, even though both values are finite.
