@@ -25,7 +25,8 @@
 - Causes that offset each other exactly are still shown, by the function's derivative. A root that
   stays at zero has none, and credits nobody.
 - At a switch, a branch is credited from its whole change, including the side where it isn't
-  followed. If it has no value there, it counts as part of the jump.
+  followed. If it has no value there, it counts as part of the jump. Unless the branches meet, a
+  branch's net credit is at most the sizes of the old and new values put together.
 - A switch inside a branch is reported if that branch was followed on either side. Switches with the
   same name and direction are reported once.
 - The comparison in `min`, `max` and `abs` holds when the cap, the floor or the negation strictly

@@ -142,8 +142,9 @@ data Crossing { early: Slope, late: Slope }
 //
 // Everything is taken to move steadily, so the switch comes where the gap reaches zero. Each
 // branch's causes are credited for their part of the way, and a jump between the branches goes to
-// the causes that moved the gap. A branch with no known change counts as part of the jump.
+// the causes that moved the gap. What a branch can't be credited with counts as part of the jump.
 fn split_across(gap: Value, left: Value, entered: Value) -> Split? {
+  claim if result is some(split) { split.is_finite() }
   claim every cause: Text {
     if gap.owes_nothing_to(cause)
         and left.owes_nothing_to(cause)
@@ -154,12 +155,26 @@ fn split_across(gap: Value, left: Value, entered: Value) -> Split? {
 
   (early, late) = ((try gap.before.value()).abs(), (try gap.after.value()).abs())
   crossing = Crossing { early: Slope.of(early, early + late), late: Slope.of(late, early + late) }
-  total = try entered.minus(fixed(try left.before.value())).after.value()
+  (start, end) = (try left.before.value(), try entered.after.value())
+  total = try entered.minus(fixed(start)).after.value()
+  estimate = crossing.jump(entered.minus(left))
 
-  var tally = Tally.new()
-  if left.split.change is not none { tally = tally.adding(left.split, crossing.early) }
-  if entered.split.change is not none { tally = tally.adding(entered.split, crossing.late) }
-  jump = crossing.jump(entered.minus(left)) else (total - tally.total_so_far())
+  // Branches that don't meet may be wild where they aren't followed, as 1 / x is near zero.
+  limit = if estimate == 0.0 { F64.infinity() } else { start.abs() + end.abs() }
+  var tally = Tally.new(), is_limited = false
+  for (split, part) in [(left.split, crossing.early), (entered.split, crossing.late)] {
+    invariant every cause: Text {
+      if left.owes_nothing_to(cause) and entered.owes_nothing_to(cause) { tally.spares(cause) }
+    }
+
+    change = split.change else continue
+    is_wild = part.apply(change).abs() > limit
+    tally = tally.adding(split, if is_wild { Slope.of(limit, change.abs()) } else { part })
+    if is_wild { is_limited = true }
+  }
+
+  remainder = total - tally.total_so_far()
+  jump = if is_limited { remainder } else { estimate else remainder }
   trigger = try trigger_of(gap.split)
   tally.adding(trigger, Slope.of(jump, try trigger.change)).into_split(total)
 }

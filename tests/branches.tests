@@ -151,3 +151,17 @@ test "an absolute value crosses zero" {
     == "3 -> 5 (+2)\n  x: +2\n  switched \"abs\": true -> false"
   expect input("x", -1.0, 2.0).plus(input("y", 0.0, 1e-30)).abs().report().change == 1e-30
 }
+
+test "a branch that's wild where it isn't followed doesn't swamp the report" {
+  (before, after) = each((1.0, 1e-12), (1e-12, 1.0))
+  x = between("x", before, after)
+  guarded = x.is_above(fixed(0.01), "large").choose(between("k", 2.0, 2.2).over(x), fixed(1.0))
+  report = guarded.report()
+  expect 0.0 < report.contributions["k"] < 0.2
+  expect (report.contributions["k"] + report.contributions["x"]).is_near(report.change, 1e-15)
+}
+
+test "branches that meet are credited up to where they meet" {
+  report = between("rising", 0.0, 100.0).min(between("falling", 100.0, 0.0)).report()
+  expect report.contributions["rising"] == 50.0 and report.contributions["falling"] == -50.0
+}
