@@ -31,7 +31,24 @@ test "an input that overflows is reported" {
   expect between("x", -1e308, 1e308).report() fails :change_too_large
 }
 
+fn message(value: changing.Value) -> Text {
+  _ = value.report() catch problem { return "{problem}" }
+  "no problem"
+}
+
 test "a problem reads as a sentence" {
-  problem = changing.Problem.after(:input_not_finite("rate"))
-  expect "{problem}" == "after the change, an input for \"rate\" isn't finite"
+  x = between("x", 0.0, -1.0)
+  expect message(input("rate", 1.0, F64.nan()))
+    == "after the change, an input for \"rate\" isn't finite"
+  expect message(fixed(F64.nan())) == "before the change, a constant isn't finite"
+  expect message(x.over(x)) == "before the change, a number is divided by zero"
+  expect message(x.ln()) == "before the change, a logarithm is taken of zero or a negative number"
+  expect message(x.sqrt())
+    == "after the change, a square root or a fractional power is taken of a negative number"
+  expect message(fixed(1000.0).exp()) == "before the change, a result is too large for a float"
+}
+
+test "a change that overflowed is remembered through later steps" {
+  expect message(between("x", -1e308, 1e308).plus(fixed(1.0)))
+    == "the change, or one cause's part of it, is too large for a float"
 }
