@@ -1,5 +1,6 @@
 // Tiered prices and taxes, which are what most choices are for.
-import changing { Report, Switch, Value, between, fixed, input }
+import changing { Report, Switch, Value, between, fixed, input, sum }
+import random
 
 fn bill(usage: Value, allowance: Value, rate: Value, fee: F64 = 0.0) -> Report {
   charged = usage.minus(allowance).times(rate).plus(fixed(fee))
@@ -68,4 +69,115 @@ test "three tax bands are split alike, whichever way they're nested" {
   expect report.before == 8000.0 and report.after == 47_000.0 and report.switches.size == 2
   rates = [("basic", 8900.0 / 9.0), ("higher", 5500.0 / 9.0), ("top", 250.0)]
   check_split(report, rates[..] + [("income", 37_150.0)])
+}
+
+// A tier charges its rate, and any surcharge on that, for the usage from its floor to the next one.
+data Tier { floor: Value, rate: Value, surcharge: Value? = none }
+
+fn Tier.charge(self, top: Value) -> Value {
+  plain = top.minus(@floor).times(@rate)
+  if @surcharge is some(factor) { plain.times(factor) } else { plain }
+}
+
+fn Tier.if_reached(self, usage: Value, if_true: Value, if_false: Value) -> Value {
+  usage.is_above(@floor, "reached").choose(if_true, if_false)
+}
+
+// Picks among whole prices, by choices that are nested in any order.
+fn picked(edit rng: random.Rng, usage: Value, tiers: [Tier], prices: [Value]) -> Value {
+  if tiers.size == 1 { return prices[0] }
+  cut = 1 + rng.below(tiers.size - 1)
+  upper = picked(edit rng, usage, tiers[cut..], prices[cut..])
+  tiers[cut].if_reached(usage, upper, picked(edit rng, usage, tiers[..cut], prices[..cut]))
+}
+
+// Returns the whole price for a usage that ends in each tier.
+fn prices_by_tier(usage: Value, tiers: [Tier]) -> List<Value> {
+  var prices = List<Value>(), full = fixed(0.0)
+  for i, tier in tiers {
+    prices.push(full.plus(tier.charge(usage)))
+    if tiers.get(i + 1) is some(next) { full = full.plus(tier.charge(next.floor)) }
+  }
+
+  prices
+}
+
+// Adds each full tier to a choice about the ones above it.
+fn stacked(usage: Value, tiers: [Tier]) -> Value {
+  var price = tiers[tiers.size - 1].charge(usage)
+  for i in reverse 1..tiers.size {
+    (lower, upper) = (tiers[i - 1], tiers[i])
+    price = upper.if_reached(usage, lower.charge(upper.floor).plus(price), lower.charge(usage))
+  }
+
+  price
+}
+
+// Returns each tier's charge, which is negative if the usage doesn't reach it.
+fn bands(usage: Value, tiers: [Tier]) -> List<Value> {
+  List.filled_by(tiers.size, i => {
+    tiers[i].charge(if tiers.get(i + 1) is some(next) { usage.min(next.floor) } else { usage })
+  })
+}
+
+// The ways in which people write the same tiered price.
+type Style = nested | stacked | guarded_bands | floored_bands
+
+fn price(edit rng: random.Rng, style: Style, usage: Value, tiers: [Tier]) -> Value {
+  match style {
+    :nested => picked(edit rng, usage, tiers, prices_by_tier(usage, tiers))
+    :stacked => stacked(usage, tiers)
+    :guarded_bands => {
+      charges = bands(usage, tiers)
+      sum(List.filled_by(tiers.size, i => tiers[i].if_reached(usage, charges[i], fixed(0.0))))
+    }
+    :floored_bands => sum(bands(usage, tiers).map(charge => charge.max(fixed(0.0))))
+  }
+}
+
+fn drawn(edit rng: random.Rng, cause: Str, low: F64, high: F64) -> Value {
+  between(cause, low + (high - low) * rng.float(), low + (high - low) * rng.float())
+}
+
+// Every tier is at most 150 wide, and no surcharge is above 2.
+fn drawn_tiers(edit rng: random.Rng, count: Size) -> List<Tier> {
+  (do_floors_move, is_surcharged) = (rng.below(2) == 0, rng.below(3) == 0)
+  List.filled_by(count, i => {
+    floor = 100.0 * F64(i)
+    moving = drawn(edit rng, "floor {i}", floor, floor + 50.0)
+    surcharge = drawn(edit rng, "surcharge {i}", 1.0, 2.0)
+    Tier {
+      floor: if i > 0 and do_floors_move { moving } else { fixed(floor) },
+      rate: drawn(edit rng, "rate {i}", 0.1, 5.0),
+      surcharge: if is_surcharged { surcharge } else { none },
+    }
+  })
+}
+
+fn drawn_usage(edit rng: random.Rng, most: F64) -> Value {
+  match rng.below(4) {
+    0 => drawn(edit rng, "hours", 0.0, most / 10.0).times(drawn(edit rng, "staff", 1.0, 10.0))
+    1 => drawn(edit rng, "meter", 0.0, 1.5 * most).minus(fixed(most / 2.0)).max(fixed(0.0))
+    else => drawn(edit rng, "usage", 0.0, most)
+  }
+}
+
+// A rate moves the total in its own direction, and by no more than it's worth on a full tier.
+fn check_rates(report: Report, tiers: [Tier]) {
+  for i, tier in tiers {
+    worth = report.contributions["rate {i}"] / tier.rate.report().change
+    expect 0.0 <= worth <= 150.0 * 2.0
+    if tier.surcharge is some(factor) {
+      expect 0.0 <= report.contributions["surcharge {i}"] / factor.report().change <= 150.0 * 5.0
+    }
+  }
+}
+
+test "no rate in a tiered price is shown with the wrong sign" (style: Style, seed: u32) {
+  var rng = random.new(seed)
+  for count in 2..=7 {
+    tiers = drawn_tiers(edit rng, count)
+    usage = drawn_usage(edit rng, 100.0 * F64(count))
+    check_rates(price(edit rng, style, usage, tiers).report(), tiers)
+  }
 }
