@@ -135,14 +135,11 @@ fn Outcome.pick(self, if_true: Side, if_false: Side) -> Side {
   }
 }
 
-// The parts of the way from the old values to the new that lie on each side of a switch.
-data Crossing { early: Slope, late: Slope }
-
 // Divides the change from one branch's old value to another's new value.
 //
-// Everything is taken to move steadily, so the switch comes where the gap reaches zero. Each
-// branch's causes are credited for their part of the way, and a jump between the branches goes to
-// the causes that moved the gap. What a branch can't be credited with counts as part of the jump.
+// Each branch is credited for the stretch of the way on which it's followed. What that leaves is
+// the jump between them, which goes to the causes that moved the gap. A branch that has no value at
+// the switch counts as part of the jump, and so do both if their credits overflow.
 fn split_across(gap: Value, left: Value, entered: Value) -> Split? {
   claim if result is some(split) { split.is_finite() }
   claim every cause: Text {
@@ -153,39 +150,25 @@ fn split_across(gap: Value, left: Value, entered: Value) -> Split? {
     }
   }
 
-  (early, late) = ((try gap.before.value()).abs(), (try gap.after.value()).abs())
-  crossing = Crossing { early: Slope.of(early, early + late), late: Slope.of(late, early + late) }
+  at = whole_way.divided((try gap.before.value()).abs(), (try gap.after.value()).abs())
   (start, end) = (try left.before.value(), try entered.after.value())
   total = try entered.minus(fixed(start)).after.value()
-  estimate = crossing.jump(entered.minus(left))
+  trigger = try trigger_of(gap.split)
+  run = try trigger.change
 
-  // Branches that don't meet may be wild where they aren't followed, as 1 / x is near zero.
-  limit = if estimate == 0.0 { F64.infinity() } else { start.abs() + end.abs() }
-  var tally = Tally.new(), is_limited = false
-  for (split, part) in [(left.split, crossing.early), (entered.split, crossing.late)] {
-    invariant every cause: Text {
-      if left.owes_nothing_to(cause) and entered.owes_nothing_to(cause) { tally.spares(cause) }
-    }
-
-    change = split.change else continue
-    is_wild = part.apply(change).abs() > limit
-    tally = tally.adding(split, if is_wild { Slope.of(limit, change.abs()) } else { part })
-    if is_wild { is_limited = true }
+  var tally = Tally.new()
+  if left.course().follow(Stretch { ..whole_way, to: at }) is some(leg) {
+    tally = leg.credit.added_to(tally)
   }
 
-  remainder = total - tally.total_so_far()
-  jump = if is_limited { remainder } else { estimate else remainder }
-  trigger = try trigger_of(gap.split)
-  tally.adding(trigger, Slope.of(jump, try trigger.change)).into_split(total)
-}
+  if entered.course().follow(Stretch { ..whole_way, from: at }) is some(leg) {
+    tally = leg.credit.added_to(tally)
+  }
 
-// Returns how far apart the branches are at the switch. That's zero if they meet within rounding.
-fn Crossing.jump(self, apart: Value) -> F64? {
-  if apart.split.change is none { return none }
-  from_before = @late.apply(try apart.before.value())
-  from_after = @early.apply(try apart.after.value())
-  jump = from_before + from_after
-  if jump.abs() <= 4.0 * F64.epsilon() * from_before.abs() { 0.0 } else { jump }
+  jump = tally.shortfall(total, start.abs() + end.abs())
+  split = tally.adding(trigger, Slope.of(jump, run)).into_split(total)
+  if split.change is not none { return split }
+  Tally.new().adding(trigger, Slope.of(total, run)).into_split(total)
 }
 
 // Returns the proportions in which causes share a jump. Rounding can switch a comparison whose gap

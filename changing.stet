@@ -5,13 +5,15 @@ pub module
 
 part branches
 
+import ./core/course { Course, Credit, Shape }
 import ./core/curve { Curve }
 import ./core/report as reports
 import ./core/side { Point, Side }
 import ./core/slope { Slope }
 import ./core/span { Span }
-import ./core/split { Split, Tally }
-import ./core/weights { Weights }
+import ./core/split { Degree, Split, Tally }
+import ./core/way { Stretch, whole_way }
+import ./core/weights { Operator }
 
 pub type Report = reports.Report
 pub type Switch = reports.Switch
@@ -22,11 +24,20 @@ pub type Fault = side.Fault
 //
 // No operation on a Value fails. One with no answer is remembered for just the side that it's on,
 // since a later branch may not need that side. `report` fails if it's still needed at the end.
-pub type Value { before: Side, after: Side, split: Split, switches: Set<Switch> = Set() }
+pub type Value {
+  before: Side,
+  after: Side,
+  split: Split,
+  switches: Set<Switch> = Set(),
+  // This is none if the value moves steadily, since the rest then says all about its course.
+  unsteady: Frozen<Course>? = none,
+}
   claim @before.is_finite() and @after.is_finite() and @split.is_finite()
 
 // The cause contributes exactly zero to this value, and to any that's made from only such values.
-pub spec fn Value.owes_nothing_to(self, cause: Text) -> Bool { @split.spares(cause) }
+pub spec fn Value.owes_nothing_to(self, cause: Text) -> Bool {
+  @split.spares(cause) and if @unsteady is some(known) { known.spares(cause) }
+}
 
 // Whether this value's report lists the switch.
 pub spec fn Value.lists(self, switch: Switch) -> Bool { @switches.has(switch) }
@@ -105,13 +116,11 @@ pub fn Value.report(self) -> Report fails Problem {
 }
 
 pub fn Value.plus(self, other: Value) -> Value {
-  after = @addend(other).plus(other.addend(self))
-  @combine(other, @before.plus(other.before), after, Weights.of_sum(1.0))
+  @combine(:plus, other, @addend(other).plus(other.addend(self)))
 }
 
 pub fn Value.minus(self, other: Value) -> Value {
-  after = @addend(other).plus(other.addend(self).negated())
-  @combine(other, @before.plus(other.before.negated()), after, Weights.of_sum(-1.0))
+  @combine(:minus, other, @addend(other).plus(other.addend(self).negated()))
 }
 
 // Returns the new side to add to `other`'s. A value that started at zero is all change, so if the
@@ -147,14 +156,12 @@ pub fn sum(values: [Value]) -> Value {
 // Each side's change is weighted by the mean of the other side's old and new values. That gives
 // each of them half of their joint effect.
 pub fn Value.times(self, other: Value) -> Value {
-  weights = Weights.of_product(@span(), other.span())
-  @combine(other, @before.times(other.before), @after.times(other.after), weights)
+  @combine(:times, other, @after.times(other.after))
 }
 
 // Divides the change as a product with the reciprocal of `divisor` would.
 pub fn Value.over(self, divisor: Value) -> Value {
-  weights = Weights.of_quotient(@span(), divisor.span())
-  @combine(divisor, @before.over(divisor.before), @after.over(divisor.after), weights)
+  @combine(:over, divisor, @after.over(divisor.after))
 }
 
 pub fn Value.sqrt(self) -> Value { @through(:sqrt) }
@@ -186,17 +193,12 @@ fn Value.through(self, curve: Curve) -> Value {
   span = @span()
   tally = Tally.new().adding(@split, span.map(known => curve.slope(known)))
   is_suspect = span is some(known) and curve.magnifies(known)
-  settle(curve.on(@before), curve.on(@after), tally, is_suspect, @switches)
+  value = settle(curve.on(@before), curve.on(@after), tally, is_suspect, @switches)
+  if @degree() == 0 { value } else { value.made_by(:function(curve, @course())) }
 }
 
-fn Value.combine(
-  self,
-  other: Value,
-  take before: Side,
-  take after: Side,
-  weights: Weights?,
-) -> Value {
-  proved require before.is_finite() and after.is_finite()
+fn Value.combine(self, operator: Operator, other: Value, take after: Side) -> Value {
+  proved require after.is_finite()
 
   claim every switch: Switch {
     result.lists(switch) == (@lists(switch) or other.lists(switch))
@@ -206,8 +208,26 @@ fn Value.combine(
     if @owes_nothing_to(cause) and other.owes_nothing_to(cause) { result.owes_nothing_to(cause) }
   }
 
+  (before, weights) = (operator.on(@before, other.before), operator.weights(@span(), other.span()))
   tally = Tally.new().adding(@split, weights?.first).adding(other.split, weights?.second)
-  settle(before, after, tally, weights?.are_suspect else false, @switches.union(other.switches))
+  is_suspect = weights?.are_suspect else false
+  value = settle(before, after, tally, is_suspect, @switches.union(other.switches))
+  if operator.degree(@degree(), other.degree()) <= 1 { return value }
+  value.made_by(:operation(operator, @course(), other.course()))
+}
+
+// Records the step that made a value which doesn't move steadily.
+fn Value.made_by(take self, take shape: Shape) -> Value {
+  @unsteady = Course(@before.value(), @after.value(), shape).kept(@split.contributions.size)
+  self
+}
+
+fn Value.course(self) -> Frozen<Course> {
+  @unsteady else Frozen.of(Course(@before.value(), @after.value(), :steady(Frozen.of(@split))))
+}
+
+fn Value.degree(self) -> Degree {
+  if @unsteady is some(known) { known.degree } else { @split.degree() }
 }
 
 fn Value.span(self) -> Span? {

@@ -66,7 +66,7 @@ pub fn Point.noise(self) -> F64 {
 const tiny_change = 4096.0
 
 // How many errors an estimate may be off by, since it only counts the last operation.
-const error_margin = 16.0
+pub const error_margin = 16.0
 
 // Returns `start + change` where that's a better new value than this one, which was worked out from
 // the operands' new values. That's so when the change is tiny, or when this one has lost digits to

@@ -14,6 +14,12 @@ pub fn Slope.times(self, other: Slope) -> Slope {
   Slope { rise: @rise * other.rise, run: @run * other.run, exponent: @exponent + other.exponent }
 }
 
+// Returns the same slope, in a form that can't underflow however long a chain of `times` gets.
+pub fn Slope.normalized(self) -> Slope {
+  fraction = Slope.of(@rise, @run)
+  Slope { ..fraction, exponent: fraction.exponent + @exponent }
+}
+
 // Returns the change in the result when the operand changes by `amount`.
 pub fn Slope.apply(self, amount: F64) -> F64 {
   if amount == 0.0 { return 0.0 }

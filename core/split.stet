@@ -21,6 +21,15 @@ pub spec fn Split.is_finite(self) -> Bool {
   (@change else 0.0).is_finite() and every _, amount in @contributions { amount.is_finite() }
 }
 
+// How a value moves along the way from its old side to its new one: 0 if nothing in it moves, 1 if
+// it moves steadily, 2 as a product of two such values does, and 3 in any other manner.
+pub type Degree = Int where 0 <= it <= 3
+
+// Returns the degree of a steady value that has this split.
+pub fn Split.degree(self) -> Degree {
+  if @largest is none { 0 } else { 1 }
+}
+
 pub fn Split.of_input(cause: Str, change: F64?) -> Split {
   var contributions = Map<Text, F64>()
   amount = change else 0.0
@@ -85,7 +94,13 @@ pub fn Tally.adding(take self, operand: Split, slope: Slope?) -> Tally {
   self
 }
 
-pub fn Tally.total_so_far(self) -> F64 { @total }
+// Returns how much of `change` the terms so far leave unexplained. That's zero if it's only the
+// rounding of those terms, or of values whose sizes add up to `size`, and the terms dwarf it.
+pub fn Tally.shortfall(self, change: F64, size: F64) -> F64 {
+  rest = change - @total
+  is_rounding = rest.abs() <= min(4.0 * F64.epsilon() * (@gross + size), @gross / 4096.0)
+  if is_rounding { 0.0 } else { rest }
+}
 
 fn Tally.credit(edit self, cause: Str, term: F64) {
   @contributions.get_or_insert(cause, 0.0) += term

@@ -155,9 +155,12 @@ test "an absolute value crosses zero" {
 test "a branch that's wild where it isn't followed doesn't swamp the report" {
   (before, after) = each((1.0, 1e-12), (1e-12, 1.0))
   x = between("x", before, after)
-  guarded = x.is_above(fixed(0.01), "large").choose(between("k", 2.0, 2.2).over(x), fixed(1.0))
-  report = guarded.report()
-  expect 0.0 < report.contributions["k"] < 0.2
+  constant = fixed(each(0.0, 1e6))
+  ratio = between("k", 2.0, 2.2).over(x).plus(constant)
+  report = x.is_above(fixed(0.01), "large").choose(ratio, fixed(1.0).plus(constant)).report()
+
+  // The division is followed for 99% of the way, on which 1 / x runs between 1 and 100.
+  expect report.contributions["k"].is_near(0.2 * 0.99 * 50.5, 1e-9)
   expect (report.contributions["k"] + report.contributions["x"]).is_near(report.change, 1e-15)
 }
 

@@ -8,7 +8,13 @@ type Cause = a | b | c | still
 
 // The gross says, for each cause, how large the terms were that its contribution came from. That's
 // what its rounding is measured against.
-data Model { before: Precise, after: Precise, parts: List<Precise>, gross: List<F64> }
+data Model {
+  before: Precise,
+  after: Precise,
+  parts: List<Precise>,
+  gross: List<F64>,
+  is_steady: Bool = false,
+}
 
 fn model_input(cause: Cause, start: F64, change: F64) -> Model {
   moves = Cause.all.map(other => if other == cause { change } else { 0.0 })
@@ -17,6 +23,7 @@ fn model_input(cause: Cause, start: F64, change: F64) -> Model {
     after: Precise(start).plus(Precise(change)),
     parts: moves.map(move => Precise(move)),
     gross: moves.map(move => move.abs()),
+    is_steady: true,
   }
 }
 
@@ -51,7 +58,8 @@ fn Model.plus(self, other: Model, sign: F64) -> Model {
   weight = Precise(sign)
   before = @before.plus(other.before.times(weight))
   after = @after.plus(other.after.times(weight))
-  weighted(before, after, [(self, Precise(1.0)), (other, weight)])
+  total = weighted(before, after, [(self, Precise(1.0)), (other, weight)])
+  Model { ..total, is_steady: @is_steady and other.is_steady }
 }
 
 fn Model.times(self, other: Model) -> Model {
@@ -117,6 +125,19 @@ fn check_rules(report: Report) {
   expect leftover.abs() <= F64.epsilon() * max(largest, report.change.abs())
 }
 
+// The split at a switch between curved values is only an estimate, which stretches.tests checks. So
+// the model takes the report's, and goes on from there.
+fn Model.accepting(self, report: Report) -> Model {
+  amounts = Cause.all.map(cause => report.contributions.get(cause.name) else 0.0)
+  gross = List.filled_by(amounts.size, i => max(@gross[i], amounts[i].abs()))
+  Model { ..self, parts: amounts.map(amount => Precise(amount)), gross }
+}
+
+fn is_estimate(operation: Operation, x: Model, y: Model) -> Bool {
+  gap = y.plus(x, -1.0)
+  operation == :max and not gap.is_steady and gap.before.sign() != gap.after.sign()
+}
+
 fn check_against(report: Report, model: Model) {
   tolerance = 1e-13
   expect report.before.is_near(model.before.float(), tolerance)
@@ -139,8 +160,9 @@ test "formulas agree with the model, cause by cause" (seed: u32) {
   for _ in 0..16 {
     operation = Operation.all[rng.below(Operation.all.size)]
     (x, y) = (pool[rng.below(pool.size)], pool[rng.below(pool.size)])
-    model = modeled(operation, x.1, y.1) else continue
+    var model = modeled(operation, x.1, y.1) else continue
     value = applied(operation, x.0, y.0)
+    if is_estimate(operation, x.1, y.1) { model = model.accepting(value.report()) }
     check_rules(value.report())
     check_against(value.report(), model)
     if model.is_tame() { pool.push((value, model)) }

@@ -88,3 +88,53 @@ test "sums of products are credited exactly, with or without a constant" (seed: 
     check_switch(edit rng, (which, inputs) => products(which, inputs, count))
   }
 }
+
+// The inputs are between 1 and 10, so each of these has a value all the way.
+fn curved(seed: Int, inputs: [Value]) -> Value {
+  var rng = random.new(seed)
+  [x, y, z] = List.filled_by(3, _ => inputs[rng.below(inputs.size)]) else panic("there are three")
+  match rng.below(4) {
+    0 => x.times(y).times(z)
+    1 => x.minus(y).over(z)
+    2 => x.ln().times(y.plus(z).sqrt())
+    else => x.times(y).sin().plus(z.pow(2.0))
+  }
+}
+
+test "a curved branch is credited as it would be alone on its stretch" (seed: u32) {
+  var rng = random.new(seed)
+  check_switch(edit rng, curved)
+}
+
+test "a branch is credited even if it has no value where it isn't followed" {
+  x = between("x", 4.0, -2.0)
+  root = between("k", 1.0, 7.0).times(x.sqrt())
+  report = x.is_above(fixed(1.0), "large").choose(root, fixed(0.0)).report()
+  expect report.contributions["k"] == 3.0 * 1.5 and report.change == -2.0
+}
+
+test "a branch that has no value at the switch counts as part of the jump" {
+  x = between("x", 0.7, -0.3)
+  report =
+    x.is_above(fixed(0.0), "positive").choose(between("k", 7.0, 8.0).over(x), fixed(0.0)).report()
+  expect report.contributions["k"] == 0.0 and report.contributions["x"] == -10.0
+}
+
+test "a short stretch keeps its digits beside a huge change" {
+  (before, after, sign) = each((1.0, 1e20, 1.0), (1e20, 1.0, -1.0))
+  (a, b) = (between("a", before, after), between("b", before, after))
+  report = a.is_below(fixed(2.0), "small").choose(a.times(b), fixed(4.0)).report()
+  expect report.contributions["a"].is_near(sign * 1.5, 1e-14)
+  expect report.contributions["b"].is_near(sign * 1.5, 1e-14)
+}
+
+test "a formula that uses each step twice doesn't take twice as long for each" {
+  var balance = between("deposit", 1.0, 2.0)
+  for _ in 0..200 {
+    balance = balance.plus(balance.times(between("rate", 0.001, 0.002)))
+  }
+
+  is_open = between("day", 0.0, 1.0).is_below(fixed(0.5), "open")
+  report = is_open.choose(balance, fixed(0.0)).report()
+  expect report.contributions["deposit"] > 0.0 and report.contributions["rate"] > 0.0
+}

@@ -1,0 +1,143 @@
+// How a value gets from its old side to its new one. A switch needs that, since a branch is only
+// credited for a stretch of the way, and its two ends don't say what happened there.
+import ./curve { Curve }
+import ./side { Point, Side, error_margin }
+import ./slope { Slope }
+import ./span { Span }
+import ./split { Degree, Split, Tally }
+import ./way { Instant, Stretch, whole_way }
+import ./weights { Operator }
+
+// The operations that made a value, back to operands that move steadily. An end is none if the
+// value is undefined there, and the rest of the way can still be followed.
+pub type Course { start: F64?, end: F64?, pub readonly degree: Degree, steps: Size, shape: Shape }
+
+pub type Shape =
+  | steady(Frozen<Split>)
+  | operation(Operator, Frozen<Course>, Frozen<Course>)
+  | function(Curve, Frozen<Course>)
+
+// The cause contributes exactly zero on every stretch.
+pub spec fn Course.spares(self, cause: Text) -> Bool { @shape.spares(cause) }
+
+pub spec fn Shape.spares(self, cause: Text) -> Bool {
+  match self {
+    :steady(split) => split.spares(cause)
+    :operation(_, first, second) => first.shape.spares(cause) and second.shape.spares(cause)
+    :function(_, operand) => operand.shape.spares(cause)
+  }
+}
+
+pub fn Course.new(start: F64?, end: F64?, take shape: Shape) -> Course {
+  (degree, steps) = match shape {
+    :steady(split) => (split.degree(), 0)
+    :operation(operator, first, second) => {
+      (operator.degree(first.degree, second.degree), first.steps + second.steps + 1)
+    }
+    :function(_, operand) => (3, operand.steps + 1)
+  }
+
+  Course { start, end, degree, steps, shape }
+}
+
+// Returns the course to keep for a value that has this many causes, or none if it's so long that
+// the value has to be taken as steady.
+//
+// The steps bound the time and the stack that following a course takes. Each may hold a copy of
+// every cause, so there are fewer where that would take much memory.
+pub fn Course.kept(take self, causes: Size) -> Frozen<Course>? {
+  if @steps > (4_000_000 / (causes + 1)).clamp(64, 1000) { none } else { Frozen.of(self) }
+}
+
+// What a value does on a stretch of the way.
+pub data Leg { start: F64, end: F64, credit: Credit }
+
+// Splits, each with a weight. They're left nested until they're tallied, so that a cause is visited
+// once and not at every step.
+pub type Credit = split(Frozen<Split>, Slope) | mix(List<Credit>, Slope)
+
+pub spec fn Credit.spares(self, cause: Text) -> Bool {
+  match self {
+    :split(split, _) => split.spares(cause)
+    :mix(parts, _) => every part in parts { part.spares(cause) }
+  }
+}
+
+fn Credit.times(take self, slope: Slope) -> Credit {
+  match take self {
+    :split(split, weight) => :split(split, weight.times(slope))
+    :mix(parts, weight) => :mix(parts, weight.times(slope))
+  }
+}
+
+fn Credit.plus(take self, take other: Credit) -> Credit { :mix([self, other], Slope.of(1.0)) }
+
+// allow(deep-input): it's no deeper than a course that's kept
+pub fn Credit.added_to(self, take tally: Tally, slope: Slope = Slope.of(1.0)) -> Tally {
+  claim every cause: Text {
+    if @spares(cause) and (old tally).spares(cause) { result.spares(cause) }
+  }
+
+  match self {
+    :split(split, weight) => tally.adding(split.value, weight.times(slope))
+    :mix(parts, weight) => {
+      for part in parts {
+        tally = part.added_to(tally, weight.times(slope).normalized())
+      }
+
+      tally
+    }
+  }
+}
+
+// Divides the change across a stretch by the same weights as a whole change is divided by. Returns
+// none if the value is undefined at either end of it.
+// allow(deep-input): `kept` limits the steps
+pub fn Course.follow(self, stretch: Stretch) -> Leg? {
+  claim every cause: Text {
+    if @spares(cause) and result is some(leg) { leg.credit.spares(cause) }
+  }
+
+  match @shape {
+    :steady(split) => {
+      if split.change is none { return none }
+      credit = Credit.split(split, Slope.of(stretch.length()))
+      Leg { start: try @if_steady(stretch.from), end: try @if_steady(stretch.to), credit }
+    }
+    :operation(operator, first, second) => {
+      (a, b) = (try first.follow(stretch), try second.follow(stretch))
+      weights = try operator.weights(a.span(), b.span())
+      Leg {
+        start: try @settled(stretch.from, operator.on(rounded(a.start), rounded(b.start))),
+        end: try @settled(stretch.to, operator.on(rounded(a.end), rounded(b.end))),
+        credit: a.credit.times(weights.first).plus(b.credit.times(weights.second)),
+      }
+    }
+    :function(curve, operand) => {
+      leg = try operand.follow(stretch)
+      slope = curve.slope(leg.span()).normalized()
+      Leg {
+        start: try @settled(stretch.from, curve.on(rounded(leg.start))),
+        end: try @settled(stretch.to, curve.on(rounded(leg.end))),
+        credit: leg.credit.times(slope),
+      }
+    }
+  }
+}
+
+fn Leg.span(self) -> Span { Span { start: @start, end: Point { value: @end } } }
+
+fn rounded(value: F64) -> Side { :known(Point { value, is_exact: false }) }
+
+fn Course.if_steady(self, at: Instant) -> F64? { at.between(try @start, try @end) }
+
+// Returns the value at an instant, given what its operands' values there come to. Where rounding
+// can't tell that from steady movement, the ends decide, since they show a tiny change.
+fn Course.settled(self, at: Instant, computed: Side) -> F64? {
+  if at == whole_way.from { return @start }
+  if at == whole_way.to { return @end }
+  :known(point) = computed else return none
+  noise = error_margin * point.error
+  if @if_steady(at) is some(steady) and steady.is_near(point.value, noise) { return steady }
+  if point.value.abs() <= noise { 0.0 } else { point.value }
+}

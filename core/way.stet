@@ -1,0 +1,38 @@
+// The way from the old inputs to the new ones, along which they all move steadily together.
+
+// The parts of the way that lie before and after an instant. They add up to 1, and both are kept so
+// that an instant just before the end is as precise as one just after the start.
+pub data Instant { early: F64, late: F64 }
+
+pub data Stretch { from: Instant, to: Instant }
+
+pub const whole_way = Stretch {
+  from: Instant { early: 0.0, late: 1.0 },
+  to: Instant { early: 1.0, late: 0.0 },
+}
+
+// Returns where a number that moves steadily from `start` to `end` is at this instant.
+pub fn Instant.between(self, start: F64, end: F64) -> F64 {
+  if @early <= @late {
+    moved(start, @early * (end - start))
+  } else {
+    moved(end, @late * (start - end))
+  }
+}
+
+// A number that comes within rounding of zero is taken to reach it, so that a band has no width
+// where it begins.
+fn moved(start: F64, change: F64) -> F64 {
+  if (start + change).abs() <= 4.0 * F64.epsilon() * start.abs() { 0.0 } else { start + change }
+}
+
+pub fn Stretch.length(self) -> F64 { max(@to.early * @from.late - @from.early * @to.late, 0.0) }
+
+// Returns the instant that divides this stretch in the ratio of `first` to `second`.
+pub fn Stretch.divided(self, first: F64, second: F64) -> Instant {
+  (behind, ahead) = (first / (first + second), second / (first + second))
+  Instant {
+    early: @from.early * ahead + @to.early * behind,
+    late: @from.late * ahead + @to.late * behind,
+  }
+}
