@@ -86,15 +86,15 @@ pub fn Condition.choose(self, if_true: Value, if_false: Value) -> Value {
     }
   }
 
-  var split = Split.unknown(), switches = copy @gap.switches
+  var passage = Passage.unknown(), switches = copy @gap.switches
   if @follows(true) { switches.add_all(if_true.switches) }
   if @follows(false) { switches.add_all(if_false.switches) }
   if @before is :holds(before) and @after is :holds(after) {
-    split = match (before, after) {
-      (true, true) => if_true.split
-      (false, false) => if_false.split
-      (true, false) => split_across(@gap, if_true, if_false) else Split.unknown()
-      (false, true) => split_across(@gap, if_false, if_true) else Split.unknown()
+    passage = match (before, after) {
+      (true, true) => Passage { split: if_true.split, unsteady: if_true.unsteady }
+      (false, false) => Passage { split: if_false.split, unsteady: if_false.unsteady }
+      (true, false) => Passage.across(@gap, if_true, if_false) else Passage.unknown()
+      (false, true) => Passage.across(@gap, if_false, if_true) else Passage.unknown()
     }
 
     if before != after { switches.add(Switch { name: @name, before, after }) }
@@ -103,8 +103,9 @@ pub fn Condition.choose(self, if_true: Value, if_false: Value) -> Value {
   Value {
     before: @before.pick(if_true.before, if_false.before),
     after: @after.pick(if_true.after, if_false.after),
-    split: split.listing(if_false.split).listing(if_true.split).listing(@gap.split),
+    split: passage.split.listing(if_false.split).listing(if_true.split).listing(@gap.split),
     switches,
+    unsteady: passage.unsteady,
   }
 }
 
@@ -135,18 +136,26 @@ fn Outcome.pick(self, if_true: Side, if_false: Side) -> Side {
   }
 }
 
+// How a choice gets from its old value to its new one. The fields are as in a Value.
+data Passage { split: Split, unsteady: Frozen<Course>? = none }
+
+spec fn Passage.spares(self, cause: Text) -> Bool {
+  @split.spares(cause) and if @unsteady is some(known) { known.spares(cause) }
+}
+
+fn Passage.unknown() -> Passage { Passage { split: Split.unknown() } }
+
 // Divides the change from one branch's old value to another's new value.
 //
 // Each branch is credited for the stretch of the way on which it's followed. What that leaves is
-// the jump between them, which goes to the causes that moved the gap. A branch that has no value at
-// the switch counts as part of the jump, and so do both if their credits overflow.
-fn split_across(gap: Value, left: Value, entered: Value) -> Split? {
-  claim if result is some(split) { split.is_finite() }
+// the jump between them, which goes to the causes that moved the gap.
+fn Passage.across(gap: Value, left: Value, entered: Value) -> Passage? {
+  claim if result is some(passage) { passage.split.is_finite() }
   claim every cause: Text {
     if gap.owes_nothing_to(cause)
         and left.owes_nothing_to(cause)
         and entered.owes_nothing_to(cause) {
-      if result is some(split) { split.spares(cause) }
+      if result is some(passage) { passage.spares(cause) }
     }
   }
 
@@ -156,19 +165,21 @@ fn split_across(gap: Value, left: Value, entered: Value) -> Split? {
   trigger = try trigger_of(gap.split)
   run = try trigger.change
 
-  var tally = Tally.new()
-  if left.course().follow(Stretch { ..whole_way, to: at }) is some(leg) {
-    tally = leg.credit.added_to(tally)
+  (first, second) = (left.course(), entered.course())
+  early = first.follow(Stretch { ..whole_way, to: at })
+  late = second.follow(Stretch { ..whole_way, from: at })
+  tally = Credit.of([early.credit, late.credit]).added_to(Tally.new())
+  size = tally.shortfall(total, start.abs() + end.abs())
+  split = tally.adding(trigger, Slope.of(size, run)).into_split(total)
+
+  // If the branches' credits overflow, it's all a jump.
+  if split.change is none {
+    return Passage { split: Tally.new().adding(trigger, Slope.of(total, run)).into_split(total) }
   }
 
-  if entered.course().follow(Stretch { ..whole_way, from: at }) is some(leg) {
-    tally = leg.credit.added_to(tally)
-  }
-
-  jump = tally.shortfall(total, start.abs() + end.abs())
-  split = tally.adding(trigger, Slope.of(jump, run)).into_split(total)
-  if split.change is not none { return split }
-  Tally.new().adding(trigger, Slope.of(total, run)).into_split(total)
+  jump = if size == 0.0 { Credit.of([]) } else { :split(Frozen.of(trigger), Slope.of(size, run)) }
+  course = Course(start, end, :switch(first, at, jump, second))
+  Passage { unsteady: course.kept(split.contributions.size), split }
 }
 
 // Returns the proportions in which causes share a jump. Rounding can switch a comparison whose gap

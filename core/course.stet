@@ -16,6 +16,8 @@ pub type Shape =
   | steady(Frozen<Split>)
   | operation(Operator, Frozen<Course>, Frozen<Course>)
   | function(Curve, Frozen<Course>)
+  // The branch that's left, where it's left, the jump there, and the branch that's entered.
+  | switch(Frozen<Course>, Instant, Credit, Frozen<Course>)
 
 // The cause contributes exactly zero on every stretch.
 pub spec fn Course.spares(self, cause: Text) -> Bool { @shape.spares(cause) }
@@ -25,6 +27,9 @@ pub spec fn Shape.spares(self, cause: Text) -> Bool {
     :steady(split) => split.spares(cause)
     :operation(_, first, second) => first.shape.spares(cause) and second.shape.spares(cause)
     :function(_, operand) => operand.shape.spares(cause)
+    :switch(left, _, jump, entered) => {
+      left.shape.spares(cause) and jump.spares(cause) and entered.shape.spares(cause)
+    }
   }
 }
 
@@ -35,6 +40,7 @@ pub fn Course.new(start: F64?, end: F64?, take shape: Shape) -> Course {
       (operator.degree(first.degree, second.degree), first.steps + second.steps + 1)
     }
     :function(_, operand) => (3, operand.steps + 1)
+    :switch(left, _, _, entered) => (3, left.steps + entered.steps + 1)
   }
 
   Course { start, end, degree, steps, shape }
@@ -50,7 +56,7 @@ pub fn Course.kept(take self, causes: Size) -> Frozen<Course>? {
 }
 
 // What a value does on a stretch of the way.
-pub data Leg { start: F64, end: F64, credit: Credit }
+pub data Leg { start: F64?, end: F64?, credit: Credit }
 
 // Splits, each with a weight. They're left nested until they're tallied, so that a cause is visited
 // once and not at every step.
@@ -63,14 +69,16 @@ pub spec fn Credit.spares(self, cause: Text) -> Bool {
   }
 }
 
-fn Credit.times(take self, slope: Slope) -> Credit {
+pub fn Credit.of(take parts: List<Credit>) -> Credit { :mix(parts, Slope.of(1.0)) }
+
+// The slope is none if it depends on a value that's undefined.
+fn Credit.times(take self, factor: Slope?) -> Credit {
+  slope = factor else return Credit.of([])
   match take self {
     :split(split, weight) => :split(split, weight.times(slope))
     :mix(parts, weight) => :mix(parts, weight.times(slope))
   }
 }
-
-fn Credit.plus(take self, take other: Credit) -> Credit { :mix([self, other], Slope.of(1.0)) }
 
 // allow(deep-input): it's no deeper than a course that's kept
 pub fn Credit.added_to(self, take tally: Tally, slope: Slope = Slope.of(1.0)) -> Tally {
@@ -90,44 +98,55 @@ pub fn Credit.added_to(self, take tally: Tally, slope: Slope = Slope.of(1.0)) ->
   }
 }
 
-// Divides the change across a stretch by the same weights as a whole change is divided by. Returns
-// none if the value is undefined at either end of it.
+// Divides the change across a stretch by the same weights as a whole change is divided by. A term
+// that's undefined at either end of the stretch credits nobody.
 // allow(deep-input): `kept` limits the steps
-pub fn Course.follow(self, stretch: Stretch) -> Leg? {
+pub fn Course.follow(self, stretch: Stretch) -> Leg {
   claim every cause: Text {
-    if @spares(cause) and result is some(leg) { leg.credit.spares(cause) }
+    if @spares(cause) { result.credit.spares(cause) }
   }
 
+  (from, to) = (stretch.from, stretch.to)
   match @shape {
-    :steady(split) => {
-      if split.change is none { return none }
-      credit = Credit.split(split, Slope.of(stretch.length()))
-      Leg { start: try @if_steady(stretch.from), end: try @if_steady(stretch.to), credit }
+    :steady(split) => Leg {
+      start: @if_steady(from),
+      end: @if_steady(to),
+      credit: :split(split, Slope.of(stretch.length())),
     }
     :operation(operator, first, second) => {
-      (a, b) = (try first.follow(stretch), try second.follow(stretch))
-      weights = try operator.weights(a.span(), b.span())
-      Leg {
-        start: try @settled(stretch.from, operator.on(rounded(a.start), rounded(b.start))),
-        end: try @settled(stretch.to, operator.on(rounded(a.end), rounded(b.end))),
-        credit: a.credit.times(weights.first).plus(b.credit.times(weights.second)),
-      }
+      (a, b) = (first.follow(stretch), second.follow(stretch))
+      start = @settled(from, operator.on(rounded(a.start), rounded(b.start)))
+      end = @settled(to, operator.on(rounded(a.end), rounded(b.end)))
+
+      // A sum needs no spans, so it can still credit its other term.
+      is_defined = start is not none and end is not none
+      weights = operator.weights(if is_defined { a.span() } else { none }, b.span())
+      credit = Credit.of([a.credit.times(weights?.first), b.credit.times(weights?.second)])
+      Leg { start, end, credit }
     }
     :function(curve, operand) => {
-      leg = try operand.follow(stretch)
-      slope = curve.slope(leg.span()).normalized()
-      Leg {
-        start: try @settled(stretch.from, curve.on(rounded(leg.start))),
-        end: try @settled(stretch.to, curve.on(rounded(leg.end))),
-        credit: leg.credit.times(slope),
-      }
+      leg = operand.follow(stretch)
+      start = @settled(from, curve.on(rounded(leg.start)))
+      end = @settled(to, curve.on(rounded(leg.end)))
+      span = if start is not none and end is not none { leg.span() } else { none }
+      slope = span.map(known => curve.slope(known).normalized())
+      Leg { start, end, credit: leg.credit.times(slope) }
+    }
+    :switch(left, at, jump, entered) => {
+      if not stretch.starts_before(at) { return entered.follow(stretch) }
+      if not stretch.ends_after(at) { return left.follow(stretch) }
+      (a, b) = (left.follow(Stretch { from, to: at }), entered.follow(Stretch { from: at, to }))
+      Leg { start: a.start, end: b.end, credit: Credit.of([a.credit, jump, b.credit]) }
     }
   }
 }
 
-fn Leg.span(self) -> Span { Span { start: @start, end: Point { value: @end } } }
+fn Leg.span(self) -> Span? { Span { start: try @start, end: Point { value: try @end } } }
 
-fn rounded(value: F64) -> Side { :known(Point { value, is_exact: false }) }
+// Only whether a side has a value matters here, so any fault will do.
+fn rounded(value: F64?) -> Side {
+  :known(Point { value: value else return :undefined(:overflow), is_exact: false })
+}
 
 fn Course.if_steady(self, at: Instant) -> F64? { at.between(try @start, try @end) }
 

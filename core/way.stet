@@ -28,6 +28,16 @@ fn moved(start: F64, change: F64) -> F64 {
 
 pub fn Stretch.length(self) -> F64 { max(@to.early * @from.late - @from.early * @to.late, 0.0) }
 
+// A switch at the very start or end of the way is inside any stretch that reaches there. One at
+// another end of a stretch is outside it, and so belongs to the switch that ends the stretch.
+pub fn Stretch.starts_before(self, at: Instant) -> Bool {
+  @from == whole_way.from or Stretch { from: @from, to: at }.length() > 0.0
+}
+
+pub fn Stretch.ends_after(self, at: Instant) -> Bool {
+  @to == whole_way.to or Stretch { from: at, to: @to }.length() > 0.0
+}
+
 // Returns the instant that divides this stretch in the ratio of `first` to `second`.
 pub fn Stretch.divided(self, first: F64, second: F64) -> Instant {
   (behind, ahead) = (first / (first + second), second / (first + second))

@@ -113,11 +113,13 @@ test "a branch is credited even if it has no value where it isn't followed" {
   expect report.contributions["k"] == 3.0 * 1.5 and report.change == -2.0
 }
 
-test "a branch that has no value at the switch counts as part of the jump" {
+test "a term that has no value at the switch counts as part of the jump" {
   x = between("x", 0.7, -0.3)
-  report =
-    x.is_above(fixed(0.0), "positive").choose(between("k", 7.0, 8.0).over(x), fixed(0.0)).report()
-  expect report.contributions["k"] == 0.0 and report.contributions["x"] == -10.0
+  k = between("k", 7.0, 8.0)
+  branch = each(k.over(x), k.times(x.pow(-1.0))).plus(between("fee", 0.0, 10.0))
+  report = x.is_above(fixed(0.0), "positive").choose(branch, fixed(0.0)).report()
+  expect report.contributions["k"] == 0.0 and report.contributions["fee"].is_near(7.0, 1e-14)
+  expect report.contributions["x"].is_near(-17.0, 1e-14)
 }
 
 test "a short stretch keeps its digits beside a huge change" {
@@ -137,4 +139,13 @@ test "a formula that uses each step twice doesn't take twice as long for each" {
   is_open = between("day", 0.0, 1.0).is_below(fixed(0.5), "open")
   report = is_open.choose(balance, fixed(0.0)).report()
   expect report.contributions["deposit"] > 0.0 and report.contributions["rate"] > 0.0
+}
+
+test "a jump inside a branch counts only if it comes while that branch is followed" {
+  (limit, expected) = each((0.0, 7.0), (2.0, 7.0), (5.0, 0.0), (8.0, 0.0))
+  fee = between("weight", 0.0, 10.0).is_above(fixed(limit), "heavy").choose(fixed(7.0), fixed(0.0))
+  is_on = between("day", 0.0, 10.0).is_below(fixed(5.0), "sale")
+  report = is_on.choose(fee, fixed(20.0)).report()
+  expect report.contributions["weight"] == expected
+  expect report.contributions["day"] == 20.0 - expected
 }
