@@ -159,15 +159,15 @@ fn Passage.across(gap: Value, left: Value, entered: Value) -> Passage? {
     }
   }
 
-  at = whole_way.divided((try gap.before.value()).abs(), (try gap.after.value()).abs())
+  crossing = find_crossing(gap.course(), try gap.before.value(), try gap.after.value())
   (start, end) = (try left.before.value(), try entered.after.value())
   total = try entered.minus(fixed(start)).after.value()
   trigger = try trigger_of(gap.split)
   run = try trigger.change
 
   (first, second) = (left.course(), entered.course())
-  early = first.follow(Stretch { ..whole_way, to: at })
-  late = second.follow(Stretch { ..whole_way, from: at })
+  early = first.follow(Stretch { ..whole_way, to: crossing.from })
+  late = second.follow(Stretch { ..whole_way, from: crossing.to })
   tally = Credit.of([early.credit, late.credit]).added_to(Tally.new())
   size = tally.shortfall(total, start.abs() + end.abs())
   split = tally.adding(trigger, Slope.of(size, run)).into_split(total)
@@ -178,7 +178,7 @@ fn Passage.across(gap: Value, left: Value, entered: Value) -> Passage? {
   }
 
   jump = if size == 0.0 { Credit.of([]) } else { :split(Frozen.of(trigger), Slope.of(size, run)) }
-  course = Course(start, end, :switch(first, at, jump, second))
+  course = Course(start, end, :switch(first, crossing, jump, second))
   Passage { unsteady: course.kept(split.contributions.size), split }
 }
 

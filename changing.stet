@@ -6,6 +6,7 @@ pub module
 part branches
 
 import ./core/course { Course, Credit, Shape }
+import ./core/crossing { find_crossing }
 import ./core/curve { Curve }
 import ./core/report as reports
 import ./core/side { Point, Side }

@@ -17,7 +17,7 @@ pub type Shape =
   | operation(Operator, Frozen<Course>, Frozen<Course>)
   | function(Curve, Frozen<Course>)
   // The branch that's left, where it's left, the jump there, and the branch that's entered.
-  | switch(Frozen<Course>, Instant, Credit, Frozen<Course>)
+  | switch(Frozen<Course>, Stretch, Credit, Frozen<Course>)
 
 // The cause contributes exactly zero on every stretch.
 pub spec fn Course.spares(self, cause: Text) -> Bool { @shape.spares(cause) }
@@ -53,6 +53,21 @@ pub fn Course.new(start: F64?, end: F64?, take shape: Shape) -> Course {
 // every cause, so there are fewer where that would take much memory.
 pub fn Course.kept(take self, causes: Size) -> Frozen<Course>? {
   if @steps > (4_000_000 / (causes + 1)).clamp(64, 1000) { none } else { Frozen.of(self) }
+}
+
+// Returns the value at an instant, or none if it's undefined there.
+// allow(deep-input): `kept` limits the steps
+pub fn Course.at(self, at: Instant) -> F64? {
+  match @shape {
+    :steady(_) => @if_steady(at)
+    :operation(operator, first, second) => {
+      @settled(at, operator.on(rounded(first.at(at)), rounded(second.at(at))))
+    }
+    :function(curve, operand) => @settled(at, curve.on(rounded(operand.at(at))))
+    :switch(left, crossing, _, entered) => {
+      if Stretch.at(at).starts_before(crossing) { left.at(at) } else { entered.at(at) }
+    }
+  }
 }
 
 // What a value does on a stretch of the way.
@@ -132,10 +147,11 @@ pub fn Course.follow(self, stretch: Stretch) -> Leg {
       slope = span.map(known => curve.slope(known).normalized())
       Leg { start, end, credit: leg.credit.times(slope) }
     }
-    :switch(left, at, jump, entered) => {
-      if not stretch.starts_before(at) { return entered.follow(stretch) }
-      if not stretch.ends_after(at) { return left.follow(stretch) }
-      (a, b) = (left.follow(Stretch { from, to: at }), entered.follow(Stretch { from: at, to }))
+    :switch(left, crossing, jump, entered) => {
+      if not stretch.starts_before(crossing) { return entered.follow(stretch) }
+      if not stretch.ends_after(crossing) { return left.follow(stretch) }
+      a = left.follow(Stretch { from, to: crossing.from })
+      b = entered.follow(Stretch { from: crossing.to, to })
       Leg { start: a.start, end: b.end, credit: Credit.of([a.credit, jump, b.credit]) }
     }
   }

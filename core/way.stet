@@ -26,16 +26,24 @@ fn moved(start: F64, change: F64) -> F64 {
   if (start + change).abs() <= 4.0 * F64.epsilon() * start.abs() { 0.0 } else { start + change }
 }
 
+pub fn Stretch.at(instant: Instant) -> Stretch { Stretch { from: instant, to: instant } }
+
 pub fn Stretch.length(self) -> F64 { max(@to.early * @from.late - @from.early * @to.late, 0.0) }
+
+fn Instant.is_before(self, other: Instant) -> Bool {
+  Stretch { from: self, to: other }.length() > 0.0
+}
+
+pub fn Stretch.surrounds(self, at: Instant) -> Bool { @from.is_before(at) and at.is_before(@to) }
 
 // A switch at the very start or end of the way is inside any stretch that reaches there. One at
 // another end of a stretch is outside it, and so belongs to the switch that ends the stretch.
-pub fn Stretch.starts_before(self, at: Instant) -> Bool {
-  @from == whole_way.from or Stretch { from: @from, to: at }.length() > 0.0
+pub fn Stretch.starts_before(self, crossing: Stretch) -> Bool {
+  @from == whole_way.from or @from.is_before(crossing.to)
 }
 
-pub fn Stretch.ends_after(self, at: Instant) -> Bool {
-  @to == whole_way.to or Stretch { from: at, to: @to }.length() > 0.0
+pub fn Stretch.ends_after(self, crossing: Stretch) -> Bool {
+  @to == whole_way.to or crossing.from.is_before(@to)
 }
 
 // Returns the instant that divides this stretch in the ratio of `first` to `second`.

@@ -1,5 +1,5 @@
 // How a switch divides the way between the branch that's left and the one that's entered.
-import changing { Switch, Value, between, fixed, sum }
+import changing { Switch, Value, between, fixed, input, sum }
 import random
 
 test "a constant in both branches doesn't change who is credited" {
@@ -148,4 +148,35 @@ test "a jump inside a branch counts only if it comes while that branch is follow
   report = is_on.choose(fee, fixed(20.0)).report()
   expect report.contributions["weight"] == expected
   expect report.contributions["day"] == 20.0 - expected
+}
+
+// Each gap reaches zero a quarter of the way along, where x is 2.
+test "a comparison of curved values switches where they cross" {
+  x = between("x", 1.0, 5.0)
+  gap = each(
+    x.times(x).minus(fixed(4.0)),
+    fixed(0.5).minus(fixed(1.0).over(x)),
+    x.pow(60.0).minus(fixed(2.0.pow(60.0))),
+    x.min(fixed(2.5)).minus(fixed(2.0)),
+    fixed(1.0).over(x.minus(fixed(2.0))),
+  )
+
+  report = gap.is_above(fixed(0.0), "it").choose(between("fee", 0.0, 8.0), fixed(0.0)).report()
+  expect report.contributions["fee"].is_near(6.0, 1e-13)
+}
+
+test "a tiny change of a curved value switches in the right place" {
+  change = each(1e-40, 1e-20, 1e-15, 1e-12)
+  rise = input("x", 4.0, change).sqrt().minus(fixed(2.0))
+  is_past = rise.is_above(fixed(change / 16.0), "it")
+  report = is_past.choose(between("fee", 0.0, 8.0), fixed(0.0)).report()
+  expect report.contributions["fee"].is_near(6.0, 1e-11)
+}
+
+test "a guard on a curved divisor doesn't make the dividend wild" {
+  (days, traffic) = (between("days", each(0.0, -1.3), 4.0), between("traffic", 1.0, 2.0))
+  visits = each(days.times(traffic), days.max(fixed(0.0)).times(traffic))
+  cost = between("cost", 8.0, 16.0).over(visits)
+  report = visits.is_above(fixed(0.0), "busy").choose(cost, fixed(0.0)).report()
+  expect report.change == 2.0 and report.contributions["cost"] == 0.0
 }

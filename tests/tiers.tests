@@ -181,3 +181,26 @@ test "no rate in a tiered price is shown with the wrong sign" (style: Style, see
     check_rates(price(edit rng, style, usage, tiers).report(), tiers)
   }
 }
+
+test "a bill that's floored at zero is split like one that's chosen" {
+  charged = between("usage", 40.0, 130.0).minus(fixed(100.0)).times(between("rate", 2.0, 3.0))
+  check_split(charged.max(fixed(0.0)).report(), [("usage", 85.0), ("rate", 5.0)])
+}
+
+test "usage may jump across the threshold" {
+  is_open = between("day", 0.0, 3.0).is_above(fixed(2.0), "open")
+  report = bill(is_open.choose(fixed(130.0), fixed(40.0)), fixed(100.0), between("rate", 2.0, 3.0))
+  check_split(report, [("day", 80.0), ("rate", 10.0)])
+}
+
+test "a compared value may rest at its threshold for part of the way" {
+  (usage, rate, sign) = each(
+    (between("usage", 40.0, 130.0), between("rate", 2.0, 3.0), 1.0),
+    (between("usage", 130.0, 40.0), between("rate", 3.0, 2.0), -1.0),
+  )
+
+  excess = usage.minus(fixed(100.0))
+  is_over = excess.max(fixed(0.0)).is_above(fixed(0.0), "over")
+  report = is_over.choose(excess.times(rate), fixed(0.0)).report()
+  check_split(report, [("usage", sign * 85.0), ("rate", sign * 5.0)])
+}

@@ -1,0 +1,53 @@
+// Finds where along the way a comparison switches.
+import ./course { Course }
+import ./way { Stretch, whole_way }
+
+// A smooth gap takes about ten tries, and one that jumps across zero about sixty.
+const most_tries = 200
+
+// Returns a stretch at whose start the gap still has its old sign, and at whose end it has its new
+// one. It has no length if the gap reaches zero, and next to none if the gap jumps across.
+//
+// Each try is where the gap would reach zero if it moved steadily across what's left. An end
+// that's kept twice running then counts for half as much (the Illinois method).
+pub fn find_crossing(gap: Course, before: F64, after: F64) -> Stretch {
+  if gap.degree <= 1 {
+    return Stretch.at(whole_way.divided(before.abs(), after.abs()))
+  }
+
+  var stretch = whole_way, behind = before.abs(), ahead = after.abs(), was_early: Bool? = none
+  for _ in 0..most_tries {
+    var at = stretch.divided(behind, ahead)
+    if was_early is not none and not stretch.surrounds(at) {
+      at = stretch.divided(1.0, 1.0)
+      if not stretch.surrounds(at) { break }
+    }
+
+    // A gap can also change its sign where it has no value, as 1 / x does.
+    found = gap.at(at) else return Stretch.at(at)
+
+    // One that's zero at an end may rest there, and then the search is for where it stops resting.
+    if found == 0.0 and before != 0.0 and after != 0.0 { return Stretch.at(at) }
+    is_early = if before == 0.0 {
+      found.sign() != after.sign()
+    } else {
+      found.sign() == before.sign()
+    }
+
+    scale = if was_early == is_early { 0.5 } else { 1.0 }
+    if is_early {
+      stretch.from = at
+      behind = found.abs()
+      ahead *= scale
+    } else {
+      stretch.to = at
+      ahead = found.abs()
+      behind *= scale
+    }
+
+    was_early = is_early
+  }
+
+  if behind == 0.0 { return Stretch.at(stretch.from) }
+  if ahead == 0.0 { Stretch.at(stretch.to) } else { stretch }
+}
