@@ -166,9 +166,9 @@ fn Passage.across(gap: Value, left: Value, entered: Value) -> Passage? {
   run = try trigger.change
 
   (first, second) = (left.course(), entered.course())
-  early = first.follow(Stretch { ..whole_way, to: crossing.from })
-  late = second.follow(Stretch { ..whole_way, from: crossing.to })
-  tally = Credit.of([early.credit, late.credit]).added_to(Tally.new())
+  early = Stretch { ..whole_way, to: crossing.from }
+  late = Stretch { ..whole_way, from: crossing.to }
+  tally = Credit.of([first.follow(early).credit, second.follow(late).credit]).added_to(Tally.new())
   size = tally.shortfall(total, start.abs() + end.abs())
   split = tally.adding(trigger, Slope.of(size, run)).into_split(total)
 
@@ -178,8 +178,14 @@ fn Passage.across(gap: Value, left: Value, entered: Value) -> Passage? {
   }
 
   jump = if size == 0.0 { Credit.of([]) } else { :split(Frozen.of(trigger), Slope.of(size, run)) }
-  course = Course(start, end, :switch(first, crossing, jump, second))
-  Passage { unsteady: course.kept(split.contributions.size), split }
+  causes = split.contributions.size
+  shape = Shape.switch(
+    kept_branch(first, early, causes),
+    crossing,
+    jump,
+    kept_branch(second, late, causes),
+  )
+  Passage { split, unsteady: Course(start, end, shape).kept(causes) }
 }
 
 // Returns the proportions in which causes share a jump. Rounding can switch a comparison whose gap

@@ -5,7 +5,7 @@ import ./side { Point, Side, error_margin }
 import ./slope { Slope }
 import ./span { Span }
 import ./split { Degree, Split, Tally }
-import ./way { Instant, Stretch, whole_way }
+import ./way { Instant, Stretch, first_moment, last_moment, whole_way }
 import ./weights { Operator }
 
 // The operations that made a value, back to operands that move steadily. An end is none if the
@@ -14,6 +14,9 @@ pub type Course { start: F64?, end: F64?, pub readonly degree: Degree, steps: Si
 
 pub type Shape =
   | steady(Frozen<Split>)
+  // A long sum of products, as its paces at the start and at the end. A pace is the split that the
+  // whole way would have at that speed, and here it changes steadily.
+  | bent(Frozen<Split>, Frozen<Split>)
   | operation(Operator, Frozen<Course>, Frozen<Course>)
   | function(Curve, Frozen<Course>)
   // The branch that's left, where it's left, the jump there, and the branch that's entered.
@@ -25,6 +28,7 @@ pub spec fn Course.spares(self, cause: Text) -> Bool { @shape.spares(cause) }
 pub spec fn Shape.spares(self, cause: Text) -> Bool {
   match self {
     :steady(split) => split.spares(cause)
+    :bent(first, last) => first.spares(cause) and last.spares(cause)
     :operation(_, first, second) => first.shape.spares(cause) and second.shape.spares(cause)
     :function(_, operand) => operand.shape.spares(cause)
     :switch(left, _, jump, entered) => {
@@ -36,6 +40,7 @@ pub spec fn Shape.spares(self, cause: Text) -> Bool {
 pub fn Course.new(start: F64?, end: F64?, take shape: Shape) -> Course {
   (degree, steps) = match shape {
     :steady(split) => (split.degree(), 0)
+    :bent(_, _) => (2, 0)
     :operation(operator, first, second) => {
       (operator.degree(first.degree, second.degree), first.steps + second.steps + 1)
     }
@@ -46,13 +51,38 @@ pub fn Course.new(start: F64?, end: F64?, take shape: Shape) -> Course {
   Course { start, end, degree, steps, shape }
 }
 
+// Returns how many steps a value with this many causes may keep. They bound the time and the stack
+// that following it takes. Each may hold a copy of every cause, so there are fewer where that would
+// take much memory.
+fn most_steps(causes: Size) -> Int { (4_000_000 / (causes + 1)).clamp(64, 1000) }
+
+// A sum of products loses nothing by being folded up, so that's done early.
+const most_unfolded_steps = 16
+
 // Returns the course to keep for a value that has this many causes, or none if it's so long that
 // the value has to be taken as steady.
-//
-// The steps bound the time and the stack that following a course takes. Each may hold a copy of
-// every cause, so there are fewer where that would take much memory.
 pub fn Course.kept(take self, causes: Size) -> Frozen<Course>? {
-  if @steps > (4_000_000 / (causes + 1)).clamp(64, 1000) { none } else { Frozen.of(self) }
+  if @degree == 2 and @steps > most_unfolded_steps {
+    (first, last) = (Frozen.of(@pace(first_moment)), Frozen.of(@pace(last_moment)))
+    return Frozen.of(Course(@start, @end, :bent(first, last)))
+  }
+
+  if @steps > most_steps(causes) { none } else { Frozen.of(self) }
+}
+
+// Returns what a choice keeps of a branch that it follows on this stretch. A long one is replaced
+// by a steady one that does the same there, so that any number of tiers can be nested, one by one.
+pub fn kept_branch(take branch: Frozen<Course>, stretch: Stretch, causes: Size) -> Frozen<Course> {
+  if branch.steps <= most_steps(causes) / 2 or stretch.length() == 0.0 { return branch }
+  pace = branch.pace(stretch)
+  change = pace.change else return branch
+  start = branch.at(stretch.from).map(value => value - stretch.from.early * change)
+  end = branch.at(stretch.to).map(value => value + stretch.to.late * change)
+  Frozen.of(Course(start, end, :steady(Frozen.of(pace))))
+}
+
+fn Course.pace(self, stretch: Stretch) -> Split {
+  @follow(stretch).credit.added_to(Tally.new(), Slope.of(1.0, stretch.length())).into_own_split()
 }
 
 // Returns the value at an instant, or none if it's undefined there.
@@ -60,6 +90,18 @@ pub fn Course.kept(take self, causes: Size) -> Frozen<Course>? {
 pub fn Course.at(self, at: Instant) -> F64? {
   match @shape {
     :steady(_) => @if_steady(at)
+    :bent(first, last) => {
+      is_early = at.early <= at.late
+      stretch = if is_early {
+        Stretch { ..whole_way, to: at }
+      } else {
+        Stretch { ..whole_way, from: at }
+      }
+
+      change = stretch.length() * stretch.middle().between(try first.change, try last.change)
+      (end, step) = if is_early { (@start, change) } else { (@end, -change) }
+      @settled(at, rounded(end).plus(rounded(step)))
+    }
     :operation(operator, first, second) => {
       @settled(at, operator.on(rounded(first.at(at)), rounded(second.at(at))))
     }
@@ -127,6 +169,14 @@ pub fn Course.follow(self, stretch: Stretch) -> Leg {
       start: @if_steady(from),
       end: @if_steady(to),
       credit: :split(split, Slope.of(stretch.length())),
+    }
+    :bent(first, last) => {
+      (middle, length) = (stretch.middle(), Slope.of(stretch.length()))
+      paces: List<Credit> = [
+        :split(first, Slope.of(middle.late)),
+        :split(last, Slope.of(middle.early)),
+      ]
+      Leg { start: @at(from), end: @at(to), credit: :mix(paces, length) }
     }
     :operation(operator, first, second) => {
       (a, b) = (first.follow(stretch), second.follow(stretch))

@@ -19,7 +19,7 @@ pub fn find_crossing(gap: Course, before: F64, after: F64) -> Stretch {
   for _ in 0..most_tries {
     var at = stretch.divided(behind, ahead)
     if was_early is not none and not stretch.surrounds(at) {
-      at = stretch.divided(1.0, 1.0)
+      at = stretch.middle()
       if not stretch.surrounds(at) { break }
     }
 

@@ -169,6 +169,12 @@ pub fn Tally.into_split(take self, change: F64?) -> Split {
   Split { change: total, contributions, largest: cause }
 }
 
+// Returns the split of just the change that the terms add up to.
+pub fn Tally.into_own_split(take self) -> Split {
+  total = @total
+  @into_split(total)
+}
+
 fn zeroed(take contributions: Map<Text, F64>) -> Map<Text, F64> {
   claim every cause: Text { (result.get(cause) else 0.0) == 0.0 }
 

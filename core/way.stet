@@ -11,6 +11,10 @@ pub const whole_way = Stretch {
   to: Instant { early: 1.0, late: 0.0 },
 }
 
+// These are so short that nothing changes its speed within them.
+pub const first_moment = Stretch { ..whole_way, to: Instant { early: 1e-300, late: 1.0 } }
+pub const last_moment = Stretch { ..whole_way, from: Instant { early: 1.0, late: 1e-300 } }
+
 // Returns where a number that moves steadily from `start` to `end` is at this instant.
 pub fn Instant.between(self, start: F64, end: F64) -> F64 {
   if @early <= @late {
@@ -54,3 +58,5 @@ pub fn Stretch.divided(self, first: F64, second: F64) -> Instant {
     late: @from.late * ahead + @to.late * behind,
   }
 }
+
+pub fn Stretch.middle(self) -> Instant { @divided(1.0, 1.0) }

@@ -84,7 +84,7 @@ fn check_switch(edit rng: random.Rng, branch: fn(Int, [Value]) -> Value) {
 
 test "sums of products are credited exactly, with or without a constant" (seed: u32) {
   var rng = random.new(seed)
-  for count in 0..4 {
+  for count in [0, 1, 2, 3, 20] {
     check_switch(edit rng, (which, inputs) => products(which, inputs, count))
   }
 }
@@ -99,6 +99,11 @@ fn curved(seed: Int, inputs: [Value]) -> Value {
     2 => x.ln().times(y.plus(z).sqrt())
     else => x.times(y).sin().plus(z.pow(2.0))
   }
+}
+
+test "a sum of thousands of products is still credited exactly" {
+  var rng = random.new(each(1, 2))
+  check_switch(edit rng, (which, inputs) => products(which, inputs, 2000))
 }
 
 test "a curved branch is credited as it would be alone on its stretch" (seed: u32) {
@@ -179,4 +184,20 @@ test "a guard on a curved divisor doesn't make the dividend wild" {
   cost = between("cost", 8.0, 16.0).over(visits)
   report = visits.is_above(fixed(0.0), "busy").choose(cost, fixed(0.0)).report()
   expect report.change == 2.0 and report.contributions["cost"] == 0.0
+}
+
+test "a long sum of products can be compared" {
+  (x, y) = (between("x", 1.0, 5.0), between("y", 2.0, 10.0))
+  (at, limit) = each((0.25, 800.0), (0.75, 3200.0))
+  total = sum(List.filled(100, x.times(y)))
+  report = total.is_below(fixed(limit), "it").choose(between("fee", 0.0, 8.0), fixed(0.0)).report()
+  expect report.contributions["fee"].is_near(8.0 * at, 1e-13)
+}
+
+test "a running total can switch at each of thousands of steps" {
+  var total = between("start", 5000.0, 0.0)
+  for _ in 0..4000 { total = total.plus(fixed(1.0)).min(fixed(4500.0)) }
+
+  report = total.report()
+  expect report.change == -500.0 and report.contributions["start"] == -500.0
 }

@@ -204,3 +204,18 @@ test "a compared value may rest at its threshold for part of the way" {
   report = is_over.choose(excess.times(rate), fixed(0.0)).report()
   check_split(report, [("usage", sign * 85.0), ("rate", sign * 5.0)])
 }
+
+test "every rate keeps its sign when hundreds of tiers are nested one by one" {
+  var rng = random.new(1)
+  tiers = drawn_tiers(edit rng, 400)
+  (before, after) = each((20.0, 39_990.0), (39_990.0, 20.0))
+  usage = between("usage", before, after)
+  prices = prices_by_tier(usage, tiers)
+  var upward = prices[0], downward = prices[399]
+  for i in 1..400 {
+    upward = tiers[i].if_reached(usage, prices[i], upward)
+    downward = tiers[400 - i].if_reached(usage, downward, prices[399 - i])
+  }
+
+  for total in [upward, downward, stacked(usage, tiers)] { check_rates(total.report(), tiers) }
+}
