@@ -103,7 +103,9 @@ pub fn Condition.choose(self, if_true: Value, if_false: Value) -> Value {
   Value {
     before: @before.pick(if_true.before, if_false.before),
     after: @after.pick(if_true.after, if_false.after),
-    split: passage.split.listing(if_false.split).listing(if_true.split).listing(@gap.split),
+    split: Frozen.of(
+      passage.split.listing(if_false.split).listing(if_true.split).listing(@gap.split)
+    ),
     switches,
     unsteady: passage.unsteady,
   }

@@ -28,7 +28,7 @@ pub type Fault = side.Fault
 pub type Value {
   before: Side,
   after: Side,
-  split: Split,
+  split: Frozen<Split>,
   switches: Set<Switch> = Set(),
   // This is none if the value moves steadily, since the rest then says all about its course.
   unsteady: Frozen<Course>? = none,
@@ -65,15 +65,17 @@ fn new_input(cause: Str, take before: Side, take after: Side, change: F64) -> Va
   proved require before.is_finite() and after.is_finite()
 
   is_known = before is :known(_) and after is :known(_) and change.is_finite()
-  Value { before, after, split: Split.of_input(cause, if is_known { change } else { none }) }
+  split = Split.of_input(cause, if is_known { change } else { none })
+  Value { before, after, split: Frozen.of(split) }
 }
 
 // Returns a constant, which has no cause.
 pub fn fixed(value: F64) -> Value {
+  split = Split { change: if value.is_finite() { 0.0 } else { none }, contributions: Map() }
   Value {
     before: Side.of(value, :constant_not_finite),
     after: Side.of(value, :constant_not_finite),
-    split: Split { change: if value.is_finite() { 0.0 } else { none }, contributions: Map() },
+    split: Frozen.of(split),
   }
 }
 
@@ -224,7 +226,7 @@ fn Value.made_by(take self, take shape: Shape) -> Value {
 }
 
 fn Value.course(self) -> Frozen<Course> {
-  @unsteady else Frozen.of(Course(@before.value(), @after.value(), :steady(Frozen.of(@split))))
+  @unsteady else Frozen.of(Course(@before.value(), @after.value(), :steady(@split)))
 }
 
 fn Value.degree(self) -> Degree {
@@ -249,10 +251,10 @@ fn settle(
 
   if before is :known(start) and after is :known(end) {
     change = tally.best_change(start, end, is_slope_suspect)
-    split = tally.into_split(change)
+    split = Frozen.of(tally.into_split(change))
     refined = if split.change is some(known) { end.refined(start.value, known) } else { end }
     return Value { before, after: :known(refined), split, switches }
   }
 
-  Value { before, after, split: tally.into_split(none), switches }
+  Value { before, after, split: Frozen.of(tally.into_split(none)), switches }
 }
