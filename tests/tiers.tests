@@ -219,3 +219,16 @@ test "every rate keeps its sign when hundreds of tiers are nested one by one" {
 
   for total in [upward, downward, stacked(usage, tiers)] { check_rates(total.report(), tiers) }
 }
+
+test "no rate has the wrong sign where the usage starts or ends at a floor" {
+  var rng = random.new(each(0..4))
+  tiers = List.filled_by(4, i => {
+    size = [0.1, 1e-9, 1e-30][rng.below(3)]
+    rate = input("rate {i}", 0.2 + rng.float(), size * (rng.float() - 0.5))
+    Tier { floor: fixed(100.0 * F64(i)), rate }
+  })
+
+  change = each(200.0, 100.0, 1e-13, 1e-20, 0.0) * each(1.0, -1.0)
+  usage = input("usage", each(200.0, 200.00000000000003, 199.99999999999997), change)
+  check_rates(price(edit rng, each(Style.all), usage.max(fixed(0.0)), tiers).report(), tiers)
+}
