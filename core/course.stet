@@ -10,7 +10,7 @@ import ./weights { Operator }
 
 // The operations that made a value, back to operands that move steadily. An end is none if the
 // value is undefined there, and the rest of the way can still be followed.
-pub type Course { start: F64?, end: F64?, pub readonly degree: Degree, steps: Size, shape: Shape }
+pub type Course { start: F64?, end: F64?, pub readonly degree: Degree, steps: Int, shape: Shape }
 
 pub type Shape =
   | steady(Frozen<Split>)
