@@ -201,3 +201,11 @@ test "a running total can switch at each of thousands of steps" {
   report = total.report()
   expect report.change == -500.0 and report.contributions["start"] == -500.0
 }
+
+test "a branch may be a long chain of functions" {
+  var chain = between("x", 1.0, 3.0)
+  for _ in 0..each(1000, 1001, 100_000) { chain = chain.pow(1.0) }
+
+  report = between("day", 0.0, 4.0).is_below(fixed(1.0), "it").choose(chain, fixed(0.0)).report()
+  expect report.contributions["x"] == 0.5 and report.contributions["day"] == -1.5
+}

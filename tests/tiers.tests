@@ -232,3 +232,24 @@ test "no rate has the wrong sign where the usage starts or ends at a floor" {
   usage = input("usage", each(200.0, 200.00000000000003, 199.99999999999997), change)
   check_rates(price(edit rng, each(Style.all), usage.max(fixed(0.0)), tiers).report(), tiers)
 }
+
+test "thousands of bills that switch can be added up, and capped" {
+  bills = List.filled_by(5000, i => {
+    usage = between("usage {i}", 40.0, 130.0)
+    charged = usage.minus(fixed(100.0)).times(between("rate {i}", 2.0, 3.0))
+    usage.is_above(fixed(100.0), "over {i}").choose(charged, fixed(0.0))
+  })
+
+  whole = sum(bills).report()
+  capped = sum(bills).min(fixed(200_000.0)).report()
+  expect whole.switches.size == 5000 and capped.change == 200_000.0
+  for i in 0..5000 {
+    expect whole.contributions["rate {i}"].is_near(5.0, 1e-13)
+    expect 0.0 < capped.contributions["rate {i}"] < 5.0
+  }
+}
+
+test "a product with a choice that's never negative is shared over the whole way" {
+  excess = between("usage", 40.0, 130.0).minus(fixed(100.0)).max(fixed(0.0))
+  check_split(excess.times(between("rate", 2.0, 3.0)).report(), [("usage", 75.0), ("rate", 15.0)])
+}
