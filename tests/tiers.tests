@@ -121,7 +121,7 @@ fn bands(usage: Value, tiers: [Tier]) -> List<Value> {
 }
 
 // The ways in which people write the same tiered price.
-type Style = nested | stacked | guarded_bands | floored_bands
+type Style = nested | stacked | guarded_bands | floored_bands | chosen_rates
 
 fn price(edit rng: random.Rng, style: Style, usage: Value, tiers: [Tier]) -> Value {
   match style {
@@ -132,6 +132,9 @@ fn price(edit rng: random.Rng, style: Style, usage: Value, tiers: [Tier]) -> Val
       sum(List.filled_by(tiers.size, i => tiers[i].if_reached(usage, charges[i], fixed(0.0))))
     }
     :floored_bands => sum(bands(usage, tiers).map(charge => charge.max(fixed(0.0))))
+    :chosen_rates => sum(bands(usage, tiers.map(tier => {
+      Tier { ..tier, rate: tier.if_reached(usage, tier.rate, fixed(0.0)) }
+    })))
   }
 }
 
@@ -252,4 +255,12 @@ test "thousands of bills that switch can be added up, and capped" {
 test "a product with a choice that's never negative is shared over the whole way" {
   excess = between("usage", 40.0, 130.0).minus(fixed(100.0)).max(fixed(0.0))
   check_split(excess.times(between("rate", 2.0, 3.0)).report(), [("usage", 75.0), ("rate", 15.0)])
+}
+
+test "a bill whose rate is chosen is split like one that's chosen whole" {
+  excess = between("usage", 40.0, 130.0).minus(fixed(100.0))
+  rate = excess.is_above(fixed(0.0), "over").choose(between("rate", 2.0, 3.0), fixed(0.0))
+  report = each(rate.times(excess), excess.times(rate)).report()
+  expect report.change == 90.0 and report.switches.size == 1
+  check_split(report, [("usage", 85.0), ("rate", 5.0)])
 }
