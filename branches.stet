@@ -93,8 +93,8 @@ pub fn Condition.choose(self, if_true: Value, if_false: Value) -> Value {
     passage = match (before, after) {
       (true, true) => Passage { split: if_true.split, unsteady: if_true.unsteady }
       (false, false) => Passage { split: if_false.split, unsteady: if_false.unsteady }
-      (true, false) => Passage.across(@gap, if_true, if_false) else Passage.unknown()
-      (false, true) => Passage.across(@gap, if_false, if_true) else Passage.unknown()
+      (true, false) => Passage.of_switch(@gap, if_true, if_false) else Passage.unknown()
+      (false, true) => Passage.of_switch(@gap, if_false, if_true) else Passage.unknown()
     }
 
     if before != after { switches.add(Switch { name: @name, before, after }) }
@@ -147,11 +147,16 @@ spec fn Passage.spares(self, cause: Text) -> Bool {
 
 fn Passage.unknown() -> Passage { Passage { split: Split.unknown() } }
 
-// Divides the change from one branch's old value to another's new value.
+fn Passage.of_switch(gap: Value, left: Value, entered: Value) -> Passage? {
+  total = try entered.minus(fixed(try left.before.value())).after.value()
+  Passage.across(gap, left, entered, total)
+}
+
+// Divides `total`, which is the change from one branch's old value to another's new value.
 //
 // Each branch is credited for the stretch of the way on which it's followed. What that leaves is
 // the jump between them, which goes to the causes that moved the gap.
-fn Passage.across(gap: Value, left: Value, entered: Value) -> Passage? {
+fn Passage.across(gap: Value, left: Value, entered: Value, total: F64) -> Passage? {
   claim if result is some(passage) { passage.split.is_finite() }
   claim every cause: Text {
     if gap.owes_nothing_to(cause)
@@ -163,7 +168,6 @@ fn Passage.across(gap: Value, left: Value, entered: Value) -> Passage? {
 
   crossing = find_crossing(gap.course(), try gap.before.value(), try gap.after.value())
   (start, end) = (try left.before.value(), try entered.after.value())
-  total = try entered.minus(fixed(start)).after.value()
   trigger = try trigger_of(gap.split)
   run = try trigger.change
 
@@ -194,4 +198,27 @@ fn Passage.across(gap: Value, left: Value, entered: Value) -> Passage? {
 // shows no change, and then the cause that brought the rounding gets it all.
 fn trigger_of(gap: Split) -> Split? {
   if gap.change == 0.0 { Split.of_input(try gap.largest, 1.0) } else { gap }
+}
+
+// Whether this factor changes its sign, and the other has a switch. A cause may then count for only
+// a stretch of the way, on which this factor's sign isn't that of its mean.
+fn Value.reverses(self, other: Value) -> Bool {
+  span = @span() else return false
+  span.start.sign() * span.end.value.sign() < 0.0 and not other.switches.is_empty()
+}
+
+// Divides a product's change again, on the two stretches where `factor` keeps its sign. So a rate
+// that's chosen isn't weighted by the width of a band that the usage hasn't reached.
+fn Value.cut_at_zero_of(take self, factor: Value) -> Value {
+  claim every switch: Switch { result.lists(switch) == (old self).lists(switch) }
+  claim every cause: Text {
+    if (old self).owes_nothing_to(cause) and factor.owes_nothing_to(cause) {
+      result.owes_nothing_to(cause)
+    }
+  }
+
+  total = @split.change else return self
+  passage = Passage.across(factor, self, self, total) else return self
+  if passage.split.change is none { return self }
+  Value { ..self, split: Frozen.of(passage.split.listing(@split)), unsteady: passage.unsteady }
 }

@@ -159,12 +159,15 @@ pub fn sum(values: [Value]) -> Value {
 // Each side's change is weighted by the mean of the other side's old and new values. That gives
 // each of them half of their joint effect.
 pub fn Value.times(self, other: Value) -> Value {
-  @combine(:times, other, @after.times(other.after))
+  product = @combine(:times, other, @after.times(other.after))
+  if @reverses(other) { return product.cut_at_zero_of(self) }
+  if other.reverses(self) { product.cut_at_zero_of(other) } else { product }
 }
 
 // Divides the change as a product with the reciprocal of `divisor` would.
 pub fn Value.over(self, divisor: Value) -> Value {
-  @combine(:over, divisor, @after.over(divisor.after))
+  quotient = @combine(:over, divisor, @after.over(divisor.after))
+  if @reverses(divisor) { quotient.cut_at_zero_of(self) } else { quotient }
 }
 
 pub fn Value.sqrt(self) -> Value { @through(:sqrt) }

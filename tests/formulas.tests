@@ -125,18 +125,27 @@ fn check_rules(report: Report) {
   expect leftover.abs() <= F64.epsilon() * max(largest, report.change.abs())
 }
 
-// The split at a switch between curved values is only an estimate, which stretches.tests checks. So
-// the model takes the report's, and goes on from there.
+// The split is only an estimate at a switch between curved values, and where a factor that changes
+// its sign meets a switch. Other tests check those, so the model takes the report's and goes on.
 fn Model.accepting(self, report: Report) -> Model {
   amounts = Cause.all.map(cause => report.contributions.get(cause.name) else 0.0)
   gross = List.filled_by(amounts.size, i => max(@gross[i], amounts[i].abs()))
   Model { ..self, parts: amounts.map(amount => Precise(amount)), gross }
 }
 
-fn is_estimate(operation: Operation, x: Model, y: Model) -> Bool {
-  gap = y.plus(x, -1.0)
-  operation == :max and not gap.is_steady and gap.before.sign() != gap.after.sign()
+fn is_estimate(operation: Operation, x: (Value, Model), y: (Value, Model)) -> Bool {
+  gap = y.1.plus(x.1, -1.0)
+  match operation {
+    :max => not gap.is_steady and gap.changes_sign()
+    :times => (x.1.changes_sign() and has_switch(y.0)) or (y.1.changes_sign() and has_switch(x.0))
+    :over => x.1.changes_sign() and has_switch(y.0)
+    else => false
+  }
 }
+
+fn Model.changes_sign(self) -> Bool { @before.sign() != @after.sign() }
+
+fn has_switch(value: Value) -> Bool { not value.report().switches.is_empty() }
 
 fn check_against(report: Report, model: Model) {
   tolerance = 1e-13
@@ -162,7 +171,7 @@ test "formulas agree with the model, cause by cause" (seed: u32) {
     (x, y) = (pool[rng.below(pool.size)], pool[rng.below(pool.size)])
     var model = modeled(operation, x.1, y.1) else continue
     value = applied(operation, x.0, y.0)
-    if is_estimate(operation, x.1, y.1) { model = model.accepting(value.report()) }
+    if is_estimate(operation, x, y) { model = model.accepting(value.report()) }
     check_rules(value.report())
     check_against(value.report(), model)
     if model.is_tame() { pool.push((value, model)) }

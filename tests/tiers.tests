@@ -264,3 +264,9 @@ test "a bill whose rate is chosen is split like one that's chosen whole" {
   expect report.change == 90.0 and report.switches.size == 1
   check_split(report, [("usage", 85.0), ("rate", 5.0)])
 }
+
+test "a divisor that's chosen is credited with the right sign" {
+  excess = between("usage", 40.0, 130.0).minus(fixed(100.0))
+  pack = excess.is_above(fixed(0.0), "over").choose(between("pack", 2.0, 3.0), fixed(1.0))
+  expect excess.over(pack).report().contributions["pack"] < 0.0
+}
