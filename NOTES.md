@@ -1,22 +1,25 @@
 # Notes
 
 ## Open questions about the spec
-- **Who is credited when a comparison switches?** The spec doesn't say. Each branch is credited for
-  the part of the way on which it's followed, and any jump between the branches goes to the causes
-  that moved the comparison. So there's no extra cause called "the switch".
-- **How do three factors share their joint effect?** The spec shares it evenly between the two sides
-  of a product, so the split follows the brackets. `(a * b) * c` and `a * (b * c)` have the same
-  change, and may divide it differently.
+- **Should every product with a switch in it be shared stretch by stretch?** Today that's done only
+  where the other factor changes its sign. So max(usage − 100, 0) × rate gives the rate +15, where the
+  same bill as a choice gives it +5. Doing it everywhere would make the two agree, and end the first
+  exception to rule 8, but would alter every report that multiplies a choice by something.
+- **Is it enough for a value to remember 1,000 steps?** That's the second exception to rule 8.
+  Remembering them all would let a long loop take unbounded memory, and each switch unbounded time.
 
 ## Rules that must always hold
 1. An input that didn't change contributes exactly zero.
 2. The contributions add up to the total change, within rounding.
 3. A tiny change keeps its digits, and a huge one doesn't spoil the new value.
-4. The two sides of a product get equal parts of their joint effect.
+4. The two sides of a product get equal parts of their joint effect, on each stretch of the way.
 5. The old value follows the branch that held before, and the new value the one that holds after.
    What goes wrong in a branch that isn't followed does no harm.
 6. A comparison that comes out differently before and after is reported, and no other is.
 7. A report never holds NaN or an infinity. A formula with no answer says why.
+8. In a tiered price or tax whose tiers meet, a rate that rose is never shown as lowering the total,
+   nor one that fell as raising it. README.md gives the two exceptions.
+9. Adding a constant to both branches of a choice doesn't change who is credited.
 
 ## Other rules that a user would notice
 - A report lists every cause in the formula, in order of first appearance. One that's only in a
@@ -24,15 +27,17 @@
 - What rounding leaves over goes to the cause with the largest term in that step.
 - Causes that offset each other exactly are still shown, by the function's derivative. A root that
   stays at zero has none, and credits nobody.
-- At a switch, a branch is credited from its whole change, including the side where it isn't
-  followed. If it has no value there, it counts as part of the jump. Unless the branches meet, a
-  branch's net credit is at most the sizes of the old and new values put together.
+- A term that has no value at the switch, as k / x has none where x reaches zero, counts as part of
+  the jump. So do both branches if their credits overflow.
+- Causes share a jump in proportion to how far they moved the comparison over the whole way.
+- If a choice and one inside it switch at the same instant along the way, the outer one has the jump.
 - A switch inside a branch is reported if that branch was followed on either side. Switches with the
   same name and direction are reported once.
 - The comparison in `min`, `max` and `abs` holds when the cap, the floor or the negation strictly
   applies, so just reaching a cap isn't a switch.
-- Only the two ends are looked at. A divisor may cross zero between them, and a comparison that
-  would switch and switch back isn't reported.
+- Only the two ends decide a problem or a switch. A divisor may cross zero between them, a comparison
+  that would switch and switch back isn't reported, and one that would switch three times is taken to
+  switch at one of them.
 - `pow` takes 0 to the power 0 as 1, and needs a whole exponent for a negative number.
 - `sum` adds in pairs, so its rounding can differ from a left-to-right loop's.
 - If a change or a contribution overflows, `report` fails, even though both values are finite.
