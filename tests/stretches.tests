@@ -54,19 +54,21 @@ fn products(seed: Int, inputs: [Value], count: Size) -> Value {
 fn check_switch(edit rng: random.Rng, branch: fn(Int, [Value]) -> Value) {
   inputs = drawn_inputs(edit rng)
   whole = inputs.over(0.0, 1.0)
-  (left_seed, entered_seed, at) =
-    (rng.below(1 << 30), rng.below(1 << 30), 0.01 + 0.98 * rng.float())
-  left = branch(left_seed, inputs.over(0.0, at)).report()
-  entered = branch(entered_seed, inputs.over(at, 1.0)).report()
-
+  (left_seed, entered_seed, part) = (rng.below(1 << 30), rng.below(1 << 30), rng.float())
   compared = sum([whole[0], whole[1].times(fixed(rng.float())), whole[4]])
-  moved = compared.report()
-  threshold = fixed(moved.before + at * moved.change)
-  is_passed = if moved.change > 0.0 {
+  ends = compared.report()
+  threshold = fixed(ends.before + (0.01 + 0.98 * part) * ends.change)
+  is_passed = if ends.change > 0.0 {
     compared.is_above(threshold, "it")
   } else {
     compared.is_below(threshold, "it")
   }
+
+  // The threshold has been rounded, so the instant is worked out from it and not the other way.
+  moved = compared.minus(threshold).report()
+  at = moved.before / (moved.before - moved.after)
+  left = branch(left_seed, inputs.over(0.0, at)).report()
+  entered = branch(entered_seed, inputs.over(at, 1.0)).report()
 
   constant = fixed([0.0, -left.before, -entered.after, 1000.0][rng.below(4)])
   report = is_passed.choose(
@@ -78,7 +80,7 @@ fn check_switch(edit rng: random.Rng, branch: fn(Int, [Value]) -> Value) {
     expected = (left.contributions.get(cause) else 0.0)
       + (entered.before - left.after) * share
       + (entered.contributions.get(cause) else 0.0)
-    expect amount.is_near(expected, 1e-10 * (1.0 + share.abs() + 1.0 / moved.change.abs()))
+    expect amount.is_near(expected, 1e-10 * (1.0 + share.abs()))
   }
 }
 
@@ -208,4 +210,9 @@ test "a branch may be a long chain of functions" {
 
   report = between("day", 0.0, 4.0).is_below(fixed(1.0), "it").choose(chain, fixed(0.0)).report()
   expect report.contributions["x"] == 0.5 and report.contributions["day"] == -1.5
+}
+
+test "a curved branch is credited rightly where the compared value barely moves" {
+  var rng = random.new(13_041_669)
+  check_switch(edit rng, curved)
 }
