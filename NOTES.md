@@ -2,9 +2,9 @@
 
 ## Open questions about the spec
 - **Should every product with a switch in it be shared stretch by stretch?** Today that's done only
-  where the other factor changes its sign. So max(usage − 100, 0) × rate gives the rate +15, where the
-  same bill as a choice gives it +5. Doing it everywhere would make the two agree, and end the first
-  exception to rule 8, but would alter every report that multiplies a choice by something.
+  where the other factor changes its sign. So max(usage − 100, 0) × rate gives the rate +15, where
+  the same bill as a choice gives it +5. Doing it everywhere would make the two agree, and end the
+  first exception to rule 8, but would alter every report that multiplies a choice by something.
 - **Is it enough for a value to remember 1,000 steps?** That's the second exception to rule 8.
   Remembering them all would let a long loop take unbounded memory, and each switch unbounded time.
 
@@ -30,14 +30,15 @@
 - A term that has no value at the switch, as k / x has none where x reaches zero, counts as part of
   the jump. So do both branches if their credits overflow.
 - Causes share a jump in proportion to how far they moved the comparison over the whole way.
-- If a choice and one inside it switch at the same instant along the way, the outer one has the jump.
+- If a choice and one inside it switch at the same instant along the way, the outer one has the
+  jump.
 - A switch inside a branch is reported if that branch was followed on either side. Switches with the
   same name and direction are reported once.
 - The comparison in `min`, `max` and `abs` holds when the cap, the floor or the negation strictly
   applies, so just reaching a cap isn't a switch.
-- Only the two ends decide a problem or a switch. A divisor may cross zero between them, a comparison
-  that would switch and switch back isn't reported, and one that would switch three times is taken to
-  switch at one of them.
+- Only the two ends decide a problem or a switch. A divisor may cross zero between them, a
+  comparison that would switch and switch back isn't reported, and one that would switch three times
+  is taken to switch at one of them.
 - `pow` takes 0 to the power 0 as 1, and needs a whole exponent for a negative number.
 - `sum` adds in pairs, so its rounding can differ from a left-to-right loop's.
 - If a change or a contribution overflows, `report` fails, even though both values are finite.

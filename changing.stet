@@ -159,6 +159,10 @@ pub fn sum(values: [Value]) -> Value {
 // Each side's change is weighted by the mean of the other side's old and new values. That gives
 // each of them half of their joint effect.
 pub fn Value.times(self, other: Value) -> Value {
+  claim every cause: Text {
+    if @owes_nothing_to(cause) and other.owes_nothing_to(cause) { result.owes_nothing_to(cause) }
+  }
+
   product = @combine(:times, other, @after.times(other.after))
   if @reverses(other) { return product.cut_at_zero_of(self) }
   if other.reverses(self) { product.cut_at_zero_of(other) } else { product }
