@@ -176,6 +176,10 @@ fn Passage.across(gap: Value, left: Value, entered: Value, total: F64) -> Passag
   late = Stretch { ..whole_way, from: crossing.to }
   tally = Credit.of([first.follow(early).credit, second.follow(late).credit]).added_to(Tally.new())
   size = tally.shortfall(total, start.abs() + end.abs())
+
+  // Branches that meet, and hold only what's compared, bend a value as `max` does. Any others have
+  // a jump, even if it happens to be zero.
+  is_bend = size == 0.0 and tally.moves_only_with(trigger)
   split = tally.adding(trigger, Slope.of(size, run)).into_split(total)
 
   // If the branches' credits overflow, it's all a jump.
@@ -183,7 +187,7 @@ fn Passage.across(gap: Value, left: Value, entered: Value, total: F64) -> Passag
     return Passage { split: Tally.new().adding(trigger, Slope.of(total, run)).into_split(total) }
   }
 
-  jump = if size == 0.0 { Credit.of([]) } else { :split(Frozen.of(trigger), Slope.of(size, run)) }
+  jump: Jump? = if is_bend { none } else { Jump { trigger, slope: Slope.of(size, run) } }
   causes = split.contributions.size
   shape = Shape.switch(
     kept_branch(first, early, causes),
@@ -196,15 +200,29 @@ fn Passage.across(gap: Value, left: Value, entered: Value, total: F64) -> Passag
 
 // Returns the proportions in which causes share a jump. Rounding can switch a comparison whose gap
 // shows no change, and then the cause that brought the rounding gets it all.
-fn trigger_of(gap: Split) -> Split? {
-  if gap.change == 0.0 { Split.of_input(try gap.largest, 1.0) } else { gap }
+fn trigger_of(gap: Frozen<Split>) -> Frozen<Split>? {
+  if gap.change == 0.0 { Frozen.of(Split.of_input(try gap.largest, 1.0)) } else { gap }
 }
 
-// Whether this factor changes its sign, and the other has a switch. A cause may then count for only
-// a stretch of the way, on which this factor's sign isn't that of its mean.
+// Whether this factor changes its sign, and one of its causes makes the other jump, as usage does
+// to a rate that it chooses. The rate then counts for only a stretch of the way, on which this
+// factor's sign may not be that of its mean.
+//
+// Other products are left whole. A price may charge a rate in one and take it off in the next, and
+// those only cancel if they're shared alike.
 fn Value.reverses(self, other: Value) -> Bool {
   span = @span() else return false
-  span.start.sign() * span.end.value.sign() < 0.0 and not other.switches.is_empty()
+  if span.start.sign() * span.end.value.sign() >= 0.0 { return false }
+  other.jumps().any(jump => jump.trigger.shares_a_cause_with(@split))
+}
+
+fn Value.jumps(self) -> List<Jump> {
+  var jumps = List<Jump>()
+  if @unsteady is some(known) and not @switches.is_empty() {
+    known.add_jumps(whole_way, edit jumps)
+  }
+
+  jumps
 }
 
 // Divides a product's change again, on the two stretches where `factor` keeps its sign. So a rate

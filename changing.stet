@@ -5,7 +5,7 @@ pub module
 
 part branches
 
-import ./core/course { Course, Credit, Shape, kept_branch }
+import ./core/course { Course, Credit, Jump, Shape, kept_branch }
 import ./core/crossing { find_crossing }
 import ./core/curve { Curve }
 import ./core/report as reports

@@ -19,8 +19,13 @@ pub type Shape =
   | bent(Frozen<Split>, Frozen<Split>)
   | operation(Operator, Frozen<Course>, Frozen<Course>)
   | function(Curve, Frozen<Course>)
-  // The branch that's left, where it's left, the jump there, and the branch that's entered.
-  | switch(Frozen<Course>, Stretch, Credit, Frozen<Course>)
+  // The branch that's left, where it's left, any jump there, and the branch that's entered.
+  | switch(Frozen<Course>, Stretch, Jump?, Frozen<Course>)
+
+// The distance between two branches, which is shared in the trigger's proportions.
+pub data Jump { trigger: Frozen<Split>, slope: Slope }
+
+fn Jump.credit(self) -> Credit { :split(@trigger, @slope) }
 
 // The cause contributes exactly zero on every stretch.
 pub spec fn Course.spares(self, cause: Text) -> Bool { @shape.spares(cause) }
@@ -32,7 +37,9 @@ pub spec fn Shape.spares(self, cause: Text) -> Bool {
     :operation(_, first, second) => first.shape.spares(cause) and second.shape.spares(cause)
     :function(_, operand) => operand.shape.spares(cause)
     :switch(left, _, jump, entered) => {
-      left.shape.spares(cause) and jump.spares(cause) and entered.shape.spares(cause)
+      left.shape.spares(cause)
+        and entered.shape.spares(cause)
+        and if jump is some(known) { known.trigger.spares(cause) }
     }
   }
 }
@@ -202,7 +209,28 @@ pub fn Course.follow(self, stretch: Stretch) -> Leg {
       if not stretch.ends_after(crossing) { return left.follow(stretch) }
       a = left.follow(Stretch { from, to: crossing.from })
       b = entered.follow(Stretch { from: crossing.to, to })
-      Leg { start: a.start, end: b.end, credit: Credit.of([a.credit, jump, b.credit]) }
+      leap = jump?.credit() else Credit.of([])
+      Leg { start: a.start, end: b.end, credit: Credit.of([a.credit, leap, b.credit]) }
+    }
+  }
+}
+
+// Lists the jumps that following this stretch would meet.
+// allow(deep-input): `kept` limits the steps
+pub fn Course.add_jumps(self, stretch: Stretch, edit jumps: List<Jump>) {
+  match @shape {
+    :steady(_) | :bent(_, _) => {}
+    :operation(_, first, second) => {
+      first.add_jumps(stretch, edit jumps)
+      second.add_jumps(stretch, edit jumps)
+    }
+    :function(_, operand) => operand.add_jumps(stretch, edit jumps)
+    :switch(left, crossing, jump, entered) => {
+      if not stretch.starts_before(crossing) { return entered.add_jumps(stretch, edit jumps) }
+      if not stretch.ends_after(crossing) { return left.add_jumps(stretch, edit jumps) }
+      left.add_jumps(Stretch { ..stretch, to: crossing.from }, edit jumps)
+      if jump is some(known) { jumps.push(known) }
+      entered.add_jumps(Stretch { ..stretch, from: crossing.to }, edit jumps)
     }
   }
 }

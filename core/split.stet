@@ -30,6 +30,21 @@ pub fn Split.degree(self) -> Degree {
   if @largest is none { 0 } else { 1 }
 }
 
+fn Split.is_moved_by(self, cause: Str) -> Bool { (@contributions.get(cause) else 0.0) != 0.0 }
+
+// Whether some cause contributes to both. It looks through the one that has fewer.
+pub fn Split.shares_a_cause_with(self, other: Split) -> Bool {
+  if @contributions.size <= other.contributions.size {
+    @reaches(other)
+  } else {
+    other.reaches(self)
+  }
+}
+
+fn Split.reaches(self, other: Split) -> Bool {
+  @contributions.any((cause, amount) => amount != 0.0 and other.is_moved_by(cause))
+}
+
 pub fn Split.of_input(cause: Str, change: F64?) -> Split {
   var contributions = Map<Text, F64>()
   amount = change else 0.0
@@ -100,6 +115,11 @@ pub fn Tally.shortfall(self, change: F64, size: F64) -> F64 {
   rest = change - @total
   is_rounding = rest.abs() <= min(4.0 * F64.epsilon() * (@gross + size), @gross / 4096.0)
   if is_rounding { 0.0 } else { rest }
+}
+
+// Whether every cause that has contributed so far also contributes to `split`.
+pub fn Tally.moves_only_with(self, split: Split) -> Bool {
+  @contributions.all((cause, amount) => amount == 0.0 or split.is_moved_by(cause))
 }
 
 fn Tally.credit(edit self, cause: Str, term: F64) {

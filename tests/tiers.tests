@@ -79,6 +79,10 @@ fn Tier.charge(self, top: Value) -> Value {
   if @surcharge is some(factor) { plain.times(factor) } else { plain }
 }
 
+fn Tier.full_rate(self) -> Value {
+  if @surcharge is some(factor) { @rate.times(factor) } else { @rate }
+}
+
 fn Tier.if_reached(self, usage: Value, if_true: Value, if_false: Value) -> Value {
   usage.is_above(@floor, "reached").choose(if_true, if_false)
 }
@@ -120,21 +124,90 @@ fn bands(usage: Value, tiers: [Tier]) -> List<Value> {
   })
 }
 
+// Charges the first rate on all of the usage, and each later tier's step in rate on its excess.
+fn stepped(usage: Value, tiers: [Tier], term: fn(Tier, Value, Value) -> Value) -> Value {
+  var total = usage.times(tiers[0].full_rate())
+  for i in 1..tiers.size {
+    step = tiers[i].full_rate().minus(tiers[i - 1].full_rate())
+    total = total.plus(term(tiers[i], usage.minus(tiers[i].floor), step))
+  }
+
+  total
+}
+
+// Charges the last rate on all of the usage, and takes each step off the usage below its floor.
+fn capped_steps(usage: Value, tiers: [Tier]) -> Value {
+  var total = usage.times(tiers[tiers.size - 1].full_rate())
+  for i in 1..tiers.size {
+    step = tiers[i].full_rate().minus(tiers[i - 1].full_rate())
+    total = total.minus(usage.min(tiers[i].floor).times(step))
+  }
+
+  total
+}
+
+// Multiplies each band's floored and capped width by its rate.
+fn clamped_widths(usage: Value, tiers: [Tier]) -> Value {
+  sum(List.filled_by(tiers.size, i => {
+    excess = usage.minus(tiers[i].floor).max(fixed(0.0))
+    next = tiers.get(i + 1) else return excess.times(tiers[i].full_rate())
+    excess.min(next.floor.minus(tiers[i].floor)).times(tiers[i].full_rate())
+  }))
+}
+
+// Looks up the tier's floor, its rate and the price at its floor, as a printed tax table has them.
+fn looked_up(edit rng: random.Rng, usage: Value, tiers: [Tier]) -> Value {
+  var bases: List<Value> = [fixed(0.0)]
+  for i in 1..tiers.size {
+    bases.push(bases[i - 1].plus(tiers[i - 1].charge(tiers[i].floor)))
+  }
+
+  floor = picked(edit rng, usage, tiers, tiers.map(tier => tier.floor))
+  rate = picked(edit rng, usage, tiers, tiers.map(tier => tier.full_rate()))
+  picked(edit rng, usage, tiers, bases).plus(usage.minus(floor).times(rate))
+}
+
 // The ways in which people write the same tiered price.
-type Style = nested | stacked | guarded_bands | floored_bands | chosen_rates
+type Style =
+  | nested
+  | stacked
+  | guarded_bands
+  | floored_bands
+  | chosen_rates
+  | clamped_widths
+  | looked_up
+  | floored_excesses
+  | chosen_excesses
+  | guarded_steps
+  | chosen_steps
+  | capped_steps
 
 fn price(edit rng: random.Rng, style: Style, usage: Value, tiers: [Tier]) -> Value {
+  zero = fixed(0.0)
   match style {
     :nested => picked(edit rng, usage, tiers, prices_by_tier(usage, tiers))
     :stacked => stacked(usage, tiers)
     :guarded_bands => {
       charges = bands(usage, tiers)
-      sum(List.filled_by(tiers.size, i => tiers[i].if_reached(usage, charges[i], fixed(0.0))))
+      sum(List.filled_by(tiers.size, i => tiers[i].if_reached(usage, charges[i], zero)))
     }
-    :floored_bands => sum(bands(usage, tiers).map(charge => charge.max(fixed(0.0))))
+    :floored_bands => sum(bands(usage, tiers).map(charge => charge.max(zero)))
     :chosen_rates => sum(bands(usage, tiers.map(tier => {
-      Tier { ..tier, rate: tier.if_reached(usage, tier.rate, fixed(0.0)) }
+      Tier { ..tier, rate: tier.if_reached(usage, tier.rate, zero) }
     })))
+    :clamped_widths => clamped_widths(usage, tiers)
+    :looked_up => looked_up(edit rng, usage, tiers)
+    :floored_excesses => stepped(usage, tiers, (_, excess, step) => excess.max(zero).times(step))
+    :chosen_excesses => stepped(usage, tiers, (tier, excess, step) => {
+      tier.if_reached(usage, excess, zero).times(step)
+    })
+    :guarded_steps => stepped(usage, tiers, (tier, excess, step) => {
+      tier.if_reached(usage, excess.times(step), zero)
+    })
+    :chosen_steps => stepped(usage, tiers, (tier, excess, step) => {
+      tier.if_reached(usage, step, zero).times(excess)
+    })
+    :capped_steps => capped_steps(usage, tiers)
   }
 }
 
@@ -158,20 +231,28 @@ fn drawn_tiers(edit rng: random.Rng, count: Size) -> List<Tier> {
 }
 
 fn drawn_usage(edit rng: random.Rng, most: F64) -> Value {
-  match rng.below(4) {
+  match rng.below(6) {
     0 => drawn(edit rng, "hours", 0.0, most / 10.0).times(drawn(edit rng, "staff", 1.0, 10.0))
     1 => drawn(edit rng, "meter", 0.0, 1.5 * most).minus(fixed(most / 2.0)).max(fixed(0.0))
+    // These two turn back on the way, so they may pass a floor and return.
+    2 => drawn(edit rng, "day", 0.0, most).max(drawn(edit rng, "night", 0.0, most))
+    3 => drawn(edit rng, "demand", 0.0, most).min(drawn(edit rng, "supply", 0.0, most))
     else => drawn(edit rng, "usage", 0.0, most)
   }
 }
 
 // A rate moves the total in its own direction, and by no more than it's worth on a full tier.
-fn check_rates(report: Report, tiers: [Tier]) {
+fn check_rates(report: Report, tiers: [Tier], style: Style) {
+  // A rate that's charged and all taken off again is left with the rounding of those two terms.
+  least = if style == :capped_steps { -1e-11 } else { 0.0 }
+
+  // Where it's taken off on just a stretch, the two are estimated apart for a usage that bends.
+  width = if style is :guarded_steps | :chosen_steps { 100.0 * F64(tiers.size) } else { 150.0 }
   for i, tier in tiers {
     worth = report.contributions["rate {i}"] / tier.rate.report().change
-    expect 0.0 <= worth <= 150.0 * 2.0
+    expect least <= worth <= width * 2.0
     if tier.surcharge is some(factor) {
-      expect 0.0 <= report.contributions["surcharge {i}"] / factor.report().change <= 150.0 * 5.0
+      expect least <= report.contributions["surcharge {i}"] / factor.report().change <= width * 5.0
     }
   }
 }
@@ -181,7 +262,7 @@ test "no rate in a tiered price is shown with the wrong sign" (style: Style, see
   for count in 2..=7 {
     tiers = drawn_tiers(edit rng, count)
     usage = drawn_usage(edit rng, 100.0 * F64(count))
-    check_rates(price(edit rng, style, usage, tiers).report(), tiers)
+    check_rates(price(edit rng, style, usage, tiers).report(), tiers, style)
   }
 }
 
@@ -220,7 +301,9 @@ test "every rate keeps its sign when hundreds of tiers are nested one by one" {
     downward = tiers[400 - i].if_reached(usage, downward, prices[399 - i])
   }
 
-  for total in [upward, downward, stacked(usage, tiers)] { check_rates(total.report(), tiers) }
+  for total in [upward, downward, stacked(usage, tiers)] {
+    check_rates(total.report(), tiers, :nested)
+  }
 }
 
 test "no rate has the wrong sign where the usage starts or ends at a floor" {
@@ -233,7 +316,8 @@ test "no rate has the wrong sign where the usage starts or ends at a floor" {
 
   change = each(200.0, 100.0, 1e-13, 1e-20, 0.0) * each(1.0, -1.0)
   usage = input("usage", each(200.0, 200.00000000000003, 199.99999999999997), change)
-  check_rates(price(edit rng, each(Style.all), usage.max(fixed(0.0)), tiers).report(), tiers)
+  style = each(Style.all)
+  check_rates(price(edit rng, style, usage.max(fixed(0.0)), tiers).report(), tiers, style)
 }
 
 test "thousands of bills that switch can be added up, and capped" {
@@ -269,4 +353,37 @@ test "a divisor that's chosen is credited with the right sign" {
   excess = between("usage", 40.0, 130.0).minus(fixed(100.0))
   pack = excess.is_above(fixed(0.0), "over").choose(between("pack", 2.0, 3.0), fixed(1.0))
   expect excess.over(pack).report().contributions["pack"] < 0.0
+}
+
+test "a rate keeps its sign where each excess is charged the step in rate" {
+  usage = between("usage", 0.0, 200.0)
+  (first, second) = (between("first", 2.0, 3.0), between("second", 3.0, 2.0))
+  report = sum([
+    usage.times(first),
+    usage.minus(fixed(100.0)).max(fixed(0.0)).times(second.minus(first)),
+    usage.minus(fixed(120.0)).max(fixed(0.0)).times(fixed(5.0).minus(second)),
+  ]).report()
+
+  // Each rate is weighted by the mean of its band's old and new widths.
+  check_split(report, [("usage", 700.0), ("first", 50.0), ("second", -10.0)])
+}
+
+test "a step in rate that's chosen may be zero just where it's chosen" {
+  excess = between("usage", 0.0, 200.0).minus(fixed(100.0))
+  step = between("second", 3.0, 2.0).minus(between("first", 2.0, 3.0))
+  report = excess.is_above(fixed(0.0), "over").choose(step, fixed(0.0)).times(excess).report()
+  check_split(report, [("usage", -50.0), ("second", -25.0), ("first", -25.0)])
+}
+
+test "a rate keeps its sign where one index moves the floors and the rates" {
+  (usage, index) = (between("usage", 0.0, 200.0), between("index", 1.0, 1.1))
+  rates = [between("rate 0", 2.0, 3.0), between("rate 1", 3.0, 2.0), between("rate 2", 5.0, 5.5)]
+  tiers = List.filled_by(3, i => {
+    Tier { floor: fixed([0.0, 100.0, 120.0][i]).times(index), rate: rates[i], surcharge: index }
+  })
+
+  var rng = random.new(1)
+  report = price(edit rng, each(Style.all), usage, tiers).report()
+  expect report.contributions["rate 0"] > 0.0 and report.contributions["rate 2"] > 0.0
+  expect report.contributions["rate 1"] < 0.0
 }
