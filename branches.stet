@@ -149,26 +149,25 @@ fn Passage.unknown() -> Passage { Passage { split: Split.unknown() } }
 
 fn Passage.of_switch(gap: Value, left: Value, entered: Value) -> Passage? {
   total = try entered.minus(fixed(try left.before.value())).after.value()
-  Passage.across(gap, left, entered, total)
+  Passage.across(try gap.turn(), left, entered, total)
 }
 
 // Divides `total`, which is the change from one branch's old value to another's new value.
 //
 // Each branch is credited for the stretch of the way on which it's followed. What that leaves is
-// the jump between them, which goes to the causes that moved the gap.
-fn Passage.across(gap: Value, left: Value, entered: Value, total: F64) -> Passage? {
+// the jump between them, which goes to the turn's trigger.
+fn Passage.across(turn: Turn, left: Value, entered: Value, total: F64) -> Passage? {
   claim if result is some(passage) { passage.split.is_finite() }
   claim every cause: Text {
-    if gap.owes_nothing_to(cause)
+    if turn.trigger.spares(cause)
         and left.owes_nothing_to(cause)
         and entered.owes_nothing_to(cause) {
       if result is some(passage) { passage.spares(cause) }
     }
   }
 
-  crossing = find_crossing(gap.course(), try gap.before.value(), try gap.after.value())
+  (crossing, trigger) = (turn.crossing, turn.trigger)
   (start, end) = (try left.before.value(), try entered.after.value())
-  trigger = try trigger_of(gap.split)
   run = try trigger.change
 
   (first, second) = (left.course(), entered.course())
@@ -178,8 +177,9 @@ fn Passage.across(gap: Value, left: Value, entered: Value, total: F64) -> Passag
   size = tally.shortfall(total, start.abs() + end.abs())
 
   // Branches that meet, and hold only what's compared, bend a value as `max` does. Any others have
-  // a jump, even if it happens to be zero.
-  is_bend = size == 0.0 and tally.moves_only_with(trigger)
+  // a jump, even if it happens to be zero. Curved ones only meet to within their operands'
+  // rounding.
+  is_bend = size.abs() <= 1e-9 * total.abs() and tally.moves_only_with(trigger)
   split = tally.adding(trigger, Slope.of(size, run)).into_split(total)
 
   // If the branches' credits overflow, it's all a jump.
@@ -198,45 +198,56 @@ fn Passage.across(gap: Value, left: Value, entered: Value, total: F64) -> Passag
   Passage { split, unsteady: Course(start, end, shape).kept(causes) }
 }
 
+// Returns where this value changes its sign, and who brings that about.
+fn Value.turn(self) -> Turn? {
+  crossing = find_crossing(@course(), try @before.value(), try @after.value())
+  Turn { crossing, trigger: try trigger_of(@split) }
+}
+
 // Returns the proportions in which causes share a jump. Rounding can switch a comparison whose gap
 // shows no change, and then the cause that brought the rounding gets it all.
 fn trigger_of(gap: Frozen<Split>) -> Frozen<Split>? {
   if gap.change == 0.0 { Frozen.of(Split.of_input(try gap.largest, 1.0)) } else { gap }
 }
 
-// Whether this factor changes its sign, and one of its causes makes the other jump, as usage does
-// to a rate that it chooses. The rate then counts for only a stretch of the way, on which this
-// factor's sign may not be that of its mean.
+// Returns where to cut a product of this factor and `other`, if this one may change its sign and a
+// cause of it makes the other jump, as usage does to a rate that it chooses. The rate then counts
+// for only a stretch of the way, on which this factor's sign may not be that of its mean.
 //
 // Other products are left whole. A price may charge a rate in one and take it off in the next, and
 // those only cancel if they're shared alike.
-fn Value.reverses(self, other: Value) -> Bool {
-  span = @span() else return false
-  if span.start.sign() * span.end.value.sign() >= 0.0 { return false }
-  other.jumps().any(jump => jump.trigger.shares_a_cause_with(@split))
+fn Value.cut_beside(self, other: Value) -> Turn? {
+  if other.switches.is_empty() { return none }
+  reverses = (try @before.value()).sign() * (try @after.value()).sign() < 0.0
+  (starts_off, ends_off) = (other.before.value() == 0.0, other.after.value() == 0.0)
+  if not reverses and not (@degree() > 1 and (starts_off or ends_off)) { return none }
+  jumps = other.jumps().filter(jump => jump.trigger.shares_a_cause_with(@split))
+  if jumps.is_empty() { return none }
+
+  // A factor that's switched on or off is cut just there. This one's zero could be a rounding away,
+  // or be one of two, and what it does while the other is off would then count.
+  if starts_off { return jumps.min_by(jump => jump.crossing.from.early) }
+  if ends_off { jumps.min_by(jump => jump.crossing.to.late) } else { @turn() }
 }
 
-fn Value.jumps(self) -> List<Jump> {
-  var jumps = List<Jump>()
-  if @unsteady is some(known) and not @switches.is_empty() {
-    known.add_jumps(whole_way, edit jumps)
-  }
-
+fn Value.jumps(self) -> List<Turn> {
+  var jumps = List<Turn>()
+  if @unsteady is some(known) { known.add_jumps(whole_way, edit jumps) }
   jumps
 }
 
-// Divides a product's change again, on the two stretches where `factor` keeps its sign. So a rate
-// that's chosen isn't weighted by the width of a band that the usage hasn't reached.
-fn Value.cut_at_zero_of(take self, factor: Value) -> Value {
+// Divides a product's change again, on the stretches before and after the cut if there is one.
+fn Value.cut_at(take self, cut: Turn?) -> Value {
   claim every switch: Switch { result.lists(switch) == (old self).lists(switch) }
   claim every cause: Text {
-    if (old self).owes_nothing_to(cause) and factor.owes_nothing_to(cause) {
+    if (old self).owes_nothing_to(cause) and (if cut is some(turn) { turn.trigger.spares(cause) }) {
       result.owes_nothing_to(cause)
     }
   }
 
+  turn = cut else return self
   total = @split.change else return self
-  passage = Passage.across(factor, self, self, total) else return self
+  passage = Passage.across(turn, self, self, total) else return self
   if passage.split.change is none { return self }
   Value { ..self, split: Frozen.of(passage.split.listing(@split)), unsteady: passage.unsteady }
 }

@@ -5,7 +5,7 @@ pub module
 
 part branches
 
-import ./core/course { Course, Credit, Jump, Shape, kept_branch }
+import ./core/course { Course, Credit, Jump, Shape, Turn, kept_branch }
 import ./core/crossing { find_crossing }
 import ./core/curve { Curve }
 import ./core/report as reports
@@ -164,14 +164,12 @@ pub fn Value.times(self, other: Value) -> Value {
   }
 
   product = @combine(:times, other, @after.times(other.after))
-  if @reverses(other) { return product.cut_at_zero_of(self) }
-  if other.reverses(self) { product.cut_at_zero_of(other) } else { product }
+  product.cut_at(@cut_beside(other) else other.cut_beside(self))
 }
 
 // Divides the change as a product with the reciprocal of `divisor` would.
 pub fn Value.over(self, divisor: Value) -> Value {
-  quotient = @combine(:over, divisor, @after.over(divisor.after))
-  if @reverses(divisor) { quotient.cut_at_zero_of(self) } else { quotient }
+  @combine(:over, divisor, @after.over(divisor.after)).cut_at(@cut_beside(divisor))
 }
 
 pub fn Value.sqrt(self) -> Value { @through(:sqrt) }

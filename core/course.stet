@@ -27,6 +27,9 @@ pub data Jump { trigger: Frozen<Split>, slope: Slope }
 
 fn Jump.credit(self) -> Credit { :split(@trigger, @slope) }
 
+// Where a switch comes, and the proportions in which causes share a jump there.
+pub data Turn { crossing: Stretch, trigger: Frozen<Split> }
+
 // The cause contributes exactly zero on every stretch.
 pub spec fn Course.spares(self, cause: Text) -> Bool { @shape.spares(cause) }
 
@@ -217,7 +220,7 @@ pub fn Course.follow(self, stretch: Stretch) -> Leg {
 
 // Lists the jumps that following this stretch would meet.
 // allow(deep-input): `kept` limits the steps
-pub fn Course.add_jumps(self, stretch: Stretch, edit jumps: List<Jump>) {
+pub fn Course.add_jumps(self, stretch: Stretch, edit jumps: List<Turn>) {
   match @shape {
     :steady(_) | :bent(_, _) => {}
     :operation(_, first, second) => {
@@ -229,7 +232,7 @@ pub fn Course.add_jumps(self, stretch: Stretch, edit jumps: List<Jump>) {
       if not stretch.starts_before(crossing) { return entered.add_jumps(stretch, edit jumps) }
       if not stretch.ends_after(crossing) { return left.add_jumps(stretch, edit jumps) }
       left.add_jumps(Stretch { ..stretch, to: crossing.from }, edit jumps)
-      if jump is some(known) { jumps.push(known) }
+      if jump is some(known) { jumps.push(Turn { crossing, trigger: known.trigger }) }
       entered.add_jumps(Stretch { ..stretch, from: crossing.to }, edit jumps)
     }
   }

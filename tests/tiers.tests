@@ -87,6 +87,9 @@ fn Tier.if_reached(self, usage: Value, if_true: Value, if_false: Value) -> Value
   usage.is_above(@floor, "reached").choose(if_true, if_false)
 }
 
+// This is what a spreadsheet multiplies by, in place of a choice.
+fn Tier.flag(self, usage: Value) -> Value { @if_reached(usage, fixed(1.0), fixed(0.0)) }
+
 // Picks among whole prices, by choices that are nested in any order.
 fn picked(edit rng: random.Rng, usage: Value, tiers: [Tier], prices: [Value]) -> Value {
   if tiers.size == 1 { return prices[0] }
@@ -181,6 +184,8 @@ type Style =
   | guarded_steps
   | chosen_steps
   | capped_steps
+  | flagged_bands
+  | flagged_steps
 
 fn price(edit rng: random.Rng, style: Style, usage: Value, tiers: [Tier]) -> Value {
   zero = fixed(0.0)
@@ -208,6 +213,17 @@ fn price(edit rng: random.Rng, style: Style, usage: Value, tiers: [Tier]) -> Val
       tier.if_reached(usage, step, zero).times(excess)
     })
     :capped_steps => capped_steps(usage, tiers)
+    :flagged_bands => {
+      charges = bands(usage, tiers)
+      sum(List.filled_by(tiers.size, i => tiers[i].flag(usage).times(charges[i])))
+    }
+    :flagged_steps => {
+      outer = rng.below(3)
+      stepped(usage, tiers, (tier, excess, step) => {
+        factors = [tier.flag(usage), excess, step]
+        factors[outer].times(factors[(outer + 1) % 3].times(factors[(outer + 2) % 3]))
+      })
+    }
   }
 }
 
@@ -241,13 +257,18 @@ fn drawn_usage(edit rng: random.Rng, most: F64) -> Value {
   }
 }
 
+// A rate that's charged and all taken off again is left with the rounding of those two terms.
+fn Style.least_worth(self) -> F64 {
+  if self == :capped_steps { -1e-11 } else { 0.0 }
+}
+
 // A rate moves the total in its own direction, and by no more than it's worth on a full tier.
 fn check_rates(report: Report, tiers: [Tier], style: Style) {
-  // A rate that's charged and all taken off again is left with the rounding of those two terms.
-  least = if style == :capped_steps { -1e-11 } else { 0.0 }
+  least = style.least_worth()
 
   // Where it's taken off on just a stretch, the two are estimated apart for a usage that bends.
-  width = if style is :guarded_steps | :chosen_steps { 100.0 * F64(tiers.size) } else { 150.0 }
+  is_rough = style is :guarded_steps | :chosen_steps | :flagged_steps
+  width = if is_rough { 100.0 * F64(tiers.size) } else { 150.0 }
   for i, tier in tiers {
     worth = report.contributions["rate {i}"] / tier.rate.report().change
     expect least <= worth <= width * 2.0
@@ -386,4 +407,37 @@ test "a rate keeps its sign where one index moves the floors and the rates" {
   report = price(edit rng, each(Style.all), usage, tiers).report()
   expect report.contributions["rate 0"] > 0.0 and report.contributions["rate 2"] > 0.0
   expect report.contributions["rate 1"] < 0.0
+}
+
+test "no rate has the wrong sign where one index moves the floors and the rates" (
+  style: Style,
+  seed: u32,
+) {
+  var rng = random.new(seed)
+  for count in 2..=7 {
+    index = drawn(edit rng, "index", 1.0, 1.2)
+    tiers = List.filled_by(count, i => {
+      rate = drawn(edit rng, "rate {i}", 0.1, 5.0)
+      Tier { floor: fixed(100.0 * F64(i)).times(index), rate: rate.times(index) }
+    })
+
+    usage = drawn_usage(edit rng, 100.0 * F64(count))
+    report = price(edit rng, style, usage, tiers).report()
+    for i, tier in tiers {
+      alone = tier.rate.report().contributions["rate {i}"]
+      expect report.contributions["rate {i}"] / alone >= style.least_worth()
+    }
+  }
+}
+
+test "a charge that's multiplied by a flag is split like one that's chosen" {
+  (usage, sign) = each((between("usage", 40.0, 130.0), 1.0), (between("usage", 130.0, 40.0), -1.0))
+  excess = usage.minus(fixed(100.0))
+  flag = excess.is_above(fixed(0.0), "over").choose(fixed(1.0), fixed(0.0))
+
+  // The second step changes its sign too, so its charge has the same sign at both ends.
+  step = between("rate", 2.0 - 1.5 * sign, 2.0 + 1.5 * sign).minus(fixed(each(0.0, 1.0)))
+  charge = excess.times(step)
+  report = each(flag.times(charge), charge.times(flag)).report()
+  check_split(report, [("usage", report.change - sign * 15.0), ("rate", sign * 15.0)])
 }
