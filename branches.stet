@@ -199,8 +199,17 @@ fn Passage.across(turn: Turn, left: Value, entered: Value, total: F64) -> Passag
 }
 
 // Returns where this value changes its sign, and who brings that about.
+//
+// If it jumps across zero, that's its own jump's place and causes. So comparisons that one jump
+// switches agree on the instant, and a cause that merely drifted on the way isn't blamed.
 fn Value.turn(self) -> Turn? {
   crossing = find_crossing(@course(), try @before.value(), try @after.value())
+  if crossing.length() > 0.0 {
+    for jump in @jumps() {
+      if crossing.touches(jump.crossing) { return jump }
+    }
+  }
+
   Turn { crossing, trigger: try trigger_of(@split) }
 }
 
@@ -218,9 +227,10 @@ fn trigger_of(gap: Frozen<Split>) -> Frozen<Split>? {
 // those only cancel if they're shared alike.
 fn Value.cut_beside(self, other: Value) -> Turn? {
   if other.switches.is_empty() { return none }
-  reverses = (try @before.value()).sign() * (try @after.value()).sign() < 0.0
+  signs = (try @before.value()).sign() * (try @after.value()).sign()
   (starts_off, ends_off) = (other.before.value() == 0.0, other.after.value() == 0.0)
-  if not reverses and not (@degree() > 1 and (starts_off or ends_off)) { return none }
+  may_reach_zero = signs <= 0.0 or @degree() > 1
+  if not (signs < 0.0 or (may_reach_zero and (starts_off or ends_off))) { return none }
   jumps = other.jumps().filter(jump => jump.trigger.shares_a_cause_with(@split))
   if jumps.is_empty() { return none }
 

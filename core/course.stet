@@ -232,7 +232,10 @@ pub fn Course.add_jumps(self, stretch: Stretch, edit jumps: List<Turn>) {
       if not stretch.starts_before(crossing) { return entered.add_jumps(stretch, edit jumps) }
       if not stretch.ends_after(crossing) { return left.add_jumps(stretch, edit jumps) }
       left.add_jumps(Stretch { ..stretch, to: crossing.from }, edit jumps)
-      if jump is some(known) { jumps.push(Turn { crossing, trigger: known.trigger }) }
+      if jump is some(known) {
+        jumps.push(Turn { crossing: crossing.set_apart(), trigger: known.trigger })
+      }
+
       entered.add_jumps(Stretch { ..stretch, from: crossing.to }, edit jumps)
     }
   }

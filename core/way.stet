@@ -50,6 +50,16 @@ pub fn Stretch.ends_after(self, crossing: Stretch) -> Bool {
   @to == whole_way.to or crossing.from.is_before(@to)
 }
 
+// Returns this crossing, made just long enough for the stretches on either side to leave it out.
+pub fn Stretch.set_apart(self) -> Stretch {
+  if @to == whole_way.from { return first_moment }
+  if @from == whole_way.to { last_moment } else { self }
+}
+
+pub fn Stretch.touches(self, other: Stretch) -> Bool {
+  not @to.is_before(other.from) and not other.to.is_before(@from)
+}
+
 // Returns the instant that divides this stretch in the ratio of `first` to `second`.
 pub fn Stretch.divided(self, first: F64, second: F64) -> Instant {
   (behind, ahead) = (first / (first + second), second / (first + second))

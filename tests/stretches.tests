@@ -216,3 +216,11 @@ test "a curved branch is credited rightly where the compared value barely moves"
   var rng = random.new(13_041_669)
   check_switch(edit rng, curved)
 }
+
+test "a comparison that a jump switches passes its own jump to the same causes" {
+  bonus = between("day", 0.0, 4.0).is_above(fixed(1.0), "paid").choose(fixed(50.0), fixed(0.0))
+  is_high = between("wage", 60.0, 70.0).plus(bonus).is_above(fixed(100.0), "high")
+  report = is_high.choose(between("fee", 4.0, 8.0), fixed(0.0)).report()
+  expect report.contributions["wage"] == 0.0
+  expect report.contributions["day"] == 5.0 and report.contributions["fee"] == 3.0
+}

@@ -72,7 +72,8 @@ test "three tax bands are split alike, whichever way they're nested" {
 }
 
 // A tier charges its rate, and any surcharge on that, for the usage from its floor to the next one.
-data Tier { floor: Value, rate: Value, surcharge: Value? = none }
+// A usage that's just at the floor is in the tier if `has_floor`.
+data Tier { floor: Value, rate: Value, surcharge: Value? = none, has_floor: Bool = false }
 
 fn Tier.charge(self, top: Value) -> Value {
   plain = top.minus(@floor).times(@rate)
@@ -84,7 +85,13 @@ fn Tier.full_rate(self) -> Value {
 }
 
 fn Tier.if_reached(self, usage: Value, if_true: Value, if_false: Value) -> Value {
-  usage.is_above(@floor, "reached").choose(if_true, if_false)
+  is_reached = if @has_floor {
+    usage.is_at_least(@floor, "reached")
+  } else {
+    usage.is_above(@floor, "reached")
+  }
+
+  is_reached.choose(if_true, if_false)
 }
 
 // This is what a spreadsheet multiplies by, in place of a choice.
@@ -262,13 +269,15 @@ fn Style.least_worth(self) -> F64 {
   if self == :capped_steps { -1e-11 } else { 0.0 }
 }
 
+// Whether a rate is charged on one stretch and taken off on another. Unless the usage moves
+// steadily, those are two estimates.
+fn Style.is_rough(self) -> Bool { self is :guarded_steps | :chosen_steps | :flagged_steps }
+
 // A rate moves the total in its own direction, and by no more than it's worth on a full tier.
 fn check_rates(report: Report, tiers: [Tier], style: Style) {
   least = style.least_worth()
 
-  // Where it's taken off on just a stretch, the two are estimated apart for a usage that bends.
-  is_rough = style is :guarded_steps | :chosen_steps | :flagged_steps
-  width = if is_rough { 100.0 * F64(tiers.size) } else { 150.0 }
+  width = if style.is_rough() { 100.0 * F64(tiers.size) } else { 150.0 }
   for i, tier in tiers {
     worth = report.contributions["rate {i}"] / tier.rate.report().change
     expect least <= worth <= width * 2.0
@@ -329,10 +338,11 @@ test "every rate keeps its sign when hundreds of tiers are nested one by one" {
 
 test "no rate has the wrong sign where the usage starts or ends at a floor" {
   var rng = random.new(each(0..4))
+  has_floor = each(false, true)
   tiers = List.filled_by(4, i => {
     size = [0.1, 1e-9, 1e-30][rng.below(3)]
     rate = input("rate {i}", 0.2 + rng.float(), size * (rng.float() - 0.5))
-    Tier { floor: fixed(100.0 * F64(i)), rate }
+    Tier { floor: fixed(100.0 * F64(i)), rate, has_floor }
   })
 
   change = each(200.0, 100.0, 1e-13, 1e-20, 0.0) * each(1.0, -1.0)
@@ -440,4 +450,37 @@ test "a charge that's multiplied by a flag is split like one that's chosen" {
   charge = excess.times(step)
   report = each(flag.times(charge), charge.times(flag)).report()
   check_split(report, [("usage", report.change - sign * 15.0), ("rate", sign * 15.0)])
+}
+
+// README.md gives the rough styles, and a usage that jumps past a floor and returns, as exceptions.
+test "no rate has the wrong sign where the usage jumps" (seed: u32) {
+  var rng = random.new(seed)
+  for style in Style.all.filter(style => not style.is_rough()) {
+    count = 2 + rng.below(6)
+    drawn_rates = drawn_tiers(edit rng, count)
+    tiers = List.filled_by(count, i => Tier { ..drawn_rates[i], floor: fixed(100.0 * F64(i)) })
+    base = drawn(edit rng, "usage", 0.0, 50.0 * F64(count))
+    (bonus, none_yet) = (fixed(50.0 * F64(count) * rng.float()), fixed(0.0))
+    day = between("day", 0.0, 1.0)
+    is_late = match rng.below(4) {
+      0 => day.is_above(fixed(0.0), "at the very start")
+      1 => day.is_at_least(fixed(1.0), "at the very end")
+      else => day.is_above(fixed(rng.float()), "on the way")
+    }
+
+    extra = if base.report().change > 0.0 {
+      is_late.choose(bonus, none_yet)
+    } else {
+      is_late.choose(none_yet, bonus)
+    }
+
+    check_rates(price(edit rng, style, base.plus(extra), tiers).report(), tiers, style)
+  }
+}
+
+test "a floored bill whose usage jumps doesn't give the rate a part of the jump" {
+  is_open = between("day", 0.0, 3.0).is_above(fixed(2.0), "open")
+  excess = is_open.choose(fixed(130.0), fixed(40.0)).minus(fixed(100.0))
+  report = excess.times(between("rate", 2.0, 3.0)).max(fixed(0.0)).report()
+  check_split(report, [("day", 80.0), ("rate", 10.0)])
 }
