@@ -168,3 +168,41 @@ test "branches that meet are credited up to where they meet" {
   report = between("rising", 0.0, 100.0).min(between("falling", 100.0, 0.0)).report()
   expect report.contributions["rising"] == 50.0 and report.contributions["falling"] == -50.0
 }
+
+// Checks both values, and that the switch is listed just if the comparison came out differently.
+fn check_choice(value: Value, name: Str, before: (F64, Bool), after: (F64, Bool)) {
+  report = value.report()
+  expect report.before == before.0 and report.after == after.0
+  expect report.change == after.0 - before.0
+  switch = Switch { name, before: before.1, after: after.1 }
+  expect report.switches == [switch].filter(it => it.before != it.after)
+}
+
+test "min, max and abs switch where they strictly apply, and not on just reaching the limit" {
+  (x0, x1) = (each(-2.0, -0.0, 0.0, 3.0), each(-2.0, -0.0, 0.0, 3.0))
+  x = between("x", x0, x1)
+  check_choice(x.abs(), "abs", (x0.abs(), x0 < 0.0), (x1.abs(), x1 < 0.0))
+  check_choice(x.abs("loss"), "loss", (x0.abs(), x0 < 0.0), (x1.abs(), x1 < 0.0))
+
+  (y0, y1) = (each(-2.0, 0.0, 3.0), each(-2.0, 0.0, 3.0))
+  y = between("y", y0, y1)
+  check_choice(x.min(y), "min", (min(x0, y0), y0 < x0), (min(x1, y1), y1 < x1))
+  check_choice(x.max(y), "max", (max(x0, y0), y0 > x0), (max(x1, y1), y1 > x1))
+}
+
+test "every relation sees a step off a tie that's too small for a float to show" {
+  step = each(1e-30, 0.0, -1e-30)
+  (a, b) = (input("a", 0.3, step), fixed(0.3))
+  cases = [
+    (a.is_below(b, "it"), false, step < 0.0),
+    (a.is_at_most(b, "it"), true, step <= 0.0),
+    (a.is_equal_to(b, "it"), true, step == 0.0),
+    (a.is_at_least(b, "it"), true, step >= 0.0),
+    (a.is_above(b, "it"), false, step > 0.0),
+  ]
+
+  for (condition, before, after) in cases {
+    flag = condition.choose(fixed(1.0), fixed(0.0))
+    check_choice(flag, "it", (F64(Int(before)), before), (F64(Int(after)), after))
+  }
+}
