@@ -1,114 +1,68 @@
-// Generated formulas, against a model that subtracts precise old values from precise new ones.
-import changing { Report, Value, between, fixed, input }
+// Generated formulas, against the model.
+import changing { Report, Value, between, fixed, input, sum }
 import math
 import random
-import ./precise { Precise }
+import ./model { Cause, Formula, Leg }
 
-type Cause = a | b | c | still
-
-// The gross says, for each cause, how large the terms were that its contribution came from. That's
-// what its rounding is measured against.
-data Model {
-  before: Precise,
-  after: Precise,
-  parts: List<Precise>,
-  gross: List<F64>,
-  is_steady: Bool = false,
-}
-
-fn model_input(cause: Cause, start: F64, change: F64) -> Model {
-  moves = Cause.all.map(other => if other == cause { change } else { 0.0 })
-  Model {
-    before: Precise(start),
-    after: Precise(start).plus(Precise(change)),
-    parts: moves.map(move => Precise(move)),
-    gross: moves.map(move => move.abs()),
-    is_steady: true,
-  }
-}
-
-fn Model.change(self) -> Precise { @after.minus(@before) }
-
-fn Model.mean(self) -> Precise { @before.plus(@after).times(Precise(0.5)) }
-
-fn weighted(before: Precise, after: Precise, terms: [(Model, Precise)]) -> Model {
-  var parts = Cause.all.map(_ => Precise(0.0)), gross = Cause.all.map(_ => 0.0)
-  for (operand, weight) in terms {
-    for i in 0..parts.size {
-      parts[i] = parts[i].plus(operand.parts[i].times(weight))
-      gross[i] += operand.gross[i] * max(weight.float().abs(), 1.0)
-    }
-  }
-
-  Model { before, after, parts, gross }
-}
-
-// Returns none if x didn't change though its causes did, since there's then nothing to divide by.
-fn Model.through(self, f: fn(Precise) -> Precise) -> Model? {
-  (before, after) = (f(@before), f(@after))
-  if @change().float() != 0.0 {
-    return weighted(before, after, [(self, after.minus(before).over(@change()))])
-  }
-
-  if @parts.any(part => part.float() != 0.0) { return none }
-  weighted(before, after, [(self, Precise(1.0))])
-}
-
-fn Model.plus(self, other: Model, sign: F64) -> Model {
-  weight = Precise(sign)
-  before = @before.plus(other.before.times(weight))
-  after = @after.plus(other.after.times(weight))
-  total = weighted(before, after, [(self, Precise(1.0)), (other, weight)])
-  Model { ..total, is_steady: @is_steady and other.is_steady }
-}
-
-fn Model.times(self, other: Model) -> Model {
-  terms = [(self, other.mean()), (other, @mean())]
-  weighted(@before.times(other.before), @after.times(other.after), terms)
-}
-
-fn positive_part(x: Precise) -> Precise {
-  if x.sign() > 0 { x } else { Precise(0.0) }
-}
-
-// Whether it's far enough from zero and small enough that no step amplifies rounding much.
-fn Model.is_tame(self) -> Bool { [@before, @after].all(x => 0.25 <= x.float().abs() <= 4.0) }
-
-type Operation = plus | minus | times | over | max | sqrt | cube | exp | ln | sin | cos
+type Operation =
+  | plus
+  | minus
+  | negated
+  | sum
+  | times
+  | over
+  | min
+  | max
+  | abs
+  | sqrt
+  | cbrt
+  | cube
+  | exp
+  | ln
+  | log10
+  | sin
+  | cos
 
 // Returns none if the model has no answer.
-fn modeled(operation: Operation, x: Model, y: Model) -> Model? {
-  is_positive = x.before.sign() > 0 and x.after.sign() > 0
+fn modeled(operation: Operation, x: Formula, y: Formula, z: Formula) -> Formula? {
   match operation {
-    :plus => x.plus(y, 1.0)
-    :minus => x.plus(y, -1.0)
+    :plus => x.plus(y)
+    :minus => x.plus(y.negated())
+    :negated => x.negated()
+    :sum => x.plus(y).plus(z)
     :times => x.times(y)
-    :over => x.times(try y.through(v => Precise(1.0).over(v)))
-    :max => if y.plus(x, -1.0).is_tame() {
-      x.plus(try y.plus(x, -1.0).through(positive_part), 1.0)
-    } else {
-      none
-    }
-    :sqrt => if is_positive { x.through(v => v.sqrt()) } else { none }
-    :cube => x.through(v => v.times(v).times(v))
-    :exp => x.through(v => v.exp())
-    :ln => if is_positive { x.through(v => v.ln()) } else { none }
-    :sin => x.through(v => v.sin_and_cos().0)
-    :cos => x.through(v => v.sin_and_cos().1)
+    :over => x.times(y.through(:reciprocal))
+    :min => x.plus(y.negated()).choose(y, x)
+    :max => x.plus(y.negated()).choose(x, y)
+    :abs => x.choose(x, x.negated())
+    :sqrt => x.through(:sqrt)
+    :cbrt => x.through(:cbrt)
+    :cube => x.through(:cube)
+    :exp => x.through(:exp)
+    :ln => x.through(:ln)
+    :log10 => x.through(:log10)
+    :sin => x.through(:sin)
+    :cos => x.through(:cos)
   }
 }
 
-fn applied(operation: Operation, x: Value, y: Value) -> Value {
+fn applied(operation: Operation, x: Value, y: Value, z: Value) -> Value {
   match operation {
     :plus => x.plus(y)
     :minus => x.minus(y)
+    :negated => x.negated()
+    :sum => sum([x, y, z])
     :times => x.times(y)
     :over => x.over(y)
+    :min => x.min(y)
     :max => x.max(y)
+    :abs => x.abs()
     :sqrt => x.sqrt()
+    :cbrt => x.cbrt()
     :cube => x.pow(3.0)
     :exp => x.exp()
     :ln => x.ln()
+    :log10 => x.log10()
     :sin => x.sin()
     :cos => x.cos()
   }
@@ -125,29 +79,7 @@ fn check_rules(report: Report) {
   expect leftover.abs() <= F64.epsilon() * max(largest, report.change.abs())
 }
 
-// The split is only an estimate at a switch between curved values, and where a factor that changes
-// its sign meets a switch. Other tests check those, so the model takes the report's and goes on.
-fn Model.accepting(self, report: Report) -> Model {
-  amounts = Cause.all.map(cause => report.contributions.get(cause.name) else 0.0)
-  gross = List.filled_by(amounts.size, i => max(@gross[i], amounts[i].abs()))
-  Model { ..self, parts: amounts.map(amount => Precise(amount)), gross }
-}
-
-fn is_estimate(operation: Operation, x: (Value, Model), y: (Value, Model)) -> Bool {
-  gap = y.1.plus(x.1, -1.0)
-  match operation {
-    :max => not gap.is_steady and gap.changes_sign()
-    :times => (x.1.changes_sign() and has_switch(y.0)) or (y.1.changes_sign() and has_switch(x.0))
-    :over => x.1.changes_sign() and has_switch(y.0)
-    else => false
-  }
-}
-
-fn Model.changes_sign(self) -> Bool { @before.sign() != @after.sign() }
-
-fn has_switch(value: Value) -> Bool { not value.report().switches.is_empty() }
-
-fn check_against(report: Report, model: Model) {
+fn check_against(report: Report, model: Leg) {
   tolerance = 1e-13
   expect report.before.is_near(model.before.float(), tolerance)
   expect report.after.is_near(model.after.float(), tolerance)
@@ -158,24 +90,37 @@ fn check_against(report: Report, model: Model) {
   }
 }
 
-test "formulas agree with the model, cause by cause" (seed: u32) {
-  var rng = random.new(seed), pool = List<(Value, Model)>()
+// Checks a run of formulas, each of which is made from inputs and earlier ones.
+fn check_formulas(seed: Int, sizes: [F64], operations: [Operation]) {
+  var rng = random.new(seed), pool = List<(Value, Formula)>()
   for cause in Cause.all[..] + [:a] {
-    size = if cause == :still { 0.0 } else { [1.0, 1.0, 1e-4, 1e-11, 1e-16, 1e-40][rng.below(6)] }
+    size = if cause == :still { 0.0 } else { sizes[rng.below(sizes.size)] }
     (start, change) = (0.5 + 2.0 * rng.float(), size * (2.0 * rng.float() - 0.25))
-    pool.push((input(cause.name, start, change), model_input(cause, start, change)))
+    pool.push((input(cause.name, start, change), :input(cause, start, change)))
   }
 
-  for _ in 0..16 {
-    operation = Operation.all[rng.below(Operation.all.size)]
-    (x, y) = (pool[rng.below(pool.size)], pool[rng.below(pool.size)])
-    var model = modeled(operation, x.1, y.1) else continue
-    value = applied(operation, x.0, y.0)
-    if is_estimate(operation, x, y) { model = model.accepting(value.report()) }
+  for _ in 0..24 {
+    operation = operations[rng.below(operations.size)]
+    [x, y, z] = List.filled_by(3, _ => pool[rng.below(pool.size)]) else panic("there are three")
+    formula = modeled(operation, x.1, y.1, z.1) else continue
+    model = formula.on(0.0, 1.0) else continue
+    value = applied(operation, x.0, y.0, z.0)
     check_rules(value.report())
     check_against(value.report(), model)
-    if model.is_tame() { pool.push((value, model)) }
+    if model.is_tame() { pool.push((value, formula)) }
   }
+}
+
+test "formulas agree with the model, cause by cause" (seed: u32) {
+  check_formulas(seed, [1.0, 1.0, 1e-4, 1e-11, 1e-16, 1e-40], Operation.all)
+}
+
+test "formulas that switch often agree with the model" (seed: u32) {
+  check_formulas(
+    seed,
+    [1.5, -1.5, -2.0, 1e-20],
+    Operation.all[..] + [:min, :max, :abs, :minus, :times],
+  )
 }
 
 const extremes = [
@@ -202,7 +147,7 @@ test "any formula on extreme numbers keeps the rules or gives a reason" (seed: u
     value = match rng.below(8) {
       0 => x.is_below(y, "below").choose(z, w)
       1 => x.pow(extreme(edit rng))
-      else => applied(Operation.all[rng.below(Operation.all.size)], x, y)
+      else => applied(Operation.all[rng.below(Operation.all.size)], x, y, z)
     }
 
     report = value.report() catch _ {
