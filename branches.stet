@@ -179,7 +179,7 @@ fn Passage.across(turn: Turn, left: Value, entered: Value, total: F64) -> Passag
   // Branches that meet, and hold only what's compared, bend a value as `max` does. Any others have
   // a jump, even if it happens to be zero. Curved ones only meet to within their operands'
   // rounding.
-  is_bend = size.abs() <= 1e-9 * total.abs() and tally.moves_only_with(trigger)
+  is_bend = size.abs() <= 1e-9 * total.abs() and tally.is_listed_in(trigger)
   split = tally.adding(trigger, Slope.of(size, run)).into_split(total)
 
   // If the branches' credits overflow, it's all a jump.

@@ -117,9 +117,9 @@ pub fn Tally.shortfall(self, change: F64, size: F64) -> F64 {
   if is_rounding { 0.0 } else { rest }
 }
 
-// Whether every cause that has contributed so far also contributes to `split`.
-pub fn Tally.moves_only_with(self, split: Split) -> Bool {
-  @contributions.all((cause, amount) => amount == 0.0 or split.is_moved_by(cause))
+// Whether `split` lists every cause that has contributed so far, even if it cancels there.
+pub fn Tally.is_listed_in(self, split: Split) -> Bool {
+  @contributions.all((cause, amount) => amount == 0.0 or split.contributions.has(cause))
 }
 
 fn Tally.credit(edit self, cause: Str, term: F64) {

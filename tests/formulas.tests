@@ -14,6 +14,11 @@ type Operation =
   | min
   | max
   | abs
+  | choice
+  // These make a choice and then multiply or divide by it, which is seldom drawn step by step.
+  | gated
+  | times_choice
+  | over_choice
   | sqrt
   | cbrt
   | cube
@@ -30,11 +35,15 @@ fn modeled(operation: Operation, x: Formula, y: Formula, z: Formula) -> Formula?
     :minus => x.plus(y.negated())
     :negated => x.negated()
     :sum => x.plus(y).plus(z)
-    :times => x.times(y)
-    :over => x.times(y.through(:reciprocal))
+    :times => modeled_product(x, y)
+    :over => x.times(y.through(:reciprocal)).cut(x, y)
+    :choice => x.choose(y, z)
+    :gated => modeled_product(try x.choose(y, :constant(0.0)), z)
     :min => x.plus(y.negated()).choose(y, x)
     :max => x.plus(y.negated()).choose(x, y)
     :abs => x.choose(x, x.negated())
+    :times_choice => modeled_product(x, try x.choose(y, z))
+    :over_choice => modeled(:over, x, try x.choose(y, z), z)
     :sqrt => x.through(:sqrt)
     :cbrt => x.through(:cbrt)
     :cube => x.through(:cube)
@@ -44,6 +53,13 @@ fn modeled(operation: Operation, x: Formula, y: Formula, z: Formula) -> Formula?
     :sin => x.through(:sin)
     :cos => x.through(:cos)
   }
+}
+
+// It's cut for the first factor's sake, or else for the second's.
+fn modeled_product(x: Formula, y: Formula) -> Formula? {
+  whole = x.times(y)
+  product = try whole.cut(x, y)
+  if product == whole { whole.cut(y, x) } else { product }
 }
 
 fn applied(operation: Operation, x: Value, y: Value, z: Value) -> Value {
@@ -57,6 +73,10 @@ fn applied(operation: Operation, x: Value, y: Value, z: Value) -> Value {
     :min => x.min(y)
     :max => x.max(y)
     :abs => x.abs()
+    :choice => x.is_above(fixed(0.0), "choice").choose(y, z)
+    :gated => x.is_above(fixed(0.0), "gate").choose(y, fixed(0.0)).times(z)
+    :times_choice => x.times(applied(:choice, x, y, z))
+    :over_choice => x.over(applied(:choice, x, y, z))
     :sqrt => x.sqrt()
     :cbrt => x.cbrt()
     :cube => x.pow(3.0)
@@ -90,9 +110,10 @@ fn check_against(report: Report, model: Leg) {
   }
 }
 
-// Checks a run of formulas, each of which is made from inputs and earlier ones.
-fn check_formulas(seed: Int, sizes: [F64], operations: [Operation]) {
-  var rng = random.new(seed), pool = List<(Value, Formula)>()
+// Checks a run of formulas, each of which is made from inputs and earlier ones. Returns the
+// operations that were checked across a switch or a cut of their own.
+fn check_formulas(seed: Int, sizes: [F64], operations: [Operation]) -> List<Operation> {
+  var rng = random.new(seed), pool = List<(Value, Formula)>(), switched = List<Operation>()
   for cause in Cause.all[..] + [:a] {
     size = if cause == :still { 0.0 } else { sizes[rng.below(sizes.size)] }
     (start, change) = (0.5 + 2.0 * rng.float(), size * (2.0 * rng.float() - 0.25))
@@ -107,20 +128,34 @@ fn check_formulas(seed: Int, sizes: [F64], operations: [Operation]) {
     value = applied(operation, x.0, y.0, z.0)
     check_rules(value.report())
     check_against(value.report(), model)
+    expect value.report().contributions.keys() == formula.causes().map(cause => Text(cause.name))
+    if formula.is_switch() { switched.push(operation) }
     if model.is_tame() { pool.push((value, formula)) }
   }
+
+  switched
 }
 
 test "formulas agree with the model, cause by cause" (seed: u32) {
-  check_formulas(seed, [1.0, 1.0, 1e-4, 1e-11, 1e-16, 1e-40], Operation.all)
+  _ = check_formulas(seed, [1.0, 1.0, 1e-4, 1e-11, 1e-16, 1e-40], Operation.all)
 }
 
-test "formulas that switch often agree with the model" (seed: u32) {
-  check_formulas(
-    seed,
-    [1.5, -1.5, -2.0, 1e-20],
-    Operation.all[..] + [:min, :max, :abs, :minus, :times],
-  )
+const switching: List<Operation> = [:min, :max, :abs, :choice, :gated, :times_choice, :over_choice]
+
+fn check_switching(seed: Int) -> List<Operation> {
+  operations = switching + Operation.all + [:choice, :gated, :minus, :minus, :times, :times, :over]
+  check_formulas(seed, [-1.5, -2.0, -3.0, 1.5, 1e-20], operations)
+}
+
+test "formulas that switch often agree with the model" (seed: u32) { _ = check_switching(seed) }
+
+// The model passes over what it can't be sure of, which mustn't come to be everything.
+test "the model reaches every kind of switch and cut" {
+  set_time_limit(120s)
+  var reached = List<Operation>()
+  for seed in 0..300 { reached.append(check_switching(seed)) }
+
+  for operation in switching { expect reached.count(it => it == operation) >= 10 }
 }
 
 const extremes = [

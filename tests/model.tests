@@ -12,9 +12,12 @@ pub type Formula =
   | product(Frozen<Formula>, Frozen<Formula>)
   | function(Function, Frozen<Formula>)
   | switch(Frozen<Formula>, Turn, Frozen<Formula>)
+  // What a choice follows, and all the causes that it names.
+  | choice(Frozen<Formula>, List<Cause>)
 
-// A switch's instant, and what the compared value did over the whole way.
-pub data Turn { at: F64, gap: Leg }
+// A switch's instant, the value whose change of sign brought it about, and what that value did over
+// the whole way.
+pub data Turn { at: F64, source: Frozen<Formula>, gap: Leg }
 
 // What a formula does on a stretch. The gross says, for each cause, how large the terms were that
 // its part came from. That's what its rounding is measured against.
@@ -23,6 +26,17 @@ pub data Leg { before: Precise, after: Precise, parts: List<Precise>, gross: Lis
 pub fn Leg.change(self) -> Precise { @after.minus(@before) }
 
 fn Leg.mean(self) -> Precise { @before.plus(@after).times(Precise(0.5)) }
+
+fn Leg.shares_a_cause_with(self, other: Leg) -> Bool {
+  Cause.all.any(cause => @is_moved_by(cause) and other.is_moved_by(cause))
+}
+
+fn Leg.is_moved_by(self, cause: Cause) -> Bool { @parts[Int(cause)].float() != 0.0 }
+
+// Whether the cause's terms cancel, so that rounding decides if it contributes anything.
+fn Leg.is_in_doubt(self, cause: Cause) -> Bool {
+  @parts[Int(cause)].float().abs() < 1e-6 * @gross[Int(cause)]
+}
 
 // Whether it's far enough from zero and small enough that no step amplifies rounding much.
 pub fn Leg.is_tame(self) -> Bool { [@before, @after].all(x => 0.25 <= x.float().abs() <= 4.0) }
@@ -44,6 +58,7 @@ fn weighted(before: Precise, after: Precise, terms: [(Leg, Precise)]) -> Leg {
 pub fn Formula.on(self, from: F64, to: F64) -> Leg? {
   one = Precise(1.0)
   match self {
+    :choice(followed, _) => followed.on(from, to)
     :constant(value) => weighted(Precise(value), Precise(value), [])
     :input(cause, start, change) => {
       [before, after] = [from, to].map(
@@ -112,6 +127,7 @@ fn Function.precisely(self, x: Precise) -> Precise? {
 // Plain floats are fine enough to find a switch, and far quicker.
 fn Formula.at(self, at: F64) -> F64 {
   match self {
+    :choice(followed, _) => followed.at(at)
     :constant(value) => value
     :input(_, start, change) => start + at * change
     :sum(first, second) => first.at(at) + second.at(at)
@@ -135,6 +151,28 @@ fn Function.roughly(self, x: F64) -> F64 {
   }
 }
 
+// Returns the causes in order of their first appearance.
+pub fn Formula.causes(self) -> List<Cause> {
+  match self {
+    :choice(_, causes) => causes
+    :constant(_) => []
+    :input(cause, _, _) => [cause]
+    :sum(first, second) | :product(first, second) | :switch(first, _, second) => {
+      Set.of(first.causes() + second.causes()).keys()
+    }
+    :function(_, operand) => operand.causes()
+  }
+}
+
+// Whether the last step was a choice that switched, or a product that was cut.
+pub fn Formula.is_switch(self) -> Bool {
+  if self is :choice(followed, _) {
+    followed.value is :switch(_, _, _)
+  } else {
+    self is :switch(_, _, _)
+  }
+}
+
 pub fn Formula.plus(self, other: Formula) -> Formula { :sum(Frozen.of(self), Frozen.of(other)) }
 
 pub fn Formula.times(self, other: Formula) -> Formula {
@@ -151,12 +189,30 @@ pub fn Formula.choose(self, if_above: Formula, if_below: Formula) -> Formula? {
   gap = try @on(0.0, 1.0)
   if not gap.is_tame() { return none }
   (left, entered) = if gap.before.sign() > 0 { (if_above, if_below) } else { (if_below, if_above) }
-  if gap.before.sign() == gap.after.sign() { return left }
-  :switch(Frozen.of(left), try @turn(), Frozen.of(entered))
+  is_kept = gap.before.sign() == gap.after.sign()
+  followed = if is_kept { left } else { try switched(left, try @turn(), entered) }
+  :choice(Frozen.of(followed), @plus(if_above).plus(if_below).causes())
 }
 
-// Returns where this formula changes its sign. That's none unless it does so just once, and at a
-// slope that leaves no doubt about the instant.
+// Returns none where rounding would decide whether the switch only bends, or whether it comes
+// before a jump that a branch has at the same instant for another reason.
+fn switched(left: Formula, turn: Turn, entered: Formula) -> Formula? {
+  (x, y) = (try left.on(0.0, turn.at), try entered.on(turn.at, 1.0))
+  for cause in Cause.all {
+    if (x.is_in_doubt(cause) or y.is_in_doubt(cause)) and not turn.source.causes().has(cause) {
+      return none
+    }
+  }
+
+  for inner in left.jumps(0.0, 1.0) + entered.jumps(0.0, 1.0) {
+    if inner.at.is_near(turn.at, 1e-9) and inner.source != turn.source { return none }
+  }
+
+  :switch(Frozen.of(left), turn, Frozen.of(entered))
+}
+
+// Returns where this formula changes its sign. That's none unless it does so just once, by a jump
+// or at a slope that leaves no doubt about the instant.
 fn Formula.turn(self) -> Turn? {
   sign = @at(0.0).sign()
   var from = 0.0, to = 1.0
@@ -165,9 +221,83 @@ fn Formula.turn(self) -> Turn? {
     if @at(middle) * sign > 0.0 { from = middle } else { to = middle }
   }
 
-  is_single = List
-    .filled_by(200, i => F64(i) / 200.0)
-    .all(at => { 0.2 <= @at(at) * sign / (to - at) <= 200.0 })
+  jumps = @jumps(0.0, 1.0)
+  steps = List.filled_by(200, i => F64(i) / 200.0)
+  samples = steps + jumps.flat_map(jump => [jump.at - 1e-7, jump.at + 1e-7])
+  if not samples.all(at => 0.2 <= @at(at) * sign / (to - at) and @at(at).abs() < 20.0) {
+    return none
+  }
 
-  if is_single { Turn { at: to, gap: try @on(0.0, 1.0) } } else { none }
+  (early, late) = (@at(to - 1e-7).abs(), @at(to + 1e-7).abs())
+  if jumps.first_where(jump => jump.at.is_near(to, 1e-9)) is some(jump) {
+    // A cube root passes through zero so steeply that it looks like a jump, until it's seen closer.
+    is_leap = min(@at(to - 1e-12).abs(), @at(to + 1e-12).abs()) > max(0.9 * min(early, late), 1e-3)
+    return if is_leap { jump } else { none }
+  }
+
+  if max(early, late) > 2e-5 { return none }
+  Turn { at: to, source: Frozen.of(self), gap: try @on(0.0, 1.0) }
+}
+
+// Returns the switches inside a stretch, in order within each term, but for those that only bend.
+fn Formula.jumps(self, from: F64, to: F64) -> List<Turn> {
+  match self {
+    :choice(followed, _) => followed.jumps(from, to)
+    :constant(_) | :input(_, _, _) => []
+    :sum(first, second) | :product(first, second) => first.jumps(from, to) + second.jumps(from, to)
+    :function(_, operand) => operand.jumps(from, to)
+    :switch(left, turn, entered) => {
+      if turn.at <= from { return entered.jumps(from, to) }
+      if turn.at >= to { return left.jumps(from, to) }
+      own: List<Turn> = if is_bend(left, turn, entered) { [] } else { [turn] }
+      left.jumps(from, turn.at) + own + entered.jumps(turn.at, to)
+    }
+  }
+}
+
+// Whether the branches meet, and hold no cause that isn't compared.
+fn is_bend(left: Formula, turn: Turn, entered: Formula) -> Bool {
+  x = left.on(0.0, turn.at) else return false
+  y = entered.on(turn.at, 1.0) else return false
+  x.after.float().is_near(y.before.float(), 1e-12)
+    and Cause.all.all(
+      cause => turn.source.causes().has(cause) or not (x.is_moved_by(cause) or y.is_moved_by(cause))
+    )
+}
+
+// Returns a product or a quotient of these operands, cut in two if README.md says that it is.
+pub fn Formula.cut(self, factor: Formula, other: Formula) -> Formula? {
+  (x, y) = (try factor.on(0.0, 1.0), try other.on(0.0, 1.0))
+  (starts_off, ends_off) = (y.before.sign() == 0, y.after.sign() == 0)
+  reverses = x.before.sign() != x.after.sign()
+  if not reverses and (factor.degree() <= 1 or not (starts_off or ends_off)) { return self }
+  all_jumps = other.jumps(0.0, 1.0)
+  for jump in all_jumps {
+    if Cause.all.any(cause => jump.gap.is_in_doubt(cause) or x.is_in_doubt(cause)) { return none }
+  }
+
+  jumps = all_jumps.filter(jump => jump.gap.shares_a_cause_with(x))
+  if jumps.is_empty() { return self }
+  turn = if starts_off {
+    try jumps.min_by(jump => jump.at)
+  } else if ends_off {
+    try jumps.max_by(jump => jump.at)
+  } else {
+    try factor.turn()
+  }
+
+  switched(self, turn, self)
+}
+
+// It's 0 if nothing in the formula moves, and 1 if it moves steadily.
+fn Formula.degree(self) -> Int {
+  match self {
+    :choice(followed, _) => followed.degree()
+    :constant(_) => 0
+    :input(_, _, change) => if change == 0.0 { 0 } else { 1 }
+    :sum(first, second) => max(first.degree(), second.degree())
+    :product(first, second) => min(first.degree() + second.degree(), 2)
+    :function(_, operand) => if operand.degree() == 0 { 0 } else { 2 }
+    :switch(_, _, _) => 2
+  }
 }

@@ -484,3 +484,13 @@ test "a floored bill whose usage jumps doesn't give the rate a part of the jump"
   report = excess.times(between("rate", 2.0, 3.0)).max(fixed(0.0)).report()
   check_split(report, [("day", 80.0), ("rate", 10.0)])
 }
+
+test "a floor only bends a value, even if a cause cancels in its comparison" {
+  (shift, step) = (between("shift", 0.0, 8.0), between("step", 1.0, -1.0))
+  usage = between("usage", 0.0, 200.0).plus(shift)
+  billed = usage.max(fixed(120.0).plus(shift))
+
+  // The product is shared over the whole way, on which the first factor goes from 120 to 208.
+  report = billed.times(step.plus(between("usage", 0.0, 0.5))).report()
+  expect report.contributions["step"] == -2.0 * 164.0
+}
