@@ -176,10 +176,10 @@ fn Passage.across(turn: Turn, left: Value, entered: Value, total: F64) -> Passag
   tally = Credit.of([first.follow(early).credit, second.follow(late).credit]).added_to(Tally.new())
   size = tally.shortfall(total, start.abs() + end.abs())
 
-  // Branches that meet, and hold only what's compared, bend a value as `max` does. Any others have
-  // a jump, even if it happens to be zero. Curved ones only meet to within their operands'
-  // rounding.
-  is_bend = size.abs() <= 1e-9 * total.abs() and tally.is_listed_in(trigger)
+  // Curved branches only meet to within their operands' rounding. Those that meet, and hold only
+  // what's compared, bend a value as `max` does. Any others have a jump, even if it's level.
+  is_level = size.abs() <= 1e-9 * total.abs()
+  is_bend = is_level and tally.is_listed_in(trigger)
   split = tally.adding(trigger, Slope.of(size, run)).into_split(total)
 
   // If the branches' credits overflow, it's all a jump.
@@ -187,7 +187,7 @@ fn Passage.across(turn: Turn, left: Value, entered: Value, total: F64) -> Passag
     return Passage { split: Tally.new().adding(trigger, Slope.of(total, run)).into_split(total) }
   }
 
-  jump: Jump? = if is_bend { none } else { Jump { trigger, slope: Slope.of(size, run) } }
+  jump: Jump? = if is_bend { none } else { Jump { trigger, slope: Slope.of(size, run), is_level } }
   causes = split.contributions.size
   shape = Shape.switch(
     kept_branch(first, early, causes),
@@ -204,9 +204,9 @@ fn Passage.across(turn: Turn, left: Value, entered: Value, total: F64) -> Passag
 // switches agree on the instant, and a cause that merely drifted on the way isn't blamed.
 fn Value.turn(self) -> Turn? {
   crossing = find_crossing(@course(), try @before.value(), try @after.value())
-  if crossing.length() > 0.0 {
-    for jump in @jumps() {
-      if crossing.touches(jump.crossing) { return jump }
+  for (place, jump) in @jumps() {
+    if not jump.is_level and crossing.touches(place) {
+      return Turn { crossing: place, trigger: jump.trigger }
     }
   }
 
@@ -231,17 +231,24 @@ fn Value.cut_beside(self, other: Value) -> Turn? {
   (starts_off, ends_off) = (other.before.value() == 0.0, other.after.value() == 0.0)
   may_reach_zero = signs <= 0.0 or @degree() > 1
   if not (signs < 0.0 or (may_reach_zero and (starts_off or ends_off))) { return none }
-  jumps = other.jumps().filter(jump => jump.trigger.shares_a_cause_with(@split))
-  if jumps.is_empty() { return none }
+  turns = other.jumps().filter_map(((crossing, jump)) => {
+    if jump.trigger.shares_a_cause_with(@split) {
+      Turn { crossing, trigger: jump.trigger }
+    } else {
+      none
+    }
+  })
+
+  if turns.is_empty() { return none }
 
   // A factor that's switched on or off is cut just there. This one's zero could be a rounding away,
   // or be one of two, and what it does while the other is off would then count.
-  if starts_off { return jumps.min_by(jump => jump.crossing.from.early) }
-  if ends_off { jumps.min_by(jump => jump.crossing.to.late) } else { @turn() }
+  if starts_off { return turns.min_by(turn => turn.crossing.from.early) }
+  if ends_off { turns.min_by(turn => turn.crossing.to.late) } else { @turn() }
 }
 
-fn Value.jumps(self) -> List<Turn> {
-  var jumps = List<Turn>()
+fn Value.jumps(self) -> List<(Stretch, Jump)> {
+  var jumps = List<(Stretch, Jump)>()
   if @unsteady is some(known) { known.add_jumps(whole_way, edit jumps) }
   jumps
 }

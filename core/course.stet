@@ -22,8 +22,9 @@ pub type Shape =
   // The branch that's left, where it's left, any jump there, and the branch that's entered.
   | switch(Frozen<Course>, Stretch, Jump?, Frozen<Course>)
 
-// The distance between two branches, which is shared in the trigger's proportions.
-pub data Jump { trigger: Frozen<Split>, slope: Slope }
+// The distance between two branches, which is shared in the trigger's proportions. It's level if
+// they happen to meet.
+pub data Jump { trigger: Frozen<Split>, slope: Slope, is_level: Bool }
 
 fn Jump.credit(self) -> Credit { :split(@trigger, @slope) }
 
@@ -220,7 +221,7 @@ pub fn Course.follow(self, stretch: Stretch) -> Leg {
 
 // Lists the jumps that following this stretch would meet.
 // allow(deep-input): `kept` limits the steps
-pub fn Course.add_jumps(self, stretch: Stretch, edit jumps: List<Turn>) {
+pub fn Course.add_jumps(self, stretch: Stretch, edit jumps: List<(Stretch, Jump)>) {
   match @shape {
     :steady(_) | :bent(_, _) => {}
     :operation(_, first, second) => {
@@ -232,10 +233,7 @@ pub fn Course.add_jumps(self, stretch: Stretch, edit jumps: List<Turn>) {
       if not stretch.starts_before(crossing) { return entered.add_jumps(stretch, edit jumps) }
       if not stretch.ends_after(crossing) { return left.add_jumps(stretch, edit jumps) }
       left.add_jumps(Stretch { ..stretch, to: crossing.from }, edit jumps)
-      if jump is some(known) {
-        jumps.push(Turn { crossing: crossing.set_apart(), trigger: known.trigger })
-      }
-
+      if jump is some(known) { jumps.push((crossing.set_apart(), known)) }
       entered.add_jumps(Stretch { ..stretch, from: crossing.to }, edit jumps)
     }
   }

@@ -56,8 +56,13 @@ pub fn Stretch.set_apart(self) -> Stretch {
   if @from == whole_way.to { last_moment } else { self }
 }
 
+// Whether two crossings overlap, or are no further apart than a search for one may miss it by.
 pub fn Stretch.touches(self, other: Stretch) -> Bool {
-  not @to.is_before(other.from) and not other.to.is_before(@from)
+  not @to.is_clearly_before(other.from) and not other.to.is_clearly_before(@from)
+}
+
+fn Instant.is_clearly_before(self, other: Instant) -> Bool {
+  @early * other.late * (1.0 + 1e-12) < other.early * @late
 }
 
 // Returns the instant that divides this stretch in the ratio of `first` to `second`.

@@ -494,3 +494,25 @@ test "a floor only bends a value, even if a cause cancels in its comparison" {
   report = billed.times(step.plus(between("usage", 0.0, 0.5))).report()
   expect report.contributions["step"] == -2.0 * 164.0
 }
+
+test "a usage may jump from or to exactly the floor" {
+  (floor, is_rising) = (each(100.0, 140.0), each(true, false))
+  (start, end) = if is_rising { (0.0, 4.0) } else { (4.0, 0.0) }
+
+  // Halfway along, the usage is 100 without its bonus and 140 with it.
+  day = between("day", start, end)
+  bonus = day.is_at_least(fixed(2.0), "late").choose(fixed(40.0), fixed(0.0))
+  usage = between("usage", 25.0 * start + 50.0, 25.0 * end + 50.0).plus(bonus)
+  charged = usage.minus(fixed(floor)).times(between("rate", 2.0, 3.0))
+  report = charged.max(fixed(0.0)).report()
+  expect report.contributions["rate"].is_near(0.5 * (165.0 - floor), 1e-13)
+}
+
+test "a fee that starts with a bill is shared among the bill's causes" {
+  usage = between("usage", each(40.0, 70.0), 130.0)
+  charged = usage.minus(fixed(100.0)).times(between("rate", 2.0, 3.0))
+  level = usage.is_above(fixed(100.0), "over").choose(charged, usage.minus(fixed(100.0)))
+  report = level.is_above(fixed(0.0), "billed").choose(fixed(9.0), fixed(0.0)).report()
+  share = level.report().contributions["rate"] / level.report().change
+  expect report.contributions["rate"].is_near(9.0 * share, 1e-14)
+}
