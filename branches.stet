@@ -203,6 +203,10 @@ fn Passage.across(turn: Turn, left: Value, entered: Value, total: F64) -> Passag
 // If it jumps across zero, that's its own jump's place and causes. So comparisons that one jump
 // switches agree on the instant, and a cause that merely drifted on the way isn't blamed.
 fn Value.turn(self) -> Turn? {
+  claim every cause: Text {
+    if @owes_nothing_to(cause) and result is some(turn) { turn.trigger.spares(cause) }
+  }
+
   crossing = find_crossing(@course(), try @before.value(), try @after.value())
   for (place, jump) in @jumps() {
     if not jump.is_level and crossing.touches(place) {
@@ -226,6 +230,12 @@ fn trigger_of(gap: Frozen<Split>) -> Frozen<Split>? {
 // Other products are left whole. A price may charge a rate in one and take it off in the next, and
 // those only cancel if they're shared alike.
 fn Value.cut_beside(self, other: Value) -> Turn? {
+  claim every cause: Text {
+    if @owes_nothing_to(cause) and other.owes_nothing_to(cause) and result is some(turn) {
+      turn.trigger.spares(cause)
+    }
+  }
+
   if other.switches.is_empty() { return none }
   signs = (try @before.value()).sign() * (try @after.value()).sign()
   (starts_off, ends_off) = (other.before.value() == 0.0, other.after.value() == 0.0)
@@ -248,9 +258,7 @@ fn Value.cut_beside(self, other: Value) -> Turn? {
 }
 
 fn Value.jumps(self) -> List<(Stretch, Jump)> {
-  var jumps = List<(Stretch, Jump)>()
-  if @unsteady is some(known) { known.add_jumps(whole_way, edit jumps) }
-  jumps
+  if @unsteady is some(known) { known.jumps(whole_way) } else { [] }
 }
 
 // Divides a product's change again, on the stretches before and after the cut if there is one.

@@ -219,22 +219,25 @@ pub fn Course.follow(self, stretch: Stretch) -> Leg {
   }
 }
 
-// Lists the jumps that following this stretch would meet.
+// Returns the jumps that following this stretch would meet, and where they are.
 // allow(deep-input): `kept` limits the steps
-pub fn Course.add_jumps(self, stretch: Stretch, edit jumps: List<(Stretch, Jump)>) {
-  match @shape {
-    :steady(_) | :bent(_, _) => {}
-    :operation(_, first, second) => {
-      first.add_jumps(stretch, edit jumps)
-      second.add_jumps(stretch, edit jumps)
+pub fn Course.jumps(self, stretch: Stretch) -> List<(Stretch, Jump)> {
+  claim every cause: Text {
+    if @spares(cause) {
+      every found in result { found.1.trigger.spares(cause) }
     }
-    :function(_, operand) => operand.add_jumps(stretch, edit jumps)
+  }
+
+  match @shape {
+    :steady(_) | :bent(_, _) => []
+    :operation(_, first, second) => first.jumps(stretch) + second.jumps(stretch)
+    :function(_, operand) => operand.jumps(stretch)
     :switch(left, crossing, jump, entered) => {
-      if not stretch.starts_before(crossing) { return entered.add_jumps(stretch, edit jumps) }
-      if not stretch.ends_after(crossing) { return left.add_jumps(stretch, edit jumps) }
-      left.add_jumps(Stretch { ..stretch, to: crossing.from }, edit jumps)
+      if not stretch.starts_before(crossing) { return entered.jumps(stretch) }
+      if not stretch.ends_after(crossing) { return left.jumps(stretch) }
+      var jumps = left.jumps(Stretch { ..stretch, to: crossing.from })
       if jump is some(known) { jumps.push((crossing.set_apart(), known)) }
-      entered.add_jumps(Stretch { ..stretch, from: crossing.to }, edit jumps)
+      jumps + entered.jumps(Stretch { ..stretch, from: crossing.to })
     }
   }
 }
