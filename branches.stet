@@ -157,7 +157,7 @@ fn Passage.of_switch(gap: Value, left: Value, entered: Value) -> Passage? {
 // Each branch is credited for the stretch of the way on which it's followed. What that leaves is
 // the jump between them, which goes to the turn's trigger.
 fn Passage.across(turn: Turn, left: Value, entered: Value, total: F64) -> Passage? {
-  claim if result is some(passage) { passage.split.is_finite() }
+  claim if result is some(passage) { passage.split.is_finite() and passage.split.adds_up() }
   claim every cause: Text {
     if turn.trigger.spares(cause)
         and left.owes_nothing_to(cause)

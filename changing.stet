@@ -5,6 +5,7 @@ pub module
 
 part branches
 
+import ./core/balance
 import ./core/course { Course, Credit, Jump, Shape, Turn, kept_branch }
 import ./core/crossing { find_crossing }
 import ./core/curve { Curve }
@@ -34,6 +35,7 @@ pub type Value {
   unsteady: Frozen<Course>? = none,
 }
   claim @before.is_finite() and @after.is_finite() and @split.is_finite()
+  claim @split.adds_up()
 
 // The cause contributes exactly zero to this value, and to any that's made from only such values.
 pub spec fn Value.owes_nothing_to(self, cause: Text) -> Bool {
@@ -94,6 +96,12 @@ pub fn Value.report(self) -> Report fails Problem {
       and identical(some(result.after), @after.value())
   }
 
+  claim if succeeds {
+    identical(some(result.change), @split.change)
+      and identical(result.contributions, @split.contributions)
+  }
+
+  claim if succeeds { balance.adds_up(result.contributions, result.change) }
   claim if succeeds {
     every switch: Switch { result.switches.has(switch) == @lists(switch) }
   }

@@ -45,6 +45,20 @@ pub proof fn comparisons_blame_nobody_new(cause: Text, a: Value, b: Value, name:
   claim a.abs(name).owes_nothing_to(cause)
 }
 
+// The claims on `report` would let every change be zero. This says that an input's own gets there.
+pub proof fn inputs_report_their_change(cause: Text, x: F64, y: F64) {
+  claim if input(cause, x, y).report() returns report {
+    report.before == x and report.change == y and report.contributions.get(cause) == y
+  }
+
+  claim if between(cause, x, y).report() returns report {
+    report.before == x
+      and report.after == y
+      and report.change == y - x
+      and report.contributions.get(cause) == y - x
+  }
+}
+
 // A switch is never invented or dropped on the way to a report. Only `choose` adds one.
 pub proof fn inputs_have_no_switch(switch: Switch, name: Text, x: F64, y: F64) {
   claim not fixed(x).lists(switch)

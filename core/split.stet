@@ -1,5 +1,6 @@
 // A change, and how it's divided among its causes.
 import math
+import ./balance
 import ./side { Point, rounding_unit }
 import ./slope { Slope }
 
@@ -19,6 +20,10 @@ pub spec fn Split.spares(self, cause: Text) -> Bool {
 
 pub spec fn Split.is_finite(self) -> Bool {
   (@change else 0.0).is_finite() and every _, amount in @contributions { amount.is_finite() }
+}
+
+pub spec fn Split.adds_up(self) -> Bool {
+  if @change is some(total) { balance.adds_up(@contributions, total) }
 }
 
 // How a value moves along the way from its old side to its new one: 0 if nothing in it moves, 1 if
@@ -46,6 +51,8 @@ fn Split.reaches(self, other: Split) -> Bool {
 }
 
 pub fn Split.of_input(cause: Str, change: F64?) -> Split {
+  claim if (change else 0.0).is_finite() { result.adds_up() }
+
   var contributions = Map<Text, F64>()
   amount = change else 0.0
   contributions[cause] = amount
@@ -56,12 +63,24 @@ pub fn Split.of_input(cause: Str, change: F64?) -> Split {
 // contribute zero.
 pub fn Split.listing(self, first: Split) -> Split {
   claim if @is_finite() { result.is_finite() }
+  claim if @is_finite() and @adds_up() { result.adds_up() }
   claim every cause: Text {
     if @spares(cause) { result.spares(cause) }
   }
 
   var contributions = zeroed(first.contributions)
-  for cause, amount in @contributions { contributions[cause] = amount }
+  for cause, amount in @contributions {
+    invariant every other: Text {
+      identical(balance.amount_of(contributions, other), balance.amount_of(@contributions, other))
+        or (balance.amount_of(contributions, other) == 0.0
+          and (_rest.has(other) or not @contributions.has(other)))
+    }
+
+    contributions[cause] = amount
+  }
+
+  prove if @is_finite() { balance.are_same(@contributions, contributions) }
+  proof balance.order_is_ignored(@contributions, contributions, @change else 0.0)
 
   Split { change: @change, contributions, largest: @largest }
 }
@@ -168,7 +187,7 @@ fn subtracted(start: Point, end: Point) -> Estimate {
 // Returns contributions that add up to `change`. What rounding has left over goes to the cause with
 // the largest term, so that it can't swamp a small cause or reach one that didn't move.
 pub fn Tally.into_split(take self, change: F64?) -> Split {
-  claim result.is_finite()
+  claim result.is_finite() and result.adds_up()
   claim every cause: Text {
     if (old self).spares(cause) { result.spares(cause) }
   }
@@ -178,7 +197,13 @@ pub fn Tally.into_split(take self, change: F64?) -> Split {
   cause = @largest else return Split { change: 0.0, contributions: zeroed(contributions) }
   if sum_of(contributions) != total {
     contributions[cause] = -total
+    spec terms = contributions
     contributions[cause] = -sum_of(contributions)
+    prove if total.is_finite() and (every _, amount in contributions { amount.is_finite() }) {
+      balance.adds_up(contributions, total)
+    } by {
+      balance.rest_adds_up(contributions, terms, cause, total)
+    }
   }
 
   is_finite = total.is_finite() and contributions.all((_, amount) => amount.is_finite())

@@ -1,4 +1,7 @@
 import changing { between, fixed, input, sum }
+import math
+import random
+import ./precise { Precise }
 
 test "a difference credits each side with its sign" {
   profit = between("sales", 100.0, 130.0).minus(between("costs", 60.0, 70.0))
@@ -63,4 +66,14 @@ test "a tiny change from zero isn't swallowed by a large one" {
   (large, tiny) = (between("large", 0.5, 1.0), input("tiny", 0.0, 1e-30))
   expect large.plus(tiny).minus(fixed(1.0)).report().after == 1e-30
   expect tiny.minus(large).plus(fixed(1.0)).report().after == 1e-30
+}
+
+// The proof that contributions add up takes this for granted.
+test "an exact sum is the float nearest to the true one" (seed: u32) {
+  var rng = random.new(seed), truth = Precise(0.0)
+  drawn = List.filled_by(8, _ => (rng.float() - 0.5).ldexp(rng.below(200) - 100))
+  terms = drawn + drawn[..rng.below(8)].map(term => -term)
+  for term in terms { truth = truth.plus(Precise(term)) }
+
+  expect math.exact_sum(terms) == truth.float()
 }
