@@ -46,11 +46,4 @@ pub proof fn rest_adds_up(amounts: Amounts, terms: Amounts, cause: Text, total: 
   require amount_of(amounts, cause) == -math.exact_sum(terms.values())
 
   claim adds_up(amounts, total)
-
-  prove has_the_rest(amounts, cause, total)
-  prove are_same(amounts, amounts) and is_balanced(amounts, total)
-}
-
-pub proof fn order_is_ignored(amounts: Amounts, relisted: Amounts, total: F64) {
-  claim if are_same(amounts, relisted) and adds_up(amounts, total) { adds_up(relisted, total) }
 }

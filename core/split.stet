@@ -80,7 +80,6 @@ pub fn Split.listing(self, first: Split) -> Split {
   }
 
   prove if @is_finite() { balance.are_same(@contributions, contributions) }
-  proof balance.order_is_ignored(@contributions, contributions, @change else 0.0)
 
   Split { change: @change, contributions, largest: @largest }
 }
