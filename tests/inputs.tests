@@ -52,3 +52,9 @@ test "a change that overflowed is remembered through later steps" {
   expect message(between("x", -1e308, 1e308).plus(fixed(1.0)))
     == "the change, or one cause's part of it, is too large for a float"
 }
+
+test "of two faults on the same side, the first is reported" {
+  (x, y) = (input("x", 1.0, F64.nan()), input("y", 1.0, F64.nan()))
+  value = each(x.plus(y), x.minus(y), x.times(y), x.over(y), x.min(y), x.max(y))
+  expect value.report() fails :after(:input_not_finite("x"))
+}

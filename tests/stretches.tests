@@ -224,3 +224,49 @@ test "a comparison that a jump switches passes its own jump to the same causes" 
   expect report.contributions["wage"] == 0.0
   expect report.contributions["day"] == 5.0 and report.contributions["fee"] == 3.0
 }
+
+test "a small jump inside a branch keeps its cause" {
+  x = between("x", 0.0, 100.0)
+  stepped = x.is_above(fixed(25.0), "high").choose(x.plus(fixed(0.001)), x)
+  is_on = between("day", 0.0, 2.0).is_below(fixed(1.0), "on")
+  report = is_on.choose(stepped, fixed(0.0)).report()
+  expect report.contributions["x"].is_near(50.001, 1e-12)
+}
+
+test "a comparison that switches just after a jump isn't put down to it" {
+  bonus = between("day", 0.0, 2.0).is_above(fixed(1.0), "paid").choose(fixed(50.0), fixed(0.0))
+  is_high = between("wage", 0.0, 50.0).plus(bonus).is_above(fixed(75.001), "high")
+  report = is_high.choose(fixed(8.0), fixed(0.0)).report()
+  expect report.contributions["wage"] == 4.0 and report.contributions["day"] == 4.0
+}
+
+test "branches whose credits overflow count as a jump" {
+  offset = between("up", 0.0, 1.2e308).minus(between("down", 0.0, 1.2e308)).plus(fixed(1.0))
+  is_late = between("day", 0.0, 10.0).is_above(fixed(1.0), "late")
+  report = is_late.choose(offset.times(between("k", 2.0, 3.0)), fixed(0.0)).report()
+  expect report.change == 3.0 and report.contributions["day"] == 3.0
+}
+
+// Returns the same value, after this many more steps that aren't steady.
+fn lengthened(value: Value, steps: Size) -> Value {
+  var chain = copy value
+  for _ in 0..steps { chain = chain.pow(1.0) }
+
+  chain
+}
+
+test "a value remembers how it curved for 1,000 steps" {
+  square = lengthened(between("x", 1.0, 5.0).pow(2.0), 999)
+  report = between("day", 0.0, 4.0).is_below(fixed(1.0), "it").choose(square, fixed(0.0)).report()
+  expect report.contributions["x"].is_near(3.0, 1e-14)
+}
+
+test "a long branch that's folded up keeps its values along the way" {
+  day = between("day", 0.0, 8.0)
+  (early, late) = (between("x", 1.0, 9.0), between("y", 20.0, 4.0))
+  choice = day.is_below(fixed(4.0), "early").choose(lengthened(early, 600), lengthened(late, 600))
+  (limit, expected) = each((2.0, 2.0 * (1.0 + 3.0) / 2.0), (6.0, 6.0 * (1.0 + 8.0) / 2.0))
+  charged = choice.times(between("rate", 0.0, 8.0))
+  report = day.is_below(fixed(limit), "open").choose(charged, fixed(0.0)).report()
+  expect report.contributions["rate"].is_near(expected, 1e-13)
+}

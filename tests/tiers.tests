@@ -516,3 +516,24 @@ test "a fee that starts with a bill is shared among the bill's causes" {
   share = level.report().contributions["rate"] / level.report().change
   expect report.contributions["rate"].is_near(9.0 * share, 1e-14)
 }
+
+test "a rate that's chosen from several is cut where it leaves zero" {
+  (usage, sign) = each((between("usage", 0.0, 200.0), 1.0), (between("usage", 200.0, 0.0), -1.0))
+  (middle, top) = (between("middle", 2.0, 3.0), between("top", 4.0, 5.0))
+  lower = usage.is_above(fixed(100.0), "1st").choose(middle, fixed(0.0))
+  rate = usage.is_above(fixed(120.0), "2nd").choose(top, lower)
+  report = rate.times(usage.minus(fixed(100.0))).report()
+
+  // The mean width is 50 while there's a rate, and the middle one holds for a tenth of the way.
+  expect report.contributions["middle"].is_near(5.0, 1e-13) and report.change * sign > 0.0
+}
+
+test "a curved floor only bends a value, however its branches round" {
+  index = between("index", 1.0, 1.1)
+  usage = between("hours", 1.0, 11.0).times(between("staff", 3.0, 10.0 + F64(each(1..50)) / 70.0))
+  excess = usage.minus(fixed(100.0).times(index)).max(fixed(0.0))
+  report = excess.times(between("step", 1.0, -2.0).times(index)).report()
+
+  // It's shared over the whole way, on which the excess has half of its last value as its mean.
+  expect report.contributions["step"].is_near(-3.0 * 1.05 * excess.report().after / 2.0, 1e-12)
+}
