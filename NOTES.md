@@ -1,11 +1,15 @@
 # Notes
 
 ## Open questions about the spec
-- **Should every product with a switch in it be shared stretch by stretch?** Today that's done only
-  where the other factor changes its sign. So max(usage − 100, 0) × rate gives the rate +15, where
-  the same bill as a choice gives it +5. Doing it everywhere would make the two agree, and end the
-  first exception to rule 8, but would alter every report that multiplies a choice by something.
-- **Is it enough for a value to remember 1,000 steps?** That's the second exception to rule 8.
+- **Should every product with a switch in it be shared stretch by stretch?** Today max(usage − 100,
+  0) × rate gives the rate +15, where the same bill as a choice gives it +5. Doing it everywhere
+  would make the two agree, and end the first exception to rule 8. But it would alter every report
+  that multiplies a choice by something, and it needs a yes to the next question. Otherwise a usage
+  such as max(day, night), which dips below a floor and returns, would get a negative width.
+- **Should a choice follow a comparison that switches and switches back?** Today only the two ends
+  decide, which is the second exception to rule 8. Following it would credit a branch that holds at
+  neither end, and make every choice search the way.
+- **Is it enough for a value to remember 1,000 steps?** That's the third exception to rule 8.
   Remembering them all would let a long loop take unbounded memory, and each switch unbounded time.
 
 ## Rules that must always hold
@@ -18,7 +22,7 @@
 6. A comparison that comes out differently before and after is reported, and no other is.
 7. A report never holds NaN or an infinity. A formula with no answer says why.
 8. In a tiered price or tax whose tiers meet, a rate that rose is never shown as lowering the total,
-   nor one that fell as raising it. README.md gives the two exceptions.
+   nor one that fell as raising it. README.md gives the three cases where that isn't met yet.
 9. Adding a constant to both branches of a choice doesn't change who is credited.
 
 ## Other rules that a user would notice
@@ -29,7 +33,11 @@
   stays at zero has none, and credits nobody.
 - A term that has no value at the switch, as k / x has none where x reaches zero, counts as part of
   the jump. So do both branches if their credits overflow.
-- Causes share a jump in proportion to how far they moved the comparison over the whole way.
+- Causes share a jump in proportion to how far they moved the comparison over the whole way, unless a
+  jump in the compared value switched it.
+- For cutting a product, `min`, `max` and `abs` don't jump unless their operands do. Nor does a choice
+  whose branches meet and hold only causes that it compares. Any other does, even by zero.
+- If two operands have a fault on the same side, the first is reported.
 - If a choice and one inside it switch at the same instant along the way, the outer one has the
   jump.
 - A switch inside a branch is reported if that branch was followed on either side. Switches with the
