@@ -1,11 +1,12 @@
 # Notes
 
 ## Open questions about the spec
-- **Should every product with a switch in it be shared stretch by stretch?** Today max(usage − 100,
-  0) × rate gives the rate +15, where the same bill as a choice gives it +5. Doing it everywhere
-  would make the two agree, and end the first exception to rule 8. But it would alter every report
-  that multiplies a choice by something, and it needs a yes to the next question. Otherwise a usage
-  such as max(day, night), which dips below a floor and returns, would get a negative width.
+- **Should every product with a switch in it be shared stretch by stretch?** Today
+  max(usage − 100, 0) × rate gives the rate +15, where the same bill as a choice gives it +5. Doing
+  it everywhere would make the two agree, and end the first exception to rule 8. But it would alter
+  every report that multiplies a choice by something, and it needs a yes to the next question.
+  Otherwise a usage such as max(day, night), which dips below a floor and returns, would get a
+  negative width.
 - **Should a choice follow a comparison that switches and switches back?** Today only the two ends
   decide, which is the second exception to rule 8. Following it would credit a branch that holds at
   neither end, and make every choice search the way.
