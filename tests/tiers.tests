@@ -537,3 +537,27 @@ test "a curved floor only bends a value, however its branches round" {
   // It's shared over the whole way, on which the excess has half of its last value as its mean.
   expect report.contributions["step"].is_near(-3.0 * 1.05 * excess.report().after / 2.0, 1e-12)
 }
+
+test "a tax table may charge one rate on everything, less a deduction" {
+  income = between("income", 40.0, 130.0)
+  (basic, higher) = (fixed(1.0), between("higher", 2.0, 3.0))
+  is_high = income.is_above(fixed(100.0), "high")
+  deduction = is_high.choose(fixed(100.0).times(higher.minus(basic)), fixed(0.0))
+  report = income.times(is_high.choose(higher, basic)).minus(deduction).report()
+  check_split(report, [("income", 145.0), ("higher", 5.0)])
+}
+
+test "a rate that's switched on and off again is credited for just its band" {
+  usage = between("usage", 300.0, 0.0)
+  lower = usage.is_above(fixed(100.0), "1st").choose(between("rate", 2.0, 3.0), fixed(0.0))
+  rate = usage.is_above(fixed(130.0), "2nd").choose(fixed(0.0), lower)
+  check_split(rate.times(usage.minus(fixed(100.0))).report(), [("usage", -1.5), ("rate", 1.5)])
+}
+
+test "a flagged step keeps its signs where two rates trade places" {
+  excess = between("usage", 40.0, 130.0).minus(fixed(100.0))
+  step = between("second", 3.0, 2.0).minus(between("first", 2.0, 3.0))
+  flag = excess.is_above(fixed(0.0), "over").choose(fixed(1.0), fixed(0.0))
+  report = flag.times(excess.times(step)).report()
+  check_split(report, [("usage", -20.0), ("second", -5.0), ("first", -5.0)])
+}
