@@ -177,6 +177,33 @@ fn looked_up(edit rng: random.Rng, usage: Value, tiers: [Tier]) -> Value {
   picked(edit rng, usage, tiers, bases).plus(usage.minus(floor).times(rate))
 }
 
+// Looks up a rate for all of the usage, and a deduction that makes up for the lower tiers.
+fn less_deduction(edit rng: random.Rng, usage: Value, tiers: [Tier]) -> Value {
+  rate = picked(edit rng, usage, tiers, tiers.map(tier => tier.full_rate()))
+  usage.times(rate).plus(picked(edit rng, usage, tiers, prices_by_tier(fixed(0.0), tiers)))
+}
+
+// Returns `value` where the usage ends in the first of these tiers, and otherwise zero.
+fn if_inside(usage: Value, tiers: [Tier], value: Value) -> Value {
+  reached = tiers[0].if_reached(usage, value, fixed(0.0))
+  if tiers.get(1) is some(next) { next.if_reached(usage, fixed(0.0), reached) } else { reached }
+}
+
+// Multiplies each tier's whole price by a flag that's only on inside that tier.
+fn flagged_prices(usage: Value, tiers: [Tier]) -> Value {
+  prices = prices_by_tier(usage, tiers)
+  sum(List.filled_by(tiers.size, i => if_inside(usage, tiers[i..], fixed(1.0)).times(prices[i])))
+}
+
+// Switches each rate on for just its own tier, and charges that tier in full once it's passed.
+fn inside_rates(usage: Value, tiers: [Tier]) -> Value {
+  sum(List.filled_by(tiers.size, i => {
+    inside = if_inside(usage, tiers[i..], tiers[i].full_rate()).times(usage.minus(tiers[i].floor))
+    next = tiers.get(i + 1) else return inside
+    inside.plus(next.if_reached(usage, tiers[i].charge(next.floor), fixed(0.0)))
+  }))
+}
+
 // The ways in which people write the same tiered price.
 type Style =
   | nested
@@ -193,6 +220,9 @@ type Style =
   | capped_steps
   | flagged_bands
   | flagged_steps
+  | less_deduction
+  | flagged_prices
+  | inside_rates
 
 fn price(edit rng: random.Rng, style: Style, usage: Value, tiers: [Tier]) -> Value {
   zero = fixed(0.0)
@@ -231,6 +261,9 @@ fn price(edit rng: random.Rng, style: Style, usage: Value, tiers: [Tier]) -> Val
         factors[outer].times(factors[(outer + 1) % 3].times(factors[(outer + 2) % 3]))
       })
     }
+    :less_deduction => less_deduction(edit rng, usage, tiers)
+    :flagged_prices => flagged_prices(usage, tiers)
+    :inside_rates => inside_rates(usage, tiers)
   }
 }
 
@@ -292,6 +325,20 @@ test "no rate in a tiered price is shown with the wrong sign" (style: Style, see
   for count in 2..=7 {
     tiers = drawn_tiers(edit rng, count)
     usage = drawn_usage(edit rng, 100.0 * F64(count))
+    check_rates(price(edit rng, style, usage, tiers).report(), tiers, style)
+  }
+}
+
+// Round numbers make rates tie and trade places, and causes cancel exactly.
+test "no rate has the wrong sign where the numbers are round" (seed: u32) {
+  var rng = random.new(seed)
+  tiers = List.filled_by(4, i => {
+    rate = input("rate {i}", F64(3 + rng.below(2)), [-2.0, -1.0, 1.0, 2.0][rng.below(4)])
+    Tier { floor: fixed(100.0 * F64(i)), rate }
+  })
+
+  usage = between("usage", 25.0 * F64(rng.below(17)), 25.0 * F64(rng.below(17)))
+  for style in Style.all {
     check_rates(price(edit rng, style, usage, tiers).report(), tiers, style)
   }
 }
