@@ -38,6 +38,7 @@
   jump in the compared value switched it.
 - For cutting a product, `min`, `max` and `abs` don't jump unless their operands do. Nor does a choice
   whose branches meet and hold only causes that it compares. Any other does, even by zero.
+- A product with more than 64 jumps to cut at is cut at the first, the last and 62 evenly between.
 - If two operands have a fault on the same side, the first is reported.
 - If a choice and one inside it switch at the same instant along the way, the outer one has the
   jump.

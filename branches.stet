@@ -208,7 +208,8 @@ fn Value.turn(self) -> Turn? {
   }
 
   crossing = find_crossing(@course(), try @before.value(), try @after.value())
-  for (place, jump) in @jumps() {
+  for (found, jump) in @jumps() {
+    place = found.set_apart()
     if not jump.is_level and crossing.touches(place) {
       return Turn { crossing: place, trigger: jump.trigger }
     }
@@ -223,56 +224,48 @@ fn trigger_of(gap: Frozen<Split>) -> Frozen<Split>? {
   if gap.change == 0.0 { Frozen.of(Split.of_input(try gap.largest, 1.0)) } else { gap }
 }
 
-// Returns where to cut a product of this factor and `other`, if this one may change its sign and a
-// cause of it makes the other jump, as usage does to a rate that it chooses. The rate then counts
-// for only a stretch of the way, on which this factor's sign may not be that of its mean.
-//
-// Other products are left whole. A price may charge a rate in one and take it off in the next, and
-// those only cancel if they're shared alike.
-fn Value.cut_beside(self, other: Value) -> Turn? {
-  claim every cause: Text {
-    if @owes_nothing_to(cause) and other.owes_nothing_to(cause) and result is some(turn) {
-      turn.trigger.spares(cause)
-    }
-  }
-
-  if other.switches.is_empty() { return none }
-  signs = (try @before.value()).sign() * (try @after.value()).sign()
-  (starts_off, ends_off) = (other.before.value() == 0.0, other.after.value() == 0.0)
-  may_reach_zero = signs <= 0.0 or @degree() > 1
-  if not (signs < 0.0 or (may_reach_zero and (starts_off or ends_off))) { return none }
-  turns = other.jumps().filter_map(((crossing, jump)) => {
-    if jump.trigger.shares_a_cause_with(@split) {
-      Turn { crossing, trigger: jump.trigger }
-    } else {
-      none
-    }
-  })
-
-  if turns.is_empty() { return none }
-
-  // A factor that's switched on or off is cut just there. This one's zero could be a rounding away,
-  // or be one of two, and what it does while the other is off would then count.
-  if starts_off { return turns.min_by(turn => turn.crossing.from.early) }
-  if ends_off { turns.min_by(turn => turn.crossing.to.late) } else { @turn() }
-}
-
 fn Value.jumps(self) -> List<(Stretch, Jump)> {
   if @unsteady is some(known) { known.jumps(whole_way) } else { [] }
 }
 
-// Divides a product's change again, on the stretches before and after the cut if there is one.
-fn Value.cut_at(take self, cut: Turn?) -> Value {
+// Returns the jumps that have a cause which also moves `other`.
+fn Value.jumps_beside(self, other: Value) -> List<(Stretch, Jump)> {
+  @jumps().filter(((_, jump)) => other.course().shares_a_cause_with(jump.trigger))
+}
+
+// Each stretch of a product visits all of its causes, so this bounds the time that it takes.
+const most_cut_jumps = 64
+
+// Divides this product's change again, stretch by stretch, if a cause of one factor makes the other
+// jump, as usage does to a rate that it chooses. The rate then counts for only a part of the way,
+// on which the other factor's mean isn't that of the whole way, and may not even have its sign.
+//
+// Other products are left whole. A price may charge a rate in one and take it off in the next, and
+// those only cancel if they're shared alike.
+fn Value.cut_at_jumps(take self, first: Value, second: Value) -> Value {
   claim every switch: Switch { result.lists(switch) == (old self).lists(switch) }
   claim every cause: Text {
-    if (old self).owes_nothing_to(cause) and (if cut is some(turn) { turn.trigger.spares(cause) }) {
+    if (old self).owes_nothing_to(cause)
+        and first.owes_nothing_to(cause)
+        and second.owes_nothing_to(cause) {
       result.owes_nothing_to(cause)
     }
   }
 
-  turn = cut else return self
+  product = @unsteady else return self
   total = @split.change else return self
-  passage = Passage.across(turn, self, self, total) else return self
-  if passage.split.change is none { return self }
-  Value { ..self, split: Frozen.of(passage.split.listing(@split)), unsteady: passage.unsteady }
+  jumps = first.jumps_beside(second) + second.jumps_beside(first)
+  if jumps.is_empty() { return self }
+  cuts = cuts_around(jumps.map(((place, _)) => place), most_cut_jumps)
+  cut = Course(@before.value(), @after.value(), :cut(product, cuts))
+  tally = cut.follow(whole_way).credit.added_to(Tally.new())
+
+  // Something is left over if a factor has no value at a cut, and that counts as part of a jump.
+  size = (@before.value() else 0.0).abs() + (@after.value() else 0.0).abs()
+  trigger = jumps[0].1.trigger
+  rest = trigger.change.map(run => Slope.of(tally.shortfall(total, size), run))
+  split = tally.adding(trigger, rest).into_split(total)
+  if split.change is none { return self }
+  unsteady = cut.kept(@split.contributions.size)
+  Value { ..self, split: Frozen.of(split.listing(@split)), unsteady }
 }

@@ -14,7 +14,7 @@ import ./core/side { Point, Side }
 import ./core/slope { Slope }
 import ./core/span { Span }
 import ./core/split { Degree, Split, Tally }
-import ./core/way { Stretch, whole_way }
+import ./core/way { Stretch, cuts_around, whole_way }
 import ./core/weights { Operator }
 
 pub type Report = reports.Report
@@ -171,13 +171,12 @@ pub fn Value.times(self, other: Value) -> Value {
     if @owes_nothing_to(cause) and other.owes_nothing_to(cause) { result.owes_nothing_to(cause) }
   }
 
-  product = @combine(:times, other, @after.times(other.after))
-  product.cut_at(@cut_beside(other) else other.cut_beside(self))
+  @combine(:times, other, @after.times(other.after)).cut_at_jumps(self, other)
 }
 
 // Divides the change as a product with the reciprocal of `divisor` would.
 pub fn Value.over(self, divisor: Value) -> Value {
-  @combine(:over, divisor, @after.over(divisor.after)).cut_at(@cut_beside(divisor))
+  @combine(:over, divisor, @after.over(divisor.after)).cut_at_jumps(self, divisor)
 }
 
 pub fn Value.sqrt(self) -> Value { @through(:sqrt) }

@@ -10,7 +10,14 @@ import ./weights { Operator }
 
 // The operations that made a value, back to operands that move steadily. An end is none if the
 // value is undefined there, and the rest of the way can still be followed.
-pub type Course { start: F64?, end: F64?, pub readonly degree: Degree, steps: Int, shape: Shape }
+pub type Course {
+  start: F64?,
+  end: F64?,
+  pub readonly degree: Degree,
+  steps: Int,
+  may_jump: Bool,
+  shape: Shape,
+}
 
 pub type Shape =
   | steady(Frozen<Split>)
@@ -21,6 +28,8 @@ pub type Shape =
   | function(Curve, Frozen<Course>)
   // The branch that's left, where it's left, any jump there, and the branch that's entered.
   | switch(Frozen<Course>, Stretch, Jump?, Frozen<Course>)
+  // A product that's shared stretch by stretch, and the instants between those, in order.
+  | cut(Frozen<Course>, List<Instant>)
 
 // The distance between two branches, which is shared in the trigger's proportions. It's level if
 // they happen to meet.
@@ -39,7 +48,7 @@ pub spec fn Shape.spares(self, cause: Text) -> Bool {
     :steady(split) => split.spares(cause)
     :bent(first, last) => first.spares(cause) and last.spares(cause)
     :operation(_, first, second) => first.shape.spares(cause) and second.shape.spares(cause)
-    :function(_, operand) => operand.shape.spares(cause)
+    :function(_, operand) | :cut(operand, _) => operand.shape.spares(cause)
     :switch(left, _, jump, entered) => {
       left.shape.spares(cause)
         and entered.shape.spares(cause)
@@ -57,9 +66,19 @@ pub fn Course.new(start: F64?, end: F64?, take shape: Shape) -> Course {
     }
     :function(_, operand) => (3, operand.steps + 1)
     :switch(left, _, _, entered) => (3, left.steps + entered.steps + 1)
+    :cut(product, cuts) => (3, product.steps + cuts.size)
   }
 
-  Course { start, end, degree, steps, shape }
+  Course { start, end, degree, steps, may_jump: shape.may_jump(), shape }
+}
+
+fn Shape.may_jump(self) -> Bool {
+  match self {
+    :steady(_) | :bent(_, _) => false
+    :operation(_, first, second) => first.may_jump or second.may_jump
+    :function(_, operand) | :cut(operand, _) => operand.may_jump
+    :switch(left, _, jump, entered) => left.may_jump or jump is not none or entered.may_jump
+  }
 }
 
 // Returns how many steps a value with this many causes may keep. They bound the time and the stack
@@ -120,6 +139,7 @@ pub fn Course.at(self, at: Instant) -> F64? {
     :switch(left, crossing, _, entered) => {
       if Stretch.at(at).starts_before(crossing) { left.at(at) } else { entered.at(at) }
     }
+    :cut(product, _) => product.at(at)
   }
 }
 
@@ -216,6 +236,18 @@ pub fn Course.follow(self, stretch: Stretch) -> Leg {
       leap = jump?.credit() else Credit.of([])
       Leg { start: a.start, end: b.end, credit: Credit.of([a.credit, leap, b.credit]) }
     }
+    :cut(product, cuts) => {
+      stops: List<Instant> = [from] + cuts.filter(cut => stretch.surrounds(cut)) + [to]
+      var start: F64? = none, end: F64? = none, credits = List<Credit>()
+      for i in 1..stops.size {
+        leg = product.follow(Stretch { from: stops[i - 1], to: stops[i] })
+        if i == 1 { start = leg.start }
+        end = leg.end
+        credits.push(leg.credit)
+      }
+
+      Leg { start, end, credit: Credit.of(credits) }
+    }
   }
 }
 
@@ -228,16 +260,34 @@ pub fn Course.jumps(self, stretch: Stretch) -> List<(Stretch, Jump)> {
     }
   }
 
+  if not @may_jump { return [] }
   match @shape {
     :steady(_) | :bent(_, _) => []
     :operation(_, first, second) => first.jumps(stretch) + second.jumps(stretch)
-    :function(_, operand) => operand.jumps(stretch)
+    :function(_, operand) | :cut(operand, _) => operand.jumps(stretch)
     :switch(left, crossing, jump, entered) => {
       if not stretch.starts_before(crossing) { return entered.jumps(stretch) }
       if not stretch.ends_after(crossing) { return left.jumps(stretch) }
       var jumps = left.jumps(Stretch { ..stretch, to: crossing.from })
-      if jump is some(known) { jumps.push((crossing.set_apart(), known)) }
+      if jump is some(known) { jumps.push((crossing, known)) }
       jumps + entered.jumps(Stretch { ..stretch, from: crossing.to })
+    }
+  }
+}
+
+// Whether a cause that contributes to `other` moves this value anywhere on the way, even if that
+// cancels in the end.
+// allow(deep-input): `kept` limits the steps
+pub fn Course.shares_a_cause_with(self, other: Split) -> Bool {
+  match @shape {
+    :steady(split) => split.shares_a_cause_with(other)
+    :bent(first, last) => first.shares_a_cause_with(other) or last.shares_a_cause_with(other)
+    :operation(_, a, b) => a.shares_a_cause_with(other) or b.shares_a_cause_with(other)
+    :function(_, operand) | :cut(operand, _) => operand.shares_a_cause_with(other)
+    :switch(left, _, jump, entered) => {
+      (jump is some(known) and known.trigger.shares_a_cause_with(other))
+        or left.shares_a_cause_with(other)
+        or entered.shares_a_cause_with(other)
     }
   }
 }

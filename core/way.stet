@@ -2,7 +2,12 @@
 
 // The parts of the way that lie before and after an instant. They add up to 1, and both are kept so
 // that an instant just before the end is as precise as one just after the start.
-pub data Instant { early: F64, late: F64 }
+pub data Instant {
+  early: F64,
+  late: F64,
+  // This is -1 for just before the instant, and 1 for just after it. Only a jump comes in between.
+  nudge: Int = 0,
+}
 
 pub data Stretch { from: Instant, to: Instant }
 
@@ -35,7 +40,8 @@ pub fn Stretch.at(instant: Instant) -> Stretch { Stretch { from: instant, to: in
 pub fn Stretch.length(self) -> F64 { max(@to.early * @from.late - @from.early * @to.late, 0.0) }
 
 fn Instant.is_before(self, other: Instant) -> Bool {
-  Stretch { from: self, to: other }.length() > 0.0
+  (own, others) = (@early * other.late, other.early * @late)
+  own < others or (own == others and @nudge < other.nudge)
 }
 
 pub fn Stretch.surrounds(self, at: Instant) -> Bool { @from.is_before(at) and at.is_before(@to) }
@@ -52,8 +58,35 @@ pub fn Stretch.ends_after(self, crossing: Stretch) -> Bool {
 
 // Returns this crossing, made just long enough for the stretches on either side to leave it out.
 pub fn Stretch.set_apart(self) -> Stretch {
-  if @to == whole_way.from { return first_moment }
-  if @from == whole_way.to { last_moment } else { self }
+  if @to == whole_way.from { return Stretch { ..self, to: @widened().to } }
+  if @from == whole_way.to { Stretch { ..self, from: @widened().from } } else { self }
+}
+
+fn Stretch.widened(self) -> Stretch {
+  Stretch { from: Instant { ..@from, nudge: -1 }, to: Instant { ..@to, nudge: 1 } }
+}
+
+// Returns the instants just before and just after each crossing, in order. Crossings that touch
+// count as one. If there are over `most`, it takes the first, the last and some evenly between.
+pub fn cuts_around(take crossings: List<Stretch>, most: Size) -> List<Instant> {
+  require most >= 2
+
+  crossings.sort_with((a, b) => a.from.is_before(b.from))
+  var places = List<Stretch>()
+  for crossing in crossings {
+    place = crossing.widened()
+    if edit places.last() is some(last) and last.touches(place) {
+      if last.to.is_before(place.to) { last.to = place.to }
+    } else {
+      places.push(place)
+    }
+  }
+
+  if places.size > most {
+    places = List.filled_by(most, i => places[i * (places.size - 1) / (most - 1)])
+  }
+
+  places.flat_map(place => [place.from, place.to])
 }
 
 // Whether two crossings overlap, or are no further apart than a search for one may miss it by.

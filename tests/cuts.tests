@@ -1,5 +1,5 @@
 // Products whose factors jump.
-import changing { Report, Value, between, fixed }
+import changing { Report, Value, between, fixed, input, sum }
 import random
 
 fn check_alike(report: Report, expected: Report, tolerance: F64) {
@@ -36,5 +36,58 @@ test "a product of looked-up values is split like a looked-up product" (seed: u3
     expected = looked_up(usage, List.filled_by(5, i => rates[i].times(rows[i]))).report()
     check_alike(rate.times(factor).report(), expected, 1e-13)
     check_alike(factor.times(rate).report(), expected, 1e-13)
+  }
+}
+
+fn flag(value: Value) -> Value {
+  value.is_above(fixed(0.0), "on").choose(fixed(1.0), fixed(0.0))
+}
+
+test "jumps at the same instant each keep their own cause" {
+  (a, b) = (between("a", -1.0, 1.0), between("b", -2.0, 2.0))
+  report = flag(a).plus(flag(b)).times(sum([a, b, fixed(1.0)])).report()
+  expect report.contributions.values() == [1.0 + 2.0, 1.0 + 4.0]
+}
+
+test "factors that jump together share their joint effect, however the instants round" {
+  x = between("x", -1.0, 1.0 + F64(each(0..50)) / 7.0)
+  y = between("y", -1.0, x.report().after)
+  other = flag(y.exp().minus(fixed(1.0))).plus(x.times(fixed(1e-30)))
+  expect flag(x)
+    .plus(y.times(fixed(1e-30)))
+    .times(other)
+    .report().contributions["y"]
+    .is_near(0.5, 1e-14)
+}
+
+test "a product that's cut keeps the digits of tiny changes" {
+  usage = input("usage", 100.0, 4e-30)
+  is_over = usage.minus(fixed(100.0)).is_above(fixed(1e-30), "over")
+  report = is_over.choose(input("rate", 2.0, 8e-30), fixed(2.0)).times(usage).report()
+  expect report.contributions["rate"].is_near(6e-28, 1e-42)
+  expect report.contributions["usage"].is_near(2.08e-28, 1e-42)
+}
+
+test "a factor that has no value at a cut counts as part of the jump" {
+  x = between("x", -1.0, 2.0)
+  report = between("k", 4.0, 400.0).over(x).times(flag(x)).report()
+  expect report.contributions.values() == [0.0, 200.0]
+}
+
+test "a product whose stretches would overflow is left whole" {
+  x = between("x", -1.0, 1.0)
+  offset = between("up", 0.0, 1e300).minus(between("down", 0.0, 1e300)).plus(x)
+  spike = flag(x).minus(flag(x.minus(fixed(0.5)))).times(fixed(1e10)).plus(fixed(1.0))
+  expect offset.times(spike).report().contributions["up"] == 1e300
+}
+
+test "a product is cut at 64 jumps, and of more than that at the first and the last" {
+  count = each(64, 200)
+  usage = between("usage", 0.5, F64(count) + 0.5)
+  rates = List.filled_by(count + 1, i => between("rate {i}", 2.0, 3.0 + F64(i % 2)))
+  report = looked_up(usage, rates).times(usage).report()
+  expected = looked_up(usage, rates.map(rate => rate.times(usage))).report()
+  for i in 0..=count by if count == 64 { 1 } else { count } {
+    expect report.contributions["rate {i}"].is_near(expected.contributions["rate {i}"], 1e-12)
   }
 }

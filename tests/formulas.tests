@@ -36,7 +36,7 @@ fn modeled(operation: Operation, x: Formula, y: Formula, z: Formula) -> Formula?
     :negated => x.negated()
     :sum => x.plus(y).plus(z)
     :times => modeled_product(x, y)
-    :over => x.times(y.through(:reciprocal)).cut(x, y)
+    :over => x.times(y.through(:reciprocal)).cut_at_jumps(x, y)
     :choice => x.choose(y, z)
     :gated => modeled_product(try x.choose(y, :constant(0.0)), z)
     :min => x.plus(y.negated()).choose(y, x)
@@ -55,12 +55,7 @@ fn modeled(operation: Operation, x: Formula, y: Formula, z: Formula) -> Formula?
   }
 }
 
-// It's cut for the first factor's sake, or else for the second's.
-fn modeled_product(x: Formula, y: Formula) -> Formula? {
-  whole = x.times(y)
-  product = try whole.cut(x, y)
-  if product == whole { whole.cut(y, x) } else { product }
-}
+fn modeled_product(x: Formula, y: Formula) -> Formula? { x.times(y).cut_at_jumps(x, y) }
 
 fn applied(operation: Operation, x: Value, y: Value, z: Value) -> Value {
   match operation {

@@ -12,6 +12,8 @@ pub type Formula =
   | product(Frozen<Formula>, Frozen<Formula>)
   | function(Function, Frozen<Formula>)
   | switch(Frozen<Formula>, Turn, Frozen<Formula>)
+  // A product, and the instants at which it's cut, in order.
+  | cut(Frozen<Formula>, List<F64>)
   // What a choice follows, and all the causes that it names.
   | choice(Frozen<Formula>, List<Cause>)
 
@@ -100,8 +102,19 @@ pub fn Formula.on(self, from: F64, to: F64) -> Leg? {
       jump = y.before.minus(x.after).over(turn.gap.change())
       weighted(x.before, y.after, [(x, one), (turn.gap, jump), (y, one)])
     }
+    :cut(product, cuts) => {
+      sides = cuts.flat_map(at => [at - hair, at + hair])
+      stops: List<F64> = [from] + sides.filter(at => from < at < to) + [to]
+      var legs = List<(Leg, Precise)>()
+      for i in 1..stops.size { legs.push((try product.on(stops[i - 1], stops[i]), one)) }
+
+      weighted(legs[0].0.before, legs[legs.size - 1].0.after, legs)
+    }
   }
 }
+
+// A jump is on a stretch of its own, which reaches this far to either side.
+const hair = 2e-16
 
 fn Function.precisely(self, x: Precise) -> Precise? {
   is_near_zero = x.float().abs() < 0.1
@@ -127,7 +140,7 @@ fn Function.precisely(self, x: Precise) -> Precise? {
 // Plain floats are fine enough to find a switch, and far quicker.
 fn Formula.at(self, at: F64) -> F64 {
   match self {
-    :choice(followed, _) => followed.at(at)
+    :choice(followed, _) | :cut(followed, _) => followed.at(at)
     :constant(value) => value
     :input(_, start, change) => start + at * change
     :sum(first, second) => first.at(at) + second.at(at)
@@ -160,17 +173,13 @@ pub fn Formula.causes(self) -> List<Cause> {
     :sum(first, second) | :product(first, second) | :switch(first, _, second) => {
       Set.of(first.causes() + second.causes()).keys()
     }
-    :function(_, operand) => operand.causes()
+    :function(_, operand) | :cut(operand, _) => operand.causes()
   }
 }
 
 // Whether the last step was a choice that switched, or a product that was cut.
 pub fn Formula.is_switch(self) -> Bool {
-  if self is :choice(followed, _) {
-    followed.value is :switch(_, _, _)
-  } else {
-    self is :switch(_, _, _)
-  }
+  if self is :choice(followed, _) { followed.value is :switch(_, _, _) } else { self is :cut(_, _) }
 }
 
 pub fn Formula.plus(self, other: Formula) -> Formula { :sum(Frozen.of(self), Frozen.of(other)) }
@@ -204,11 +213,12 @@ fn switched(left: Formula, turn: Turn, entered: Formula) -> Formula? {
     }
   }
 
-  for inner in left.jumps(0.0, 1.0) + entered.jumps(0.0, 1.0) {
-    if inner.at.is_near(turn.at, 1e-9) and inner.source != turn.source { return none }
-  }
-
+  if left.has_another_jump_at(turn) or entered.has_another_jump_at(turn) { return none }
   :switch(Frozen.of(left), turn, Frozen.of(entered))
+}
+
+fn Formula.has_another_jump_at(self, turn: Turn) -> Bool {
+  @jumps(0.0, 1.0).any(inner => inner.at.is_near(turn.at, 1e-9) and inner.source != turn.source)
 }
 
 // Returns where this formula changes its sign. That's none unless it does so just once, by a jump
@@ -242,7 +252,7 @@ fn Formula.turn(self) -> Turn? {
 // Returns the switches inside a stretch, in order within each term, but for those that only bend.
 fn Formula.jumps(self, from: F64, to: F64) -> List<Turn> {
   match self {
-    :choice(followed, _) => followed.jumps(from, to)
+    :choice(followed, _) | :cut(followed, _) => followed.jumps(from, to)
     :constant(_) | :input(_, _, _) => []
     :sum(first, second) | :product(first, second) => first.jumps(from, to) + second.jumps(from, to)
     :function(_, operand) => operand.jumps(from, to)
@@ -265,39 +275,23 @@ fn is_bend(left: Formula, turn: Turn, entered: Formula) -> Bool {
     )
 }
 
-// Returns a product or a quotient of these operands, cut in two if README.md says that it is.
-pub fn Formula.cut(self, factor: Formula, other: Formula) -> Formula? {
-  (x, y) = (try factor.on(0.0, 1.0), try other.on(0.0, 1.0))
-  (starts_off, ends_off) = (y.before.sign() == 0, y.after.sign() == 0)
-  reverses = x.before.sign() != x.after.sign()
-  if not reverses and (factor.degree() <= 1 or not (starts_off or ends_off)) { return self }
-  all_jumps = other.jumps(0.0, 1.0)
-  for jump in all_jumps {
-    if Cause.all.any(cause => jump.gap.is_in_doubt(cause) or x.is_in_doubt(cause)) { return none }
+// Returns a product or a quotient of these operands, cut wherever README.md says that it is.
+pub fn Formula.cut_at_jumps(self, first: Formula, second: Formula) -> Formula? {
+  var cuts = List<Turn>()
+  for (factor, other) in [(first, second), (second, first)] {
+    for jump in factor.jumps(0.0, 1.0) {
+      whole = try other.on(0.0, 1.0)
+      if Cause.all.any(cause => jump.gap.is_in_doubt(cause) or whole.is_in_doubt(cause)) {
+        return none
+      }
+
+      if jump.gap.shares_a_cause_with(whole) { cuts.push(jump) }
+    }
   }
 
-  jumps = all_jumps.filter(jump => jump.gap.shares_a_cause_with(x))
-  if jumps.is_empty() { return self }
-  turn = if starts_off {
-    try jumps.min_by(jump => jump.at)
-  } else if ends_off {
-    try jumps.max_by(jump => jump.at)
-  } else {
-    try factor.turn()
-  }
-
-  switched(self, turn, self)
-}
-
-// It's 0 if nothing in the formula moves, and 1 if it moves steadily.
-fn Formula.degree(self) -> Int {
-  match self {
-    :choice(followed, _) => followed.degree()
-    :constant(_) => 0
-    :input(_, _, change) => if change == 0.0 { 0 } else { 1 }
-    :sum(first, second) => max(first.degree(), second.degree())
-    :product(first, second) => min(first.degree() + second.degree(), 2)
-    :function(_, operand) => if operand.degree() == 0 { 0 } else { 2 }
-    :switch(_, _, _) => 2
-  }
+  if cuts.is_empty() { return self }
+  if cuts.any(turn => @has_another_jump_at(turn)) { return none }
+  var instants = cuts.map(turn => turn.at).sorted()
+  instants.dedup()
+  :cut(Frozen.of(self), instants)
 }

@@ -179,8 +179,10 @@ fn looked_up(edit rng: random.Rng, usage: Value, tiers: [Tier]) -> Value {
 
 // Looks up a rate for all of the usage, and a deduction that makes up for the lower tiers.
 fn less_deduction(edit rng: random.Rng, usage: Value, tiers: [Tier]) -> Value {
-  rate = picked(edit rng, usage, tiers, tiers.map(tier => tier.full_rate()))
-  usage.times(rate).plus(picked(edit rng, usage, tiers, prices_by_tier(fixed(0.0), tiers)))
+  // Both terms have to bracket a surcharge alike, as README.md says.
+  full = tiers.map(tier => Tier { floor: tier.floor, rate: tier.full_rate() })
+  rate = picked(edit rng, usage, tiers, full.map(tier => tier.rate))
+  usage.times(rate).plus(picked(edit rng, usage, tiers, prices_by_tier(fixed(0.0), full)))
 }
 
 // Returns `value` where the usage ends in the first of these tiers, and otherwise zero.
@@ -299,7 +301,7 @@ fn drawn_usage(edit rng: random.Rng, most: F64) -> Value {
 
 // A rate that's charged and all taken off again is left with the rounding of those two terms.
 fn Style.least_worth(self) -> F64 {
-  if self == :capped_steps { -1e-11 } else { 0.0 }
+  if self is :capped_steps | :less_deduction { -1e-11 } else { 0.0 }
 }
 
 // Whether a rate is charged on one stretch and taken off on another. Unless the usage moves
@@ -564,15 +566,15 @@ test "a fee that starts with a bill is shared among the bill's causes" {
   expect report.contributions["rate"].is_near(9.0 * share, 1e-14)
 }
 
-test "a rate that's chosen from several is cut where it leaves zero" {
+test "a rate that's chosen from several is credited for its own stretch" {
   (usage, sign) = each((between("usage", 0.0, 200.0), 1.0), (between("usage", 200.0, 0.0), -1.0))
   (middle, top) = (between("middle", 2.0, 3.0), between("top", 4.0, 5.0))
   lower = usage.is_above(fixed(100.0), "1st").choose(middle, fixed(0.0))
   rate = usage.is_above(fixed(120.0), "2nd").choose(top, lower)
   report = rate.times(usage.minus(fixed(100.0))).report()
 
-  // The mean width is 50 while there's a rate, and the middle one holds for a tenth of the way.
-  expect report.contributions["middle"].is_near(5.0, 1e-13) and report.change * sign > 0.0
+  // The middle rate holds for a tenth of the way, on which the mean width is 10.
+  expect report.contributions["middle"].is_near(1.0, 1e-13) and report.change * sign > 0.0
 }
 
 test "a curved floor only bends a value, however its branches round" {
