@@ -1,5 +1,6 @@
 // Branches that have no value on the side where a guard keeps them from being followed.
 import changing { Value, between, fixed }
+import random
 
 test "a cap that's never reached doesn't hide a guarded quotient's causes" {
   visits = between("visits", 0.0, 100.0)
@@ -15,4 +16,46 @@ test "a choice inside a guard is credited though one of its branches starts with
   report = visits.is_at_least(fixed(10.0), "busy").choose(price, fixed(0.0)).report()
   expect report.contributions["fee"].is_near(4.0, 1e-13)
   expect report.contributions["cost"].is_near(4.8, 1e-13)
+}
+
+// Draws a formula with choices in it, which has no value where x is zero. Each comparison switches
+// at most once, as long as x grows faster than the other inputs do.
+fn with_choices(seed: Int, inputs: [Value]) -> Value {
+  var rng = random.new(seed)
+  [x, cost, cap, fee] = inputs else panic("there are four")
+  var value =
+    [cost.over(x), cost.minus(x.ln().times(fixed(3.0))), cost.over(x.sqrt())][rng.below(3)]
+  for _ in 0..=rng.below(2) {
+    limit = cap.times(fixed(0.1 + rng.float()))
+    value = if rng.below(2) == 0 { value.min(limit) } else { limit.max(value) }
+  }
+
+  is_large = x.ln().is_above(fixed(2.0 * rng.float()), "large")
+  match rng.below(6) {
+    0 => value.times(fee).exp()
+    1 => is_large.choose(fee, value)
+    2 => x.is_above(fixed(10.0 * rng.float()), "large").choose(fee, value)
+    3 => is_large.choose(fee, cap).times(x)
+    4 => x.ln().is_below(fixed(9.0), "always").choose(fixed(2.0), cap).times(fee).sqrt()
+    else => value
+  }
+}
+
+test "a guarded branch is credited as it would be alone, whatever is in it" (seed: u32) {
+  var rng = random.new(seed)
+  ends = [("x", 0.0, 10.0), ("cost", 2.0, 2.2), ("cap", 1.0, 1.1), ("fee", 3.0, 2.0)]
+  (at, is_rising) = (0.01 + 0.9 * rng.float(), rng.below(2) == 0)
+  [whole, followed] = [0.0, at].map(from => ends.map(((cause, low, high)) => {
+    near = low + from * (high - low)
+    if is_rising { between(cause, near, high) } else { between(cause, high, near) }
+  })) else panic("there are two")
+
+  is_safe = whole[0].is_above(fixed(10.0 * at), "safe")
+  report = is_safe.choose(with_choices(seed, whole), fixed(0.0)).report()
+  for cause, amount in with_choices(seed, followed).report().contributions {
+    // The guard's own jump goes to x.
+    if cause != "x" {
+      expect report.contributions[cause].is_near(amount, 1e-11 * (1.0 + amount.abs()))
+    }
+  }
 }

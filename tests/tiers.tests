@@ -610,3 +610,21 @@ test "a flagged step keeps its signs where two rates trade places" {
   report = flag.times(excess.times(step)).report()
   check_split(report, [("usage", -20.0), ("second", -5.0), ("first", -5.0)])
 }
+
+test "every rate that's charged is credited where a guarded usage has no value at an end" (
+  seed: u32,
+) {
+  var rng = random.new(seed)
+  tiers = drawn_tiers(edit rng, 4)
+  heads = if rng.below(2) == 0 { between("heads", 0.0, 20.0) } else { between("heads", 20.0, 0.0) }
+
+  // While it's followed, the usage passes through every tier.
+  usage = drawn(edit rng, "total", 900.0, 1100.0).over(heads)
+  for style in Style.all {
+    total = price(edit rng, style, usage, tiers)
+    report = heads.is_at_least(fixed(2.0), "open").choose(total, fixed(0.0)).report()
+    for i, tier in tiers {
+      expect report.contributions["rate {i}"] / tier.rate.report().change > 0.0
+    }
+  }
+}
