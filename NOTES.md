@@ -36,6 +36,9 @@
   the jump. So do both branches if their credits overflow.
 - Causes share a jump in proportion to how far they moved the comparison over the whole way, unless a
   jump in the compared value switched it.
+- A comparison that has no outcome at an end isn't reported, but a guard around it still follows it
+  where it has one. Its jump is shared by what moved it there. If it has none at either end or
+  halfway, its choice counts as part of the guard's jump.
 - For cutting a product, `min`, `max` and `abs` don't jump unless their operands do. Nor does a choice
   whose branches meet and hold only causes that it compares. Any other does, even by zero.
 - A product with more than 64 jumps to cut at is cut at the first, the last and 62 evenly between.

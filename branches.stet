@@ -3,7 +3,7 @@ part of changing
 
 // A comparison of two values, before and after the change. Its name is how a report refers to it if
 // it switches.
-pub type Condition { name: Text, before: Outcome, after: Outcome, gap: Value }
+pub type Condition { name: Text, relation: Relation, before: Outcome, after: Outcome, gap: Value }
 
 pub spec fn Condition.owes_nothing_to(self, cause: Text) -> Bool { @gap.owes_nothing_to(cause) }
 
@@ -34,7 +34,7 @@ fn Value.compare(self, relation: Relation, other: Value, name: Str) -> Condition
   gap = @minus(other)
   before = relation.outcome(@before, other.before, gap.before)
   after = relation.outcome(@after, other.after, gap.after)
-  Condition { name, before, after, gap }
+  Condition { name, relation, before, after, gap }
 }
 
 // The gap decides, since it shows a change that's too small to show in a or b. If it overflowed,
@@ -86,20 +86,22 @@ pub fn Condition.choose(self, if_true: Value, if_false: Value) -> Value {
     }
   }
 
-  var passage = Passage.unknown(), switches = copy @gap.switches
+  var whole: Passage? = none, switches = copy @gap.switches
   if @follows(true) { switches.add_all(if_true.switches) }
   if @follows(false) { switches.add_all(if_false.switches) }
   if @before is :holds(before) and @after is :holds(after) {
-    passage = match (before, after) {
+    whole = match (before, after) {
       (true, true) => Passage { split: if_true.split, unsteady: if_true.unsteady }
       (false, false) => Passage { split: if_false.split, unsteady: if_false.unsteady }
-      (true, false) => Passage.of_switch(@gap, if_true, if_false) else Passage.unknown()
-      (false, true) => Passage.of_switch(@gap, if_false, if_true) else Passage.unknown()
+      (true, false) => Passage.of_switch(@gap, if_true, if_false)
+      (false, true) => Passage.of_switch(@gap, if_false, if_true)
     }
 
     if before != after { switches.add(Switch { name: @name, before, after }) }
   }
 
+  passage = whole
+    else Passage { split: Split.unknown(), unsteady: @partial_course(if_true, if_false) }
   Value {
     before: @before.pick(if_true.before, if_false.before),
     after: @after.pick(if_true.after, if_false.after),
@@ -130,6 +132,30 @@ fn Condition.follows(self, branch: Bool) -> Bool {
   @before == :holds(branch) or @after == :holds(branch)
 }
 
+// Returns the course of a choice that has no value at an end. It has no change to divide, but a
+// guard around it may still follow the rest of the way.
+fn Condition.partial_course(self, if_true: Value, if_false: Value) -> Frozen<Course>? {
+  claim every cause: Text {
+    if @owes_nothing_to(cause)
+        and if_true.owes_nothing_to(cause)
+        and if_false.owes_nothing_to(cause) {
+      if result is some(known) { known.spares(cause) }
+    }
+  }
+
+  gap = @gap.course()
+  reach = try find_reach(gap, found => @relation.holds_for(found))
+  held = @relation.holds_for(try gap.at(reach.from))
+  left = if held { if_true } else { if_false }
+  if held == @relation.holds_for(try gap.at(reach.to)) {
+    // Even a steady branch needs a course here, since the choice lacks the end to tell it by.
+    return Course(none, none, :cut(left.course(), [])).kept(left.split.contributions.size)
+  }
+
+  entered = if held { if_false } else { if_true }
+  (try Passage.across(try @gap.turn(reach), left, entered, none)).unsteady
+}
+
 fn Outcome.pick(self, if_true: Side, if_false: Side) -> Side {
   match self {
     :holds(true) => if_true
@@ -145,18 +171,17 @@ spec fn Passage.spares(self, cause: Text) -> Bool {
   @split.spares(cause) and if @unsteady is some(known) { known.spares(cause) }
 }
 
-fn Passage.unknown() -> Passage { Passage { split: Split.unknown() } }
-
 fn Passage.of_switch(gap: Value, left: Value, entered: Value) -> Passage? {
   total = try entered.minus(fixed(try left.before.value())).after.value()
-  Passage.across(try gap.turn(), left, entered, total)
+  Passage.across(try gap.turn(whole_way), left, entered, total)
 }
 
-// Divides `total`, which is the change from one branch's old value to another's new value.
+// Divides `total`, which is the change from one branch's old value to another's new value. It's
+// none if either is missing, and then there's only a course to keep.
 //
 // Each branch is credited for the stretch of the way on which it's followed. What that leaves is
 // the jump between them, which goes to the turn's trigger.
-fn Passage.across(turn: Turn, left: Value, entered: Value, total: F64) -> Passage? {
+fn Passage.across(turn: Turn, left: Value, entered: Value, total: F64?) -> Passage? {
   claim if result is some(passage) { passage.split.is_finite() and passage.split.adds_up() }
   claim every cause: Text {
     if turn.trigger.spares(cause)
@@ -167,24 +192,27 @@ fn Passage.across(turn: Turn, left: Value, entered: Value, total: F64) -> Passag
   }
 
   (crossing, trigger) = (turn.crossing, turn.trigger)
-  (start, end) = (try left.before.value(), try entered.after.value())
+  (start, end) = (left.before.value(), entered.after.value())
   run = try trigger.change
 
   (first, second) = (left.course(), entered.course())
   early = Stretch { ..whole_way, to: crossing.from }
   late = Stretch { ..whole_way, from: crossing.to }
-  tally = Credit.of([first.follow(early).credit, second.follow(late).credit]).added_to(Tally.new())
-  size = tally.shortfall(total, start.abs() + end.abs())
+  (a, b) = (first.follow(early), second.follow(late))
+  tally = Credit.of([a.credit, b.credit]).added_to(Tally.new())
+  distance = if a.end is some(from) and b.start is some(to) { to - from } else { 0.0 }
+  change = total else (tally.total + distance)
+  size = tally.shortfall(change, (start else 0.0).abs() + (end else 0.0).abs())
 
   // Curved branches only meet to within their operands' rounding. Those that meet, and hold only
   // what's compared, bend a value as `max` does. Any others have a jump, even if it's level.
-  is_level = size.abs() <= 1e-9 * total.abs()
+  is_level = size.abs() <= 1e-9 * change.abs()
   is_bend = is_level and tally.is_listed_in(trigger)
   split = tally.adding(trigger, Slope.of(size, run)).into_split(total)
 
   // If the branches' credits overflow, it's all a jump.
-  if split.change is none {
-    return Passage { split: Tally.new().adding(trigger, Slope.of(total, run)).into_split(total) }
+  if split.change is none and total is not none {
+    return Passage { split: Tally.new().adding(trigger, Slope.of(change, run)).into_split(total) }
   }
 
   jump: Jump? = if is_bend { none } else { Jump { trigger, slope: Slope.of(size, run), is_level } }
@@ -198,16 +226,18 @@ fn Passage.across(turn: Turn, left: Value, entered: Value, total: F64) -> Passag
   Passage { split, unsteady: Course(start, end, shape).kept(causes) }
 }
 
-// Returns where this value changes its sign, and who brings that about.
+// Returns where this value changes its sign within `reach`, and who brings that about.
 //
 // If it jumps across zero, that's its own jump's place and causes. So comparisons that one jump
 // switches agree on the instant, and a cause that merely drifted on the way isn't blamed.
-fn Value.turn(self) -> Turn? {
+fn Value.turn(self, reach: Stretch) -> Turn? {
   claim every cause: Text {
     if @owes_nothing_to(cause) and result is some(turn) { turn.trigger.spares(cause) }
   }
 
-  crossing = find_crossing(@course(), try @before.value(), try @after.value())
+  gap = @course()
+  (before, after) = (@before.value() else gap.at(reach.from), @after.value() else gap.at(reach.to))
+  crossing = find_crossing(gap, reach, try before, try after)
   for (found, jump) in @jumps() {
     place = found.set_apart()
     if not jump.is_level and crossing.touches(place) {
@@ -215,7 +245,8 @@ fn Value.turn(self) -> Turn? {
     }
   }
 
-  Turn { crossing, trigger: try trigger_of(@split) }
+  moved = if reach == whole_way { @split } else { Frozen.of(gap.pace(reach)) }
+  Turn { crossing, trigger: try trigger_of(moved) }
 }
 
 // Returns the proportions in which causes share a jump. Rounding can switch a comparison whose gap
@@ -253,11 +284,12 @@ fn Value.cut_at_jumps(take self, first: Value, second: Value) -> Value {
   }
 
   product = @unsteady else return self
-  total = @split.change else return self
   jumps = first.jumps_beside(second) + second.jumps_beside(first)
   if jumps.is_empty() { return self }
   cuts = cuts_around(jumps.map(((place, _)) => place), most_cut_jumps)
   cut = Course(@before.value(), @after.value(), :cut(product, cuts))
+  unsteady = cut.kept(@split.contributions.size)
+  total = @split.change else return Value { ..self, unsteady }
   tally = cut.follow(whole_way).credit.added_to(Tally.new())
 
   // Something is left over if a factor has no value at a cut, and that counts as part of a jump.
@@ -266,6 +298,5 @@ fn Value.cut_at_jumps(take self, first: Value, second: Value) -> Value {
   rest = trigger.change.map(run => Slope.of(tally.shortfall(total, size), run))
   split = tally.adding(trigger, rest).into_split(total)
   if split.change is none { return self }
-  unsteady = cut.kept(@split.contributions.size)
   Value { ..self, split: Frozen.of(split.listing(@split)), unsteady }
 }

@@ -28,7 +28,7 @@ pub type Shape =
   | function(Curve, Frozen<Course>)
   // The branch that's left, where it's left, any jump there, and the branch that's entered.
   | switch(Frozen<Course>, Stretch, Jump?, Frozen<Course>)
-  // A product that's shared stretch by stretch, and the instants between those, in order.
+  // A value that's followed stretch by stretch, and the instants between those, in order.
   | cut(Frozen<Course>, List<Instant>)
 
 // The distance between two branches, which is shared in the trigger's proportions. It's level if
@@ -66,7 +66,7 @@ pub fn Course.new(start: F64?, end: F64?, take shape: Shape) -> Course {
     }
     :function(_, operand) => (3, operand.steps + 1)
     :switch(left, _, _, entered) => (3, left.steps + entered.steps + 1)
-    :cut(product, cuts) => (3, product.steps + cuts.size)
+    :cut(product, cuts) => (3, product.steps + cuts.size + 1)
   }
 
   Course { start, end, degree, steps, may_jump: shape.may_jump(), shape }
@@ -111,7 +111,7 @@ pub fn kept_branch(take branch: Frozen<Course>, stretch: Stretch, causes: Size) 
   Frozen.of(Course(start, end, :steady(Frozen.of(pace))))
 }
 
-fn Course.pace(self, stretch: Stretch) -> Split {
+pub fn Course.pace(self, stretch: Stretch) -> Split {
   @follow(stretch).credit.added_to(Tally.new(), Slope.of(1.0, stretch.length())).into_own_split()
 }
 

@@ -1,21 +1,20 @@
 // Finds where along the way a comparison switches.
 import ./course { Course }
-import ./way { Stretch, whole_way }
+import ./way { Instant, Stretch, whole_way }
 
 // A smooth gap takes about ten tries, and one that jumps across zero about sixty.
 const most_tries = 200
 
 // Returns a stretch at whose start the gap still has its old sign, and at whose end it has its new
-// one. It has no length if the gap reaches zero, and next to none if the gap jumps across.
+// one. It has no length if the gap reaches zero, and next to none if the gap jumps across. `before`
+// and `after` are the gap's values at the ends of `reach`.
 //
 // Each try is where the gap would reach zero if it moved steadily across what's left. An end
 // that's kept twice running then counts for half as much (the Illinois method).
-pub fn find_crossing(gap: Course, before: F64, after: F64) -> Stretch {
-  if gap.degree <= 1 {
-    return Stretch.at(whole_way.divided(before.abs(), after.abs()))
-  }
+pub fn find_crossing(gap: Course, reach: Stretch, before: F64, after: F64) -> Stretch {
+  if gap.degree <= 1 { return Stretch.at(reach.divided(before.abs(), after.abs())) }
 
-  var stretch = whole_way, behind = before.abs(), ahead = after.abs(), was_early: Bool? = none
+  var stretch = reach, behind = before.abs(), ahead = after.abs(), was_early: Bool? = none
   for _ in 0..most_tries {
     var at = stretch.divided(behind, ahead)
     if was_early is not none and not stretch.surrounds(at) {
@@ -50,4 +49,36 @@ pub fn find_crossing(gap: Course, before: F64, after: F64) -> Stretch {
 
   if behind == 0.0 { return Stretch.at(stretch.from) }
   if ahead == 0.0 { Stretch.at(stretch.to) } else { stretch }
+}
+
+// Returns a stretch to stand in for the whole way, for a gap that may have no value at an end. Such
+// an end is moved in, to where the gap has one.
+pub fn find_reach(gap: Course, holds: pure fn(F64) -> Bool) -> Stretch? {
+  known =
+    try [whole_way.from, whole_way.to, whole_way.middle()].first_where(at => gap.at(at) is not none)
+  Stretch {
+    from: approach(gap, holds, known, whole_way.from),
+    to: approach(gap, holds, known, whole_way.to),
+  }
+}
+
+// This comes within a trillionth of the way of where a gap's values end.
+const most_halvings = 40
+
+// Goes from `start` toward `end` while the gap has a value, or until the comparison switches.
+fn approach(gap: Course, holds: pure fn(F64) -> Bool, start: Instant, end: Instant) -> Instant {
+  if gap.at(end) is not none { return end }
+  held = gap.at(start).map(holds)
+  var known = start, unknown = end
+  for _ in 0..most_halvings {
+    at = Stretch { from: known, to: unknown }.middle()
+    if gap.at(at) is some(found) {
+      if holds(found) != held { return at }
+      known = at
+    } else {
+      unknown = at
+    }
+  }
+
+  known
 }

@@ -91,7 +91,7 @@ pub fn Split.unknown() -> Split { Split { change: none, contributions: Map() } }
 pub type Tally {
   contributions: Map<Text, F64>,
   // The sum of the operands' whole changes, and the sum of their sizes.
-  total: F64 = 0.0,
+  pub readonly total: F64 = 0.0,
   gross: F64 = 0.0,
   // The cause of the largest single term, or an operand's if every term is zero.
   largest: Text? = none,

@@ -59,3 +59,11 @@ test "a guarded branch is credited as it would be alone, whatever is in it" (see
     }
   }
 }
+
+test "a choice may have a value only in the middle of the way" {
+  x = between("x", -10.0, 10.0)
+  height = fixed(25.0).minus(x.times(x)).sqrt().plus(fixed(3.0)).min(between("cap", 1.0, 2.0))
+  inside = x.is_below(fixed(3.0), "early").choose(height, fixed(0.0))
+  report = x.is_above(fixed(-3.0), "late").choose(inside, fixed(0.0)).report()
+  expect report.contributions["cap"].is_near(0.3, 1e-15)
+}
