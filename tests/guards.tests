@@ -67,3 +67,10 @@ test "a choice may have a value only in the middle of the way" {
   report = x.is_above(fixed(-3.0), "late").choose(inside, fixed(0.0)).report()
   expect report.contributions["cap"].is_near(0.3, 1e-15)
 }
+
+test "a divisor that reaches zero at its guard may be written differently from the guard" {
+  price = between("price", 94.34, 105.66)
+  units = between("overhead", 10.0, 12.0).over(price.over(fixed(101.0)).minus(fixed(1.0)))
+  report = price.is_above(fixed(101.0), "profitable").choose(units, fixed(0.0)).report()
+  expect report.contributions.values() == [report.change, 0.0]
+}
