@@ -1,5 +1,5 @@
 // Branches that have no value on the side where a guard keeps them from being followed.
-import changing { Value, between, fixed }
+import changing { Value, between, fixed, input }
 import random
 
 test "a cap that's never reached doesn't hide a guarded quotient's causes" {
@@ -73,4 +73,42 @@ test "a divisor that reaches zero at its guard may be written differently from t
   units = between("overhead", 10.0, 12.0).over(price.over(fixed(101.0)).minus(fixed(1.0)))
   report = price.is_above(fixed(101.0), "profitable").choose(units, fixed(0.0)).report()
   expect report.contributions.values() == [report.change, 0.0]
+}
+
+// Each of these is zero where the price equals the cost, and has the sign of their difference.
+fn margins(price: Value, cost: Value, units: Value) -> List<Value> {
+  [
+    price.minus(cost),
+    price.times(fixed(1.2)).minus(cost.times(fixed(1.2))),
+    price.times(units).minus(cost.times(units)),
+    price.over(cost).minus(fixed(1.0)),
+    fixed(1.0).minus(cost.over(price)),
+    price.over(cost).ln(),
+    price.pow(2.0).minus(cost.pow(2.0)),
+  ]
+}
+
+test "a margin is zero at its guard, however the two are written" (seed: u32) {
+  var rng = random.new(seed)
+  (size, sign) = ([10.0, 0.1, 0.001][rng.below(3)], [1.0, -1.0][rng.below(2)])
+  step = size * sign
+  price = between("price", 101.0 - step * (1.0 + rng.float()), 101.0 + step * (1.0 + rng.float()))
+  cost = input("cost", 101.0, size * rng.float() * F64(rng.below(2)) / 2.0)
+  (k, zero) = (input("k", 10.0, 2.0), fixed(0.0))
+  all = margins(price, cost, between("units", 3.0, 1.0 + 4.0 * rng.float()))
+  is_positive = all[rng.below(all.size)].is_above(zero, "positive")
+  for margin in all {
+    for term in [
+      k.over(margin),
+      k.over(margin.cbrt()),
+      k.times(margin.pow(-0.1)),
+      k.times(margin.ln()),
+    ] {
+      expect is_positive.choose(term, zero).report().contributions["k"] == 0.0
+    }
+
+    for root in [margin.sqrt(), margin.pow(1.5)] {
+      expect is_positive.choose(k.times(root), zero).report().contributions["k"] > 0.0
+    }
+  }
 }
