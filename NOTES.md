@@ -34,6 +34,8 @@
   stays at zero has none, and credits nobody.
 - A term that has no value at the switch, as k / x has none where x reaches zero, counts as part of
   the jump. So do both branches if their credits overflow.
+- At a switch, a divisor or the operand of a root or a logarithm counts as zero if it's under a
+  ten-millionth of both its old and its new size.
 - Causes share a jump in proportion to how far they moved the comparison over the whole way, unless a
   jump in the compared value switched it.
 - A comparison that has no outcome at an end isn't reported, but a guard around it still follows it

@@ -288,8 +288,8 @@ fn Value.cut_at_jumps(take self, first: Value, second: Value) -> Value {
   if jumps.is_empty() { return self }
   cuts = cuts_around(jumps.map(((place, _)) => place), most_cut_jumps)
   cut = Course(@before.value(), @after.value(), :cut(product, cuts))
-  unsteady = cut.kept(@split.contributions.size)
-  total = @split.change else return Value { ..self, unsteady }
+  causes = @split.contributions.size
+  total = @split.change else return Value { ..self, unsteady: cut.kept(causes) }
   tally = cut.follow(whole_way).credit.added_to(Tally.new())
 
   // Something is left over if a factor has no value at a cut, and that counts as part of a jump.
@@ -298,5 +298,5 @@ fn Value.cut_at_jumps(take self, first: Value, second: Value) -> Value {
   rest = trigger.change.map(run => Slope.of(tally.shortfall(total, size), run))
   split = tally.adding(trigger, rest).into_split(total)
   if split.change is none { return self }
-  Value { ..self, split: Frozen.of(split.listing(@split)), unsteady }
+  Value { ..self, split: Frozen.of(split.listing(@split)), unsteady: cut.kept(causes) }
 }

@@ -210,7 +210,8 @@ pub fn Course.follow(self, stretch: Stretch) -> Leg {
       Leg { start: @at(from), end: @at(to), credit: :mix(paces, length) }
     }
     :operation(operator, first, second) => {
-      (a, b) = (first.follow(stretch), second.follow(stretch))
+      a = first.follow(stretch)
+      b = second.follow(stretch).zeroed_within(if operator == :over { second.slack() } else { 0.0 })
       start = @settled(from, operator.on(rounded(a.start), rounded(b.start)))
       end = @settled(to, operator.on(rounded(a.end), rounded(b.end)))
 
@@ -221,7 +222,8 @@ pub fn Course.follow(self, stretch: Stretch) -> Leg {
       Leg { start, end, credit }
     }
     :function(curve, operand) => {
-      leg = operand.follow(stretch)
+      slack = if curve.is_singular_at_zero() { operand.slack() } else { 0.0 }
+      leg = operand.follow(stretch).zeroed_within(slack)
       start = @settled(from, curve.on(rounded(leg.start)))
       end = @settled(to, curve.on(rounded(leg.end)))
       span = if start is not none and end is not none { leg.span() } else { none }
@@ -290,6 +292,19 @@ pub fn Course.shares_a_cause_with(self, other: Split) -> Bool {
         or entered.shares_a_cause_with(other)
     }
   }
+}
+
+// Returns how near to zero this value has to be at a switch to count as reaching it. Unless it's
+// the very value that's compared, rounding leaves it a little to either side, which would make a
+// quotient huge and a root undefined.
+fn Course.slack(self) -> F64 {
+  1e-7 * min((@start else @end else 0.0).abs(), (@end else @start else 0.0).abs())
+}
+
+fn Leg.zeroed_within(take self, slack: F64) -> Leg {
+  if @start is some(value) and value.abs() < slack { @start = 0.0 }
+  if @end is some(value) and value.abs() < slack { @end = 0.0 }
+  self
 }
 
 fn Leg.span(self) -> Span? { Span { start: try @start, end: Point { value: try @end } } }

@@ -38,6 +38,15 @@ fn Curve.domain_fault(self, x: F64) -> Fault? {
   }
 }
 
+// Whether the function has no value at zero or just below it, or is infinitely steep there.
+pub fn Curve.is_singular_at_zero(self) -> Bool {
+  match self {
+    :sqrt | :cbrt | :ln | :log10 => true
+    :power(exponent) => exponent < 0.0 or exponent != exponent.floor()
+    :exp | :sin | :cos => false
+  }
+}
+
 pub fn Curve.at(self, x: F64) -> F64 {
   match self {
     :sqrt => x.sqrt()

@@ -112,3 +112,10 @@ test "a margin is zero at its guard, however the two are written" (seed: u32) {
     }
   }
 }
+
+test "a divisor that's only small at its guard is followed" {
+  (start, end) = each((-1.0, 1.0), (1e-6, 1e6))
+  x = between("x", start, end)
+  ratio = between("k", 1.0, 2.0).over(x)
+  expect x.is_above(fixed(1e-5), "safe").choose(ratio, fixed(0.0)).report().contributions["k"] > 0.0
+}
