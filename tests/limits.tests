@@ -1,5 +1,6 @@
 // Tiny changes that are measured from a limit close to the value.
 import changing { Value, fixed, input }
+import random
 
 fn payment(rate: Value) -> Value {
   one = fixed(1.0)
@@ -16,4 +17,38 @@ test "a value that only just passes its floor keeps its digits" {
   (change, floor) = (1.9e-12, 1.00000000000092)
   expected = change / (1.0 + (1.0 + change).sqrt()) - (floor - 1.0)
   expect input("x", 1.0, change).sqrt().max(fixed(floor)).report().change.is_near(expected, 1e-27)
+}
+
+// Each of these rises with the rate. Most gather far more rounding than their last step has.
+fn drawn_formula(edit rng: random.Rng, rate: Value) -> Value {
+  growth = fixed(1.0).plus(rate)
+  match rng.below(5) {
+    0 => payment(rate)
+    1 => growth.pow(12.0).minus(fixed(1.0)).times(fixed(100.0))
+    2 => growth.ln().sqrt().sin()
+    3 => growth
+    else => {
+      var balance = fixed(1000.0)
+      for _ in 0..360 { balance = balance.times(growth).plus(fixed(100.0)) }
+
+      balance
+    }
+  }
+}
+
+test "a tiny change keeps its digits wherever a limit falls within it" (seed: u32) {
+  var rng = random.new(seed)
+  rate = input("rate", 0.001 + 0.007 * rng.float(), 10.0.pow(-8.0 - 10.0 * rng.float()))
+  value = drawn_formula(edit rng, rate)
+  alone = value.report()
+  for part in [0.0, 0.3, 0.6, 0.8, 0.9] {
+    limit = fixed(alone.before + part * alone.change)
+    below = limit.report().before - alone.before
+    above = alone.change - below
+    tolerance = 1e-14 * alone.change
+    expect limit.max(value).report().change.is_near(max(above, 0.0), tolerance)
+    expect value.minus(limit).abs().report().change.is_near(above.abs() - below, tolerance)
+    square = value.minus(limit).pow(2.0).report()
+    expect square.change.is_near(above * above - below * below, tolerance * alone.change)
+  }
 }
