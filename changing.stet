@@ -264,7 +264,7 @@ fn settle(
   if before is :known(start) and after is :known(end) {
     change = tally.best_change(start, end, is_slope_suspect)
     split = Frozen.of(tally.into_split(change))
-    refined = if split.change is some(known) { end.refined(start.value, known) } else { end }
+    refined = if split.change is some(known) { end.refined(start, known) } else { end }
     return Value { before, after: :known(refined), split, switches }
   }
 

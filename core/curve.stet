@@ -12,14 +12,14 @@ const ln_10 = 2.302585092994046
 pub fn Curve.on(self, operand: Side) -> Side {
   :known(x) = operand else return operand
   if @domain_fault(x.value) is some(fault) { return :undefined(fault) }
-  inherited = @effect(Span.at(x.value), x.noise())
+  inherited = x.noise().through(amount => @effect(Span.at(x.value), amount))
   if self is :power(exponent) and is_steep(x, exponent) {
-    return Side.of_operation(power_at(x, exponent), 0.0, false, inherited.abs())
+    return Side.of_operation(power_at(x, exponent), 0.0, false, inherited)
   }
 
   plain = @at(x.value)
   shift = @effect(Span { start: x.value, end: x }, x.residue)
-  Side.of_operation(plain, shift, x.is_exact and @is_exact(x.value, plain), inherited.abs())
+  Side.of_operation(plain, shift, x.is_exact and @is_exact(x.value, plain), inherited)
 }
 
 fn Curve.effect(self, span: Span, amount: F64) -> F64 {

@@ -34,6 +34,8 @@ pub data Point {
   is_exact: Bool = true,
   // Roughly how far off `value` may be, if the last operation's operands were each rounded once.
   error: F64 = 0.0,
+  // The same, counting every rounding on the way. In a long formula, this may be far too cautious.
+  drift: F64 = 0.0,
 }
 
 pub type Side = known(Point) | undefined(Fault)
@@ -57,9 +59,20 @@ pub fn Point.relative_residue(self) -> F64 {
   if @residue == 0.0 { 0.0 } else { @residue / @value }
 }
 
-// Returns the error that this point brings to an operation.
-pub fn Point.noise(self) -> F64 {
-  if @is_exact { 0.0 } else { rounding_unit * @value.abs() }
+// What operands add to a result's error and to its drift.
+pub data Noise { error: F64, drift: F64 }
+
+pub fn Point.noise(self) -> Noise {
+  Noise { error: if @is_exact { 0.0 } else { rounding_unit * @value.abs() }, drift: @drift }
+}
+
+// Returns the noise in a result, given the effect that an amount in the operand has on it.
+pub fn Noise.through(self, effect: pure fn(F64) -> F64) -> Noise {
+  Noise { error: effect(@error).abs(), drift: effect(@drift).abs() }
+}
+
+fn Noise.plus(self, other: Noise) -> Noise {
+  Noise { error: @error + other.error, drift: @drift + other.drift }
 }
 
 // A change within this many of a value's errors would show as noise in it.
@@ -73,15 +86,24 @@ pub const error_margin = 16.0
 // a cancellation, as `x * x - 1` does near 1.
 //
 // Otherwise this one is kept, so that two formulas which plain floats find equal stay equal.
-pub fn Point.refined(self, start: F64, change: F64) -> Point {
+pub fn Point.refined(self, start: Point, change: F64) -> Point {
   if @is_exact { return self }
-  carried = Point.of_sum(start, change)
+  carried = Point.of_sum(start.value, change)
+  rounding = rounding_unit * (start.value.abs() + change.abs())
   is_tiny = change.abs() <= tiny_change * @error
-  has_lost_digits = error_margin * rounding_unit * (start.abs() + change.abs()) <= @error
-  would_cancel = carried.value.abs() < start.abs() / 2.0
-  agrees = carried.value.is_finite() and carried.value.is_near(@value, error_margin * @error)
-  is_better = (is_tiny or has_lost_digits) and agrees and not would_cancel
-  if is_better {
+  has_lost_digits = error_margin * rounding <= @error
+  is_finer = if carried.value.abs() < start.value.abs() / 2.0 {
+    // The sum cancels too. So it has to be far finer, and mustn't break a tie.
+    tiny_change * rounding <= min(@error, @drift) and @value != 0.0
+  } else {
+    is_tiny or has_lost_digits
+  }
+
+  // The two differ by the drift of both sides. That's no excuse if the old side has most of it.
+  drift = if start.drift <= 2.0 * @drift { start.drift + @drift } else { 0.0 }
+  agrees =
+    carried.value.is_finite() and carried.value.is_near(@value, error_margin * @error + drift)
+  if is_finer and agrees {
     Point { ..self, value: carried.value, residue: carried.residue }
   } else {
     self
@@ -97,14 +119,15 @@ pub fn Side.of_result(point: Point) -> Side {
 }
 
 // Returns an operation's result. `plain` is what floats give for the operands' values, `shift` is
-// what their residues add to it, and `inherited` is the error that their noise causes.
+// what their residues add to it, and `inherited` is what their noise does to it.
 //
 // The rounding of `plain` is left out of the residue on purpose, so that equal operands give equal
 // results on the two sides.
-pub fn Side.of_operation(plain: F64, shift: F64, is_exact: Bool, inherited: F64) -> Side {
+pub fn Side.of_operation(plain: F64, shift: F64, is_exact: Bool, inherited: Noise) -> Side {
   point = Point.of_sum(plain, shift)
-  error = if is_exact { 0.0 } else { rounding_unit * plain.abs() + inherited }
-  Side.of_result(Point { ..point, is_exact, error })
+  own = if is_exact { 0.0 } else { rounding_unit * plain.abs() }
+  (error, drift) = (own + inherited.error, own + inherited.drift)
+  Side.of_result(Point { ..point, is_exact, error, drift })
 }
 
 pub fn Side.value(self) -> F64? {
@@ -120,7 +143,7 @@ pub fn Side.plus(self, other: Side) -> Side {
   :known(a) = self else return self
   :known(b) = other else return other
   is_exact = a.is_exact and b.is_exact and Point.of_sum(a.value, b.value).is_exact
-  Side.of_operation(a.value + b.value, a.residue + b.residue, is_exact, a.noise() + b.noise())
+  Side.of_operation(a.value + b.value, a.residue + b.residue, is_exact, a.noise().plus(b.noise()))
 }
 
 pub fn Side.times(self, other: Side) -> Side {
@@ -129,7 +152,8 @@ pub fn Side.times(self, other: Side) -> Side {
   plain = a.value * b.value
   shift = a.value * b.residue + a.residue * b.value
   is_exact = a.is_exact and b.is_exact and is_exact_product(a.value, b.value, plain)
-  Side.of_operation(plain, shift, is_exact, a.noise() * b.value.abs() + a.value.abs() * b.noise())
+  inherited = a.noise().through(it => it * b.value).plus(b.noise().through(it => a.value * it))
+  Side.of_operation(plain, shift, is_exact, inherited)
 }
 
 pub fn Side.over(self, other: Side) -> Side {
@@ -139,7 +163,8 @@ pub fn Side.over(self, other: Side) -> Side {
   plain = a.value / b.value
   shift = a.residue / b.value - plain * (b.residue / b.value)
   is_exact = a.is_exact and b.is_exact and is_exact_product(plain, b.value, a.value)
-  inherited = a.noise() / b.value.abs() + plain.abs() * (b.noise() / b.value.abs())
+  from_divisor = b.noise().through(it => plain * (it / b.value))
+  inherited = a.noise().through(it => it / b.value).plus(from_divisor)
   Side.of_operation(plain, shift, is_exact, inherited)
 }
 
