@@ -91,3 +91,9 @@ test "a product is cut at 64 jumps, and of more than that at the first and the l
     expect report.contributions["rate {i}"].is_near(expected.contributions["rate {i}"], 1e-12)
   }
 }
+
+test "an input that didn't change doesn't turn a bend into a jump" {
+  x = between("x", -1.0, 1.0)
+  floored = x.is_above(fixed(0.0), "on").choose(x.plus(input("still", 0.0, 0.0)), fixed(0.0))
+  expect floored.times(x.plus(between("rate", 2.0, 3.0))).report().contributions["rate"] == 0.5
+}

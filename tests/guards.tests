@@ -119,3 +119,18 @@ test "a divisor that's only small at its guard is followed" {
   ratio = between("k", 1.0, 2.0).over(x)
   expect x.is_above(fixed(1e-5), "safe").choose(ratio, fixed(0.0)).report().contributions["k"] > 0.0
 }
+
+test "a jump inside a guard keeps its cause though the branch starts with no value" {
+  visits = between("visits", 0.0, 100.0)
+  is_late = between("day", 0.0, 10.0).is_above(fixed(5.0), "late")
+  price = is_late.choose(fixed(9.0), fixed(200.0).over(visits))
+  report = visits.is_at_least(fixed(10.0), "busy").choose(price, fixed(0.0)).report()
+  expect report.contributions["day"] == 9.0 - 200.0 / 50.0
+}
+
+test "a switch is found inside a guard, however steeply its value rises toward the missing end" {
+  x = between("x", 0.0, 2.3)
+  fee = x.pow(-20.0).is_above(fixed(1.0), "near").choose(between("fee", 0.0, 2.3), fixed(0.0))
+  report = x.is_above(fixed(0.5), "safe").choose(fee, fixed(0.0)).report()
+  expect report.contributions["fee"].is_near(0.5, 1e-14)
+}

@@ -1,5 +1,5 @@
 // Tiny changes that are measured from a limit close to the value.
-import changing { Value, fixed, input }
+import changing { Value, between, fixed, input }
 import random
 
 fn payment(rate: Value) -> Value {
@@ -51,4 +51,10 @@ test "a tiny change keeps its digits wherever a limit falls within it" (seed: u3
     square = value.minus(limit).pow(2.0).report()
     expect square.change.is_near(above * above - below * below, tolerance * alone.change)
   }
+}
+
+test "two values that creep to the same place differ by nothing" {
+  (tenth, step) = (fixed(0.1), each(1e-4, 1e-6, 1e-8))
+  (x, y) = (between("x", 12.0 - step, 12.0), between("y", 12.0 - 3.0 * step, 12.0))
+  expect x.times(tenth).minus(y.times(tenth)).report().after == 0.0
 }
