@@ -9,9 +9,20 @@
   negative width.
 - **Should a choice follow a comparison that switches and switches back?** Today only the two ends
   decide, which is the second exception to rule 8. Following it would credit a branch that holds at
-  neither end, and make every choice search the way.
+  neither end, and make every choice search the way. Say a usage falls from 106 to 32, and a bonus
+  of 67 is added four fifths of the way along. In (usage − 100) × a rate that's chosen above 100, a
+  rate that rose from 2 to 3 gets −17.6.
 - **Is it enough for a value to remember 1,000 steps?** That's the third exception to rule 8.
   Remembering them all would let a long loop take unbounded memory, and each switch unbounded time.
+  But a loop that uses its value twice in each pass reaches the limit in nine or ten passes.
+- **Should a branch be credited if it has no value just at the switch?** Today that term is part of
+  the jump. So if a loan's payment is guarded by "the rate is 0", and the rate leaves 0 as the loan
+  doubles, the loan gets nothing. A limit exists there, but k / x under x > 0 has none.
+- **Should causes that offset each other share a jump in proportion?** If one moves a comparison by
+  +1000 and another by −999.999, a jump of 10 is shown as +10,000,000 and −9,999,990. The
+  alternative is to share it among just the causes that pushed toward the switch.
+- **Should `input` round its new value before it's compared?** Today 0.7 + 0.3 isn't at least 1, and
+  the root of 1 − (0.9 + 0.1) is a problem. Rounding would hide a tiny step off a threshold.
 
 ## Rules that must always hold
 1. An input that didn't change contributes exactly zero.
