@@ -21,8 +21,6 @@
 - **Should causes that offset each other share a jump in proportion?** If one moves a comparison by
   +1000 and another by −999.999, a jump of 10 is shown as +10,000,000 and −9,999,990. The
   alternative is to share it among just the causes that pushed toward the switch.
-- **Should `input` round its new value before it's compared?** Today 0.7 + 0.3 isn't at least 1, and
-  the root of 1 − (0.9 + 0.1) is a problem. Rounding would hide a tiny step off a threshold.
 
 ## Rules that must always hold
 1. An input that didn't change contributes exactly zero.
@@ -40,6 +38,8 @@
 ## Other rules that a user would notice
 - A report lists every cause in the formula, in order of first appearance. One that's only in a
   branch that was never followed contributes zero.
+- A change is measured to where its inputs landed if their rounding decides a value's sign, as at a
+  tie, or if it alters a function or a quotient by over a 64th, as in the sine of a huge angle.
 - What rounding leaves over goes to the cause with the largest term in that step.
 - Causes that offset each other exactly are still shown, by the function's derivative. A root that
   stays at zero has none, and credits nobody.

@@ -91,8 +91,8 @@ pub fn Condition.choose(self, if_true: Value, if_false: Value) -> Value {
   if @follows(false) { switches.add_all(if_false.switches) }
   if @before is :holds(before) and @after is :holds(after) {
     whole = match (before, after) {
-      (true, true) => Passage { split: if_true.split, unsteady: if_true.unsteady }
-      (false, false) => Passage { split: if_false.split, unsteady: if_false.unsteady }
+      (true, true) => Passage.of_branch(if_true)
+      (false, false) => Passage.of_branch(if_false)
       (true, false) => Passage.of_switch(@gap, if_true, if_false)
       (false, true) => Passage.of_switch(@gap, if_false, if_true)
     }
@@ -105,6 +105,7 @@ pub fn Condition.choose(self, if_true: Value, if_false: Value) -> Value {
   Value {
     before: @before.pick(if_true.before, if_false.before),
     after: @after.pick(if_true.after, if_false.after),
+    unrounded: passage.unrounded,
     split: Frozen.of(
       passage.split.listing(if_false.split).listing(if_true.split).listing(@gap.split)
     ),
@@ -165,15 +166,23 @@ fn Outcome.pick(self, if_true: Side, if_false: Side) -> Side {
 }
 
 // How a choice gets from its old value to its new one. The fields are as in a Value.
-data Passage { split: Split, unsteady: Frozen<Course>? = none }
+data Passage { split: Split, unrounded: Unrounded? = none, unsteady: Frozen<Course>? = none }
 
 spec fn Passage.spares(self, cause: Text) -> Bool {
   @split.spares(cause) and if @unsteady is some(known) { known.spares(cause) }
 }
 
+fn Passage.of_branch(branch: Value) -> Passage {
+  Passage { split: branch.split, unrounded: branch.unrounded, unsteady: branch.unsteady }
+}
+
 fn Passage.of_switch(gap: Value, left: Value, entered: Value) -> Passage? {
-  total = try entered.minus(fixed(try left.before.value())).after.value()
-  Passage.across(try gap.turn(whole_way), left, entered, total)
+  rise = entered.minus(fixed(try left.before.value()))
+  (total, landed) = (try rise.end().value(), try rise.after.value())
+  Passage {
+    ..try Passage.across(try gap.turn(whole_way), left, entered, total),
+    unrounded: entered.unrounded.map(it => Unrounded { ..it, overshoot: landed - total }),
+  }
 }
 
 // Divides `total`, which is the change from one branch's old value to another's new value. It's
@@ -192,7 +201,7 @@ fn Passage.across(turn: Turn, left: Value, entered: Value, total: F64?) -> Passa
   }
 
   (crossing, trigger) = (turn.crossing, turn.trigger)
-  (start, end) = (left.before.value(), entered.after.value())
+  (start, end) = (left.before.value(), entered.end().value())
   run = try trigger.change
 
   (first, second) = (left.course(), entered.course())
@@ -236,7 +245,7 @@ fn Value.turn(self, reach: Stretch) -> Turn? {
   }
 
   gap = @course()
-  (before, after) = (@before.value() else gap.at(reach.from), @after.value() else gap.at(reach.to))
+  (before, after) = (@before.value() else gap.at(reach.from), @end().value() else gap.at(reach.to))
   crossing = find_crossing(gap, reach, try before, try after)
   for (found, jump) in @jumps() {
     place = found.set_apart()
@@ -287,7 +296,7 @@ fn Value.cut_at_jumps(take self, first: Value, second: Value) -> Value {
   jumps = first.jumps_beside(second) + second.jumps_beside(first)
   if jumps.is_empty() { return self }
   cuts = cuts_around(jumps.map(((place, _)) => place), most_cut_jumps)
-  cut = Course(@before.value(), @after.value(), :cut(product, cuts))
+  cut = Course(@before.value(), @end().value(), :cut(product, cuts))
   causes = @split.contributions.size
   total = @split.change else return Value { ..self, unsteady: cut.kept(causes) }
   tally = cut.follow(whole_way).credit.added_to(Tally.new())

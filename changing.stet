@@ -14,6 +14,7 @@ import ./core/side { Point, Side }
 import ./core/slope { Slope }
 import ./core/span { Span }
 import ./core/split { Degree, Split, Tally }
+import ./core/unrounded { Unrounded }
 import ./core/way { Stretch, cuts_around, whole_way }
 import ./core/weights { Operator }
 
@@ -29,6 +30,8 @@ pub type Fault = side.Fault
 pub type Value {
   before: Side,
   after: Side,
+  // This is none if no input was rounded as it landed.
+  unrounded: Unrounded? = none,
   split: Frozen<Split>,
   switches: Set<Switch> = Set(),
   // This is none if the value moves steadily, since the rest then says all about its course.
@@ -47,14 +50,26 @@ pub spec fn Value.lists(self, switch: Switch) -> Bool { @switches.has(switch) }
 
 // Returns an input that starts at `start` and moves by `change`, which may be far too small to show
 // in `start + change`. Inputs that name the same cause are reported together.
+//
+// If the change is at least a billionth of the start in size, the input lands where plain floats
+// put `start + change`. A smaller one is added exactly.
 pub fn input(cause: Str, start: F64, change: F64) -> Value {
+  exact = Point.of_sum(start, change)
+  is_rounded = not exact.is_exact and change.abs() >= start.abs() / 1e9
   after: Side = if start.is_finite() and change.is_finite() {
-    Side.of_result(Point.of_sum(start, change))
+    Side.of_result(if is_rounded { Point { value: exact.value } } else { exact })
   } else {
     :undefined(:input_not_finite(cause))
   }
 
-  new_input(cause, Side.of(start, :input_not_finite(cause)), after, change)
+  Value {
+    ..new_input(cause, Side.of(start, :input_not_finite(cause)), after, change),
+    unrounded: if is_rounded {
+      Unrounded { point: exact, overshoot: -exact.residue }
+    } else {
+      none
+    },
+  }
 }
 
 // Returns an input whose old and new values are both known.
@@ -126,22 +141,9 @@ pub fn Value.report(self) -> Report fails Problem {
   Report { before, after, change, contributions: @split.contributions, switches: @switches.keys() }
 }
 
-pub fn Value.plus(self, other: Value) -> Value {
-  @combine(:plus, other, @addend(other).plus(other.addend(self)))
-}
+pub fn Value.plus(self, other: Value) -> Value { @combine(:plus, other) }
 
-pub fn Value.minus(self, other: Value) -> Value {
-  @combine(:minus, other, @addend(other).plus(other.addend(self).negated()))
-}
-
-// Returns the new side to add to `other`'s. A value that started at zero is all change, so if the
-// sum would swallow it, it goes in as a residue.
-fn Value.addend(self, other: Value) -> Side {
-  small = @after.value() else return @after
-  large = other.after.value() else return @after
-  if @before.value() != 0.0 or small == 0.0 or large + small != large { return @after }
-  :known(Point { value: 0.0, residue: small, is_exact: false })
-}
+pub fn Value.minus(self, other: Value) -> Value { @combine(:minus, other) }
 
 pub fn Value.negated(self) -> Value { fixed(0.0).minus(self) }
 
@@ -171,12 +173,12 @@ pub fn Value.times(self, other: Value) -> Value {
     if @owes_nothing_to(cause) and other.owes_nothing_to(cause) { result.owes_nothing_to(cause) }
   }
 
-  @combine(:times, other, @after.times(other.after)).cut_at_jumps(self, other)
+  @combine(:times, other).cut_at_jumps(self, other)
 }
 
 // Divides the change as a product with the reciprocal of `divisor` would.
 pub fn Value.over(self, divisor: Value) -> Value {
-  @combine(:over, divisor, @after.over(divisor.after)).cut_at_jumps(self, divisor)
+  @combine(:over, divisor).cut_at_jumps(self, divisor)
 }
 
 pub fn Value.sqrt(self) -> Value { @through(:sqrt) }
@@ -208,13 +210,20 @@ fn Value.through(self, curve: Curve) -> Value {
   span = @span()
   tally = Tally.new().adding(@split, span.map(known => curve.slope(known)))
   is_suspect = span is some(known) and curve.magnifies(known)
-  value = settle(curve.on(@before), curve.on(@after), tally, is_suspect, @switches)
+  (before, after) = (curve.on(@before), curve.on(@after))
+  var unrounded: Unrounded? = none
+  if @unrounded is not none {
+    travel = @landed_span().map(known => curve.slope(known).apply(@travel()))
+    unrounded = Unrounded.of(curve.on(@end()), (travel else tally.total) - tally.total)
+  }
+
+  is_far = unrounded?.is_far_from(before, after) else false
+  if is_far { unrounded = none }
+  value = settle(before, after, unrounded, tally, is_suspect or is_far, @switches)
   if @degree() == 0 { value } else { value.made_by(:function(curve, @course())) }
 }
 
-fn Value.combine(self, operator: Operator, other: Value, take after: Side) -> Value {
-  proved require after.is_finite()
-
+fn Value.combine(self, operator: Operator, other: Value) -> Value {
   claim every switch: Switch {
     result.lists(switch) == (@lists(switch) or other.lists(switch))
   }
@@ -226,35 +235,64 @@ fn Value.combine(self, operator: Operator, other: Value, take after: Side) -> Va
   (before, weights) = (operator.on(@before, other.before), operator.weights(@span(), other.span()))
   tally = Tally.new().adding(@split, weights?.first).adding(other.split, weights?.second)
   is_suspect = weights?.are_suspect else false
-  value = settle(before, after, tally, is_suspect, @switches.union(other.switches))
+  after = operator.on_new(@before, @after, other.before, other.after)
+  var unrounded: Unrounded? = none
+  if @unrounded is not none or other.unrounded is not none {
+    end = operator.on_new(@before, @end(), other.before, other.end())
+    unrounded = Unrounded.of(end, @overshoot_with(operator, other, tally.total))
+  }
+
+  is_far =
+    operator == :over and other.degree() > 0 and (unrounded?.is_far_from(before, after) else false)
+  if is_far { unrounded = none }
+  value =
+    settle(before, after, unrounded, tally, is_suspect or is_far, @switches.union(other.switches))
   if operator.degree(@degree(), other.degree()) <= 1 { return value }
   value.made_by(:operation(operator, @course(), other.course()))
 }
 
+// Returns the overshoot of an operation whose operands' changes come to `total`.
+fn Value.overshoot_with(self, operator: Operator, other: Value, total: F64) -> F64 {
+  weights = operator.weights(@landed_span(), other.landed_span()) else return 0.0
+  if operator is :plus | :minus { return weights.apply(@overshoot(), other.overshoot()) }
+
+  // This rounds as it would for inputs that were given both their values, so ties come out alike.
+  weights.apply(@travel(), other.travel()) - total
+}
+
 // Records the step that made a value which doesn't move steadily.
 fn Value.made_by(take self, take shape: Shape) -> Value {
-  @unsteady = Course(@before.value(), @after.value(), shape).kept(@split.contributions.size)
+  @unsteady = Course(@before.value(), @end().value(), shape).kept(@split.contributions.size)
   self
 }
 
 fn Value.course(self) -> Frozen<Course> {
-  @unsteady else Frozen.of(Course(@before.value(), @after.value(), :steady(@split)))
+  @unsteady else Frozen.of(Course(@before.value(), @end().value(), :steady(@split)))
 }
 
 fn Value.degree(self) -> Degree {
   if @unsteady is some(known) { known.degree } else { @split.degree() }
 }
 
-fn Value.span(self) -> Span? {
-  :known(start) = @before else return none
-  :known(end) = @after else return none
-  Span.new(start.value, end, try @split.change)
+// Returns the new side that changes are measured to.
+fn Value.end(self) -> Side { @unrounded?.beside(@after) else @after }
+
+fn Value.overshoot(self) -> F64 { @unrounded?.overshoot else 0.0 }
+
+// Returns the change as far as the landing.
+fn Value.travel(self) -> F64 { (@split.change else 0.0) + @overshoot() }
+
+fn Value.span(self) -> Span? { Span.between(@before, @end(), try @split.change) }
+
+fn Value.landed_span(self) -> Span? {
+  Span.between(@before, @after, (try @split.change) + @overshoot())
 }
 
 // Builds an operation's result from its two sides and the changes of its operands.
 fn settle(
   take before: Side,
   take after: Side,
+  take unrounded: Unrounded?,
   take tally: Tally,
   is_slope_suspect: Bool,
   take switches: Set<Switch>,
@@ -262,11 +300,13 @@ fn settle(
   proved require before.is_finite() and after.is_finite()
 
   if before is :known(start) and after is :known(end) {
-    change = tally.best_change(start, end, is_slope_suspect)
+    change = tally.best_change(start, unrounded?.point else end, is_slope_suspect)
     split = Frozen.of(tally.into_split(change))
-    refined = if split.change is some(known) { end.refined(start, known) } else { end }
-    return Value { before, after: :known(refined), split, switches }
+    known = split.change else return Value { before, after, unrounded, split, switches }
+    refined = end.refined(start, known + (unrounded?.overshoot else 0.0))
+    if edit unrounded is some(it) { it.point = it.point.refined(start, known) }
+    return Value { before, after: :known(refined), unrounded, split, switches }
   }
 
-  Value { before, after, split: Frozen.of(tally.into_split(none)), switches }
+  Value { before, after, unrounded, split: Frozen.of(tally.into_split(none)), switches }
 }

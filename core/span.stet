@@ -1,5 +1,5 @@
 // The stretch of numbers that an operand moves across.
-import ./side { Point }
+import ./side { Point, Side }
 import ./slope { Slope }
 
 pub data Span {
@@ -22,6 +22,12 @@ pub fn Span.new(start: F64, end: Point, change: F64) -> Span {
   }
 
   Span { start, end: if is_short { Point.of_sum(start, change) } else { end }, mismatch }
+}
+
+// Returns none unless both sides are known.
+pub fn Span.between(before: Side, after: Side, change: F64) -> Span? {
+  :known(end) = after else return none
+  Span.new(try before.value(), end, change)
 }
 
 // Returns a span of no length, across which a slope is a derivative.

@@ -46,6 +46,8 @@ fn measures(x: Value, y: Value) -> List<Value> {
     x.times(y),
     x.over(y),
     x.min(y),
+    x.plus(fixed(24.1)).plus(y).minus(fixed(2014.1)),
+    x.over(fixed(10.0)).minus(fixed(99.0)),
     x.max(fixed(1000.0)).minus(fixed(1000.0)).times(y).plus(tax),
   ]
 }
@@ -117,13 +119,38 @@ test "a change keeps its digits beyond a threshold, wherever its input lands" (s
     (zero.max(excess).sqrt(), change.sqrt()),
     (excess.pow(3.0), change.powi(3)),
     (zero.max(excess.times(excess).over(fixed(3.0))), change * change / 3.0),
-    (zero.max(x.over(fixed(start)).ln()), (change / start).log1p()),
     (bill, 3.0 * change),
+    (x.is_above(fixed(start), "over").choose(rate.over(excess), zero), 3.0 / change),
   ] {
     expect value.report().change.is_near(expected, 1e-15 * expected)
   }
 
+  // The quotient's rounding stays in a new value until it costs that 16 roundings of its own.
+  growth = (change / start).log1p()
+  expect zero.max(x.over(fixed(start)).ln()).report().change.is_near(growth, 4e-15 * growth)
+
   for charge in [bill, excess.times(rate)] {
     expect charge.report().contributions["rate"].is_near(change / 2.0, 1e-15 * change)
   }
+}
+
+test "a value that lands on zero has the change that takes it there" {
+  left = fixed(100_000.0).minus(input("x", 99_999.99, 0.01))
+  expect left.report().change == -0.01 and left.times(fixed(2.0)).report().change == -0.02
+  root = left.sqrt().report()
+  expect root.change == -root.before
+  reached = left.is_at_most(fixed(0.0), "reached").choose(left, fixed(0.0)).plus(fixed(1.0))
+  expect reached.report().change == 0.0 and reached.report().after == 1.0
+}
+
+test "a quotient isn't spoiled by a dividend that's all rounding" {
+  x = input("x", 1e-20, -1.0)
+  report = x.minus(input("x", 1e-23, -1.0)).over(x).report()
+  expect report.after == 0.0 and report.change.is_near(-0.999, 1e-15)
+}
+
+test "a divisor that lands just off zero gives the change between its two values" {
+  divisor = input("x", 0.7, 0.3).minus(fixed(1.0 - F64.epsilon()))
+  report = fixed(1.0).over(divisor).report()
+  expect report.after == 1.0 / F64.epsilon() and report.change == report.after - report.before
 }

@@ -36,6 +36,14 @@ fn drawn_formula(edit rng: random.Rng, rate: Value) -> Value {
   }
 }
 
+// The new growth happens to be exact, though the old one was rounded.
+test "a tiny change keeps its digits where its input lands on a rounder number" {
+  growth = fixed(1.0).plus(input("rate", 0.0078125 - 7e-11, 7e-11))
+  value = each(growth, growth.ln())
+  alone = value.report()
+  expect fixed(alone.before).max(value).report().change.is_near(alone.change, 1e-14 * alone.change)
+}
+
 test "a tiny change keeps its digits wherever a limit falls within it" (seed: u32) {
   var rng = random.new(seed)
   rate = input("rate", 0.001 + 0.007 * rng.float(), 10.0.pow(-8.0 - 10.0 * rng.float()))

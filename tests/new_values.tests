@@ -3,8 +3,12 @@ import changing { between, fixed, input }
 test "a new value keeps its digits through a cancellation" {
   change = each(1e-5, 1e-9, 1e-13, 3e-16, 1e-20, -1e-9)
   x = input("x", 1.0, change)
-  expected = change * (2.0 + change)
-  expect x.times(x).minus(fixed(1.0)).report().after.is_near(expected, 1e-15 * expected.abs())
+  report = x.times(x).minus(fixed(1.0)).report()
+  landed = if change.abs() >= 1e-9 { (1.0 + change) - 1.0 } else { change }
+  for (found, step) in [(report.after, landed), (report.change, change)] {
+    expected = step * (2.0 + step)
+    expect found.is_near(expected, 1e-15 * expected.abs())
+  }
 }
 
 test "rounding doesn't move a value against its change" {
