@@ -1,5 +1,6 @@
 // Who gets a jump, when causes move a comparison in opposite directions.
-import changing { Report, Value, between, fixed }
+import changing { Report, Value, between, fixed, input, sum }
+import random
 
 fn bonus(profit: Value) -> Report {
   profit.is_at_least(fixed(1000.0), "bonus").choose(fixed(500.0), fixed(0.0)).report()
@@ -32,5 +33,63 @@ test "a tax keeps its split where its threshold falls past an income that falls 
   expect report.before.is_near(26.0, 1e-13) and report.after.is_near(30.0, 1e-13)
   for (cause, amount) in [("income", -3.375), ("threshold", 6.875), ("high", 0.5)] {
     expect report.contributions[cause].is_near(amount, 1e-13)
+  }
+}
+
+// Returns a value that several causes move in both directions, steadily or not.
+fn drawn_gap(edit rng: random.Rng) -> Value {
+  [a, b, c, d] = ["a", "b", "c", "d"].map(cause => {
+    between(cause, 1.0 + 9.0 * rng.float(), 1.0 + 9.0 * rng.float())
+  }) else panic("there are four")
+
+  step = c.minus(d).is_above(fixed(0.0), "step").choose(fixed(20.0 * rng.float()), fixed(0.0))
+  match rng.below(6) {
+    0 => sum([a, b.negated(), c, d.negated()])
+    1 => a.times(b).minus(c.times(d))
+    2 => a.over(b).ln().plus(c.max(d))
+    3 => a.minus(b).plus(step)
+    4 => a.times(step).minus(b)
+    else => a.times(fixed(1e6)).minus(between("b", 0.0, 1e6 * a.report().change)).plus(c)
+  }
+}
+
+test "no cause's share of a jump is larger than the jump, or has the opposite sign" (seed: u32) {
+  var rng = random.new(seed)
+  gap = drawn_gap(edit rng)
+  ends = gap.report()
+  (jump, zero) = (20.0 * rng.float() - 10.0, fixed(0.0))
+  is_always = between("day", 0.0, 1.0).is_above(zero, "at once")
+  for limit in [ends.before, ends.before + rng.float() * ends.change, ends.after].map(fixed) {
+    for condition in [
+      gap.is_below(limit, "it"),
+      gap.is_at_most(limit, "it"),
+      gap.is_equal_to(limit, "it"),
+      limit.is_at_least(gap, "it"),
+      limit.is_above(gap, "it"),
+    ] {
+      alone = condition.choose(fixed(jump), zero)
+      for value in [alone, is_always.choose(alone, fixed(alone.report().before))] {
+        report = value.report()
+        for _, share in report.contributions {
+          expect min(report.change, 0.0) <= share <= max(report.change, 0.0)
+        }
+      }
+    }
+  }
+}
+
+test "a cause that pulled the other way keeps just what it earns in the branches" (seed: u32) {
+  var rng = random.new(seed)
+  pushes = List.filled_by(5, _ => 20.0 * rng.float() - 10.0)
+  inputs = List.filled_by(5, i => input("cause {i}", 0.0, pushes[i]))
+  (net, at) = (pushes.sum(), 0.1 + 0.8 * rng.float())
+  is_past = sum(inputs).over(fixed(net)).is_above(fixed(at), "past")
+  report = is_past.choose(inputs[0].plus(fixed(50.0)), fixed(0.0)).report()
+  toward = pushes.map(push => max(push / net, 0.0))
+  for i in 0..5 {
+    earned = if i == 0 { (1.0 - at) * pushes[0] } else { 0.0 }
+    share = (50.0 + at * pushes[0]) * toward[i] / toward.sum()
+    expect report.contributions["cause {i}"].is_near(earned + share, 1e-12 * toward.sum())
+    if i > 0 and toward[i] == 0.0 { expect report.contributions["cause {i}"] == 0.0 }
   }
 }
