@@ -18,9 +18,6 @@
 - **Should a branch be credited if it has no value just at the switch?** Today that term is part of
   the jump. So if a loan's payment is guarded by "the rate is 0", and the rate leaves 0 as the loan
   doubles, the loan gets nothing. A limit exists there, but k / x under x > 0 has none.
-- **Should causes that offset each other share a jump in proportion?** If one moves a comparison by
-  +1000 and another by −999.999, a jump of 10 is shown as +10,000,000 and −9,999,990. The
-  alternative is to share it among just the causes that pushed toward the switch.
 
 ## Rules that must always hold
 1. An input that didn't change contributes exactly zero.
@@ -34,6 +31,7 @@
 8. In a tiered price or tax whose tiers meet, a rate that rose is never shown as lowering the total,
    nor one that fell as raising it. README.md gives the three cases where that isn't met yet.
 9. Adding a constant to both branches of a choice doesn't change who is credited.
+10. No cause's share of a jump is larger than the jump, or has the opposite sign.
 
 ## Other rules that a user would notice
 - A report lists every cause in the formula, in order of first appearance. One that's only in a
@@ -47,13 +45,15 @@
   the jump. So do both branches if their credits overflow.
 - At a switch, a divisor or the operand of a root or a logarithm counts as zero if it's under a
   ten-millionth of both its old and its new size.
-- Causes share a jump in proportion to how far they moved the comparison over the whole way, unless a
-  jump in the compared value switched it.
+- How far a cause pushed a comparison is measured over the whole way. If none pushed, and rounding
+  switched it, the cause with the largest term gets the jump.
 - A comparison that has no outcome at an end isn't reported, but a guard around it still follows it
   where it has one. Its jump is shared by what moved it there. If it has none at either end or
   halfway, its choice counts as part of the guard's jump.
 - For cutting a product, `min`, `max` and `abs` don't jump unless their operands do. Nor does a choice
   whose branches meet and hold only causes that it compares. Any other does, even by zero.
+- For cutting a product, a jump's causes include those that pulled against it. A cause moves a factor
+  if it moves any part of a branch that's followed, even on a stretch where that branch isn't.
 - A product with more than 64 jumps to cut at is cut at the first, the last and 62 evenly between.
 - If two operands have a fault on the same side, the first is reported.
 - If a choice and one inside it switch at the same instant along the way, the outer one has the

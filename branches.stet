@@ -200,7 +200,7 @@ fn Passage.across(turn: Turn, left: Value, entered: Value, total: F64?) -> Passa
     }
   }
 
-  (crossing, trigger) = (turn.crossing, turn.trigger)
+  (crossing, trigger, movers) = (turn.crossing, turn.trigger, turn.movers)
   (start, end) = (left.before.value(), entered.end().value())
   run = try trigger.change
 
@@ -216,7 +216,7 @@ fn Passage.across(turn: Turn, left: Value, entered: Value, total: F64?) -> Passa
   // Curved branches only meet to within their operands' rounding. Those that meet, and hold only
   // what's compared, bend a value as `max` does. Any others have a jump, even if it's level.
   is_level = size.abs() <= 1e-9 * change.abs()
-  is_bend = is_level and tally.is_listed_in(trigger)
+  is_bend = is_level and tally.is_listed_in(movers)
   split = tally.adding(trigger, Slope.of(size, run)).into_split(total)
 
   // If the branches' credits overflow, it's all a jump.
@@ -224,7 +224,12 @@ fn Passage.across(turn: Turn, left: Value, entered: Value, total: F64?) -> Passa
     return Passage { split: Tally.new().adding(trigger, Slope.of(change, run)).into_split(total) }
   }
 
-  jump: Jump? = if is_bend { none } else { Jump { trigger, slope: Slope.of(size, run), is_level } }
+  jump: Jump? = if is_bend {
+    none
+  } else {
+    Jump { trigger, movers, slope: Slope.of(size, run), is_level }
+  }
+
   causes = split.contributions.size
   shape = Shape.switch(
     kept_branch(first, early, causes),
@@ -245,23 +250,23 @@ fn Value.turn(self, reach: Stretch) -> Turn? {
   }
 
   gap = @course()
-  (before, after) = (@before.value() else gap.at(reach.from), @end().value() else gap.at(reach.to))
-  crossing = find_crossing(gap, reach, try before, try after)
+  before = try (@before.value() else gap.at(reach.from))
+  after = try (@end().value() else gap.at(reach.to))
+  crossing = find_crossing(gap, reach, before, after)
   for (found, jump) in @jumps() {
     place = found.set_apart()
     if not jump.is_level and crossing.touches(place) {
-      return Turn { crossing: place, trigger: jump.trigger }
+      return Turn { crossing: place, trigger: jump.trigger, movers: jump.movers }
     }
   }
 
   moved = if reach == whole_way { @split } else { Frozen.of(gap.pace(reach)) }
-  Turn { crossing, trigger: try trigger_of(moved) }
-}
 
-// Returns the proportions in which causes share a jump. Rounding can switch a comparison whose gap
-// shows no change, and then the cause that brought the rounding gets it all.
-fn trigger_of(gap: Frozen<Split>) -> Frozen<Split>? {
-  if gap.change == 0.0 { Frozen.of(Split.of_input(try gap.largest, 1.0)) } else { gap }
+  // Rounding can switch a comparison that no cause pushed, and then the cause that brought the
+  // rounding gets it all.
+  pushes = moved.toward((after - before).sign()) else Split.of_input(try moved.largest, 1.0)
+  trigger = Frozen.of(pushes)
+  Turn { crossing, trigger, movers: if moved.change == 0.0 { trigger } else { moved } }
 }
 
 fn Value.jumps(self) -> List<(Stretch, Jump)> {
@@ -270,7 +275,7 @@ fn Value.jumps(self) -> List<(Stretch, Jump)> {
 
 // Returns the jumps that have a cause which also moves `other`.
 fn Value.jumps_beside(self, other: Value) -> List<(Stretch, Jump)> {
-  @jumps().filter(((_, jump)) => other.course().shares_a_cause_with(jump.trigger))
+  @jumps().filter(((_, jump)) => other.course().shares_a_cause_with(jump.movers))
 }
 
 // Each stretch of a product visits all of its causes, so this bounds the time that it takes.

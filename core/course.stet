@@ -33,12 +33,13 @@ pub type Shape =
 
 // The distance between two branches, which is shared in the trigger's proportions. It's level if
 // they happen to meet.
-pub data Jump { trigger: Frozen<Split>, slope: Slope, is_level: Bool }
+pub data Jump { trigger: Frozen<Split>, movers: Frozen<Split>, slope: Slope, is_level: Bool }
 
 fn Jump.credit(self) -> Credit { :split(@trigger, @slope) }
 
-// Where a switch comes, and the proportions in which causes share a jump there.
-pub data Turn { crossing: Stretch, trigger: Frozen<Split> }
+// Where a switch comes, and the proportions in which causes share a jump there. The movers also
+// have the causes that pulled the other way, since those help to decide where it comes.
+pub data Turn { crossing: Stretch, trigger: Frozen<Split>, movers: Frozen<Split> }
 
 // The cause contributes exactly zero on every stretch.
 pub spec fn Course.spares(self, cause: Text) -> Bool { @shape.spares(cause) }
@@ -287,7 +288,7 @@ pub fn Course.shares_a_cause_with(self, other: Split) -> Bool {
     :operation(_, a, b) => a.shares_a_cause_with(other) or b.shares_a_cause_with(other)
     :function(_, operand) | :cut(operand, _) => operand.shares_a_cause_with(other)
     :switch(left, _, jump, entered) => {
-      (jump is some(known) and known.trigger.shares_a_cause_with(other))
+      (jump is some(known) and known.movers.shares_a_cause_with(other))
         or left.shares_a_cause_with(other)
         or entered.shares_a_cause_with(other)
     }

@@ -84,6 +84,28 @@ pub fn Split.listing(self, first: Split) -> Split {
   Split { change: @change, contributions, largest: @largest }
 }
 
+// Returns the proportions in which causes moved a value up, if `direction` is positive, or else
+// down. The others are listed with zero. It's none if no cause moved it that way.
+pub fn Split.toward(self, direction: F64) -> Split? {
+  claim every cause: Text {
+    if @spares(cause) and result is some(pushes) { pushes.spares(cause) }
+  }
+
+  var most = 0.0
+  for _, amount in @contributions { most = max(most, amount * direction) }
+
+  if most == 0.0 { return none }
+
+  // Each is a fraction of the largest, so that their sum can't overflow.
+  var tally = Tally.new()
+  for cause, amount in @contributions {
+    tally.credit(cause, if amount * direction > 0.0 { amount * direction / most } else { 0.0 })
+  }
+
+  total = sum_of(tally.contributions)
+  tally.into_split(total)
+}
+
 // Returns the split of a value that has no known change.
 pub fn Split.unknown() -> Split { Split { change: none, contributions: Map() } }
 

@@ -144,6 +144,10 @@ fn check_switching(seed: Int) -> List<Operation> {
 
 test "formulas that switch often agree with the model" (seed: u32) { _ = check_switching(seed) }
 
+test "a product is cut for a cause that's in an unused stretch of the other factor's branch" {
+  _ = check_switching(2_086_406_211)
+}
+
 // The model passes over what it can't be sure of, which mustn't come to be everything.
 test "the model reaches every kind of switch and cut" {
   set_time_limit(120s)

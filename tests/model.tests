@@ -29,11 +29,16 @@ pub fn Leg.change(self) -> Precise { @after.minus(@before) }
 
 fn Leg.mean(self) -> Precise { @before.plus(@after).times(Precise(0.5)) }
 
-fn Leg.shares_a_cause_with(self, other: Leg) -> Bool {
-  Cause.all.any(cause => @is_moved_by(cause) and other.is_moved_by(cause))
-}
-
 fn Leg.is_moved_by(self, cause: Cause) -> Bool { @parts[Int(cause)].float() != 0.0 }
+
+// Returns just the parts that went the way of the whole change, as a leg that starts at zero.
+fn Leg.pushes(self) -> Leg {
+  var total = Precise(0.0)
+  parts = @parts.map(part => if part.sign() == @change().sign() { part } else { Precise(0.0) })
+  for part in parts { total = total.plus(part) }
+
+  Leg { before: Precise(0.0), after: total, parts, gross: @gross }
+}
 
 // Whether the cause's terms cancel, so that rounding decides if it contributes anything.
 fn Leg.is_in_doubt(self, cause: Cause) -> Bool {
@@ -99,8 +104,9 @@ pub fn Formula.on(self, from: F64, to: F64) -> Leg? {
       if turn.at <= from { return entered.on(from, to) }
       if turn.at >= to { return left.on(from, to) }
       (x, y) = (try left.on(from, turn.at), try entered.on(turn.at, to))
-      jump = y.before.minus(x.after).over(turn.gap.change())
-      weighted(x.before, y.after, [(x, one), (turn.gap, jump), (y, one)])
+      pushes = turn.gap.pushes()
+      jump = y.before.minus(x.after).over(pushes.change())
+      weighted(x.before, y.after, [(x, one), (pushes, jump), (y, one)])
     }
     :cut(product, cuts) => {
       sides = cuts.flat_map(at => [at - hair, at + hair])
@@ -275,6 +281,24 @@ fn is_bend(left: Formula, turn: Turn, entered: Formula) -> Bool {
     )
 }
 
+// Whether the cause moves anything in the branches that are followed, or a comparison that makes
+// them jump. It needn't have a part in the change.
+fn Formula.is_moved_by(self, cause: Cause) -> Bool {
+  match self {
+    :choice(inner, _) | :cut(inner, _) | :function(_, inner) => inner.is_moved_by(cause)
+    :constant(_) => false
+    :input(own, _, change) => own == cause and change != 0.0
+    :sum(first, second) | :product(first, second) => {
+      first.is_moved_by(cause) or second.is_moved_by(cause)
+    }
+    :switch(left, turn, entered) => {
+      left.is_moved_by(cause)
+        or entered.is_moved_by(cause)
+        or (turn.gap.is_moved_by(cause) and not is_bend(left, turn, entered))
+    }
+  }
+}
+
 // Returns a product or a quotient of these operands, cut wherever README.md says that it is.
 pub fn Formula.cut_at_jumps(self, first: Formula, second: Formula) -> Formula? {
   var cuts = List<Turn>()
@@ -285,7 +309,9 @@ pub fn Formula.cut_at_jumps(self, first: Formula, second: Formula) -> Formula? {
         return none
       }
 
-      if jump.gap.shares_a_cause_with(whole) { cuts.push(jump) }
+      if Cause.all.any(cause => jump.gap.is_moved_by(cause) and other.is_moved_by(cause)) {
+        cuts.push(jump)
+      }
     }
   }
 

@@ -75,8 +75,9 @@ fn check_switch(edit rng: random.Rng, branch: fn(Int, [Value]) -> Value) {
     branch(entered_seed, whole).plus(constant),
     branch(left_seed, whole).plus(constant),
   ).report()
+  pushes = moved.contributions.values().map(amount => max(amount / moved.change, 0.0)).sum()
   for cause, amount in report.contributions {
-    share = (moved.contributions.get(cause) else 0.0) / moved.change
+    share = max((moved.contributions.get(cause) else 0.0) / moved.change, 0.0) / pushes
     expected = (left.contributions.get(cause) else 0.0)
       + (entered.before - left.after) * share
       + (entered.contributions.get(cause) else 0.0)
