@@ -1,5 +1,6 @@
 // Terms that have no value just at the switch.
-import changing { Value, between, fixed }
+import changing { Value, between, fixed, input }
+import random
 
 test "a loan that doubles is credited, as its rate leaves or reaches a guarded zero" {
   (from, to, before, after, from_rate) =
@@ -21,4 +22,57 @@ test "an average price is credited to the price, though it starts with no units"
   expect report.before == 0.0 and report.after == 12.0
   expect report.contributions["price"].is_near(2.0, 1e-14)
   expect report.contributions["units"].is_near(10.0, 1e-14)
+}
+
+// Draws a term that has no value where x is zero.
+fn drawn_term(seed: Int, inputs: [Value]) -> Value {
+  var rng = random.new(seed)
+  [x, a, b] = inputs else panic("there are three")
+  var term =
+    [a.over(x), a.times(x).over(x.exp().minus(fixed(1.0))), x.ln(), x.pow(-0.5)][rng.below(4)]
+  for _ in 0..rng.below(4) {
+    term = match rng.below(6) {
+      0 => term.times(a).times(b)
+      1 => term.plus(a.times(b)).over(b)
+      2 => b.over(term.pow(2.0).plus(a))
+      3 => term.sin()
+      4 => term.times(a.max(b))
+      else => term.times(fixed(-3.0))
+    }
+  }
+
+  term
+}
+
+test "a term with no value at the switch is credited at its pace halfway along" (seed: u32) {
+  var rng = random.new(seed)
+  (at, is_rising) = ([0.0, 0.9 * rng.float()][rng.below(2)], rng.below(2) == 0)
+  ends = [
+    ("x", -4.0 * at, 4.0 * (1.0 - at)),
+    ("a", 1.0 + rng.float(), 1.0 + rng.float()),
+    ("b", 1.0 + rng.float(), 1.0 + rng.float()),
+  ]
+
+  whole = ends.map(((cause, low, high)) => {
+    if is_rising { between(cause, low, high) } else { between(cause, high, low) }
+  })
+
+  // A tiny step from halfway along the stretch, with no switch, shows the pace there.
+  (tiny, length) = (1e-30, if is_rising { 1.0 - at } else { at - 1.0 })
+  halfway = ends.map(((cause, low, high)) => {
+    input(cause, low + (1.0 + at) / 2.0 * (high - low), tiny * length * (high - low))
+  })
+
+  paces = drawn_term(seed, halfway).report().contributions
+  fee = if is_rising { between("fee", 0.0, 1.0) } else { between("fee", 1.0, 0.0) }
+  branch = drawn_term(seed, whole).plus(fee)
+  report = whole[0].is_above(fixed(0.0), "safe").choose(branch, fixed(0.0)).report()
+  expect report.contributions["fee"].is_near(length, 1e-14)
+  for cause in ["a", "b"] {
+    expected = (paces.get(cause) else 0.0) / tiny
+    expect (report.contributions.get(cause) else 0.0).is_near(
+      expected,
+      1e-10 * (1.0 + expected.abs()),
+    )
+  }
 }
