@@ -15,9 +15,6 @@
 - **Is it enough for a value to remember 1,000 steps?** That's the third exception to rule 8.
   Remembering them all would let a long loop take unbounded memory, and each switch unbounded time.
   But a loop that uses its value twice in each pass reaches the limit in nine or ten passes.
-- **Should a branch be credited if it has no value just at the switch?** Today that term is part of
-  the jump. So if a loan's payment is guarded by "the rate is 0", and the rate leaves 0 as the loan
-  doubles, the loan gets nothing. A limit exists there, but k / x under x > 0 has none.
 
 ## Rules that must always hold
 1. An input that didn't change contributes exactly zero.
@@ -41,8 +38,9 @@
 - What rounding leaves over goes to the cause with the largest term in that step.
 - Causes that offset each other exactly are still shown, by the function's derivative. A root that
   stays at zero has none, and credits nobody.
-- A term that has no value at the switch, as k / x has none where x reaches zero, counts as part of
-  the jump. So do both branches if their credits overflow.
+- A term that has no value at the switch is the whole product, quotient or function that lacks one.
+  A jump inside it isn't part of its pace. A product that's cut has a pace for each such stretch.
+- Both branches count as part of the jump if their credits overflow.
 - At a switch, a divisor or the operand of a root or a logarithm counts as zero if it's under a
   ten-millionth of both its old and its new size.
 - How far a cause pushed a comparison is measured over the whole way. If none pushed, and rounding

@@ -149,23 +149,27 @@ pub data Leg { start: F64?, end: F64?, credit: Credit }
 
 // Splits, each with a weight. They're left nested until they're tallied, so that a cause is visited
 // once and not at every step.
-pub type Credit = split(Frozen<Split>, Slope) | mix(List<Credit>, Slope)
+pub type Credit =
+  | split(Frozen<Split>, Slope)
+  | mix(List<Credit>, Slope)
+  // A term's pace at an instant. It's only worked out if no larger term takes its place.
+  | pace(Frozen<Course>, Instant, Slope)
 
 pub spec fn Credit.spares(self, cause: Text) -> Bool {
   match self {
     :split(split, _) => split.spares(cause)
     :mix(parts, _) => every part in parts { part.spares(cause) }
+    :pace(term, _, _) => term.spares(cause)
   }
 }
 
 pub fn Credit.of(take parts: List<Credit>) -> Credit { :mix(parts, Slope.of(1.0)) }
 
-// The slope is none if it depends on a value that's undefined.
-fn Credit.times(take self, factor: Slope?) -> Credit {
-  slope = factor else return Credit.of([])
+fn Credit.times(take self, slope: Slope) -> Credit {
   match take self {
     :split(split, weight) => :split(split, weight.times(slope))
     :mix(parts, weight) => :mix(parts, weight.times(slope))
+    :pace(term, at, weight) => :pace(term, at, weight.times(slope))
   }
 }
 
@@ -184,56 +188,66 @@ pub fn Credit.added_to(self, take tally: Tally, slope: Slope = Slope.of(1.0)) ->
 
       tally
     }
+    :pace(term, at, weight) => {
+      leg = term.follow(Stretch.at(at), is_pace: true)
+      leg.credit.added_to(tally, weight.times(slope).normalized())
+    }
   }
 }
 
-// Divides the change across a stretch by the same weights as a whole change is divided by. A term
-// that's undefined at either end of the stretch credits nobody.
+// Divides the change across a stretch by the same weights as a whole change is divided by. With
+// `is_pace`, the stretch is one instant, and the credit is the whole way's at the speed there.
 // allow(deep-input): `kept` limits the steps
-pub fn Course.follow(self, stretch: Stretch) -> Leg {
+pub fn Course.follow(self, stretch: Stretch, is_pace: Bool = false) -> Leg {
   claim every cause: Text {
     if @spares(cause) { result.credit.spares(cause) }
   }
 
   (from, to) = (stretch.from, stretch.to)
+  length = if is_pace { 1.0 } else { stretch.length() }
   match @shape {
     :steady(split) => Leg {
       start: @if_steady(from),
       end: @if_steady(to),
-      credit: :split(split, Slope.of(stretch.length())),
+      credit: :split(split, Slope.of(length)),
     }
     :bent(first, last) => {
-      (middle, length) = (stretch.middle(), Slope.of(stretch.length()))
+      middle = stretch.middle()
       paces: List<Credit> = [
         :split(first, Slope.of(middle.late)),
         :split(last, Slope.of(middle.early)),
       ]
-      Leg { start: @at(from), end: @at(to), credit: :mix(paces, length) }
+      Leg { start: @at(from), end: @at(to), credit: :mix(paces, Slope.of(length)) }
     }
     :operation(operator, first, second) => {
-      a = first.follow(stretch)
-      b = second.follow(stretch).zeroed_within(if operator == :over { second.slack() } else { 0.0 })
+      slack = if operator == :over { second.slack() } else { 0.0 }
+      a = first.follow(stretch, is_pace)
+      b = second.follow(stretch, is_pace).zeroed_within(slack)
       start = @settled(from, operator.on(rounded(a.start), rounded(b.start)))
       end = @settled(to, operator.on(rounded(a.end), rounded(b.end)))
 
-      // A sum needs no spans, so it can still credit its other term.
+      // A sum needs no spans, so each of its terms is credited by itself.
       is_defined = start is not none and end is not none
       weights = operator.weights(if is_defined { a.span() } else { none }, b.span())
-      credit = Credit.of([a.credit.times(weights?.first), b.credit.times(weights?.second)])
-      Leg { start, end, credit }
+      known = weights else return Leg { start, end, credit: @estimate(stretch) }
+      Leg {
+        start,
+        end,
+        credit: Credit.of([a.credit.times(known.first), b.credit.times(known.second)]),
+      }
     }
     :function(curve, operand) => {
       slack = if curve.is_singular_at_zero() { operand.slack() } else { 0.0 }
-      leg = operand.follow(stretch).zeroed_within(slack)
+      leg = operand.follow(stretch, is_pace).zeroed_within(slack)
       start = @settled(from, curve.on(rounded(leg.start)))
       end = @settled(to, curve.on(rounded(leg.end)))
       span = if start is not none and end is not none { leg.span() } else { none }
-      slope = span.map(known => curve.slope(known).normalized())
-      Leg { start, end, credit: leg.credit.times(slope) }
+      known = span else return Leg { start, end, credit: @estimate(stretch) }
+      Leg { start, end, credit: leg.credit.times(curve.slope(known).normalized()) }
     }
     :switch(left, crossing, jump, entered) => {
-      if not stretch.starts_before(crossing) { return entered.follow(stretch) }
-      if not stretch.ends_after(crossing) { return left.follow(stretch) }
+      if not stretch.starts_before(crossing) { return entered.follow(stretch, is_pace) }
+      if is_pace or not stretch.ends_after(crossing) { return left.follow(stretch, is_pace) }
       a = left.follow(Stretch { from, to: crossing.from })
       b = entered.follow(Stretch { from: crossing.to, to })
       leap = jump?.credit() else Credit.of([])
@@ -243,7 +257,7 @@ pub fn Course.follow(self, stretch: Stretch) -> Leg {
       stops: List<Instant> = [from] + cuts.filter(cut => stretch.surrounds(cut)) + [to]
       var start: F64? = none, end: F64? = none, credits = List<Credit>()
       for i in 1..stops.size {
-        leg = product.follow(Stretch { from: stops[i - 1], to: stops[i] })
+        leg = product.follow(Stretch { from: stops[i - 1], to: stops[i] }, is_pace)
         if i == 1 { start = leg.start }
         end = leg.end
         credits.push(leg.credit)
@@ -251,6 +265,17 @@ pub fn Course.follow(self, stretch: Stretch) -> Leg {
 
       Leg { start, end, credit: Credit.of(credits) }
     }
+  }
+}
+
+// Credits a term that has no value at an end of the stretch, at the pace that it has halfway along.
+// If it has no value there either, following that instant comes back here, and credits nobody.
+fn Course.estimate(self, stretch: Stretch) -> Credit {
+  length = stretch.length()
+  if length == 0.0 {
+    Credit.of([])
+  } else {
+    :pace(Frozen.of(self), stretch.middle(), Slope.of(length))
   }
 }
 

@@ -68,10 +68,12 @@ test "a product that's cut keeps the digits of tiny changes" {
   expect report.contributions["usage"].is_near(2.08e-28, 1e-42)
 }
 
-test "a factor that has no value at a cut counts as part of the jump" {
+test "a factor that has no value at a cut is credited as it is inside a choice" {
   x = between("x", -1.0, 2.0)
   report = between("k", 4.0, 400.0).over(x).times(flag(x)).report()
-  expect report.contributions.values() == [0.0, 200.0]
+
+  // The flag is on for two thirds of the way, and halfway along that, x is 1.
+  expect report.contributions.values() == [264.0, 200.0 - 264.0]
 }
 
 test "a product whose stretches would overflow is left whole" {

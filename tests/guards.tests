@@ -72,7 +72,8 @@ test "a divisor that reaches zero at its guard may be written differently from t
   price = between("price", 94.34, 105.66)
   units = between("overhead", 10.0, 12.0).over(price.over(fixed(101.0)).minus(fixed(1.0)))
   report = price.is_above(fixed(101.0), "profitable").choose(units, fixed(0.0)).report()
-  expect report.contributions.values() == [report.change, 0.0]
+  halfway = 103.33 / 101.0 - 1.0
+  expect report.contributions["overhead"].is_near(2.0 * (4.66 / 11.32) / halfway, 1e-11)
 }
 
 // Each of these is zero where the price equals the cost, and has the sign of their difference.
@@ -88,6 +89,14 @@ fn margins(price: Value, cost: Value, units: Value) -> List<Value> {
   ]
 }
 
+fn singular_terms(k: Value, margin: Value) -> List<Value> {
+  [k.over(margin), k.over(margin.cbrt()), k.times(margin.pow(-0.1)), k.times(margin.ln())]
+}
+
+fn held_at(steady: Value, at: F64) -> Value {
+  fixed(steady.report().before + at * steady.report().change)
+}
+
 test "a margin is zero at its guard, however the two are written" (seed: u32) {
   var rng = random.new(seed)
   (size, sign) = ([10.0, 0.1, 0.001][rng.below(3)], [1.0, -1.0][rng.below(2)])
@@ -95,16 +104,20 @@ test "a margin is zero at its guard, however the two are written" (seed: u32) {
   price = between("price", 101.0 - step * (1.0 + rng.float()), 101.0 + step * (1.0 + rng.float()))
   cost = input("cost", 101.0, size * rng.float() * F64(rng.below(2)) / 2.0)
   (k, zero) = (input("k", 10.0, 2.0), fixed(0.0))
-  all = margins(price, cost, between("units", 3.0, 1.0 + 4.0 * rng.float()))
+  units = between("units", 3.0, 1.0 + 4.0 * rng.float())
+  all = margins(price, cost, units)
   is_positive = all[rng.below(all.size)].is_above(zero, "positive")
-  for margin in all {
-    for term in [
-      k.over(margin),
-      k.over(margin.cbrt()),
-      k.times(margin.pow(-0.1)),
-      k.times(margin.ln()),
-    ] {
-      expect is_positive.choose(term, zero).report().contributions["k"] == 0.0
+
+  // The margins are positive for this much of the way, and are taken halfway along that.
+  gap = all[0].report()
+  length = max(gap.before, gap.after) / gap.change.abs()
+  at = if sign > 0.0 { 1.0 - length / 2.0 } else { length / 2.0 }
+  halfway = margins(held_at(price, at), held_at(cost, at), held_at(units, at))
+  for i, margin in all {
+    for j, term in singular_terms(k, margin) {
+      expected = length * singular_terms(fixed(2.0), halfway[i])[j].report().before
+      amount = is_positive.choose(term, zero).report().contributions["k"]
+      expect amount.is_near(expected, 1e-8 * (1.0 + expected.abs()))
     }
 
     for root in [margin.sqrt(), margin.pow(1.5)] {

@@ -1,5 +1,5 @@
 // Terms that have no value just at the switch.
-import changing { Value, between, fixed, input }
+import changing { Value, between, fixed, input, sum }
 import random
 
 test "a loan that doubles is credited, as its rate leaves or reaches a guarded zero" {
@@ -75,4 +75,42 @@ test "a term with no value at the switch is credited at its pace halfway along" 
       1e-10 * (1.0 + expected.abs()),
     )
   }
+}
+
+test "a term that has no value halfway either credits nobody" {
+  x = between("x", 0.0, 4.0)
+  term = between("k", 1.0, 9.0).over(x.times(x.minus(fixed(2.0))))
+  report = x.is_above(fixed(0.0), "safe").choose(term, fixed(0.0)).report()
+  expect report.contributions["k"] == 0.0 and report.contributions["x"] == 9.0 / 8.0
+}
+
+test "what a pace leaves over goes to the causes that pushed" {
+  (price, cost) = (between("price", 9.0, 13.0), between("cost", 10.0, 12.0))
+  units = between("overhead", 4.0, 8.0).over(price.minus(cost))
+  report = price.is_above(cost, "profitable").choose(units, fixed(0.0)).report()
+
+  // Three quarters of the way along, the overhead is 7 and the margin is a half.
+  expect report.contributions.values() == [8.0 - 28.0 - 4.0, 28.0, 4.0]
+}
+
+test "a pace takes in long sums and cut products, but not a jump that's just halfway" {
+  (x, day) = (between("x", 0.0, 4.0), between("day", 0.0, 4.0))
+  bonus = day.exp().is_above(fixed(2.0.exp()), "late").choose(fixed(8.0), fixed(0.0))
+  rate = day.is_above(fixed(1.0), "high").choose(between("rate", 2.0, 3.0), fixed(0.0))
+  products = sum(List.filled(20, between("a", 1.0, 2.0).times(between("b", 1.0, 5.0))))
+  average = sum([bonus, rate.times(day), products]).over(x)
+  report = x.is_above(fixed(0.0), "safe").choose(average, fixed(0.0)).report()
+  for (cause, amount) in [("day", 5.0), ("rate", 1.0), ("a", 30.0), ("b", 60.0)] {
+    expect report.contributions[cause].is_near(amount, 1e-13)
+  }
+}
+
+test "a quotient that's cut is only estimated as far as the cut" {
+  units = between("units", 0.0, 4.0)
+  fee = units.is_above(fixed(2.0), "bulk").choose(between("fee", 0.0, 8.0), fixed(0.0))
+  average = between("cost", 2.0, 6.0).plus(fee).over(units)
+  report = units.is_above(fixed(0.0), "sold").choose(average, fixed(0.0)).report()
+  mean_reciprocal = (1.0 / 2.0 + 1.0 / 4.0) / 2.0
+  expect report.contributions["cost"].is_near(2.0 / 1.0 + 2.0 * mean_reciprocal, 1e-14)
+  expect report.contributions["fee"].is_near(4.0 * mean_reciprocal, 1e-14)
 }

@@ -121,13 +121,14 @@ test "a branch is credited even if it has no value where it isn't followed" {
   expect report.contributions["k"] == 3.0 * 1.5 and report.change == -2.0
 }
 
-test "a term that has no value at the switch counts as part of the jump" {
+test "a term that has no value at the switch leaves what its pace misses to the jump" {
   x = between("x", 0.7, -0.3)
   k = between("k", 7.0, 8.0)
   branch = each(k.over(x), k.times(x.pow(-1.0))).plus(between("fee", 0.0, 10.0))
   report = x.is_above(fixed(0.0), "positive").choose(branch, fixed(0.0)).report()
-  expect report.contributions["k"] == 0.0 and report.contributions["fee"].is_near(7.0, 1e-14)
-  expect report.contributions["x"].is_near(-17.0, 1e-14)
+  expect report.contributions["k"].is_near(0.7 / 0.35, 1e-14)
+  expect report.contributions["fee"].is_near(7.0, 1e-14)
+  expect report.contributions["x"].is_near(-19.0, 1e-14)
 }
 
 test "a short stretch keeps its digits beside a huge change" {
@@ -186,7 +187,9 @@ test "a guard on a curved divisor doesn't make the dividend wild" {
   visits = each(days.times(traffic), days.max(fixed(0.0)).times(traffic))
   cost = between("cost", 8.0, 16.0).over(visits)
   report = visits.is_above(fixed(0.0), "busy").choose(cost, fixed(0.0)).report()
-  expect report.change == 2.0 and report.contributions["cost"] == 0.0
+  length = 4.0 / days.report().change
+  expected = 8.0 * length / (2.0 * (2.0 - length / 2.0))
+  expect report.change == 2.0 and report.contributions["cost"].is_near(expected, 1e-13)
 }
 
 test "a long sum of products can be compared" {
