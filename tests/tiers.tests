@@ -628,3 +628,19 @@ test "every rate that's charged is credited where a guarded usage has no value a
     }
   }
 }
+
+test "a rate keeps its sign where the usage falls, jumps, and passes its floor three times" {
+  bonus = between("day", 0.0, 10.0).is_above(fixed(8.0), "late").choose(fixed(67.0), fixed(0.0))
+  usage = between("base", 106.0, 32.0).plus(bonus)
+  (excess, rate) = (usage.minus(fixed(100.0)), between("rate", 2.0, 3.0))
+  is_over = usage.is_above(fixed(100.0), "over")
+  report = each(
+    excess.times(is_over.choose(rate, fixed(0.0))),
+    is_over.choose(fixed(1.0), fixed(0.0)).times(excess.times(rate)),
+    is_over.choose(excess.times(rate), fixed(0.0)),
+  ).report()
+
+  // The rate is taken to hold until the last crossing, and the excess to average 3 until then.
+  expect report.before == 12.0 and report.after == 0.0
+  expect report.contributions["rate"].is_near(3.0 * 73.0 / 74.0, 1e-13)
+}
