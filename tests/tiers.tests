@@ -644,3 +644,35 @@ test "a rate keeps its sign where the usage falls, jumps, and passes its floor t
   expect report.before == 12.0 and report.after == 0.0
   expect report.contributions["rate"].is_near(3.0 * 73.0 / 74.0, 1e-13)
 }
+
+// Returns a usage that starts on one side of 150 and ends on the other, but jumps back across it on
+// the way, up to three times.
+fn doubling_back(edit rng: random.Rng) -> Value {
+  (count, sign) = (1 + rng.below(3), [1.0, -1.0][rng.below(2)])
+  (start, end) = (40.0 * rng.float().powi(3), 40.0 * rng.float().powi(3))
+  size = start + end + 60.0 * rng.float()
+  fall = start + end + F64(count) * size
+  var usage = between("usage", 150.0 + sign * start, 150.0 + sign * (start - fall))
+  for i in 0..count {
+    at = (start + size * (F64(i) + rng.float())) / fall
+    is_late = between("day {i}", 0.0, 1.0).is_above(fixed(at), "late")
+    usage = usage.plus(is_late.choose(fixed(sign * size), fixed(0.0)))
+  }
+
+  usage
+}
+
+// README.md gives one rate less a deduction as an exception.
+test "neither of two rates has the wrong sign where the usage jumps back past the floor" (
+  seed: u32,
+) {
+  var rng = random.new(seed)
+  usage = doubling_back(edit rng)
+  tiers = List.filled_by(2, i => {
+    Tier { floor: fixed(150.0 * F64(i)), rate: drawn(edit rng, "rate {i}", 0.1, 5.0) }
+  })
+
+  for style in Style.all.filter(style => style != :less_deduction) {
+    check_rates(price(edit rng, style, usage, tiers).report(), tiers, style)
+  }
+}
