@@ -1,20 +1,7 @@
 # Notes
 
 ## Open questions about the spec
-- **Should every product with a switch in it be shared stretch by stretch?** Today
-  max(usage − 100, 0) × rate gives the rate +15, where the same bill as a choice gives it +5. Doing
-  it everywhere would make the two agree, and end the first exception to rule 8. But it would alter
-  every report that multiplies a choice by something, and it needs a yes to the next question.
-  Otherwise a usage such as max(day, night), which dips below a floor and returns, would get a
-  negative width.
-- **Should a choice follow a comparison that switches and switches back?** Today only the two ends
-  decide, which is the second exception to rule 8. Following it would credit a branch that holds at
-  neither end, and make every choice search the way. Say a usage falls from 106 to 32, and a bonus
-  of 67 is added four fifths of the way along. In (usage − 100) × a rate that's chosen above 100, a
-  rate that rose from 2 to 3 gets −17.6.
-- **Is it enough for a value to remember 1,000 steps?** That's the third exception to rule 8.
-  Remembering them all would let a long loop take unbounded memory, and each switch unbounded time.
-  But a loop that uses its value twice in each pass reaches the limit in nine or ten passes.
+None.
 
 ## Rules that must always hold
 1. An input that didn't change contributes exactly zero.
@@ -26,7 +13,7 @@
 6. A comparison that comes out differently before and after is reported, and no other is.
 7. A report never holds NaN or an infinity. A formula with no answer says why.
 8. In a tiered price or tax whose tiers meet, a rate that rose is never shown as lowering the total,
-   nor one that fell as raising it. README.md gives the three cases where that isn't met yet.
+   nor one that fell as raising it. README.md gives the three cases where that isn't met.
 9. Adding a constant to both branches of a choice doesn't change who is credited.
 10. No cause's share of a jump is larger than the jump, or has the opposite sign.
 
@@ -53,6 +40,8 @@
 - For cutting a product, a jump's causes include those that pulled against it. A cause moves a factor
   if it moves any part of a branch that's followed, even on a stretch where that branch isn't.
 - A product with more than 64 jumps to cut at is cut at the first, the last and 62 evenly between.
+- A product is only cut at a switch alone if that's its factor's one jump to cut at. To see whether
+  the comparison passes its threshold more than once, up to 8 of the compared value's jumps are tried.
 - If two operands have a fault on the same side, the first is reported.
 - If a choice and one inside it switch at the same instant along the way, the outer one has the
   jump.

@@ -200,7 +200,7 @@ fn Passage.across(turn: Turn, left: Value, entered: Value, total: F64?) -> Passa
     }
   }
 
-  (crossing, trigger, movers) = (turn.crossing, turn.trigger, turn.movers)
+  (crossing, trigger) = (turn.crossing, turn.trigger)
   (start, end) = (left.before.value(), entered.end().value())
   run = try trigger.change
 
@@ -216,7 +216,7 @@ fn Passage.across(turn: Turn, left: Value, entered: Value, total: F64?) -> Passa
   // Curved branches only meet to within their operands' rounding. Those that meet, and hold only
   // what's compared, bend a value as `max` does. Any others have a jump, even if it's level.
   is_level = size.abs() <= 1e-9 * change.abs()
-  is_bend = is_level and tally.is_listed_in(movers)
+  is_bend = is_level and tally.is_listed_in(turn.movers)
   split = tally.adding(trigger, Slope.of(size, run)).into_split(total)
 
   // If the branches' credits overflow, it's all a jump.
@@ -224,12 +224,7 @@ fn Passage.across(turn: Turn, left: Value, entered: Value, total: F64?) -> Passa
     return Passage { split: Tally.new().adding(trigger, Slope.of(change, run)).into_split(total) }
   }
 
-  jump: Jump? = if is_bend {
-    none
-  } else {
-    Jump { trigger, movers, slope: Slope.of(size, run), is_level }
-  }
-
+  jump: Jump? = if is_bend { none } else { Jump { turn, slope: Slope.of(size, run), is_level } }
   causes = split.contributions.size
   shape = Shape.switch(
     kept_branch(first, early, causes),
@@ -253,10 +248,12 @@ fn Value.turn(self, reach: Stretch) -> Turn? {
   before = try (@before.value() else gap.at(reach.from))
   after = try (@end().value() else gap.at(reach.to))
   crossing = find_crossing(gap, reach, before, after)
-  for (found, jump) in @jumps() {
-    place = found.set_apart()
+  jumps = @jumps()
+  doubles_back = strays(gap, crossing, (after - before).sign(), places_of(jumps))
+  for jump in jumps {
+    place = jump.turn.crossing.set_apart()
     if not jump.is_level and crossing.touches(place) {
-      return Turn { crossing: place, trigger: jump.trigger, movers: jump.movers }
+      return Turn { ..jump.turn, crossing: place, doubles_back }
     }
   }
 
@@ -266,20 +263,46 @@ fn Value.turn(self, reach: Stretch) -> Turn? {
   // rounding gets it all.
   pushes = moved.toward((after - before).sign()) else Split.of_input(try moved.largest, 1.0)
   trigger = Frozen.of(pushes)
-  Turn { crossing, trigger, movers: if moved.change == 0.0 { trigger } else { moved } }
+  movers = if moved.change == 0.0 { trigger } else { moved }
+  Turn { crossing, trigger, movers, doubles_back }
 }
 
-fn Value.jumps(self) -> List<(Stretch, Jump)> {
+fn Value.jumps(self) -> List<Jump> {
   if @unsteady is some(known) { known.jumps(whole_way) } else { [] }
 }
 
 // Returns the jumps that have a cause which also moves `other`.
-fn Value.jumps_beside(self, other: Value) -> List<(Stretch, Jump)> {
-  @jumps().filter(((_, jump)) => other.course().shares_a_cause_with(jump.movers))
+fn Value.jumps_beside(self, other: Value) -> List<Jump> {
+  @jumps().filter(jump => other.course().shares_a_cause_with(jump.turn.movers))
 }
 
 // Each stretch of a product visits all of its causes, so this bounds the time that it takes.
 const most_cut_jumps = 64
+
+fn places_of(jumps: [Jump]) -> List<Stretch> { jumps.map(jump => jump.turn.crossing) }
+
+// Returns the instants at which to cut a product, given the jumps in each of its factors.
+//
+// A choice that doubles back is followed even where its comparison doesn't hold, and a cut there
+// can charge a rate on a negative excess. If the other cuts reverse a cause that isn't compared,
+// the product is cut at just the switch, as it would be inside the choice.
+fn choose_cuts(product: Frozen<Course>, first: [Jump], second: [Jump]) -> List<Instant> {
+  cuts = cuts_around(places_of(first) + places_of(second), most_cut_jumps)
+  for jumps in [first, second] {
+    if jumps is [only] and only.turn.doubles_back {
+      fewer = cuts_around([only.turn.crossing], most_cut_jumps)
+      if split_at(product, cuts).opposes(split_at(product, fewer), except: only.turn.movers) {
+        return fewer
+      }
+    }
+  }
+
+  cuts
+}
+
+fn split_at(product: Frozen<Course>, cuts: List<Instant>) -> Split {
+  Course(none, none, :cut(product, cuts)).pace(whole_way)
+}
 
 // Divides this product's change again, stretch by stretch, if a cause of one factor makes the other
 // jump, as usage does to a rate that it chooses. The rate then counts for only a part of the way,
@@ -298,9 +321,9 @@ fn Value.cut_at_jumps(take self, first: Value, second: Value) -> Value {
   }
 
   product = @unsteady else return self
-  jumps = first.jumps_beside(second) + second.jumps_beside(first)
-  if jumps.is_empty() { return self }
-  cuts = cuts_around(jumps.map(((place, _)) => place), most_cut_jumps)
+  (own, others) = (first.jumps_beside(second), second.jumps_beside(first))
+  jump = own.first() else others.first() else return self
+  cuts = choose_cuts(product, own, others)
   cut = Course(@before.value(), @end().value(), :cut(product, cuts))
   causes = @split.contributions.size
   total = @split.change else return Value { ..self, unsteady: cut.kept(causes) }
@@ -308,7 +331,7 @@ fn Value.cut_at_jumps(take self, first: Value, second: Value) -> Value {
 
   // Something is left over if a factor has no value at a cut, and that counts as part of a jump.
   size = (@before.value() else 0.0).abs() + (@after.value() else 0.0).abs()
-  trigger = jumps[0].1.trigger
+  trigger = jump.turn.trigger
   rest = trigger.change.map(run => Slope.of(tally.shortfall(total, size), run))
   split = tally.adding(trigger, rest).into_split(total)
   if split.change is none { return self }

@@ -7,7 +7,7 @@ part branches
 
 import ./core/balance
 import ./core/course { Course, Credit, Jump, Shape, Turn, kept_branch }
-import ./core/crossing { find_crossing, find_reach }
+import ./core/crossing { find_crossing, find_reach, strays }
 import ./core/curve { Curve }
 import ./core/report as reports
 import ./core/side { Point, Side }
@@ -15,7 +15,7 @@ import ./core/slope { Slope }
 import ./core/span { Span }
 import ./core/split { Degree, Split, Tally }
 import ./core/unrounded { Unrounded }
-import ./core/way { Stretch, cuts_around, whole_way }
+import ./core/way { Instant, Stretch, cuts_around, whole_way }
 import ./core/weights { Operator }
 
 pub type Report = reports.Report

@@ -31,15 +31,22 @@ pub type Shape =
   // A value that's followed stretch by stretch, and the instants between those, in order.
   | cut(Frozen<Course>, List<Instant>)
 
-// The distance between two branches, which is shared in the trigger's proportions. It's level if
-// they happen to meet.
-pub data Jump { trigger: Frozen<Split>, movers: Frozen<Split>, slope: Slope, is_level: Bool }
+// The distance between two branches, which is shared in the proportions of its turn's trigger. It's
+// level if they happen to meet.
+pub data Jump { turn: Turn, slope: Slope, is_level: Bool }
 
-fn Jump.credit(self) -> Credit { :split(@trigger, @slope) }
+fn Jump.credit(self) -> Credit { :split(@turn.trigger, @slope) }
 
-// Where a switch comes, and the proportions in which causes share a jump there. The movers also
-// have the causes that pulled the other way, since those help to decide where it comes.
-pub data Turn { crossing: Stretch, trigger: Frozen<Split>, movers: Frozen<Split> }
+// Where a switch comes, and who brings it about.
+pub data Turn {
+  crossing: Stretch,
+  // The proportions in which causes share a jump there.
+  trigger: Frozen<Split>,
+  // These also have the causes that pulled the other way, which help to decide where it comes.
+  movers: Frozen<Split>,
+  // Whether the comparison is known to switch elsewhere too, and back again.
+  doubles_back: Bool,
+}
 
 // The cause contributes exactly zero on every stretch.
 pub spec fn Course.spares(self, cause: Text) -> Bool { @shape.spares(cause) }
@@ -53,7 +60,7 @@ pub spec fn Shape.spares(self, cause: Text) -> Bool {
     :switch(left, _, jump, entered) => {
       left.shape.spares(cause)
         and entered.shape.spares(cause)
-        and if jump is some(known) { known.trigger.spares(cause) }
+        and if jump is some(known) { known.turn.trigger.spares(cause) }
     }
   }
 }
@@ -279,12 +286,12 @@ fn Course.estimate(self, stretch: Stretch) -> Credit {
   }
 }
 
-// Returns the jumps that following this stretch would meet, and where they are.
+// Returns the jumps that following this stretch would meet.
 // allow(deep-input): `kept` limits the steps
-pub fn Course.jumps(self, stretch: Stretch) -> List<(Stretch, Jump)> {
+pub fn Course.jumps(self, stretch: Stretch) -> List<Jump> {
   claim every cause: Text {
     if @spares(cause) {
-      every found in result { found.1.trigger.spares(cause) }
+      every found in result { found.turn.trigger.spares(cause) }
     }
   }
 
@@ -297,7 +304,7 @@ pub fn Course.jumps(self, stretch: Stretch) -> List<(Stretch, Jump)> {
       if not stretch.starts_before(crossing) { return entered.jumps(stretch) }
       if not stretch.ends_after(crossing) { return left.jumps(stretch) }
       var jumps = left.jumps(Stretch { ..stretch, to: crossing.from })
-      if jump is some(known) { jumps.push((crossing, known)) }
+      if jump is some(known) { jumps.push(known) }
       jumps + entered.jumps(Stretch { ..stretch, from: crossing.to })
     }
   }
@@ -313,7 +320,7 @@ pub fn Course.shares_a_cause_with(self, other: Split) -> Bool {
     :operation(_, a, b) => a.shares_a_cause_with(other) or b.shares_a_cause_with(other)
     :function(_, operand) | :cut(operand, _) => operand.shares_a_cause_with(other)
     :switch(left, _, jump, entered) => {
-      (jump is some(known) and known.movers.shares_a_cause_with(other))
+      (jump is some(known) and known.turn.movers.shares_a_cause_with(other))
         or left.shares_a_cause_with(other)
         or entered.shares_a_cause_with(other)
     }

@@ -1,6 +1,6 @@
 // Finds where along the way a comparison switches.
 import ./course { Course }
-import ./way { Instant, Stretch, whole_way }
+import ./way { Instant, Stretch, cuts_around, whole_way }
 
 // A smooth gap takes about ten tries, and one that jumps across zero about sixty.
 const most_tries = 200
@@ -49,6 +49,18 @@ pub fn find_crossing(gap: Course, reach: Stretch, before: F64, after: F64) -> St
 
   if behind == 0.0 { return Stretch.at(stretch.from) }
   if ahead == 0.0 { Stretch.at(stretch.to) } else { stretch }
+}
+
+// Looking at this many jumps costs about as much as finding a smooth gap's crossing.
+const most_seen_jumps = 8
+
+// Whether the gap is on the wrong side of zero beside one of its jumps, given that it's taken to
+// cross zero just once, in this direction.
+pub fn strays(gap: Course, crossing: Stretch, direction: F64, jumps: [Stretch]) -> Bool {
+  cuts_around(jumps.filter(jump => not jump.touches(crossing)), most_seen_jumps).any(at => {
+    past = direction * (gap.at(at) else 0.0)
+    if Stretch.at(at).starts_before(crossing) { past > 0.0 } else { past < 0.0 }
+  })
 }
 
 // Returns a stretch to stand in for the whole way, for a gap that may have no value at an end. Such

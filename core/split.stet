@@ -50,6 +50,14 @@ fn Split.reaches(self, other: Split) -> Bool {
   @contributions.any((cause, amount) => amount != 0.0 and other.is_moved_by(cause))
 }
 
+// Whether a cause that has no part in `except` contributes to both, with opposite signs.
+pub fn Split.opposes(self, other: Split, except: Split) -> Bool {
+  @contributions.any((cause, amount) => {
+    amount.sign() * (other.contributions.get(cause) else 0.0) < 0.0
+      and not except.is_moved_by(cause)
+  })
+}
+
 pub fn Split.of_input(cause: Str, change: F64?) -> Split {
   claim if (change else 0.0).is_finite() { result.adds_up() }
 

@@ -309,8 +309,8 @@ fn Style.least_worth(self) -> F64 {
 fn Style.is_rough(self) -> Bool { self is :guarded_steps | :chosen_steps | :flagged_steps }
 
 // A rate moves the total in its own direction, and by no more than it's worth on a full tier.
-fn check_rates(report: Report, tiers: [Tier], style: Style) {
-  least = style.least_worth()
+fn check_rates(report: Report, tiers: [Tier], style: Style, rounding: F64 = 0.0) {
+  least = style.least_worth() - rounding
 
   width = if style.is_rough() { 100.0 * F64(tiers.size) } else { 150.0 }
   for i, tier in tiers {
@@ -673,6 +673,26 @@ test "neither of two rates has the wrong sign where the usage jumps back past th
   })
 
   for style in Style.all.filter(style => style != :less_deduction) {
-    check_rates(price(edit rng, style, usage, tiers).report(), tiers, style)
+    // A rate that's compared shares the rounding at the floor, which shows if it's barely charged.
+    rounding = if style == :floored_bands { 1e-12 } else { 0.0 }
+    check_rates(price(edit rng, style, usage, tiers).report(), tiers, style, rounding)
   }
+}
+
+test "a bill that passes its floor three times keeps its cuts while they leave the sign right" {
+  bonus = between("day", 0.0, 10.0).is_above(fixed(5.0), "late").choose(fixed(30.0), fixed(0.0))
+  usage = between("base", 130.0, 50.0).plus(bonus)
+  rate = usage.is_above(fixed(100.0), "over").choose(between("rate", 2.0, 3.0), fixed(0.0))
+
+  // The excess falls from 30 to -10 in the first half, and from 20 to 0 in the next quarter.
+  report = usage.minus(fixed(100.0)).times(rate).report()
+  expect report.contributions["rate"].is_near(10.0 / 2.0 + 10.0 / 4.0, 1e-13)
+}
+
+test "a factor that a jump makes negative keeps its cut if the choice doesn't double back" {
+  day = between("day", 0.0, 10.0)
+  refund = day.is_above(fixed(1.0), "early").choose(fixed(-20.0), fixed(0.0))
+  charge = day.is_above(fixed(4.0), "late").choose(fixed(11.0), fixed(1.0).plus(refund))
+  rate = day.is_below(fixed(5.0), "open").choose(between("rate", 2.0, 3.0), fixed(0.0))
+  expect charge.times(rate).report().contributions["rate"].is_near(0.1 - 5.7 + 1.1, 1e-13)
 }
