@@ -114,3 +114,25 @@ test "a quotient that's cut is only estimated as far as the cut" {
   expect report.contributions["cost"].is_near(2.0 / 1.0 + 2.0 * mean_reciprocal, 1e-14)
   expect report.contributions["fee"].is_near(4.0 * mean_reciprocal, 1e-14)
 }
+
+test "a rate that's charged in one term and taken off in another is paced alike in both" {
+  heads = between("heads", 0.0, 10.0)
+  usage = between("total", 1000.0, 500.0).over(heads)
+  (low, floor) = (between("low", 1.0, 2.0), fixed(200.0))
+  step = usage.is_above(floor, "over")
+    .choose(usage.minus(floor).times(fixed(3.0).minus(low)), fixed(0.0))
+  bill = usage.times(low).plus(step)
+  report = heads.is_above(fixed(0.0), "open").choose(bill, fixed(0.0)).report()
+
+  // The usage is over the floor for 40% of the way, and then falls to 50.
+  expect report.contributions["low"].is_near(0.4 * 200.0 + 0.6 * 125.0, 1e-11)
+}
+
+test "terms that share no rate are each paced on their own stretch" {
+  x = between("x", 0.0, 8.0)
+  floored = between("m", 4.0, 6.0).over(x).max(fixed(2.25))
+  branch = between("k", 0.0, 8.0).over(x.sqrt()).minus(floored)
+  report = x.is_above(fixed(0.0), "safe").choose(branch, fixed(0.0)).report()
+  expect report.contributions["k"].is_near(8.0 / 2.0, 1e-13)
+  expect report.contributions["m"].is_near(-0.5 / 1.0, 1e-13)
+}

@@ -696,3 +696,17 @@ test "a factor that a jump makes negative keeps its cut if the choice doesn't do
   rate = day.is_below(fixed(5.0), "open").choose(between("rate", 2.0, 3.0), fixed(0.0))
   expect charge.times(rate).report().contributions["rate"].is_near(0.1 - 5.7 + 1.1, 1e-13)
 }
+
+test "no rate has the wrong sign where a guarded usage has no value at the guard" (seed: u32) {
+  var rng = random.new(seed)
+  tiers = drawn_tiers(edit rng, 4)
+  heads = if rng.below(2) == 0 { between("heads", 0.0, 20.0) } else { between("heads", 20.0, 0.0) }
+  usage = drawn(edit rng, "total", 500.0, 3000.0).over(heads)
+  for style in Style.all {
+    total = price(edit rng, style, usage, tiers)
+    report = heads.is_above(fixed(0.0), "open").choose(total, fixed(0.0)).report()
+    for i, tier in tiers {
+      expect report.contributions["rate {i}"] / tier.rate.report().change >= style.least_worth()
+    }
+  }
+}
