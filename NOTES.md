@@ -27,6 +27,8 @@ None.
   stays at zero has none, and credits nobody.
 - A term that has no value at the switch is the whole product, quotient or function that lacks one.
   A jump inside it isn't part of its pace. A product that's cut has a pace for each such stretch.
+- If a cause that isn't compared is charged in one such term and taken off in another, and their
+  stretches differ, the branch is cut where the shortest ends. They're all paced on that stretch.
 - Both branches count as part of the jump if their credits overflow.
 - At a switch, a divisor or the operand of a root or a logarithm counts as zero if it's under a
   ten-millionth of both its old and its new size.

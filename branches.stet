@@ -204,10 +204,10 @@ fn Passage.across(turn: Turn, left: Value, entered: Value, total: F64?) -> Passa
   (start, end) = (left.before.value(), entered.end().value())
   run = try trigger.change
 
-  (first, second) = (left.course(), entered.course())
   early = Stretch { ..whole_way, to: crossing.from }
   late = Stretch { ..whole_way, from: crossing.to }
-  (a, b) = (first.follow(early), second.follow(late))
+  (first, a) = follow_branch(left.course(), early, turn)
+  (second, b) = follow_branch(entered.course(), late, turn)
   tally = Credit.of([a.credit, b.credit]).added_to(Tally.new())
   distance = if a.end is some(from) and b.start is some(to) { to - from } else { 0.0 }
   change = total else (tally.total + distance)

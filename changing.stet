@@ -6,7 +6,7 @@ pub module
 part branches
 
 import ./core/balance
-import ./core/course { Course, Credit, Jump, Shape, Turn, kept_branch }
+import ./core/course { Course, Credit, Jump, Shape, Turn, follow_branch, kept_branch }
 import ./core/crossing { find_crossing, find_reach, strays }
 import ./core/curve { Curve }
 import ./core/report as reports

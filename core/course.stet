@@ -5,7 +5,7 @@ import ./side { Point, Side, error_margin }
 import ./slope { Slope }
 import ./span { Span }
 import ./split { Degree, Split, Tally }
-import ./way { Instant, Stretch, first_moment, last_moment, whole_way }
+import ./way { Instant, Stretch, cuts_around, first_moment, last_moment, whole_way }
 import ./weights { Operator }
 
 // The operations that made a value, back to operands that move steadily. An end is none if the
@@ -159,8 +159,8 @@ pub data Leg { start: F64?, end: F64?, credit: Credit }
 pub type Credit =
   | split(Frozen<Split>, Slope)
   | mix(List<Credit>, Slope)
-  // A term's pace at an instant. It's only worked out if no larger term takes its place.
-  | pace(Frozen<Course>, Instant, Slope)
+  // A term's pace halfway along a stretch. It's only worked out if no larger term takes its place.
+  | pace(Frozen<Course>, Stretch, Slope)
 
 pub spec fn Credit.spares(self, cause: Text) -> Bool {
   match self {
@@ -176,7 +176,7 @@ fn Credit.times(take self, slope: Slope) -> Credit {
   match take self {
     :split(split, weight) => :split(split, weight.times(slope))
     :mix(parts, weight) => :mix(parts, weight.times(slope))
-    :pace(term, at, weight) => :pace(term, at, weight.times(slope))
+    :pace(term, stretch, weight) => :pace(term, stretch, weight.times(slope))
   }
 }
 
@@ -195,11 +195,48 @@ pub fn Credit.added_to(self, take tally: Tally, slope: Slope = Slope.of(1.0)) ->
 
       tally
     }
-    :pace(term, at, weight) => {
-      leg = term.follow(Stretch.at(at), is_pace: true)
+    :pace(term, stretch, weight) => {
+      leg = term.follow(Stretch.at(stretch.middle()), is_pace: true)
       leg.credit.added_to(tally, weight.times(slope).normalized())
     }
   }
+}
+
+// Returns what each term that's credited at its pace comes to, and on which stretch.
+// allow(deep-input): it's no deeper than a course that's kept
+fn Credit.paces(self, slope: Slope = Slope.of(1.0)) -> List<(Stretch, Split)> {
+  match self {
+    :split(_, _) => []
+    :mix(parts, weight) => parts.flat_map(part => part.paces(weight.times(slope).normalized()))
+    :pace(_, stretch, _) => [(stretch, @added_to(Tally.new(), slope).into_own_split())]
+  }
+}
+
+// Follows a branch on a stretch that starts or ends at its turn. Returns the course to keep too.
+//
+// A rate may be charged in one term that has no value at the turn, and taken off in another whose
+// stretch is shorter. Those only cancel if they're paced at the same instant, so the branch is then
+// cut where the shortest one ends.
+pub fn follow_branch(
+  take branch: Frozen<Course>,
+  stretch: Stretch,
+  turn: Turn,
+) -> (Frozen<Course>, Leg) {
+  claim every cause: Text {
+    if (old branch).spares(cause) { result.0.spares(cause) and result.1.credit.spares(cause) }
+  }
+
+  leg = branch.follow(stretch)
+  if leg.start is not none and leg.end is not none { return (branch, leg) }
+  paces = leg.credit.paces().filter(((own, _)) => own.touches(turn.crossing))
+  shortest = paces.map(((own, _)) => own).min_by(own => own.length()) else return (branch, leg)
+  if paces.all(((own, _)) => own == shortest) { return (branch, leg) }
+  net = leg.credit.added_to(Tally.new()).into_own_split()
+  if not paces.any(((_, split)) => split.opposes(net, except: turn.movers)) { return (branch, leg) }
+
+  end = if shortest.from == stretch.from { shortest.to } else { shortest.from }
+  cut = Course(branch.start, branch.end, :cut(branch, cuts_around([Stretch.at(end)], 2)))
+  (Frozen.of(cut), cut.follow(stretch))
 }
 
 // Divides the change across a stretch by the same weights as a whole change is divided by. With
@@ -279,11 +316,7 @@ pub fn Course.follow(self, stretch: Stretch, is_pace: Bool = false) -> Leg {
 // If it has no value there either, following that instant comes back here, and credits nobody.
 fn Course.estimate(self, stretch: Stretch) -> Credit {
   length = stretch.length()
-  if length == 0.0 {
-    Credit.of([])
-  } else {
-    :pace(Frozen.of(self), stretch.middle(), Slope.of(length))
-  }
+  if length == 0.0 { Credit.of([]) } else { :pace(Frozen.of(self), stretch, Slope.of(length)) }
 }
 
 // Returns the jumps that following this stretch would meet.
