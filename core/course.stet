@@ -159,14 +159,14 @@ pub data Leg { start: F64?, end: F64?, credit: Credit }
 pub type Credit =
   | split(Frozen<Split>, Slope)
   | mix(List<Credit>, Slope)
-  // A term's pace halfway along a stretch. It's only worked out if no larger term takes its place.
-  | pace(Frozen<Course>, Stretch, Slope)
+  // This is only worked out if no larger term takes its place, so a chain is followed in one pass.
+  | pace(Pace)
 
 pub spec fn Credit.spares(self, cause: Text) -> Bool {
   match self {
     :split(split, _) => split.spares(cause)
     :mix(parts, _) => every part in parts { part.spares(cause) }
-    :pace(term, _, _) => term.spares(cause)
+    :pace(pace) => pace.term.spares(cause)
   }
 }
 
@@ -176,40 +176,67 @@ fn Credit.times(take self, slope: Slope) -> Credit {
   match take self {
     :split(split, weight) => :split(split, weight.times(slope))
     :mix(parts, weight) => :mix(parts, weight.times(slope))
-    :pace(term, stretch, weight) => :pace(term, stretch, weight.times(slope))
+    :pace(pace) => :pace(pace.times(slope))
   }
 }
 
-// allow(deep-input): it's no deeper than a course that's kept
 pub fn Credit.added_to(self, take tally: Tally, slope: Slope = Slope.of(1.0)) -> Tally {
   claim every cause: Text {
     if @spares(cause) and (old tally).spares(cause) { result.spares(cause) }
+  }
+
+  var paces = List<Pace>()
+  tally = @gather(tally, slope, edit paces)
+  for pace in paces { tally = pace.added_to(tally) }
+
+  tally
+}
+
+// Adds the splits to the tally, and sets the paces aside.
+// allow(deep-input): it's no deeper than a course that's kept
+fn Credit.gather(self, take tally: Tally, slope: Slope, edit paces: List<Pace>) -> Tally {
+  claim every cause: Text {
+    if @spares(cause) and (old tally).spares(cause) { result.spares(cause) }
+  }
+
+  claim every cause: Text {
+    if @spares(cause) and (every pace in old paces { pace.term.spares(cause) }) {
+      every pace in paces { pace.term.spares(cause) }
+    }
   }
 
   match self {
     :split(split, weight) => tally.adding(split.value, weight.times(slope))
     :mix(parts, weight) => {
       for part in parts {
-        tally = part.added_to(tally, weight.times(slope).normalized())
+        tally = part.gather(tally, weight.times(slope).normalized(), edit paces)
       }
 
       tally
     }
-    :pace(term, stretch, weight) => {
-      leg = term.follow(Stretch.at(stretch.middle()), is_pace: true)
-      leg.credit.added_to(tally, weight.times(slope).normalized())
+    :pace(pace) => {
+      paces.push(pace.times(slope))
+      tally
     }
   }
 }
 
-// Returns what each term that's credited at its pace comes to, and on which stretch.
-// allow(deep-input): it's no deeper than a course that's kept
-fn Credit.paces(self, slope: Slope = Slope.of(1.0)) -> List<(Stretch, Split)> {
-  match self {
-    :split(_, _) => []
-    :mix(parts, weight) => parts.flat_map(part => part.paces(weight.times(slope).normalized()))
-    :pace(_, stretch, _) => [(stretch, @added_to(Tally.new(), slope).into_own_split())]
+// A term that's credited at the pace that it has halfway along a stretch, times a weight.
+pub data Pace { term: Frozen<Course>, stretch: Stretch, weight: Slope }
+
+fn Pace.times(self, slope: Slope) -> Pace {
+  Pace { ..self, weight: @weight.times(slope).normalized() }
+}
+
+// Whatever has no value halfway either credits nobody.
+fn Pace.added_to(self, take tally: Tally) -> Tally {
+  claim every cause: Text {
+    if @term.spares(cause) and (old tally).spares(cause) { result.spares(cause) }
   }
+
+  var undefined = List<Pace>()
+  @term.follow(Stretch.at(@stretch.middle()), is_pace: true).credit
+    .gather(tally, @weight, edit undefined)
 }
 
 // Follows a branch on a stretch that starts or ends at its turn. Returns the course to keep too.
@@ -228,11 +255,14 @@ pub fn follow_branch(
 
   leg = branch.follow(stretch)
   if leg.start is not none and leg.end is not none { return (branch, leg) }
-  paces = leg.credit.paces().filter(((own, _)) => own.touches(turn.crossing))
-  shortest = paces.map(((own, _)) => own).min_by(own => own.length()) else return (branch, leg)
-  if paces.all(((own, _)) => own == shortest) { return (branch, leg) }
+  var paces = List<Pace>()
+  _ = leg.credit.gather(Tally.new(), Slope.of(1.0), edit paces)
+  paces.retain(pace => pace.stretch.touches(turn.crossing))
+  shortest = paces.min_by(pace => pace.stretch.length())?.stretch else return (branch, leg)
+  if paces.all(pace => pace.stretch == shortest) { return (branch, leg) }
   net = leg.credit.added_to(Tally.new()).into_own_split()
-  if not paces.any(((_, split)) => split.opposes(net, except: turn.movers)) { return (branch, leg) }
+  splits = paces.map(pace => pace.added_to(Tally.new()).into_own_split())
+  if not splits.any(split => split.opposes(net, except: turn.movers)) { return (branch, leg) }
 
   end = if shortest.from == stretch.from { shortest.to } else { shortest.from }
   cut = Course(branch.start, branch.end, :cut(branch, cuts_around([Stretch.at(end)], 2)))
@@ -312,11 +342,11 @@ pub fn Course.follow(self, stretch: Stretch, is_pace: Bool = false) -> Leg {
   }
 }
 
-// Credits a term that has no value at an end of the stretch, at the pace that it has halfway along.
-// If it has no value there either, following that instant comes back here, and credits nobody.
+// Credits a term that has no value at an end of the stretch.
 fn Course.estimate(self, stretch: Stretch) -> Credit {
   length = stretch.length()
-  if length == 0.0 { Credit.of([]) } else { :pace(Frozen.of(self), stretch, Slope.of(length)) }
+  if length == 0.0 { return Credit.of([]) }
+  :pace(Pace { term: Frozen.of(self), stretch, weight: Slope.of(length) })
 }
 
 // Returns the jumps that following this stretch would meet.

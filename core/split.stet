@@ -107,6 +107,10 @@ pub fn Split.toward(self, direction: F64) -> Split? {
   // Each is a fraction of the largest, so that their sum can't overflow.
   var tally = Tally.new()
   for cause, amount in @contributions {
+    invariant every other: Text {
+      if @spares(other) { tally.spares(other) }
+    }
+
     tally.credit(cause, if amount * direction > 0.0 { amount * direction / most } else { 0.0 })
   }
 
