@@ -154,7 +154,7 @@ fn Condition.partial_course(self, if_true: Value, if_false: Value) -> Frozen<Cou
   }
 
   entered = if held { if_false } else { if_true }
-  (try Passage.across(try @gap.turn(reach), left, entered, none)).unsteady
+  (try Passage.across(@gap, try @gap.turn(reach), left, entered, none)).unsteady
 }
 
 fn Outcome.pick(self, if_true: Side, if_false: Side) -> Side {
@@ -180,7 +180,7 @@ fn Passage.of_switch(gap: Value, left: Value, entered: Value) -> Passage? {
   rise = entered.minus(fixed(try left.before.value()))
   (total, landed) = (try rise.end().value(), try rise.after.value())
   Passage {
-    ..try Passage.across(try gap.turn(whole_way), left, entered, total),
+    ..try Passage.across(gap, try gap.turn(whole_way), left, entered, total),
     unrounded: entered.unrounded.map(it => Unrounded { ..it, overshoot: landed - total }),
   }
 }
@@ -190,7 +190,7 @@ fn Passage.of_switch(gap: Value, left: Value, entered: Value) -> Passage? {
 //
 // Each branch is credited for the stretch of the way on which it's followed. What that leaves is
 // the jump between them, which goes to the turn's trigger.
-fn Passage.across(turn: Turn, left: Value, entered: Value, total: F64?) -> Passage? {
+fn Passage.across(gap: Value, turn: Turn, left: Value, entered: Value, total: F64?) -> Passage? {
   claim if result is some(passage) { passage.split.is_finite() and passage.split.adds_up() }
   claim every cause: Text {
     if turn.trigger.spares(cause)
@@ -224,7 +224,13 @@ fn Passage.across(turn: Turn, left: Value, entered: Value, total: F64?) -> Passa
     return Passage { split: Tally.new().adding(trigger, Slope.of(change, run)).into_split(total) }
   }
 
-  jump: Jump? = if is_bend { none } else { Jump { turn, slope: Slope.of(size, run), is_level } }
+  jump: Frozen<Jump>? = if is_bend {
+    none
+  } else {
+    slope = Slope.of(size, run)
+    Frozen.of(Jump { turn, slope, is_level, doubles_back: doubles_back(gap.course(), turn) })
+  }
+
   causes = split.contributions.size
   shape = Shape.switch(
     kept_branch(first, early, causes),
@@ -248,12 +254,11 @@ fn Value.turn(self, reach: Stretch) -> Turn? {
   before = try (@before.value() else gap.at(reach.from))
   after = try (@end().value() else gap.at(reach.to))
   crossing = find_crossing(gap, reach, before, after)
-  jumps = @jumps()
-  doubles_back = strays(gap, crossing, (after - before).sign(), places_of(jumps))
-  for jump in jumps {
+  direction = (after - before).sign()
+  for jump in @jumps() {
     place = jump.turn.crossing.set_apart()
     if not jump.is_level and crossing.touches(place) {
-      return Turn { ..jump.turn, crossing: place, doubles_back }
+      return Turn { ..jump.turn, crossing: place, direction }
     }
   }
 
@@ -261,35 +266,40 @@ fn Value.turn(self, reach: Stretch) -> Turn? {
 
   // Rounding can switch a comparison that no cause pushed, and then the cause that brought the
   // rounding gets it all.
-  pushes = moved.toward((after - before).sign()) else Split.of_input(try moved.largest, 1.0)
+  pushes = moved.toward(direction) else Split.of_input(try moved.largest, 1.0)
   trigger = Frozen.of(pushes)
   movers = if moved.change == 0.0 { trigger } else { moved }
-  Turn { crossing, trigger, movers, doubles_back }
+  Turn { crossing, direction, trigger, movers }
 }
 
-fn Value.jumps(self) -> List<Jump> {
+fn Value.jumps(self) -> List<Frozen<Jump>> {
   if @unsteady is some(known) { known.jumps(whole_way) } else { [] }
 }
 
 // Returns the jumps that have a cause which also moves `other`.
-fn Value.jumps_beside(self, other: Value) -> List<Jump> {
+fn Value.jumps_beside(self, other: Value) -> List<Frozen<Jump>> {
   @jumps().filter(jump => other.course().shares_a_cause_with(jump.turn.movers))
 }
 
 // Each stretch of a product visits all of its causes, so this bounds the time that it takes.
 const most_cut_jumps = 64
 
-fn places_of(jumps: [Jump]) -> List<Stretch> { jumps.map(jump => jump.turn.crossing) }
-
 // Returns the instants at which to cut a product, given the jumps in each of its factors.
 //
 // A choice that doubles back is followed even where its comparison doesn't hold, and a cut there
 // can charge a rate on a negative excess. If the other cuts reverse a cause that isn't compared,
 // the product is cut at just the switch, as it would be inside the choice.
-fn choose_cuts(product: Frozen<Course>, first: [Jump], second: [Jump]) -> List<Instant> {
-  cuts = cuts_around(places_of(first) + places_of(second), most_cut_jumps)
+fn choose_cuts(
+  product: Frozen<Course>,
+  first: [Frozen<Jump>],
+  second: [Frozen<Jump>],
+) -> List<Instant> {
+  cuts = cuts_around(
+    [first, second].flat_map(jumps => jumps.map(jump => jump.turn.crossing)),
+    most_cut_jumps,
+  )
   for jumps in [first, second] {
-    if jumps is [only] and only.turn.doubles_back {
+    if jumps is [only] and only.doubles_back {
       fewer = cuts_around([only.turn.crossing], most_cut_jumps)
       if split_at(product, cuts).opposes(split_at(product, fewer), except: only.turn.movers) {
         return fewer

@@ -7,7 +7,7 @@ part branches
 
 import ./core/balance
 import ./core/course { Course, Credit, Jump, Shape, Turn, follow_branch, kept_branch }
-import ./core/crossing { find_crossing, find_reach, strays }
+import ./core/crossing { doubles_back, find_crossing, find_reach }
 import ./core/curve { Curve }
 import ./core/report as reports
 import ./core/side { Point, Side }

@@ -27,25 +27,25 @@ pub type Shape =
   | operation(Operator, Frozen<Course>, Frozen<Course>)
   | function(Curve, Frozen<Course>)
   // The branch that's left, where it's left, any jump there, and the branch that's entered.
-  | switch(Frozen<Course>, Stretch, Jump?, Frozen<Course>)
+  | switch(Frozen<Course>, Stretch, Frozen<Jump>?, Frozen<Course>)
   // A value that's followed stretch by stretch, and the instants between those, in order.
   | cut(Frozen<Course>, List<Instant>)
 
 // The distance between two branches, which is shared in the proportions of its turn's trigger. It's
-// level if they happen to meet.
-pub data Jump { turn: Turn, slope: Slope, is_level: Bool }
+// level if they happen to meet. It doubles back if its comparison is known to switch elsewhere too.
+pub data Jump { turn: Turn, slope: Slope, is_level: Bool, doubles_back: Bool }
 
 fn Jump.credit(self) -> Credit { :split(@turn.trigger, @slope) }
 
 // Where a switch comes, and who brings it about.
 pub data Turn {
   crossing: Stretch,
+  // This is 1 if the gap between the compared values rises through zero there, and -1 if it falls.
+  direction: F64,
   // The proportions in which causes share a jump there.
   trigger: Frozen<Split>,
   // These also have the causes that pulled the other way, which help to decide where it comes.
   movers: Frozen<Split>,
-  // Whether the comparison is known to switch elsewhere too, and back again.
-  doubles_back: Bool,
 }
 
 // The cause contributes exactly zero on every stretch.
@@ -351,7 +351,7 @@ fn Course.estimate(self, stretch: Stretch) -> Credit {
 
 // Returns the jumps that following this stretch would meet.
 // allow(deep-input): `kept` limits the steps
-pub fn Course.jumps(self, stretch: Stretch) -> List<Jump> {
+pub fn Course.jumps(self, stretch: Stretch) -> List<Frozen<Jump>> {
   claim every cause: Text {
     if @spares(cause) {
       every found in result { found.turn.trigger.spares(cause) }

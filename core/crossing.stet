@@ -1,5 +1,5 @@
 // Finds where along the way a comparison switches.
-import ./course { Course }
+import ./course { Course, Turn }
 import ./way { Instant, Stretch, cuts_around, whole_way }
 
 // A smooth gap takes about ten tries, and one that jumps across zero about sixty.
@@ -54,12 +54,13 @@ pub fn find_crossing(gap: Course, reach: Stretch, before: F64, after: F64) -> St
 // Looking at this many jumps costs about as much as finding a smooth gap's crossing.
 const most_seen_jumps = 8
 
-// Whether the gap is on the wrong side of zero beside one of its jumps, given that it's taken to
-// cross zero just once, in this direction.
-pub fn strays(gap: Course, crossing: Stretch, direction: F64, jumps: [Stretch]) -> Bool {
-  cuts_around(jumps.filter(jump => not jump.touches(crossing)), most_seen_jumps).any(at => {
-    past = direction * (gap.at(at) else 0.0)
-    if Stretch.at(at).starts_before(crossing) { past > 0.0 } else { past < 0.0 }
+// Whether the gap is on the wrong side of zero beside one of its jumps, and so crosses zero in
+// other places than the turn.
+pub fn doubles_back(gap: Course, turn: Turn) -> Bool {
+  places = gap.jumps(whole_way).map(jump => jump.turn.crossing)
+  cuts_around(places.filter(place => not place.touches(turn.crossing)), most_seen_jumps).any(at => {
+    past = turn.direction * (gap.at(at) else 0.0)
+    if Stretch.at(at).starts_before(turn.crossing) { past > 0.0 } else { past < 0.0 }
   })
 }
 

@@ -99,23 +99,24 @@ pub fn Split.toward(self, direction: F64) -> Split? {
     if @spares(cause) and result is some(pushes) { pushes.spares(cause) }
   }
 
-  var most = 0.0
-  for _, amount in @contributions { most = max(most, amount * direction) }
-
-  if most == 0.0 { return none }
-
-  // Each is a fraction of the largest, so that their sum can't overflow.
-  var tally = Tally.new()
+  var most = 0.0, largest: Text? = none
   for cause, amount in @contributions {
-    invariant every other: Text {
-      if @spares(other) { tally.spares(other) }
-    }
+    invariant most >= 0.0
+    invariant if largest is some(found) { (@contributions.get(found) else 0.0) != 0.0 }
 
-    tally.credit(cause, if amount * direction > 0.0 { amount * direction / most } else { 0.0 })
+    if amount * direction > most { (most, largest) = (amount * direction, Text(cause)) }
   }
 
-  total = sum_of(tally.contributions)
-  tally.into_split(total)
+  if largest is none { return none }
+
+  // Each is a fraction of the largest, so that their sum can't overflow.
+  var contributions = copy @contributions, total = 0.0
+  for _, edit amount in contributions {
+    amount = if amount * direction > 0.0 { amount * direction / most } else { 0.0 }
+    total += amount
+  }
+
+  Split { change: total, contributions, largest }
 }
 
 // Returns the split of a value that has no known change.
