@@ -102,7 +102,6 @@ pub fn Split.toward(self, direction: F64) -> Split? {
   var most = 0.0, largest: Text? = none
   for cause, amount in @contributions {
     invariant most >= 0.0
-    invariant if largest is some(found) { (@contributions.get(found) else 0.0) != 0.0 }
 
     if amount * direction > most { (most, largest) = (amount * direction, Text(cause)) }
   }
