@@ -100,8 +100,12 @@ pub fn Condition.choose(self, if_true: Value, if_false: Value) -> Value {
     if before != after { switches.add(Switch { name: @name, before, after }) }
   }
 
-  passage = whole
-    else Passage { split: Split.unknown(), unsteady: @partial_course(if_true, if_false) }
+  passage = whole else Passage {
+    split: Split.unknown(),
+    unrounded: if @after == :holds(true) { if_true.unrounded } else { if_false.unrounded },
+    unsteady: @partial_course(if_true, if_false),
+  }
+
   Value {
     before: @before.pick(if_true.before, if_false.before),
     after: @after.pick(if_true.after, if_false.after),
@@ -294,10 +298,8 @@ fn choose_cuts(
   first: [Frozen<Jump>],
   second: [Frozen<Jump>],
 ) -> List<Instant> {
-  cuts = cuts_around(
-    [first, second].flat_map(jumps => jumps.map(jump => jump.turn.crossing)),
-    most_cut_jumps,
-  )
+  places = [first, second].flat_map(jumps => jumps.map(jump => jump.turn.crossing))
+  cuts = cuts_around(places, most_cut_jumps)
   for jumps in [first, second] {
     if jumps is [only] and only.doubles_back {
       fewer = cuts_around([only.turn.crossing], most_cut_jumps)

@@ -121,6 +121,7 @@ test "a change keeps its digits beyond a threshold, wherever its input lands" (s
     (zero.max(excess.times(excess).over(fixed(3.0))), change * change / 3.0),
     (bill, 3.0 * change),
     (x.is_above(fixed(start), "over").choose(rate.over(excess), zero), 3.0 / change),
+    (x.is_above(fixed(start), "over").choose(rate.over(excess).max(rate), zero), 3.0 / change),
   ] {
     expect value.report().change.is_near(expected, 1e-15 * expected)
   }
