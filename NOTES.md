@@ -1,7 +1,10 @@
 # Notes
 
 ## Open questions about the spec
-None.
+- **Must a step in rate keep its sign under a usage that jumps several times?** Giving one rate its
+  sign back takes that amount from the rate below it, where steps are written under a choice or a
+  flag. That rate then loses its sign in about 3 of 20,000 drawn four-tier bills with three jumps,
+  and in none with one jump. Such bills fall under README.md's first exception to rule 8.
 
 ## Rules that must always hold
 1. An input that didn't change contributes exactly zero.
@@ -37,13 +40,15 @@ None.
 - A comparison that has no outcome at an end isn't reported, but a guard around it still follows it
   where it has one. Its jump is shared by what moved it there. If it has none at either end or
   halfway, its choice counts as part of the guard's jump.
-- For cutting a product, `min`, `max` and `abs` don't jump unless their operands do. Nor does a choice
-  whose branches meet and hold only causes that it compares. Any other does, even by zero.
-- For cutting a product, a jump's causes include those that pulled against it. A cause moves a factor
-  if it moves any part of a branch that's followed, even on a stretch where that branch isn't.
+- For cutting a product, `min`, `max` and `abs` don't jump unless their operands do. Nor does a
+  choice whose branches meet and hold only causes that it compares. Any other does, even by zero.
+- For cutting a product, a jump's causes include those that pulled against it. A cause moves a
+  factor if it moves any part of a branch that's followed, even on a stretch where that branch
+  isn't.
 - A product with more than 64 jumps to cut at is cut at the first, the last and 62 evenly between.
 - A product is only cut at a switch alone if that's its factor's one jump to cut at. To see whether
-  the comparison passes its threshold more than once, up to 8 of the compared value's jumps are tried.
+  the comparison passes its threshold more than once, up to 8 of the compared value's jumps are
+  tried.
 - If two operands have a fault on the same side, the first is reported.
 - If a choice and one inside it switch at the same instant along the way, the outer one has the
   jump.
