@@ -710,3 +710,18 @@ test "no rate has the wrong sign where a guarded usage has no value at the guard
     }
   }
 }
+
+test "no rate has the wrong sign where a usage in cents lands on a floor that moves" (seed: u32) {
+  var rng = random.new(seed)
+  (rates, has_floor) = (drawn_tiers(edit rng, 3), rng.below(2) == 0)
+  [usage, floor] = [("usage", 9000), ("floor", 4000)].map(((cause, most)) => {
+    cents = rng.below(2 * most) - most
+    input(cause, F64(10_000 - cents) / 100.0, F64(cents) / 100.0)
+  }) else panic("there are two")
+
+  floors = [fixed(0.0), if rng.below(2) == 0 { floor } else { fixed(100.0) }, fixed(200.0)]
+  tiers = List.filled_by(3, i => Tier { ..rates[i], floor: floors[i], has_floor })
+  for style in Style.all {
+    check_rates(price(edit rng, style, usage, tiers).report(), tiers, style)
+  }
+}
