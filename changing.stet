@@ -65,7 +65,7 @@ pub fn input(cause: Str, start: F64, change: F64) -> Value {
   Value {
     ..new_input(cause, Side.of(start, :input_not_finite(cause)), after, change),
     unrounded: if is_rounded {
-      Unrounded { point: exact, overshoot: -exact.residue }
+      Unrounded { point: exact, overshoot: (exact.value - start) - change }
     } else {
       none
     },
@@ -280,7 +280,7 @@ fn Value.end(self) -> Side { @unrounded?.beside(@after) else @after }
 fn Value.overshoot(self) -> F64 { @unrounded?.overshoot else 0.0 }
 
 // Returns the change as far as the landing.
-fn Value.travel(self) -> F64 { (@split.change else 0.0) + @overshoot() }
+fn Value.travel(self) -> F64 { @split.change_plus(@overshoot()) }
 
 fn Value.span(self) -> Span? { Span.between(@before, @end(), try @split.change) }
 
@@ -303,7 +303,14 @@ fn settle(
     change = tally.best_change(start, unrounded?.point else end, is_slope_suspect)
     split = Frozen.of(tally.into_split(change))
     known = split.change else return Value { before, after, unrounded, split, switches }
-    refined = end.refined(start, known + (unrounded?.overshoot else 0.0))
+
+    // Few new values need refining, and only those are worth a finer sum.
+    overshoot = unrounded?.overshoot else 0.0
+    var refined = end.refined(start, known + overshoot)
+    if overshoot != 0.0 and refined != end {
+      refined = end.refined(start, split.change_plus(overshoot))
+    }
+
     if edit unrounded is some(it) { it.point = it.point.refined(start, known) }
     return Value { before, after: :known(refined), unrounded, split, switches }
   }

@@ -58,6 +58,12 @@ pub fn Split.opposes(self, other: Split, except: Split) -> Bool {
   })
 }
 
+// Returns the change plus `extra`, with one rounding and not two. An unknown change counts as zero.
+pub fn Split.change_plus(self, extra: F64) -> F64 {
+  if extra == 0.0 or @contributions.size <= 1 { return (@change else 0.0) + extra }
+  math.exact_sum(@contributions.values() + [extra])
+}
+
 pub fn Split.of_input(cause: Str, change: F64?) -> Split {
   claim if (change else 0.0).is_finite() { result.adds_up() }
 

@@ -155,3 +155,14 @@ test "a divisor that lands just off zero gives the change between its two values
   report = fixed(1.0).over(divisor).report()
   expect report.after == 1.0 / F64.epsilon() and report.change == report.after - report.before
 }
+
+test "a total reaches its threshold though the sum of its given changes is rounded" {
+  (x, y) = each(
+    (input("x", 999.97, 0.03), input("y", 1000.28, -0.28)),
+    (input("x", 354.7, 645.3), input("y", 1629.8, -629.8)),
+  )
+
+  total = x.plus(fixed(24.1)).plus(y)
+  is_there = total.minus(fixed(2014.1)).is_at_most(fixed(10.0), "there")
+  expect is_there.choose(fixed(1.0), fixed(0.0)).report().after == 1.0
+}
