@@ -1,12 +1,11 @@
 # Notes
 
 ## Open questions about the spec
-- **Must a step in rate keep its sign under a usage that jumps several times?** Giving one rate its
-  sign back takes that amount from the rate below it, where steps are written under a choice or a
-  flag. That rate then loses its sign in about 3 of 20,000 drawn four-tier bills with three jumps,
-  and in none with one jump. Such bills fall under README.md's first exception to rule 8.
+None.
 
 ## Rules that must always hold
+Rules 4 and 11 are each about one split. The others hold for both the default and the steady one.
+
 1. An input that didn't change contributes exactly zero.
 2. The contributions add up to the total change, within rounding.
 3. A tiny change keeps its digits, and a huge one doesn't spoil the new value.
@@ -16,11 +15,27 @@
 6. A comparison that comes out differently before and after is reported, and no other is.
 7. A report never holds NaN or an infinity. A formula with no answer says why.
 8. In a tiered price or tax whose tiers meet, a rate that rose is never shown as lowering the total,
-   nor one that fell as raising it. README.md gives the three cases where that isn't met.
+   nor one that fell as raising it. README.md gives the three cases where the default split
+   needn't meet that. The steady split has no exception.
 9. Adding a constant to both branches of a choice doesn't change who is credited.
 10. No cause's share of a jump is larger than the jump, or has the opposite sign.
+11. Two ways of writing one formula get the same steady split, within README.md's accuracy and
+    limits. Where it can't reach that accuracy it's refused, and never estimated.
+12. Both reports have the same old value, new value, change, switches and order of causes. What has
+    no default report has the same problem in the steady one.
+13. A program that doesn't ask for the steady split keeps its answers and its speed.
+
+## Other rules of the steady split
+- All inputs move steadily together, and each cause is credited with the effect of its own movement
+  at each instant, in the branch that holds then.
+- A jump counts for as much as it moves the result at its instant. It goes to the causes that are
+  pushing the comparison toward its switch just then, or to those of the compared value's own jump.
+- It's refused if the formula has no value on a stretch of the way, or if the result or a cause's
+  part grows without bound. A single instant with no value does no harm.
 
 ## Other rules that a user would notice
+Those about how a change is divided, and what only the two ends decide, are for the default split.
+
 - A report lists every cause in the formula, in order of first appearance. One that's only in a
   branch that was never followed contributes zero.
 - A change is measured to where its inputs landed if their rounding decides a value's sign, as at a
