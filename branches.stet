@@ -106,7 +106,7 @@ pub fn Condition.choose(self, if_true: Value, if_false: Value) -> Value {
     unsteady: @partial_course(if_true, if_false),
   }
 
-  Value {
+  value = Value {
     before: @before.pick(if_true.before, if_false.before),
     after: @after.pick(if_true.after, if_false.after),
     unrounded: passage.unrounded,
@@ -116,6 +116,9 @@ pub fn Condition.choose(self, if_true: Value, if_false: Value) -> Value {
     switches,
     unsteady: passage.unsteady,
   }
+
+  if @gap.trace is none and if_true.trace is none and if_false.trace is none { return value }
+  value.traced_as(@origin(if_true, if_false))
 }
 
 // Returns the smaller value. The comparison that's named holds when `cap` is strictly smaller.

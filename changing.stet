@@ -3,7 +3,7 @@
 
 pub module
 
-part branches
+part branches, steady
 
 import ./core/balance
 import ./core/course { Course, Credit, Jump, Shape, Turn, follow_branch, kept_branch }
@@ -14,6 +14,8 @@ import ./core/side { Point, Side }
 import ./core/slope { Slope }
 import ./core/span { Span }
 import ./core/split { Degree, Split, Tally }
+import ./core/tape { Tape }
+import ./core/trace { Ends, Origin, Trace }
 import ./core/unrounded { Unrounded }
 import ./core/way { Instant, Stretch, cuts_around, whole_way }
 import ./core/weights { Operator }
@@ -21,6 +23,7 @@ import ./core/weights { Operator }
 pub type Report = reports.Report
 pub type Switch = reports.Switch
 pub type Problem = reports.Problem
+pub type Refusal = reports.Refusal
 pub type Fault = side.Fault
 
 // A number before and after a change, and what each cause contributed.
@@ -36,6 +39,8 @@ pub type Value {
   switches: Set<Switch> = Set(),
   // This is none if the value moves steadily, since the rest then says all about its course.
   unsteady: Frozen<Course>? = none,
+  // This is none unless an input was traced, so that only the steady split pays for it.
+  trace: Frozen<Trace>? = none,
 }
   claim @before.is_finite() and @after.is_finite() and @split.is_finite()
   claim @split.adds_up()
@@ -219,7 +224,8 @@ fn Value.through(self, curve: Curve) -> Value {
 
   is_far = unrounded?.is_far_from(before, after) else false
   if is_far { unrounded = none }
-  value = settle(before, after, unrounded, tally, is_suspect or is_far, @switches)
+  var value = settle(before, after, unrounded, tally, is_suspect or is_far, @switches)
+  if @trace is some(operand) { value = value.traced_as(:function(curve, operand)) }
   if @degree() == 0 { value } else { value.made_by(:function(curve, @course())) }
 }
 
@@ -245,8 +251,12 @@ fn Value.combine(self, operator: Operator, other: Value) -> Value {
   is_far =
     operator == :over and other.degree() > 0 and (unrounded?.is_far_from(before, after) else false)
   if is_far { unrounded = none }
-  value =
+  var value =
     settle(before, after, unrounded, tally, is_suspect or is_far, @switches.union(other.switches))
+  if @trace is not none or other.trace is not none {
+    value = value.traced_as(:operation(operator, @as_trace(), other.as_trace()))
+  }
+
   if operator.degree(@degree(), other.degree()) <= 1 { return value }
   value.made_by(:operation(operator, @course(), other.course()))
 }

@@ -43,3 +43,16 @@ Problem is Shown {
     }
   }
 }
+
+// Why a formula that has a report has no steady one.
+pub type Refusal =
+  // An input for this cause wasn't made by `traced_input` or `traced_between`.
+  | not_traced(Text)
+
+Refusal is Shown {
+  fn text(self) -> Text {
+    match self {
+      :not_traced(cause) => "a steady split needs every input traced, and one for \"{cause}\" isn't"
+    }
+  }
+}

@@ -1,0 +1,55 @@
+// A traced formula as a list of steps. Each comes once, after its operands, and the result is last.
+import ./curve { Curve }
+import ./report { Refusal }
+import ./trace { Digest, Ends, Trace }
+import ./weights { Operator }
+
+pub data Tape {
+  steps: List<Step>,
+  ends: List<Ends>,
+  // The causes that changed.
+  causes: List<Text>,
+}
+
+// An operand is a position in the tape's steps, and a cause is one in its causes.
+pub type Step =
+  | constant
+  // The cause, and the change.
+  | input(Size, F64)
+  | operation(Operator, Size, Size)
+  | function(Curve, Size)
+  // The gap between the compared values, and the branches for a negative, zero and positive gap.
+  | choice(Size, [Size; 3])
+
+// It keeps a stack of its own, since a formula may be any number of steps deep.
+pub fn Tape.of(result_trace: Frozen<Trace>) -> Tape fails Refusal {
+  var steps = List<Step>(), ends = List<Ends>()
+  var places = Map<Digest, Size>(), causes = Map<Text, Size>()
+  var waiting: List<Frozen<Trace>> = [result_trace]
+  while waiting.pop() is some(trace) {
+    if places.has(trace.digest) { continue }
+    if trace.origin.operands().first_where(it => not places.has(it.digest)) is some(operand) {
+      waiting.push(trace)
+      waiting.push(operand)
+      continue
+    }
+
+    step: Step = match trace.origin {
+      :constant => :constant
+      :input(cause) => :input(causes.get_or_insert(cause, causes.size), trace.ends.change)
+      :untraced(cause) => fail Refusal.not_traced(cause)
+      :operation(operator, a, b) => :operation(operator, places[a.digest], places[b.digest])
+      :function(curve, operand) => :function(curve, places[operand.digest])
+      :choice(gap, negative, zero, positive) => {
+        branches = [places[negative.digest], places[zero.digest], places[positive.digest]]
+        :choice(places[gap.digest], branches)
+      }
+    }
+
+    places[trace.digest] = steps.size
+    steps.push(step)
+    ends.push(trace.ends)
+  }
+
+  Tape { steps, ends, causes: causes.keys() }
+}
