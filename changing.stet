@@ -9,6 +9,7 @@ import ./core/balance
 import ./core/course { Course, Credit, Jump, Shape, Turn, follow_branch, kept_branch }
 import ./core/crossing { doubles_back, find_crossing, find_reach }
 import ./core/curve { Curve }
+import ./core/journey { travel }
 import ./core/report as reports
 import ./core/side { Point, Side }
 import ./core/slope { Slope }

@@ -12,6 +12,17 @@ pub fn traced_between(cause: Str, before: F64, after: F64) -> Value {
   between(cause, before, after).traced_as_input(cause)
 }
 
+// Returns what `report` does, but with each cause credited for the effect that its own movement has
+// at every instant, as all of the inputs move steadily from old to new. They all have to be traced.
+pub fn Value.steady_report(self) -> Report fails Problem | Refusal {
+  report = @report()
+  tape = Tape.of(@as_trace())
+  ledger = travel(tape, report.change)
+  split = Tally.of_parts(tape.causes, ledger.parts, ledger.gross).into_split(report.change)
+  if split.change != report.change { fail Refusal.inaccurate }
+  Report { ..report, contributions: split.listing(@split).contributions }
+}
+
 fn Value.traced_as_input(take self, cause: Str) -> Value {
   if @split.change is none {
     // An input that lacks an end has no value anywhere on the way.

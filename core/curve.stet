@@ -26,7 +26,7 @@ fn Curve.effect(self, span: Span, amount: F64) -> F64 {
   if amount == 0.0 { 0.0 } else { @slope(span).apply(amount) }
 }
 
-fn Curve.domain_fault(self, x: F64) -> Fault? {
+pub fn Curve.domain_fault(self, x: F64) -> Fault? {
   match self {
     :cbrt | :exp | :sin | :cos => none
     :sqrt => if x >= 0.0 { none } else { :root_of_negative }
@@ -58,6 +58,44 @@ pub fn Curve.at(self, x: F64) -> F64 {
     :sin => x.sin_full_range()
     :cos => x.cos_full_range()
   }
+}
+
+// Returns the derivative at x, where the function's value is y. A root has none at zero, and
+// gets 0.
+pub fn Curve.derivative(self, x: Point, y: F64) -> F64 {
+  match self {
+    :sqrt | :cbrt | :power(_) if x.value == 0.0 => if self == :power(1.0) { 1.0 } else { 0.0 }
+    :sqrt => 0.5 / y
+    :cbrt => y / x.value / 3.0
+    :power(exponent) => exponent * (y / x.value)
+    :exp => y
+    :ln => 1.0 / x.value
+    :log10 => 1.0 / x.value / ln_10
+    :sin => cos_at(x)
+    :cos => -sin_at(x)
+  }
+}
+
+// Returns how far the function rises from y, its value at x, as x moves by `shift`. It's NaN where
+// the identity doesn't reach, as for a power that leaves zero or crosses it.
+pub fn Curve.rise(self, x: Point, y: F64, shift: F64) -> F64 {
+  if shift == 0.0 { return 0.0 }
+  match self {
+    :sqrt => grown(y, (shift / x.value).log1p() / 2.0)
+    :cbrt => grown(y, (shift / x.value).log1p() / 3.0)
+    :power(exponent) => grown(y, (shift / x.value).log1p() * exponent)
+    :exp => grown(y, shift)
+    :ln => (shift / x.value).log1p()
+    :log10 => (shift / x.value).log1p() / ln_10
+    :sin | :cos => {
+      half = (shift / 2.0).sin_full_range()
+      @derivative(x, y) * shift.sin_full_range() - 2.0 * y * half * half
+    }
+  }
+}
+
+fn grown(y: F64, growth: F64) -> F64 {
+  if y.abs() < F64.smallest_normal() { F64.nan() } else { y * growth.expm1() }
 }
 
 // Returns true only if the function's value at x is y with no rounding.

@@ -48,11 +48,13 @@ Problem is Shown {
 pub type Refusal =
   // An input for this cause wasn't made by `traced_input` or `traced_between`.
   | not_traced(Text)
+  | inaccurate
 
 Refusal is Shown {
   fn text(self) -> Text {
     match self {
       :not_traced(cause) => "a steady split needs every input traced, and one for \"{cause}\" isn't"
+      :inaccurate => "between the old and the new values, the steady split can't reach its accuracy"
     }
   }
 }

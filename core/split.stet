@@ -147,6 +147,21 @@ pub spec fn Tally.spares(self, cause: Text) -> Bool {
 
 pub fn Tally.new() -> Tally { Tally { contributions: Map() } }
 
+// Returns a tally of parts that were added up elsewhere. `gross` has the size of all that went into
+// each, which says where most of the rounding is.
+pub fn Tally.of_parts(causes: [Text], parts: [F64], gross: [F64]) -> Tally {
+  var tally = Tally.new()
+  for i, cause in causes {
+    tally.contributions[cause] = parts[i]
+    if tally.largest is none or gross[i] > tally.largest_size {
+      tally.largest = cause
+      tally.largest_size = max(gross[i], 0.0)
+    }
+  }
+
+  tally
+}
+
 // The slope is none if it depends on a change that isn't known.
 pub fn Tally.adding(take self, operand: Split, slope: Slope?) -> Tally {
   claim every cause: Text {

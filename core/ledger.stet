@@ -1,0 +1,51 @@
+// What each cause has been credited with so far, and how far that can be trusted.
+import math
+import ./sample { largest_size }
+
+// The lists have an item for each of a tape's causes.
+pub data Ledger {
+  parts: List<F64>,
+  // What each part would be if none of its credits offset another.
+  gross: List<F64>,
+  // What couldn't be accounted for, however closely it was looked at.
+  doubt: F64 = 0.0,
+  // What rounding may have done to the parts, and what it does to the formula's own values.
+  noise: F64 = 0.0,
+  rounding: F64 = 0.0,
+}
+
+pub fn Ledger.new(causes: Size) -> Ledger {
+  Ledger { parts: List.filled(causes, 0.0), gross: List.filled(causes, 0.0) }
+}
+
+pub fn Ledger.credit(edit self, amounts: [F64], weight: F64) {
+  for cause, amount in amounts {
+    @parts[cause] += weight * amount
+    @gross[cause] += (weight * amount).abs()
+  }
+}
+
+pub fn Ledger.add(edit self, other: Ledger) {
+  for cause, part in other.parts {
+    @parts[cause] += part
+    @gross[cause] += other.gross[cause]
+  }
+
+  @doubt += other.doubt
+  @noise += other.noise
+  @rounding += other.rounding
+}
+
+pub fn Ledger.total(self) -> F64 { math.exact_sum(@parts) }
+
+// Each contribution has to be good to this fraction of the largest.
+const accuracy = 1e-9
+
+// Whether the parts are good enough to report for this change. Their noise can dwarf the formula's
+// own rounding where the way comes close to dividing zero by zero.
+pub fn Ledger.is_accurate(self, change: F64) -> Bool {
+  allowed = accuracy * largest_size(@parts) + @noise
+  @doubt <= allowed
+    and (change - @total()).abs() <= allowed + 16.0 * @rounding
+    and @noise <= accuracy * largest_size(@gross) + 1000.0 * @rounding
+}

@@ -1,0 +1,135 @@
+// One step of a formula at one instant of the way.
+//
+// It's worked out from its operands, and also as a shift from its anchor, which is the same step at
+// an instant nearby. Whichever rounds less is kept. So a tiny change keeps its digits, and so does
+// a value that's just leaving zero, while a huge change doesn't spoil a small result.
+import ./curve { Curve }
+import ./side { Point, rounding_unit }
+import ./weights { Operator }
+
+// Stands for `value + residue`. The value is NaN if there's none.
+pub data Spot {
+  value: F64,
+  residue: F64 = 0.0,
+  // How far it is above its anchor.
+  shift: F64 = 0.0,
+  // Roughly how much rounding has gathered since the anchor.
+  error: F64 = 0.0,
+  // How much it would change over the whole way, at the speed that it has here.
+  pace: F64 = 0.0,
+  // Its derivatives by its first and second operands.
+  slopes: (F64, F64) = (0.0, 0.0),
+  // The size of what may have canceled to give it.
+  bulk: F64 = 0.0,
+}
+
+pub fn Spot.has_value(self) -> Bool { not @value.is_nan() }
+
+pub fn Spot.above(self, other: Spot) -> F64 { (@value - other.value) + (@residue - other.residue) }
+
+// Multiplies by a slope that may have overflowed, which still has no effect on nothing.
+pub fn scaled(amount: F64, slope: F64) -> F64 {
+  if amount == 0.0 { 0.0 } else { amount * slope }
+}
+
+// These four are called on a step's anchor, and return the step at another instant.
+
+// The input has moved on by `offset`, which is a part of the way and may be negative.
+pub fn Spot.as_input(self, change: F64, offset: F64) -> Spot {
+  shift = offset * change
+  Spot {
+    ..@shifted(Way.of(shift, shift.abs())),
+    pace: change,
+    bulk: min(@value.abs(), change.abs()),
+  }
+}
+
+pub fn Spot.as_operation(self, operator: Operator, a_anchor: F64, a: Spot, b: Spot) -> Spot {
+  match operator {
+    :plus | :minus => {
+      sign = if operator == :plus { 1.0 } else { -1.0 }
+      bulk = a.value.abs() + b.value.abs()
+      carried = Way.of_terms(a.shift, sign * b.shift)
+      sum = @finer(Way.of(a.value + sign * b.value, bulk), carried).moved_by(a, 1.0, b, sign)
+      Spot { ..sum, error: min(sum.error, most_gathered_error * bulk), bulk }
+    }
+    :times => {
+      plain = a.value * b.value
+      carried = Way.of_terms(a.shift * b.value, a_anchor * b.shift)
+      @finer(Way.of(plain, 2.0 * plain.abs()), carried).moved_by(a, b.value, b, a.value)
+    }
+    :over => {
+      plain = a.value / b.value
+      carried = Way.of_terms(a.shift / b.value, -@value * (b.shift / b.value))
+      @finer(Way.of(plain, 2.0 * plain.abs()), carried)
+        .moved_by(a, 1.0 / b.value, b, -plain / b.value)
+    }
+  }
+}
+
+// Errors are added without their signs. In a long recurrence they'd grow to dwarf values that are
+// in fact accurate, so a sum is trusted to this fraction of its operands.
+const most_gathered_error = 1e-12
+
+pub fn Spot.as_function(self, curve: Curve, x_anchor: Spot, x: Spot) -> Spot {
+  if not x.has_value() or curve.domain_fault(x.value) is not none { return no_value() }
+  plain = curve.at(x.value)
+  slope = curve.derivative(x.point(), plain)
+  rise = curve.rise(x_anchor.point(), @value, x.shift)
+  carried = Way.of(rise, rise.abs() + scaled(x.shift, slope).abs())
+  direct = Way.of(plain, plain.abs() + scaled(x.value, slope).abs())
+  bulk = if curve is :ln | :log10 | :sin | :cos { direct.rounded } else { 0.0 }
+  Spot { ..@finer(direct, carried).moved_by(x, slope, Spot { value: 0.0 }, 0.0), bulk }
+}
+
+pub fn Spot.as_choice(self, branch_anchor: Spot, branch: Spot) -> Spot {
+  shift = branch_anchor.above(self) + branch.shift
+  Spot {
+    ..branch,
+    shift: if shift.is_nan() { branch.above(self) } else { shift },
+    slopes: (1.0, 0.0),
+    bulk: 0.0,
+  }
+}
+
+pub fn no_value() -> Spot { Spot { value: F64.nan() } }
+
+// What has canceled to within its rounding is taken to be zero, so that the sign of a compared
+// value doesn't flicker.
+pub fn Spot.zeroed_within(self, slack: F64, anchor: Spot) -> Spot {
+  if @bulk == 0.0 or not (@value.abs() <= slack) { return self }
+  Spot { ..self, value: 0.0, residue: 0.0, shift: -anchor.value - anchor.residue }
+}
+
+fn Spot.point(self) -> Point { Point { value: @value, residue: @residue } }
+
+// What one way of working out a step gives, and the size of the numbers that it rounds.
+data Way { amount: F64, rounded: F64 }
+
+fn Way.of(amount: F64, rounded: F64) -> Way { Way { amount, rounded } }
+
+fn Way.of_terms(a: F64, b: F64) -> Way { Way.of(a + b, a.abs() + b.abs()) }
+
+// A carried shift is NaN where an anchor has no value, and the direct way is then taken.
+fn Spot.finer(self, direct: Way, carried: Way) -> Spot {
+  if not direct.amount.is_finite() { return no_value() }
+  if carried.rounded <= direct.rounded and @has_value() { return @shifted(carried) }
+  plain = Spot { value: direct.amount, error: rounding_unit * direct.rounded }
+  Spot { ..plain, shift: plain.above(self) }
+}
+
+fn Spot.shifted(self, shift: Way) -> Spot {
+  point = Point.of_sum(@value, @residue + shift.amount)
+  if not point.value.is_finite() { return no_value() }
+  error = rounding_unit * shift.rounded
+  Spot { value: point.value, residue: point.residue, shift: shift.amount, error }
+}
+
+fn Spot.moved_by(self, a: Spot, a_slope: F64, b: Spot, b_slope: F64) -> Spot {
+  Spot {
+    ..self,
+    error: @error + max(scaled(a.error, a_slope).abs(), scaled(b.error, b_slope).abs()),
+    pace: scaled(a.pace, a_slope) + scaled(b.pace, b_slope),
+    slopes: (a_slope, b_slope),
+  }
+}

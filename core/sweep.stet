@@ -1,0 +1,110 @@
+// Adds up each cause's pace over a stretch of the way, panel by panel. A panel is halved until two
+// rules agree on it, and its parts add up to what the result really does there.
+import ./ledger { Ledger }
+import ./report { Refusal }
+import ./sample { Frame, Paces, Sample, largest_size }
+import ./tape { Tape }
+
+// Gauss and Kronrod's 21 points, as far as the middle one. Each has its place in a panel, its
+// weight, and its weight in the rougher rule that uses just ten of them.
+const points = [
+  (0.0021714184870959595, 0.005847319433685937, 0.0),
+  (0.01304673574141414, 0.016279081153982362, 0.03333567215434407),
+  (0.034921254322145885, 0.027377948287175997, 0.0),
+  (0.06746831665550775, 0.03751983740545998, 0.0747256745752903),
+  (0.10959113670679155, 0.0465627272918488, 0.0),
+  (0.1602952158504878, 0.05469357940114882, 0.10954318125799102),
+  (0.21862143266569767, 0.06174598813103292, 0.0),
+  (0.2833023029353764, 0.06735460865573667, 0.13463335965499817),
+  (0.3528035686492699, 0.07138796928853004, 0.0),
+  (0.4255628305091844, 0.07386955245066924, 0.14776211235737644),
+  (0.5, 0.07472277700145845, 0.0),
+]
+
+// No two points are then more than a 200th of the way apart.
+const widest_panel = 1.0 / 16.0
+
+// A panel is given up on once it's this fraction of its distance from the frame.
+const narrowest_panel = 1e-11
+
+// How far the two rules may differ, as a fraction of a cause's credits.
+const tolerance = 1e-12
+
+// How many more panels may be tried. It ends the work on a formula that swings without end.
+pub type Budget { panels: Size }
+
+pub fn Budget.of(tape: Tape) -> Budget { Budget { panels: 30_000 + 100 * tape.steps.size } }
+
+fn Budget.spend(edit self) fails Refusal {
+  if @panels == 0 { fail Refusal.inaccurate }
+  @panels -= 1
+}
+
+pub data Reading { sample: Sample, paces: Paces }
+
+pub fn Reading.of(tape: Tape, take sample: Sample) -> Reading {
+  paces = sample.paces(tape)
+  Reading { sample, paces }
+}
+
+// Returns what the causes do between a frame's instant and the one that's `reach` from it.
+pub fn sweep(tape: Tape, frame: Frame, reach: F64, edit budget: Budget) -> Ledger fails Refusal {
+  var ledger = Ledger(tape.causes.size), outer = Reading.of(tape, frame.sample(tape, reach))
+  ledger.rounding = outer.paces.rounding
+
+  // These are where the panels end that are still to do, from the frame outward.
+  count = (reach / widest_panel).ceil().to_int_clamped(1, 16)
+  var stops = List.filled_by(count, i => reach * F64(i) / F64(count))
+  while stops.last() is some(stop) {
+    budget.spend()
+    panel = Panel.of(tape, frame, stop, outer)
+    excess = panel.excess(ledger)
+    width = outer.sample.distance - stop
+    if excess > 0.0 and width > narrowest_panel * outer.sample.distance {
+      stops.push(stop + width / 2.0)
+      continue
+    }
+
+    ledger.add(Ledger { ..panel.fine, doubt: excess })
+    outer = panel.inner
+    _ = stops.pop()
+  }
+
+  ledger
+}
+
+// A stretch by both rules, the reading at its end nearer the frame, and how much of the result's
+// rise its parts don't explain.
+data Panel { fine: Ledger, rough: List<F64>, inner: Reading, unexplained: F64 }
+
+fn Panel.of(tape: Tape, frame: Frame, from: F64, outer: Reading) -> Panel fails Refusal {
+  var fine = Ledger(tape.causes.size), rough = Ledger(tape.causes.size)
+  width = outer.sample.distance - from
+  for i in 0..=20 {
+    (edge, weight, rough_weight) = points[min(i, 20 - i)]
+    place = if i < 10 { 1.0 - edge } else { edge }
+    paces = frame.sample(tape, from + place * width).paces(tape)
+    if not paces.is_finite() { fail Refusal.inaccurate }
+    fine.credit(paces.by_cause, weight * width)
+    rough.credit(paces.by_cause, rough_weight * width)
+    fine.noise += paces.noise * weight * width
+  }
+
+  inner = Reading.of(tape, frame.sample(tape, from))
+  rise = frame.direction * outer.sample.outcome().above(inner.sample.outcome())
+  unexplained = (rise - fine.total()).abs() - (outer.paces.blur + inner.paces.blur)
+  Panel { fine, rough: rough.parts, inner, unexplained }
+}
+
+// Returns how far the panel is from being good enough to add to the ledger, or zero if it is.
+fn Panel.excess(self, ledger: Ledger) -> F64 {
+  // A sum of every part gathers more rounding than one of them does.
+  scale = largest_size(ledger.gross) + largest_size(@fine.gross)
+  var excess = max(@unexplained - 10.0 * tolerance * scale, 0.0)
+  for cause, part in @fine.parts {
+    allowed = tolerance * (ledger.gross[cause] + @fine.gross[cause])
+    excess = max(excess, (part - @rough[cause]).abs() - allowed)
+  }
+
+  max(excess - @fine.noise - F64.smallest_normal(), 0.0)
+}
