@@ -19,10 +19,12 @@ pub fn Ledger.new(causes: Size) -> Ledger {
 }
 
 pub fn Ledger.credit(edit self, amounts: [F64], weight: F64) {
-  for cause, amount in amounts {
-    @parts[cause] += weight * amount
-    @gross[cause] += (weight * amount).abs()
-  }
+  for cause, amount in amounts { @credit_one(cause, weight * amount) }
+}
+
+pub fn Ledger.credit_one(edit self, cause: Size, amount: F64) {
+  @parts[cause] += amount
+  @gross[cause] += amount.abs()
 }
 
 pub fn Ledger.add(edit self, other: Ledger) {

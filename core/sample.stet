@@ -48,34 +48,95 @@ pub fn branch_for(gap: Spot, branches: [Size; 3]) -> Size? {
   branches[if gap.value < 0.0 { 0 } else if gap.value == 0.0 { 1 } else { 2 }]
 }
 
-// The distance is from its frame's instant, as a part of the way.
-pub data Sample { distance: F64, spots: List<Spot> }
+pub data Sample {
+  // How far it is from its frame's instant, as a part of the way.
+  distance: F64,
+  spots: List<Spot>,
+  // Whether the result needs each step here.
+  is_followed: List<Bool>,
+}
 
 // How many times its estimate a rounding error may be.
 pub const noise_margin = 4.0
 
 pub fn Frame.sample(self, tape: Tape, distance: F64) -> Sample {
-  var spots = List<Spot>()
-  spots.reserve(tape.steps.size)
-  for i, step in tape.steps {
-    anchor = @anchors[i]
-    spot = match step {
-      :constant => Spot { value: anchor.value }
-      :input(_, change) => anchor.as_input(change, @direction * distance)
-      :operation(operator, a, b) => {
-        anchor.as_operation(operator, @anchors[a].value, spots[a], spots[b])
-      }
-      :function(curve, operand) => anchor.as_function(curve, @anchors[operand], spots[operand])
-      :choice(gap, branches) => match branch_for(spots[gap], branches) {
-        some(branch) => anchor.as_choice(@anchors[branch], spots[branch])
-        none => no_value()
-      }
-    }
+  spots = @spots(tape, distance, tape.steps.size)
+  Sample { distance, is_followed: followed(tape, spots), spots }
+}
 
-    spots.push(spot.zeroed_within(noise_margin * spot.error, anchor))
+pub fn Frame.spot(self, tape: Tape, distance: F64, step: Size) -> Spot {
+  @spots(tape, distance, step + 1)[step]
+}
+
+// Works out the first `count` steps.
+fn Frame.spots(self, tape: Tape, distance: F64, count: Size) -> List<Spot> {
+  var spots = List<Spot>()
+  spots.reserve(count)
+  for i in 0..count {
+    spot = @next_spot(tape, spots, distance, 0.0)
+    spots.push(spot.zeroed_within(noise_margin * spot.error, @anchors[i]))
   }
 
-  Sample { distance, spots }
+  spots
+}
+
+// Returns the frame for one side of the instant at this distance. Whatever reaches zero there is
+// made exactly zero, so steps that get there together agree on it, however they round.
+pub fn Frame.moved(self, tape: Tape, distance: F64, direction: F64) -> Frame {
+  var spots = List<Spot>()
+  spots.reserve(tape.steps.size)
+  for anchor in @anchors {
+    spot = @next_spot(tape, spots, distance, direction)
+
+    // The anchors were rounded too. That may be all of a tiny change, which has to keep its digits.
+    movement = max(scaled(distance, spot.pace).abs(), spot.shift.abs().max_ignoring_nan(0.0))
+    slack = max(4.0 * noise_margin * spot.error, min(1e-12 * spot.bulk, 1e-8 * movement))
+    settled = spot.zeroed_within(slack, anchor)
+    spots.push(if settled.value == 0.0 { Spot { ..settled, error: 0.0 } } else { settled })
+  }
+
+  Frame { anchors: spots, direction }
+}
+
+// Works out the step that comes after `spots`. If `lean` isn't zero, a comparison that's at a tie
+// goes the way that it's heading in that direction.
+fn Frame.next_spot(self, tape: Tape, spots: [Spot], distance: F64, lean: F64) -> Spot {
+  anchor = @anchors[spots.size]
+  match tape.steps[spots.size] {
+    :constant => Spot { value: anchor.value }
+    :input(_, change) => anchor.as_input(change, @direction * distance)
+    :operation(operator, a, b) =>
+      anchor.as_operation(operator, @anchors[a].value, spots[a], spots[b])
+    :function(curve, operand) => anchor.as_function(curve, @anchors[operand], spots[operand])
+    :choice(step, branches) => {
+      gap = spots[step]
+      leaning = if gap.value == 0.0 { Spot { value: scaled(lean, gap.pace) } } else { gap }
+      branch = branch_for(leaning, branches) else return no_value()
+      anchor.as_choice(@anchors[branch], spots[branch])
+    }
+  }
+}
+
+fn followed(tape: Tape, spots: [Spot]) -> List<Bool> {
+  var is_followed = List.filled(spots.size, false)
+  is_followed[spots.size - 1] = true
+  for i, step in reverse tape.steps {
+    if not is_followed[i] { continue }
+    match step {
+      :constant | :input(_, _) => {}
+      :operation(_, a, b) => {
+        is_followed[a] = true
+        is_followed[b] = true
+      }
+      :function(_, operand) => is_followed[operand] = true
+      :choice(gap, branches) => {
+        is_followed[gap] = true
+        if branch_for(spots[gap], branches) is some(branch) { is_followed[branch] = true }
+      }
+    }
+  }
+
+  is_followed
 }
 
 pub fn Sample.outcome(self) -> Spot { @spots[@spots.size - 1] }

@@ -1,9 +1,11 @@
 // Adds up each cause's pace over a stretch of the way, panel by panel. A panel is halved until two
 // rules agree on it, and its parts add up to what the result really does there.
+import ./leap { Shore }
 import ./ledger { Ledger }
 import ./report { Refusal }
 import ./sample { Frame, Paces, Sample, largest_size }
 import ./tape { Tape }
+import ./watch { find_event }
 
 // Gauss and Kronrod's 21 points, as far as the middle one. Each has its place in a panel, its
 // weight, and its weight in the rougher rule that uses just ten of them.
@@ -47,17 +49,40 @@ pub fn Reading.of(tape: Tape, take sample: Sample) -> Reading {
   Reading { sample, paces }
 }
 
-// Returns what the causes do between a frame's instant and the one that's `reach` from it.
-pub fn sweep(tape: Tape, frame: Frame, reach: F64, edit budget: Budget) -> Ledger fails Refusal {
-  var ledger = Ledger(tape.causes.size), outer = Reading.of(tape, frame.sample(tape, reach))
-  ledger.rounding = outer.paces.rounding
+// A sweep stops at an instant that it can't span, and gives that instant's distance.
+pub type Outcome<T> = swept(T) | event(F64)
+
+// What the causes do on a stretch, the sample that's right beside its frame, and the one at its
+// other end.
+pub data Swept { ledger: Ledger, near: Sample, far: Reading }
+
+pub fn Swept.shore(self) -> Shore {
+  Shore {
+    near: @near,
+    far: @far.sample.outcome(),
+    credited: @ledger.total(),
+    slack: 10.0 * tolerance * largest_size(@ledger.gross) + @ledger.noise + @far.paces.blur,
+  }
+}
+
+// Sweeps the stretch between a frame's instant and the one that's `reach` from it. It works toward
+// the frame, so the event that it finds first is the one that divides a longer stretch most evenly.
+pub fn sweep(tape: Tape, frame: Frame, reach: F64, edit budget: Budget) -> Outcome<Swept>
+    fails Refusal {
+  far = Reading.of(tape, frame.sample(tape, reach))
+  near = frame.sample(tape, reach.ldexp(-100))
+  var ledger = Ledger { ..Ledger(tape.causes.size), rounding: far.paces.rounding }, outer = copy far
 
   // These are where the panels end that are still to do, from the frame outward.
   count = (reach / widest_panel).ceil().to_int_clamped(1, 16)
-  var stops = List.filled_by(count, i => reach * F64(i) / F64(count))
+  var stops = List.filled_by(count, i => max(reach * F64(i) / F64(count), near.distance))
   while stops.last() is some(stop) {
     budget.spend()
-    panel = Panel.of(tape, frame, stop, outer)
+    panel = match Panel.of(tape, frame, stop, outer) {
+      :swept(panel) => panel
+      :event(distance) => return :event(distance)
+    }
+
     excess = panel.excess(ledger)
     width = outer.sample.distance - stop
     if excess > 0.0 and width > narrowest_panel * outer.sample.distance {
@@ -70,30 +95,33 @@ pub fn sweep(tape: Tape, frame: Frame, reach: F64, edit budget: Budget) -> Ledge
     _ = stops.pop()
   }
 
-  ledger
+  :swept(Swept { ledger, near, far })
 }
 
 // A stretch by both rules, the reading at its end nearer the frame, and how much of the result's
 // rise its parts don't explain.
 data Panel { fine: Ledger, rough: List<F64>, inner: Reading, unexplained: F64 }
 
-fn Panel.of(tape: Tape, frame: Frame, from: F64, outer: Reading) -> Panel fails Refusal {
-  var fine = Ledger(tape.causes.size), rough = Ledger(tape.causes.size)
+fn Panel.of(tape: Tape, frame: Frame, from: F64, outer: Reading) -> Outcome<Panel> fails Refusal {
+  var fine = Ledger(tape.causes.size), rough = Ledger(tape.causes.size), last = copy outer.sample
   width = outer.sample.distance - from
   for i in 0..=20 {
     (edge, weight, rough_weight) = points[min(i, 20 - i)]
-    place = if i < 10 { 1.0 - edge } else { edge }
-    paces = frame.sample(tape, from + place * width).paces(tape)
+    sample = frame.sample(tape, from + width * if i < 10 { 1.0 - edge } else { edge })
+    if find_event(tape, frame, sample, last) is some(distance) { return :event(distance) }
+    paces = sample.paces(tape)
     if not paces.is_finite() { fail Refusal.inaccurate }
     fine.credit(paces.by_cause, weight * width)
     rough.credit(paces.by_cause, rough_weight * width)
     fine.noise += paces.noise * weight * width
+    last = sample
   }
 
   inner = Reading.of(tape, frame.sample(tape, from))
+  if find_event(tape, frame, inner.sample, last) is some(distance) { return :event(distance) }
   rise = frame.direction * outer.sample.outcome().above(inner.sample.outcome())
   unexplained = (rise - fine.total()).abs() - (outer.paces.blur + inner.paces.blur)
-  Panel { fine, rough: rough.parts, inner, unexplained }
+  :swept(Panel { fine, rough: rough.parts, inner, unexplained })
 }
 
 // Returns how far the panel is from being good enough to add to the ledger, or zero if it is.

@@ -9,7 +9,11 @@ pub data Tape {
   ends: List<Ends>,
   // The causes that changed.
   causes: List<Text>,
+  watches: List<Watch>,
 }
+
+// An operand whose sign decides what its owner does.
+pub data Watch { owner: Size, step: Size }
 
 // An operand is a position in the tape's steps, and a cause is one in its causes.
 pub type Step =
@@ -51,5 +55,14 @@ pub fn Tape.of(result_trace: Frozen<Trace>) -> Tape fails Refusal {
     ends.push(trace.ends)
   }
 
-  Tape { steps, ends, causes: causes.keys() }
+  Tape { watches: watches_of(steps), steps, ends, causes: causes.keys() }
+}
+
+fn watches_of(steps: [Step]) -> List<Watch> {
+  var watches = List<Watch>()
+  for owner, step in steps {
+    if step is :choice(gap, _) { watches.push(Watch { owner, step: gap }) }
+  }
+
+  watches
 }

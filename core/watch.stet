@@ -1,0 +1,49 @@
+// Finds the instants at which a formula may stop being smooth, so that no panel has to span one.
+import ./sample { Frame, Sample }
+import ./spot { Spot }
+import ./tape { Tape, Watch }
+
+// Returns the distance of such an instant between two samples, if they show that there is one.
+// Inner steps are looked at first, since an outer one may only be following them.
+pub fn find_event(tape: Tape, frame: Frame, inner: Sample, outer: Sample) -> F64? {
+  span = frame.direction * (outer.distance - inner.distance)
+  for watch in tape.watches {
+    if not (inner.is_followed[watch.owner] and outer.is_followed[watch.owner]) { continue }
+    (a, b) = (inner.spots[watch.step], outer.spots[watch.step])
+    if a.value.sign() != b.value.sign() or dips(a, b, span) {
+      return locate(tape, frame, watch, inner, outer)
+    }
+  }
+
+  none
+}
+
+// Whether a step heads for zero and turns back, steeply enough that it may have got there. It takes
+// `span` of the way to get from a to b.
+fn dips(a: Spot, b: Spot, span: F64) -> Bool {
+  reach = 2.0 * span * a.value.sign()
+  a.value != 0.0 and -a.pace * reach >= a.value.abs() and b.pace * reach >= b.value.abs()
+}
+
+// Halves the stretch down to adjacent floats. A step that has no sign at one end is followed from
+// the other, and one that dips is followed until it turns or crosses zero.
+fn locate(tape: Tape, frame: Frame, watch: Watch, inner: Sample, outer: Sample) -> F64 {
+  (from, to) = if outer.spots[watch.step].value == 0.0 { (inner, outer) } else { (outer, inner) }
+  side = from.spots[watch.step].value.sign()
+  is_dip = to.spots[watch.step].value.sign() == side
+  heading = frame.direction * (to.distance - from.distance).sign()
+  var short = from.distance, past = to.distance
+  loop {
+    middle = (short + past) / 2.0
+    if middle == short or middle == past { return past }
+    spot = frame.spot(tape, middle, watch.step)
+    is_closing = side * heading * spot.pace < 0.0
+    is_short = if spot.value == 0.0 {
+      is_closing
+    } else {
+      side * spot.value > 0.0 and (is_closing or not is_dip)
+    }
+
+    if is_short { short = middle } else { past = middle }
+  }
+}
