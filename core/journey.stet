@@ -62,12 +62,16 @@ pub fn travel(tape: Tape, change: F64) -> Ledger fails Refusal {
   ledger
 }
 
-// A comparison that's within rounding of its switch can go one way in each frame.
-fn join(tape: Tape, first: Sample, second: Sample, edit ledger: Ledger) {
-  is_switch = tape.watches.any(watch => {
-    first.is_followed[watch.owner]
-      and first.spots[watch.step].value.sign() != second.spots[watch.step].value.sign()
-  })
+// A step that's within rounding of zero can have one sign in each frame. That's a switch like any
+// other, but a divisor that crosses zero there can't be followed.
+fn join(tape: Tape, first: Sample, second: Sample, edit ledger: Ledger) fails Refusal {
+  var is_switch = false
+  for watch in tape.watches {
+    (a, b) = (first.spots[watch.step].value.sign(), second.spots[watch.step].value.sign())
+    if not first.is_followed[watch.owner] or a == b { continue }
+    if watch.kind == :singular and a == -b { fail Refusal.inaccurate }
+    if watch.kind == :gap { is_switch = true }
+  }
 
   if not is_switch { return }
   before = Shore.at(Sample { ..first, distance: 0.0 })

@@ -60,7 +60,12 @@ fn Leap.of(tape: Tape, before: Sample, after: Sample, place: Place) -> Leap {
     if not (before.is_followed[i] or after.is_followed[i]) or found.rise(i).is_nan() { continue }
     match step {
       :constant | :input(_, _) => {}
-      :operation(_, a, b) => found.has_jump[i] = found.has_jump[a] or found.has_jump[b]
+      :operation(_, a, b) if found.has_jump[a] or found.has_jump[b] => found.has_jump[i] = true
+      :operation(:plus | :minus, _, _) => {}
+      // A quotient such as |x| / x jumps by itself, as its operands pass through zero.
+      :operation(_, _, b) => if found.is_vanishing(b) {
+        found.add_source(tape, i, found.rise(i), b)
+      }
       :function(_, operand) => found.has_jump[i] = found.has_jump[operand]
       :choice(gap, branches) => found.add_choice(tape, i, gap, branches, place)
     }
@@ -89,8 +94,13 @@ fn Leap.add_choice(
     size -= @rise(inner)
   }
 
-  if left == entered or @is_level(step, size) { return }
-  trigger = @trigger(tape, gap) else return
+  if left != entered { @add_source(tape, step, size, gap) }
+}
+
+// `switching` is the step that sets it off.
+fn Leap.add_source(edit self, tape: Tape, step: Size, size: F64, switching: Size) {
+  if @is_level(step, size) { return }
+  trigger = @trigger(tape, switching) else return
   @sources[step] = Source { size, trigger }
   @has_jump[step] = true
 }
@@ -98,6 +108,9 @@ fn Leap.add_choice(
 fn Leap.rise(self, step: Size) -> F64 { @after.spots[step].above(@before.spots[step]) }
 
 fn Leap.leaps(self, step: Size) -> Bool { @has_jump[step] and not @is_level(step, @rise(step)) }
+
+// Whether a step goes to zero at the instant, or else without bound.
+fn Leap.is_vanishing(self, step: Size) -> Bool { @is_level(step, @before.spots[step].value) }
 
 // Whether a rise is only the step's movement between the samples, or the rounding of branches that
 // meet.

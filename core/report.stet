@@ -48,12 +48,17 @@ Problem is Shown {
 pub type Refusal =
   // An input for this cause wasn't made by `traced_input` or `traced_between`.
   | not_traced(Text)
+  // The rest are for trouble that lies between the old and the new values.
+  | no_value(Fault)
+  | unbounded
   | inaccurate
 
 Refusal is Shown {
   fn text(self) -> Text {
     match self {
       :not_traced(cause) => "a steady split needs every input traced, and one for \"{cause}\" isn't"
+      :no_value(fault) => "between the old and the new values, {fault}"
+      :unbounded => "between the old and the new values, the result or a part of it has no bound"
       :inaccurate => "between the old and the new values, the steady split can't reach its accuracy"
     }
   }

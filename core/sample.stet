@@ -1,7 +1,7 @@
 // A whole formula at one instant of the way, and how fast each cause is moving it there.
-import ./side { Point, rounding_unit }
+import ./side { Fault, Point, rounding_unit }
 import ./spot { Spot, no_value, scaled }
-import ./tape { Tape }
+import ./tape { Tape, Watch }
 import ./trace { Ends }
 
 // An anchor for each step, all at one instant, and the side of that instant that they serve. Others
@@ -141,6 +141,32 @@ fn followed(tape: Tape, spots: [Spot]) -> List<Bool> {
 
 pub fn Sample.outcome(self) -> Spot { @spots[@spots.size - 1] }
 
+// Returns why the formula has no value here, or none if it has one.
+pub fn Sample.fault(self, tape: Tape) -> Fault? {
+  for i, spot in @spots {
+    if spot.has_value() or not @is_followed[i] { continue }
+    return match tape.steps[i] {
+      :operation(:over, _, divisor) if @spots[divisor].value == 0.0 => :division_by_zero
+      :function(curve, operand) => curve.domain_fault(@spots[operand].value) else :overflow
+      :constant => :constant_not_finite
+      else => :overflow
+    }
+  }
+
+  none
+}
+
+pub fn Sample.has_a_zero(self, tape: Tape) -> Bool { tape.watches.any(watch => @is_zero(watch)) }
+
+// Whether a step is zero here that isn't in the other sample.
+pub fn Sample.is_blurred(self, tape: Tape, other: Sample) -> Bool {
+  tape.watches.any(watch => @is_zero(watch) and other.spots[watch.step].value != 0.0)
+}
+
+fn Sample.is_zero(self, watch: Watch) -> Bool {
+  watch.kind != :exponent and @is_followed[watch.owner] and @spots[watch.step].value == 0.0
+}
+
 // How much each cause would move a step over the whole way, at the speed that it has at an instant.
 pub data Paces {
   by_cause: List<F64>,
@@ -150,8 +176,6 @@ pub data Paces {
   // What plain floats may lose of the step's value.
   rounding: F64,
 }
-
-pub fn Sample.paces(self, tape: Tape) -> Paces { @paces_of(tape, @spots.size - 1) }
 
 // Works back from the step, so that all of the causes take one pass.
 pub fn Sample.paces_of(self, tape: Tape, target: Size) -> Paces {
@@ -189,7 +213,26 @@ pub fn Sample.paces_of(self, tape: Tape, target: Size) -> Paces {
   }
 }
 
-pub fn Paces.is_finite(self) -> Bool { @noise.is_finite() and @by_cause.all(it => it.is_finite()) }
+pub data Reading { sample: Sample, paces: Paces }
+
+pub fn Frame.reading(self, tape: Tape, distance: F64) -> Reading {
+  sample = @sample(tape, distance)
+  paces = sample.paces_of(tape, sample.spots.size - 1)
+  Reading { sample, paces }
+}
+
+pub fn Reading.is_usable(self) -> Bool {
+  @sample.outcome().has_value()
+    and @paces.noise.is_finite()
+    and @paces.by_cause.all(pace => pace.is_finite())
+}
+
+// Returns the most that a cause would do between the frame's instant and here, at its present pace.
+pub fn Reading.size(self) -> F64 { largest_size(@paces.by_cause) * @sample.distance }
+
+pub fn Reading.noise(self) -> F64 { @paces.noise * @sample.distance }
+
+pub fn Reading.is_clear(self) -> Bool { @size() > 1000.0 * @noise() }
 
 pub fn largest_size(amounts: [F64]) -> F64 {
   var largest = 0.0

@@ -1,9 +1,10 @@
 // Adds up each cause's pace over a stretch of the way, panel by panel. A panel is halved until two
 // rules agree on it, and its parts add up to what the result really does there.
+import ./approach { Approach, approach, first_look }
 import ./leap { Shore }
 import ./ledger { Ledger }
 import ./report { Refusal }
-import ./sample { Frame, Paces, Sample, largest_size }
+import ./sample { Frame, Reading, Sample, largest_size }
 import ./tape { Tape }
 import ./watch { find_event }
 
@@ -42,13 +43,6 @@ fn Budget.spend(edit self) fails Refusal {
   @panels -= 1
 }
 
-pub data Reading { sample: Sample, paces: Paces }
-
-pub fn Reading.of(tape: Tape, take sample: Sample) -> Reading {
-  paces = sample.paces(tape)
-  Reading { sample, paces }
-}
-
 // A sweep stops at an instant that it can't span, and gives that instant's distance.
 pub type Outcome<T> = swept(T) | event(F64)
 
@@ -69,8 +63,10 @@ pub fn Swept.shore(self) -> Shore {
 // the frame, so the event that it finds first is the one that divides a longer stretch most evenly.
 pub fn sweep(tape: Tape, frame: Frame, reach: F64, edit budget: Budget) -> Outcome<Swept>
     fails Refusal {
-  far = Reading.of(tape, frame.sample(tape, reach))
-  near = frame.sample(tape, reach.ldexp(-100))
+  budget.spend()
+  (first, far) = (first_look(tape, frame, reach), frame.reading(tape, reach))
+  if not far.sample.outcome().has_value() { return :event(reach) }
+  Approach { near, tail } = approach(tape, frame, first, far)
   var ledger = Ledger { ..Ledger(tape.causes.size), rounding: far.paces.rounding }, outer = copy far
 
   // These are where the panels end that are still to do, from the frame outward.
@@ -78,15 +74,16 @@ pub fn sweep(tape: Tape, frame: Frame, reach: F64, edit budget: Budget) -> Outco
   var stops = List.filled_by(count, i => max(reach * F64(i) / F64(count), near.distance))
   while stops.last() is some(stop) {
     budget.spend()
-    panel = match Panel.of(tape, frame, stop, outer) {
+    to = outer.sample.distance
+    spread = Spread { from: stop, to, is_geometric: to < steep_part * reach and to > 4.0 * stop }
+    panel = match Panel.of(tape, frame, spread, outer) {
       :swept(panel) => panel
       :event(distance) => return :event(distance)
     }
 
     excess = panel.excess(ledger)
-    width = outer.sample.distance - stop
-    if excess > 0.0 and width > narrowest_panel * outer.sample.distance {
-      stops.push(stop + width / 2.0)
+    if excess > 0.0 and to - stop > narrowest_panel * to {
+      stops.push(spread.at(0.5))
       continue
     }
 
@@ -95,30 +92,48 @@ pub fn sweep(tape: Tape, frame: Frame, reach: F64, edit budget: Budget) -> Outco
     _ = stops.pop()
   }
 
+  ledger.add(tail)
   :swept(Swept { ledger, near, far })
+}
+
+// A stretch that's still unsettled this near to its frame is probably as steep as a root, which is
+// smooth in the logarithm of the distance.
+const steep_part = 1e-4
+
+// How a panel's points are spread between two distances.
+data Spread { from: F64, to: F64, is_geometric: Bool }
+
+fn Spread.at(self, place: F64) -> F64 {
+  if @is_geometric { @from * (@to / @from).pow(place) } else { @from + (@to - @from) * place }
+}
+
+// Returns how much of the way a point at this distance stands for, for each unit of its weight.
+fn Spread.width_at(self, distance: F64) -> F64 {
+  if @is_geometric { distance * (@to / @from).ln() } else { @to - @from }
 }
 
 // A stretch by both rules, the reading at its end nearer the frame, and how much of the result's
 // rise its parts don't explain.
 data Panel { fine: Ledger, rough: List<F64>, inner: Reading, unexplained: F64 }
 
-fn Panel.of(tape: Tape, frame: Frame, from: F64, outer: Reading) -> Outcome<Panel> fails Refusal {
+fn Panel.of(tape: Tape, frame: Frame, spread: Spread, outer: Reading) -> Outcome<Panel>
+    fails Refusal {
   var fine = Ledger(tape.causes.size), rough = Ledger(tape.causes.size), last = copy outer.sample
-  width = outer.sample.distance - from
   for i in 0..=20 {
     (edge, weight, rough_weight) = points[min(i, 20 - i)]
-    sample = frame.sample(tape, from + width * if i < 10 { 1.0 - edge } else { edge })
-    if find_event(tape, frame, sample, last) is some(distance) { return :event(distance) }
-    paces = sample.paces(tape)
-    if not paces.is_finite() { fail Refusal.inaccurate }
-    fine.credit(paces.by_cause, weight * width)
-    rough.credit(paces.by_cause, rough_weight * width)
-    fine.noise += paces.noise * weight * width
-    last = sample
+    distance = spread.at(if i < 10 { 1.0 - edge } else { edge })
+    reading = frame.reading(tape, distance)
+    if find_event(tape, frame, reading.sample, last) is some(found) { return :event(found) }
+    if not reading.is_usable() { fail Refusal.inaccurate }
+    width = spread.width_at(distance)
+    fine.credit(reading.paces.by_cause, weight * width)
+    rough.credit(reading.paces.by_cause, rough_weight * width)
+    fine.noise += reading.paces.noise * weight * width
+    last = take reading.sample
   }
 
-  inner = Reading.of(tape, frame.sample(tape, from))
-  if find_event(tape, frame, inner.sample, last) is some(distance) { return :event(distance) }
+  inner = frame.reading(tape, spread.from)
+  if find_event(tape, frame, inner.sample, last) is some(found) { return :event(found) }
   rise = frame.direction * outer.sample.outcome().above(inner.sample.outcome())
   unexplained = (rise - fine.total()).abs() - (outer.paces.blur + inner.paces.blur)
   :swept(Panel { fine, rough: rough.parts, inner, unexplained })

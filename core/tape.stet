@@ -12,8 +12,11 @@ pub data Tape {
   watches: List<Watch>,
 }
 
-// An operand whose sign decides what its owner does.
-pub data Watch { owner: Size, step: Size }
+// An operand that can make its owner change abruptly.
+pub data Watch { owner: Size, step: Size, kind: WatchKind }
+
+// A gap and a singular operand do that at zero. An exponent does it where it has a sharp peak.
+pub type WatchKind = gap | singular | exponent
 
 // An operand is a position in the tape's steps, and a cause is one in its causes.
 pub type Step =
@@ -61,7 +64,19 @@ pub fn Tape.of(result_trace: Frozen<Trace>) -> Tape fails Refusal {
 fn watches_of(steps: [Step]) -> List<Watch> {
   var watches = List<Watch>()
   for owner, step in steps {
-    if step is :choice(gap, _) { watches.push(Watch { owner, step: gap }) }
+    watch = match step {
+      :choice(gap, _) => Watch { owner, step: gap, kind: :gap }
+      :operation(:over, _, divisor) => Watch { owner, step: divisor, kind: :singular }
+      :function(curve, x) if curve.is_singular_at_zero() => Watch {
+        owner,
+        step: x,
+        kind: :singular,
+      }
+      :function(:exp, x) => Watch { owner, step: x, kind: :exponent }
+      else => continue
+    }
+
+    if steps[watch.step] is not :constant { watches.push(watch) }
   }
 
   watches

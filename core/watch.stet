@@ -10,12 +10,16 @@ pub fn find_event(tape: Tape, frame: Frame, inner: Sample, outer: Sample) -> F64
   for watch in tape.watches {
     if not (inner.is_followed[watch.owner] and outer.is_followed[watch.owner]) { continue }
     (a, b) = (inner.spots[watch.step], outer.spots[watch.step])
-    if a.value.sign() != b.value.sign() or dips(a, b, span) {
-      return locate(tape, frame, watch, inner, outer)
+    is_event = if watch.kind == :exponent {
+      peaks(a, b, span)
+    } else {
+      a.value.sign() != b.value.sign() or dips(a, b, span)
     }
+
+    if is_event { return locate(tape, frame, watch, inner, outer) }
   }
 
-  none
+  if inner.outcome().has_value() { none } else { inner.distance }
 }
 
 // Whether a step heads for zero and turns back, steeply enough that it may have got there. It takes
@@ -24,6 +28,9 @@ fn dips(a: Spot, b: Spot, span: F64) -> Bool {
   reach = 2.0 * span * a.value.sign()
   a.value != 0.0 and -a.pace * reach >= a.value.abs() and b.pace * reach >= b.value.abs()
 }
+
+// Whether an exponent rises and turns back so steeply that its peak could hide between samples.
+fn peaks(a: Spot, b: Spot, span: F64) -> Bool { a.pace * span >= 0.5 and -b.pace * span >= 0.5 }
 
 // Halves the stretch down to adjacent floats. A step that has no sign at one end is followed from
 // the other, and one that dips is followed until it turns or crosses zero.
@@ -38,7 +45,9 @@ fn locate(tape: Tape, frame: Frame, watch: Watch, inner: Sample, outer: Sample) 
     if middle == short or middle == past { return past }
     spot = frame.spot(tape, middle, watch.step)
     is_closing = side * heading * spot.pace < 0.0
-    is_short = if spot.value == 0.0 {
+    is_short = if watch.kind == :exponent {
+      heading * spot.pace > 0.0
+    } else if spot.value == 0.0 {
       is_closing
     } else {
       side * spot.value > 0.0 and (is_closing or not is_dip)
