@@ -3,33 +3,49 @@
 import ./ledger { Ledger }
 import ./report { Refusal }
 import ./sample { Frame, Reading, Sample, largest_size }
-import ./tape { Tape }
-
-// The sample that's nearest to the instant, and what the causes do between the two.
-pub data Approach { near: Sample, tail: Ledger }
+import ./tape { Tape, Watch }
+import ./watch { Outcome, find_crossing }
 
 // Distances shrink by this much at a time, until what's left doesn't matter or floats run out.
 const stride = 1e-30
 const least_distance = 1e-290
 
-// Returns the first sample beside the instant that can be trusted, on a stretch of this length.
-pub fn first_look(tape: Tape, frame: Frame, reach: F64) -> Reading fails Refusal {
-  var near = frame.reading(tape, max(reach * stride, least_distance))
-  if near.is_usable() and not near.sample.has_a_zero(tape) { return near }
+// The first reading beside an instant that can be trusted, and the first sample in which each
+// comparison shows which way it has gone. The frame has them all go that way from the instant on.
+pub data Look { frame: Frame, near: Reading, clear: Sample }
 
-  // A step that only touches zero can't be told from it for a little while. And rounding can leave
-  // a sliver between a guard and the edge of what it guards.
-  clear = frame.sample(tape, reach * 1e-6)
-  while near.sample.distance < clear.distance
-      and (near.sample.is_blurred(tape, clear)
-        or (not near.is_usable() and near.sample.distance < reach * 1e-12)) {
-    near = frame.reading(tape, near.sample.distance * 64.0)
+// A step that only touches zero can't be told from it for a little while, so this moves away from
+// the instant until it can. `far` is the sample at the other end of the stretch.
+pub fn first_look(tape: Tape, frame: Frame, far: Sample) -> Outcome<Look> fails Refusal {
+  var near = frame.reading(tape, max(far.distance * stride, least_distance))
+  blurred = near.sample.blurred(tape, far)
+  var clear = copy near, unclear = copy blurred
+  while clear.sample.distance * 64.0 < far.distance {
+    // Rounding can leave a sliver between a guard and the edge of what it guards.
+    is_in_sliver = not clear.is_usable() and clear.sample.distance < far.distance * 1e-12
+    if unclear.is_empty() and not is_in_sliver { break }
+    next = frame.reading(tape, clear.sample.distance * 64.0)
+    if not is_in_sliver and find_crossing(tape, frame, clear.sample, next.sample) is some(found) {
+      return :event(found)
+    }
+
+    left = next.sample.blurred(tape, far)
+    if is_in_sliver or (has_singular(unclear) and not has_singular(left)) { near = next }
+    (clear, unclear) = (next, left)
   }
 
+  ties = tape.watches.filter(watch => frame.anchors[watch.step].value == 0.0)
+  leaning = frame.leaning(if blurred.is_empty() { [] } else { blurred + ties }, clear.sample)
+  if not blurred.is_empty() { near = leaning.reading(tape, near.sample.distance) }
   if near.sample.fault(tape) is some(fault) { fail Refusal.no_value(fault) }
   if not near.is_usable() { fail Refusal.inaccurate }
-  near
+  :done(Look { frame: leaning, near, clear: clear.sample })
 }
+
+fn has_singular(watches: [Watch]) -> Bool { watches.any(watch => watch.kind == :singular) }
+
+// The sample that's nearest to the instant, and what the causes do between the two.
+pub data Approach { near: Sample, tail: Ledger }
 
 // `far` is the reading at the other end of the stretch.
 pub fn approach(tape: Tape, frame: Frame, take near: Reading, far: Reading) -> Approach
@@ -46,7 +62,7 @@ pub fn approach(tape: Tape, frame: Frame, take near: Reading, far: Reading) -> A
     closer = frame.reading(tape, near.sample.distance * stride)
     if closer.sample.distance < least_distance
         or not closer.is_usable()
-        or closer.sample.is_blurred(tape, near.sample) {
+        or not closer.sample.blurred(tape, near.sample).is_empty() {
       tail = extrapolated(tape, frame, near, negligible)
       break
     }

@@ -32,7 +32,7 @@ pub fn travel(tape: Tape, change: F64) -> Ledger fails Refusal {
   var stations: List<Station> = [Station { behind: end, ahead: end, length: 1.0 }]
   while stations.pop() is some(next) {
     first = match sweep(tape, frame, meeting * next.length, edit budget) {
-      :swept(swept) => swept
+      :done(swept) => swept
       :event(distance) => {
         stations.push(Station { ..next, length: next.length - distance })
         stations.push(Station.at(tape, frame, distance, distance))
@@ -41,7 +41,7 @@ pub fn travel(tape: Tape, change: F64) -> Ledger fails Refusal {
     }
 
     second = match sweep(tape, next.behind, (1.0 - meeting) * next.length, edit budget) {
-      :swept(swept) => swept
+      :done(swept) => swept
       :event(distance) => {
         found = Station.at(tape, next.behind, distance, next.length - distance)
         stations.push(Station { ..next, length: distance })

@@ -10,19 +10,23 @@ import ./tape { Tape }
 // value there is told from one further off, and the credits in between.
 pub data Shore {
   near: Sample,
+  // The nearest sample that shows who is pushing each comparison.
+  clear: Sample,
   far: Spot,
   credited: F64 = 0.0,
   // How far off that may be.
   slack: F64 = 0.0,
 }
 
-pub fn Shore.at(take sample: Sample) -> Shore { Shore { far: sample.outcome(), near: sample } }
+pub fn Shore.at(take sample: Sample) -> Shore {
+  Shore { far: sample.outcome(), clear: sample, near: sample }
+}
 
 pub type Place = start | on_the_way | end
 
 // Credits each cause with its part of the jump from one shore to the other.
 pub fn leap(tape: Tape, before: Shore, after: Shore, place: Place, edit ledger: Ledger) {
-  found = Leap.of(tape, before.near, after.near, place)
+  found = Leap.of(tape, before, after, place)
   var rest = after.far.above(before.far) - before.credited - after.credited
   for cause, share in found.shares(tape, tape.steps.size - 1) {
     ledger.credit_one(cause, share)
@@ -46,6 +50,8 @@ data Source { size: F64, trigger: Trigger }
 type Leap {
   before: read Sample,
   after: read Sample,
+  arriving: read Sample,
+  leaving: read Sample,
   sources: Map<Size, Source>,
   // The branch, for each choice that passes on a branch's jumps.
   carriers: Map<Size, Size>,
@@ -53,18 +59,30 @@ type Leap {
   has_jump: List<Bool>,
 }
 
-fn Leap.of(tape: Tape, before: Sample, after: Sample, place: Place) -> Leap {
+fn Leap.of(tape: Tape, before: Shore, after: Shore, place: Place) -> Leap {
   has_jump = List.filled(tape.steps.size, false)
-  var found = Leap { before, after, sources: Map(), carriers: Map(), has_jump }
+  var found = Leap {
+    before: before.near,
+    after: after.near,
+    arriving: before.clear,
+    leaving: after.clear,
+    sources: Map(),
+    carriers: Map(),
+    has_jump,
+  }
+
   for i, step in tape.steps {
-    if not (before.is_followed[i] or after.is_followed[i]) or found.rise(i).is_nan() { continue }
+    if not (before.near.is_followed[i] or after.near.is_followed[i]) or found.rise(i).is_nan() {
+      continue
+    }
+
     match step {
       :constant | :input(_, _) => {}
       :operation(_, a, b) if found.has_jump[a] or found.has_jump[b] => found.has_jump[i] = true
       :operation(:plus | :minus, _, _) => {}
       // A quotient such as |x| / x jumps by itself, as its operands pass through zero.
-      :operation(_, _, b) => if found.is_vanishing(b) {
-        found.add_source(tape, i, found.rise(i), b)
+      :operation(_, a, b) => if [b, a].first_where(it => found.is_vanishing(it)) is some(operand) {
+        found.add_source(tape, i, found.rise(i), operand)
       }
       :function(_, operand) => found.has_jump[i] = found.has_jump[operand]
       :choice(gap, branches) => found.add_choice(tape, i, gap, branches, place)
@@ -109,14 +127,17 @@ fn Leap.rise(self, step: Size) -> F64 { @after.spots[step].above(@before.spots[s
 
 fn Leap.leaps(self, step: Size) -> Bool { @has_jump[step] and not @is_level(step, @rise(step)) }
 
-// Whether a step goes to zero at the instant, or else without bound.
-fn Leap.is_vanishing(self, step: Size) -> Bool { @is_level(step, @before.spots[step].value) }
+fn Leap.is_vanishing(self, step: Size) -> Bool {
+  spot = @before.spots[step]
+  spot.value.abs() < 1024.0 * scaled(@before.distance, -spot.pace * spot.value.sign())
+}
 
 // Whether a rise is only the step's movement between the samples, or the rounding of branches that
-// meet.
+// meet. A step that has no bound at the instant moves against its rise.
 fn Leap.is_level(self, step: Size, rise: F64) -> Bool {
   (a, b) = (@before.spots[step], @after.spots[step])
-  movement = scaled(@before.distance, a.pace).abs() + scaled(@after.distance, b.pace).abs()
+  movement = max(scaled(@before.distance, a.pace * rise.sign()), 0.0)
+    + max(scaled(@after.distance, b.pace * rise.sign()), 0.0)
   rounding = min(1e-11 * a.value.abs(), 1e-7 * max(a.pace.abs(), b.pace.abs()))
   rise.abs() <= 1024.0 * movement + rounding + noise_margin * (a.error + b.error)
 }
@@ -128,8 +149,8 @@ fn Leap.trigger(self, tape: Tape, step: Size) -> Trigger? {
   }
 
   // One that was resting at zero is pushed by whatever moves it off.
-  is_arriving = @before.spots[step].value != 0.0 and @before.spots[step].pace != 0.0
-  sample = if is_arriving { @before } else { @after }
+  is_arriving = @arriving.spots[step].value != 0.0 and @arriving.spots[step].pace != 0.0
+  sample = if is_arriving { @arriving } else { @leaving }
   var paces = Map<Size, F64>()
   for cause, pace in sample.paces_of(tape, step).by_cause {
     if pace != 0.0 { paces[cause] = pace }

@@ -10,6 +10,14 @@ pub data Frame {
   anchors: List<Spot>,
   // This is 1 for the way ahead of it, and -1 for the way behind.
   direction: F64,
+  // The sign to give each of these gaps where rounding can't tell it from zero.
+  leanings: Map<Size, F64> = Map(),
+}
+
+// Returns this frame with those gaps leaning the way that they're seen to go in `clear`.
+pub fn Frame.leaning(self, watches: [Watch], clear: Sample) -> Frame {
+  gaps = watches.filter(watch => watch.kind == :gap and clear.spots[watch.step].has_value())
+  Frame { ..self, leanings: Map.of(gaps, gap => (gap.step, clear.spots[gap.step].value.sign())) }
 }
 
 // The two ends take their anchors from the default report, and so settle each tie as it does.
@@ -74,7 +82,9 @@ fn Frame.spots(self, tape: Tape, distance: F64, count: Size) -> List<Spot> {
   spots.reserve(count)
   for i in 0..count {
     spot = @next_spot(tape, spots, distance, 0.0)
-    spots.push(spot.zeroed_within(noise_margin * spot.error, @anchors[i]))
+    var settled = spot.zeroed_within(noise_margin * spot.error, @anchors[i])
+    if settled.value == 0.0 and @leanings.get(i) is some(sign) { settled.value = sign * 5e-324 }
+    spots.push(settled)
   }
 
   spots
@@ -90,9 +100,13 @@ pub fn Frame.moved(self, tape: Tape, distance: F64, direction: F64) -> Frame {
 
     // The anchors were rounded too. That may be all of a tiny change, which has to keep its digits.
     movement = max(scaled(distance, spot.pace).abs(), spot.shift.abs().max_ignoring_nan(0.0))
-    slack = max(4.0 * noise_margin * spot.error, min(1e-12 * spot.bulk, 1e-8 * movement))
-    settled = spot.zeroed_within(slack, anchor)
-    spots.push(if settled.value == 0.0 { Spot { ..settled, error: 0.0 } } else { settled })
+    from_anchors = min(1e-12 * spot.bulk, 1e-8 * movement)
+
+    // One that creeps through zero is left for a search from here, which can place it more finely.
+    noise = min(4.0 * noise_margin * spot.error, max(1e-14 * spot.bulk, 1e-9 * spot.pace.abs()))
+    settled = spot.zeroed_within(max(noise, from_anchors), anchor)
+    has_arrived = settled.value == 0.0 and anchor.value != 0.0
+    spots.push(if has_arrived { Spot { ..settled, error: 0.0 } } else { settled })
   }
 
   Frame { anchors: spots, direction }
@@ -156,15 +170,14 @@ pub fn Sample.fault(self, tape: Tape) -> Fault? {
   none
 }
 
-pub fn Sample.has_a_zero(self, tape: Tape) -> Bool { tape.watches.any(watch => @is_zero(watch)) }
-
-// Whether a step is zero here that isn't in the other sample.
-pub fn Sample.is_blurred(self, tape: Tape, other: Sample) -> Bool {
-  tape.watches.any(watch => @is_zero(watch) and other.spots[watch.step].value != 0.0)
-}
-
-fn Sample.is_zero(self, watch: Watch) -> Bool {
-  watch.kind != :exponent and @is_followed[watch.owner] and @spots[watch.step].value == 0.0
+// Returns the watched steps that are zero here, but not in the other sample.
+pub fn Sample.blurred(self, tape: Tape, other: Sample) -> List<Watch> {
+  tape.watches.filter(watch => {
+    watch.kind != :exponent
+      and @is_followed[watch.owner]
+      and @spots[watch.step].value == 0.0
+      and other.spots[watch.step].value != 0.0
+  })
 }
 
 // How much each cause would move a step over the whole way, at the speed that it has at an instant.
@@ -197,6 +210,7 @@ pub fn Sample.paces_of(self, tape: Tape, target: Size) -> Paces {
         weights[a] += first
         weights[b] += second
         terms += scaled(@spots[a].pace, first).abs() + scaled(@spots[b].pace, second).abs()
+        values += scaled(@spots[a].value, first).abs() + scaled(@spots[b].value, second).abs()
       }
       :function(_, operand) => weights[operand] += scaled(spot.slopes.0, weight)
       :choice(gap, branches) => {

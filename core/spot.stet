@@ -51,7 +51,9 @@ pub fn Spot.as_operation(self, operator: Operator, a_anchor: F64, a: Spot, b: Sp
       bulk = a.value.abs() + b.value.abs()
       carried = Way.of_terms(a.shift, sign * b.shift)
       sum = @finer(Way.of(a.value + sign * b.value, bulk), carried).moved_by(a, 1.0, b, sign)
-      Spot { ..sum, error: min(sum.error, most_gathered_error * bulk), bulk }
+      cancels = a.value * sign * b.value < 0.0
+      error = if cancels { min(sum.error, most_gathered_error * bulk) } else { sum.error }
+      Spot { ..sum, error, bulk }
     }
     :times => {
       plain = a.value * b.value
@@ -68,7 +70,7 @@ pub fn Spot.as_operation(self, operator: Operator, a_anchor: F64, a: Spot, b: Sp
 }
 
 // Errors are added without their signs. In a long recurrence they'd grow to dwarf values that are
-// in fact accurate, so a sum is trusted to this fraction of its operands.
+// in fact accurate, so a difference is trusted to this fraction of its operands.
 const most_gathered_error = 1e-12
 
 pub fn Spot.as_function(self, curve: Curve, x_anchor: Spot, x: Spot) -> Spot {

@@ -1,12 +1,12 @@
 // Adds up each cause's pace over a stretch of the way, panel by panel. A panel is halved until two
 // rules agree on it, and its parts add up to what the result really does there.
-import ./approach { Approach, approach, first_look }
+import ./approach { Approach, Look, approach, first_look }
 import ./leap { Shore }
 import ./ledger { Ledger }
 import ./report { Refusal }
 import ./sample { Frame, Reading, Sample, largest_size }
 import ./tape { Tape }
-import ./watch { find_event }
+import ./watch { Outcome, find_event }
 
 // Gauss and Kronrod's 21 points, as far as the middle one. Each has its place in a panel, its
 // weight, and its weight in the rougher rule that uses just ten of them.
@@ -43,16 +43,14 @@ fn Budget.spend(edit self) fails Refusal {
   @panels -= 1
 }
 
-// A sweep stops at an instant that it can't span, and gives that instant's distance.
-pub type Outcome<T> = swept(T) | event(F64)
-
 // What the causes do on a stretch, the sample that's right beside its frame, and the one at its
 // other end.
-pub data Swept { ledger: Ledger, near: Sample, far: Reading }
+pub data Swept { ledger: Ledger, near: Sample, clear: Sample, far: Reading }
 
 pub fn Swept.shore(self) -> Shore {
   Shore {
     near: @near,
+    clear: @clear,
     far: @far.sample.outcome(),
     credited: @ledger.total(),
     slack: 10.0 * tolerance * largest_size(@ledger.gross) + @ledger.noise + @far.paces.blur,
@@ -61,10 +59,15 @@ pub fn Swept.shore(self) -> Shore {
 
 // Sweeps the stretch between a frame's instant and the one that's `reach` from it. It works toward
 // the frame, so the event that it finds first is the one that divides a longer stretch most evenly.
-pub fn sweep(tape: Tape, frame: Frame, reach: F64, edit budget: Budget) -> Outcome<Swept>
+pub fn sweep(tape: Tape, origin: Frame, reach: F64, edit budget: Budget) -> Outcome<Swept>
     fails Refusal {
   budget.spend()
-  (first, far) = (first_look(tape, frame, reach), frame.reading(tape, reach))
+  far = origin.reading(tape, reach)
+  Look { frame, near: first, clear } = match first_look(tape, origin, far.sample) {
+    :done(look) => look
+    :event(distance) => return :event(distance)
+  }
+
   if not far.sample.outcome().has_value() { return :event(reach) }
   Approach { near, tail } = approach(tape, frame, first, far)
   var ledger = Ledger { ..Ledger(tape.causes.size), rounding: far.paces.rounding }, outer = copy far
@@ -77,7 +80,7 @@ pub fn sweep(tape: Tape, frame: Frame, reach: F64, edit budget: Budget) -> Outco
     to = outer.sample.distance
     spread = Spread { from: stop, to, is_geometric: to < steep_part * reach and to > 4.0 * stop }
     panel = match Panel.of(tape, frame, spread, outer) {
-      :swept(panel) => panel
+      :done(panel) => panel
       :event(distance) => return :event(distance)
     }
 
@@ -87,13 +90,15 @@ pub fn sweep(tape: Tape, frame: Frame, reach: F64, edit budget: Budget) -> Outco
       continue
     }
 
-    ledger.add(Ledger { ..panel.fine, doubt: excess })
+    // Only the noise that comes of closing in on the frame is held against the answer.
+    rounding = if to > reach / 64.0 { panel.fine.noise } else { 0.0 }
+    ledger.add(Ledger { ..panel.fine, doubt: excess, rounding })
     outer = panel.inner
     _ = stops.pop()
   }
 
   ledger.add(tail)
-  :swept(Swept { ledger, near, far })
+  :done(Swept { ledger, near, clear, far })
 }
 
 // A stretch that's still unsettled this near to its frame is probably as steep as a root, which is
@@ -136,7 +141,7 @@ fn Panel.of(tape: Tape, frame: Frame, spread: Spread, outer: Reading) -> Outcome
   if find_event(tape, frame, inner.sample, last) is some(found) { return :event(found) }
   rise = frame.direction * outer.sample.outcome().above(inner.sample.outcome())
   unexplained = (rise - fine.total()).abs() - (outer.paces.blur + inner.paces.blur)
-  :swept(Panel { fine, rough: rough.parts, inner, unexplained })
+  :done(Panel { fine, rough: rough.parts, inner, unexplained })
 }
 
 // Returns how far the panel is from being good enough to add to the ledger, or zero if it is.
@@ -145,7 +150,7 @@ fn Panel.excess(self, ledger: Ledger) -> F64 {
   scale = largest_size(ledger.gross) + largest_size(@fine.gross)
   var excess = max(@unexplained - 10.0 * tolerance * scale, 0.0)
   for cause, part in @fine.parts {
-    allowed = tolerance * (ledger.gross[cause] + @fine.gross[cause])
+    allowed = tolerance * (ledger.gross[cause] + @fine.gross[cause]) + F64.epsilon() * scale
     excess = max(excess, (part - @rough[cause]).abs() - allowed)
   }
 

@@ -3,6 +3,9 @@ import ./sample { Frame, Sample }
 import ./spot { Spot }
 import ./tape { Tape, Watch }
 
+// Work on a stretch stops if it meets such an instant, and gives that instant's distance.
+pub type Outcome<T> = done(T) | event(F64)
+
 // Returns the distance of such an instant between two samples, if they show that there is one.
 // Inner steps are looked at first, since an outer one may only be following them.
 pub fn find_event(tape: Tape, frame: Frame, inner: Sample, outer: Sample) -> F64? {
@@ -20,6 +23,18 @@ pub fn find_event(tape: Tape, frame: Frame, inner: Sample, outer: Sample) -> F64
   }
 
   if inner.outcome().has_value() { none } else { inner.distance }
+}
+
+// Returns the distance at which a step goes from one side of zero to the other, if one does.
+pub fn find_crossing(tape: Tape, frame: Frame, inner: Sample, outer: Sample) -> F64? {
+  crossing = try tape.watches.first_where(watch => {
+    (a, b) = (inner.spots[watch.step], outer.spots[watch.step])
+    watch.kind != :exponent
+      and inner.is_followed[watch.owner]
+      and a.value.sign() * b.value.sign() < 0.0
+  })
+
+  locate(tape, frame, crossing, inner, outer)
 }
 
 // Whether a step heads for zero and turns back, steeply enough that it may have got there. It takes

@@ -95,6 +95,22 @@ test "a sign jumps alike as a quotient and as a choice" {
   check_steady(value, [("x", 4.0), ("y", 2.0), ("z", -2.0)])
 }
 
+test "a comparison switches where its sides part, however slowly they do" {
+  (x, y) = (traced_between("x", each(-1.0, 0.0), 1.0), traced_between("y", 2.0, 3.0))
+  at = if x.report().before == 0.0 { 0.0 } else { 0.5 }
+  expected = [("x", 2.0 + at), ("y", 1.0 - at)]
+  check_steady(flag(x.pow(each(3.0, 21.0))).times(y), expected)
+
+  // Within a ten-millionth of zero, this is all rounding.
+  check_steady(flag(x.minus(x.sin())).times(y), expected, if at == 0.0 { 1e-9 } else { 1e-6 })
+}
+
+test "a guard keeps its jump where its branch has no bound, but the result has" {
+  (x, y) = (traced_between("x", 0.0, 1.0), traced_between("y", 1.0, 3.0))
+  inverse = x.is_equal_to(fixed(0.0), "none").choose(y, fixed(2.0).over(x))
+  check_steady(y.over(inverse), [("x", 0.0), ("y", 0.5)])
+}
+
 test "a logarithm may be floored just short of zero" {
   floor = each(1e-3, 1e-12, 1e-15, 1e-40)
   (x, y) = (traced_between("x", -1.0, 1.0), traced_between("y", 0.0, 2.0))

@@ -73,7 +73,7 @@ test "three tax bands are split alike, whichever way they're nested" {
 
 // A tier charges its rate, and any surcharge on that, for the usage from its floor to the next one.
 // A usage that's just at the floor is in the tier if `has_floor`.
-data Tier { floor: Value, rate: Value, surcharge: Value? = none, has_floor: Bool = false }
+pub data Tier { floor: Value, rate: Value, surcharge: Value? = none, has_floor: Bool = false }
 
 fn Tier.charge(self, top: Value) -> Value {
   plain = top.minus(@floor).times(@rate)
@@ -207,7 +207,7 @@ fn inside_rates(usage: Value, tiers: [Tier]) -> Value {
 }
 
 // The ways in which people write the same tiered price.
-type Style =
+pub type Style =
   | nested
   | stacked
   | guarded_bands
@@ -226,7 +226,7 @@ type Style =
   | flagged_prices
   | inside_rates
 
-fn price(edit rng: random.Rng, style: Style, usage: Value, tiers: [Tier]) -> Value {
+pub fn price(edit rng: random.Rng, style: Style, usage: Value, tiers: [Tier]) -> Value {
   zero = fixed(0.0)
   match style {
     :nested => picked(edit rng, usage, tiers, prices_by_tier(usage, tiers))

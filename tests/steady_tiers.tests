@@ -1,0 +1,82 @@
+// Tiered prices get one steady split in all of their styles, with the right sign for every rate.
+import changing { Value, fixed, traced_between, traced_input }
+import random
+import ./steady { largest, steady }
+import ./steady_branches { flag }
+import ./tiers { Style, Tier, price }
+
+fn drawn(edit rng: random.Rng, cause: Str, low: F64, high: F64) -> Value {
+  traced_between(cause, low + (high - low) * rng.float(), low + (high - low) * rng.float())
+}
+
+// Any of these may pass a floor and come back.
+fn drawn_usage(edit rng: random.Rng, most: F64) -> Value {
+  var usage = match rng.below(3) {
+    0 => drawn(edit rng, "hours", 0.0, most / 10.0).times(drawn(edit rng, "staff", 1.0, 10.0))
+    1 => drawn(edit rng, "day", 0.0, most).max(drawn(edit rng, "night", 0.0, most))
+    else => drawn(edit rng, "usage", 0.0, most)
+  }
+
+  for i in 0..rng.below(4) {
+    is_late = flag(drawn(edit rng, "date {i}", -1.0, 1.0))
+    usage = usage.plus(is_late.times(fixed(most / 3.0 * rng.float())))
+  }
+
+  usage
+}
+
+// A rate that's charged and all taken off again is left with a rounding of either sign.
+fn check_styles(edit rng: random.Rng, usage: Value, tiers: [Tier], cap: Value) {
+  expected = steady(price(edit rng, :nested, usage, tiers).min(cap)).contributions
+  size = largest(expected.values())
+  for style in Style.all {
+    report = steady(price(edit rng, style, usage, tiers).min(cap))
+    for cause, amount in expected {
+      expect report.contributions[cause].is_near(amount, 1e-10 * size + 1e-11)
+    }
+
+    for i, tier in tiers {
+      expect report.contributions["rate {i}"] / tier.rate.report().change >= -1e-12
+    }
+  }
+}
+
+test "every style of a tiered price has the same steady split, and every rate keeps its sign" (
+  seed: u32,
+) {
+  set_time_limit(120s)
+  var rng = random.new(seed)
+  tiers = List.filled_by(2 + rng.below(3), i => {
+    floor = 100.0 * F64(i)
+    moving = drawn(edit rng, "floor {i}", floor, floor + 50.0)
+    Tier {
+      floor: if i > 0 and rng.below(2) == 0 { moving } else { fixed(floor) },
+      rate: drawn(edit rng, "rate {i}", 0.1, 5.0),
+      surcharge: if rng.below(4) == 0 { drawn(edit rng, "surcharge {i}", 1.0, 2.0) } else { none },
+      has_floor: rng.below(2) == 0,
+    }
+  })
+
+  usage = drawn_usage(edit rng, 100.0 * F64(tiers.size))
+  cap = if rng.below(3) == 0 { drawn(edit rng, "cap", 100.0, 800.0) } else { fixed(1e9) }
+  check_styles(edit rng, usage, tiers, cap)
+}
+
+// Round numbers put switches at the ends of the way, and make a usage jump to exactly a floor.
+test "every style has the same steady split where the numbers are round" (seed: u32) {
+  set_time_limit(120s)
+  var rng = random.new(seed)
+  tiers = List.filled_by(3, i => {
+    rate = traced_input("rate {i}", F64(3 + rng.below(2)), [-2.0, -1.0, 1.0, 2.0][rng.below(4)])
+    Tier { floor: fixed(100.0 * F64(i)), rate, has_floor: rng.below(2) == 0 }
+  })
+
+  base = traced_between("usage", 50.0 * F64(rng.below(6)), 50.0 * F64(rng.below(6)))
+  is_late = flag(traced_between("day", 0.0, 4.0), F64(rng.below(4)))
+  check_styles(
+    edit rng,
+    base.plus(is_late.times(fixed(50.0 * F64(rng.below(4))))),
+    tiers,
+    fixed(1e9),
+  )
+}
