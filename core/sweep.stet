@@ -36,7 +36,7 @@ const tolerance = 1e-12
 // How many more panels may be tried. It ends the work on a formula that swings without end.
 pub type Budget { panels: Size }
 
-pub fn Budget.of(tape: Tape) -> Budget { Budget { panels: 30_000 + 100 * tape.steps.size } }
+pub fn Budget.of(tape: Tape) -> Budget { Budget { panels: 30_000 + 200 * tape.watches.size } }
 
 fn Budget.spend(edit self) fails Refusal {
   if @panels == 0 { fail Refusal.inaccurate }
