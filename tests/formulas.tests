@@ -1,5 +1,5 @@
 // Generated formulas, against the model.
-import changing { Report, Value, between, fixed, input, sum }
+import changing { Refusal, Report, Value, between, fixed, input, sum, traced_between, traced_input }
 import math
 import random
 import ./model { Cause, Formula, Leg }
@@ -191,5 +191,35 @@ test "any formula on extreme numbers keeps the rules or gives a reason" (seed: u
 
     check_rules(report)
     pool.push(value)
+  }
+}
+
+test "a traced formula on extreme numbers keeps its report, and its steady one keeps the rules" (
+  seed: u32,
+) {
+  set_time_limit(120s)
+  var rng = random.new(seed)
+  numbers = List.filled_by(6, _ => extreme(edit rng))
+  var pool: List<(Value, Value)> = [
+    (fixed(numbers[0]), fixed(numbers[0])),
+    (input("still", numbers[1], 0.0), traced_input("still", numbers[1], 0.0)),
+    (input("a", numbers[2], numbers[3]), traced_input("a", numbers[2], numbers[3])),
+    (between("b", numbers[4], numbers[5]), traced_between("b", numbers[4], numbers[5])),
+  ]
+
+  for _ in 0..6 {
+    [x, y, z] = List.filled_by(3, _ => pool[rng.below(pool.size)]) else panic("there are three")
+    operation = Operation.all[rng.below(Operation.all.size)]
+    (plain, traced) = (applied(operation, x.0, y.0, z.0), applied(operation, x.1, y.1, z.1))
+    pool.push((plain, traced))
+    report = plain.report() catch problem {
+      expect ("{traced.steady_report()}" catch same { "{same}" }) == "{problem}"
+      continue
+    }
+
+    expect traced.report() == report
+    steady = traced.steady_report() catch Refusal(_) { continue }
+    check_rules(steady)
+    expect Report { ..steady, contributions: report.contributions } == report
   }
 }
