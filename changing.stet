@@ -48,7 +48,9 @@ pub type Value {
 
 // The cause contributes exactly zero to this value, and to any that's made from only such values.
 pub spec fn Value.owes_nothing_to(self, cause: Text) -> Bool {
-  @split.spares(cause) and if @unsteady is some(known) { known.spares(cause) }
+  @split.spares(cause)
+    and (if @unsteady is some(known) { known.spares(cause) })
+    and (if @trace is some(known) { known.spares(cause) })
 }
 
 // Whether this value's report lists the switch.

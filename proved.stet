@@ -1,12 +1,17 @@
 // Laws about the package's public calls. This file is only here for its proofs.
-import ./changing { Switch, Value, between, fixed, input }
+import ./changing { Switch, Value, between, fixed, input, traced_between, traced_input }
 
 // An input that didn't change contributes exactly zero. The first law starts that off, the others
-// carry it through each operation, and the claim on `report` hands it to the caller.
+// carry it through each operation, and the claims on the two reports hand it to the caller.
 pub proof fn inputs_owe_only_their_own_change(cause: Text, name: Text, x: F64, y: F64) {
   claim fixed(x).owes_nothing_to(cause)
   claim if name != cause or y == 0.0 { input(name, x, y).owes_nothing_to(cause) }
   claim if name != cause or x == y { between(name, x, y).owes_nothing_to(cause) }
+}
+
+pub proof fn traced_inputs_owe_only_their_own_change(cause: Text, name: Text, x: F64, y: F64) {
+  claim if name != cause or y == 0.0 { traced_input(name, x, y).owes_nothing_to(cause) }
+  claim if name != cause or x == y { traced_between(name, x, y).owes_nothing_to(cause) }
 }
 
 pub proof fn arithmetic_blames_nobody_new(cause: Text, a: Value, b: Value) {
@@ -64,6 +69,8 @@ pub proof fn inputs_have_no_switch(switch: Switch, name: Text, x: F64, y: F64) {
   claim not fixed(x).lists(switch)
   claim not input(name, x, y).lists(switch)
   claim not between(name, x, y).lists(switch)
+  claim not traced_input(name, x, y).lists(switch)
+  claim not traced_between(name, x, y).lists(switch)
 }
 
 pub proof fn arithmetic_keeps_switches(switch: Switch, a: Value, b: Value) {

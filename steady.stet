@@ -15,12 +15,32 @@ pub fn traced_between(cause: Str, before: F64, after: F64) -> Value {
 // Returns what `report` does, but with each cause credited for the effect that its own movement has
 // at every instant, as all of the inputs move steadily from old to new. They all have to be traced.
 pub fn Value.steady_report(self) -> Report fails Problem | Refusal {
+  // All but the contributions is just what `report` gives, and what it refuses is refused.
+  claim if succeeds {
+    @report() returns plain
+      and identical(result, Report { ..plain, contributions: result.contributions })
+  }
+
+  claim if succeeds {
+    every _, amount in result.contributions { amount.is_finite() }
+  }
+
+  claim if succeeds { balance.adds_up(result.contributions, result.change) }
+  claim if succeeds {
+    every cause: Text {
+      if @owes_nothing_to(cause) { (result.contributions.get(cause) else 0.0) == 0.0 }
+    }
+  }
+
   report = @report()
   tape = Tape.of(@as_trace())
   ledger = travel(tape, report.change)
-  split = Tally.of_parts(tape.causes, ledger.parts, ledger.gross).into_split(report.change)
-  if split.change != report.change { fail Refusal.inaccurate }
-  Report { ..report, contributions: split.listing(@split).contributions }
+  tally = Tally.of_parts(tape.causes, ledger.parts, ledger.gross)
+  split = tally.into_split(report.change).listing(@split)
+  total = split.change else fail Refusal.inaccurate
+  if total != report.change { fail Refusal.inaccurate }
+  proof balance.equal_totals_add_up(split.contributions, total, report.change)
+  Report { ..report, contributions: split.contributions }
 }
 
 fn Value.traced_as_input(take self, cause: Str) -> Value {

@@ -47,3 +47,10 @@ pub proof fn rest_adds_up(amounts: Amounts, terms: Amounts, cause: Text, total: 
 
   claim adds_up(amounts, total)
 }
+
+// Zero and minus zero are equal, but aren't the same float.
+pub proof fn equal_totals_add_up(amounts: Amounts, total: F64, equal: F64) {
+  require total == equal, adds_up(amounts, total)
+
+  claim adds_up(amounts, equal)
+}

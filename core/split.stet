@@ -150,12 +150,14 @@ pub fn Tally.new() -> Tally { Tally { contributions: Map() } }
 // Returns a tally of parts that were added up elsewhere. `gross` has the size of all that went into
 // each, which says where most of the rounding is.
 pub fn Tally.of_parts(causes: [Text], parts: [F64], gross: [F64]) -> Tally {
+  claim every cause: Text { causes.has(cause) or result.spares(cause) }
+
   var tally = Tally.new()
   for i, cause in causes {
     tally.contributions[cause] = parts[i]
-    if tally.largest is none or gross[i] > tally.largest_size {
+    if gross[i] >= tally.largest_size {
       tally.largest = cause
-      tally.largest_size = max(gross[i], 0.0)
+      tally.largest_size = gross[i]
     }
   }
 

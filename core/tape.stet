@@ -30,10 +30,22 @@ pub type Step =
 
 // It keeps a stack of its own, since a formula may be any number of steps deep.
 pub fn Tape.of(result_trace: Frozen<Trace>) -> Tape fails Refusal {
+  claim if succeeds {
+    every cause: Text {
+      if result_trace.spares(cause) { not result.causes.has(cause) }
+    }
+  }
+
   var steps = List<Step>(), ends = List<Ends>()
   var places = Map<Digest, Size>(), causes = Map<Text, Size>()
   var waiting: List<Frozen<Trace>> = [result_trace]
   while waiting.pop() is some(trace) {
+    invariant every cause: Text {
+      if result_trace.spares(cause) {
+        not causes.has(cause) and every item in waiting { item.spares(cause) }
+      }
+    }
+
     if places.has(trace.digest) { continue }
     if trace.origin.operands().first_where(it => not places.has(it.digest)) is some(operand) {
       waiting.push(trace)

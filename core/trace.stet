@@ -26,6 +26,24 @@ pub type Origin =
   // The gap between the compared values, and the branches for a negative, zero and positive gap.
   | choice(Frozen<Trace>, Frozen<Trace>, Frozen<Trace>, Frozen<Trace>)
 
+// No input for the cause changed, anywhere in the formula.
+pub spec fn Trace.spares(self, cause: Text) -> Bool { @origin.spares(cause) }
+
+pub spec fn Origin.spares(self, cause: Text) -> Bool {
+  match self {
+    :constant | :untraced(_) => true
+    :input(name) => name != cause
+    :operation(_, first, second) => first.origin.spares(cause) and second.origin.spares(cause)
+    :function(_, operand) => operand.origin.spares(cause)
+    :choice(gap, negative, zero, positive) => {
+      gap.origin.spares(cause)
+        and negative.origin.spares(cause)
+        and zero.origin.spares(cause)
+        and positive.origin.spares(cause)
+    }
+  }
+}
+
 pub fn Trace.of(ends: Ends, take origin: Origin) -> Frozen<Trace> {
   Frozen.of(Trace { digest: digest_of(ends, origin), ends, origin })
 }
@@ -48,6 +66,12 @@ fn digest_of(ends: Ends, origin: Origin) -> Digest {
 }
 
 pub fn Origin.operands(self) -> List<Frozen<Trace>> {
+  claim every cause: Text {
+    if @spares(cause) {
+      every operand in result { operand.spares(cause) }
+    }
+  }
+
   match self {
     :constant | :input(_) | :untraced(_) => []
     :operation(_, first, second) => [first, second]
