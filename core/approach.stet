@@ -74,7 +74,7 @@ pub fn approach(tape: Tape, frame: Frame, take near: Reading, far: Reading) -> A
 }
 
 // Takes each cause's part to go on shrinking as the same power of the distance. How much that power
-// is drifting shows how far that's true.
+// is drifting shows how far that's true, and one that can't be told from zero doesn't shrink it.
 fn extrapolated(tape: Tape, frame: Frame, near: Reading, negligible: F64) -> Ledger fails Refusal {
   distance = near.sample.distance
   second = frame.reading(tape, 4.0 * distance).paces.by_cause
@@ -85,7 +85,7 @@ fn extrapolated(tape: Tape, frame: Frame, near: Reading, negligible: F64) -> Led
     if amount.abs() <= negligible + near.noise() { continue }
     power = 1.0 + (second[cause] / pace).log2() / 2.0
     next_power = 1.0 + (third[cause] / second[cause]).log2() / 2.0
-    if power < 1e-6 { fail Refusal.unbounded }
+    if power < max(1e-6, 4.0 * (power - next_power).abs()) { fail Refusal.unbounded }
     tail.credit_one(cause, amount / power)
 
     // The drift goes on for longer where the power is small.

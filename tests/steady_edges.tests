@@ -171,6 +171,11 @@ test "parts that have no bound are refused, even though they cancel" {
   check_refused(x.over(y), :unbounded)
 }
 
+test "a root whose operand only touches zero, between offsetting causes, is refused" {
+  sales = traced_between("price", 10.0, 20.0).times(traced_between("units", 100.0, 50.0))
+  check_refused(fixed(1125.0).minus(sales).sqrt(), :unbounded)
+}
+
 test "a result that overflows on the way is refused" {
   x = traced_between("x", -30.0, 30.0)
   check_refused(fixed(900.0).minus(x.times(x)).exp(), :no_value(:overflow))
