@@ -122,6 +122,12 @@ test "a compared value may rest at its threshold" {
   check_steady(flag(excess).times(rate), [("usage", 4.0), ("rate", 1.0)])
 }
 
+test "two values that stay equal follow the branch that holds at a tie" {
+  (a, b) = (traced_between("a", 1.0, 2.0), traced_between("b", 1.0, 2.0))
+  check_steady(a.max(b), [("a", 1.0), ("b", 0.0)])
+  check_steady(a.is_above(b, "ahead").choose(a, b), [("a", 0.0), ("b", 1.0)])
+}
+
 test "a compared value that jumps across hands the jump to its own causes" {
   usage = traced_between("base", 40.0, 60.0)
     .plus(flag(traced_between("day", 0.0, 10.0), 5.0).times(fixed(each(50.0, 67.0))))

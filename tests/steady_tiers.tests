@@ -25,7 +25,6 @@ fn drawn_usage(edit rng: random.Rng, most: F64) -> Value {
   usage
 }
 
-// A rate that's charged and all taken off again is left with a rounding of either sign.
 fn check_styles(edit rng: random.Rng, usage: Value, tiers: [Tier], cap: Value) {
   expected = steady(price(edit rng, :nested, usage, tiers).min(cap)).contributions
   size = largest(expected.values())
@@ -36,7 +35,7 @@ fn check_styles(edit rng: random.Rng, usage: Value, tiers: [Tier], cap: Value) {
     }
 
     for i, tier in tiers {
-      expect report.contributions["rate {i}"] / tier.rate.report().change >= -1e-12
+      expect report.contributions["rate {i}"] / tier.rate.report().change >= 0.0
     }
   }
 }
@@ -79,4 +78,20 @@ test "every style has the same steady split where the numbers are round" (seed: 
     tiers,
     fixed(1e9),
   )
+}
+
+test "every rate keeps its sign where the usage passes 80 tiers" {
+  set_time_limit(120s)
+  var rng = random.new(1)
+  tiers = List.filled_by(80, i => {
+    Tier { floor: fixed(100.0 * F64(i)), rate: drawn(edit rng, "rate {i}", 0.1, 5.0) }
+  })
+
+  usage = traced_between("usage", 0.0, 8000.0)
+  report = steady(price(edit rng, each(Style.nested, :less_deduction), usage, tiers))
+  for i, tier in tiers {
+    // The tier is half full while the usage is in it, and full from then on.
+    width = 100.0 * (79.5 - F64(i)) / 80.0
+    expect report.contributions["rate {i}"].is_near(width * tier.rate.report().change, 1e-9)
+  }
 }
