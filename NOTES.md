@@ -1,7 +1,10 @@
 # Notes
 
 ## Open questions about the spec
-None.
+- **Who is credited in the steady split while two compared values stay equal?** If a and b both go
+  from 1 to 2, `a.max(b)` credits a and `b.max(a)` credits b, since each instant follows the branch
+  that holds. Those are arguably two ways of writing one formula. Halves would mend that pair, but
+  would part `max` from the same choice written with a flag. README.md gives it as a limit.
 
 ## Rules that must always hold
 Rules 4 and 11 are each about one split. The others hold for both the default and the steady one.
@@ -26,12 +29,15 @@ Rules 4 and 11 are each about one split. The others hold for both the default an
 13. A program that doesn't ask for the steady split keeps its answers and its speed.
 
 ## Other rules of the steady split
-- All inputs move steadily together, and each cause is credited with the effect of its own movement
-  at each instant, in the branch that holds then.
-- A jump counts for as much as it moves the result at its instant. It goes to the causes that are
-  pushing the comparison toward its switch just then, or to those of the compared value's own jump.
-- It's refused if the formula has no value on a stretch of the way, or if the result or a cause's
-  part grows without bound. A single instant with no value does no harm.
+- Where causes change their speed just at a switch, their pushes are taken as they arrive. If the
+  compared value was resting at its threshold, they're taken as it leaves.
+- If several jumps together take a compared value across, those that pushed share the new jump.
+- At an end of the way, a choice inside one that switches there keeps its own jump.
+- A quotient that jumps as its operands pass through zero, as |x| / x does, gives that jump to the
+  causes that are pushing them through.
+- An input that isn't traced is refused even in a branch that's never followed.
+- An input that lacks an end, or whose change overflows, has no value anywhere on the way. Nor has a
+  comparison where the distance between its sides overflows.
 
 ## Other rules that a user would notice
 Those about how a change is divided, and what only the two ends decide, are for the default split.
