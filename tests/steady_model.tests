@@ -184,6 +184,10 @@ test "formulas agree with the plain version where a comparison is slow to leave 
   _ = check_formula(each(1070, 2931, 3329, 6757, 7224, 8217, 9975, 10_066))
 }
 
+test "formulas agree with the plain version where only rounding parts two compared values" {
+  _ = check_formula(2_299_818_515)
+}
+
 test "formulas agree with the plain version where all of their terms cancel" {
   _ = check_formula(each(5, 11, 5927, 7640, 21_876))
 }
