@@ -1,10 +1,10 @@
 # Notes
 
 ## Open questions about the spec
-- **Who is credited in the steady split while two compared values stay equal?** If a and b both go
-  from 1 to 2, `a.max(b)` credits a and `b.max(a)` credits b, since each instant follows the branch
-  that holds. Those are arguably two ways of writing one formula. Halves would mend that pair, but
-  would part `max` from the same choice written with a flag. README.md gives it as a limit.
+- **Does "never more than one in the last decimal" count a float's noise?** If x goes from −0.005 to
+  0.045, the change in cents is +0.06, and x's unrounded amount prints as 0.049999999999999996. Read
+  to the letter, no rounded report adds up, and it would be refused. It's given, with x +0.06: where
+  there's no other way, an amount within noise of a whole cent counts as that cent.
 
 ## Rules that must always hold
 Rules 4 and 11 are each about one split. The others hold for both the default and the steady one.
@@ -26,9 +26,24 @@ Rules 4 and 11 are each about one split. The others hold for both the default an
     limits. Where it can't reach that accuracy it's refused, and never estimated.
 12. Both reports have the same old value, new value, change, switches and order of causes. What has
     no default report has the same problem in the steady one.
-13. A program that doesn't ask for the steady split keeps its answers and its speed.
+13. A program that doesn't ask for the steady split, or for rounding, keeps its answers, its printed
+    text and its speed.
+14. A rounded report's contributions add up exactly to its change, which is its new value less its
+    old one. Each is within one in the last decimal of its unrounded amount. A zero stays zero, and
+    none changes its sign. Where that can't all be met, it's refused.
+15. The rounded figures that a program reads are the ones that are printed.
+
+## Other rules of a rounded report
+- Noise is a trillionth of the report's largest figure, and at most a 1,024th of the last decimal.
+- Causes that are within noise of each other in how near they are to the next figure are tied. The
+  larger rounded amount moves first, and then the name that sorts first. Their order doesn't count.
+- A cause whose whole amount is only noise is moved last, since its sign may mean nothing.
+- A contribution is refused if its nearest figure has 16 digits, and is never moved to one that has.
+- A `Report` that a program built itself is refused as too long if it holds NaN or an infinity.
 
 ## Other rules of the steady split
+- While two compared values stay equal, it follows the branch that holds at a tie. The owner has
+  settled that as a limit of rule 11.
 - Where causes change their speed just at a switch, their pushes are taken as they arrive. If the
   compared value was resting at its threshold, they're taken as it leaves.
 - If several jumps together take a compared value across, those that pushed share the new jump.
