@@ -11,6 +11,7 @@ import ./core/crossing { doubles_back, find_crossing, find_reach }
 import ./core/curve { Curve }
 import ./core/journey { travel }
 import ./core/report as reports
+import ./core/rounding
 import ./core/side { Point, Side }
 import ./core/slope { Slope }
 import ./core/span { Span }
@@ -21,10 +22,14 @@ import ./core/unrounded { Unrounded }
 import ./core/way { Instant, Stretch, cuts_around, whole_way }
 import ./core/weights { Operator }
 
+pub type Decimals = rounding.Decimals
+
 pub type Report = reports.Report
+pub type RoundedReport = reports.RoundedReport
 pub type Switch = reports.Switch
 pub type Problem = reports.Problem
 pub type Refusal = reports.Refusal
+pub type RoundingProblem = rounding.RoundingProblem
 pub type Fault = side.Fault
 
 // A number before and after a change, and what each cause contributed.

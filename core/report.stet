@@ -1,4 +1,5 @@
 // What a caller gets at the end of a formula.
+import ./rounding { Decimals, RoundingProblem, Units, figure_of, nearest }
 import ./side { Fault }
 
 pub data Report {
@@ -16,19 +17,67 @@ pub data Report {
 pub data Switch { name: Text, before: Bool, after: Bool }
 
 Report is Shown {
+  fn text(self) -> Text { @laid_out(figure => "{figure}") }
+}
+
+fn Report.laid_out(self, written: fn(F64) -> Text) -> Text {
+  var text = "{written(@before)} -> {written(@after)} ({plus(@change)}{written(@change)})"
+  for cause, amount in @contributions { text.add("\n  {cause}: {plus(amount)}{written(amount)}") }
+  for switch in @switches {
+    text.add("\n  switched \"{switch.name}\": {switch.before} -> {switch.after}")
+  }
+
+  text
+}
+
+fn plus(amount: F64) -> Str {
+  if amount > 0.0 { "+" } else { "" }
+}
+
+// A report in a fixed number of decimals. Each figure is the float that's nearest to what's
+// printed.
+pub type RoundedReport {
+  pub readonly decimals: Decimals,
+  pub readonly before: F64,
+  pub readonly after: F64,
+  pub readonly change: F64,
+  pub readonly contributions: Map<Text, F64>,
+  pub readonly switches: List<Switch>,
+}
+
+RoundedReport is Equal
+
+RoundedReport is Shown {
   fn text(self) -> Text {
-    var text = "{@before} -> {@after} ({signed(@change)})"
-    for cause, amount in @contributions { text.add("\n  {cause}: {signed(amount)}") }
-    for switch in @switches {
-      text.add("\n  switched \"{switch.name}\": {switch.before} -> {switch.after}")
+    figures = Report {
+      before: @before,
+      after: @after,
+      change: @change,
+      contributions: @contributions,
+      switches: @switches,
     }
 
-    text
+    figures.laid_out(figure => figure.to_fixed(@decimals))
   }
 }
 
-fn signed(amount: F64) -> Text {
-  if amount > 0.0 { "+{amount}" } else { "{amount}" }
+// Returns this report in 0 to 6 decimals. The old and the new value go to the nearest, and the
+// change is their difference.
+pub fn Report.rounded(self, decimals: Int) -> RoundedReport fails RoundingProblem {
+  places = Decimals.of(decimals) else fail RoundingProblem.decimals_out_of_range(decimals)
+  (before, after) = (nearest(@before, places), nearest(@after, places))
+  change = Units.of(after - before) else fail RoundingProblem.too_many_digits
+  var contributions = copy @contributions
+  for _, edit amount in contributions { amount = figure_of(nearest(amount, places), places) }
+
+  RoundedReport {
+    decimals: places,
+    before: figure_of(before, places),
+    after: figure_of(after, places),
+    change: figure_of(change, places),
+    contributions,
+    switches: @switches,
+  }
 }
 
 // Why there's no report.

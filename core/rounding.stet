@@ -1,0 +1,38 @@
+// Figures in a fixed number of decimals, counted in whole units of the last one.
+
+pub type Decimals = Int where 0 <= it <= 6
+
+// A figure has up to 15 digits, which is as many as a float is sure to give back.
+pub type Units = Int where -999_999_999_999_999 <= it <= 999_999_999_999_999
+
+// Why a report has no rounded one.
+pub type RoundingProblem = decimals_out_of_range(Int) | too_many_digits
+
+RoundingProblem is Shown {
+  fn text(self) -> Text {
+    match self {
+      :decimals_out_of_range(decimals) => "a report can have 0 to 6 decimals, and not {decimals}"
+      :too_many_digits => "in that many decimals, a figure would need more than 15 digits"
+    }
+  }
+}
+
+// A half goes away from zero. That's judged by the digits that the figure prints as, so 2.675 is a
+// half, though its float is a little less.
+pub fn nearest(figure: F64, decimals: Decimals) -> Units fails RoundingProblem {
+  (digits, exponent) = figure.decimal_digits() else fail :too_many_digits
+  Units.of(shifted(digits, exponent + decimals) else fail :too_many_digits)
+    else fail :too_many_digits
+}
+
+// Returns the whole number that's nearest to digits × 10^places, if it fits in an Int.
+fn shifted(digits: Int, places: Int) -> Int? {
+  if places >= 0 { return digits.checked_mul(try 10.checked_pow(places)) }
+
+  // A float has at most 17 digits, so a divisor that's too large for an Int leaves nothing.
+  divisor = 10.checked_pow(-places) else return 0
+  digits.mul_div(1, divisor, :half_up)
+}
+
+// A zero has no sign.
+pub fn figure_of(units: Units, decimals: Decimals) -> F64 { F64.from_decimal(units, -decimals) }
