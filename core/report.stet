@@ -1,4 +1,5 @@
 // What a caller gets at the end of a formula.
+import ./apportion { apportion }
 import ./rounding { Decimals, RoundingProblem, Units, figure_of, nearest }
 import ./side { Fault }
 
@@ -62,13 +63,15 @@ RoundedReport is Shown {
 }
 
 // Returns this report in 0 to 6 decimals. The old and the new value go to the nearest, and the
-// change is their difference.
+// change is their difference. The contributions add up to exactly that, and each is within one in
+// the last decimal of what it was.
 pub fn Report.rounded(self, decimals: Int) -> RoundedReport fails RoundingProblem {
   places = Decimals.of(decimals) else fail RoundingProblem.decimals_out_of_range(decimals)
   (before, after) = (nearest(@before, places), nearest(@after, places))
   change = Units.of(after - before) else fail RoundingProblem.too_many_digits
+  shares = apportion(@contributions, change, places)
   var contributions = copy @contributions
-  for _, edit amount in contributions { amount = figure_of(nearest(amount, places), places) }
+  for cause, edit amount in contributions { amount = figure_of(shares[cause], places) }
 
   RoundedReport {
     decimals: places,

@@ -6,13 +6,14 @@ pub type Decimals = Int where 0 <= it <= 6
 pub type Units = Int where -999_999_999_999_999 <= it <= 999_999_999_999_999
 
 // Why a report has no rounded one.
-pub type RoundingProblem = decimals_out_of_range(Int) | too_many_digits
+pub type RoundingProblem = decimals_out_of_range(Int) | too_many_digits | does_not_add_up
 
 RoundingProblem is Shown {
   fn text(self) -> Text {
     match self {
       :decimals_out_of_range(decimals) => "a report can have 0 to 6 decimals, and not {decimals}"
       :too_many_digits => "in that many decimals, a figure would need more than 15 digits"
+      :does_not_add_up => "in that many decimals, the contributions can't add up to the change"
     }
   }
 }

@@ -84,4 +84,6 @@ test "a rounding problem says what's wrong" {
     == "a report can have 0 to 6 decimals, and not 7"
   expect "{RoundingProblem.too_many_digits}"
     == "in that many decimals, a figure would need more than 15 digits"
+  expect "{RoundingProblem.does_not_add_up}"
+    == "in that many decimals, the contributions can't add up to the change"
 }

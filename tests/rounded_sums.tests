@@ -1,0 +1,153 @@
+// Rounded contributions add up to the rounded change, and no cause is wronged to get there.
+import changing { Report, RoundedReport, Value, between, fixed, sum, traced_between }
+import random
+import ./tiers { Style, Tier, price }
+
+// Returns a figure in units of its last decimal, cut off there, and the digits that were cut.
+fn cut_off(figure: F64, decimals: Int) -> (Int, Text) {
+  written = figure.without_exponent()
+  (whole, fraction) = written.cut('.')
+  digits = (fraction else "").pad_end(decimals + 1, '0')
+  ("{whole}{digits[..decimals]}".to_int() else panic("it has few digits"), digits[decimals..])
+}
+
+fn by_hand(figure: F64, decimals: Int) -> Int {
+  (units, rest) = cut_off(figure, decimals)
+  if rest[0] < '5' { units } else if figure < 0.0 { units - 1 } else { units + 1 }
+}
+
+// Returns the lowest and the highest figure that a contribution may be given.
+fn allowed(amount: F64, decimals: Int) -> (Int, Int) {
+  (units, rest) = cut_off(amount, decimals)
+  if amount == 0.0 { return (0, 0) }
+  if rest.bytes.all(digit => digit == '0') { return (units - 1, units + 1) }
+  if amount < 0.0 { (units - 1, units) } else { (units, units + 1) }
+}
+
+// Returns a printed figure in units, once it's been checked against the one that a program reads.
+fn read_back(written: Str, figure: F64, decimals: Int) -> Int {
+  expect written.to_float()?.bits() == figure.bits()
+  expect written.cut('.').1?.size == if decimals == 0 { none } else { decimals }
+  written.replace(".", "").to_int() else panic("it has only digits")
+}
+
+// Returns the rounded report, once its text has been checked against the ticket's rules.
+pub fn checked(report: Report, decimals: Int) -> RoundedReport {
+  rounded = report.rounded(decimals)
+  expect rounded.contributions.keys() == report.contributions.keys()
+  expect rounded.switches == report.switches
+
+  text = "{rounded}"
+  lines = text.lines()
+  expect lines.size == 1 + report.contributions.size + report.switches.size
+  top = lines[0].words().list()
+  before = read_back(top[0], rounded.before, decimals)
+  after = read_back(top[2], rounded.after, decimals)
+  change = read_back(top[3].trim_prefix("(").trim_suffix(")"), rounded.change, decimals)
+  expect before == by_hand(report.before, decimals) and after == by_hand(report.after, decimals)
+  expect change == after - before
+
+  var total = 0
+  for i, cause in report.contributions.keys() {
+    written = lines[1 + i].trim_prefix("  {cause}: ")
+    units = read_back(written, rounded.contributions[cause], decimals)
+    (low, high) = allowed(report.contributions[cause], decimals)
+    expect low <= units <= high
+    total += units
+  }
+
+  expect total == change
+  rounded
+}
+
+// Returns a sum that starts at `start`, and whose causes a, b, c and so on add these amounts.
+pub fn added(start: F64, amounts: [F64]) -> Value {
+  parts = List.filled_by(amounts.size, i => between("{Char('a' + u8(i))}", 0.0, amounts[i]))
+  fixed(start).plus(sum(parts))
+}
+
+pub fn shares(value: Value, decimals: Int) -> List<F64> {
+  checked(value.report(), decimals).contributions.values()
+}
+
+test "the cause that's closest to the next cent gets the missing one" {
+  expect shares(added(0.0, [1.003, 2.004, 3.002]), 2) == [1.0, 2.01, 3.0]
+  expect shares(added(0.0, [-1.003, -2.004, -3.002]), 2) == [-1.0, -2.01, -3.0]
+  expect shares(added(0.0, [1.007, 2.006, 3.008]), 2) == [1.01, 2.0, 3.01]
+  expect shares(added(0.0, [0.4, -0.7, 0.2, 0.45, 0.35]), 0) == [1.0, -1.0, 0.0, 1.0, 0.0]
+}
+
+test "a cause that didn't change never gets a cent" {
+  expect shares(added(0.004, [0.0, 0.002, 0.0]), 2) == [0.0, 0.01, 0.0]
+  expect shares(added(-0.5, [0.0, 1.0, 0.0]), 0) == [0.0, 2.0, 0.0]
+}
+
+test "a cause never changes its sign to make up a cent" {
+  expect shares(added(-0.5, [-1e-30, 1.0]), 0) == [0.0, 2.0]
+  expect shares(added(0.5, [1e-30, -1.0]), 0) == [0.0, -2.0]
+}
+
+test "a cause isn't moved to a figure of 16 digits" {
+  most = 999_999_999_999_999.0
+  expect shares(added(0.0, [most + 0.375, -1.75]), 0) == [most, -1.0]
+}
+
+test "a report whose values have lost their decimals is refused" {
+  // Plain floats put the old value at 0.125, so the values are 0.075 apart while y adds 0.1.
+  x = between("x", 1e15, 0.0)
+  value = x.plus(between("y", 0.1, 0.2)).minus(x)
+  expect value.report().rounded(2) fails :does_not_add_up
+  expect shares(value, 1) == [0.0, 0.1]
+}
+
+test "a change that no cause can be given is refused" {
+  report = Report { ..added(0.0, each(List<F64>(), [0.0], [-0.001])).report(), after: 0.01 }
+  expect report.rounded(2) fails :does_not_add_up
+}
+
+fn drawn(edit rng: random.Rng, cause: Str, low: F64, high: F64) -> Value {
+  start = low + (high - low) * rng.float()
+  traced_between(cause, start, if rng.below(4) == 0 { start } else { start * (0.5 + rng.float()) })
+}
+
+test "both splits of drawn products are rounded by the rules, at every size" (seed: u32) {
+  var rng = random.new(seed)
+  size = 10.0.powi(rng.below(14) - 7)
+  exchange = drawn(edit rng, "exchange", 0.5, 2.0)
+  lines = List.filled_by(1 + rng.below(8), i => {
+    drawn(edit rng, "price {i}", -size, size).times(drawn(edit rng, "units {i}", 0.0, 3.0))
+  })
+
+  total = sum(lines).over(exchange)
+  for report in [total.report(), total.steady_report()] {
+    for decimals in 0..=6 { _ = checked(report, decimals) }
+  }
+}
+
+test "both splits of drawn tiered prices are rounded by the rules" (style: Style, seed: u32) {
+  var rng = random.new(seed)
+  tiers = List.filled_by(3, i => {
+    Tier { floor: fixed(100.0 * F64(i)), rate: drawn(edit rng, "rate {i}", 0.01, 0.5) }
+  })
+
+  bill = price(edit rng, style, drawn(edit rng, "usage", 0.0, 300.0), tiers)
+  for report in [bill.report(), bill.steady_report()] {
+    for decimals in 0..=6 { _ = checked(report, decimals) }
+  }
+}
+
+// Their nearest figures are hundreds short.
+test "thousands of small causes add up" {
+  parts = List.filled_by(5000, i => between("line {i}", 0.0, 0.001 + 0.003 * F64(i) / 5000.0))
+  expect checked(sum(parts).report(), 2).change == 12.5
+}
+
+test "causes may offset each other by more than an Int holds" {
+  var amounts = Map<Text, F64>()
+  for i in 0..20_000 {
+    amounts["{i}"] = if i < 10_000 { 999e12 } else { -999e12 }
+  }
+
+  report = Report { before: 0.0, after: 0.0, change: 0.0, contributions: amounts, switches: [] }
+  expect report.rounded(0).contributions == amounts
+}
