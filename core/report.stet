@@ -69,7 +69,7 @@ pub fn Report.rounded(self, decimals: Int) -> RoundedReport fails RoundingProble
   places = Decimals.of(decimals) else fail RoundingProblem.decimals_out_of_range(decimals)
   (before, after) = (nearest(@before, places), nearest(@after, places))
   change = Units.of(after - before) else fail RoundingProblem.too_many_digits
-  shares = apportion(@contributions, change, places)
+  shares = apportion(@contributions, change, places, @noise(places))
   var contributions = copy @contributions
   for cause, edit amount in contributions { amount = figure_of(shares[cause], places) }
 
@@ -81,6 +81,15 @@ pub fn Report.rounded(self, decimals: Int) -> RoundedReport fails RoundingProble
     contributions,
     switches: @switches,
   }
+}
+
+// Returns how far floats may have put a figure off. That's generous, since a long formula gathers
+// many roundings, but it's never more than a sliver of the last decimal.
+fn Report.noise(self, decimals: Decimals) -> F64 {
+  var largest = max(@before.abs(), @after.abs())
+  for _, amount in @contributions { largest = max(largest, amount.abs()) }
+
+  min(largest / 1e12, figure_of(1, decimals) / 1024.0)
 }
 
 // Why there's no report.
