@@ -29,15 +29,16 @@ Rules 4 and 11 are each about one split. The others hold for both the default an
 13. A program that doesn't ask for the steady split, or for rounding, keeps its answers, its printed
     text and its speed.
 14. A rounded report's contributions add up exactly to its change, which is its new value less its
-    old one. Each is within one in the last decimal of its unrounded amount. A zero stays zero, and
-    none changes its sign. Where that can't all be met, it's refused.
+    old one. Each is within one in the last decimal of its unrounded amount, but for noise. A zero
+    stays zero, and none changes its sign. Where that can't all be met, it's refused.
 15. The rounded figures that a program reads are the ones that are printed.
 
 ## Other rules of a rounded report
 - Noise is a trillionth of the report's largest figure, and at most a 1,024th of the last decimal.
 - Causes that are within noise of each other in how near they are to the next figure are tied. The
   larger rounded amount moves first, and then the name that sorts first. Their order doesn't count.
-- A cause whose whole amount is only noise is moved last, since its sign may mean nothing.
+- A cause whose whole amount is only noise is moved last, since its sign may mean nothing. That's
+  even after one that noise has left just short of a whole cent.
 - A contribution is refused if its nearest figure has 16 digits, and is never moved to one that has.
 - A `Report` that a program built itself is refused as too long if it holds NaN or an infinity.
 

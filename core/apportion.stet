@@ -3,7 +3,16 @@
 import ./rounding { Decimals, RoundingProblem, Units, figure_of, nearest }
 
 // A cause's step to the next figure. The pull is how far its amount already lies that way.
-data Move { cause: Text, from: Units, to: Units, pull: F64 }
+data Move { cause: Text, from: Units, to: Units, resort: Resort, pull: F64 }
+
+// Each kind of move is only made once those above it have run out. That can happen if the old and
+// the new value are both at a half, since the rounded change may then be a whole unit off.
+type Resort =
+  | usual
+  // Noise has left the amount just short of its figure, so the step ends that much too far away.
+  | nearly_whole
+  // The whole amount may be noise, and so may its sign.
+  | only_noise
 
 // Amounts that differ by no more than `noise` are taken as equal.
 pub fn apportion(
@@ -22,31 +31,49 @@ pub fn apportion(
 
   if shortfall == 0 { return shares }
   step = if shortfall > 0 { 1 } else { -1 }
-  moves =
-    amounts.filter_map((cause, amount) => Move.of(cause, amount, shares[cause], step, decimals))
+  moves = amounts.filter_map((cause, amount) => {
+    Move.of(cause, amount, shares[cause], step, decimals, noise)
+  })
+
   if shortfall * step > moves.size { fail :does_not_add_up }
   for move in strongest(moves, Int(shortfall * step), noise) { shares[move.cause] = move.to }
 
   shares
 }
 
-// It's none if the step would end more than one unit from the amount, or credit a cause that
-// contributed nothing. So no step changes an amount's sign.
-fn Move.of(cause: Str, amount: F64, from: Units, step: Int, decimals: Decimals) -> Move? {
+// It's none if the step would end more than one unit from the amount, change its sign, or credit a
+// cause that contributed nothing.
+fn Move.of(
+  cause: Str,
+  amount: F64,
+  from: Units,
+  step: Int,
+  decimals: Decimals,
+  noise: F64,
+) -> Move? {
   pull = (amount - figure_of(from, decimals)) * F64(step)
-  if amount == 0.0 or pull < 0.0 { return none }
-  Move { cause, from, to: try Units.of(from + step), pull }
+  is_outward = if step > 0 { amount > 0.0 } else { amount < 0.0 }
+  if pull < -noise or (from == 0 and not is_outward) { return none }
+  resort: Resort = if amount.abs() <= noise {
+    :only_noise
+  } else if pull < 0.0 {
+    :nearly_whole
+  } else {
+    :usual
+  }
+
+  Move { cause, from, to: try Units.of(from + step), resort, pull }
 }
 
 // Returns the moves that have the most pull. Noise and the order of the causes both depend on how a
 // formula is written, so neither may settle a tie. The larger figure moves first, and then the name
 // that sorts first.
 fn strongest(take moves: List<Move>, count: Int, noise: F64) -> List<Move> {
-  moves.sort_by(move => -move.pull)
+  moves.sort_by(move => (Int(move.resort), -move.pull))
   cutoff = moves[count - 1].pull
   moves.sort_by(move => {
     pull = if move.pull.is_near(cutoff, noise) { cutoff } else { move.pull }
-    (-pull, -move.from.abs(), move.cause[..])
+    (Int(move.resort), -pull, -move.from.abs(), move.cause[..])
   })
 
   moves.truncate(count)
