@@ -46,6 +46,31 @@ pub type RoundedReport {
   pub readonly switches: List<Switch>,
 }
 
+// Each figure is a whole number of units of the last decimal. In those, the change is exactly the
+// new value less the old one, and exactly the sum of the contributions.
+pub spec fn RoundedReport.adds_up(self) -> Bool {
+  any before: Units {
+    any after: Units {
+      any shares: Map<Text, Units> { @adds_up_as(before, after, shares) }
+    }
+  }
+}
+
+spec fn RoundedReport.adds_up_as(
+  self,
+  before: Units,
+  after: Units,
+  shares: Map<Text, Units>,
+) -> Bool {
+  change = Units.of(after - before) else return false
+  @before == figure_of(before, @decimals)
+    and @after == figure_of(after, @decimals)
+    and @change == figure_of(change, @decimals)
+    and shares.values().sum() == change
+    and (every cause: Text { shares.has(cause) == @contributions.has(cause) })
+    and every cause, units in shares { @contributions[cause] == figure_of(units, @decimals) }
+}
+
 RoundedReport is Equal
 
 RoundedReport is Shown {
@@ -66,6 +91,25 @@ RoundedReport is Shown {
 // change is their difference. The contributions add up to exactly that, and each is within one in
 // the last decimal of what it was.
 pub fn Report.rounded(self, decimals: Int) -> RoundedReport fails RoundingProblem {
+  claim (fails :decimals_out_of_range(decimals)) == not (0 <= decimals <= 6)
+  claim if succeeds {
+    result.decimals == decimals and identical(result.switches, @switches)
+  }
+
+  claim if succeeds { result.contributions.keys() == @contributions.keys() }
+
+  // A cause that contributed nothing still has nothing, and no other is shown pulling the wrong
+  // way.
+  claim if succeeds {
+    every cause, amount in @contributions {
+      (if result.contributions[cause] > 0.0 { amount > 0.0 })
+        and (if result.contributions[cause] < 0.0 { amount < 0.0 })
+        and (if amount == 0.0 { identical(result.contributions[cause], 0.0) })
+    }
+  }
+
+  claim if succeeds { result.adds_up() }
+
   places = Decimals.of(decimals) else fail RoundingProblem.decimals_out_of_range(decimals)
   (before, after) = (nearest(@before, places), nearest(@after, places))
   change = Units.of(after - before) else fail RoundingProblem.too_many_digits
@@ -73,7 +117,8 @@ pub fn Report.rounded(self, decimals: Int) -> RoundedReport fails RoundingProble
   var contributions = copy @contributions
   for cause, edit amount in contributions { amount = figure_of(shares[cause], places) }
 
-  RoundedReport {
+  prove every cause, units in shares { contributions[cause] == figure_of(units, places) }
+  rounded = RoundedReport {
     decimals: places,
     before: figure_of(before, places),
     after: figure_of(after, places),
@@ -81,6 +126,9 @@ pub fn Report.rounded(self, decimals: Int) -> RoundedReport fails RoundingProble
     contributions,
     switches: @switches,
   }
+
+  prove rounded.adds_up_as(before, after, shares)
+  rounded
 }
 
 // Returns how far floats may have put a figure off. That's generous, since a long formula gathers

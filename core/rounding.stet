@@ -18,9 +18,16 @@ RoundingProblem is Shown {
   }
 }
 
+// Only a positive amount is shown as positive, and only a negative one as negative.
+pub spec fn keeps_sign(amount: F64, units: Int) -> Bool {
+  (units <= 0 or amount > 0.0) and (units >= 0 or amount < 0.0)
+}
+
 // A half goes away from zero. That's judged by the digits that the figure prints as, so 2.675 is a
 // half, though its float is a little less.
 pub fn nearest(figure: F64, decimals: Decimals) -> Units fails RoundingProblem {
+  claim if succeeds { keeps_sign(figure, result) }
+
   (digits, exponent) = figure.decimal_digits() else fail :too_many_digits
   Units.of(shifted(digits, exponent + decimals) else fail :too_many_digits)
     else fail :too_many_digits
@@ -36,4 +43,9 @@ fn shifted(digits: Int, places: Int) -> Int? {
 }
 
 // A zero has no sign.
-pub fn figure_of(units: Units, decimals: Decimals) -> F64 { F64.from_decimal(units, -decimals) }
+pub fn figure_of(units: Units, decimals: Decimals) -> F64 {
+  claim (result > 0.0) == (units > 0) and (result < 0.0) == (units < 0)
+  claim units != 0 or identical(result, 0.0)
+
+  F64.from_decimal(units, -decimals)
+}
