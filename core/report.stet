@@ -18,25 +18,25 @@ pub data Report {
 pub data Switch { name: Text, before: Bool, after: Bool }
 
 Report is Shown {
-  fn text(self) -> Text { @laid_out(figure => "{figure}") }
+  fn text(self) -> Text {
+    var text = "{@before} -> {@after} ({signed(@change)})"
+    for cause, amount in @contributions { text.add("\n  {cause}: {signed(amount)}") }
+    add_switches(edit text, @switches)
+    text
+  }
 }
 
-fn Report.laid_out(self, written: fn(F64) -> Text) -> Text {
-  var text = "{written(@before)} -> {written(@after)} ({plus(@change)}{written(@change)})"
-  for cause, amount in @contributions { text.add("\n  {cause}: {plus(amount)}{written(amount)}") }
-  for switch in @switches {
+fn signed(amount: F64) -> Text {
+  if amount > 0.0 { "+{amount}" } else { "{amount}" }
+}
+
+fn add_switches(edit text: Text, switches: [Switch]) {
+  for switch in switches {
     text.add("\n  switched \"{switch.name}\": {switch.before} -> {switch.after}")
   }
-
-  text
 }
 
-fn plus(amount: F64) -> Str {
-  if amount > 0.0 { "+" } else { "" }
-}
-
-// A report in a fixed number of decimals. Each figure is the float that's nearest to what's
-// printed.
+// A report in a fixed number of decimals. Each figure is the float nearest to what's printed.
 pub type RoundedReport {
   pub readonly decimals: Decimals,
   pub readonly before: F64,
@@ -75,16 +75,17 @@ RoundedReport is Equal
 
 RoundedReport is Shown {
   fn text(self) -> Text {
-    figures = Report {
-      before: @before,
-      after: @after,
-      change: @change,
-      contributions: @contributions,
-      switches: @switches,
-    }
-
-    figures.laid_out(figure => figure.to_fixed(@decimals))
+    var text = "{@written(@before)} -> {@written(@after)} ({@signed(@change)})"
+    for cause, amount in @contributions { text.add("\n  {cause}: {@signed(amount)}") }
+    add_switches(edit text, @switches)
+    text
   }
+}
+
+fn RoundedReport.written(self, figure: F64) -> Text { figure.to_fixed(@decimals) }
+
+fn RoundedReport.signed(self, amount: F64) -> Text {
+  if amount > 0.0 { "+{@written(amount)}" } else { @written(amount) }
 }
 
 // Returns this report in 0 to 6 decimals. The old and the new value go to the nearest, and the
@@ -98,8 +99,7 @@ pub fn Report.rounded(self, decimals: Int) -> RoundedReport fails RoundingProble
 
   claim if succeeds { result.contributions.keys() == @contributions.keys() }
 
-  // A cause that contributed nothing still has nothing, and no other is shown pulling the wrong
-  // way.
+  // A cause that contributed nothing still has nothing, and no other changes its sign.
   claim if succeeds {
     every cause, amount in @contributions {
       (if result.contributions[cause] > 0.0 { amount > 0.0 })
