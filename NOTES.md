@@ -39,7 +39,7 @@ Rules 4 and 11 are each about one split. The others hold for both the default an
   larger rounded amount moves first, and then the name that sorts first. Their order doesn't count.
 - A cause whose whole amount is only noise is moved last, since its sign may mean nothing. That's
   even after one that noise has left just short of a whole cent.
-- A contribution is refused if its nearest figure has 16 digits, and is never moved to one that has.
+- A contribution is only too long if no figure of 15 digits is within one of it.
 - A `Report` that a program built itself is refused as too long if it holds NaN or an infinity.
 
 ## Other rules of the steady split

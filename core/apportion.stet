@@ -1,6 +1,6 @@
 // Rounds contributions so that they add up to a rounded change. Each starts at its nearest figure.
 // If those miss the change, the ones that are closest to the next figure move to it.
-import ./rounding { Decimals, RoundingProblem, Units, figure_of, keeps_sign, nearest }
+import ./rounding { Decimals, RoundingProblem, Units, figure_of, keeps_sign, most_units, nearest }
 
 // A cause's step to the next figure. The pull is how far its amount already lies that way.
 data Move { cause: Text, from: Units, to: Units, resort: Resort, pull: F64 }
@@ -70,12 +70,14 @@ pub fn apportion(
   shares
 }
 
+// No cause has two of the moves.
 spec fn are_apart(moves: [Move]) -> Bool {
   every i in 0..moves.size {
     every j in 0..i { moves[i].cause != moves[j].cause }
   }
 }
 
+// The move is one step from where its cause stands, and keeps the amount's sign.
 spec fn Move.suits(self, amounts: Map<Text, F64>, shares: Map<Text, Units>, step: Int) -> Bool {
   amounts.has(@cause)
     and shares.get(@cause) == @from
@@ -83,10 +85,15 @@ spec fn Move.suits(self, amounts: Map<Text, F64>, shares: Map<Text, Units>, step
     and keeps_sign(amounts[@cause], @to)
 }
 
-// A half goes away from zero, whichever side of it noise has left the amount.
+// Returns the nearest figure that isn't too long, if that's within one unit of the amount.
 fn first_share(amount: F64, decimals: Decimals, noise: F64) -> Units fails RoundingProblem {
   claim if succeeds and not (noise < 0.0) { keeps_sign(amount, result) }
 
+  if figure_of(most_units, decimals) < amount.abs() <= F64.from_decimal(most_units + 1, -decimals) {
+    return if amount > 0.0 { most_units } else { -most_units }
+  }
+
+  // A half goes away from zero, whichever side of it noise has left the amount.
   nearest(amount + amount.sign() * noise, decimals)
 }
 

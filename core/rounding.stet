@@ -3,7 +3,9 @@
 pub type Decimals = Int where 0 <= it <= 6
 
 // A figure has up to 15 digits, which is as many as a float is sure to give back.
-pub type Units = Int where -999_999_999_999_999 <= it <= 999_999_999_999_999
+pub const most_units = 999_999_999_999_999
+
+pub type Units = Int where -most_units <= it <= most_units
 
 // Why a report has no rounded one.
 pub type RoundingProblem = decimals_out_of_range(Int) | too_many_digits | does_not_add_up

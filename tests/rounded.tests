@@ -1,5 +1,6 @@
 // Reports in a fixed number of decimals: their figures, their text and what's refused.
 import changing { Report, RoundingProblem, between, fixed, input, traced_between }
+import ./rounded_sums { checked }
 import ./steady { payments }
 
 fn moved(before: F64, after: F64) -> Report { between("x", before, after).report() }
@@ -65,13 +66,23 @@ test "a figure has up to 15 digits" {
     == "0 -> 10000000000000 (+10000000000000)\n  x: +10000000000000"
 }
 
+test "a contribution isn't refused if a figure of 15 digits is within one of it" {
+  sign = each(1.0, -1.0)
+  report = each(
+    moved(-sign * 0.004, sign * 9_999_999_999_999.994),
+    between("x", 0.0, sign * 1e13).minus(between("y", 0.0, sign * 9e12)).report(),
+  )
+
+  expect checked(report, 2).contributions["x"] == sign * 9_999_999_999_999.99
+}
+
 test "any one figure that's too long is refused" {
   sign = each(1.0, -1.0)
   report = each(
     moved(sign * 1e13, sign * 9e12),
     moved(sign * 9e12, sign * 9_999_999_999_999.996),
     between("x", sign * 5e12, 0.0).plus(between("y", 0.0, -sign * 5e12)).report(),
-    between("x", 0.0, sign * 1e13).minus(between("y", 0.0, sign * 9e12)).report(),
+    between("x", 0.0, sign * (1e13 + 0.002)).minus(between("y", 0.0, sign * 9e12)).report(),
     moved(0.0, sign * each(1e17, F64.max_value())),
     Report { ..moved(0.0, 1.0), after: sign * each(F64.infinity(), F64.nan()) },
   )
