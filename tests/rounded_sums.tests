@@ -105,6 +105,37 @@ test "a change that no cause can be given is refused" {
   expect report.rounded(2) fails :does_not_add_up
 }
 
+type Quarters = Int where -12 <= it <= 12
+
+// Quarters make many halves, ties and whole amounts. The values needn't match the change.
+test "a report is refused just where no figures meet the rules" (
+  before: Quarters,
+  error: Quarters,
+  quarters: [Quarters],
+) {
+  decimals = each(0, 2, 6)
+  var contributions = Map<Text, F64>()
+  for i, amount in quarters { contributions["{i}"] = in_quarters(amount, decimals) }
+
+  report = Report {
+    before: in_quarters(before, decimals),
+    after: in_quarters(before + quarters.sum() + error, decimals),
+    change: in_quarters(quarters.sum(), decimals),
+    contributions,
+    switches: [],
+  }
+
+  ranges = contributions.values().map(amount => allowed(amount, decimals))
+  change = by_hand(report.after, decimals) - by_hand(report.before, decimals)
+  if ranges.sum(range => range.0) <= change <= ranges.sum(range => range.1) {
+    _ = checked(report, decimals)
+  } else {
+    expect report.rounded(decimals) fails :does_not_add_up
+  }
+}
+
+fn in_quarters(count: Int, decimals: Int) -> F64 { F64.from_decimal(25 * count, -decimals - 2) }
+
 fn drawn(edit rng: random.Rng, cause: Str, low: F64, high: F64) -> Value {
   start = low + (high - low) * rng.float()
   traced_between(cause, start, if rng.below(4) == 0 { start } else { start * (0.5 + rng.float()) })
