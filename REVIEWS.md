@@ -94,3 +94,75 @@ README.md or NOTES.md allows each of these. I tried them, and they could hurt a 
   open question in NOTES.md. It was so in 34 of the 112,000 reports, and never by more than a
   thousandth of that decimal. I'd keep today's answer.
 - **Many bills are slow in the steady split.** 1,000 that each switch at their own instant took 8 s.
+
+## 2027-01-09, of 21aa75b
+
+Two more bugs, both in the steady split, where a chosen value is compared with one of its own
+branches. Unlike bugs 1 to 3, which are still open, the tie is of a value with itself, and lasts for
+only a part of the way.
+
+### What I tried
+I left rounding, and ties that last from old to new, to the review above. All of this ran through a
+built caller, which isn't committed. Only the first two items found a bug.
+- The steady split of 66,000 drawn formulas with choices inside choices, against 50-digit
+  arithmetic. Their inputs were round, in cents, from 0.001 to 10 million, or moved by as little as
+  1e-18. The check passed over 2,000 or so, as having no report or being too steep or tied for it.
+  In 400,000 more I looked just at the refusals, and 63 were `inaccurate` where the check had an
+  answer. Many look like bug 5. I didn't trace each of those, nor every small difference.
+- 720,000 fees that depend on a chosen price, each written in two ways.
+- The sign of every rate, in both splits, for 146,000 tiered prices in 14 styles. Some had a usage
+  that's a product or a quotient, and some a tax, an exchange rate, a cap or a minimum on top.
+- A constant added to both branches of 150,000 choices, 40,000 default splits that README.md calls
+  exact, and 20,000 poles, which were all refused.
+- Stock that's reordered for 365 days, a fund's fee over 360 months, an option's tree, Newton's
+  method, and 30,000 lines that switch at one instant.
+
+### Bug 4: the steady split credits a fee while it isn't charged, if the result has a cap or a floor
+**Input.** From 1,000 units up, the contract price replaces the list price. A fee is due when the
+price that's paid is below the list price, and it's capped at 30.
+```stet
+units = traced_between("units", 700.0, 1700.0)
+list = traced_between("list", 13.0, 14.0)
+contract = traced_between("contract", 16.0, 9.0)
+fee = traced_between("fee", 33.0, 35.0)
+bulk = units.is_at_least(fixed(1000.0), "bulk")
+due = bulk.choose(contract, list).is_below(list, "discounted").choose(fee, fixed(0.0))
+capped = due.min(fixed(30.0))
+```
+**Right answer.** `0 -> 30`, with contract +26.25, list +3.75, units 0 and fee 0. The units reach
+1,000 at 0.3 of the way, when the contract price is still above the list price, so nothing is due on
+either side of that. The prices cross at 0.375, and share the one jump 7 to 1. The fee is always over
+its cap, so its rise has no effect. The default report gives just that. So does the steady one if
+the choices are nested, as below, and NOTES.md's rule 11 says that the two have to agree.
+```stet
+bulk.choose(contract.is_below(list, "discounted").choose(fee, fixed(0.0)), fixed(0.0))
+```
+**What it did.** `capped.steady_report().rounded(2)` has **units −30.00 and fee +30.00**, beside
+contract +26.25 and list +3.75, with no warning. Of 59,563 drawn cases, with prices from 5 to 20 and
+fees from 10 to 50, 445 were wrong, and 493 more were refused as in bug 5. I left out those whose
+two switches come at the same instant. It shows about as often with a floor, as in `due.max(least)`.
+
+### Bug 5: without the cap, the same fee has no steady split
+**Input.** `due.steady_report()`, with the inputs of bug 4.
+
+**Right answer.** `0 -> 35`, with contract +29.53125, list +4.21875, fee +1.25 and units 0, as the
+nested form gives. Everything moves steadily, and there are two switches, well apart. None of
+README.md's reasons for a refusal applies.
+
+**What it did.** It failed at once with `inaccurate`, and so does a sum of 1,000 lines that includes
+it. That was so for 1,139 of 59,538 drawn cases. A fixed fee or a fixed list price makes no
+difference, and with `is_equal_to` it's twice as common. One input is enough: if x goes from 7.99 to
+2.42, y is 5.3 while x is at least 6.18 and is otherwise x, and the result is 4.1 where y equals 5.3
+and otherwise x, it's refused too.
+
+### More gaps, for the owner to decide
+- **The default split ignores a cap that only applies on the way.** A fee goes from 20 to 120, is
+  capped at 30, and is waived from 1,000 units up, as units go from 100 to 1,100. The result is never
+  over 30, but its −20 is explained as fee +90 and units −110. The steady split has +10 and −30.
+  NOTES.md allows that, since only the two ends decide a switch, though it reads against rule 10.
+- **A variance takes memory by the square of its inputs.** The default report of the mean of
+  (x − mean)² over 5,000 named inputs took 3 s and 5.5 GB. At that rate 10,000 would take 22 GB,
+  which I didn't run. README.md gives no such limit, and its 10,000 lines take 70 MB.
+- **A smooth floor can be refused.** k × ln(1 + e^x), with k from 1 to 2 and x from −50 to 10, is
+  `inaccurate`, though it has a steady split from −46. README.md allows that where rounding swamps a
+  step, but what's swamped here is under 1e-16, in a change of 20.
