@@ -32,6 +32,8 @@ Rules 4 and 11 are each about one split. The others hold for both the default an
     old one. Each is within one in the last decimal of its unrounded amount, but for noise. A zero
     stays zero, and none changes its sign. Where that can't all be met, it's refused.
 15. The rounded figures that a program reads are the ones that are printed.
+16. A value that meets its threshold before and after is never reported as having crossed it, and a
+    real change, however tiny, is never lost. README.md gives the limits that floats put on that.
 
 ## Other rules of a rounded report
 - Noise is a trillionth of the report's largest figure, and at most a 1,024th of the last decimal.
@@ -62,6 +64,11 @@ Those about how a change is divided, and what only the two ends decide, are for 
   branch that was never followed contributes zero.
 - A change is measured to where its inputs landed if their rounding decides a value's sign, as at a
   tie, or if it alters a function or a quotient by over a 64th, as in the sine of a huge angle.
+- Causes offset each other if what's left of them is within a few roundings of the numbers that went
+  in, and is under a 64th of their size. An input's own digits count as rounded, unless it's a short
+  binary number such as 1,000 or 0.25.
+- Beside causes that offset each other, another one counts by itself if it's under a hundred-billionth
+  of them, or is within their rounding.
 - What rounding leaves over goes to the cause with the largest term in that step.
 - Causes that offset each other exactly are still shown, by the function's derivative. A root that
   stays at zero has none, and credits nobody.

@@ -110,6 +110,7 @@ pub fn Condition.choose(self, if_true: Value, if_false: Value) -> Value {
     before: @before.pick(if_true.before, if_false.before),
     after: @after.pick(if_true.after, if_false.after),
     unrounded: passage.unrounded,
+    plain: @plain(if_true, if_false),
     split: Frozen.of(
       passage.split.listing(if_false.split).listing(if_true.split).listing(@gap.split)
     ),
@@ -134,6 +135,14 @@ pub fn Value.max(self, floor: Value, name: Str = "max") -> Value {
 // The comparison that's named holds when this value is negative.
 pub fn Value.abs(self, name: Str = "abs") -> Value {
   @is_below(fixed(0.0), name).choose(@negated(), self)
+}
+
+fn Condition.plain(self, if_true: Value, if_false: Value) -> Plain {
+  (held, holds) = (@before == :holds(true), @after == :holds(true))
+  left = if held { if_true } else { if_false }
+  if held == holds { return left.plain }
+  entered = if holds { if_true } else { if_false }
+  left.plain.switched_to(entered.plain, has_change: entered.split.change is not none)
 }
 
 fn Condition.follows(self, branch: Bool) -> Bool {

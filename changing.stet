@@ -10,6 +10,7 @@ import ./core/course { Course, Credit, Jump, Shape, Turn, follow_branch, kept_br
 import ./core/crossing { doubles_back, find_crossing, find_reach }
 import ./core/curve { Curve }
 import ./core/journey { travel }
+import ./core/plain { Plain }
 import ./core/report as reports
 import ./core/rounding
 import ./core/side { Point, Side }
@@ -41,6 +42,7 @@ pub type Value {
   after: Side,
   // This is none if no input was rounded as it landed.
   unrounded: Unrounded? = none,
+  plain: Plain,
   split: Frozen<Split>,
   switches: Set<Switch> = Set(),
   // This is none if the value moves steadily, since the rest then says all about its course.
@@ -96,7 +98,8 @@ fn new_input(cause: Str, take before: Side, take after: Side, change: F64) -> Va
 
   is_known = before is :known(_) and after is :known(_) and change.is_finite()
   split = Split.of_input(cause, if is_known { change } else { none })
-  Value { before, after, split: Frozen.of(split) }
+  plain = Plain.of_input(before.value() else F64.nan(), after.value() else F64.nan(), change)
+  Value { before, after, plain, split: Frozen.of(split) }
 }
 
 // Returns a constant, which has no cause.
@@ -105,6 +108,7 @@ pub fn fixed(value: F64) -> Value {
   Value {
     before: Side.of(value, :constant_not_finite),
     after: Side.of(value, :constant_not_finite),
+    plain: Plain.of_constant(value),
     split: Frozen.of(split),
   }
 }
@@ -221,7 +225,8 @@ fn Value.through(self, curve: Curve) -> Value {
   }
 
   span = @span()
-  tally = Tally.new().adding(@split, span.map(known => curve.slope(known)))
+  slope = span.map(known => curve.slope(known))
+  tally = Tally.new().adding(@split, slope)
   is_suspect = span is some(known) and curve.magnifies(known)
   (before, after) = (curve.on(@before), curve.on(@after))
   var unrounded: Unrounded? = none
@@ -232,7 +237,8 @@ fn Value.through(self, curve: Curve) -> Value {
 
   is_far = unrounded?.is_far_from(before, after) else false
   if is_far { unrounded = none }
-  var value = settle(before, after, unrounded, tally, is_suspect or is_far, @switches)
+  plain = @plain.through(curve, span, slope)
+  var value = settle(before, after, unrounded, plain, tally, is_suspect or is_far, @switches)
   if @trace is some(operand) { value = value.traced_as(:function(curve, operand)) }
   if @degree() == 0 { value } else { value.made_by(:function(curve, @course())) }
 }
@@ -246,7 +252,8 @@ fn Value.combine(self, operator: Operator, other: Value) -> Value {
     if @owes_nothing_to(cause) and other.owes_nothing_to(cause) { result.owes_nothing_to(cause) }
   }
 
-  (before, weights) = (operator.on(@before, other.before), operator.weights(@span(), other.span()))
+  spans = (@span(), other.span())
+  (before, weights) = (operator.on(@before, other.before), operator.weights(spans.0, spans.1))
   tally = Tally.new().adding(@split, weights?.first).adding(other.split, weights?.second)
   is_suspect = weights?.are_suspect else false
   after = operator.on_new(@before, @after, other.before, other.after)
@@ -259,8 +266,16 @@ fn Value.combine(self, operator: Operator, other: Value) -> Value {
   is_far =
     operator == :over and other.degree() > 0 and (unrounded?.is_far_from(before, after) else false)
   if is_far { unrounded = none }
-  var value =
-    settle(before, after, unrounded, tally, is_suspect or is_far, @switches.union(other.switches))
+  plain = @plain.combined(operator, other.plain, spans, weights)
+  var value = settle(
+    before,
+    after,
+    unrounded,
+    plain,
+    tally,
+    is_suspect or is_far,
+    @switches.union(other.switches),
+  )
   if @trace is not none or other.trace is not none {
     value = value.traced_as(:operation(operator, @as_trace(), other.as_trace()))
   }
@@ -311,6 +326,7 @@ fn settle(
   take before: Side,
   take after: Side,
   take unrounded: Unrounded?,
+  take plain: Plain,
   take tally: Tally,
   is_slope_suspect: Bool,
   take switches: Set<Switch>,
@@ -319,8 +335,21 @@ fn settle(
 
   if before is :known(start) and after is :known(end) {
     change = tally.best_change(start, unrounded?.point else end, is_slope_suspect)
+    plain = plain.sharpened(start, end)
+    if change is some(found) and plain.leveled(start, end, found) is some(level) {
+      real = level.change.net
+      split = Frozen.of(tally.into_split(real))
+      return Value {
+        before,
+        after: Side.of_result(end.leveled(start, real)),
+        plain: level,
+        split,
+        switches,
+      }
+    }
+
     split = Frozen.of(tally.into_split(change))
-    known = split.change else return Value { before, after, unrounded, split, switches }
+    known = split.change else return Value { before, after, unrounded, plain, split, switches }
 
     // Few new values need refining, and only those are worth a finer sum.
     overshoot = unrounded?.overshoot else 0.0
@@ -330,8 +359,8 @@ fn settle(
     }
 
     if edit unrounded is some(it) { it.point = it.point.refined(start, known) }
-    return Value { before, after: :known(refined), unrounded, split, switches }
+    return Value { before, after: :known(refined), unrounded, plain, split, switches }
   }
 
-  Value { before, after, unrounded, split: Frozen.of(tally.into_split(none)), switches }
+  Value { before, after, unrounded, plain, split: Frozen.of(tally.into_split(none)), switches }
 }

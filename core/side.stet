@@ -110,6 +110,15 @@ pub fn Point.refined(self, start: Point, change: F64) -> Point {
   }
 }
 
+// Returns the new side of a value that plain floats bring back to `start`, and that has this much
+// real change. One that's too large for this side's rounding to hide was hidden by the old side's.
+pub fn Point.leveled(self, start: Point, change: F64) -> Point {
+  if @is_exact { return self }
+  is_hidden_here = change.abs() <= error_margin * max(@error, @above(start.value).abs())
+  carried = Point.of_sum(start.value, if is_hidden_here { change } else { 0.0 })
+  Point { ..self, value: carried.value, residue: carried.residue }
+}
+
 pub fn Side.of(value: F64, take if_not_finite: Fault) -> Side {
   if value.is_finite() { :known(Point { value }) } else { :undefined(if_not_finite) }
 }

@@ -36,8 +36,13 @@ pub fn Span.at(x: F64) -> Span { Span { start: x, end: Point { value: x } } }
 // This is negative if the operand fell.
 pub fn Span.length(self) -> F64 { @end.above(@start) }
 
+pub fn Span.size(self) -> F64 { max(@start.abs(), @end.value.abs()) }
+
+// Returns the span of this length that has the same end.
+pub fn Span.last(self, length: F64) -> Span { Span(@end.above(length), @end, length) }
+
 // Whether the ends differ in sign, or are far apart in size.
-pub fn Span.is_wide(self) -> Bool { @length().abs() > 0.75 * max(@start.abs(), @end.value.abs()) }
+pub fn Span.is_wide(self) -> Bool { @length().abs() > 0.75 * @size() }
 
 // Whether this factor is the more damaged of the two, and the other moves far enough to magnify
 // that.

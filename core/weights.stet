@@ -16,6 +16,15 @@ pub fn Operator.on(self, first: Side, second: Side) -> Side {
   }
 }
 
+pub fn Operator.at(self, first: F64, second: F64) -> F64 {
+  match self {
+    :plus => first + second
+    :minus => first - second
+    :times => first * second
+    :over => first / second
+  }
+}
+
 // Returns the operation's result on the new side, given each operand's old and new sides.
 pub fn Operator.on_new(self, a_old: Side, a: Side, b_old: Side, b: Side) -> Side {
   if self is :plus | :minus { @on(addend(a_old, a, b), addend(b_old, b, a)) } else { @on(a, b) }
