@@ -7,7 +7,7 @@
   there's no other way, an amount within noise of a whole cent counts as that cent.
 
 ## Rules that must always hold
-Rules 4 and 11 are each about one split. The others hold for both the default and the steady one.
+Rules 4, 11 and 17 are each about one split. The others hold for both the default and the steady one.
 
 1. An input that didn't change contributes exactly zero.
 2. The contributions add up to the total change, within rounding.
@@ -34,6 +34,9 @@ Rules 4 and 11 are each about one split. The others hold for both the default an
 15. The rounded figures that a program reads are the ones that are printed.
 16. A value that meets its threshold before and after is never reported as having crossed it, and a
     real change, however tiny, is never lost. README.md gives the limits that floats put on that.
+17. The steady split credits a branch only while it's followed. It's the same whether choices are
+    nested or a chosen value is compared with one of its own branches, but for unrelated switches
+    at the same instant.
 
 ## Other rules of a rounded report
 - Noise is a trillionth of the report's largest figure, and at most a 1,024th of the last decimal.

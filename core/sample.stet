@@ -1,6 +1,7 @@
 // A whole formula at one instant of the way, and how fast each cause is moving it there.
 import ./side { Fault, Point, rounding_unit }
-import ./spot { Spot, no_value, scaled }
+import ./spot { Spot, anchor_rounding, no_value, scaled }
+import ./survey { Survey }
 import ./tape { Tape, Watch }
 import ./trace { Ends }
 
@@ -12,6 +13,23 @@ pub data Frame {
   direction: F64,
   // The sign to give each of these gaps where rounding can't tell it from zero.
   leanings: Map<Size, F64> = Map(),
+  // This has an item for each step, if fitting the frame to its stretch found any.
+  slips: List<F64> = [],
+}
+
+// Returns this frame for a stretch that ends at `reach`. A step that only a slip has parted from
+// zero there is kept at zero all along it.
+pub fn Frame.fitted(self, tape: Tape, reach: F64) -> Frame {
+  if tape.watches.is_empty() { return self }
+  var survey = Survey(self, reach, 0.0), spots = List<Spot>(), slips = List<F64>()
+  for i, anchor in @anchors {
+    spot = survey.next_spot(tape, spots)
+    slips.push(if spot.value.abs() <= survey.slips[i] { 16.0 * survey.slips[i] } else { 0.0 })
+    spots.push(spot.zeroed_within(noise_margin * spot.error + slips[i], anchor))
+  }
+
+  if slips.all(slip => slip == 0.0) { return self }
+  Frame { ..self, slips }
 }
 
 // Returns this frame with those gaps leaning the way that they're seen to go in `clear`.
@@ -56,6 +74,12 @@ pub fn branch_for(gap: Spot, branches: [Size; 3]) -> Size? {
   branches[if gap.value < 0.0 { 0 } else if gap.value == 0.0 { 1 } else { 2 }]
 }
 
+// If `lean` isn't zero, a comparison that's at a tie goes the way that it's heading in that
+// direction.
+pub fn branch_heading(gap: Spot, lean: F64, branches: [Size; 3]) -> Size? {
+  branch_for(if gap.value == 0.0 { Spot { value: scaled(lean, gap.pace) } } else { gap }, branches)
+}
+
 pub data Sample {
   // How far it is from its frame's instant, as a part of the way.
   distance: F64,
@@ -82,7 +106,8 @@ fn Frame.spots(self, tape: Tape, distance: F64, count: Size) -> List<Spot> {
   spots.reserve(count)
   for i in 0..count {
     spot = @next_spot(tape, spots, distance, 0.0)
-    var settled = spot.zeroed_within(noise_margin * spot.error, @anchors[i])
+    slack = noise_margin * spot.error + (@slips.get(i) else 0.0)
+    var settled = spot.zeroed_within(slack, @anchors[i])
     if settled.value == 0.0 and @leanings.get(i) is some(sign) { settled.value = sign * 5e-324 }
     spots.push(settled)
   }
@@ -93,14 +118,12 @@ fn Frame.spots(self, tape: Tape, distance: F64, count: Size) -> List<Spot> {
 // Returns the frame for one side of the instant at this distance. Whatever reaches zero there is
 // made exactly zero, so steps that get there together agree on it, however they round.
 pub fn Frame.moved(self, tape: Tape, distance: F64, direction: F64) -> Frame {
-  var spots = List<Spot>()
+  var survey = Survey(self, distance, direction), spots = List<Spot>()
   spots.reserve(tape.steps.size)
-  for anchor in @anchors {
-    spot = @next_spot(tape, spots, distance, direction)
-
-    // The anchors were rounded too. That may be all of a tiny change, which has to keep its digits.
+  for i, anchor in @anchors {
+    spot = survey.next_spot(tape, spots)
     movement = max(scaled(distance, spot.pace).abs(), spot.shift.abs().max_ignoring_nan(0.0))
-    from_anchors = min(1e-12 * spot.bulk, 1e-8 * movement)
+    from_anchors = anchor_rounding(spot.bulk, movement) + survey.slips[i]
 
     // One that creeps through zero is left for a search from here, which can place it more finely.
     noise = min(4.0 * noise_margin * spot.error, max(1e-14 * spot.bulk, 1e-9 * spot.pace.abs()))
@@ -112,9 +135,8 @@ pub fn Frame.moved(self, tape: Tape, distance: F64, direction: F64) -> Frame {
   Frame { anchors: spots, direction }
 }
 
-// Works out the step that comes after `spots`. If `lean` isn't zero, a comparison that's at a tie
-// goes the way that it's heading in that direction.
-fn Frame.next_spot(self, tape: Tape, spots: [Spot], distance: F64, lean: F64) -> Spot {
+// Works out the step that comes after `spots`.
+pub fn Frame.next_spot(self, tape: Tape, spots: [Spot], distance: F64, lean: F64) -> Spot {
   anchor = @anchors[spots.size]
   match tape.steps[spots.size] {
     :constant => Spot { value: anchor.value }
@@ -123,9 +145,7 @@ fn Frame.next_spot(self, tape: Tape, spots: [Spot], distance: F64, lean: F64) ->
       anchor.as_operation(operator, @anchors[a].value, spots[a], spots[b])
     :function(curve, operand) => anchor.as_function(curve, @anchors[operand], spots[operand])
     :choice(step, branches) => {
-      gap = spots[step]
-      leaning = if gap.value == 0.0 { Spot { value: scaled(lean, gap.pace) } } else { gap }
-      branch = branch_for(leaning, branches) else return no_value()
+      branch = branch_heading(spots[step], lean, branches) else return no_value()
       anchor.as_choice(@anchors[branch], spots[branch])
     }
   }

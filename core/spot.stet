@@ -103,6 +103,10 @@ pub fn Spot.zeroed_within(self, slack: F64, anchor: Spot) -> Spot {
   Spot { ..self, value: 0.0, residue: 0.0, shift: -anchor.value - anchor.residue }
 }
 
+// Returns how far the anchors' own rounding may take a step. That may be all of a tiny change,
+// which has to keep its digits.
+pub fn anchor_rounding(bulk: F64, movement: F64) -> F64 { min(1e-12 * bulk, 1e-8 * movement) }
+
 fn Spot.point(self) -> Point { Point { value: @value, residue: @residue } }
 
 // What one way of working out a step gives, and the size of the numbers that it rounds.

@@ -62,8 +62,9 @@ pub fn Swept.shore(self) -> Shore {
 pub fn sweep(tape: Tape, origin: Frame, reach: F64, edit budget: Budget) -> Outcome<Swept>
     fails Refusal {
   budget.spend()
-  far = origin.reading(tape, reach)
-  Look { frame, near: first, clear } = match first_look(tape, origin, far.sample) {
+  fitted = origin.fitted(tape, reach)
+  far = fitted.reading(tape, reach)
+  Look { frame, near: first, clear } = match first_look(tape, fitted, far.sample) {
     :done(look) => look
     :event(distance) => return :event(distance)
   }
