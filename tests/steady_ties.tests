@@ -1,0 +1,30 @@
+// The steady split of values that are tied at both ends, or nearly so.
+import changing { Value, fixed, traced_between }
+import ./steady { check_steady, steady }
+
+fn total(a: (F64, F64), b: (F64, F64)) -> Value {
+  traced_between("a", a.0, a.1).plus(traced_between("b", b.0, b.1))
+}
+
+fn fee_under(balance: Value, limit: F64) -> Value {
+  balance.is_at_least(fixed(limit), "waived").choose(fixed(0.0), traced_between("fee", 15.0, 20.0))
+}
+
+test "a fee that's waived all the way isn't credited" {
+  fee = fee_under(total((18.93, 46.5), (981.07, 953.5)), 1000.0)
+  expect steady(fee).before == 0.0 and steady(fee).after == 0.0
+  check_steady(fee, [("a", 0.0), ("b", 0.0), ("fee", 0.0)])
+}
+
+test "a payment that's made all the way is credited in full" {
+  is_whole = total((0.59, 0.6), (0.41, 0.4)).is_equal_to(fixed(1.0), "whole")
+  paid = is_whole.choose(traced_between("k", 15.0, 20.0), fixed(0.0))
+  check_steady(paid, [("a", 0.0), ("b", 0.0), ("k", 5.0)])
+}
+
+test "values that are tied at both ends follow their branches if they really part on the way" {
+  product = traced_between("x", 1.0, 2.0).times(traced_between("y", 2.0, 1.0))
+  paid = product.is_at_most(fixed(2.0), "low").choose(traced_between("k", 10.0, 20.0), fixed(0.0))
+  expect steady(paid).before == 10.0 and steady(paid).after == 20.0
+  check_steady(paid, [("x", -10.0), ("y", 20.0), ("k", 0.0)])
+}
