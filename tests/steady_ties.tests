@@ -1,6 +1,7 @@
 // The steady split of values that are tied at both ends, or nearly so.
 import changing { Value, fixed, traced_between }
-import ./steady { check_steady, steady }
+import ./drawn_ties { comparisons, plain_ties }
+import ./steady { check_steady, largest, steady }
 
 fn total(a: (F64, F64), b: (F64, F64)) -> Value {
   traced_between("a", a.0, a.1).plus(traced_between("b", b.0, b.1))
@@ -27,4 +28,37 @@ test "values that are tied at both ends follow their branches if they really par
   paid = product.is_at_most(fixed(2.0), "low").choose(traced_between("k", 10.0, 20.0), fixed(0.0))
   expect steady(paid).before == 10.0 and steady(paid).after == 20.0
   check_steady(paid, [("x", -10.0), ("y", 20.0), ("k", 0.0)])
+}
+
+test "a lasting tie follows its own branch, unless a tiny cause parts it" (seed: u32) {
+  set_time_limit(120s)
+  (yes, no) = (traced_between("yes", 15.0, 20.0), traced_between("no", 3.0, 4.0))
+
+  // Another switch cuts the way, so that the tie has to last beyond an instant of its own.
+  other = traced_between("other", 0.0, 1.0).max(fixed(F64(seed % 97) / 97.0))
+  tiny = [0.0, 0.0, 1e-20, -1e-40][seed % 4]
+  for tie in plain_ties(seed, tiny) {
+    (condition, holds) = comparisons(tie.left.value, tie.right.value, tiny)[seed % 5]
+    parts = steady(condition.choose(yes, no).plus(other)).contributions
+    expect parts["yes"].is_near(if holds { 5.0 } else { 0.0 }, 1e-9)
+    expect parts["no"].is_near(if holds { 0.0 } else { 1.0 }, 1e-9)
+    if tiny == 0.0 {
+      expect parts.all((cause, part) => part == 0.0 or cause is "yes" | "no" | "other")
+    }
+  }
+}
+
+test "the causes that offset each other in a lasting tie keep their parts" (seed: u32) {
+  set_time_limit(120s)
+  for tie in plain_ties(seed) {
+    (a, b) = (tie.left.value, tie.right.value)
+    alone = steady(a).contributions
+    allowed =
+      1e-9 * largest(alone.values()) + 1e-13 * max(tie.left.before.abs(), tie.left.after.abs())
+    for cause, part in steady(a.max(b)).contributions {
+      expect part.is_near(alone.get(cause) else 0.0, allowed)
+    }
+
+    expect steady(a.minus(b).sqrt()).contributions.all((_, part) => part == 0.0)
+  }
 }
