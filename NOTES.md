@@ -50,6 +50,8 @@ Rules 4, 11 and 17 are each about one split. The others hold for both the defaul
 ## Other rules of the steady split
 - While two compared values stay equal, it follows the branch that holds at a tie. The owner has
   settled that as a limit of rule 11.
+- A value that only rounding moves on the way goes evenly from its old value to its new one. So a
+  tiny cause beside others that offset each other parts a tie from the start.
 - Where causes change their speed just at a switch, their pushes are taken as they arrive. If the
   compared value was resting at its threshold, they're taken as it leaves.
 - If several jumps together take a compared value across, those that pushed share the new jump.

@@ -22,7 +22,7 @@ pub data Plain {
 pub data Amount { net: F64 = 0.0, gross: F64 = 0.0, blur: F64 = 0.0 }
 
 // Returns how far the few roundings that go into a term may take it.
-fn blur_of(term: F64) -> F64 { 8.0 * rounding_unit * term.abs() }
+pub fn blur_of(term: F64) -> F64 { 8.0 * rounding_unit * term.abs() }
 
 fn Amount.of(term: F64, blur: F64) -> Amount {
   Amount { net: term, gross: term.abs(), blur: blur + blur_of(term) }
@@ -44,7 +44,9 @@ fn Amount.times(self, slope: Slope, damage: F64) -> Amount {
 
 // Returns the most that may be left of terms which offset each other. A change of one last digit
 // is within its own rounding too, but nothing offsets it.
-fn Amount.slack(self) -> F64 { min(@blur, @gross / 64.0) }
+pub fn slack_of(blur: F64, gross: F64) -> F64 { min(blur, gross / 64.0) }
+
+fn Amount.slack(self) -> F64 { slack_of(@blur, @gross) }
 
 fn Amount.is_offset(self) -> Bool { @net.abs() <= @slack() }
 

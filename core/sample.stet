@@ -1,4 +1,5 @@
 // A whole formula at one instant of the way, and how fast each cause is moving it there.
+import ./rest { Rest }
 import ./side { Fault, Point, rounding_unit }
 import ./spot { Spot, anchor_rounding, no_value, scaled }
 import ./survey { Survey }
@@ -13,12 +14,13 @@ pub data Frame {
   direction: F64,
   // The sign to give each of these gaps where rounding can't tell it from zero.
   leanings: Map<Size, F64> = Map(),
-  // This has an item for each step, if fitting the frame to its stretch found any.
+  // These have an item for each step, if fitting the frame to its stretch found any.
+  rests: List<Rest?> = [],
   slips: List<F64> = [],
 }
 
-// Returns this frame for a stretch that ends at `reach`. A step that only a slip has parted from
-// zero there is kept at zero all along it.
+// Returns this frame for a stretch that ends at `reach`. A step that only rounding has moved there,
+// or has parted from zero, is kept so all along it.
 pub fn Frame.fitted(self, tape: Tape, reach: F64) -> Frame {
   if tape.watches.is_empty() { return self }
   var survey = Survey(self, reach, 0.0), spots = List<Spot>(), slips = List<F64>()
@@ -28,8 +30,8 @@ pub fn Frame.fitted(self, tape: Tape, reach: F64) -> Frame {
     spots.push(spot.zeroed_within(noise_margin * spot.error + slips[i], anchor))
   }
 
-  if slips.all(slip => slip == 0.0) { return self }
-  Frame { ..self, slips }
+  if survey.rests.all(rest => rest is none) and slips.all(slip => slip == 0.0) { return self }
+  Frame { ..self, rests: survey.rests, slips }
 }
 
 // Returns this frame with those gaps leaning the way that they're seen to go in `clear`.
@@ -63,7 +65,7 @@ pub fn Frame.at_end(tape: Tape) -> Frame {
 }
 
 // A small change has digits that the new value lacks.
-fn new_anchor(ends: Ends) -> Spot {
+pub fn new_anchor(ends: Ends) -> Spot {
   if not (ends.change.abs() < ends.before.abs() / 1024.0) { return Spot { value: ends.after } }
   point = Point.of_sum(ends.before, ends.change)
   Spot { value: point.value, residue: point.residue }
@@ -105,7 +107,11 @@ fn Frame.spots(self, tape: Tape, distance: F64, count: Size) -> List<Spot> {
   var spots = List<Spot>()
   spots.reserve(count)
   for i in 0..count {
-    spot = @next_spot(tape, spots, distance, 0.0)
+    var spot = @next_spot(tape, spots, distance, 0.0)
+    if @rests.get(i) is some(some(rest)) {
+      spot = rest.holding(spot, @anchors[i], @direction * distance)
+    }
+
     slack = noise_margin * spot.error + (@slips.get(i) else 0.0)
     var settled = spot.zeroed_within(slack, @anchors[i])
     if settled.value == 0.0 and @leanings.get(i) is some(sign) { settled.value = sign * 5e-324 }
@@ -213,7 +219,7 @@ pub data Paces {
 // Works back from the step, so that all of the causes take one pass.
 pub fn Sample.paces_of(self, tape: Tape, target: Size) -> Paces {
   var by_cause = List.filled(tape.causes.size, 0.0), weights = List.filled(target + 1, 0.0)
-  var terms = 0.0, values = 0.0, blur = 0.0
+  var terms = 0.0, values = 0.0, blur = 0.0, dropped = 0.0
   weights[target] = 1.0
   for i in reverse 0..=target {
     weight = weights[i]
@@ -231,6 +237,7 @@ pub fn Sample.paces_of(self, tape: Tape, target: Size) -> Paces {
         weights[b] += second
         terms += scaled(@spots[a].pace, first).abs() + scaled(@spots[b].pace, second).abs()
         values += scaled(@spots[a].value, first).abs() + scaled(@spots[b].value, second).abs()
+        dropped += scaled(spot.dropped_pace(@spots[a], @spots[b]), weight).abs()
       }
       :function(_, operand) => weights[operand] += scaled(spot.slopes.0, weight)
       :choice(gap, branches) => {
@@ -241,7 +248,7 @@ pub fn Sample.paces_of(self, tape: Tape, target: Size) -> Paces {
 
   Paces {
     by_cause,
-    noise: noise_margin * rounding_unit * terms,
+    noise: noise_margin * rounding_unit * terms + dropped,
     blur: noise_margin * (blur + rounding_unit * @spots[target].residue.abs()),
     rounding: noise_margin * rounding_unit * values,
   }

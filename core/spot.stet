@@ -27,6 +27,11 @@ pub fn Spot.has_value(self) -> Bool { not @value.is_nan() }
 
 pub fn Spot.above(self, other: Spot) -> F64 { (@value - other.value) + (@residue - other.residue) }
 
+// Returns how much of its operands' paces this operation leaves out, as it does while it rests.
+pub fn Spot.dropped_pace(self, a: Spot, b: Spot) -> F64 {
+  scaled(a.pace, @slopes.0) + scaled(b.pace, @slopes.1) - @pace
+}
+
 // Multiplies by a slope that may have overflowed, which still has no effect on nothing.
 pub fn scaled(amount: F64, slope: F64) -> F64 {
   if amount == 0.0 { 0.0 } else { amount * slope }

@@ -1,0 +1,39 @@
+// A step rests while only rounding moves it, as a total does whose amounts offset each other. It's
+// then held still, since a tie that it's in would otherwise come and go with the noise.
+import ./sample { new_anchor, noise_margin }
+import ./spot { Spot }
+import ./trace { Ends }
+
+pub data Rest {
+  // This is zero unless a tiny cause moves the step too, or plain floats just miss its tie.
+  pace: F64,
+  // How far rounding may take it, for each unit of the way.
+  slack: F64,
+}
+
+// A step that's found at rest stays so until it's this many times further off. With one limit, a
+// step that's just at it would go in and out of rest from one sample to the next.
+const leeway = 16.0
+
+// Returns how a step rests, if rounding of this much `slack` accounts for all that it has done
+// within `distance`. What's too small to see beside that can still be told from its ends.
+pub fn Rest.of(spot: Spot, distance: F64, slack: F64, ends: Ends?) -> Rest? {
+  if slack == 0.0 or not (spot.shift.abs() <= slack and distance * spot.pace.abs() <= slack) {
+    return none
+  }
+
+  change = ends.map(known => new_anchor(known).above(Spot { value: known.before })) else 0.0
+  is_hidden = distance * change.abs() <= leeway * slack
+  Rest { pace: if is_hidden { change } else { 0.0 }, slack: slack / distance }
+}
+
+// Returns the step at rest, `offset` from its anchor, unless `spot` shows that it has really moved.
+// Its slopes are kept, so the causes that offset each other in it are still credited.
+pub fn Rest.holding(self, spot: Spot, anchor: Spot, offset: F64) -> Spot {
+  is_held = spot.shift.abs() <= leeway * (@slack * offset.abs() + noise_margin * spot.error)
+  if is_held {
+    Spot { ..anchor.as_input(@pace, offset), slopes: spot.slopes }
+  } else {
+    spot
+  }
+}
