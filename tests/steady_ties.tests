@@ -1,5 +1,6 @@
 // The steady split of values that are tied at both ends, or nearly so.
-import changing { Value, fixed, traced_between }
+import changing { Value, fixed, sum, traced_between }
+import random
 import ./drawn_ties { comparisons, plain_ties }
 import ./steady { check_steady, largest, steady }
 
@@ -61,4 +62,32 @@ test "the causes that offset each other in a lasting tie keep their parts" (seed
 
     expect steady(a.minus(b).sqrt()).contributions.all((_, part) => part == 0.0)
   }
+}
+
+fn lines(count: Size) -> Value {
+  var rng = random.new(1)
+  exchange = traced_between("exchange", 1.0, 1.4)
+  sum(List.filled_by(count, i => {
+    price = traced_between("price {i}", 1.0 + 9.0 * rng.float(), 1.0 + 9.0 * rng.float())
+    units = traced_between("units {i}", 1.0 + 99.0 * rng.float(), 1.0 + 99.0 * rng.float())
+    price.times(units).times(exchange)
+  }))
+}
+
+test "a fee that's waived all the way leaves the split of 1,000 lines as it is" {
+  fee = fee_under(total((92.44, 50.5), (907.56, 949.5)), 1000.0)
+  alone = steady(lines(1000)).contributions.map((cause, part) => (cause, part))
+  parts = steady(lines(1000).plus(fee)).contributions
+  expect [parts["a"], parts["b"], parts["fee"]] == [0.0, 0.0, 0.0]
+  for (cause, part) in alone { expect parts[cause].is_near(part, 1e-8) }
+}
+
+test "a tie that plain floats just miss switches where the default split has it" {
+  shares = total((0.7, 0.2), (0.2, 0.3)).plus(traced_between("c", 0.1, 0.5))
+  check_steady(fee_under(shares, 1.0), [("a", 0.0), ("b", -4.0), ("c", -16.0), ("fee", 5.0)])
+}
+
+test "a total that's a few roundings to either side of its threshold has a steady split" {
+  balance = total((0.22999999999999762, 0.21), (0.7700000000000014, 0.79))
+  expect 0.0 <= steady(fee_under(balance, 1.0)).contributions["fee"] <= 5.000001
 }
