@@ -37,6 +37,7 @@ Rules 4, 11 and 17 are each about one split. The others hold for both the defaul
 17. The steady split credits a branch only while it's followed. It's the same whether choices are
     nested or a chosen value is compared with one of its own branches, but for unrelated switches
     at the same instant.
+18. A tie, or a near one, costs about as much time as any other comparison.
 
 ## Other rules of a rounded report
 - Noise is a trillionth of the report's largest figure, and at most a 1,024th of the last decimal.

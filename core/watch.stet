@@ -13,7 +13,6 @@ pub fn find_event(tape: Tape, frame: Frame, inner: Sample, outer: Sample) -> F64
   for watch in tape.watches {
     if not (inner.is_followed[watch.owner] and outer.is_followed[watch.owner]) { continue }
     (a, b) = (inner.spots[watch.step], outer.spots[watch.step])
-    if watch.kind == :gap and is_faint(a) and is_faint(b) { continue }
     is_event = if watch.kind == :exponent {
       peaks(a, b, span)
     } else {
@@ -39,7 +38,7 @@ pub fn find_crossing(tape: Tape, frame: Frame, inner: Sample, outer: Sample) -> 
   locate(tape, frame, crossing, inner, outer)
 }
 
-// Two ways of writing one value differ by about their rounding, and that can flicker without end.
+// A gap that's only just leaving a tie is about as large as its rounding.
 fn is_faint(gap: Spot) -> Bool { gap.value.abs() <= 64.0 * gap.error }
 
 // Whether a step heads for zero and turns back, steeply enough that it may have got there. It takes
