@@ -106,3 +106,15 @@ test "a near tie has a steady split, however many roundings wide it is" (seed: u
   charged = (max(-first, 0.0) + max(-last, 0.0)) / (first.abs() + last.abs())
   expect part.is_near(5.0 * charged, 1e-9 + 1e-10 / (first.abs() + last.abs()))
 }
+
+// Returns |min(v * y / 100, y) - 1|, where y starts at zero and v at 100.
+fn distance_from_one(v_end: F64, y_end: F64) -> Value {
+  (v, y) = (traced_between("v", 100.0, v_end), traced_between("y", 0.0, y_end))
+  v.times(y).over(fixed(100.0)).min(y).minus(fixed(1.0)).abs()
+}
+
+test "a comparison may be slow to leave a tie, shortly before another one switches" {
+  value = distance_from_one(90.0, 176.67)
+  expect steady(value).before == 1.0 and steady(value).after.is_near(158.003, 1e-9)
+  check_steady(value, [("v", -8.832933), ("y", 165.835933)], 1e-6)
+}
