@@ -118,3 +118,18 @@ test "a comparison may be slow to leave a tie, shortly before another one switch
   expect steady(value).before == 1.0 and steady(value).after.is_near(158.003, 1e-9)
   check_steady(value, [("v", -8.832933), ("y", 165.835933)], 1e-6)
 }
+
+test "two values that start together, at the same pace, have a steady split" (seed: u32) {
+  set_time_limit(120s)
+  var rng = random.new(seed)
+  for _ in 0..10 {
+    (fall, y_end) = (F64(1 + rng.below(40)), F64(200 + rng.below(50_000)) / 100.0)
+
+    // The product passes 1 at this instant. Up to there, what v takes off it adds to the distance.
+    steepness = fall / 100.0 * y_end
+    at = 2.0 / (y_end + (y_end * y_end - 4.0 * steepness).sqrt())
+    part = steepness * (at * at - 0.5)
+    value = distance_from_one(100.0 - fall, y_end)
+    check_steady(value, [("v", part), ("y", value.report().change - part)])
+  }
+}
