@@ -13,10 +13,11 @@ pub fn find_event(tape: Tape, frame: Frame, inner: Sample, outer: Sample) -> F64
   for watch in tape.watches {
     if not (inner.is_followed[watch.owner] and outer.is_followed[watch.owner]) { continue }
     (a, b) = (inner.spots[watch.step], outer.spots[watch.step])
-    is_event = if watch.kind == :exponent {
-      peaks(a, b, span)
-    } else {
-      a.value.sign() != b.value.sign() or dips(a, b, span)
+    is_event = match watch.kind {
+      :exponent => peaks(a, b, span)
+      _ if a.value.sign() != b.value.sign() => true
+      :singular => dips(a, b, span)
+      :gap => dips(a, b, span) and not is_faint(a) and not is_faint(b)
     }
 
     if is_event { return locate(tape, frame, watch, inner, outer) }
@@ -38,7 +39,7 @@ pub fn find_crossing(tape: Tape, frame: Frame, inner: Sample, outer: Sample) -> 
   locate(tape, frame, crossing, inner, outer)
 }
 
-// A gap that's only just leaving a tie is about as large as its rounding.
+// A gap that's only just leaving a tie is about as large as its rounding, and so is its pace.
 fn is_faint(gap: Spot) -> Bool { gap.value.abs() <= 64.0 * gap.error }
 
 // Whether a step heads for zero and turns back, steeply enough that it may have got there. It takes
