@@ -133,3 +133,14 @@ test "two values that start together, at the same pace, have a steady split" (se
     check_steady(value, [("v", part), ("y", value.report().change - part)])
   }
 }
+
+test "a choice that's slow to leave a tie may bring another comparison to one" {
+  (start, end) = (F64(each(1..5)), F64(each(5..9)))
+  (x, y) = (traced_between("x", 0.0, 3.0), traced_between("y", start, end))
+  chosen = x.times(y).is_above(x.times(fixed(start)), "grew").choose(y, fixed(11.0))
+
+  // It's 11 at the start, and then follows y, which is above its own start from there on.
+  (condition, holds) = comparisons(chosen, fixed(start), 1.0)[each(0..5)]
+  paid = condition.choose(traced_between("k", 15.0, 20.0), fixed(0.0))
+  check_steady(paid, [("x", 0.0), ("y", 0.0), ("k", if holds { 5.0 } else { 0.0 })])
+}
