@@ -35,8 +35,16 @@ pub fn first_look(tape: Tape, frame: Frame, far: Sample) -> Outcome<Look> fails 
   }
 
   ties = tape.watches.filter(watch => frame.anchors[watch.step].value == 0.0)
-  leaning = frame.leaning(if blurred.is_empty() { [] } else { blurred + ties }, clear.sample)
-  if not blurred.is_empty() { near = leaning.reading(tape, near.sample.distance) }
+  var leaning = copy frame, leaned = copy ties, more = copy blurred
+  while not more.is_empty() {
+    leaned.extend(more)
+    leaning = frame.leaning(leaned, clear.sample)
+    near = leaning.reading(tape, near.sample.distance)
+
+    // A choice that has changed its branch may bring another comparison to a tie.
+    more = near.sample.blurred(tape, clear.sample).filter(watch => not leaned.has(watch))
+  }
+
   if near.sample.fault(tape) is some(fault) { fail Refusal.no_value(fault) }
   if not near.is_usable() { fail Refusal.inaccurate }
   :done(Look { frame: leaning, near, clear: clear.sample })
