@@ -1,11 +1,5 @@
 # Notes
 
-## Open questions about the spec
-- **Does "never more than one in the last decimal" count a float's noise?** If x goes from −0.005 to
-  0.045, the change in cents is +0.06, and x's unrounded amount prints as 0.049999999999999996. Read
-  to the letter, no rounded report adds up, and it would be refused. It's given, with x +0.06: where
-  there's no other way, an amount within noise of a whole cent counts as that cent.
-
 ## Rules that must always hold
 Rules 4, 11 and 17 are each about one split. The others hold for both the default and the steady one.
 
