@@ -88,6 +88,7 @@ pub data Sample {
   spots: List<Spot>,
   // Whether the result needs each step here.
   is_followed: List<Bool>,
+  may_rest: Bool,
 }
 
 // How many times its estimate a rounding error may be.
@@ -95,7 +96,7 @@ pub const noise_margin = 4.0
 
 pub fn Frame.sample(self, tape: Tape, distance: F64) -> Sample {
   spots = @spots(tape, distance, tape.steps.size)
-  Sample { distance, is_followed: followed(tape, spots), spots }
+  Sample { distance, is_followed: followed(tape, spots), spots, may_rest: not @rests.is_empty() }
 }
 
 pub fn Frame.spot(self, tape: Tape, distance: F64, step: Size) -> Spot {
@@ -107,13 +108,14 @@ fn Frame.spots(self, tape: Tape, distance: F64, count: Size) -> List<Spot> {
   var spots = List<Spot>()
   spots.reserve(count)
   for i in 0..count {
-    var spot = @next_spot(tape, spots, distance, 0.0)
-    if @rests.get(i) is some(some(rest)) {
-      spot = rest.holding(spot, @anchors[i], @direction * distance)
+    spot = @next_spot(tape, spots, distance, 0.0)
+    var settled = if @rests.is_empty() {
+      spot.zeroed_within(noise_margin * spot.error, @anchors[i])
+    } else {
+      held = @rests[i]?.holding(spot, @anchors[i], @direction * distance) else spot
+      held.zeroed_within(noise_margin * held.error + @slips[i], @anchors[i])
     }
 
-    slack = noise_margin * spot.error + (@slips.get(i) else 0.0)
-    var settled = spot.zeroed_within(slack, @anchors[i])
     if settled.value == 0.0 and @leanings.get(i) is some(sign) { settled.value = sign * 5e-324 }
     spots.push(settled)
   }
@@ -237,7 +239,9 @@ pub fn Sample.paces_of(self, tape: Tape, target: Size) -> Paces {
         weights[b] += second
         terms += scaled(@spots[a].pace, first).abs() + scaled(@spots[b].pace, second).abs()
         values += scaled(@spots[a].value, first).abs() + scaled(@spots[b].value, second).abs()
-        dropped += scaled(spot.dropped_pace(@spots[a], @spots[b]), weight).abs()
+        if @may_rest {
+          dropped += scaled(spot.dropped_pace(@spots[a], @spots[b]), weight).abs()
+        }
       }
       :function(_, operand) => weights[operand] += scaled(spot.slopes.0, weight)
       :choice(gap, branches) => {

@@ -8,18 +8,21 @@ import ./spot { Spot, scaled }
 import ./tape { Tape }
 import ./trace { Ends }
 
-// The lists have an item for each step so far.
+// The lists have an item for each step. Only the steps that are watched can break a tie, so the
+// others are passed over.
 pub type Survey {
   frame: read Frame,
   distance: F64,
   lean: F64,
-  terms: List<Terms> = [],
-  pub readonly rests: List<Rest?> = [],
-  pub readonly slips: List<F64> = [],
+  terms: List<Terms>,
+  pub readonly rests: List<Rest?>,
+  pub readonly slips: List<F64>,
 }
 
 pub fn Survey.new(frame: Frame, distance: F64, lean: F64) -> Survey {
-  Survey { frame, distance, lean }
+  size = frame.anchors.size
+  (terms, slips) = (List.filled(size, Terms {}), List.filled(size, 0.0))
+  Survey { frame, distance, lean, terms, rests: List<Rest?>.filled(size, none), slips }
 }
 
 // What has gone into a step's shift.
@@ -55,8 +58,9 @@ fn damage(ends: Ends, spot: Spot) -> F64 {
 // Returns the step that comes after `spots`, held still if it's at rest.
 pub fn Survey.next_spot(edit self, tape: Tape, spots: [Spot]) -> Spot {
   i = spots.size
-  (anchor, ends) = (@frame.anchors[i], tape.ends[i])
   spot = @frame.next_spot(tape, spots, @distance, @lean)
+  if not tape.is_watched[i] { return spot }
+  (anchor, ends) = (@frame.anchors[i], tape.ends[i])
   var terms = @terms_of(tape, spots, spot), slip = @slip_of(tape, spots, spot)
   if tape.steps[i] is :operation(_, _, _) | :function(_, _) {
     size = max(spot.value.abs(), spot.bulk)
@@ -77,9 +81,7 @@ pub fn Survey.next_spot(edit self, tape: Tape, spots: [Spot]) -> Spot {
     terms = Terms { is_partway: terms.is_partway }
   }
 
-  @terms.push(terms)
-  @rests.push(rest)
-  @slips.push(slip)
+  (@terms[i], @rests[i], @slips[i]) = (terms, rest, slip)
   rest?.holding(spot, anchor, @frame.direction * @distance) else spot
 }
 

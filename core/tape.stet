@@ -10,6 +10,8 @@ pub data Tape {
   // The causes that changed.
   causes: List<Text>,
   watches: List<Watch>,
+  // Whether each step is watched, or goes into one that is.
+  is_watched: List<Bool>,
 }
 
 // An operand that can make its owner change abruptly.
@@ -70,7 +72,8 @@ pub fn Tape.of(result_trace: Frozen<Trace>) -> Tape fails Refusal {
     ends.push(trace.ends)
   }
 
-  Tape { watches: watches_of(steps), steps, ends, causes: causes.keys() }
+  watches = watches_of(steps)
+  Tape { is_watched: watched(steps, watches), watches, steps, ends, causes: causes.keys() }
 }
 
 fn watches_of(steps: [Step]) -> List<Watch> {
@@ -92,4 +95,23 @@ fn watches_of(steps: [Step]) -> List<Watch> {
   }
 
   watches
+}
+
+fn watched(steps: [Step], watches: [Watch]) -> List<Bool> {
+  var is_watched = List.filled(steps.size, false)
+  for watch in watches { is_watched[watch.step] = true }
+
+  for i, step in reverse steps {
+    if not is_watched[i] { continue }
+    operands: List<Size> = match step {
+      :constant | :input(_, _) => []
+      :operation(_, a, b) => [a, b]
+      :function(_, operand) => [operand]
+      :choice(_, branches) => copy branches[..]
+    }
+
+    for operand in operands { is_watched[operand] = true }
+  }
+
+  is_watched
 }
