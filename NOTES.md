@@ -1,7 +1,8 @@
 # Notes
 
 ## Rules that must always hold
-Rules 4, 11 and 17 are each about one split. The others hold for both the default and the steady one.
+Rules 4, 11 and 17 are each about one split. The others hold for both the default and the steady
+one.
 
 1. An input that didn't change contributes exactly zero.
 2. The contributions add up to the total change, within rounding.
@@ -67,8 +68,8 @@ Those about how a change is divided, and what only the two ends decide, are for 
 - Causes offset each other if what's left of them is within a few roundings of the numbers that went
   in, and is under a 64th of their size. An input's own digits count as rounded, unless it's a short
   binary number such as 1,000 or 0.25.
-- Beside causes that offset each other, another one counts by itself if it's under a hundred-billionth
-  of them, or is within their rounding.
+- Beside causes that offset each other, another one counts by itself if it's under a
+  hundred-billionth of them, or is within their rounding.
 - What rounding leaves over goes to the cause with the largest term in that step.
 - Causes that offset each other exactly are still shown, by the function's derivative. A root that
   stays at zero has none, and credits nobody.
