@@ -1,66 +1,39 @@
 # Notes
 
 ## Rules that must always hold
-Rules 4, 11 and 17 are each about one split. The others hold for both the default and the steady
-one.
+These hold for both splits, unless they name one.
 
 1. An input that didn't change contributes exactly zero.
-2. The contributions add up to the total change, within rounding.
-3. A tiny change keeps its digits, and a huge one doesn't spoil the new value.
-4. The two sides of a product get equal parts of their joint effect, on each stretch of the way.
-5. The old value follows the branch that held before, and the new value the one that holds after.
+2. The contributions add up to the change, within rounding. In a rounded report they add up exactly,
+   and the change is exactly the new value less the old one.
+3. A real change, however tiny, keeps its digits and is never lost, and a huge one doesn't spoil the
+   new value. README.md gives the limits that floats put on that.
+4. In the default split, the two sides of a product get equal parts of their joint effect, on each
+   stretch of the way.
+5. A branch counts only where it's followed. The old value follows the branch that held before, the
+   new value the one that holds after, and the steady split credits a branch only while it holds.
    What goes wrong in a branch that isn't followed does no harm.
-6. A comparison that comes out differently before and after is reported, and no other is.
+6. A comparison that comes out differently before and after is reported, and no other is. So a value
+   that meets its threshold on both sides is never reported as having crossed it. README.md gives
+   the limits that floats put on that.
 7. A report never holds NaN or an infinity. A formula with no answer says why.
 8. In a tiered price or tax whose tiers meet, a rate that rose is never shown as lowering the total,
    nor one that fell as raising it. README.md gives the three cases where the default split
    needn't meet that. The steady split has no exception.
 9. Adding a constant to both branches of a choice doesn't change who is credited.
 10. No cause's share of a jump is larger than the jump, or has the opposite sign.
-11. Two ways of writing one formula get the same steady split, within README.md's accuracy and
-    limits. Where it can't reach that accuracy it's refused, and never estimated.
+11. Two ways of writing one formula get the same steady split, as when choices are nested in one and
+    a chosen value is compared with one of its own branches in the other. README.md gives the
+    accuracy of that and its limits, such as unrelated switches at the same instant, and compared
+    values that stay equal. Where it can't reach that accuracy it's refused, and never estimated.
 12. Both reports have the same old value, new value, change, switches and order of causes. What has
     no default report has the same problem in the steady one.
-13. A program that doesn't ask for the steady split, or for rounding, keeps its answers, its printed
-    text and its speed.
-14. A rounded report's contributions add up exactly to its change, which is its new value less its
-    old one. Each is within one in the last decimal of its unrounded amount, but for noise. A zero
-    stays zero, and none changes its sign. Where that can't all be met, it's refused.
-15. The rounded figures that a program reads are the ones that are printed.
-16. A value that meets its threshold before and after is never reported as having crossed it, and a
-    real change, however tiny, is never lost. README.md gives the limits that floats put on that.
-17. The steady split credits a branch only while it's followed. It's the same whether choices are
-    nested or a chosen value is compared with one of its own branches, but for unrelated switches
-    at the same instant.
-18. A tie, or a near one, costs about as much time as any other comparison.
+13. A rounded contribution is within one in the last decimal of its unrounded amount, but for noise.
+    A zero stays zero, and none changes its sign. Where that and rule 2 can't both be met, the
+    report is refused. The figures that a program reads are the ones that are printed.
+14. A tie, or a near one, costs about as much time as any other comparison.
 
-## Other rules of a rounded report
-- Noise is a trillionth of the report's largest figure, and at most a 1,024th of the last decimal.
-- Causes that are within noise of each other in how near they are to the next figure are tied. The
-  larger rounded amount moves first, and then the name that sorts first. Their order doesn't count.
-- A cause whose whole amount is only noise is moved last, since its sign may mean nothing. That's
-  even after one that noise has left just short of a whole cent.
-- A contribution is only too long if no figure of 15 digits is within one of it.
-- A `Report` that a program built itself is refused as too long if it holds NaN or an infinity.
-
-## Other rules of the steady split
-- While two compared values stay equal, it follows the branch that holds at a tie. The owner has
-  settled that as a limit of rule 11.
-- A value that only rounding moves on the way goes evenly from its old value to its new one. So a
-  tiny cause beside others that offset each other parts a tie from the start.
-- Where causes change their speed just at a switch, their pushes are taken as they arrive. If the
-  compared value was resting at its threshold, they're taken as it leaves.
-- If several jumps together take a compared value across, those that pushed share the new jump.
-- At an end of the way, a choice inside one that switches there keeps its own jump.
-- A quotient that jumps as its operands pass through zero, as |x| / x does, gives that jump to the
-  causes that are pushing them through.
-- An input that isn't traced is refused even in a branch that's never followed.
-- An input that lacks an end, or whose change overflows, has no value anywhere on the way. Nor has a
-  comparison where the distance between its sides overflows.
-
-## Other rules that a user would notice
-Those about how a change is divided, and what only the two ends decide, are for the default split.
-
+## Other rules of both splits
 - A report lists every cause in the formula, in order of first appearance. One that's only in a
   branch that was never followed contributes zero.
 - A change is measured to where its inputs landed if their rounding decides a value's sign, as at a
@@ -70,6 +43,16 @@ Those about how a change is divided, and what only the two ends decide, are for 
   binary number such as 1,000 or 0.25.
 - Beside causes that offset each other, another one counts by itself if it's under a
   hundred-billionth of them, or is within their rounding.
+- If two operands have a fault on the same side, the first is reported.
+- A switch inside a branch is reported if that branch was followed on either side. Switches with the
+  same name and direction are reported once.
+- The comparison in `min`, `max` and `abs` holds when the cap, the floor or the negation strictly
+  applies, so just reaching a cap isn't a switch.
+- `pow` takes 0 to the power 0 as 1, and needs a whole exponent for a negative number.
+- `sum` adds in pairs, so its rounding can differ from a left-to-right loop's.
+- If a change or a contribution overflows, `report` fails, even though both values are finite.
+
+## Other rules of the default split
 - What rounding leaves over goes to the cause with the largest term in that step.
 - Causes that offset each other exactly are still shown, by the function's derivative. A root that
   stays at zero has none, and credits nobody.
@@ -94,16 +77,25 @@ Those about how a change is divided, and what only the two ends decide, are for 
 - A product is only cut at a switch alone if that's its factor's one jump to cut at. To see whether
   the comparison passes its threshold more than once, up to 8 of the compared value's jumps are
   tried.
-- If two operands have a fault on the same side, the first is reported.
-- If a choice and one inside it switch at the same instant along the way, the outer one has the
-  jump.
-- A switch inside a branch is reported if that branch was followed on either side. Switches with the
-  same name and direction are reported once.
-- The comparison in `min`, `max` and `abs` holds when the cap, the floor or the negation strictly
-  applies, so just reaching a cap isn't a switch.
-- Only the two ends decide a problem or a switch. A divisor may cross zero between them, a
-  comparison that would switch and switch back isn't reported, and one that would switch three times
-  is taken to switch at one of them.
-- `pow` takes 0 to the power 0 as 1, and needs a whole exponent for a negative number.
-- `sum` adds in pairs, so its rounding can differ from a left-to-right loop's.
-- If a change or a contribution overflows, `report` fails, even though both values are finite.
+- Any comparison that would switch three times is taken to switch at one of them.
+
+## Other rules of the steady split
+- A value that only rounding moves on the way goes evenly from its old value to its new one. So a
+  tiny cause beside others that offset each other parts a tie from the start.
+- Where causes change their speed just at a switch, their pushes are taken as they arrive. If the
+  compared value was resting at its threshold, they're taken as it leaves.
+- If several jumps together take a compared value across, those that pushed share the new jump.
+- At an end of the way, a choice inside one that switches there keeps its own jump.
+- A quotient that jumps as its operands pass through zero, as |x| / x does, gives that jump to the
+  causes that are pushing them through.
+- An input that isn't traced is refused even in a branch that's never followed.
+- An input that lacks an end, or whose change overflows, has no value anywhere on the way. Nor has a
+  comparison where the distance between its sides overflows.
+
+## Other rules of a rounded report
+- Causes that are within noise of each other in how near they are to the next figure are tied. Which
+  is larger goes by their rounded amounts, and their order doesn't count.
+- A cause whose whole amount is only noise is moved last, since its sign may mean nothing. That's
+  even after one that noise has left just short of a whole cent.
+- A contribution is only too long if no figure of 15 digits is within one of it.
+- A `Report` that a program built itself is refused as too long if it holds NaN or an infinity.
