@@ -5,32 +5,32 @@ pub module
 
 part branches, steady
 
-import ./core/balance
-import ./core/course { Course, Credit, Jump, Shape, Turn, follow_branch, kept_branch }
-import ./core/crossing { doubles_back, find_crossing, find_reach }
-import ./core/curve { Curve }
-import ./core/journey { travel }
-import ./core/plain { Plain }
+import ./core/default/course { Course, Credit, Jump, Shape, Turn, follow_branch, kept_branch }
+import ./core/default/crossing { doubles_back, find_crossing, find_reach }
+import ./core/default/way { Instant, Stretch, cuts_around, whole_way }
 import ./core/report as reports
-import ./core/rounding
-import ./core/side { Point, Side }
-import ./core/slope { Slope }
-import ./core/span { Span }
-import ./core/split { Degree, Split, Tally }
-import ./core/tape { Tape }
-import ./core/trace { Ends, Origin, Trace }
-import ./core/unrounded { Unrounded }
-import ./core/way { Instant, Stretch, cuts_around, whole_way }
-import ./core/weights { Operator }
+import ./core/rounded/figures
+import ./core/steady/journey { travel }
+import ./core/steady/tape { Tape }
+import ./core/steady/trace { Ends, Origin, Trace }
+import ./core/value/balance
+import ./core/value/curve { Curve }
+import ./core/value/operator { Operator }
+import ./core/value/plain { Plain }
+import ./core/value/side { Point, Side }
+import ./core/value/slope { Slope }
+import ./core/value/span { Span }
+import ./core/value/split { Degree, Split, Tally }
+import ./core/value/unrounded { Unrounded }
 
-pub type Decimals = rounding.Decimals
+pub type Decimals = figures.Decimals
 
 pub type Report = reports.Report
 pub type RoundedReport = reports.RoundedReport
 pub type Switch = reports.Switch
 pub type Problem = reports.Problem
 pub type Refusal = reports.Refusal
-pub type RoundingProblem = rounding.RoundingProblem
+pub type RoundingProblem = figures.RoundingProblem
 pub type Fault = side.Fault
 
 // A number before and after a change, and what each cause contributed.

@@ -1,10 +1,10 @@
 // What plain floats make of a value, and how much of its change may be only rounding. Amounts that
 // keep their total on paper seldom quite do as floats, and that mustn't break a tie.
 import ./curve { Curve }
+import ./operator { Operator, Weights }
 import ./side { Point, rounding_unit }
 import ./slope { Slope }
 import ./span { Span }
-import ./weights { Operator, Weights }
 
 // The old and the new value in plain floats. One that's missing is NaN.
 pub data Plain {

@@ -1,6 +1,6 @@
 // Rounds contributions so that they add up to a rounded change. Each starts at its nearest figure.
 // If those miss the change, the ones that are closest to the next figure move to it.
-import ./rounding { Decimals, RoundingProblem, Units, figure_of, keeps_sign, most_units, nearest }
+import ./figures { Decimals, RoundingProblem, Units, figure_of, keeps_sign, most_units, nearest }
 
 // A cause's step to the next figure. The pull is how far its amount already lies that way.
 data Move { cause: Text, from: Units, to: Units, resort: Resort, pull: F64 }

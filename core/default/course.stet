@@ -1,12 +1,12 @@
 // How a value gets from its old side to its new one. A switch needs that, since a branch is only
 // credited for a stretch of the way, and its two ends don't say what happened there.
-import ./curve { Curve }
-import ./side { Point, Side, error_margin }
-import ./slope { Slope }
-import ./span { Span }
-import ./split { Degree, Split, Tally }
+import ../value/curve { Curve }
+import ../value/operator { Operator }
+import ../value/side { Point, Side, error_margin }
+import ../value/slope { Slope }
+import ../value/span { Span }
+import ../value/split { Degree, Split, Tally }
 import ./way { Instant, Stretch, cuts_around, first_moment, last_moment, whole_way }
-import ./weights { Operator }
 
 // The operations that made a value, back to operands that move steadily. An end is none if the
 // value is undefined there, and the rest of the way can still be followed.

@@ -1,10 +1,10 @@
 // Closes in on a frame's instant, where a root may be infinitely steep, or a quotient may have no
 // value. This decides whether what the causes do there is bounded.
+import ../report { Refusal }
+import ./events { Outcome, find_crossing }
 import ./ledger { Ledger }
-import ./report { Refusal }
-import ./sample { Frame, Reading, Sample, largest_size }
+import ./sampling/sample { Frame, Reading, Sample, largest_size }
 import ./tape { Tape, Watch }
-import ./watch { Outcome, find_crossing }
 
 // Distances shrink by this much at a time, until what's left doesn't matter or floats run out.
 const stride = 1e-30

@@ -1,12 +1,12 @@
 // Adds up each cause's pace over a stretch of the way, panel by panel. A panel is halved until two
 // rules agree on it, and its parts add up to what the result really does there.
+import ../report { Refusal }
 import ./approach { Approach, Look, approach, first_look }
+import ./events { Outcome, find_event }
 import ./leap { Shore }
 import ./ledger { Ledger }
-import ./report { Refusal }
-import ./sample { Frame, Reading, Sample, largest_size }
+import ./sampling/sample { Frame, Reading, Sample, largest_size }
 import ./tape { Tape }
-import ./watch { Outcome, find_event }
 
 // Gauss and Kronrod's 21 points, as far as the middle one. Each has its place in a panel, its
 // weight, and its weight in the rougher rule that uses just ten of them.

@@ -1,10 +1,10 @@
 // A whole formula at one instant of the way, and how fast each cause is moving it there.
+import ../../value/side { Fault, Point, rounding_unit }
+import ../tape { Tape, Watch }
+import ../trace { Ends }
 import ./rest { Rest }
-import ./side { Fault, Point, rounding_unit }
 import ./spot { Spot, anchor_rounding, no_value, scaled }
 import ./survey { Survey }
-import ./tape { Tape, Watch }
-import ./trace { Ends }
 
 // An anchor for each step, all at one instant, and the side of that instant that they serve. Others
 // are measured from it, so those that are very near to it can still be told apart.

@@ -1,9 +1,9 @@
 // Shares out what a formula jumps by at one instant.
+import ../value/side { Point }
+import ../value/span { Span }
 import ./ledger { Ledger }
-import ./sample { Sample, branch_for, largest_size, noise_margin }
-import ./side { Point }
-import ./span { Span }
-import ./spot { Spot, scaled }
+import ./sampling/sample { Sample, branch_for, noise_margin }
+import ./sampling/spot { Spot, scaled }
 import ./tape { Tape }
 
 // One side of the instant. A result that's nearly 0 / 0 has few digits beside the instant, so its

@@ -1,6 +1,6 @@
 // Finds the instants at which a formula may stop being smooth, so that no panel has to span one.
-import ./sample { Frame, Sample }
-import ./spot { Spot }
+import ./sampling/sample { Frame, Sample }
+import ./sampling/spot { Spot }
 import ./tape { Tape, Watch }
 
 // Work on a stretch stops if it meets such an instant, and gives that instant's distance.

@@ -1,7 +1,7 @@
 // The whole formula behind a value, which the steady split works out again all along the way.
 import sha256
-import ./curve { Curve }
-import ./weights { Operator }
+import ../value/curve { Curve }
+import ../value/operator { Operator }
 
 // One step of a formula, and what the default report has for it. A number that's missing is NaN.
 pub type Trace {

@@ -1,8 +1,8 @@
 // A step rests while only rounding moves it, as a total does whose amounts offset each other. It's
 // then held still, since a tie that it's in would otherwise come and go with the noise.
+import ../trace { Ends }
 import ./sample { new_anchor, noise_margin }
 import ./spot { Spot }
-import ./trace { Ends }
 
 pub data Rest {
   // This is zero unless a tiny cause moves the step too, or plain floats just miss its tie.

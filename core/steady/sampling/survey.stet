@@ -1,12 +1,12 @@
 // Goes through a formula at one instant, to find the rounding that a spot's own error leaves out.
 // It's done once for a stretch, so that samples don't pay for it.
-import ./plain { Plain, blur_of, slack_of }
+import ../../value/plain { Plain, blur_of, slack_of }
+import ../tape { Tape }
+import ../trace { Ends }
 import ./rest { Rest }
 import ./sample { Frame, branch_for, branch_heading }
 import ./slip { slip_of_choice, slip_through }
 import ./spot { Spot, scaled }
-import ./tape { Tape }
-import ./trace { Ends }
 
 // The lists have an item for each step. Only the steps that are watched can break a tie, so the
 // others are passed over.

@@ -2,11 +2,11 @@
 //
 // The way is cut at each instant where the formula may stop being smooth. A stretch between two of
 // those is swept in two parts, each from the frame at its own end, and each instant is leaped.
+import ../report { Refusal }
 import ./leap { Place, Shore, leap }
 import ./ledger { Ledger }
-import ./report { Refusal }
-import ./sample { Frame, Sample }
-import ./sweep { Budget, Swept, sweep }
+import ./sampling/sample { Frame, Sample }
+import ./sweep { Budget, sweep }
 import ./tape { Tape }
 
 // An instant that's still to be reached, and how far it is from the one before it.

@@ -3,9 +3,9 @@
 // It's worked out from its operands, and also as a shift from its anchor, which is the same step at
 // an instant nearby. Whichever rounds less is kept. So a tiny change keeps its digits, and so does
 // a value that's just leaving zero, while a huge change doesn't spoil a small result.
-import ./curve { Curve }
-import ./side { Point, rounding_unit }
-import ./weights { Operator }
+import ../../value/curve { Curve }
+import ../../value/operator { Operator }
+import ../../value/side { Point, rounding_unit }
 
 // Stands for `value + residue`. The value is NaN if there's none.
 pub data Spot {

@@ -1,8 +1,8 @@
 // A traced formula as a list of steps. Each comes once, after its operands, and the result is last.
-import ./curve { Curve }
-import ./report { Refusal }
+import ../report { Refusal }
+import ../value/curve { Curve }
+import ../value/operator { Operator }
 import ./trace { Digest, Ends, Trace }
-import ./weights { Operator }
 
 pub data Tape {
   steps: List<Step>,
