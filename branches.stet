@@ -103,7 +103,7 @@ pub fn Condition.choose(self, if_true: Value, if_false: Value) -> Value {
   passage = whole else Passage {
     split: Split.unknown(),
     unrounded: if @after == :holds(true) { if_true.unrounded } else { if_false.unrounded },
-    unsteady: @partial_course(if_true, if_false),
+    nonlinear: @partial_course(if_true, if_false),
   }
 
   value = Value {
@@ -115,7 +115,7 @@ pub fn Condition.choose(self, if_true: Value, if_false: Value) -> Value {
       passage.split.listing(if_false.split).listing(if_true.split).listing(@gap.split)
     ),
     switches,
-    unsteady: passage.unsteady,
+    nonlinear: passage.nonlinear,
   }
 
   if @gap.trace is none and if_true.trace is none and if_false.trace is none { return value }
@@ -165,12 +165,12 @@ fn Condition.partial_course(self, if_true: Value, if_false: Value) -> Frozen<Cou
   held = @relation.holds_for(try gap.at(reach.from))
   left = if held { if_true } else { if_false }
   if held == @relation.holds_for(try gap.at(reach.to)) {
-    // Even a steady branch needs a course here, since the choice lacks the end to tell it by.
+    // Even a linear branch needs a course here, since the choice lacks the end to tell it by.
     return Course(none, none, :cut(left.course(), [])).kept(left.split.contributions.size)
   }
 
   entered = if held { if_false } else { if_true }
-  (try Passage.across(@gap, try @gap.turn(reach), left, entered, none)).unsteady
+  (try Passage.across(@gap, try @gap.turn(reach), left, entered, none)).nonlinear
 }
 
 fn Outcome.pick(self, if_true: Side, if_false: Side) -> Side {
@@ -182,14 +182,14 @@ fn Outcome.pick(self, if_true: Side, if_false: Side) -> Side {
 }
 
 // How a choice gets from its old value to its new one. The fields are as in a Value.
-data Passage { split: Split, unrounded: Unrounded? = none, unsteady: Frozen<Course>? = none }
+data Passage { split: Split, unrounded: Unrounded? = none, nonlinear: Frozen<Course>? = none }
 
 spec fn Passage.spares(self, cause: Text) -> Bool {
-  @split.spares(cause) and if @unsteady is some(known) { known.spares(cause) }
+  @split.spares(cause) and if @nonlinear is some(known) { known.spares(cause) }
 }
 
 fn Passage.of_branch(branch: Value) -> Passage {
-  Passage { split: branch.split, unrounded: branch.unrounded, unsteady: branch.unsteady }
+  Passage { split: branch.split, unrounded: branch.unrounded, nonlinear: branch.nonlinear }
 }
 
 fn Passage.of_switch(gap: Value, left: Value, entered: Value) -> Passage? {
@@ -254,7 +254,7 @@ fn Passage.across(gap: Value, turn: Turn, left: Value, entered: Value, total: F6
     jump,
     kept_branch(second, late, causes),
   )
-  Passage { split, unsteady: Course(start, end, shape).kept(causes) }
+  Passage { split, nonlinear: Course(start, end, shape).kept(causes) }
 }
 
 // Returns where this value changes its sign within `reach`, and who brings that about.
@@ -289,7 +289,7 @@ fn Value.turn(self, reach: Stretch) -> Turn? {
 }
 
 fn Value.jumps(self) -> List<Frozen<Jump>> {
-  if @unsteady is some(known) { known.jumps(whole_way) } else { [] }
+  if @nonlinear is some(known) { known.jumps(whole_way) } else { [] }
 }
 
 // Returns the jumps that have a cause which also moves `other`.
@@ -344,13 +344,13 @@ fn Value.cut_at_jumps(take self, first: Value, second: Value) -> Value {
     }
   }
 
-  product = @unsteady else return self
+  product = @nonlinear else return self
   (own, others) = (first.jumps_beside(second), second.jumps_beside(first))
   jump = own.first() else others.first() else return self
   cuts = choose_cuts(product, own, others)
   cut = Course(@before.value(), @end().value(), :cut(product, cuts))
   causes = @split.contributions.size
-  total = @split.change else return Value { ..self, unsteady: cut.kept(causes) }
+  total = @split.change else return Value { ..self, nonlinear: cut.kept(causes) }
   tally = cut.follow(whole_way).credit.added_to(Tally.new())
 
   // Something is left over if a factor has no value at a cut, and that counts as part of a jump.
@@ -359,5 +359,5 @@ fn Value.cut_at_jumps(take self, first: Value, second: Value) -> Value {
   rest = trigger.change.map(run => Slope.of(tally.shortfall(total, size), run))
   split = tally.adding(trigger, rest).into_split(total)
   if split.change is none { return self }
-  Value { ..self, split: Frozen.of(split.listing(@split)), unsteady: cut.kept(causes) }
+  Value { ..self, split: Frozen.of(split.listing(@split)), nonlinear: cut.kept(causes) }
 }

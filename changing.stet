@@ -46,7 +46,7 @@ pub type Value {
   split: Frozen<Split>,
   switches: Set<Switch> = Set(),
   // This is none if the value moves steadily, since the rest then says all about its course.
-  unsteady: Frozen<Course>? = none,
+  nonlinear: Frozen<Course>? = none,
   // This is none unless an input was traced, so that only the steady split pays for it.
   trace: Frozen<Trace>? = none,
 }
@@ -56,7 +56,7 @@ pub type Value {
 // The cause contributes exactly zero to this value, and to any that's made from only such values.
 pub spec fn Value.owes_nothing_to(self, cause: Text) -> Bool {
   @split.spares(cause)
-    and (if @unsteady is some(known) { known.spares(cause) })
+    and (if @nonlinear is some(known) { known.spares(cause) })
     and (if @trace is some(known) { known.spares(cause) })
 }
 
@@ -231,8 +231,8 @@ fn Value.through(self, curve: Curve) -> Value {
   (before, after) = (curve.on(@before), curve.on(@after))
   var unrounded: Unrounded? = none
   if @unrounded is not none {
-    travel = @landed_span().map(known => curve.slope(known).apply(@travel()))
-    unrounded = Unrounded.of(curve.on(@end()), (travel else tally.total) - tally.total)
+    landed = @landed_span().map(known => curve.slope(known).apply(@landed_change()))
+    unrounded = Unrounded.of(curve.on(@end()), (landed else tally.total) - tally.total)
   }
 
   is_far = unrounded?.is_far_from(before, after) else false
@@ -290,21 +290,21 @@ fn Value.overshoot_with(self, operator: Operator, other: Value, total: F64) -> F
   if operator is :plus | :minus { return weights.apply(@overshoot(), other.overshoot()) }
 
   // This rounds as it would for inputs that were given both their values, so ties come out alike.
-  weights.apply(@travel(), other.travel()) - total
+  weights.apply(@landed_change(), other.landed_change()) - total
 }
 
 // Records the step that made a value which doesn't move steadily.
 fn Value.made_by(take self, take shape: Shape) -> Value {
-  @unsteady = Course(@before.value(), @end().value(), shape).kept(@split.contributions.size)
+  @nonlinear = Course(@before.value(), @end().value(), shape).kept(@split.contributions.size)
   self
 }
 
 fn Value.course(self) -> Frozen<Course> {
-  @unsteady else Frozen.of(Course(@before.value(), @end().value(), :steady(@split)))
+  @nonlinear else Frozen.of(Course(@before.value(), @end().value(), :linear(@split)))
 }
 
 fn Value.degree(self) -> Degree {
-  if @unsteady is some(known) { known.degree } else { @split.degree() }
+  if @nonlinear is some(known) { known.degree } else { @split.degree() }
 }
 
 // Returns the new side that changes are measured to.
@@ -313,7 +313,7 @@ fn Value.end(self) -> Side { @unrounded?.beside(@after) else @after }
 fn Value.overshoot(self) -> F64 { @unrounded?.overshoot else 0.0 }
 
 // Returns the change as far as the landing.
-fn Value.travel(self) -> F64 { @split.change_plus(@overshoot()) }
+fn Value.landed_change(self) -> F64 { @split.change_plus(@overshoot()) }
 
 fn Value.span(self) -> Span? { Span.between(@before, @end(), try @split.change) }
 

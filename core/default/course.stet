@@ -20,7 +20,8 @@ pub type Course {
 }
 
 pub type Shape =
-  | steady(Frozen<Split>)
+  // A value that moves steadily, and its whole change.
+  | linear(Frozen<Split>)
   // A long sum of products, as its paces at the start and at the end. A pace is the split that the
   // whole way would have at that speed, and here it changes steadily.
   | bent(Frozen<Split>, Frozen<Split>)
@@ -53,7 +54,7 @@ pub spec fn Course.spares(self, cause: Text) -> Bool { @shape.spares(cause) }
 
 pub spec fn Shape.spares(self, cause: Text) -> Bool {
   match self {
-    :steady(split) => split.spares(cause)
+    :linear(split) => split.spares(cause)
     :bent(first, last) => first.spares(cause) and last.spares(cause)
     :operation(_, first, second) => first.shape.spares(cause) and second.shape.spares(cause)
     :function(_, operand) | :cut(operand, _) => operand.shape.spares(cause)
@@ -67,7 +68,7 @@ pub spec fn Shape.spares(self, cause: Text) -> Bool {
 
 pub fn Course.new(start: F64?, end: F64?, take shape: Shape) -> Course {
   (degree, steps) = match shape {
-    :steady(split) => (split.degree(), 0)
+    :linear(split) => (split.degree(), 0)
     :bent(_, _) => (2, 0)
     :operation(operator, first, second) => {
       (operator.degree(first.degree, second.degree), first.steps + second.steps + 1)
@@ -82,7 +83,7 @@ pub fn Course.new(start: F64?, end: F64?, take shape: Shape) -> Course {
 
 fn Shape.may_jump(self) -> Bool {
   match self {
-    :steady(_) | :bent(_, _) => false
+    :linear(_) | :bent(_, _) => false
     :operation(_, first, second) => first.may_jump or second.may_jump
     :function(_, operand) | :cut(operand, _) => operand.may_jump
     :switch(left, _, jump, entered) => left.may_jump or jump is not none or entered.may_jump
@@ -98,7 +99,7 @@ fn most_steps(causes: Size) -> Int { (4_000_000 / (causes + 1)).clamp(64, 1000) 
 const most_unfolded_steps = 16
 
 // Returns the course to keep for a value that has this many causes, or none if it's so long that
-// the value has to be taken as steady.
+// the value has to be taken to move steadily.
 pub fn Course.kept(take self, causes: Size) -> Frozen<Course>? {
   if @degree == 2 and @steps > most_unfolded_steps {
     (first, last) = (Frozen.of(@pace(first_moment)), Frozen.of(@pace(last_moment)))
@@ -109,14 +110,14 @@ pub fn Course.kept(take self, causes: Size) -> Frozen<Course>? {
 }
 
 // Returns what a choice keeps of a branch that it follows on this stretch. A long one is replaced
-// by a steady one that does the same there, so that any number of tiers can be nested, one by one.
+// by a linear one that does the same there, so that any number of tiers can be nested, one by one.
 pub fn kept_branch(take branch: Frozen<Course>, stretch: Stretch, causes: Size) -> Frozen<Course> {
   if branch.steps <= most_steps(causes) / 2 or stretch.length() == 0.0 { return branch }
   pace = branch.pace(stretch)
   change = pace.change else return branch
   start = branch.at(stretch.from).map(value => value - stretch.from.early * change)
   end = branch.at(stretch.to).map(value => value + stretch.to.late * change)
-  Frozen.of(Course(start, end, :steady(Frozen.of(pace))))
+  Frozen.of(Course(start, end, :linear(Frozen.of(pace))))
 }
 
 pub fn Course.pace(self, stretch: Stretch) -> Split {
@@ -127,7 +128,7 @@ pub fn Course.pace(self, stretch: Stretch) -> Split {
 // allow(deep-input): `kept` limits the steps
 pub fn Course.at(self, at: Instant) -> F64? {
   match @shape {
-    :steady(_) => @if_steady(at)
+    :linear(_) => @if_linear(at)
     :bent(first, last) => {
       is_early = at.early <= at.late
       stretch = if is_early {
@@ -138,12 +139,12 @@ pub fn Course.at(self, at: Instant) -> F64? {
 
       change = stretch.length() * stretch.middle().between(try first.change, try last.change)
       (end, step) = if is_early { (@start, change) } else { (@end, -change) }
-      @settled(at, rounded(end).plus(rounded(step)))
+      @settled(at, inexact(end).plus(inexact(step)))
     }
     :operation(operator, first, second) => {
-      @settled(at, operator.on(rounded(first.at(at)), rounded(second.at(at))))
+      @settled(at, operator.on(inexact(first.at(at)), inexact(second.at(at))))
     }
-    :function(curve, operand) => @settled(at, curve.on(rounded(operand.at(at))))
+    :function(curve, operand) => @settled(at, curve.on(inexact(operand.at(at))))
     :switch(left, crossing, _, entered) => {
       if Stretch.at(at).starts_before(crossing) { left.at(at) } else { entered.at(at) }
     }
@@ -160,7 +161,7 @@ pub type Credit =
   | split(Frozen<Split>, Slope)
   | mix(List<Credit>, Slope)
   // This is only worked out if no larger term takes its place, so a chain is followed in one pass.
-  | pace(Pace)
+  | pace(PacedTerm)
 
 pub spec fn Credit.spares(self, cause: Text) -> Bool {
   match self {
@@ -185,7 +186,7 @@ pub fn Credit.added_to(self, take tally: Tally, slope: Slope = Slope.of(1.0)) ->
     if @spares(cause) and (old tally).spares(cause) { result.spares(cause) }
   }
 
-  var paces = List<Pace>()
+  var paces = List<PacedTerm>()
   tally = @gather(tally, slope, edit paces)
   for pace in paces { tally = pace.added_to(tally) }
 
@@ -194,7 +195,7 @@ pub fn Credit.added_to(self, take tally: Tally, slope: Slope = Slope.of(1.0)) ->
 
 // Adds the splits to the tally, and sets the paces aside.
 // allow(deep-input): it's no deeper than a course that's kept
-fn Credit.gather(self, take tally: Tally, slope: Slope, edit paces: List<Pace>) -> Tally {
+fn Credit.gather(self, take tally: Tally, slope: Slope, edit paces: List<PacedTerm>) -> Tally {
   claim every cause: Text {
     if @spares(cause) and (old tally).spares(cause) { result.spares(cause) }
   }
@@ -222,19 +223,19 @@ fn Credit.gather(self, take tally: Tally, slope: Slope, edit paces: List<Pace>) 
 }
 
 // A term that's credited at the pace that it has halfway along a stretch, times a weight.
-pub data Pace { term: Frozen<Course>, stretch: Stretch, weight: Slope }
+pub data PacedTerm { term: Frozen<Course>, stretch: Stretch, weight: Slope }
 
-fn Pace.times(self, slope: Slope) -> Pace {
-  Pace { ..self, weight: @weight.times(slope).normalized() }
+fn PacedTerm.times(self, slope: Slope) -> PacedTerm {
+  PacedTerm { ..self, weight: @weight.times(slope).normalized() }
 }
 
 // Whatever has no value halfway either credits nobody.
-fn Pace.added_to(self, take tally: Tally) -> Tally {
+fn PacedTerm.added_to(self, take tally: Tally) -> Tally {
   claim every cause: Text {
     if @term.spares(cause) and (old tally).spares(cause) { result.spares(cause) }
   }
 
-  var undefined = List<Pace>()
+  var undefined = List<PacedTerm>()
   @term.follow(Stretch.at(@stretch.middle()), is_pace: true).credit
     .gather(tally, @weight, edit undefined)
 }
@@ -255,7 +256,7 @@ pub fn follow_branch(
 
   leg = branch.follow(stretch)
   if leg.start is not none and leg.end is not none { return (branch, leg) }
-  var paces = List<Pace>()
+  var paces = List<PacedTerm>()
   _ = leg.credit.gather(Tally.new(), Slope.of(1.0), edit paces)
   paces.retain(pace => pace.stretch.touches(turn.crossing))
   shortest = paces.min_by(pace => pace.stretch.length())?.stretch else return (branch, leg)
@@ -280,9 +281,9 @@ pub fn Course.follow(self, stretch: Stretch, is_pace: Bool = false) -> Leg {
   (from, to) = (stretch.from, stretch.to)
   length = if is_pace { 1.0 } else { stretch.length() }
   match @shape {
-    :steady(split) => Leg {
-      start: @if_steady(from),
-      end: @if_steady(to),
+    :linear(split) => Leg {
+      start: @if_linear(from),
+      end: @if_linear(to),
       credit: :split(split, Slope.of(length)),
     }
     :bent(first, last) => {
@@ -297,8 +298,8 @@ pub fn Course.follow(self, stretch: Stretch, is_pace: Bool = false) -> Leg {
       slack = if operator == :over { second.slack() } else { 0.0 }
       a = first.follow(stretch, is_pace)
       b = second.follow(stretch, is_pace).zeroed_within(slack)
-      start = @settled(from, operator.on(rounded(a.start), rounded(b.start)))
-      end = @settled(to, operator.on(rounded(a.end), rounded(b.end)))
+      start = @settled(from, operator.on(inexact(a.start), inexact(b.start)))
+      end = @settled(to, operator.on(inexact(a.end), inexact(b.end)))
 
       // A sum needs no spans, so each of its terms is credited by itself.
       is_defined = start is not none and end is not none
@@ -313,8 +314,8 @@ pub fn Course.follow(self, stretch: Stretch, is_pace: Bool = false) -> Leg {
     :function(curve, operand) => {
       slack = if curve.is_singular_at_zero() { operand.slack() } else { 0.0 }
       leg = operand.follow(stretch, is_pace).zeroed_within(slack)
-      start = @settled(from, curve.on(rounded(leg.start)))
-      end = @settled(to, curve.on(rounded(leg.end)))
+      start = @settled(from, curve.on(inexact(leg.start)))
+      end = @settled(to, curve.on(inexact(leg.end)))
       span = if start is not none and end is not none { leg.span() } else { none }
       known = span else return Leg { start, end, credit: @estimate(stretch) }
       Leg { start, end, credit: leg.credit.times(curve.slope(known).normalized()) }
@@ -346,7 +347,7 @@ pub fn Course.follow(self, stretch: Stretch, is_pace: Bool = false) -> Leg {
 fn Course.estimate(self, stretch: Stretch) -> Credit {
   length = stretch.length()
   if length == 0.0 { return Credit.of([]) }
-  :pace(Pace { term: Frozen.of(self), stretch, weight: Slope.of(length) })
+  :pace(PacedTerm { term: Frozen.of(self), stretch, weight: Slope.of(length) })
 }
 
 // Returns the jumps that following this stretch would meet.
@@ -360,7 +361,7 @@ pub fn Course.jumps(self, stretch: Stretch) -> List<Frozen<Jump>> {
 
   if not @may_jump { return [] }
   match @shape {
-    :steady(_) | :bent(_, _) => []
+    :linear(_) | :bent(_, _) => []
     :operation(_, first, second) => first.jumps(stretch) + second.jumps(stretch)
     :function(_, operand) | :cut(operand, _) => operand.jumps(stretch)
     :switch(left, crossing, jump, entered) => {
@@ -378,7 +379,7 @@ pub fn Course.jumps(self, stretch: Stretch) -> List<Frozen<Jump>> {
 // allow(deep-input): `kept` limits the steps
 pub fn Course.shares_a_cause_with(self, other: Split) -> Bool {
   match @shape {
-    :steady(split) => split.shares_a_cause_with(other)
+    :linear(split) => split.shares_a_cause_with(other)
     :bent(first, last) => first.shares_a_cause_with(other) or last.shares_a_cause_with(other)
     :operation(_, a, b) => a.shares_a_cause_with(other) or b.shares_a_cause_with(other)
     :function(_, operand) | :cut(operand, _) => operand.shares_a_cause_with(other)
@@ -406,11 +407,11 @@ fn Leg.zeroed_within(take self, slack: F64) -> Leg {
 fn Leg.span(self) -> Span? { Span { start: try @start, end: Point { value: try @end } } }
 
 // Only whether a side has a value matters here, so any fault will do.
-fn rounded(value: F64?) -> Side {
+fn inexact(value: F64?) -> Side {
   :known(Point { value: value else return :undefined(:overflow), is_exact: false })
 }
 
-fn Course.if_steady(self, at: Instant) -> F64? { at.between(try @start, try @end) }
+fn Course.if_linear(self, at: Instant) -> F64? { at.between(try @start, try @end) }
 
 // Returns the value at an instant, given what its operands' values there come to. Where rounding
 // can't tell that from steady movement, the ends decide, since they show a tiny change.
@@ -419,6 +420,6 @@ fn Course.settled(self, at: Instant, computed: Side) -> F64? {
   if at == whole_way.to { return @end }
   :known(point) = computed else return none
   noise = error_margin * point.error
-  if @if_steady(at) is some(steady) and steady.is_near(point.value, noise) { return steady }
+  if @if_linear(at) is some(linear) and linear.is_near(point.value, noise) { return linear }
   if point.value.abs() <= noise { 0.0 } else { point.value }
 }

@@ -70,8 +70,8 @@ pub fn find_reach(gap: Course, holds: pure fn(F64) -> Bool) -> Stretch? {
   known =
     try [whole_way.from, whole_way.to, whole_way.middle()].first_where(at => gap.at(at) is not none)
   Stretch {
-    from: approach(gap, holds, known, whole_way.from),
-    to: approach(gap, holds, known, whole_way.to),
+    from: furthest_known(gap, holds, known, whole_way.from),
+    to: furthest_known(gap, holds, known, whole_way.to),
   }
 }
 
@@ -79,7 +79,12 @@ pub fn find_reach(gap: Course, holds: pure fn(F64) -> Bool) -> Stretch? {
 const most_halvings = 40
 
 // Goes from `start` toward `end` while the gap has a value, or until the comparison switches.
-fn approach(gap: Course, holds: pure fn(F64) -> Bool, start: Instant, end: Instant) -> Instant {
+fn furthest_known(
+  gap: Course,
+  holds: pure fn(F64) -> Bool,
+  start: Instant,
+  end: Instant,
+) -> Instant {
   if gap.at(end) is not none { return end }
   held = gap.at(start).map(holds)
   var known = start, unknown = end

@@ -23,15 +23,15 @@ pub const last_moment = Stretch { ..whole_way, from: Instant { early: 1.0, late:
 // Returns where a number that moves steadily from `start` to `end` is at this instant.
 pub fn Instant.between(self, start: F64, end: F64) -> F64 {
   if @early <= @late {
-    moved(start, @early * (end - start))
+    stepped(start, @early * (end - start))
   } else {
-    moved(end, @late * (start - end))
+    stepped(end, @late * (start - end))
   }
 }
 
 // A number that comes within rounding of zero is taken to reach it, so that a band has no width
 // where it begins.
-fn moved(start: F64, change: F64) -> F64 {
+fn stepped(start: F64, change: F64) -> F64 {
   if (start + change).abs() <= 4.0 * F64.epsilon() * start.abs() { 0.0 } else { start + change }
 }
 

@@ -1,7 +1,7 @@
 // Closes in on a frame's instant, where a root may be infinitely steep, or a quotient may have no
 // value. This decides whether what the causes do there is bounded.
 import ../report { Refusal }
-import ./events { Outcome, find_crossing }
+import ./events { Progress, find_sign_change }
 import ./ledger { Ledger }
 import ./sampling/sample { Frame, Reading, Sample, largest_size }
 import ./tape { Tape, Watch }
@@ -16,7 +16,7 @@ pub data Look { frame: Frame, near: Reading, clear: Sample }
 
 // A step that only touches zero can't be told from it for a little while, so this moves away from
 // the instant until it can. `far` is the sample at the other end of the stretch.
-pub fn first_look(tape: Tape, frame: Frame, far: Sample) -> Outcome<Look> fails Refusal {
+pub fn first_look(tape: Tape, frame: Frame, far: Sample) -> Progress<Look> fails Refusal {
   var near = frame.reading(tape, max(far.distance * stride, least_distance))
   blurred = near.sample.blurred(tape, far)
   var clear = copy near, unclear = copy blurred
@@ -25,7 +25,8 @@ pub fn first_look(tape: Tape, frame: Frame, far: Sample) -> Outcome<Look> fails 
     is_in_sliver = not clear.is_usable() and clear.sample.distance < far.distance * 1e-12
     if unclear.is_empty() and not is_in_sliver { break }
     next = frame.reading(tape, clear.sample.distance * 64.0)
-    if not is_in_sliver and find_crossing(tape, frame, clear.sample, next.sample) is some(found) {
+    if not is_in_sliver
+        and find_sign_change(tape, frame, clear.sample, next.sample) is some(found) {
       return :event(found)
     }
 
@@ -58,7 +59,7 @@ pub data Approach { near: Sample, tail: Ledger }
 // `far` is the reading at the other end of the stretch.
 pub fn approach(tape: Tape, frame: Frame, take near: Reading, far: Reading) -> Approach
     fails Refusal {
-  negligible = 1e-16 * max(far.size(), far.sample.outcome().above(near.sample.outcome()).abs())
+  negligible = 1e-16 * max(far.size(), far.sample.answer().above(near.sample.answer()).abs())
   var tail = Ledger(tape.causes.size)
   while near.size() + near.noise() > negligible {
     if not near.is_clear() {

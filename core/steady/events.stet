@@ -4,7 +4,7 @@ import ./sampling/spot { Spot }
 import ./tape { Tape, Watch }
 
 // Work on a stretch stops if it meets such an instant, and gives that instant's distance.
-pub type Outcome<T> = done(T) | event(F64)
+pub type Progress<T> = done(T) | event(F64)
 
 // Returns the distance of such an instant between two samples, if they show that there is one.
 // Inner steps are looked at first, since an outer one may only be following them.
@@ -23,12 +23,12 @@ pub fn find_event(tape: Tape, frame: Frame, inner: Sample, outer: Sample) -> F64
     if is_event { return locate(tape, frame, watch, inner, outer) }
   }
 
-  if inner.outcome().has_value() { none } else { inner.distance }
+  if inner.answer().has_value() { none } else { inner.distance }
 }
 
 // Returns the distance at which a step goes from one side of zero to the other, if one does.
-pub fn find_crossing(tape: Tape, frame: Frame, inner: Sample, outer: Sample) -> F64? {
-  crossing = try tape.watches.first_where(watch => {
+pub fn find_sign_change(tape: Tape, frame: Frame, inner: Sample, outer: Sample) -> F64? {
+  changed = try tape.watches.first_where(watch => {
     (a, b) = (inner.spots[watch.step], outer.spots[watch.step])
     watch.kind != :exponent
       and inner.is_followed[watch.owner]
@@ -36,7 +36,7 @@ pub fn find_crossing(tape: Tape, frame: Frame, inner: Sample, outer: Sample) -> 
       and not (is_faint(a) and is_faint(b))
   })
 
-  locate(tape, frame, crossing, inner, outer)
+  locate(tape, frame, changed, inner, outer)
 }
 
 // A gap that's only just leaving a tie is about as large as its rounding, and so is its pace.

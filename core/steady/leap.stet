@@ -19,7 +19,7 @@ pub data Shore {
 }
 
 pub fn Shore.at(take sample: Sample) -> Shore {
-  Shore { far: sample.outcome(), clear: sample, near: sample }
+  Shore { far: sample.answer(), clear: sample, near: sample }
 }
 
 pub type Place = start | on_the_way | end

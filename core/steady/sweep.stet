@@ -2,7 +2,7 @@
 // rules agree on it, and its parts add up to what the result really does there.
 import ../report { Refusal }
 import ./approach { Approach, Look, approach, first_look }
-import ./events { Outcome, find_event }
+import ./events { Progress, find_event }
 import ./leap { Shore }
 import ./ledger { Ledger }
 import ./sampling/sample { Frame, Reading, Sample, largest_size }
@@ -51,7 +51,7 @@ pub fn Swept.shore(self) -> Shore {
   Shore {
     near: @near,
     clear: @clear,
-    far: @far.sample.outcome(),
+    far: @far.sample.answer(),
     credited: @ledger.total(),
     slack: 10.0 * tolerance * largest_size(@ledger.gross) + @ledger.noise + @far.paces.blur,
   }
@@ -59,7 +59,7 @@ pub fn Swept.shore(self) -> Shore {
 
 // Sweeps the stretch between a frame's instant and the one that's `reach` from it. It works toward
 // the frame, so the event that it finds first is the one that divides a longer stretch most evenly.
-pub fn sweep(tape: Tape, origin: Frame, reach: F64, edit budget: Budget) -> Outcome<Swept>
+pub fn sweep(tape: Tape, origin: Frame, reach: F64, edit budget: Budget) -> Progress<Swept>
     fails Refusal {
   budget.spend()
   fitted = origin.fitted(tape, reach)
@@ -69,7 +69,7 @@ pub fn sweep(tape: Tape, origin: Frame, reach: F64, edit budget: Budget) -> Outc
     :event(distance) => return :event(distance)
   }
 
-  if not far.sample.outcome().has_value() { return :event(reach) }
+  if not far.sample.answer().has_value() { return :event(reach) }
   Approach { near, tail } = approach(tape, frame, first, far)
   var ledger = Ledger { ..Ledger(tape.causes.size), rounding: far.paces.rounding }, outer = copy far
 
@@ -122,7 +122,7 @@ fn Spread.width_at(self, distance: F64) -> F64 {
 // rise its parts don't explain.
 data Panel { fine: Ledger, rough: List<F64>, inner: Reading, unexplained: F64 }
 
-fn Panel.of(tape: Tape, frame: Frame, spread: Spread, outer: Reading) -> Outcome<Panel>
+fn Panel.of(tape: Tape, frame: Frame, spread: Spread, outer: Reading) -> Progress<Panel>
     fails Refusal {
   var fine = Ledger(tape.causes.size), rough = Ledger(tape.causes.size), last = copy outer.sample
   for i in 0..=20 {
@@ -140,7 +140,7 @@ fn Panel.of(tape: Tape, frame: Frame, spread: Spread, outer: Reading) -> Outcome
 
   inner = frame.reading(tape, spread.from)
   if find_event(tape, frame, inner.sample, last) is some(found) { return :event(found) }
-  rise = frame.direction * outer.sample.outcome().above(inner.sample.outcome())
+  rise = frame.direction * outer.sample.answer().above(inner.sample.answer())
   unexplained = (rise - fine.total()).abs() - (outer.paces.blur + inner.paces.blur)
   :done(Panel { fine, rough: rough.parts, inner, unexplained })
 }

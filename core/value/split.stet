@@ -30,7 +30,7 @@ pub spec fn Split.adds_up(self) -> Bool {
 // it moves steadily, 2 as a product of two such values does, and 3 in any other manner.
 pub type Degree = Int where 0 <= it <= 3
 
-// Returns the degree of a steady value that has this split.
+// Returns the degree of a linear value that has this split.
 pub fn Split.degree(self) -> Degree {
   if @largest is none { 0 } else { 1 }
 }

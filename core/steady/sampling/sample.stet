@@ -181,7 +181,8 @@ fn followed(tape: Tape, spots: [Spot]) -> List<Bool> {
   is_followed
 }
 
-pub fn Sample.outcome(self) -> Spot { @spots[@spots.size - 1] }
+// Returns the formula's last step.
+pub fn Sample.answer(self) -> Spot { @spots[@spots.size - 1] }
 
 // Returns why the formula has no value here, or none if it has one.
 pub fn Sample.fault(self, tape: Tape) -> Fault? {
@@ -267,7 +268,7 @@ pub fn Frame.reading(self, tape: Tape, distance: F64) -> Reading {
 }
 
 pub fn Reading.is_usable(self) -> Bool {
-  @sample.outcome().has_value()
+  @sample.answer().has_value()
     and @paces.noise.is_finite()
     and @paces.by_cause.all(pace => pace.is_finite())
 }

@@ -43,7 +43,7 @@ pub fn scaled(amount: F64, slope: F64) -> F64 {
 pub fn Spot.as_input(self, change: F64, offset: F64) -> Spot {
   shift = offset * change
   Spot {
-    ..@shifted(Way.of(shift, shift.abs())),
+    ..@shifted(Working.of(shift, shift.abs())),
     pace: change,
     bulk: min(@value.abs(), change.abs()),
   }
@@ -54,21 +54,21 @@ pub fn Spot.as_operation(self, operator: Operator, a_anchor: F64, a: Spot, b: Sp
     :plus | :minus => {
       sign = if operator == :plus { 1.0 } else { -1.0 }
       bulk = a.value.abs() + b.value.abs()
-      carried = Way.of_terms(a.shift, sign * b.shift)
-      sum = @finer(Way.of(a.value + sign * b.value, bulk), carried).moved_by(a, 1.0, b, sign)
+      carried = Working.of_terms(a.shift, sign * b.shift)
+      sum = @finer(Working.of(a.value + sign * b.value, bulk), carried).moved_by(a, 1.0, b, sign)
       cancels = a.value * sign * b.value < 0.0
       error = if cancels { min(sum.error, most_gathered_error * bulk) } else { sum.error }
       Spot { ..sum, error, bulk }
     }
     :times => {
       plain = a.value * b.value
-      carried = Way.of_terms(a.shift * b.value, a_anchor * b.shift)
-      @finer(Way.of(plain, 2.0 * plain.abs()), carried).moved_by(a, b.value, b, a.value)
+      carried = Working.of_terms(a.shift * b.value, a_anchor * b.shift)
+      @finer(Working.of(plain, 2.0 * plain.abs()), carried).moved_by(a, b.value, b, a.value)
     }
     :over => {
       plain = a.value / b.value
-      carried = Way.of_terms(a.shift / b.value, -@value * (b.shift / b.value))
-      @finer(Way.of(plain, 2.0 * plain.abs()), carried)
+      carried = Working.of_terms(a.shift / b.value, -@value * (b.shift / b.value))
+      @finer(Working.of(plain, 2.0 * plain.abs()), carried)
         .moved_by(a, 1.0 / b.value, b, -plain / b.value)
     }
   }
@@ -83,8 +83,8 @@ pub fn Spot.as_function(self, curve: Curve, x_anchor: Spot, x: Spot) -> Spot {
   plain = curve.at(x.value)
   slope = curve.derivative(x.point(), plain)
   rise = curve.rise(x_anchor.point(), @value, x.shift)
-  carried = Way.of(rise, rise.abs() + scaled(x.shift, slope).abs())
-  direct = Way.of(plain, plain.abs() + scaled(x.value, slope).abs())
+  carried = Working.of(rise, rise.abs() + scaled(x.shift, slope).abs())
+  direct = Working.of(plain, plain.abs() + scaled(x.value, slope).abs())
   bulk = if curve is :ln | :log10 | :sin | :cos { direct.rounded } else { 0.0 }
   Spot { ..@finer(direct, carried).moved_by(x, slope, Spot { value: 0.0 }, 0.0), bulk }
 }
@@ -114,22 +114,22 @@ pub fn anchor_rounding(bulk: F64, movement: F64) -> F64 { min(1e-12 * bulk, 1e-8
 
 fn Spot.point(self) -> Point { Point { value: @value, residue: @residue } }
 
-// What one way of working out a step gives, and the size of the numbers that it rounds.
-data Way { amount: F64, rounded: F64 }
+// What one working of a step gives, and the size of the numbers that it rounds.
+data Working { amount: F64, rounded: F64 }
 
-fn Way.of(amount: F64, rounded: F64) -> Way { Way { amount, rounded } }
+fn Working.of(amount: F64, rounded: F64) -> Working { Working { amount, rounded } }
 
-fn Way.of_terms(a: F64, b: F64) -> Way { Way.of(a + b, a.abs() + b.abs()) }
+fn Working.of_terms(a: F64, b: F64) -> Working { Working.of(a + b, a.abs() + b.abs()) }
 
-// A carried shift is NaN where an anchor has no value, and the direct way is then taken.
-fn Spot.finer(self, direct: Way, carried: Way) -> Spot {
+// A carried shift is NaN where an anchor has no value, and the direct working is then taken.
+fn Spot.finer(self, direct: Working, carried: Working) -> Spot {
   if not direct.amount.is_finite() { return no_value() }
   if carried.rounded <= direct.rounded and @has_value() { return @shifted(carried) }
   plain = Spot { value: direct.amount, error: rounding_unit * direct.rounded }
   Spot { ..plain, shift: plain.above(self) }
 }
 
-fn Spot.shifted(self, shift: Way) -> Spot {
+fn Spot.shifted(self, shift: Working) -> Spot {
   point = Point.of_sum(@value, @residue + shift.amount)
   if not point.value.is_finite() { return no_value() }
   error = rounding_unit * shift.rounded
