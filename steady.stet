@@ -65,7 +65,7 @@ fn Value.ends(self) -> Ends {
     before: @before.value() else F64.nan(),
     after: @after.value() else F64.nan(),
     change: @split.change else F64.nan(),
-    error: @plain.error,
+    blur: @plain.blur,
   }
 }
 

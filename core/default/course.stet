@@ -2,7 +2,7 @@
 // credited for a stretch of the way, and its two ends don't say what happened there.
 import ../value/curve { Curve }
 import ../value/operator { Operator }
-import ../value/side { Point, Side, error_margin }
+import ../value/side { Point, Side, point_margin }
 import ../value/slope { Slope }
 import ../value/span { Span }
 import ../value/split { Degree, Split, Tally }
@@ -419,7 +419,7 @@ fn Course.settled(self, at: Instant, computed: Side) -> F64? {
   if at == whole_way.from { return @start }
   if at == whole_way.to { return @end }
   :known(point) = computed else return none
-  noise = error_margin * point.error
-  if @if_linear(at) is some(linear) and linear.is_near(point.value, noise) { return linear }
-  if point.value.abs() <= noise { 0.0 } else { point.value }
+  slack = point_margin * point.error
+  if @if_linear(at) is some(linear) and linear.is_near(point.value, slack) { return linear }
+  if point.value.abs() <= slack { 0.0 } else { point.value }
 }

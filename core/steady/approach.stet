@@ -18,8 +18,8 @@ pub data Look { frame: Frame, near: Reading, clear: Sample }
 // the instant until it can. `far` is the sample at the other end of the stretch.
 pub fn first_look(tape: Tape, frame: Frame, far: Sample) -> Progress<Look> fails Refusal {
   var near = frame.reading(tape, max(far.distance * stride, least_distance))
-  blurred = near.sample.blurred(tape, far)
-  var clear = copy near, unclear = copy blurred
+  zeros = near.sample.zeros_not_in(tape, far)
+  var clear = copy near, unclear = copy zeros
   while clear.sample.distance * 64.0 < far.distance {
     // Rounding can leave a sliver between a guard and the edge of what it guards.
     is_in_sliver = not clear.is_usable() and clear.sample.distance < far.distance * 1e-12
@@ -30,20 +30,20 @@ pub fn first_look(tape: Tape, frame: Frame, far: Sample) -> Progress<Look> fails
       return :event(found)
     }
 
-    left = next.sample.blurred(tape, far)
+    left = next.sample.zeros_not_in(tape, far)
     if is_in_sliver or (has_singular(unclear) and not has_singular(left)) { near = next }
     (clear, unclear) = (next, left)
   }
 
   ties = tape.watches.filter(watch => frame.anchors[watch.step].value == 0.0)
-  var leaning = copy frame, leaned = copy ties, more = copy blurred
+  var leaning = copy frame, leaned = copy ties, more = copy zeros
   while not more.is_empty() {
     leaned.extend(more)
     leaning = frame.leaning(leaned, clear.sample)
     near = leaning.reading(tape, near.sample.distance)
 
     // A choice that has changed its branch may bring another comparison to a tie.
-    more = near.sample.blurred(tape, clear.sample).filter(watch => not leaned.has(watch))
+    more = near.sample.zeros_not_in(tape, clear.sample).filter(watch => not leaned.has(watch))
   }
 
   if near.sample.fault(tape) is some(fault) { fail Refusal.no_value(fault) }
@@ -71,7 +71,7 @@ pub fn approach(tape: Tape, frame: Frame, take near: Reading, far: Reading) -> A
     closer = frame.reading(tape, near.sample.distance * stride)
     if closer.sample.distance < least_distance
         or not closer.is_usable()
-        or not closer.sample.blurred(tape, near.sample).is_empty() {
+        or not closer.sample.zeros_not_in(tape, near.sample).is_empty() {
       tail = extrapolated(tape, frame, near, negligible)
       break
     }

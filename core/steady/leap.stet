@@ -2,7 +2,7 @@
 import ../value/side { Point }
 import ../value/span { Span }
 import ./ledger { Ledger }
-import ./sampling/sample { Sample, branch_for, noise_margin }
+import ./sampling/sample { Sample, branch_for, spot_margin }
 import ./sampling/spot { Spot, scaled }
 import ./tape { Tape }
 
@@ -14,7 +14,7 @@ pub data Shore {
   clear: Sample,
   far: Spot,
   credited: F64 = 0.0,
-  // How far off that may be.
+  // How much of a jump may be left unexplained, since those two may be that far off.
   slack: F64 = 0.0,
 }
 
@@ -138,8 +138,8 @@ fn Leap.is_level(self, step: Size, rise: F64) -> Bool {
   (a, b) = (@before.spots[step], @after.spots[step])
   movement = max(scaled(@before.distance, a.pace * rise.sign()), 0.0)
     + max(scaled(@after.distance, b.pace * rise.sign()), 0.0)
-  rounding = min(1e-11 * a.value.abs(), 1e-7 * max(a.pace.abs(), b.pace.abs()))
-  rise.abs() <= 1024.0 * movement + rounding + noise_margin * (a.error + b.error)
+  from_anchors = min(1e-11 * a.value.abs(), 1e-7 * max(a.pace.abs(), b.pace.abs()))
+  rise.abs() <= 1024.0 * movement + from_anchors + spot_margin * (a.error + b.error)
 }
 
 // Returns who takes a step to zero, or across it, or away from it.

@@ -9,9 +9,10 @@ pub data Ledger {
   gross: List<F64>,
   // What couldn't be accounted for, however closely it was looked at.
   doubt: F64 = 0.0,
-  // What rounding may have done to the parts, and what it does to the formula's own values.
+  // What rounding may have done to the parts.
   noise: F64 = 0.0,
-  rounding: F64 = 0.0,
+  // What rounding costs the formula however it's split, which isn't held against the parts.
+  formula_error: F64 = 0.0,
 }
 
 pub fn Ledger.new(causes: Size) -> Ledger {
@@ -35,7 +36,7 @@ pub fn Ledger.add(edit self, other: Ledger) {
 
   @doubt += other.doubt
   @noise += other.noise
-  @rounding += other.rounding
+  @formula_error += other.formula_error
 }
 
 pub fn Ledger.total(self) -> F64 { math.exact_sum(@parts) }
@@ -44,10 +45,10 @@ pub fn Ledger.total(self) -> F64 { math.exact_sum(@parts) }
 const accuracy = 1e-9
 
 // Whether the parts are good enough to report for this change. Their noise can dwarf the formula's
-// own rounding where the way comes close to dividing zero by zero.
+// own error where the way comes close to dividing zero by zero.
 pub fn Ledger.is_accurate(self, change: F64) -> Bool {
   allowed = accuracy * largest_size(@parts) + @noise
   @doubt <= allowed
-    and (change - @total()).abs() <= allowed + 16.0 * @rounding
-    and @noise <= accuracy * largest_size(@gross) + 1000.0 * @rounding
+    and (change - @total()).abs() <= allowed + 16.0 * @formula_error
+    and @noise <= accuracy * largest_size(@gross) + 1000.0 * @formula_error
 }

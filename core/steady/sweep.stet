@@ -53,7 +53,7 @@ pub fn Swept.shore(self) -> Shore {
     clear: @clear,
     far: @far.sample.answer(),
     credited: @ledger.total(),
-    slack: 10.0 * tolerance * largest_size(@ledger.gross) + @ledger.noise + @far.paces.blur,
+    slack: 10.0 * tolerance * largest_size(@ledger.gross) + @ledger.noise + @far.paces.shift_error,
   }
 }
 
@@ -71,7 +71,8 @@ pub fn sweep(tape: Tape, origin: Frame, reach: F64, edit budget: Budget) -> Prog
 
   if not far.sample.answer().has_value() { return :event(reach) }
   Approach { near, tail } = approach(tape, frame, first, far)
-  var ledger = Ledger { ..Ledger(tape.causes.size), rounding: far.paces.rounding }, outer = copy far
+  var ledger = Ledger { ..Ledger(tape.causes.size), formula_error: far.paces.formula_error }
+  var outer = copy far
 
   // These are where the panels end that are still to do, from the frame outward.
   count = (reach / widest_panel).ceil().to_int_clamped(1, 16)
@@ -92,8 +93,8 @@ pub fn sweep(tape: Tape, origin: Frame, reach: F64, edit budget: Budget) -> Prog
     }
 
     // Only the noise that comes of closing in on the frame is held against the answer.
-    rounding = if to > reach / 64.0 { panel.fine.noise } else { 0.0 }
-    ledger.add(Ledger { ..panel.fine, doubt: excess, rounding })
+    formula_error = if to > reach / 64.0 { panel.fine.noise } else { 0.0 }
+    ledger.add(Ledger { ..panel.fine, doubt: excess, formula_error })
     outer = panel.inner
     _ = stops.pop()
   }
@@ -141,7 +142,7 @@ fn Panel.of(tape: Tape, frame: Frame, spread: Spread, outer: Reading) -> Progres
   inner = frame.reading(tape, spread.from)
   if find_event(tape, frame, inner.sample, last) is some(found) { return :event(found) }
   rise = frame.direction * outer.sample.answer().above(inner.sample.answer())
-  unexplained = (rise - fine.total()).abs() - (outer.paces.blur + inner.paces.blur)
+  unexplained = (rise - fine.total()).abs() - (outer.paces.shift_error + inner.paces.shift_error)
   :done(Panel { fine, rough: rough.parts, inner, unexplained })
 }
 

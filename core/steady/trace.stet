@@ -13,8 +13,8 @@ pub type Trace {
 
 pub type Digest = [u8; 32]
 
-// The error is how far rounding may have taken the two values from the numbers on paper.
-pub data Ends { before: F64, after: F64, change: F64, error: F64 = 0.0 }
+// The blur is how far rounding may have taken the two values from the numbers on paper.
+pub data Ends { before: F64, after: F64, change: F64, blur: F64 = 0.0 }
 
 pub type Origin =
   | constant

@@ -12,7 +12,7 @@ const ln_10 = 2.302585092994046
 pub fn Curve.on(self, operand: Side) -> Side {
   :known(x) = operand else return operand
   if @domain_fault(x.value) is some(fault) { return :undefined(fault) }
-  inherited = x.noise().through(amount => @effect(Span.at(x.value), amount))
+  inherited = x.errors().through(amount => @effect(Span.at(x.value), amount))
   if self is :power(exponent) and is_steep(x, exponent) {
     return Side.of_operation(power_at(x, exponent), 0.0, false, inherited)
   }

@@ -11,7 +11,7 @@ pub data Plain {
   before: F64,
   after: F64,
   // How far those may be from the numbers on paper, counting the rounding of the inputs themselves.
-  error: F64 = 0.0,
+  blur: F64 = 0.0,
   change: Amount = Amount {},
   // The part of the change that's from causes far smaller than the rest. It's kept apart so that it
   // still counts if the rest offset each other.
@@ -22,10 +22,10 @@ pub data Plain {
 pub data Amount { net: F64 = 0.0, gross: F64 = 0.0, blur: F64 = 0.0 }
 
 // Returns how far the few roundings that go into a term may take it.
-pub fn blur_of(term: F64) -> F64 { 8.0 * rounding_unit * term.abs() }
+pub fn blur_of_term(term: F64) -> F64 { 8.0 * rounding_unit * term.abs() }
 
 fn Amount.of(term: F64, blur: F64) -> Amount {
-  Amount { net: term, gross: term.abs(), blur: blur + blur_of(term) }
+  Amount { net: term, gross: term.abs(), blur: blur + blur_of_term(term) }
 }
 
 fn Amount.plus(self, other: Amount) -> Amount {
@@ -51,31 +51,31 @@ fn Amount.slack(self) -> F64 { slack_of(@blur, @gross) }
 fn Amount.is_offset(self) -> Bool { @net.abs() <= @slack() }
 
 // A float that ends in many zero bits, as 1,000 and 0.25 do, is taken to be just what was meant.
-fn error_of(number: F64) -> F64 {
+fn blur_of_number(number: F64) -> F64 {
   if number.bits() & 0xffff == 0 { 0.0 } else { rounding_unit * number.abs() }
 }
 
 pub fn Plain.of_constant(value: F64) -> Plain {
-  Plain { before: value, after: value, error: error_of(value) }
+  Plain { before: value, after: value, blur: blur_of_number(value) }
 }
 
 // A change that's the difference of the two values has their rounding in it.
 pub fn Plain.of_input(before: F64, after: F64, change: F64) -> Plain {
-  error = error_of(before) + error_of(after)
+  blur = blur_of_number(before) + blur_of_number(after)
   is_difference = change != 0.0 and change == after - before
   Plain {
     before,
     after,
-    error,
-    change: Amount.of(change, if is_difference { 2.0 * error } else { 0.0 }),
+    blur,
+    change: Amount.of(change, if is_difference { 2.0 * blur } else { 0.0 }),
   }
 }
 
 fn Plain.size(self) -> F64 { max(@before.abs(), @after.abs()) }
 
-// Returns the error as a fraction of the value. A slope that's made from it is off by about that.
+// Returns the blur as a fraction of the value. A slope that's made from it is off by about that.
 fn Plain.damage(self) -> F64 {
-  if @size() == 0.0 { 0.0 } else { @error / @size() }
+  if @size() == 0.0 { 0.0 } else { @blur / @size() }
 }
 
 // The spans are the operands', and the weights are their slopes across those.
@@ -89,7 +89,7 @@ pub fn Plain.combined(
   is_sum = operator is :plus | :minus
   damage = if is_sum { 0.0 } else { @damage() + other.damage() }
   var plain = Plain.of_result(operator.at(@before, other.before), operator.at(@after, other.after))
-  plain.error += if is_sum { @error + other.error } else { damage * plain.size() }
+  plain.blur += if is_sum { @blur + other.blur } else { damage * plain.size() }
   (some(a), some(b), some(whole)) = (spans.0, spans.1, weights) else return plain
   plain.change = @change.times(whole.first, damage).plus(other.change.times(whole.second, damage))
 
@@ -107,7 +107,7 @@ pub fn Plain.combined(
 pub fn Plain.through(self, curve: Curve, span: Span?, slope: Slope?) -> Plain {
   var plain = Plain.of_result(curve.at(@before), curve.at(@after))
   (some(x), some(whole)) = (span, slope) else return plain
-  plain.error += whole.apply(@error).abs()
+  plain.blur += whole.apply(@blur).abs()
   damage = @damage() + plain.damage()
   plain.change = @change.times(whole, damage)
   if @fine.gross != 0.0 {
@@ -118,12 +118,12 @@ pub fn Plain.through(self, curve: Curve, span: Span?, slope: Slope?) -> Plain {
 }
 
 fn Plain.of_result(before: F64, after: F64) -> Plain {
-  Plain { before, after, error: rounding_unit * max(before.abs(), after.abs()) }
+  Plain { before, after, blur: rounding_unit * max(before.abs(), after.abs()) }
 }
 
 // Where huge terms offset each other, the value's two sides tell its change better than they do.
 pub fn Plain.sharpened(self, start: Point, end: Point) -> Plain {
-  (net, blur) = (end.above(start.value), 4.0 * (@error + start.drift + end.drift))
+  (net, blur) = (end.above(start.value), 4.0 * (@blur + start.drift + end.drift))
   if not (blur < net.abs() and 64.0 * blur < @change.blur) { return self }
   Plain { ..self, change: Amount { ..@change, net, blur } }
 }
@@ -142,13 +142,13 @@ const finest_part = 1e-11
 // Returns a choice that starts as this branch and ends as another. It steps from one's old value to
 // the other's, and then changes as that one does, if it has a change of its own.
 pub fn Plain.switched_to(self, entered: Plain, has_change: Bool) -> Plain {
-  plain = Plain { before: @before, after: entered.after, error: @error + entered.error }
+  plain = Plain { before: @before, after: entered.after, blur: @blur + entered.blur }
   if not has_change {
-    return Plain { ..plain, change: Amount.of(entered.after - @before, plain.error) }
+    return Plain { ..plain, change: Amount.of(entered.after - @before, plain.blur) }
   }
 
-  if entered.before == @before { return Plain { ..entered, error: plain.error } }
-  step = Amount.of(entered.before - @before, plain.error)
+  if entered.before == @before { return Plain { ..entered, blur: plain.blur } }
+  step = Amount.of(entered.before - @before, plain.blur)
   Plain { ..plain, change: step.plus(entered.change), fine: entered.fine_beside(step, 1.0) }
 }
 
@@ -161,7 +161,7 @@ pub fn Plain.leveled(self, start: Point, end: Point, found: F64) -> Plain? {
   hidden = 2.0 * min(@change.blur, start.drift + end.drift + end.above(start.value).abs())
   real = if @fine.net.abs() <= hidden and not @fine.is_offset() {
     @fine
-  } else if found.abs() < 1e-6 * blur_of(@fine.gross) {
+  } else if found.abs() < 1e-6 * blur_of_term(@fine.gross) {
     // The fine causes offset each other too, and what's left is far too small to be their rounding.
     Amount.of(found, 0.0)
   } else {

@@ -60,26 +60,26 @@ pub fn Point.relative_residue(self) -> F64 {
 }
 
 // What operands add to a result's error and to its drift.
-pub data Noise { error: F64, drift: F64 }
+pub data Errors { error: F64, drift: F64 }
 
-pub fn Point.noise(self) -> Noise {
-  Noise { error: if @is_exact { 0.0 } else { rounding_unit * @value.abs() }, drift: @drift }
+pub fn Point.errors(self) -> Errors {
+  Errors { error: if @is_exact { 0.0 } else { rounding_unit * @value.abs() }, drift: @drift }
 }
 
-// Returns the noise in a result, given the effect that an amount in the operand has on it.
-pub fn Noise.through(self, effect: pure fn(F64) -> F64) -> Noise {
-  Noise { error: effect(@error).abs(), drift: effect(@drift).abs() }
+// Returns the errors in a result, given the effect that an amount in the operand has on it.
+pub fn Errors.through(self, effect: pure fn(F64) -> F64) -> Errors {
+  Errors { error: effect(@error).abs(), drift: effect(@drift).abs() }
 }
 
-fn Noise.plus(self, other: Noise) -> Noise {
-  Noise { error: @error + other.error, drift: @drift + other.drift }
+fn Errors.plus(self, other: Errors) -> Errors {
+  Errors { error: @error + other.error, drift: @drift + other.drift }
 }
 
-// A change within this many of a value's errors would show as noise in it.
+// A change within this many of a value's errors would have only three or four digits in it.
 const tiny_change = 4096.0
 
-// How many errors an estimate may be off by, since it only counts the last operation.
-pub const error_margin = 16.0
+// How many times its error a point may be off by, since that only counts the last operation.
+pub const point_margin = 16.0
 
 // Returns `start + change` where that's a better new value than this one, which was worked out from
 // the operands' new values. That's so when the change is tiny, or when this one has lost digits to
@@ -91,7 +91,7 @@ pub fn Point.refined(self, start: Point, change: F64) -> Point {
   carried = Point.of_sum(start.value, change)
   rounding = rounding_unit * (start.value.abs() + change.abs())
   is_tiny = change.abs() <= tiny_change * @error
-  has_lost_digits = error_margin * rounding <= @error
+  has_lost_digits = point_margin * rounding <= @error
   is_finer = if carried.value.abs() < start.value.abs() / 2.0 {
     // The sum cancels too. So it has to be far finer, and mustn't break a tie.
     tiny_change * rounding <= min(@error, @drift) and @value != 0.0
@@ -102,7 +102,7 @@ pub fn Point.refined(self, start: Point, change: F64) -> Point {
   // The two differ by the drift of both sides. That's no excuse if the old side has most of it.
   drift = if start.drift <= 2.0 * @drift { start.drift + @drift } else { 0.0 }
   agrees =
-    carried.value.is_finite() and carried.value.is_near(@value, error_margin * @error + drift)
+    carried.value.is_finite() and carried.value.is_near(@value, point_margin * @error + drift)
   if is_finer and agrees {
     Point { ..self, value: carried.value, residue: carried.residue }
   } else {
@@ -114,7 +114,7 @@ pub fn Point.refined(self, start: Point, change: F64) -> Point {
 // real change. One that's too large for this side's rounding to hide was hidden by the old side's.
 pub fn Point.leveled(self, start: Point, change: F64) -> Point {
   if @is_exact { return self }
-  is_hidden_here = change.abs() <= error_margin * max(@error, @above(start.value).abs())
+  is_hidden_here = change.abs() <= point_margin * max(@error, @above(start.value).abs())
   carried = Point.of_sum(start.value, if is_hidden_here { change } else { 0.0 })
   Point { ..self, value: carried.value, residue: carried.residue }
 }
@@ -128,11 +128,11 @@ pub fn Side.of_result(point: Point) -> Side {
 }
 
 // Returns an operation's result. `plain` is what floats give for the operands' values, `shift` is
-// what their residues add to it, and `inherited` is what their noise does to it.
+// what their residues add to it, and `inherited` is what their errors do to it.
 //
 // The rounding of `plain` is left out of the residue on purpose, so that equal operands give equal
 // results on the two sides.
-pub fn Side.of_operation(plain: F64, shift: F64, is_exact: Bool, inherited: Noise) -> Side {
+pub fn Side.of_operation(plain: F64, shift: F64, is_exact: Bool, inherited: Errors) -> Side {
   point = Point.of_sum(plain, shift)
   own = if is_exact { 0.0 } else { rounding_unit * plain.abs() }
   (error, drift) = (own + inherited.error, own + inherited.drift)
@@ -152,7 +152,7 @@ pub fn Side.plus(self, other: Side) -> Side {
   :known(a) = self else return self
   :known(b) = other else return other
   is_exact = a.is_exact and b.is_exact and Point.of_sum(a.value, b.value).is_exact
-  Side.of_operation(a.value + b.value, a.residue + b.residue, is_exact, a.noise().plus(b.noise()))
+  Side.of_operation(a.value + b.value, a.residue + b.residue, is_exact, a.errors().plus(b.errors()))
 }
 
 pub fn Side.times(self, other: Side) -> Side {
@@ -161,7 +161,7 @@ pub fn Side.times(self, other: Side) -> Side {
   plain = a.value * b.value
   shift = a.value * b.residue + a.residue * b.value
   is_exact = a.is_exact and b.is_exact and is_exact_product(a.value, b.value, plain)
-  inherited = a.noise().through(it => it * b.value).plus(b.noise().through(it => a.value * it))
+  inherited = a.errors().through(it => it * b.value).plus(b.errors().through(it => a.value * it))
   Side.of_operation(plain, shift, is_exact, inherited)
 }
 
@@ -172,8 +172,8 @@ pub fn Side.over(self, other: Side) -> Side {
   plain = a.value / b.value
   shift = a.residue / b.value - plain * (b.residue / b.value)
   is_exact = a.is_exact and b.is_exact and is_exact_product(plain, b.value, a.value)
-  from_divisor = b.noise().through(it => plain * (it / b.value))
-  inherited = a.noise().through(it => it / b.value).plus(from_divisor)
+  from_divisor = b.errors().through(it => plain * (it / b.value))
+  inherited = a.errors().through(it => it / b.value).plus(from_divisor)
   Side.of_operation(plain, shift, is_exact, inherited)
 }
 

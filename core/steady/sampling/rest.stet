@@ -1,14 +1,14 @@
 // A step rests while only rounding moves it, as a total does whose amounts offset each other. It's
-// then held still, since a tie that it's in would otherwise come and go with the noise.
+// then held still, since a tie that it's in would otherwise come and go with the rounding.
 import ../trace { Ends }
-import ./sample { new_anchor, noise_margin }
+import ./sample { new_anchor, spot_margin }
 import ./spot { Spot }
 
 pub data Rest {
   // This is zero unless a tiny cause moves the step too, or plain floats just miss its tie.
   pace: F64,
-  // How far rounding may take it, for each unit of the way.
-  slack: F64,
+  // Its slack for each unit of the way.
+  slack_rate: F64,
 }
 
 // A step that's found at rest stays so until it's this many times further off. With one limit, a
@@ -24,13 +24,13 @@ pub fn Rest.of(spot: Spot, distance: F64, slack: F64, ends: Ends?) -> Rest? {
 
   change = ends.map(known => new_anchor(known).above(Spot { value: known.before })) else 0.0
   is_hidden = distance * change.abs() <= leeway * slack
-  Rest { pace: if is_hidden { change } else { 0.0 }, slack: slack / distance }
+  Rest { pace: if is_hidden { change } else { 0.0 }, slack_rate: slack / distance }
 }
 
 // Returns the step at rest, `offset` from its anchor, unless `spot` shows that it has really moved.
 // Its slopes are kept, so the causes that offset each other in it are still credited.
 pub fn Rest.holding(self, spot: Spot, anchor: Spot, offset: F64) -> Spot {
-  is_held = spot.shift.abs() <= leeway * (@slack * offset.abs() + noise_margin * spot.error)
+  is_held = spot.shift.abs() <= leeway * (@slack_rate * offset.abs() + spot_margin * spot.error)
   if is_held {
     Spot { ..anchor.as_input(@pace, offset), slopes: spot.slopes }
   } else {

@@ -3,7 +3,7 @@ import ../../value/side { Fault, Point, rounding_unit }
 import ../tape { Tape, Watch }
 import ../trace { Ends }
 import ./rest { Rest }
-import ./spot { Spot, anchor_rounding, no_value, scaled }
+import ./spot { Spot, anchor_error, no_value, scaled }
 import ./survey { Survey }
 
 // An anchor for each step, all at one instant, and the side of that instant that they serve. Others
@@ -27,7 +27,7 @@ pub fn Frame.fitted(self, tape: Tape, reach: F64) -> Frame {
   for i, anchor in @anchors {
     spot = survey.next_spot(tape, spots)
     slips.push(if spot.value.abs() <= survey.slips[i] { 16.0 * survey.slips[i] } else { 0.0 })
-    spots.push(spot.zeroed_within(noise_margin * spot.error + slips[i], anchor))
+    spots.push(spot.zeroed_within(spot_margin * spot.error + slips[i], anchor))
   }
 
   if survey.rests.all(rest => rest is none) and slips.all(slip => slip == 0.0) { return self }
@@ -91,8 +91,8 @@ pub data Sample {
   may_rest: Bool,
 }
 
-// How many times its estimate a rounding error may be.
-pub const noise_margin = 4.0
+// How many times its error a spot may be off by.
+pub const spot_margin = 4.0
 
 pub fn Frame.sample(self, tape: Tape, distance: F64) -> Sample {
   spots = @spots(tape, distance, tape.steps.size)
@@ -110,10 +110,10 @@ fn Frame.spots(self, tape: Tape, distance: F64, count: Size) -> List<Spot> {
   for i in 0..count {
     spot = @next_spot(tape, spots, distance, 0.0)
     var settled = if @rests.is_empty() {
-      spot.zeroed_within(noise_margin * spot.error, @anchors[i])
+      spot.zeroed_within(spot_margin * spot.error, @anchors[i])
     } else {
       held = @rests[i]?.holding(spot, @anchors[i], @direction * distance) else spot
-      held.zeroed_within(noise_margin * held.error + @slips[i], @anchors[i])
+      held.zeroed_within(spot_margin * held.error + @slips[i], @anchors[i])
     }
 
     if settled.value == 0.0 and @leanings.get(i) is some(sign) { settled.value = sign * 5e-324 }
@@ -131,11 +131,11 @@ pub fn Frame.moved(self, tape: Tape, distance: F64, direction: F64) -> Frame {
   for i, anchor in @anchors {
     spot = survey.next_spot(tape, spots)
     movement = max(scaled(distance, spot.pace).abs(), spot.shift.abs().max_ignoring_nan(0.0))
-    from_anchors = anchor_rounding(spot.bulk, movement) + survey.slips[i]
+    from_anchors = anchor_error(spot.bulk, movement) + survey.slips[i]
 
     // One that creeps through zero is left for a search from here, which can place it more finely.
-    noise = min(4.0 * noise_margin * spot.error, max(1e-14 * spot.bulk, 1e-9 * spot.pace.abs()))
-    settled = spot.zeroed_within(max(noise, from_anchors), anchor)
+    own = min(4.0 * spot_margin * spot.error, max(1e-14 * spot.bulk, 1e-9 * spot.pace.abs()))
+    settled = spot.zeroed_within(max(own, from_anchors), anchor)
     has_arrived = settled.value == 0.0 and anchor.value != 0.0
     spots.push(if has_arrived { Spot { ..settled, error: 0.0 } } else { settled })
   }
@@ -200,7 +200,7 @@ pub fn Sample.fault(self, tape: Tape) -> Fault? {
 }
 
 // Returns the watched steps that are zero here, but not in the other sample.
-pub fn Sample.blurred(self, tape: Tape, other: Sample) -> List<Watch> {
+pub fn Sample.zeros_not_in(self, tape: Tape, other: Sample) -> List<Watch> {
   tape.watches.filter(watch => {
     watch.kind != :exponent
       and @is_followed[watch.owner]
@@ -212,17 +212,18 @@ pub fn Sample.blurred(self, tape: Tape, other: Sample) -> List<Watch> {
 // How much each cause would move a step over the whole way, at the speed that it has at an instant.
 pub data Paces {
   by_cause: List<F64>,
-  // Roughly how far off those may be, and how far off the step's movement since its anchor may be.
+  // Roughly how far off those may be.
   noise: F64,
-  blur: F64,
-  // What plain floats may lose of the step's value.
-  rounding: F64,
+  // How far off the step's movement since its anchor may be.
+  shift_error: F64,
+  // What plain floats may lose of the step's value, however it's split.
+  formula_error: F64,
 }
 
 // Works back from the step, so that all of the causes take one pass.
 pub fn Sample.paces_of(self, tape: Tape, target: Size) -> Paces {
   var by_cause = List.filled(tape.causes.size, 0.0), weights = List.filled(target + 1, 0.0)
-  var terms = 0.0, values = 0.0, blur = 0.0, dropped = 0.0
+  var terms = 0.0, values = 0.0, error = 0.0, dropped = 0.0
   weights[target] = 1.0
   for i in reverse 0..=target {
     weight = weights[i]
@@ -230,7 +231,7 @@ pub fn Sample.paces_of(self, tape: Tape, target: Size) -> Paces {
     spot = @spots[i]
     terms += scaled(spot.pace, weight).abs()
     values += scaled(spot.value, weight).abs()
-    blur = max(blur, scaled(spot.error, weight).abs())
+    error = max(error, scaled(spot.error, weight).abs())
     match tape.steps[i] {
       :constant => {}
       :input(cause, change) => by_cause[cause] += weight * change
@@ -253,9 +254,9 @@ pub fn Sample.paces_of(self, tape: Tape, target: Size) -> Paces {
 
   Paces {
     by_cause,
-    noise: noise_margin * rounding_unit * terms + dropped,
-    blur: noise_margin * (blur + rounding_unit * @spots[target].residue.abs()),
-    rounding: noise_margin * rounding_unit * values,
+    noise: spot_margin * rounding_unit * terms + dropped,
+    shift_error: spot_margin * (error + rounding_unit * @spots[target].residue.abs()),
+    formula_error: spot_margin * rounding_unit * values,
   }
 }
 

@@ -2,15 +2,15 @@
 // choice leaves the branch that its anchor is on. Its distance from the new branch then holds that
 // rounding, which would part it from the very branch that it's following.
 import ../../value/side { rounding_unit }
-import ./spot { Spot, anchor_rounding, scaled }
+import ./spot { Spot, anchor_error, scaled }
 
 // Returns how far that may take a choice, given its anchor, its branch's and where it is now.
 pub fn slip_of_choice(anchor: Spot, branch_anchor: Spot, spot: Spot) -> F64 {
   distance = branch_anchor.above(anchor).abs()
   if not (distance > 0.0) { return 0.0 }
   movement = distance + anchor.pace.abs() + spot.pace.abs()
-  rounding = 64.0 * rounding_unit * movement + anchor_rounding(4.0 * anchor.value.abs(), movement)
-  (2.0 * distance).min_ignoring_nan(rounding)
+  error = 64.0 * rounding_unit * movement + anchor_error(4.0 * anchor.value.abs(), movement)
+  (2.0 * distance).min_ignoring_nan(error)
 }
 
 // Returns how far its operands' slips may take a step. Its own anchor's rounding then shows too.

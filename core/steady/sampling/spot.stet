@@ -110,7 +110,7 @@ pub fn Spot.zeroed_within(self, slack: F64, anchor: Spot) -> Spot {
 
 // Returns how far the anchors' own rounding may take a step. That may be all of a tiny change,
 // which has to keep its digits.
-pub fn anchor_rounding(bulk: F64, movement: F64) -> F64 { min(1e-12 * bulk, 1e-8 * movement) }
+pub fn anchor_error(bulk: F64, movement: F64) -> F64 { min(1e-12 * bulk, 1e-8 * movement) }
 
 fn Spot.point(self) -> Point { Point { value: @value, residue: @residue } }
 

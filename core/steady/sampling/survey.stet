@@ -1,6 +1,6 @@
 // Goes through a formula at one instant, to find the rounding that a spot's own error leaves out.
 // It's done once for a stretch, so that samples don't pay for it.
-import ../../value/plain { Plain, blur_of, slack_of }
+import ../../value/plain { Plain, blur_of_term, slack_of }
 import ../tape { Tape }
 import ../trace { Ends }
 import ./rest { Rest }
@@ -42,7 +42,7 @@ fn Terms.times(self, slope: F64) -> Terms {
 fn Terms.through(spot: Spot, a: Terms, b: Terms, damage: F64) -> Terms {
   (first, second) = (a.times(spot.slopes.0), b.times(spot.slopes.1))
   gross = first.gross + second.gross
-  blur = first.blur + second.blur + damage * gross + blur_of(gross)
+  blur = first.blur + second.blur + damage * gross + blur_of_term(gross)
   Terms { gross, blur, is_partway: a.is_partway or b.is_partway }
 }
 
@@ -52,7 +52,7 @@ const most_damage = 1e-9
 
 fn damage(ends: Ends, spot: Spot) -> F64 {
   size = max(max(ends.before.abs(), ends.after.abs()), spot.value.abs())
-  if ends.error < most_damage * size { ends.error / size } else { 0.0 }
+  if ends.blur < most_damage * size { ends.blur / size } else { 0.0 }
 }
 
 // Returns the step that comes after `spots`, held still if it's at rest.
