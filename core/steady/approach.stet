@@ -1,9 +1,10 @@
 // Closes in on a frame's instant, where a root may be infinitely steep, or a quotient may have no
 // value. This decides whether what the causes do there is bounded.
 import ../report { Refusal }
+import ../value/floats { largest_size }
 import ./events { Progress, find_sign_change }
 import ./ledger { Ledger }
-import ./sampling/sample { Frame, Reading, Sample, largest_size }
+import ./sampling/sample { Frame, Reading, Sample }
 import ./tape { Tape, Watch }
 
 // Distances shrink by this much at a time, until what's left doesn't matter or floats run out.

@@ -1,9 +1,10 @@
 // Shares out what a formula jumps by at one instant.
+import ../value/floats { scaled }
 import ../value/side { Point }
 import ../value/span { Span }
 import ./ledger { Ledger }
 import ./sampling/sample { Sample, branch_for, spot_margin }
-import ./sampling/spot { Spot, scaled }
+import ./sampling/spot { Spot }
 import ./tape { Tape }
 
 // One side of the instant. A result that's nearly 0 / 0 has few digits beside the instant, so its

@@ -1,6 +1,6 @@
 // What each cause has been credited with so far, and how far that can be trusted.
 import math
-import ./sampling/sample { largest_size }
+import ../value/floats { largest_size }
 
 // The lists have an item for each of a tape's causes.
 pub data Ledger {

@@ -1,11 +1,12 @@
 // Adds up each cause's pace over a stretch of the way, panel by panel. A panel is halved until two
 // rules agree on it, and its parts add up to what the result really does there.
 import ../report { Refusal }
+import ../value/floats { largest_size }
 import ./approach { Approach, Look, approach, first_look }
 import ./events { Progress, find_event }
 import ./leap { Shore }
 import ./ledger { Ledger }
-import ./sampling/sample { Frame, Reading, Sample, largest_size }
+import ./sampling/sample { Frame, Reading, Sample }
 import ./tape { Tape }
 
 // Gauss and Kronrod's 21 points, as far as the middle one. Each has its place in a panel, its

@@ -1,4 +1,5 @@
 // One side of a before-and-after comparison: a number, or the reason that there isn't one.
+import ./floats { rounding_unit }
 
 // Why a formula has no value.
 pub type Fault =
@@ -21,9 +22,6 @@ Fault is Shown {
     }
   }
 }
-
-// The most that one rounding can alter a float, as a fraction of its size.
-pub const rounding_unit = 1.1102230246251565e-16
 
 // Stands for `value + residue`. The residue is the part of a change that's too small to show in the
 // value, so it's always zero on the old side.

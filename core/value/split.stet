@@ -1,7 +1,8 @@
 // A change, and how it's divided among its causes.
 import math
 import ./balance
-import ./side { Point, rounding_unit }
+import ./floats { rounding_unit }
+import ./side { Point }
 import ./slope { Slope }
 
 // The change is none if a side is undefined or something overflowed. The causes are then still

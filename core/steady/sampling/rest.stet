@@ -1,5 +1,6 @@
 // A step rests while only rounding moves it, as a total does whose amounts offset each other. It's
 // then held still, since a tie that it's in would otherwise come and go with the rounding.
+import ../../value/terms { Terms }
 import ../trace { Ends }
 import ./sample { new_anchor, spot_margin }
 import ./spot { Spot }
@@ -15,13 +16,11 @@ pub data Rest {
 // step that's just at it would go in and out of rest from one sample to the next.
 const leeway = 16.0
 
-// Returns how a step rests, if rounding of this much `slack` accounts for all that it has done
-// within `distance`. What's too small to see beside that can still be told from its ends.
-pub fn Rest.of(spot: Spot, distance: F64, slack: F64, ends: Ends?) -> Rest? {
-  if slack == 0.0 or not (spot.shift.abs() <= slack and distance * spot.pace.abs() <= slack) {
-    return none
-  }
-
+// Returns how a step rests, if the rounding of its terms accounts for all that it has done within
+// `distance`. What's too small to see beside that can still be told from its ends.
+pub fn Rest.of(spot: Spot, distance: F64, terms: Terms, ends: Ends?) -> Rest? {
+  slack = terms.slack()
+  if slack == 0.0 or not (terms.is_offset() and distance * spot.pace.abs() <= slack) { return none }
   change = ends.map(known => new_anchor(known).above(Spot { value: known.before })) else 0.0
   is_hidden = distance * change.abs() <= leeway * slack
   Rest { pace: if is_hidden { change } else { 0.0 }, slack_rate: slack / distance }

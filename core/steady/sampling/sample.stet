@@ -1,9 +1,10 @@
 // A whole formula at one instant of the way, and how fast each cause is moving it there.
-import ../../value/side { Fault, Point, rounding_unit }
+import ../../value/floats { largest_size, rounding_unit, scaled }
+import ../../value/side { Fault, Point }
 import ../tape { Tape, Watch }
 import ../trace { Ends }
 import ./rest { Rest }
-import ./spot { Spot, anchor_error, no_value, scaled }
+import ./spot { Spot, anchor_error, no_value }
 import ./survey { Survey }
 
 // An anchor for each step, all at one instant, and the side of that instant that they serve. Others
@@ -280,10 +281,3 @@ pub fn Reading.size(self) -> F64 { largest_size(@paces.by_cause) * @sample.dista
 pub fn Reading.noise(self) -> F64 { @paces.noise * @sample.distance }
 
 pub fn Reading.is_clear(self) -> Bool { @size() > 1000.0 * @noise() }
-
-pub fn largest_size(amounts: [F64]) -> F64 {
-  var largest = 0.0
-  for amount in amounts { largest = max(largest, amount.abs()) }
-
-  largest
-}

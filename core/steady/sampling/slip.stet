@@ -1,8 +1,8 @@
 // A frame's anchors agree with each other only to within their rounding. That's harmless until a
 // choice leaves the branch that its anchor is on. Its distance from the new branch then holds that
 // rounding, which would part it from the very branch that it's following.
-import ../../value/side { rounding_unit }
-import ./spot { Spot, anchor_error, scaled }
+import ../../value/floats { rounding_unit, scaled }
+import ./spot { Spot, anchor_error }
 
 // Returns how far that may take a choice, given its anchor, its branch's and where it is now.
 pub fn slip_of_choice(anchor: Spot, branch_anchor: Spot, spot: Spot) -> F64 {

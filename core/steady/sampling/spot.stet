@@ -4,8 +4,9 @@
 // an instant nearby. Whichever rounds less is kept. So a tiny change keeps its digits, and so does
 // a value that's just leaving zero, while a huge change doesn't spoil a small result.
 import ../../value/curve { Curve }
+import ../../value/floats { rounding_unit, scaled }
 import ../../value/operator { Operator }
-import ../../value/side { Point, rounding_unit }
+import ../../value/side { Point }
 
 // Stands for `value + residue`. The value is NaN if there's none.
 pub data Spot {
@@ -30,11 +31,6 @@ pub fn Spot.above(self, other: Spot) -> F64 { (@value - other.value) + (@residue
 // Returns how much of its operands' paces this operation leaves out, as it does while it rests.
 pub fn Spot.dropped_pace(self, a: Spot, b: Spot) -> F64 {
   scaled(a.pace, @slopes.0) + scaled(b.pace, @slopes.1) - @pace
-}
-
-// Multiplies by a slope that may have overflowed, which still has no effect on nothing.
-pub fn scaled(amount: F64, slope: F64) -> F64 {
-  if amount == 0.0 { 0.0 } else { amount * slope }
 }
 
 // These four are called on a step's anchor, and return the step at another instant.
