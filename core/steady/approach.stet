@@ -4,7 +4,9 @@ import ../report { Refusal }
 import ../value/floats { largest_size }
 import ./events { Progress, find_sign_change }
 import ./ledger { Ledger }
-import ./sampling/sample { Frame, Reading, Sample }
+import ./sampling/frame { Frame }
+import ./sampling/reading { Reading }
+import ./sampling/sample { Sample }
 import ./tape { Tape, Watch }
 
 // Distances shrink by this much at a time, until what's left doesn't matter or floats run out.

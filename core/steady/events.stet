@@ -1,5 +1,6 @@
 // Finds the instants at which a formula may stop being smooth, so that no panel has to span one.
-import ./sampling/sample { Frame, Sample }
+import ./sampling/frame { Frame }
+import ./sampling/sample { Sample }
 import ./sampling/spot { Spot }
 import ./tape { Tape, Watch }
 

@@ -5,7 +5,8 @@
 import ../report { Refusal }
 import ./leap { Place, Shore, leap }
 import ./ledger { Ledger }
-import ./sampling/sample { Frame, Sample }
+import ./sampling/frame { Frame }
+import ./sampling/sample { Sample }
 import ./sweep { Budget, sweep }
 import ./tape { Tape }
 

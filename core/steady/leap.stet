@@ -3,8 +3,9 @@ import ../value/floats { scaled }
 import ../value/side { Point }
 import ../value/span { Span }
 import ./ledger { Ledger }
-import ./sampling/sample { Sample, branch_for, spot_margin }
-import ./sampling/spot { Spot }
+import ./sampling/paces { Paces }
+import ./sampling/sample { Sample }
+import ./sampling/spot { Spot, branch_for, spot_margin }
 import ./tape { Tape }
 
 // One side of the instant. A result that's nearly 0 / 0 has few digits beside the instant, so its
@@ -153,7 +154,7 @@ fn Leap.trigger(self, tape: Tape, step: Size) -> Trigger? {
   is_arriving = @arriving.spots[step].value != 0.0 and @arriving.spots[step].pace != 0.0
   sample = if is_arriving { @arriving } else { @leaving }
   var paces = Map<Size, F64>()
-  for cause, pace in sample.paces_of(tape, step).by_cause {
+  for cause, pace in Paces.of(tape, sample, step).by_cause {
     if pace != 0.0 { paces[cause] = pace }
   }
 

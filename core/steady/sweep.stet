@@ -6,7 +6,9 @@ import ./approach { Approach, Look, approach, first_look }
 import ./events { Progress, find_event }
 import ./leap { Shore }
 import ./ledger { Ledger }
-import ./sampling/sample { Frame, Reading, Sample }
+import ./sampling/frame { Frame }
+import ./sampling/reading { Reading }
+import ./sampling/sample { Sample }
 import ./tape { Tape }
 
 // Gauss and Kronrod's 21 points, as far as the middle one. Each has its place in a panel, its

@@ -2,8 +2,7 @@
 // then held still, since a tie that it's in would otherwise come and go with the rounding.
 import ../../value/terms { Terms }
 import ../trace { Ends }
-import ./sample { new_anchor, spot_margin }
-import ./spot { Spot }
+import ./spot { Spot, spot_margin }
 
 pub data Rest {
   // This is zero unless a tiny cause moves the step too, or plain floats just miss its tie.
@@ -21,7 +20,7 @@ const leeway = 16.0
 pub fn Rest.of(spot: Spot, distance: F64, terms: Terms, ends: Ends?) -> Rest? {
   slack = terms.slack()
   if slack == 0.0 or not (terms.is_offset() and distance * spot.pace.abs() <= slack) { return none }
-  change = ends.map(known => new_anchor(known).above(Spot { value: known.before })) else 0.0
+  change = ends.map(known => Spot.at_end(known).above(Spot { value: known.before })) else 0.0
   is_hidden = distance * change.abs() <= leeway * slack
   Rest { pace: if is_hidden { change } else { 0.0 }, slack_rate: slack / distance }
 }

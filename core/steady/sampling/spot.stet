@@ -7,6 +7,7 @@ import ../../value/curve { Curve }
 import ../../value/floats { rounding_unit, scaled }
 import ../../value/operator { Operator }
 import ../../value/side { Point }
+import ../trace { Ends }
 
 // Stands for `value + residue`. The value is NaN if there's none.
 pub data Spot {
@@ -24,6 +25,16 @@ pub data Spot {
   bulk: F64 = 0.0,
 }
 
+// How many times its error a spot may be off by.
+pub const spot_margin = 4.0
+
+// A small change has digits that the new value lacks.
+pub fn Spot.at_end(ends: Ends) -> Spot {
+  if not (ends.change.abs() < ends.before.abs() / 1024.0) { return Spot { value: ends.after } }
+  point = Point.of_sum(ends.before, ends.change)
+  Spot { value: point.value, residue: point.residue }
+}
+
 pub fn Spot.has_value(self) -> Bool { not @value.is_nan() }
 
 pub fn Spot.above(self, other: Spot) -> F64 { (@value - other.value) + (@residue - other.residue) }
@@ -31,6 +42,17 @@ pub fn Spot.above(self, other: Spot) -> F64 { (@value - other.value) + (@residue
 // Returns how much of its operands' paces this operation leaves out, as it does while it rests.
 pub fn Spot.dropped_pace(self, a: Spot, b: Spot) -> F64 {
   scaled(a.pace, @slopes.0) + scaled(b.pace, @slopes.1) - @pace
+}
+
+pub fn branch_for(gap: Spot, branches: [Size; 3]) -> Size? {
+  if not gap.has_value() { return none }
+  branches[if gap.value < 0.0 { 0 } else if gap.value == 0.0 { 1 } else { 2 }]
+}
+
+// If `lean` isn't zero, a comparison that's at a tie goes the way that it's heading in that
+// direction.
+pub fn branch_heading(gap: Spot, lean: F64, branches: [Size; 3]) -> Size? {
+  branch_for(if gap.value == 0.0 { Spot { value: scaled(lean, gap.pace) } } else { gap }, branches)
 }
 
 // These four are called on a step's anchor, and return the step at another instant.

@@ -4,15 +4,15 @@ import ../../value/terms { Terms, relative_blur }
 import ../tape { Tape }
 import ../trace { Ends }
 import ./rest { Rest }
-import ./sample { Frame, branch_for, branch_heading }
 import ./slip { slip_of_choice, slip_through }
-import ./spot { Spot }
+import ./spot { Spot, branch_for, branch_heading }
 
 // The lists have an item for each step. Only the steps that are watched can break a tie, so the
 // others are passed over.
 pub type Survey {
-  frame: read Frame,
+  anchors: [Spot],
   distance: F64,
+  direction: F64,
   lean: F64,
   // What has gone into each step's shift.
   terms: List<Terms>,
@@ -22,11 +22,12 @@ pub type Survey {
   pub readonly slips: List<F64>,
 }
 
-pub fn Survey.new(frame: Frame, distance: F64, lean: F64) -> Survey {
-  size = frame.anchors.size
+pub fn Survey.new(anchors: [Spot], distance: F64, direction: F64, lean: F64) -> Survey {
+  size = anchors.size
   Survey {
-    frame,
+    anchors,
     distance,
+    direction,
     lean,
     terms: List.filled(size, Terms {}),
     is_partway: List.filled(size, false),
@@ -45,12 +46,11 @@ fn slope_blur(ends: Ends, spot: Spot) -> F64 {
   if ends.blur < most_relative_blur * size { relative_blur(ends.blur, size) } else { 0.0 }
 }
 
-// Returns the step that comes after `spots`, held still if it's at rest.
-pub fn Survey.next_spot(edit self, tape: Tape, spots: [Spot]) -> Spot {
+// `spot` is the step that comes after `spots`. Returns it, held still if it's at rest.
+pub fn Survey.visit(edit self, tape: Tape, spots: [Spot], spot: Spot) -> Spot {
   i = spots.size
-  spot = @frame.next_spot(tape, spots, @distance, @lean)
   if not tape.is_watched[i] { return spot }
-  (anchor, ends) = (@frame.anchors[i], tape.ends[i])
+  (anchor, ends) = (@anchors[i], tape.ends[i])
   var terms = @terms_of(tape, spots, spot), slip = @slip_of(tape, spots, spot)
   if tape.steps[i] is :operation(_, _, _) | :function(_, _) {
     size = max(spot.value.abs(), spot.bulk)
@@ -72,7 +72,7 @@ pub fn Survey.next_spot(edit self, tape: Tape, spots: [Spot]) -> Spot {
   }
 
   (@terms[i], @rests[i], @slips[i]) = (terms, rest, slip)
-  rest?.holding(spot, anchor, @frame.direction * @distance) else spot
+  rest?.holding(spot, anchor, @direction * @distance) else spot
 }
 
 fn Survey.terms_of(self, tape: Tape, spots: [Spot], spot: Spot) -> Terms {
@@ -114,14 +114,14 @@ fn Survey.has_partway_choice(self, tape: Tape, spots: [Spot]) -> Bool {
 }
 
 fn Survey.slip_of(self, tape: Tape, spots: [Spot], spot: Spot) -> F64 {
-  anchor = @frame.anchors[spots.size]
+  anchor = @anchors[spots.size]
   match tape.steps[spots.size] {
     :constant | :input(_, _) => 0.0
     :operation(_, a, b) => slip_through(anchor, spot, @slips[a], @slips[b])
     :function(_, x) => slip_through(anchor, spot, @slips[x], 0.0)
     :choice(gap, branches) => {
       branch = branch_heading(spots[gap], @lean, branches) else return 0.0
-      @slips[branch] + slip_of_choice(anchor, @frame.anchors[branch], spot)
+      @slips[branch] + slip_of_choice(anchor, @anchors[branch], spot)
     }
   }
 }
