@@ -1,11 +1,10 @@
 // Works out a formula at any instant of the way, from anchors at one nearby.
-import ../../value/floats { scaled }
 import ../tape { Tape, Watch }
+import ./hold { Hold }
 import ./paces { Paces }
 import ./reading { Reading }
-import ./rest { Rest }
 import ./sample { Sample }
-import ./spot { Spot, anchor_error, branch_for, branch_heading, no_value, spot_margin }
+import ./spot { Spot, branch_for, branch_heading, no_value }
 import ./survey { Survey }
 
 // An anchor for each step, all at one instant, and the side of that instant that they serve. Others
@@ -16,30 +15,8 @@ pub data Frame {
   direction: F64,
   // The sign to give each of these gaps where rounding can't tell it from zero.
   leanings: Map<Size, F64> = Map(),
-  // These have an item for each step, if fitting the frame to its stretch found any.
-  rests: List<Rest?> = [],
-  slips: List<F64> = [],
-}
-
-// Returns this frame for a stretch that ends at `reach`. A step that only rounding has moved there,
-// or has parted from zero, is kept so all along it.
-pub fn Frame.fitted(self, tape: Tape, reach: F64) -> Frame {
-  if tape.watches.is_empty() { return self }
-  var survey = Survey(@anchors, reach, @direction, 0.0), spots = List<Spot>(), slips = List<F64>()
-  for i, anchor in @anchors {
-    spot = survey.visit(tape, spots, @next_spot(tape, spots, reach, 0.0))
-    slips.push(if spot.value.abs() <= survey.slips[i] { 16.0 * survey.slips[i] } else { 0.0 })
-    spots.push(spot.zeroed_within(spot_margin * spot.error + slips[i], anchor))
-  }
-
-  if survey.rests.all(rest => rest is none) and slips.all(slip => slip == 0.0) { return self }
-  Frame { ..self, rests: survey.rests, slips }
-}
-
-// Returns this frame with those gaps leaning the way that they're seen to go in `clear`.
-pub fn Frame.leaning(self, watches: [Watch], clear: Sample) -> Frame {
-  gaps = watches.filter(watch => watch.kind == :gap and clear.spots[watch.step].has_value())
-  Frame { ..self, leanings: Map.of(gaps, gap => (gap.step, clear.spots[gap.step].value.sign())) }
+  // The steps that are held all along the stretch that it's fitted to, in order.
+  holds: List<Hold> = [],
 }
 
 // The two ends take their anchors from the default report, and so settle each tie as it does.
@@ -66,58 +43,104 @@ pub fn Frame.at_end(tape: Tape) -> Frame {
   Frame { anchors, direction: -1.0 }
 }
 
+// Returns the frame for one side of the instant at this distance.
+pub fn Frame.moved(self, tape: Tape, distance: F64, direction: F64) -> Frame {
+  var survey = Survey(@anchors, distance, direction)
+  anchors = @walk(tape, distance, direction, tape.steps.size, (spots, spot, anchor) => {
+    survey.visit(tape, spots, spot).anchored(spot, anchor, @direction * distance)
+  })
+
+  Frame { anchors, direction }
+}
+
+// Returns this frame for a stretch that ends at `reach`. A step that only rounding has moved there,
+// or has parted from zero, is kept so all along it.
+pub fn Frame.fitted(self, tape: Tape, reach: F64) -> Frame {
+  if tape.watches.is_empty() { return self }
+  var survey = Survey(@anchors, reach, 0.0), holds = List<Hold>()
+  _ = @walk(tape, reach, 0.0, tape.steps.size, (spots, spot, anchor) => {
+    offset = @direction * reach
+    hold = survey.visit(tape, spots, spot).lasting(spot, anchor, offset)
+    if not hold.is_idle() { holds.push(hold) }
+    hold.sampled(spot, anchor, offset)
+  })
+
+  Frame { ..self, holds }
+}
+
+// Returns this frame with those gaps leaning the way that they're seen to go in `clear`.
+pub fn Frame.leaning(self, watches: [Watch], clear: Sample) -> Frame {
+  gaps = watches.filter(watch => watch.kind == :gap and clear.spots[watch.step].has_value())
+  Frame { ..self, leanings: Map.of(gaps, gap => (gap.step, clear.spots[gap.step].value.sign())) }
+}
+
+pub fn Frame.reading(self, tape: Tape, distance: F64) -> Reading {
+  sample = @sample(tape, distance)
+  paces = Paces.of(tape, sample, sample.spots.size - 1)
+  Reading { sample, paces }
+}
+
 pub fn Frame.sample(self, tape: Tape, distance: F64) -> Sample {
-  spots = @spots(tape, distance, tape.steps.size)
-  Sample.of(tape, distance, spots, not @rests.is_empty())
+  resting = @holds.filter_map(hold => hold.rest.map(_ => hold.step))
+  Sample.of(tape, distance, @spots(tape, distance, tape.steps.size), resting)
 }
 
 pub fn Frame.spot(self, tape: Tape, distance: F64, step: Size) -> Spot {
   @spots(tape, distance, step + 1)[step]
 }
 
-// Works out the first `count` steps.
+// A gap that leans is given this size, which has a sign and no other effect.
+const smallest_float = 5e-324
+
+// Returns the first `count` steps of a sample.
 fn Frame.spots(self, tape: Tape, distance: F64, count: Size) -> List<Spot> {
-  var spots = List<Spot>()
-  spots.reserve(count)
-  for i in 0..count {
-    spot = @next_spot(tape, spots, distance, 0.0)
-    var settled = if @rests.is_empty() {
-      spot.zeroed_within(spot_margin * spot.error, @anchors[i])
+  var holds = @holds[..]
+  offset = @direction * distance
+  @walk(tape, distance, 0.0, count, (spots, spot, anchor) => {
+    step = spots.size
+    var sampled = if holds is [hold, ..] and hold.step == step {
+      holds = holds[1..]
+      hold.sampled(spot, anchor, offset)
     } else {
-      held = @rests[i]?.holding(spot, @anchors[i], @direction * distance) else spot
-      held.zeroed_within(spot_margin * held.error + @slips[i], @anchors[i])
+      Hold { step }.sampled(spot, anchor, offset)
     }
 
-    if settled.value == 0.0 and @leanings.get(i) is some(sign) { settled.value = sign * 5e-324 }
-    spots.push(settled)
+    if sampled.value == 0.0 and @leanings.get(step) is some(sign) {
+      sampled.value = sign * smallest_float
+    }
+
+    sampled
+  })
+}
+
+// Works out the first `count` steps, with ties leaning as `branch_heading` says. `settle` is given
+// the steps so far, the next one and its anchor, and returns what later steps are to see of it.
+fn Frame.walk(
+  self,
+  tape: Tape,
+  distance: F64,
+  lean: F64,
+  count: Size,
+  settle: fn([Spot], Spot, Spot) -> Spot,
+) -> List<Spot> {
+  var spots = List<Spot>()
+  spots.reserve(count)
+  for anchor in @anchors[..count] {
+    spots.push(settle(spots, @next_spot(tape, spots, anchor, distance, lean), anchor))
   }
 
   spots
 }
 
-// Returns the frame for one side of the instant at this distance. Whatever reaches zero there is
-// made exactly zero, so steps that get there together agree on it, however they round.
-pub fn Frame.moved(self, tape: Tape, distance: F64, direction: F64) -> Frame {
-  var survey = Survey(@anchors, distance, @direction, direction), spots = List<Spot>()
-  spots.reserve(tape.steps.size)
-  for i, anchor in @anchors {
-    spot = survey.visit(tape, spots, @next_spot(tape, spots, distance, direction))
-    movement = max(scaled(distance, spot.pace).abs(), spot.shift.abs().max_ignoring_nan(0.0))
-    from_anchors = anchor_error(spot.bulk, movement) + survey.slips[i]
-
-    // One that creeps through zero is left for a search from here, which can place it more finely.
-    own = min(4.0 * spot_margin * spot.error, max(1e-14 * spot.bulk, 1e-9 * spot.pace.abs()))
-    settled = spot.zeroed_within(max(own, from_anchors), anchor)
-    has_arrived = settled.value == 0.0 and anchor.value != 0.0
-    spots.push(if has_arrived { Spot { ..settled, error: 0.0 } } else { settled })
-  }
-
-  Frame { anchors: spots, direction }
-}
-
 // Works out the step that comes after `spots`.
-fn Frame.next_spot(self, tape: Tape, spots: [Spot], distance: F64, lean: F64) -> Spot {
-  anchor = @anchors[spots.size]
+fn Frame.next_spot(
+  self,
+  tape: Tape,
+  spots: [Spot],
+  anchor: Spot,
+  distance: F64,
+  lean: F64,
+) -> Spot {
   match tape.steps[spots.size] {
     :constant => Spot { value: anchor.value }
     :input(_, change) => anchor.as_input(change, @direction * distance)
@@ -129,10 +152,4 @@ fn Frame.next_spot(self, tape: Tape, spots: [Spot], distance: F64, lean: F64) ->
       anchor.as_choice(@anchors[branch], spots[branch])
     }
   }
-}
-
-pub fn Frame.reading(self, tape: Tape, distance: F64) -> Reading {
-  sample = @sample(tape, distance)
-  paces = Paces.of(tape, sample, sample.spots.size - 1)
-  Reading { sample, paces }
 }

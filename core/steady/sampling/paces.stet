@@ -19,7 +19,7 @@ pub data Paces {
 pub fn Paces.of(tape: Tape, sample: Sample, target: Size) -> Paces {
   spots = sample.spots
   var by_cause = List.filled(tape.causes.size, 0.0), weights = List.filled(target + 1, 0.0)
-  var terms = 0.0, values = 0.0, error = 0.0, dropped = 0.0
+  var terms = 0.0, values = 0.0, error = 0.0
   weights[target] = 1.0
   for i in reverse 0..=target {
     weight = weights[i]
@@ -37,9 +37,6 @@ pub fn Paces.of(tape: Tape, sample: Sample, target: Size) -> Paces {
         weights[b] += second
         terms += scaled(spots[a].pace, first).abs() + scaled(spots[b].pace, second).abs()
         values += scaled(spots[a].value, first).abs() + scaled(spots[b].value, second).abs()
-        if sample.may_rest {
-          dropped += scaled(spot.dropped_pace(spots[a], spots[b]), weight).abs()
-        }
       }
       :function(_, operand) => weights[operand] += scaled(spot.slopes.0, weight)
       :choice(gap, branches) => {
@@ -50,8 +47,24 @@ pub fn Paces.of(tape: Tape, sample: Sample, target: Size) -> Paces {
 
   Paces {
     by_cause,
-    noise: spot_margin * rounding_unit * terms + dropped,
+    noise: spot_margin * rounding_unit * terms + dropped_pace(tape, sample, weights),
     shift_error: spot_margin * (error + rounding_unit * spots[target].residue.abs()),
     formula_error: spot_margin * rounding_unit * values,
   }
+}
+
+// A step at rest leaves out some of its operands' paces, which their causes are still credited
+// with. Returns how much that comes to, given the weight of each step.
+fn dropped_pace(tape: Tape, sample: Sample, weights: [F64]) -> F64 {
+  var total = 0.0
+  for step in reverse sample.resting {
+    if step >= weights.size or weights[step] == 0.0 { continue }
+    :operation(_, a, b) = tape.steps[step] else panic("only an operation rests")
+    spot = sample.spots[step]
+    given =
+      scaled(sample.spots[a].pace, spot.slopes.0) + scaled(sample.spots[b].pace, spot.slopes.1)
+    total += scaled(given - spot.pace, weights[step]).abs()
+  }
+
+  total
 }

@@ -11,9 +11,9 @@ pub data Rest {
   slack_rate: F64,
 }
 
-// A step that's found at rest stays so until it's this many times further off. With one limit, a
-// step that's just at it would go in and out of rest from one sample to the next.
-const leeway = 16.0
+// A step that's found at rest, or tied, stays so until it's this many times further off. With one
+// limit, a step that's just at it would go in and out from one sample to the next.
+pub const leeway = 16.0
 
 // Returns how a step rests, if the rounding of its terms accounts for all that it has done within
 // `distance`. What's too small to see beside that can still be told from its ends.

@@ -9,11 +9,17 @@ pub data Sample {
   spots: List<Spot>,
   // Whether the result needs each step here.
   is_followed: List<Bool>,
-  may_rest: Bool,
+  // The steps that its frame holds at rest, in order.
+  resting: List<Size>,
 }
 
-pub fn Sample.of(tape: Tape, distance: F64, take spots: List<Spot>, may_rest: Bool) -> Sample {
-  Sample { distance, is_followed: followed(tape, spots), spots, may_rest }
+pub fn Sample.of(
+  tape: Tape,
+  distance: F64,
+  take spots: List<Spot>,
+  take resting: List<Size>,
+) -> Sample {
+  Sample { distance, is_followed: followed(tape, spots), spots, resting }
 }
 
 fn followed(tape: Tape, spots: [Spot]) -> List<Bool> {

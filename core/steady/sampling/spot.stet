@@ -39,11 +39,6 @@ pub fn Spot.has_value(self) -> Bool { not @value.is_nan() }
 
 pub fn Spot.above(self, other: Spot) -> F64 { (@value - other.value) + (@residue - other.residue) }
 
-// Returns how much of its operands' paces this operation leaves out, as it does while it rests.
-pub fn Spot.dropped_pace(self, a: Spot, b: Spot) -> F64 {
-  scaled(a.pace, @slopes.0) + scaled(b.pace, @slopes.1) - @pace
-}
-
 pub fn branch_for(gap: Spot, branches: [Size; 3]) -> Size? {
   if not gap.has_value() { return none }
   branches[if gap.value < 0.0 { 0 } else if gap.value == 0.0 { 1 } else { 2 }]
@@ -118,13 +113,6 @@ pub fn Spot.as_choice(self, branch_anchor: Spot, branch: Spot) -> Spot {
 }
 
 pub fn no_value() -> Spot { Spot { value: F64.nan() } }
-
-// What has canceled to within its rounding is taken to be zero, so that the sign of a compared
-// value doesn't flicker.
-pub fn Spot.zeroed_within(self, slack: F64, anchor: Spot) -> Spot {
-  if @bulk == 0.0 or not (@value.abs() <= slack) { return self }
-  Spot { ..self, value: 0.0, residue: 0.0, shift: -anchor.value - anchor.residue }
-}
 
 // Returns how far the anchors' own rounding may take a step. That may be all of a tiny change,
 // which has to keep its digits.

@@ -3,6 +3,7 @@
 import ../../value/terms { Terms, relative_blur }
 import ../tape { Tape }
 import ../trace { Ends }
+import ./hold { Hold }
 import ./rest { Rest }
 import ./slip { slip_of_choice, slip_through }
 import ./spot { Spot, branch_for, branch_heading }
@@ -12,26 +13,22 @@ import ./spot { Spot, branch_for, branch_heading }
 pub type Survey {
   anchors: [Spot],
   distance: F64,
-  direction: F64,
   lean: F64,
   // What has gone into each step's shift.
   terms: List<Terms>,
   // Whether a choice in that follows another branch at an end of the way.
   is_partway: List<Bool>,
-  pub readonly rests: List<Rest?>,
-  pub readonly slips: List<F64>,
+  slips: List<F64>,
 }
 
-pub fn Survey.new(anchors: [Spot], distance: F64, direction: F64, lean: F64) -> Survey {
+pub fn Survey.new(anchors: [Spot], distance: F64, lean: F64) -> Survey {
   size = anchors.size
   Survey {
     anchors,
     distance,
-    direction,
     lean,
     terms: List.filled(size, Terms {}),
     is_partway: List.filled(size, false),
-    rests: List<Rest?>.filled(size, none),
     slips: List.filled(size, 0.0),
   }
 }
@@ -46,10 +43,10 @@ fn slope_blur(ends: Ends, spot: Spot) -> F64 {
   if ends.blur < most_relative_blur * size { relative_blur(ends.blur, size) } else { 0.0 }
 }
 
-// `spot` is the step that comes after `spots`. Returns it, held still if it's at rest.
-pub fn Survey.visit(edit self, tape: Tape, spots: [Spot], spot: Spot) -> Spot {
+// `spot` is the step that comes after `spots`. Returns how it has to be held.
+pub fn Survey.visit(edit self, tape: Tape, spots: [Spot], spot: Spot) -> Hold {
   i = spots.size
-  if not tape.is_watched[i] { return spot }
+  if not tape.is_watched[i] { return Hold { step: i } }
   (anchor, ends) = (@anchors[i], tape.ends[i])
   var terms = @terms_of(tape, spots, spot), slip = @slip_of(tape, spots, spot)
   if tape.steps[i] is :operation(_, _, _) | :function(_, _) {
@@ -71,8 +68,8 @@ pub fn Survey.visit(edit self, tape: Tape, spots: [Spot], spot: Spot) -> Spot {
     terms = Terms {}
   }
 
-  (@terms[i], @rests[i], @slips[i]) = (terms, rest, slip)
-  rest?.holding(spot, anchor, @direction * @distance) else spot
+  (@terms[i], @slips[i]) = (terms, slip)
+  Hold { step: i, rest, slip }
 }
 
 fn Survey.terms_of(self, tape: Tape, spots: [Spot], spot: Spot) -> Terms {
