@@ -3,7 +3,7 @@
 
 pub module
 
-part branches, steady
+part branches, cuts, steady
 
 import ./core/default/course { Course, Credit, Jump, Shape, Turn, follow_branch, kept_branch }
 import ./core/default/crossing { doubles_back, find_crossing, find_reach }
