@@ -132,8 +132,8 @@ fn Frame.walk(
   spots
 }
 
-// Works out the step that comes after `spots`.
-fn Frame.next_spot(
+// Works out the step that comes after `spots`. Most of the steady split's time is spent here.
+inline fn Frame.next_spot(
   self,
   tape: Tape,
   spots: [Spot],
