@@ -3,7 +3,7 @@
 
 pub module
 
-part branches, cuts, steady
+part branches, cuts, operations, steady
 
 import ./core/default/course { Course, Credit, Jump, Shape, Turn, follow_branch, kept_branch }
 import ./core/default/crossing { doubles_back, find_crossing, find_reach }
@@ -18,6 +18,7 @@ import ./core/value/curve { Curve }
 import ./core/value/operator { Operator }
 import ./core/value/plain { Plain }
 import ./core/value/side { Point, Side }
+import ./core/value/sides { Sides }
 import ./core/value/slope { Slope }
 import ./core/value/span { Span }
 import ./core/value/split { Degree, Split, Tally }
@@ -216,151 +217,3 @@ pub fn Value.log10(self) -> Value { @through(:log10) }
 pub fn Value.sin(self) -> Value { @through(:sin) }
 
 pub fn Value.cos(self) -> Value { @through(:cos) }
-
-// Scales every contribution by the same slope, so that the causes keep their proportions.
-fn Value.through(self, curve: Curve) -> Value {
-  claim every switch: Switch { result.lists(switch) == @lists(switch) }
-  claim every cause: Text {
-    if @owes_nothing_to(cause) { result.owes_nothing_to(cause) }
-  }
-
-  span = @span()
-  slope = span.map(known => curve.slope(known))
-  tally = Tally.new().adding(@split, slope)
-  is_suspect = span is some(known) and curve.magnifies(known)
-  (before, after) = (curve.on(@before), curve.on(@after))
-  var unrounded: Unrounded? = none
-  if @unrounded is not none {
-    landed = @landed_span().map(known => curve.slope(known).apply(@landed_change()))
-    unrounded = Unrounded.of(curve.on(@end()), (landed else tally.total) - tally.total)
-  }
-
-  is_far = unrounded?.is_far_from(before, after) else false
-  if is_far { unrounded = none }
-  plain = @plain.through(curve, span, slope)
-  var value = settle(before, after, unrounded, plain, tally, is_suspect or is_far, @switches)
-  if @trace is some(operand) { value = value.traced_as(:function(curve, operand)) }
-  if @degree() == 0 { value } else { value.made_by(:function(curve, @course())) }
-}
-
-fn Value.combine(self, operator: Operator, other: Value) -> Value {
-  claim every switch: Switch {
-    result.lists(switch) == (@lists(switch) or other.lists(switch))
-  }
-
-  claim every cause: Text {
-    if @owes_nothing_to(cause) and other.owes_nothing_to(cause) { result.owes_nothing_to(cause) }
-  }
-
-  spans = (@span(), other.span())
-  (before, weights) = (operator.on(@before, other.before), operator.weights(spans.0, spans.1))
-  tally = Tally.new().adding(@split, weights?.first).adding(other.split, weights?.second)
-  is_suspect = weights?.are_suspect else false
-  after = operator.on_new(@before, @after, other.before, other.after)
-  var unrounded: Unrounded? = none
-  if @unrounded is not none or other.unrounded is not none {
-    end = operator.on_new(@before, @end(), other.before, other.end())
-    unrounded = Unrounded.of(end, @overshoot_with(operator, other, tally.total))
-  }
-
-  is_far =
-    operator == :over and other.degree() > 0 and (unrounded?.is_far_from(before, after) else false)
-  if is_far { unrounded = none }
-  plain = @plain.combined(operator, other.plain, spans, weights)
-  var value = settle(
-    before,
-    after,
-    unrounded,
-    plain,
-    tally,
-    is_suspect or is_far,
-    @switches.union(other.switches),
-  )
-  if @trace is not none or other.trace is not none {
-    value = value.traced_as(:operation(operator, @as_trace(), other.as_trace()))
-  }
-
-  if operator.degree(@degree(), other.degree()) <= 1 { return value }
-  value.made_by(:operation(operator, @course(), other.course()))
-}
-
-// Returns the overshoot of an operation whose operands' changes come to `total`.
-fn Value.overshoot_with(self, operator: Operator, other: Value, total: F64) -> F64 {
-  weights = operator.weights(@landed_span(), other.landed_span()) else return 0.0
-  if operator is :plus | :minus { return weights.apply(@overshoot(), other.overshoot()) }
-
-  // This rounds as it would for inputs that were given both their values, so ties come out alike.
-  weights.apply(@landed_change(), other.landed_change()) - total
-}
-
-// Records the step that made a value which doesn't move steadily.
-fn Value.made_by(take self, take shape: Shape) -> Value {
-  @nonlinear = Course(@before.value(), @end().value(), shape).kept(@split.contributions.size)
-  self
-}
-
-fn Value.course(self) -> Frozen<Course> {
-  @nonlinear else Frozen.of(Course(@before.value(), @end().value(), :linear(@split)))
-}
-
-fn Value.degree(self) -> Degree {
-  if @nonlinear is some(known) { known.degree } else { @split.degree() }
-}
-
-// Returns the new side that changes are measured to.
-fn Value.end(self) -> Side { @unrounded?.beside(@after) else @after }
-
-fn Value.overshoot(self) -> F64 { @unrounded?.overshoot else 0.0 }
-
-// Returns the change as far as the landing.
-fn Value.landed_change(self) -> F64 { @split.change_plus(@overshoot()) }
-
-fn Value.span(self) -> Span? { Span.between(@before, @end(), try @split.change) }
-
-fn Value.landed_span(self) -> Span? {
-  Span.between(@before, @after, (try @split.change) + @overshoot())
-}
-
-// Builds an operation's result from its two sides and the changes of its operands.
-fn settle(
-  take before: Side,
-  take after: Side,
-  take unrounded: Unrounded?,
-  take plain: Plain,
-  take tally: Tally,
-  is_slope_suspect: Bool,
-  take switches: Set<Switch>,
-) -> Value {
-  proved require before.is_finite() and after.is_finite()
-
-  if before is :known(start) and after is :known(end) {
-    change = tally.best_change(start, unrounded?.point else end, is_slope_suspect)
-    plain = plain.sharpened(start, end)
-    if change is some(found) and plain.leveled(start, end, found) is some(level) {
-      real = level.change.net
-      split = Frozen.of(tally.into_split(real))
-      return Value {
-        before,
-        after: Side.of_result(end.leveled(start, real)),
-        plain: level,
-        split,
-        switches,
-      }
-    }
-
-    split = Frozen.of(tally.into_split(change))
-    known = split.change else return Value { before, after, unrounded, plain, split, switches }
-
-    // Few new values need refining, and only those are worth a finer sum.
-    overshoot = unrounded?.overshoot else 0.0
-    var refined = end.refined(start, known + overshoot)
-    if overshoot != 0.0 and refined != end {
-      refined = end.refined(start, split.change_plus(overshoot))
-    }
-
-    if edit unrounded is some(it) { it.point = it.point.refined(start, known) }
-    return Value { before, after: :known(refined), unrounded, plain, split, switches }
-  }
-
-  Value { before, after, unrounded, plain, split: Frozen.of(tally.into_split(none)), switches }
-}
