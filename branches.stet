@@ -201,6 +201,10 @@ fn Passage.of_switch(gap: Value, left: Value, entered: Value) -> Passage? {
   }
 }
 
+// Curved branches only meet to within their operands' rounding, which can be many times their own.
+// So they're taken to meet if the jump between them is under this fraction of the choice's change.
+const level_part = 1e-9
+
 // Divides `total`, which is the change from one branch's old value to another's new value. It's
 // none if either is missing, and then there's only a course to keep.
 //
@@ -229,9 +233,9 @@ fn Passage.across(gap: Value, turn: Turn, left: Value, entered: Value, total: F6
   change = total else (tally.total + distance)
   size = tally.shortfall(change, (start else 0.0).abs() + (end else 0.0).abs())
 
-  // Curved branches only meet to within their operands' rounding. Those that meet, and hold only
-  // what's compared, bend a value as `max` does. Any others have a jump, even if it's level.
-  is_level = size.abs() <= 1e-9 * change.abs()
+  // Branches that meet, and hold only what's compared, bend a value as `max` does. Any others have
+  // a jump, even if it's level.
+  is_level = size.abs() <= level_part * change.abs()
   is_bend = is_level and tally.is_listed_in(turn.movers)
   split = tally.adding(trigger, Slope.of(size, run)).into_split(total)
 

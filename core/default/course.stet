@@ -391,11 +391,15 @@ pub fn Course.shares_a_cause_with(self, other: Split) -> Bool {
   }
 }
 
+// This is about half of a float's digits. It leaves room for the rounding in a switch's place, and
+// is still under what a guard such as x > 1e-6 lets through on purpose.
+const vanishing_part = 1e-7
+
 // Returns how near to zero this value has to be at a switch to count as reaching it. Unless it's
 // the very value that's compared, rounding leaves it a little to either side, which would make a
 // quotient huge and a root undefined.
 fn Course.slack(self) -> F64 {
-  1e-7 * min((@start else @end else 0.0).abs(), (@end else @start else 0.0).abs())
+  vanishing_part * min((@start else @end else 0.0).abs(), (@end else @start else 0.0).abs())
 }
 
 fn Leg.zeroed_within(take self, slack: F64) -> Leg {

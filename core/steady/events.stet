@@ -1,7 +1,7 @@
 // Finds the instants at which a formula may stop being smooth, so that no panel has to span one.
 import ./sampling/frame { Frame }
 import ./sampling/sample { Sample }
-import ./sampling/spot { Spot }
+import ./sampling/spot { Spot, spot_margin }
 import ./tape { Tape, Watch }
 
 // Work on a stretch stops if it meets such an instant, and gives that instant's distance.
@@ -40,8 +40,11 @@ pub fn find_sign_change(tape: Tape, frame: Frame, inner: Sample, outer: Sample) 
   locate(tape, frame, changed, inner, outer)
 }
 
-// A gap that's only just leaving a tie is about as large as its rounding, and so is its pace.
-fn is_faint(gap: Spot) -> Bool { gap.value.abs() <= 64.0 * gap.error }
+// A sample makes a gap zero within `spot_margin` errors. One that's not far past that is only just
+// leaving a tie, and its pace is mostly rounding too.
+const faint_margin = 16.0 * spot_margin
+
+fn is_faint(gap: Spot) -> Bool { gap.value.abs() <= faint_margin * gap.error }
 
 // Whether a step heads for zero and turns back, steeply enough that it may have got there. It takes
 // `span` of the way to get from a to b.

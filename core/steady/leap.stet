@@ -129,10 +129,19 @@ fn Leap.rise(self, step: Size) -> F64 { @after.spots[step].above(@before.spots[s
 
 fn Leap.leaps(self, step: Size) -> Bool { @has_jump[step] and not @is_level(step, @rise(step)) }
 
+// A step that goes as a power of the distance has moved by its pace times the distance, divided by
+// that power. So this allows for roots as steep as a 1,024th.
+const steepest_root = 1024.0
+
 fn Leap.is_vanishing(self, step: Size) -> Bool {
   spot = @before.spots[step]
-  spot.value.abs() < 1024.0 * scaled(@before.distance, -spot.pace * spot.value.sign())
+  spot.value.abs() < steepest_root * scaled(@before.distance, -spot.pace * spot.value.sign())
 }
+
+// A gap was made zero at the instant if it was within `anchor_error`, so branches that meet may be
+// that far apart. These are its two fractions, with ten times the room.
+const meeting_size = 1e-11
+const meeting_movement = 1e-7
 
 // Whether a rise is only the step's movement between the samples, or the rounding of branches that
 // meet. A step that has no bound at the instant moves against its rise.
@@ -140,8 +149,9 @@ fn Leap.is_level(self, step: Size, rise: F64) -> Bool {
   (a, b) = (@before.spots[step], @after.spots[step])
   movement = max(scaled(@before.distance, a.pace * rise.sign()), 0.0)
     + max(scaled(@after.distance, b.pace * rise.sign()), 0.0)
-  from_anchors = min(1e-11 * a.value.abs(), 1e-7 * max(a.pace.abs(), b.pace.abs()))
-  rise.abs() <= 1024.0 * movement + from_anchors + spot_margin * (a.error + b.error)
+  from_anchors =
+    min(meeting_size * a.value.abs(), meeting_movement * max(a.pace.abs(), b.pace.abs()))
+  rise.abs() <= steepest_root * movement + from_anchors + spot_margin * (a.error + b.error)
 }
 
 // Returns who takes a step to zero, or across it, or away from it.

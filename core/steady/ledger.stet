@@ -44,11 +44,18 @@ pub fn Ledger.total(self) -> F64 { math.exact_sum(@parts) }
 // Each contribution has to be good to this fraction of the largest.
 const accuracy = 1e-9
 
+// The change that the parts are held to has the formula's error at both ends, and that's only
+// rough.
+const total_margin = 16.0
+
+// The noise may cost three more digits than the formula loses by itself.
+const noise_margin = 1000.0
+
 // Whether the parts are good enough to report for this change. Their noise can dwarf the formula's
 // own error where the way comes close to dividing zero by zero.
 pub fn Ledger.is_accurate(self, change: F64) -> Bool {
   allowed = accuracy * largest_size(@parts) + @noise
   @doubt <= allowed
-    and (change - @total()).abs() <= allowed + 16.0 * @formula_error
-    and @noise <= accuracy * largest_size(@gross) + 1000.0 * @formula_error
+    and (change - @total()).abs() <= allowed + total_margin * @formula_error
+    and @noise <= accuracy * largest_size(@gross) + noise_margin * @formula_error
 }

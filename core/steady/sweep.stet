@@ -36,6 +36,13 @@ const narrowest_panel = 1e-11
 // How far the two rules may differ, as a fraction of a cause's credits.
 const tolerance = 1e-12
 
+// A sum of every part gathers more rounding than one of them does.
+const total_tolerance = 10.0 * tolerance
+
+// Only the noise that comes of closing in on the frame is held against the answer. That's the noise
+// within this part of the stretch.
+const closing_part = 1.0 / 64.0
+
 // How many more panels may be tried. It ends the work on a formula that swings without end.
 pub type Budget { panels: Size }
 
@@ -56,7 +63,7 @@ pub fn Swept.shore(self) -> Shore {
     clear: @clear,
     far: @far.sample.answer(),
     credited: @ledger.total(),
-    slack: 10.0 * tolerance * largest_size(@ledger.gross) + @ledger.noise + @far.paces.shift_error,
+    slack: total_tolerance * largest_size(@ledger.gross) + @ledger.noise + @far.paces.shift_error,
   }
 }
 
@@ -95,8 +102,7 @@ pub fn sweep(tape: Tape, origin: Frame, reach: F64, edit budget: Budget) -> Prog
       continue
     }
 
-    // Only the noise that comes of closing in on the frame is held against the answer.
-    formula_error = if to > reach / 64.0 { panel.fine.noise } else { 0.0 }
+    formula_error = if to > closing_part * reach { panel.fine.noise } else { 0.0 }
     ledger.add(Ledger { ..panel.fine, doubt: excess, formula_error })
     outer = panel.inner
     _ = stops.pop()
@@ -151,9 +157,8 @@ fn Panel.of(tape: Tape, frame: Frame, spread: Spread, outer: Reading) -> Progres
 
 // Returns how far the panel is from being good enough to add to the ledger, or zero if it is.
 fn Panel.excess(self, ledger: Ledger) -> F64 {
-  // A sum of every part gathers more rounding than one of them does.
   scale = largest_size(ledger.gross) + largest_size(@fine.gross)
-  var excess = max(@unexplained - 10.0 * tolerance * scale, 0.0)
+  var excess = max(@unexplained - total_tolerance * scale, 0.0)
   for cause, part in @fine.parts {
     allowed = tolerance * (ledger.gross[cause] + @fine.gross[cause]) + F64.epsilon() * scale
     excess = max(excess, (part - @rough[cause]).abs() - allowed)

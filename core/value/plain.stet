@@ -77,10 +77,18 @@ fn Plain.of_result(before: F64, after: F64) -> Plain {
   Plain { before, after, blur: rounding_unit * max(before.abs(), after.abs()) }
 }
 
+// A blur or a drift counts each rounding once, and a function may round a few times. This allows
+// for that, where the two sides are to be trusted over the terms.
+const sides_margin = 4.0
+
+// Blurs are only rough. So the sides have to be this many times finer than the terms, which is more
+// than the margins in both, to show that they're really the better.
+const least_sharpening = 64.0
+
 // Where huge terms offset each other, the value's two sides tell its change better than they do.
 pub fn Plain.sharpened(self, start: Point, end: Point) -> Plain {
-  (net, blur) = (end.above(start.value), 4.0 * (@blur + start.drift + end.drift))
-  if not (blur < net.abs() and 64.0 * blur < @change.blur) { return self }
+  (net, blur) = (end.above(start.value), sides_margin * (@blur + start.drift + end.drift))
+  if not (blur < net.abs() and least_sharpening * blur < @change.blur) { return self }
   Plain { ..self, change: Terms { ..@change, net, blur } }
 }
 
@@ -92,7 +100,7 @@ fn Plain.fine_beside(self, other: Terms, scale: F64) -> Terms {
 }
 
 // A change that's this small beside another may be lost in the rounding of a cause that's added
-// later.
+// later. It has only five digits there, and none once a cause is 100,000 times larger.
 const finest_part = 1e-11
 
 // Returns a choice that starts as this branch and ends as another. It steps from one's old value to
@@ -108,17 +116,24 @@ pub fn Plain.switched_to(self, entered: Plain, has_change: Bool) -> Plain {
   Plain { ..plain, change: step.plus(entered.change), fine: entered.fine_beside(step, 1.0) }
 }
 
+// What hides a change is rounded too, so it may hide this many times as much.
+const hiding_margin = 2.0
+
+// Terms that offset each other leave either nothing or about a rounding of themselves. What's under
+// this fraction of their blur is far too small for that, and so comes from a still tinier cause.
+const least_left_by_rounding = 1e-6
+
 // If this is back where it started, and its causes offset each other but for rounding, returns it
 // with just the change that's real. `found` is the change that its contributions add up to.
 pub fn Plain.leveled(self, start: Point, end: Point, found: F64) -> Plain? {
   if @before != @after or @change.gross == 0.0 or not @change.is_offset() { return none }
 
   // A fine part is itself offset if it's more than the terms or the two sides could hide.
-  hidden = 2.0 * min(@change.blur, start.drift + end.drift + end.above(start.value).abs())
+  hidden = hiding_margin * min(@change.blur, start.drift + end.drift + end.above(start.value).abs())
   real = if @fine.net.abs() <= hidden and not @fine.is_offset() {
     @fine
-  } else if found.abs() < 1e-6 * blur_of_term(@fine.gross) {
-    // The fine causes offset each other too, and what's left is far too small to be their rounding.
+  } else if found.abs() < least_left_by_rounding * blur_of_term(@fine.gross) {
+    // The fine causes offset each other too, but not all of them.
     Terms.of(found, 0.0)
   } else {
     Terms {}

@@ -4,6 +4,7 @@ import ./balance
 import ./floats { rounding_unit }
 import ./side { Point }
 import ./slope { Slope }
+import ./terms { roundings_in_a_term }
 
 // The change is none if a side is undefined or something overflowed. The causes are then still
 // listed, with contributions of zero.
@@ -185,11 +186,16 @@ pub fn Tally.adding(take self, operand: Split, slope: Slope?) -> Tally {
   self
 }
 
+// Terms dwarf a shortfall if they're this many times its size, so that dropping it leaves them
+// three or four digits. Beside smaller ones it may be all of a tiny change.
+const dwarfing = 4096.0
+
 // Returns how much of `change` the terms so far leave unexplained. That's zero if it's only the
 // rounding of those terms, or of values whose sizes add up to `size`, and the terms dwarf it.
 pub fn Tally.shortfall(self, change: F64, size: F64) -> F64 {
   rest = change - @total
-  is_rounding = rest.abs() <= min(4.0 * F64.epsilon() * (@gross + size), @gross / 4096.0)
+  is_rounding =
+    rest.abs() <= min(roundings_in_a_term * rounding_unit * (@gross + size), @gross / dwarfing)
   if is_rounding { 0.0 } else { rest }
 }
 
@@ -209,7 +215,10 @@ fn Tally.credit(edit self, cause: Str, term: F64) {
 // A way to work out a change, and roughly how far off it may be.
 data Estimate { change: F64, error: F64 }
 
-fn Estimate.allows(self, change: F64) -> Bool { change.is_near(@change, 4.0 * @error) }
+// Its error counts one rounding of each term, and working a term out takes a few.
+const estimate_margin = 4.0
+
+fn Estimate.allows(self, change: F64) -> Bool { change.is_near(@change, estimate_margin * @error) }
 
 // Returns the change from `start` to `end`, or none if an operand's change wasn't known.
 //

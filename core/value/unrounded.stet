@@ -23,9 +23,13 @@ pub fn Unrounded.beside(self, landed: Side) -> Side {
   )
 }
 
+// Ordinary formulas keep the two new sides within a few roundings of each other. Once they're apart
+// by a 64th of the value, a reader would see that the change isn't the new value less the old.
+const far_part = 1.0 / 64.0
+
 // Whether the rounding has grown too large for one change to fit both new sides, as it does in the
 // sine of a huge angle, or for a divisor that's within a few roundings of zero.
 pub fn Unrounded.is_far_from(self, before: Side, landed: Side) -> Bool {
   (some(start), some(end)) = (before.value(), landed.value()) else return false
-  not @point.value.is_near(end, max(start.abs(), end.abs()) / 64.0)
+  not @point.value.is_near(end, far_part * max(start.abs(), end.abs()))
 }

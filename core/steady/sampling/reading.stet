@@ -16,4 +16,7 @@ pub fn Reading.size(self) -> F64 { largest_size(@paces.by_cause) * @sample.dista
 
 pub fn Reading.noise(self) -> F64 { @paces.noise * @sample.distance }
 
-pub fn Reading.is_clear(self) -> Bool { @size() > 1000.0 * @noise() }
+// A reading is clear if it has three digits, which is enough to see whether it's growing.
+const clear_ratio = 1000.0
+
+pub fn Reading.is_clear(self) -> Bool { @size() > clear_ratio * @noise() }

@@ -25,12 +25,19 @@ pub data Spot {
   bulk: F64 = 0.0,
 }
 
-// How many times its error a spot may be off by.
+// How many times its error a spot may be off by, since that counts only its worse operand's.
 pub const spot_margin = 4.0
 
-// A small change has digits that the new value lacks.
+// A change that's under this fraction of its start has three digits or more that the new value
+// lacks. Any larger one is left out, so that the end is just what the default report has.
+const small_change = 1.0 / 1024.0
+
+// Returns the anchor for a step at the end of the way.
 pub fn Spot.at_end(ends: Ends) -> Spot {
-  if not (ends.change.abs() < ends.before.abs() / 1024.0) { return Spot { value: ends.after } }
+  if not (ends.change.abs() < small_change * ends.before.abs()) {
+    return Spot { value: ends.after }
+  }
+
   point = Point.of_sum(ends.before, ends.change)
   Spot { value: point.value, residue: point.residue }
 }
@@ -114,9 +121,14 @@ pub fn Spot.as_choice(self, branch_anchor: Spot, branch: Spot) -> Spot {
 
 pub fn no_value() -> Spot { Spot { value: F64.nan() } }
 
-// Returns how far the anchors' own rounding may take a step. That may be all of a tiny change,
-// which has to keep its digits.
-pub fn anchor_error(bulk: F64, movement: F64) -> F64 { min(1e-12 * bulk, 1e-8 * movement) }
+// What the anchors' rounding does may be all of a tiny change. So it's only taken for rounding up
+// to this fraction of how far the step moves, which leaves such a change half of a float's digits.
+pub const most_lost_movement = 1e-8
+
+// Returns how far the anchors' own rounding may take a step.
+pub fn anchor_error(bulk: F64, movement: F64) -> F64 {
+  min(most_gathered_error * bulk, most_lost_movement * movement)
+}
 
 fn Spot.point(self) -> Point { Point { value: @value, residue: @residue } }
 
