@@ -2,7 +2,8 @@
 import changing { Refusal, Report, Value, between, fixed, input, sum, traced_between, traced_input }
 import math
 import random
-import ./model { Cause, Formula, Leg }
+import ./helpers/checks { check_rules }
+import ./helpers/model { Cause, Formula, Leg }
 
 type Operation =
   | plus
@@ -81,17 +82,6 @@ fn applied(operation: Operation, x: Value, y: Value, z: Value) -> Value {
     :sin => x.sin()
     :cos => x.cos()
   }
-}
-
-fn check_rules(report: Report) {
-  amounts = report.contributions.values()
-  expect [report.before, report.after, report.change].all(x => x.is_finite())
-  expect amounts.all(amount => amount.is_finite())
-  expect (report.contributions.get("still") else 0.0) == 0.0
-
-  largest = amounts.map(amount => amount.abs()).max() else 0.0
-  leftover = math.exact_sum(amounts + [-report.change])
-  expect leftover.abs() <= F64.epsilon() * max(largest, report.change.abs())
 }
 
 fn check_against(report: Report, model: Leg) {

@@ -1,40 +1,7 @@
-// The steady split of smooth formulas, and the checks that its other tests share.
-import changing { Report, Value, between, fixed, traced_between, traced_input }
-import math
-
-// Returns the steady report, once it's been checked against the rules that always hold.
-pub fn steady(value: Value) -> Report {
-  (report, default) = (value.steady_report(), value.report())
-  expect Report { ..report, contributions: default.contributions } == default
-  expect report.contributions.keys() == default.contributions.keys()
-  expect (report.contributions.get("still") else 0.0) == 0.0
-
-  amounts = report.contributions.values()
-  expect amounts.all(amount => amount.is_finite())
-  leftover = math.exact_sum(amounts + [-report.change])
-  expect leftover.abs() <= F64.epsilon() * max(largest(amounts), report.change.abs())
-  report
-}
-
-pub fn largest(amounts: [F64]) -> F64 { amounts.map(amount => amount.abs()).max() else 0.0 }
-
-// The tolerance is a billionth of the largest contribution, unless it's given.
-pub fn check_steady(value: Value, expected: [(Str, F64)], tolerance: F64? = none) {
-  report = steady(value)
-  allowed = tolerance else (1e-9 * largest(expected.map(pair => pair.1)))
-  expect report.contributions.size == expected.size
-  for (cause, amount) in expected { expect report.contributions[cause].is_near(amount, allowed) }
-}
-
-pub fn payments(loan: Value, rate: Value) -> List<Value> {
-  one = fixed(1.0)
-  (growth, discount) = (one.plus(rate).pow(12.0), one.minus(one.plus(rate).pow(-12.0)))
-  [
-    loan.times(rate).over(discount),
-    loan.times(rate.over(discount)),
-    loan.times(rate).times(growth).over(growth.minus(one)),
-  ]
-}
+// The steady split of smooth formulas.
+import changing { between, fixed, traced_between, traced_input }
+import ./helpers/checks { check_steady, steady }
+import ./helpers/formulas { payments }
 
 test "a loan's payment is split alike however it's written" {
   loan = traced_between("loan", 12_000.0, 24_000.0)

@@ -1,13 +1,8 @@
 // The steady split of formulas that switch, and of their jumps.
-import changing { Condition, Switch, Value, fixed, sum, traced_between, traced_input }
+import changing { Switch, Value, fixed, sum, traced_between, traced_input }
 import math { pi }
-import ./steady { check_steady, steady }
-
-fn if_so(condition: Condition, value: Value) -> Value { condition.choose(value, fixed(0.0)) }
-
-pub fn flag(value: Value, limit: F64 = 0.0) -> Value {
-  if_so(value.is_above(fixed(limit), "on"), fixed(1.0))
-}
+import ./helpers/checks { check_steady, steady }
+import ./helpers/formulas { flag, if_so }
 
 // Each charges the rate on the usage above the floor.
 fn bills(usage: Value, floor: F64, rate: Value) -> List<Value> {

@@ -1,9 +1,9 @@
 // Tiered prices get one steady split in all of their styles, with the right sign for every rate.
 import changing { Value, fixed, traced_between, traced_input }
 import random
-import ./steady { largest, steady }
-import ./steady_branches { flag }
-import ./tiers { Style, Tier, price }
+import ./helpers/checks { largest, steady }
+import ./helpers/formulas { flag }
+import ./helpers/tier_styles { Style, Tier, price }
 
 fn drawn(edit rng: random.Rng, cause: Str, low: F64, high: F64) -> Value {
   traced_between(cause, low + (high - low) * rng.float(), low + (high - low) * rng.float())

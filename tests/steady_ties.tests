@@ -1,8 +1,9 @@
 // The steady split of values that are tied at both ends, or nearly so.
 import changing { Value, fixed, sum, traced_between }
 import random
-import ./drawn_ties { comparisons, plain_ties }
-import ./steady { check_steady, largest, steady }
+import ./helpers/checks { check_steady, largest, steady }
+import ./helpers/drawn_ties { plain_ties }
+import ./helpers/formulas { comparisons }
 
 fn total(a: (F64, F64), b: (F64, F64)) -> Value {
   traced_between("a", a.0, a.1).plus(traced_between("b", b.0, b.1))

@@ -1,6 +1,6 @@
 // Values that are equal both before and after, while their inputs move.
 import changing { Report, Switch, Value, fixed, traced_between, traced_input }
-import ./steady { steady }
+import ./helpers/checks { steady }
 
 fn both_splits(value: Value) -> List<Report> { [value.report(), steady(value)] }
 

@@ -1,5 +1,6 @@
 // A plain version of README.md's rules for dividing a change. It keeps the whole formula, and
 // subtracts precise old values from precise new ones. The way runs from 0 to 1.
+import changing { input, sum }
 import ./precise { Precise }
 
 pub type Cause = a | b | c | still
