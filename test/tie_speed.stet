@@ -1,5 +1,6 @@
 // Times the steady split of 1,000 lines with one more comparison, which is at a tie or near one.
-import changing { Value, fixed, sum, traced_between }
+import changing { Value, sum, traced_between }
+import ../tests/helpers/formulas { fee_under, total }
 
 fn lines() -> Value {
   exchange = traced_between("exchange", 1.0, 1.4)
@@ -9,14 +10,9 @@ fn lines() -> Value {
   }))
 }
 
-fn total(a: (F64, F64), b: (F64, F64)) -> Value {
-  traced_between("a", a.0, a.1).plus(traced_between("b", b.0, b.1))
-}
-
 // Returns how long it takes to give or refuse the split, with a fee that's waived from `limit` up.
 fn time_with_fee(balance: Value, limit: F64) -> Duration {
-  is_waived = balance.is_at_least(fixed(limit), "waived")
-  value = lines().plus(is_waived.choose(fixed(0.0), traced_between("fee", 15.0, 20.0)))
+  value = lines().plus(fee_under(balance, limit))
   start = Clock.monotonic()
   _ = value.steady_report() catch refusal { Log.line("refused: {refusal}") }
   Clock.monotonic() - start

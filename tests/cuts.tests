@@ -1,8 +1,9 @@
 // Products whose factors jump.
 import changing { Report, Value, between, fixed, input, sum }
 import random
+import ./helpers/formulas { flag_above }
 
-fn check_alike(report: Report, expected: Report, tolerance: F64) {
+fn check_same_parts(report: Report, expected: Report, tolerance: F64) {
   for cause, amount in expected.contributions {
     expect report.contributions[cause].is_near(amount, tolerance)
   }
@@ -34,26 +35,22 @@ test "a product of looked-up values is split like a looked-up product" (seed: u3
   excess = usage.minus(fixed(F64(rng.below(5))))
   for (factor, rows) in [(excess, List.filled(5, excess)), (looked_up(usage, shares), shares)] {
     expected = looked_up(usage, List.filled_by(5, i => rates[i].times(rows[i]))).report()
-    check_alike(rate.times(factor).report(), expected, 1e-13)
-    check_alike(factor.times(rate).report(), expected, 1e-13)
+    check_same_parts(rate.times(factor).report(), expected, 1e-13)
+    check_same_parts(factor.times(rate).report(), expected, 1e-13)
   }
-}
-
-fn flag(value: Value) -> Value {
-  value.is_above(fixed(0.0), "on").choose(fixed(1.0), fixed(0.0))
 }
 
 test "jumps at the same instant each keep their own cause" {
   (a, b) = (between("a", -1.0, 1.0), between("b", -2.0, 2.0))
-  report = flag(a).plus(flag(b)).times(sum([a, b, fixed(1.0)])).report()
+  report = flag_above(a).plus(flag_above(b)).times(sum([a, b, fixed(1.0)])).report()
   expect report.contributions.values() == [1.0 + 2.0, 1.0 + 4.0]
 }
 
 test "factors that jump together share their joint effect, however the instants round" {
   x = between("x", -1.0, 1.0 + F64(each(0..50)) / 7.0)
   y = between("y", -1.0, x.report().after)
-  other = flag(y.exp().minus(fixed(1.0))).plus(x.times(fixed(1e-30)))
-  expect flag(x)
+  other = flag_above(y.exp().minus(fixed(1.0))).plus(x.times(fixed(1e-30)))
+  expect flag_above(x)
     .plus(y.times(fixed(1e-30)))
     .times(other)
     .report().contributions["y"]
@@ -70,7 +67,7 @@ test "a product that's cut keeps the digits of tiny changes" {
 
 test "a factor that has no value at a cut is credited as it is inside a choice" {
   x = between("x", -1.0, 2.0)
-  report = between("k", 4.0, 400.0).over(x).times(flag(x)).report()
+  report = between("k", 4.0, 400.0).over(x).times(flag_above(x)).report()
 
   // The flag is on for two thirds of the way, and halfway along that, x is 1.
   expect report.contributions.values() == [264.0, 200.0 - 264.0]
@@ -79,7 +76,7 @@ test "a factor that has no value at a cut is credited as it is inside a choice" 
 test "a product whose stretches would overflow is left whole" {
   x = between("x", -1.0, 1.0)
   offset = between("up", 0.0, 1e300).minus(between("down", 0.0, 1e300)).plus(x)
-  spike = flag(x).minus(flag(x.minus(fixed(0.5)))).times(fixed(1e10)).plus(fixed(1.0))
+  spike = flag_above(x).minus(flag_above(x.minus(fixed(0.5)))).times(fixed(1e10)).plus(fixed(1.0))
   expect offset.times(spike).report().contributions["up"] == 1e300
 }
 

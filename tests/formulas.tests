@@ -208,8 +208,8 @@ test "a traced formula on extreme numbers keeps its report, and its steady one k
     }
 
     expect traced.report() == report
-    steady = traced.steady_report() catch Refusal(_) { continue }
-    check_rules(steady)
-    expect Report { ..steady, contributions: report.contributions } == report
+    other = traced.steady_report() catch Refusal(_) { continue }
+    check_rules(other)
+    expect Report { ..other, contributions: report.contributions } == report
   }
 }

@@ -93,8 +93,8 @@ fn singular_terms(k: Value, margin: Value) -> List<Value> {
   [k.over(margin), k.over(margin.cbrt()), k.times(margin.pow(-0.1)), k.times(margin.ln())]
 }
 
-fn held_at(steady: Value, at: F64) -> Value {
-  fixed(steady.report().before + at * steady.report().change)
+fn held_at(linear: Value, at: F64) -> Value {
+  fixed(linear.report().before + at * linear.report().change)
 }
 
 test "a margin is zero at its guard, however the two are written" (seed: u32) {

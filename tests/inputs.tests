@@ -1,4 +1,5 @@
 import changing { between, fixed, input }
+import ./helpers/checks { problem_with }
 
 test "an input's whole change belongs to its cause" {
   expect "{input("price", 10.0, 2.5).report()}" == "10 -> 12.5 (+2.5)\n  price: +2.5"
@@ -31,25 +32,21 @@ test "an input that overflows is reported" {
   expect between("x", -1e308, 1e308).report() fails :change_too_large
 }
 
-fn message(value: changing.Value) -> Text {
-  _ = value.report() catch problem { return "{problem}" }
-  "no problem"
-}
-
 test "a problem reads as a sentence" {
   x = between("x", 0.0, -1.0)
-  expect message(input("rate", 1.0, F64.nan()))
+  expect problem_with(input("rate", 1.0, F64.nan()))
     == "after the change, an input for \"rate\" isn't finite"
-  expect message(fixed(F64.nan())) == "before the change, a constant isn't finite"
-  expect message(x.over(x)) == "before the change, a number is divided by zero"
-  expect message(x.ln()) == "before the change, a logarithm is taken of zero or a negative number"
-  expect message(x.sqrt())
+  expect problem_with(fixed(F64.nan())) == "before the change, a constant isn't finite"
+  expect problem_with(x.over(x)) == "before the change, a number is divided by zero"
+  expect problem_with(x.ln())
+    == "before the change, a logarithm is taken of zero or a negative number"
+  expect problem_with(x.sqrt())
     == "after the change, a square root or a fractional power is taken of a negative number"
-  expect message(fixed(1000.0).exp()) == "before the change, a result is too large for a float"
+  expect problem_with(fixed(1000.0).exp()) == "before the change, a result is too large for a float"
 }
 
 test "a change that overflowed is remembered through later steps" {
-  expect message(between("x", -1e308, 1e308).plus(fixed(1.0)))
+  expect problem_with(between("x", -1e308, 1e308).plus(fixed(1.0)))
     == "the change, or one cause's part of it, is too large for a float"
 }
 

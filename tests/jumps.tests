@@ -1,6 +1,7 @@
 // Who gets a jump, when causes move a comparison in opposite directions.
 import changing { Report, Value, between, fixed, input, sum }
 import random
+import ./helpers/drawing { drawn }
 
 fn bonus(profit: Value) -> Report {
   profit.is_at_least(fixed(1000.0), "bonus").choose(fixed(500.0), fixed(0.0)).report()
@@ -38,9 +39,8 @@ test "a tax keeps its split where its threshold falls past an income that falls 
 
 // Returns a value that several causes move in both directions, steadily or not.
 fn drawn_gap(edit rng: random.Rng) -> Value {
-  [a, b, c, d] = ["a", "b", "c", "d"].map(cause => {
-    between(cause, 1.0 + 9.0 * rng.float(), 1.0 + 9.0 * rng.float())
-  }) else panic("there are four")
+  [a, b, c, d] = ["a", "b", "c", "d"].map(cause => drawn(edit rng, cause, 1.0, 10.0))
+    else panic("there are four")
 
   step = c.minus(d).is_above(fixed(0.0), "step").choose(fixed(20.0 * rng.float()), fixed(0.0))
   match rng.below(6) {

@@ -1,6 +1,7 @@
 // Inputs whose start and change come to a threshold.
 import changing { Switch, Value, between, fixed, input }
 import random
+import ./helpers/checks { problem_with }
 
 test "a balance that reaches the threshold has its fee waived" {
   (balance, threshold) = (input("balance", 999.9, 0.1), fixed(1000.0))
@@ -66,11 +67,6 @@ fn outcomes(value: Value, limit: Value) -> List<Text> {
   functions = [gap, gap.negated()].flat_map(it => [it.sqrt(), it.ln(), fixed(1.0).over(it)])
   flags = conditions.map(it => it.choose(fixed(1.0), fixed(0.0)).report())
   flags.map(flag => "{flag.after} {flag.switches}") + functions.map(problem_with)
-}
-
-fn problem_with(value: Value) -> Text {
-  _ = value.report() catch problem { return "{problem}" }
-  "none"
 }
 
 // Returns a start and a change in cents, which add up to `total` on paper.

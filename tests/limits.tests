@@ -1,11 +1,9 @@
 // Tiny changes that are measured from a limit close to the value.
 import changing { Value, between, fixed, input }
 import random
+import ./helpers/formulas { payments }
 
-fn payment(rate: Value) -> Value {
-  one = fixed(1.0)
-  fixed(200_000.0).times(rate).over(one.minus(one.plus(rate).pow(-12.0)))
-}
+fn payment(rate: Value) -> Value { payments(fixed(200_000.0), rate)[0] }
 
 test "a loan's payment keeps its digits as it steps off a floor" {
   paid = payment(input("rate", 0.005, 2e-12))

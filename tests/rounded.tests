@@ -19,13 +19,13 @@ test "a rounded report prints in the same layout" {
 test "either split of a loan can be rounded" {
   loan = traced_between("loan", 12_000.0, 24_000.0)
   payment = payments(loan, traced_between("rate", 0.001, 0.005))[0]
-  (steady, default) = (payment.steady_report(), payment.report())
-  expect "{steady.rounded(2)}" == "1006.51 -> 2065.59 (+1059.08)\n  loan: +1019.62\n  rate: +39.46"
-  expect "{steady.rounded(0)}" == "1007 -> 2066 (+1059)\n  loan: +1020\n  rate: +39"
+  (report, default) = (payment.steady_report(), payment.report())
+  expect "{report.rounded(2)}" == "1006.51 -> 2065.59 (+1059.08)\n  loan: +1019.62\n  rate: +39.46"
+  expect "{report.rounded(0)}" == "1007 -> 2066 (+1059)\n  loan: +1020\n  rate: +39"
   expect "{default.rounded(3)}"
     == "1006.512 -> 2065.594 (+1059.082)\n  loan: +1819.607\n  rate: -760.525"
 
-  cents = steady.rounded(2)
+  cents = report.rounded(2)
   expect (cents.decimals, cents.before, cents.after, cents.change) == (2, 1006.51, 2065.59, 1059.08)
   expect cents.contributions == Map.of_pairs([("loan", 1019.62), ("rate", 39.46)])
 }

@@ -1,6 +1,7 @@
 // Rounded contributions add up to the rounded change, and no cause is wronged to get there.
-import changing { Report, Value, between, fixed, sum, traced_between }
+import changing { Report, between, fixed, sum }
 import random
+import ./helpers/drawing { drawn_or_still }
 import ./helpers/rounding { added, allowed, by_hand, checked, shares }
 import ./helpers/tier_styles { Style, Tier, price }
 
@@ -70,17 +71,13 @@ test "a report is refused just where no figures meet the rules" (
 
 fn in_quarters(count: Int, decimals: Int) -> F64 { F64.from_decimal(25 * count, -decimals - 2) }
 
-fn drawn(edit rng: random.Rng, cause: Str, low: F64, high: F64) -> Value {
-  start = low + (high - low) * rng.float()
-  traced_between(cause, start, if rng.below(4) == 0 { start } else { start * (0.5 + rng.float()) })
-}
-
 test "both splits of drawn products are rounded by the rules, at every size" (seed: u32) {
   var rng = random.new(seed)
   size = 10.0.powi(rng.below(14) - 7)
-  exchange = drawn(edit rng, "exchange", 0.5, 2.0)
+  exchange = drawn_or_still(edit rng, "exchange", 0.5, 2.0)
   lines = List.filled_by(1 + rng.below(8), i => {
-    drawn(edit rng, "price {i}", -size, size).times(drawn(edit rng, "units {i}", 0.0, 3.0))
+    drawn_or_still(edit rng, "price {i}", -size, size)
+      .times(drawn_or_still(edit rng, "units {i}", 0.0, 3.0))
   })
 
   total = sum(lines).over(exchange)
@@ -92,10 +89,10 @@ test "both splits of drawn products are rounded by the rules, at every size" (se
 test "both splits of drawn tiered prices are rounded by the rules" (style: Style, seed: u32) {
   var rng = random.new(seed)
   tiers = List.filled_by(3, i => {
-    Tier { floor: fixed(100.0 * F64(i)), rate: drawn(edit rng, "rate {i}", 0.01, 0.5) }
+    Tier { floor: fixed(100.0 * F64(i)), rate: drawn_or_still(edit rng, "rate {i}", 0.01, 0.5) }
   })
 
-  bill = price(edit rng, style, drawn(edit rng, "usage", 0.0, 300.0), tiers)
+  bill = price(edit rng, style, drawn_or_still(edit rng, "usage", 0.0, 300.0), tiers)
   for report in [bill.report(), bill.steady_report()] {
     for decimals in 0..=6 { _ = checked(report, decimals) }
   }

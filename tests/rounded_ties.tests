@@ -21,8 +21,17 @@ test "equal causes are rounded alike in any order, whatever noise each has" (see
   (start, end) = (F64(1 + rng.below(300)) / 100.0, F64(1 + rng.below(300)) / 100.0)
   (a, b) = (traced_between("a", start, end), traced_between("b", start, end))
   c = traced_between("c", start, end)
-  check_alike([a.times(b).times(c), c.times(b.times(a)), b.ln().plus(c.ln()).exp().times(a)])
-  check_alike([a.times(b), b.times(a), b.ln().plus(a.ln()).exp(), b.over(fixed(1.0).over(a))])
+  check_rounded_alike([
+    a.times(b).times(c),
+    c.times(b.times(a)),
+    b.ln().plus(c.ln()).exp().times(a),
+  ])
+  check_rounded_alike([
+    a.times(b),
+    b.times(a),
+    b.ln().plus(a.ln()).exp(),
+    b.over(fixed(1.0).over(a)),
+  ])
 }
 
 test "every style of a tiered price in round numbers is rounded alike" (seed: u32) {
@@ -33,11 +42,11 @@ test "every style of a tiered price in round numbers is rounded alike" (seed: u3
   })
 
   usage = traced_between("usage", 10.0 * F64(rng.below(30)), 10.0 * F64(rng.below(30)))
-  check_alike(Style.all.map(style => price(edit rng, style, usage, tiers)))
+  check_rounded_alike(Style.all.map(style => price(edit rng, style, usage, tiers)))
 }
 
 // An old or a new value that's at a half goes by its own digits, so noise does decide those.
-fn check_alike(forms: [Value]) {
+fn check_rounded_alike(forms: [Value]) {
   reports = forms.map(form => form.steady_report())
   for decimals in 0..=6 {
     ends = [reports[0].before, reports[0].after].map(end => end.abs() * 10.0.powi(decimals))

@@ -2,7 +2,7 @@
 import changing { Switch, Value, fixed, sum, traced_between, traced_input }
 import math { pi }
 import ./helpers/checks { check_steady, steady }
-import ./helpers/formulas { flag, if_so }
+import ./helpers/formulas { flag_above, if_so }
 
 // Each charges the rate on the usage above the floor.
 fn bills(usage: Value, floor: F64, rate: Value) -> List<Value> {
@@ -10,7 +10,7 @@ fn bills(usage: Value, floor: F64, rate: Value) -> List<Value> {
   [
     excess.max(fixed(0.0)).times(rate),
     if_so(usage.is_above(fixed(floor), "over"), excess.times(rate)),
-    flag(usage, floor).times(excess).times(rate),
+    flag_above(usage, floor).times(excess).times(rate),
     usage.minus(usage.min(fixed(floor))).times(rate),
     excess.plus(excess.abs()).times(rate).over(fixed(2.0)),
   ]
@@ -24,7 +24,7 @@ test "a rate is credited for just the stretch on which it's charged, however tha
 
 test "a usage may fall, jump, and pass its floor three times" {
   usage = traced_between("base", 106.0, 32.0)
-    .plus(flag(traced_between("day", 0.0, 10.0), 8.0).times(fixed(67.0)))
+    .plus(flag_above(traced_between("day", 0.0, 10.0), 8.0).times(fixed(67.0)))
   for bill in bills(usage, 100.0, traced_between("rate", 2.0, 3.0)) {
     expect steady(bill).before == 12.0 and steady(bill).after == 0.0
     check_steady(bill, [("base", -52.17), ("day", 38.64), ("rate", 1.53)], 1e-10)
@@ -65,15 +65,15 @@ test "a switch that's undone is followed, but not listed" {
 test "a comparison may switch dozens of times" {
   wave = traced_between("angle", 0.0, 90.0 * pi).sin()
   y = traced_between("y", 0.0, 1.0)
-  check_steady(flag(wave, 0.5).times(y), [("angle", -1.0 / 3.0), ("y", 1.0 / 3.0)])
+  check_steady(flag_above(wave, 0.5).times(y), [("angle", -1.0 / 3.0), ("y", 1.0 / 3.0)])
 }
 
 test "a narrow band is found, whether it takes two comparisons or one that turns back" {
   (x, y) = (traced_between("x", 0.0, 1.0), traced_between("y", 0.0, 1e6))
   band = each(
-    flag(x, 0.3).minus(flag(x, 0.300001)),
-    if_so(x.is_above(fixed(0.3), "in"), flag(x.negated(), -0.300001)),
-    flag(x.minus(fixed(0.3)).times(fixed(0.300001).minus(x))),
+    flag_above(x, 0.3).minus(flag_above(x, 0.300001)),
+    if_so(x.is_above(fixed(0.3), "in"), flag_above(x.negated(), -0.300001)),
+    flag_above(x.minus(fixed(0.3)).times(fixed(0.300001).minus(x))),
   )
 
   check_steady(band.times(y), [("x", -1.0), ("y", 1.0)], 1e-8)
@@ -93,7 +93,7 @@ test "a switch within a tiny change is found, and its jump keeps its digits" {
 
 test "a jump may come at the very start or the very end" {
   (x, y) = (traced_between("x", 0.0, 1.0), traced_between("y", 2.0, 3.0))
-  check_steady(flag(x).times(y), [("x", 2.0), ("y", 1.0)])
+  check_steady(flag_above(x).times(y), [("x", 2.0), ("y", 1.0)])
   check_steady(if_so(x.is_at_least(fixed(1.0), "done"), y), [("x", 3.0), ("y", 0.0)])
   check_steady(if_so(x.is_equal_to(fixed(0.0), "idle"), y), [("x", -2.0), ("y", 0.0)])
 }
@@ -114,7 +114,7 @@ test "a branch that holds for a single instant has no effect" {
 test "a compared value may rest at its threshold" {
   (usage, rate) = (traced_between("usage", 40.0, 130.0), traced_between("rate", 2.0, 5.0))
   excess = each(usage.minus(fixed(100.0)).max(fixed(0.0)), usage.minus(usage.min(fixed(100.0))))
-  check_steady(flag(excess).times(rate), [("usage", 4.0), ("rate", 1.0)])
+  check_steady(flag_above(excess).times(rate), [("usage", 4.0), ("rate", 1.0)])
 }
 
 test "two values that stay equal follow the branch that holds at a tie" {
@@ -125,7 +125,7 @@ test "two values that stay equal follow the branch that holds at a tie" {
 
 test "a compared value that jumps across hands the jump to its own causes" {
   usage = traced_between("base", 40.0, 60.0)
-    .plus(flag(traced_between("day", 0.0, 10.0), 5.0).times(fixed(each(50.0, 67.0))))
+    .plus(flag_above(traced_between("day", 0.0, 10.0), 5.0).times(fixed(each(50.0, 67.0))))
   fee = if_so(usage.is_at_least(fixed(100.0), "over"), fixed(9.0))
   expect steady(fee).contributions.values() == [0.0, 9.0]
 }
@@ -133,7 +133,8 @@ test "a compared value that jumps across hands the jump to its own causes" {
 test "one comparison that's written in two ways switches at one instant" {
   end = 150.0 + F64(each(0..20)) / 7.0
   (price, units) = (traced_between("price", 10.0, 12.0), traced_between("units", 100.0, end))
-  (a, b) = (flag(price.times(units), 1500.0), flag(units.minus(fixed(1500.0).over(price))))
+  (a, b) =
+    (flag_above(price.times(units), 1500.0), flag_above(units.minus(fixed(1500.0).over(price))))
 
   // Between two instants, this would have no value.
   check_steady(fixed(1.0).minus(a.minus(b).abs()).ln(), [("price", 0.0), ("units", 0.0)], 1e-15)
@@ -144,7 +145,9 @@ test "unrelated jumps at the same instant are shared as in the default split" {
   sign = each(1.0, -1.0)
   [a, b, c] = [("a", 1.0), ("b", 0.7), ("c", 3.0)].map(((cause, size)) => {
     (from, to) = (start * size, size)
-    flag(if sign > 0.0 { traced_between(cause, from, to) } else { traced_between(cause, to, from) })
+    flag_above(
+      if sign > 0.0 { traced_between(cause, from, to) } else { traced_between(cause, to, from) }
+    )
   }) else panic("there are three")
 
   for value in [a.times(b).times(c), a.minus(b), sum([a, b, b]).exp(), a.over(b.plus(fixed(1.0)))] {
@@ -156,7 +159,7 @@ test "unrelated jumps at the same instant are shared as in the default split" {
 
 test "a choice and one inside it that switch together are shared as in the default split" {
   (from, to) = each((-1.0, 1.0), (1.0, -1.0), (0.0, 1.0), (1.0, 0.0))
-  inner = flag(traced_between("inner", from, to)).plus(fixed(2.0))
+  inner = flag_above(traced_between("inner", from, to)).plus(fixed(2.0))
   value = if_so(traced_between("outer", from, to).is_above(fixed(0.0), "outer"), inner)
   expect steady(value) == value.report()
 }

@@ -2,7 +2,7 @@
 import changing { Refusal, Switch, Value, fixed, traced_between }
 import math { pi }
 import ./helpers/checks { check_steady, steady }
-import ./helpers/formulas { flag, payments }
+import ./helpers/formulas { flag_above, payments }
 
 // Returns `value` where x is above zero, and otherwise zero.
 fn guarded(x: Value, value: Value) -> Value {
@@ -87,8 +87,8 @@ test "a sign jumps alike as a quotient and as a choice" {
     x.abs().over(x),
     x.over(x.times(x).sqrt()),
     x.abs().times(x.pow(-1.0)),
-    flag(x).times(fixed(2.0)).minus(fixed(1.0)),
-    flag(fixed(1.0).over(x)).times(fixed(2.0)).minus(fixed(1.0)),
+    flag_above(x).times(fixed(2.0)).minus(fixed(1.0)),
+    flag_above(fixed(1.0).over(x)).times(fixed(2.0)).minus(fixed(1.0)),
   )
 
   value = sign.times(traced_between("y", 1.0, 5.0)).plus(z.abs().over(z))
@@ -99,10 +99,10 @@ test "a comparison switches where its sides part, however slowly they do" {
   (x, y) = (traced_between("x", each(-1.0, 0.0), 1.0), traced_between("y", 2.0, 3.0))
   at = if x.report().before == 0.0 { 0.0 } else { 0.5 }
   expected = [("x", 2.0 + at), ("y", 1.0 - at)]
-  check_steady(flag(x.pow(each(3.0, 21.0))).times(y), expected)
+  check_steady(flag_above(x.pow(each(3.0, 21.0))).times(y), expected)
 
   // Within a ten-millionth of zero, this is all rounding.
-  check_steady(flag(x.minus(x.sin())).times(y), expected, if at == 0.0 { 1e-9 } else { 1e-6 })
+  check_steady(flag_above(x.minus(x.sin())).times(y), expected, if at == 0.0 { 1e-9 } else { 1e-6 })
 }
 
 test "a guard keeps its jump where its branch has no bound, but the result has" {

@@ -2,23 +2,15 @@
 import changing { Value, fixed, traced_between, traced_input }
 import random
 import ./helpers/checks { largest, steady }
-import ./helpers/formulas { flag }
+import ./helpers/drawing { drawn, drawn_usage }
+import ./helpers/formulas { flag_above }
 import ./helpers/tier_styles { Style, Tier, price }
 
-fn drawn(edit rng: random.Rng, cause: Str, low: F64, high: F64) -> Value {
-  traced_between(cause, low + (high - low) * rng.float(), low + (high - low) * rng.float())
-}
-
 // Any of these may pass a floor and come back.
-fn drawn_usage(edit rng: random.Rng, most: F64) -> Value {
-  var usage = match rng.below(3) {
-    0 => drawn(edit rng, "hours", 0.0, most / 10.0).times(drawn(edit rng, "staff", 1.0, 10.0))
-    1 => drawn(edit rng, "day", 0.0, most).max(drawn(edit rng, "night", 0.0, most))
-    else => drawn(edit rng, "usage", 0.0, most)
-  }
-
+fn jumping_usage(edit rng: random.Rng, most: F64) -> Value {
+  var usage = drawn_usage(edit rng, [:product, :larger, :single], most, :traced)
   for i in 0..rng.below(4) {
-    is_late = flag(drawn(edit rng, "date {i}", -1.0, 1.0))
+    is_late = flag_above(drawn(edit rng, "date {i}", -1.0, 1.0, :traced))
     usage = usage.plus(is_late.times(fixed(most / 3.0 * rng.float())))
   }
 
@@ -47,17 +39,21 @@ test "every style of a tiered price has the same steady split, and every rate ke
   var rng = random.new(seed)
   tiers = List.filled_by(2 + rng.below(3), i => {
     floor = 100.0 * F64(i)
-    moving = drawn(edit rng, "floor {i}", floor, floor + 50.0)
+    moving = drawn(edit rng, "floor {i}", floor, floor + 50.0, :traced)
     Tier {
       floor: if i > 0 and rng.below(2) == 0 { moving } else { fixed(floor) },
-      rate: drawn(edit rng, "rate {i}", 0.1, 5.0),
-      surcharge: if rng.below(4) == 0 { drawn(edit rng, "surcharge {i}", 1.0, 2.0) } else { none },
+      rate: drawn(edit rng, "rate {i}", 0.1, 5.0, :traced),
+      surcharge: if rng.below(4) == 0 {
+        drawn(edit rng, "surcharge {i}", 1.0, 2.0, :traced)
+      } else {
+        none
+      },
       has_floor: rng.below(2) == 0,
     }
   })
 
-  usage = drawn_usage(edit rng, 100.0 * F64(tiers.size))
-  cap = if rng.below(3) == 0 { drawn(edit rng, "cap", 100.0, 800.0) } else { fixed(1e9) }
+  usage = jumping_usage(edit rng, 100.0 * F64(tiers.size))
+  cap = if rng.below(3) == 0 { drawn(edit rng, "cap", 100.0, 800.0, :traced) } else { fixed(1e9) }
   check_styles(edit rng, usage, tiers, cap)
 }
 
@@ -71,7 +67,7 @@ test "every style has the same steady split where the numbers are round" (seed: 
   })
 
   base = traced_between("usage", 50.0 * F64(rng.below(6)), 50.0 * F64(rng.below(6)))
-  is_late = flag(traced_between("day", 0.0, 4.0), F64(rng.below(4)))
+  is_late = flag_above(traced_between("day", 0.0, 4.0), F64(rng.below(4)))
   check_styles(
     edit rng,
     base.plus(is_late.times(fixed(50.0 * F64(rng.below(4))))),
@@ -84,7 +80,7 @@ test "every rate keeps its sign where the usage passes 80 tiers" {
   set_time_limit(120s)
   var rng = random.new(1)
   tiers = List.filled_by(80, i => {
-    Tier { floor: fixed(100.0 * F64(i)), rate: drawn(edit rng, "rate {i}", 0.1, 5.0) }
+    Tier { floor: fixed(100.0 * F64(i)), rate: drawn(edit rng, "rate {i}", 0.1, 5.0, :traced) }
   })
 
   usage = traced_between("usage", 0.0, 8000.0)

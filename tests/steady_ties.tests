@@ -2,16 +2,9 @@
 import changing { Value, fixed, sum, traced_between }
 import random
 import ./helpers/checks { check_steady, largest, steady }
+import ./helpers/drawing { drawn }
 import ./helpers/drawn_ties { plain_ties }
-import ./helpers/formulas { comparisons }
-
-fn total(a: (F64, F64), b: (F64, F64)) -> Value {
-  traced_between("a", a.0, a.1).plus(traced_between("b", b.0, b.1))
-}
-
-fn fee_under(balance: Value, limit: F64) -> Value {
-  balance.is_at_least(fixed(limit), "waived").choose(fixed(0.0), traced_between("fee", 15.0, 20.0))
-}
+import ./helpers/formulas { comparisons, fee_under, total }
 
 test "a fee that's waived all the way isn't credited" {
   fee = fee_under(total((18.93, 46.5), (981.07, 953.5)), 1000.0)
@@ -69,8 +62,8 @@ fn lines(count: Size) -> Value {
   var rng = random.new(1)
   exchange = traced_between("exchange", 1.0, 1.4)
   sum(List.filled_by(count, i => {
-    price = traced_between("price {i}", 1.0 + 9.0 * rng.float(), 1.0 + 9.0 * rng.float())
-    units = traced_between("units {i}", 1.0 + 99.0 * rng.float(), 1.0 + 99.0 * rng.float())
+    price = drawn(edit rng, "price {i}", 1.0, 10.0, :traced)
+    units = drawn(edit rng, "units {i}", 1.0, 100.0, :traced)
     price.times(units).times(exchange)
   }))
 }

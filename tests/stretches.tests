@@ -35,15 +35,15 @@ fn Inputs.over(self, from: F64, to: F64) -> List<Value> {
 }
 
 // These draw the same formula of any inputs, if they're given the same seed.
-fn steady(edit rng: random.Rng, inputs: [Value]) -> Value {
+fn drawn_linear(edit rng: random.Rng, inputs: [Value]) -> Value {
   [x, y] = List.filled_by(2, _ => inputs[rng.below(inputs.size)]) else panic("there are two")
   x.times(fixed(4.0 * rng.float() - 2.0)).minus(y.over(fixed(3.0))).plus(fixed(rng.float()))
 }
 
 fn products(seed: Int, inputs: [Value], count: Size) -> Value {
-  var rng = random.new(seed), total = steady(edit rng, inputs)
+  var rng = random.new(seed), total = drawn_linear(edit rng, inputs)
   for _ in 0..count {
-    product = steady(edit rng, inputs).times(steady(edit rng, inputs))
+    product = drawn_linear(edit rng, inputs).times(drawn_linear(edit rng, inputs))
     total = total.plus(product.times(fixed(rng.float() - 0.5)))
   }
 

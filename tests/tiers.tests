@@ -2,6 +2,7 @@
 import changing { Report, Switch, Value, between, fixed, input, sum }
 import random
 import ./helpers/checks { check_split }
+import ./helpers/drawing { Usage, drawn, drawn_usage }
 import ./helpers/tier_styles { Style, Tier, price, prices_by_tier, stacked }
 
 fn bill(usage: Value, allowance: Value, rate: Value, fee: F64 = 0.0) -> Report {
@@ -66,9 +67,7 @@ test "three tax bands are split alike, whichever way they're nested" {
   check_split(report, rates[..] + [("income", 37_150.0)])
 }
 
-fn drawn(edit rng: random.Rng, cause: Str, low: F64, high: F64) -> Value {
-  between(cause, low + (high - low) * rng.float(), low + (high - low) * rng.float())
-}
+const usages: List<Usage> = [:product, :floored, :larger, :smaller, :single, :single]
 
 // Every tier is at most 150 wide, and no surcharge is above 2.
 fn drawn_tiers(edit rng: random.Rng, count: Size) -> List<Tier> {
@@ -83,17 +82,6 @@ fn drawn_tiers(edit rng: random.Rng, count: Size) -> List<Tier> {
       surcharge: if is_surcharged { surcharge } else { none },
     }
   })
-}
-
-fn drawn_usage(edit rng: random.Rng, most: F64) -> Value {
-  match rng.below(6) {
-    0 => drawn(edit rng, "hours", 0.0, most / 10.0).times(drawn(edit rng, "staff", 1.0, 10.0))
-    1 => drawn(edit rng, "meter", 0.0, 1.5 * most).minus(fixed(most / 2.0)).max(fixed(0.0))
-    // These two turn back on the way, so they may pass a floor and return.
-    2 => drawn(edit rng, "day", 0.0, most).max(drawn(edit rng, "night", 0.0, most))
-    3 => drawn(edit rng, "demand", 0.0, most).min(drawn(edit rng, "supply", 0.0, most))
-    else => drawn(edit rng, "usage", 0.0, most)
-  }
 }
 
 // A rate moves the total in its own direction, and by no more than it's worth on a full tier.
@@ -114,7 +102,7 @@ test "no rate in a tiered price is shown with the wrong sign" (style: Style, see
   var rng = random.new(seed)
   for count in 2..=7 {
     tiers = drawn_tiers(edit rng, count)
-    usage = drawn_usage(edit rng, 100.0 * F64(count))
+    usage = drawn_usage(edit rng, usages, 100.0 * F64(count))
     check_rates(price(edit rng, style, usage, tiers).report(), tiers, style)
   }
 }
@@ -268,7 +256,7 @@ test "no rate has the wrong sign where one index moves the floors and the rates"
       Tier { floor: fixed(100.0 * F64(i)).times(index), rate: rate.times(index) }
     })
 
-    usage = drawn_usage(edit rng, 100.0 * F64(count))
+    usage = drawn_usage(edit rng, usages, 100.0 * F64(count))
     report = price(edit rng, style, usage, tiers).report()
     for i, tier in tiers {
       alone = tier.rate.report().contributions["rate {i}"]

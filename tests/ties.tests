@@ -1,6 +1,7 @@
 // Values that are equal both before and after, while their inputs move.
 import changing { Report, Switch, Value, fixed, traced_between, traced_input }
 import ./helpers/checks { steady }
+import ./helpers/formulas { total }
 
 fn both_splits(value: Value) -> List<Report> { [value.report(), steady(value)] }
 
@@ -12,28 +13,23 @@ fn check_stays(value: Value, amount: F64) {
   }
 }
 
-// Returns a + b, where each has these two values, in this order or the other.
-fn total(a: (F64, F64), b: (F64, F64), is_exchanged: Bool = false) -> Value {
-  if is_exchanged { return total((a.1, a.0), (b.1, b.0)) }
-  traced_between("a", a.0, a.1).plus(traced_between("b", b.0, b.1))
-}
-
 test "a loan that stays at just 80% of a house's value keeps its fee waived" {
   loan = traced_between("loan", 80_000.0, 120_000.0)
   ratio = loan.over(traced_between("value", 100_000.0, 150_000.0))
   check_stays(ratio.is_at_most(fixed(0.8), "low").choose(fixed(0.0), fixed(1200.0)), 0.0)
 }
 
-fn fee_under_1000(balance: Value) -> Value {
+// It's waived from 1,000 up.
+fn fixed_fee(balance: Value) -> Value {
   balance.is_at_least(fixed(1000.0), "waived").choose(fixed(0.0), fixed(25.0))
 }
 
 test "amounts that keep their total keep a fee waived" {
-  check_stays(fee_under_1000(total((8.4, 248.73), (991.6, 751.27))), 0.0)
+  check_stays(fixed_fee(total((8.4, 248.73), (991.6, 751.27))), 0.0)
 }
 
 test "amounts that lose a cent of their total are charged the fee" {
-  for report in both_splits(fee_under_1000(total((8.4, 248.73), (991.6, 751.26)))) {
+  for report in both_splits(fixed_fee(total((8.4, 248.73), (991.6, 751.26)))) {
     expect report.before == 0.0 and report.after == 25.0
     expect report.contributions.values() == [0.0, 25.0]
     expect report.switches == [Switch { name: "waived", before: true, after: false }]

@@ -1,10 +1,13 @@
 // Small formulas that many tests are made from.
-import changing { Condition, Value, fixed }
+import changing { Condition, Value, fixed, traced_between }
 
 pub fn if_so(condition: Condition, value: Value) -> Value { condition.choose(value, fixed(0.0)) }
 
-pub fn flag(value: Value, limit: F64 = 0.0) -> Value {
-  if_so(value.is_above(fixed(limit), "on"), fixed(1.0))
+// This is what a spreadsheet multiplies by, in place of a choice.
+pub fn flag(condition: Condition) -> Value { if_so(condition, fixed(1.0)) }
+
+pub fn flag_above(value: Value, limit: F64 = 0.0) -> Value {
+  flag(value.is_above(fixed(limit), "on"))
 }
 
 // Returns each comparison of two values, and whether it holds where the first is this far above.
@@ -26,4 +29,15 @@ pub fn payments(loan: Value, rate: Value) -> List<Value> {
     loan.times(rate.over(discount)),
     loan.times(rate).times(growth).over(growth.minus(one)),
   ]
+}
+
+// Returns a + b, where each has these two values, in this order or the other.
+pub fn total(a: (F64, F64), b: (F64, F64), is_exchanged: Bool = false) -> Value {
+  if is_exchanged { return total((a.1, a.0), (b.1, b.0)) }
+  traced_between("a", a.0, a.1).plus(traced_between("b", b.0, b.1))
+}
+
+// Returns a fee that goes from 15 to 20, and is waived from `limit` up.
+pub fn fee_under(balance: Value, limit: F64) -> Value {
+  balance.is_at_least(fixed(limit), "waived").choose(fixed(0.0), traced_between("fee", 15.0, 20.0))
 }

@@ -1,6 +1,7 @@
 // One tiered price, written in 17 styles.
-import changing { Value, fixed, sum }
+import changing { Condition, Value, fixed, sum }
 import random
+import ./formulas { flag }
 
 // A tier charges its rate, and any surcharge on that, for the usage from its floor to the next one.
 // A usage that's just at the floor is in the tier if `has_floor`.
@@ -15,18 +16,13 @@ fn Tier.full_rate(self) -> Value {
   if @surcharge is some(factor) { @rate.times(factor) } else { @rate }
 }
 
-pub fn Tier.if_reached(self, usage: Value, if_true: Value, if_false: Value) -> Value {
-  is_reached = if @has_floor {
-    usage.is_at_least(@floor, "reached")
-  } else {
-    usage.is_above(@floor, "reached")
-  }
-
-  is_reached.choose(if_true, if_false)
+fn Tier.is_reached(self, usage: Value) -> Condition {
+  if @has_floor { usage.is_at_least(@floor, "reached") } else { usage.is_above(@floor, "reached") }
 }
 
-// This is what a spreadsheet multiplies by, in place of a choice.
-fn Tier.flag(self, usage: Value) -> Value { @if_reached(usage, fixed(1.0), fixed(0.0)) }
+pub fn Tier.if_reached(self, usage: Value, if_true: Value, if_false: Value) -> Value {
+  @is_reached(usage).choose(if_true, if_false)
+}
 
 // Picks among whole prices, by choices that are nested in any order.
 fn picked(edit rng: random.Rng, usage: Value, tiers: [Tier], prices: [Value]) -> Value {
@@ -185,12 +181,12 @@ pub fn price(edit rng: random.Rng, style: Style, usage: Value, tiers: [Tier]) ->
     :capped_steps => capped_steps(usage, tiers)
     :flagged_bands => {
       charges = bands(usage, tiers)
-      sum(List.filled_by(tiers.size, i => tiers[i].flag(usage).times(charges[i])))
+      sum(List.filled_by(tiers.size, i => flag(tiers[i].is_reached(usage)).times(charges[i])))
     }
     :flagged_steps => {
       outer = rng.below(3)
       stepped(usage, tiers, (tier, excess, step) => {
-        factors = [tier.flag(usage), excess, step]
+        factors = [flag(tier.is_reached(usage)), excess, step]
         factors[outer].times(factors[(outer + 1) % 3].times(factors[(outer + 2) % 3]))
       })
     }
