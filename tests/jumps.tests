@@ -1,6 +1,7 @@
-// Who gets a jump, when causes move a comparison in opposite directions.
+// Who gets a jump, as where causes move a comparison in opposite directions, or a usage jumps.
 import changing { Report, Value, between, fixed, input, sum }
 import random
+import ./helpers/checks { check_split }
 import ./helpers/drawing { drawn }
 
 fn bonus(profit: Value) -> Report {
@@ -92,4 +93,33 @@ test "a cause that pulled the other way keeps just what it earns in the branches
     expect report.contributions["cause {i}"].is_near(earned + share, 1e-12 * toward.sum())
     if i > 0 and toward[i] == 0.0 { expect report.contributions["cause {i}"] == 0.0 }
   }
+}
+
+test "a floored bill whose usage jumps doesn't give the rate a part of the jump" {
+  is_open = between("day", 0.0, 3.0).is_above(fixed(2.0), "open")
+  excess = is_open.choose(fixed(130.0), fixed(40.0)).minus(fixed(100.0))
+  report = excess.times(between("rate", 2.0, 3.0)).max(fixed(0.0)).report()
+  check_split(report, [("day", 80.0), ("rate", 10.0)])
+}
+
+test "a usage may jump from or to exactly the floor" {
+  (floor, is_rising) = (each(100.0, 140.0), each(true, false))
+  (start, end) = if is_rising { (0.0, 4.0) } else { (4.0, 0.0) }
+
+  // Halfway along, the usage is 100 without its bonus and 140 with it.
+  day = between("day", start, end)
+  bonus = day.is_at_least(fixed(2.0), "late").choose(fixed(40.0), fixed(0.0))
+  usage = between("usage", 25.0 * start + 50.0, 25.0 * end + 50.0).plus(bonus)
+  charged = usage.minus(fixed(floor)).times(between("rate", 2.0, 3.0))
+  report = charged.max(fixed(0.0)).report()
+  expect report.contributions["rate"].is_near(0.5 * (165.0 - floor), 1e-13)
+}
+
+test "a fee that starts with a bill is shared among the bill's causes" {
+  usage = between("usage", each(40.0, 70.0), 130.0)
+  charged = usage.minus(fixed(100.0)).times(between("rate", 2.0, 3.0))
+  level = usage.is_above(fixed(100.0), "over").choose(charged, usage.minus(fixed(100.0)))
+  report = level.is_above(fixed(0.0), "billed").choose(fixed(9.0), fixed(0.0)).report()
+  share = level.report().contributions["rate"] / level.report().change
+  expect report.contributions["rate"].is_near(9.0 * share, 1e-14)
 }
