@@ -1,8 +1,8 @@
 // Which cause gets a missing cent doesn't depend on how the formula is written.
 import changing { Value, fixed, traced_between, traced_input }
 import random
-import ./helpers/rounding { added, checked, shares }
-import ./helpers/tier_styles { Style, Tier, price }
+import ../helpers/rounding { added, checked, shares }
+import ../helpers/tier_styles { Style, Tier, price }
 
 test "of two causes that are tied, the larger moves, and then the first by name" {
   expect shares(added(0.0, [1.003, 7.003, 2.003]), 2) == [1.0, 7.01, 2.0]

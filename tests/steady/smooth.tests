@@ -1,7 +1,7 @@
 // The steady split of smooth formulas.
 import changing { between, fixed, traced_between, traced_input }
-import ./helpers/checks { check_steady, steady }
-import ./helpers/formulas { payments }
+import ../helpers/checks { check_steady, steady }
+import ../helpers/formulas { payments }
 
 test "a loan's payment is split alike however it's written" {
   loan = traced_between("loan", 12_000.0, 24_000.0)

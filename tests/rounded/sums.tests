@@ -1,9 +1,9 @@
 // Rounded contributions add up to the rounded change, and no cause is wronged to get there.
 import changing { Report, between, fixed, sum }
 import random
-import ./helpers/drawing { drawn_or_still }
-import ./helpers/rounding { added, allowed, by_hand, checked, shares }
-import ./helpers/tier_styles { Style, Tier, price }
+import ../helpers/drawing { drawn_or_still }
+import ../helpers/rounding { added, allowed, by_hand, checked, shares }
+import ../helpers/tier_styles { Style, Tier, price }
 
 test "the cause that's closest to the next cent gets the missing one" {
   expect shares(added(0.0, [1.003, 2.004, 3.002]), 2) == [1.0, 2.01, 3.0]

@@ -1,7 +1,7 @@
 // Reports in a fixed number of decimals: their figures, their text and what's refused.
 import changing { Report, RoundingProblem, between, fixed, input, traced_between }
-import ./helpers/formulas { payments }
-import ./helpers/rounding { checked }
+import ../helpers/formulas { payments }
+import ../helpers/rounding { checked }
 
 fn moved(before: F64, after: F64) -> Report { between("x", before, after).report() }
 

@@ -1,6 +1,6 @@
 // A charge on the usage above a threshold, which is what most choices are for.
 import changing { Report, Switch, Value, between, fixed, input, sum }
-import ./helpers/checks { check_split }
+import ../helpers/checks { check_split }
 
 fn bill(usage: Value, allowance: Value, rate: Value, fee: F64 = 0.0) -> Report {
   charged = usage.minus(allowance).times(rate).plus(fixed(fee))

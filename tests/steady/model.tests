@@ -2,7 +2,7 @@
 // cause's pace through plain floats, in thousands of equal steps.
 import changing { Value, fixed, traced_between }
 import random
-import ./helpers/checks { largest, steady }
+import ../helpers/checks { largest, steady }
 
 const causes: List<Text> = ["a", "b", "c", "still"]
 

@@ -1,6 +1,6 @@
 // The steady split of long formulas.
 import changing { fixed, sum, traced_between }
-import ./helpers/checks { check_steady, steady }
+import ../helpers/checks { check_steady, steady }
 
 test "a balance that's compounded for 30 years is split like its closed form" {
   (rate, deposit) = (traced_between("rate", 0.003, 0.005), traced_between("deposit", 100.0, 150.0))

@@ -1,8 +1,8 @@
 // The steady split where a formula is infinitely steep or has no value.
 import changing { Refusal, Switch, Value, fixed, traced_between }
 import math { pi }
-import ./helpers/checks { check_steady, steady }
-import ./helpers/formulas { flag_above, payments }
+import ../helpers/checks { check_steady, steady }
+import ../helpers/formulas { flag_above, payments }
 
 // Returns `value` where x is above zero, and otherwise zero.
 fn guarded(x: Value, value: Value) -> Value {

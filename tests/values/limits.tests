@@ -1,7 +1,7 @@
 // Tiny changes that are measured from a limit close to the value.
 import changing { Value, between, fixed, input }
 import random
-import ./helpers/formulas { payments }
+import ../helpers/formulas { payments }
 
 fn payment(rate: Value) -> Value { payments(fixed(200_000.0), rate)[0] }
 

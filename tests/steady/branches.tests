@@ -1,8 +1,8 @@
 // The steady split of formulas that switch, and of their jumps.
 import changing { Switch, Value, fixed, sum, traced_between, traced_input }
 import math { pi }
-import ./helpers/checks { check_steady, steady }
-import ./helpers/formulas { flag_above, if_so }
+import ../helpers/checks { check_steady, steady }
+import ../helpers/formulas { flag_above, if_so }
 
 // Each charges the rate on the usage above the floor.
 fn bills(usage: Value, floor: F64, rate: Value) -> List<Value> {

@@ -1,10 +1,10 @@
 // Tiered prices get one steady split in all of their styles, with the right sign for every rate.
 import changing { Value, fixed, traced_between, traced_input }
 import random
-import ./helpers/checks { largest, steady }
-import ./helpers/drawing { drawn, drawn_usage }
-import ./helpers/formulas { flag_above }
-import ./helpers/tier_styles { Style, Tier, price }
+import ../helpers/checks { largest, steady }
+import ../helpers/drawing { drawn, drawn_usage }
+import ../helpers/formulas { flag_above }
+import ../helpers/tier_styles { Style, Tier, price }
 
 // Any of these may pass a floor and come back.
 fn jumping_usage(edit rng: random.Rng, most: F64) -> Value {

@@ -2,7 +2,7 @@
 // never be much worse than plain floats' could be.
 import changing { Value, between, fixed, input }
 import random
-import ./helpers/precise { Precise }
+import ../helpers/precise { Precise }
 
 // A true value, and a bound on how far from it plain floats could land.
 data Bounded { truth: Precise, error: F64 }

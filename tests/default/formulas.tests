@@ -2,8 +2,8 @@
 import changing { Refusal, Report, Value, between, fixed, input, sum, traced_between, traced_input }
 import math
 import random
-import ./helpers/checks { check_rules }
-import ./helpers/model { Cause, Formula, Leg }
+import ../helpers/checks { check_rules }
+import ../helpers/default_model { Cause, Formula, Leg }
 
 type Operation =
   | plus

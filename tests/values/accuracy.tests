@@ -1,7 +1,7 @@
 // Each operation against precise arithmetic, for changes of every size.
 import changing { Report, Value, input }
 import math
-import ./helpers/precise { Precise, is_accurate }
+import ../helpers/precise { Precise, is_accurate }
 
 // A change, as a fraction of the starting value.
 const fractions = [1e-60, -1e-20, 3e-16, -1e-12, 1e-8, -1e-3, 0.3, -0.6, -0.999999, 7.7, 1e15]

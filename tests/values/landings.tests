@@ -1,7 +1,7 @@
 // Inputs whose start and change come to a threshold.
 import changing { Switch, Value, between, fixed, input }
 import random
-import ./helpers/checks { problem_with }
+import ../helpers/checks { problem_with }
 
 test "a balance that reaches the threshold has its fee waived" {
   (balance, threshold) = (input("balance", 999.9, 0.1), fixed(1000.0))

@@ -1,7 +1,7 @@
 import changing { between, fixed, input, sum }
 import math
 import random
-import ./helpers/precise { Precise }
+import ../helpers/precise { Precise }
 
 test "a difference credits each side with its sign" {
   profit = between("sales", 100.0, 130.0).minus(between("costs", 60.0, 70.0))

@@ -1,5 +1,5 @@
 import changing { between, fixed, input }
-import ./helpers/checks { problem_with }
+import ../helpers/checks { problem_with }
 
 test "an input's whole change belongs to its cause" {
   expect "{input("price", 10.0, 2.5).report()}" == "10 -> 12.5 (+2.5)\n  price: +2.5"

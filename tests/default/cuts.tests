@@ -1,8 +1,8 @@
 // Products whose factors jump.
 import changing { Report, Value, between, fixed, input, sum }
 import random
-import ./helpers/checks { check_split }
-import ./helpers/formulas { flag_above }
+import ../helpers/checks { check_split }
+import ../helpers/formulas { flag_above }
 
 fn check_same_parts(report: Report, expected: Report, tolerance: F64) {
   for cause, amount in expected.contributions {

@@ -1,9 +1,9 @@
 // Every rate in a tiered price keeps its sign, in whichever style the price is written.
 import changing { Report, Value, between, fixed, input, sum }
 import random
-import ./helpers/checks { check_split }
-import ./helpers/drawing { Usage, drawn, drawn_usage }
-import ./helpers/tier_styles { Style, Tier, price, prices_by_tier, stacked }
+import ../helpers/checks { check_split }
+import ../helpers/drawing { Usage, drawn, drawn_usage }
+import ../helpers/tier_styles { Style, Tier, price, prices_by_tier, stacked }
 
 const usages: List<Usage> = [:product, :floored, :larger, :smaller, :single, :single]
 

@@ -1,7 +1,7 @@
 // If the old and the new value are both at a half, the rounded change can be a whole cent from the
 // real one. A cause that's already in whole cents then has to take it.
 import changing { Report, between, fixed }
-import ./helpers/rounding { added, checked, shares }
+import ../helpers/rounding { added, checked, shares }
 
 test "the largest cause takes a whole cent" {
   expect shares(added(-0.5, [1.0, 7.0, -3.0]), 0) == [1.0, 8.0, -3.0]

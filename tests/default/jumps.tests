@@ -1,8 +1,8 @@
 // Who gets a jump, as where causes move a comparison in opposite directions, or a usage jumps.
 import changing { Report, Value, between, fixed, input, sum }
 import random
-import ./helpers/checks { check_split }
-import ./helpers/drawing { drawn }
+import ../helpers/checks { check_split }
+import ../helpers/drawing { drawn }
 
 fn bonus(profit: Value) -> Report {
   profit.is_at_least(fixed(1000.0), "bonus").choose(fixed(500.0), fixed(0.0)).report()
