@@ -1,8 +1,8 @@
 // The steady split where a chosen value is compared with one of its own branches.
 import changing { Value, fixed, traced_between }
 import random
-import ./helpers/checks { check_steady, steady }
-import ./helpers/formulas { comparisons }
+import ../helpers/checks { check_steady, steady }
+import ../helpers/formulas { comparisons }
 
 // The fee is due if the price that's paid is below the list price.
 fn fee_due() -> Value {
