@@ -7,23 +7,23 @@ These hold for both splits, unless they name one.
 2. The contributions add up to the change, within rounding. In a rounded report they add up exactly,
    and the change is exactly the new value less the old one.
 3. A real change, however tiny, keeps its digits and is never lost, and a huge one doesn't spoil the
-   new value. README.md gives the limits that floats put on that.
+   new value. DETAILS.md gives the limits that floats put on that.
 4. In the default split, the two sides of a product get equal parts of their joint effect, on each
    stretch of the way.
 5. A branch counts only where it's followed. The old value follows the branch that held before, the
    new value the one that holds after, and the steady split credits a branch only while it holds.
    What goes wrong in a branch that isn't followed does no harm.
 6. A comparison that comes out differently before and after is reported, and no other is. So a value
-   that meets its threshold on both sides is never reported as having crossed it. README.md gives
+   that meets its threshold on both sides is never reported as having crossed it. DETAILS.md gives
    the limits that floats put on that.
 7. A report never holds NaN or an infinity. A formula with no answer says why.
 8. In a tiered price or tax whose tiers meet, a rate that rose is never shown as lowering the total,
-   nor one that fell as raising it. README.md gives the three cases where the default split
+   nor one that fell as raising it. DETAILS.md gives the three cases where the default split
    needn't meet that. The steady split has no exception.
 9. Adding a constant to both branches of a choice doesn't change who is credited.
 10. No cause's share of a jump is larger than the jump, or has the opposite sign.
 11. Two ways of writing one formula get the same steady split, as when choices are nested in one and
-    a chosen value is compared with one of its own branches in the other. README.md gives the
+    a chosen value is compared with one of its own branches in the other. DETAILS.md gives the
     accuracy of that and its limits, such as unrelated switches at the same instant, and compared
     values that stay equal. Where it can't reach that accuracy it's refused, and never estimated.
 12. Both reports have the same old value, new value, change, switches and order of causes. What has
@@ -42,7 +42,7 @@ These hold for both splits, unless they name one.
   in, and is under a 64th of their size. An input's own digits count as rounded, unless it's a short
   binary number such as 1,000 or 0.25.
 - Beside causes that offset each other, another one counts by itself if it's under a
-  hundred-billionth of them, or is within their rounding.
+  hundred-billionth of them, or is within their rounding. DETAILS.md says when it can still be lost.
 - If two operands have a fault on the same side, the first is reported.
 - A switch inside a branch is reported if that branch was followed on either side. Switches with the
   same name and direction are reported once.

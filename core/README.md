@@ -67,3 +67,10 @@ Each of these then feeds the next.
 | `Hold` | Is only rounding moving the step, or parting it from zero? It's to a stretch what `Plain` is to the whole change. | A `Rest`, which a `Survey` finds from the step's `Terms`, and a slip |
 | `Paces` | How fast is each cause moving the answer at that instant? | Those paces, their noise, and the errors of the spots behind them |
 | `Ledger` | Are the parts good enough to report? | The paces added up, with their noise and their doubt |
+
+## The tests
+
+tests/ has a folder for values, one for each split, one for rounded reports and one for ties. What
+they share is in tests/helpers/, and no other file of tests is imported. The plain models,
+tests/helpers/default_model.tests and tests/steady/model.tests, share no code with this folder, so
+that one slip can't change both.

@@ -138,7 +138,8 @@ test "no rate has the wrong sign where one index moves the floors and the rates"
   }
 }
 
-// README.md gives the rough styles, and a usage that jumps past a floor and returns, as exceptions.
+// DETAILS.md gives the rough styles, and a usage that jumps past a floor and returns, as
+// exceptions.
 test "no rate has the wrong sign where the usage jumps" (seed: u32) {
   var rng = random.new(seed)
   for style in Style.all.filter(style => not style.is_rough()) {
@@ -199,7 +200,7 @@ fn doubling_back(edit rng: random.Rng) -> Value {
   usage
 }
 
-// README.md gives one rate less a deduction as an exception.
+// DETAILS.md gives one rate less a deduction as an exception.
 test "neither of two rates has the wrong sign where the usage jumps back past the floor" (
   seed: u32,
 ) {

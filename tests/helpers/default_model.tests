@@ -1,4 +1,4 @@
-// A plain version of README.md's rules for dividing a change. It keeps the whole formula, and
+// A plain version of DETAILS.md's rules for dividing a change. It keeps the whole formula, and
 // subtracts precise old values from precise new ones. The way runs from 0 to 1.
 import changing { input, sum }
 import ./precise { Precise }
@@ -300,7 +300,7 @@ fn Formula.is_moved_by(self, cause: Cause) -> Bool {
   }
 }
 
-// Returns a product or a quotient of these operands, cut wherever README.md says that it is.
+// Returns a product or a quotient of these operands, cut wherever DETAILS.md says that it is.
 pub fn Formula.cut_at_jumps(self, first: Formula, second: Formula) -> Formula? {
   var cuts = List<Turn>()
   for (factor, other) in [(first, second), (second, first)] {

@@ -106,7 +106,7 @@ fn looked_up(edit rng: random.Rng, usage: Value, tiers: [Tier]) -> Value {
 
 // Looks up a rate for all of the usage, and a deduction that makes up for the lower tiers.
 fn less_deduction(edit rng: random.Rng, usage: Value, tiers: [Tier]) -> Value {
-  // Both terms have to bracket a surcharge alike, as README.md says.
+  // Both terms have to bracket a surcharge alike, as DETAILS.md says.
   full = tiers.map(tier => Tier { floor: tier.floor, rate: tier.full_rate() })
   rate = picked(edit rng, usage, tiers, full.map(tier => tier.rate))
   usage.times(rate).plus(picked(edit rng, usage, tiers, prices_by_tier(fixed(0.0), full)))

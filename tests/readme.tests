@@ -1,5 +1,5 @@
-// The answers that README.md warns a user about.
-import changing { Value, between, fixed, traced_between, traced_input }
+// The answers that README.md shows a user, or warns them about.
+import changing { Value, between, fixed, input, traced_between, traced_input }
 
 fn check_cents(value: Value, default: Str, steady: Str) {
   expect "{value.report().rounded(2)}" == default
@@ -8,6 +8,20 @@ fn check_cents(value: Value, default: Str, steady: Str) {
 
 fn steady_text(value: Value) -> Text {
   "{value.steady_report()}" catch refusal { "{refusal}" }
+}
+
+test "the first example explains a shop's takings in cents" {
+  (price, units) = (between("price", 9.99, 12.49), between("units", 100.0, 155.0))
+  bonus = units.is_above(fixed(125.0), "target met").choose(fixed(40.0), fixed(0.0))
+  report = price.times(units).times(fixed(1.075)).plus(bonus).report()
+  expect report.contributions["price"] == 342.65625
+  expect "{report.rounded(2)}" == """
+    1073.93 -> 2121.15 (+1047.22)
+      price: +342.66
+      units: +704.56
+      switched "target met": false -> true
+    """
+  expect input("x", 4.0, 1e-30).sqrt().report().change == 2.5e-31
 }
 
 test "a divisor that changes its sign can reverse a cause, but only in the default split" {
