@@ -33,8 +33,8 @@ pub fn payments(loan: Value, rate: Value) -> List<Value> {
 
 // Returns a + b, where each has these two values, in this order or the other.
 pub fn total(a: (F64, F64), b: (F64, F64), is_exchanged: Bool = false) -> Value {
-  if is_exchanged { return total((a.1, a.0), (b.1, b.0)) }
-  traced_between("a", a.0, a.1).plus(traced_between("b", b.0, b.1))
+  (first, second) = if is_exchanged { ((a.1, a.0), (b.1, b.0)) } else { (a, b) }
+  traced_between("a", first.0, first.1).plus(traced_between("b", second.0, second.1))
 }
 
 // Returns a fee that goes from 15 to 20, and is waived from `limit` up.
